@@ -1,0 +1,38 @@
+// What a claim says about two leaves, and what it would mean for it to be true.
+
+pub type LeafId = Int
+pub type ClaimId = Int
+
+// The largest medieval books have under a thousand leaves, so this leaves room for a set of volumes.
+pub type Distance = Int where 1 <= it <= 5_000, "Enter a whole number from 1 to 5,000."
+
+// Says that `later` came `distance` leaves after `earlier`, where 1 is directly after.
+pub data Link { id: ClaimId, earlier: LeafId, later: LeafId, distance: Distance }
+
+// One way that the book might have been bound, which gives each leaf its folio number. Nobody knows
+// the real one, so the proofs speak of every binding that there could be.
+pub type Binding = Map<LeafId, Int>
+
+pub spec fn folio(binding: Binding, leaf: LeafId) -> Int { binding.get(leaf) else leaf }
+
+pub spec fn obeys(binding: Binding, link: Link) -> Bool {
+  binding.has(link.earlier)
+    and binding.has(link.later)
+    and folio(binding, link.later) == folio(binding, link.earlier) + link.distance
+}
+
+pub spec fn obeys_all(binding: Binding, links: [Link]) -> Bool {
+  every link in links { obeys(binding, link) }
+}
+
+// No two leaves have the same folio number.
+pub spec fn is_a_book(binding: Binding) -> Bool {
+  every a, first in binding {
+    every b, second in binding { a == b or first != second }
+  }
+}
+
+// Whether the book could have been bound like this, if all the links are true.
+pub spec fn is_possible(binding: Binding, links: [Link]) -> Bool {
+  is_a_book(binding) and obeys_all(binding, links)
+}
