@@ -3,7 +3,8 @@
 pub type LeafId = Int
 pub type ClaimId = Int
 
-// The largest medieval books have under a thousand leaves, so this leaves room for a set of volumes.
+// The largest medieval books have under a thousand leaves, so this leaves room for a set of
+// volumes.
 pub type Distance = Int where 1 <= it <= 5_000, "Enter a whole number from 1 to 5,000."
 
 // Says that `later` came `distance` leaves after `earlier`, where 1 is directly after.

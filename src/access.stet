@@ -2,7 +2,8 @@
 // change from these functions, and don't test the user themselves.
 import calls
 import server/backend { User }
-import ./records { Manuscript }
+import ../share/link { LeafId }
+import ./records { Leaf, Manuscript }
 import ./roles { Role }
 import ./state { State }
 
@@ -22,5 +23,19 @@ pub fn manuscript_to_change(db: State, user: User, id: Int) -> Manuscript {
     fail calls.forbidden("Only an editor or whoever added this manuscript can change it.")
   }
 
+  saved
+}
+
+pub fn leaf(db: State, id: LeafId) -> Leaf {
+  db.leaves.get(id) else fail calls.not_found("There's no such leaf.")
+}
+
+pub fn leaf_to_change(db: State, user: User, id: LeafId) -> Leaf {
+  saved = leaf(db, id)
+  if not may_change(user, saved.added_by) {
+    fail calls.forbidden("Only an editor or whoever listed this leaf can change it.")
+  }
+
+  if saved.is_removed { fail calls.invalid("That leaf has been removed.") }
   saved
 }

@@ -1,9 +1,14 @@
+import calls { Edit, Seen }
 import server/access_test { Customer }
-import server/scenarios { anonymous }
+import server/scenarios { TestClient, anonymous }
 import server/two_worlds
 import ./account { joined, signed_in }
+import ./fixtures { add_manuscript, leaf_named }
 import ./main { play }
 import ./people { invited }
+import ./records { ManuscriptDetails }
+import ./manuscripts
+import ./leaves
 
 // This fails if a user can see or change what's another's, or use what's only for staff. It finds
 // each export by itself. Whatever the app is meant to share is listed here.
@@ -12,7 +17,8 @@ test "each route keeps users apart" with scenarios {
   access_test.run(play, set_up_users, [
     :shared("/_calls/account/join"),
     :shared("/_calls/reset/*"),
-    :shared_reply("/_calls/manuscripts/*"),
+    :shared("/_calls/manuscripts/list /_calls/workbench/get"),
+    :shared("/_calls/leaves/add"),
   ])
 }
 
@@ -45,6 +51,7 @@ fn set_up_users(name: Str) -> Customer {
   expect signed_out.post("/_calls/sign_out", "").status() == 204
   ((clerk, _), (leaver, leaver_id)) =
     (invited("clerk-{name}", :editor), invited("left-{name}", :editor))
+  add_work(user, name)
   Customer {
     people: [user],
     staff: [copy admin, copy clerk],  // They may see every user's data.
@@ -52,4 +59,17 @@ fn set_up_users(name: Str) -> Customer {
     refused: [(signed_out, "/_calls/account/me"), (clerk, only_for_admins)],
     leavers: [(leaver, admin.new_call(Server.people.set_disabled(leaver_id, true)))],
   }
+}
+
+// Makes each call that the test couldn't find by itself.
+fn add_work(scholar: TestClient, name: Str) {
+  details = ManuscriptDetails { title: name }
+  book = add_manuscript(scholar, name)
+  _ = scholar.send(Server.manuscripts.update(book, Edit.of(details, details)))
+  scholar.send(Server.manuscripts.delete(add_manuscript(scholar, name), Seen.of(details)))
+
+  leaves = ["a", "b", "c"].map(letter => leaf_named("{name} {letter}"))
+  ids = leaves.map(leaf => scholar.send(Server.leaves.add(book, leaf)))
+  _ = scholar.send(Server.leaves.update(ids[0], Edit.of(leaves[0], leaves[0])))
+  scholar.send(Server.leaves.remove(ids[2], Seen.of(leaves[2])))
 }

@@ -1,5 +1,7 @@
 // The books that are being put back together.
+import calls { Edit, Seen }
 import server/backend { User }
+import ./access
 import ./records { Manuscript }
 import ./state { State }
 
@@ -15,4 +17,30 @@ export mutation add(user: User, edit db: State, details: ManuscriptDetails) -> I
   db.last_manuscript_id += 1
   db.manuscripts.insert(db.last_manuscript_id, Manuscript { details, added_by: user.id })
   db.last_manuscript_id
+}
+
+export mutation update(
+  user: User,
+  edit db: State,
+  id: Int,
+  change: Edit<ManuscriptDetails>,
+) -> ManuscriptDetails {
+  var manuscript = access.manuscript_to_change(db, user, id)
+  manuscript.details = change.over(manuscript.details)
+  db.manuscripts.put(id, manuscript)
+  manuscript.details
+}
+
+// This is for one that was added by mistake, and takes nobody's work with it.
+export mutation delete(user: User, edit db: State, id: Int, seen: Seen<ManuscriptDetails>) {
+  seen.check_unchanged(access.manuscript_to_change(db, user, id).details)
+  for leaf_id in db.leaves.all_with_key(it => it.manuscript, id).keys() {
+    if not access.leaf(db, leaf_id).is_removed {
+      fail calls.invalid("This manuscript isn't empty. Remove its leaves first.")
+    }
+
+    db.leaves.remove(leaf_id)
+  }
+
+  db.manuscripts.remove(id)
 }

@@ -1,4 +1,5 @@
 // The rows that are saved. A form shows the message that follows each `where`.
+import unicode
 
 // ## Manuscripts
 
@@ -10,3 +11,36 @@ pub type Prose = Text where it.char_count() <= 5_000, "Keep this to 5,000 charac
 
 pub data ManuscriptDetails { title: Title, origin: Line = "", description: Prose = "" }
 pub data Manuscript { details: ManuscriptDetails, added_by: Text }
+
+// ## Leaves
+
+pub type LeafName = Text
+  where not it.is_blank() and it.char_count() <= 24, "Enter a name of up to 24 characters."
+
+pub type Collection = Text
+  where not it.is_blank() and it.char_count() <= 150, "Say who holds it, in up to 150 characters."
+
+pub type Shelfmark = Text
+  where not it.is_blank() and it.char_count() <= 100, "Enter a shelfmark of up to 100 characters."
+
+pub data LeafDetails {
+  name: LeafName,
+  collection: Collection,
+  shelfmark: Shelfmark,
+  contents: Line = "",
+  first_words: Line = "",
+  last_words: Line = "",
+  notes: Prose = "",
+}
+
+pub data Leaf { manuscript_id: Int, details: LeafDetails, added_by: Text, is_removed: Bool = false }
+
+// Two rows that have the same key are the same piece of parchment.
+pub fn Leaf.shelfmark_key(self) -> (Text, Text) {
+  (plain(@details.collection), plain(@details.shelfmark))
+}
+
+pub fn Leaf.name_key(self) -> (Int, Text) { (@manuscript_id, plain(@details.name)) }
+
+// Evens out case and spacing.
+fn plain(typed: Str) -> Text { unicode.name_key(typed).words().list().join(" ") }

@@ -3,7 +3,8 @@
 import server/members
 import server/saved_state
 import server/store
-import ./records { Manuscript }
+import ../share/link { LeafId }
+import ./records { Leaf, Manuscript }
 import ./roles { Role }
 
 // A form shows the message that follows each `where`.
@@ -15,12 +16,31 @@ pub type State {
   // By user id. Show these to others, and not email addresses.
   pub names: store.Table<Text, UserName> = store.Table(),
   pub manuscripts: store.Table<Int, Manuscript> = store.Table(),
+  pub leaves: store.Table<LeafId, Leaf, store.InMemory, LeafIndexes> = store.Table(),
 
-  // The number that was last given out. None is given twice, so a link never changes its meaning.
+  // The numbers that were last given out. None is given twice, so a link never changes its meaning.
   pub last_manuscript_id: Int = 0,
+  pub last_leaf_id: LeafId = 0,
 }
 
 pub State is store.Tables
+
+pub data LeafIndexes {
+  manuscript: store.Index<Int>,
+  shelfmark: store.Index<(Text, Text)>,
+  name: store.Index<(Int, Text)>,
+}
+
+pub LeafIndexes is store.Indexes<LeafId, Leaf> {
+  fn add_keys(edit self, _id: LeafId, leaf: Leaf) {
+    @manuscript.add(leaf.manuscript_id)
+    if leaf.is_removed { return }
+
+    // A leaf that was listed twice could be put in two positions.
+    @shelfmark.add_unique(leaf.shelfmark_key())
+    @name.add_unique(leaf.name_key())
+  }
+}
 
 pub const database = saved_state.Database<State>.new()
 
@@ -44,18 +64,42 @@ pub State is saved_state.Stored {
   // nothing is saved. `stet prove` shows that no mutation breaks a rule that has a
   // `proved require`.
   fn rules(before: State, after: State, edit tx: saved_state.Tx) {
-    State { names, manuscripts, last_manuscript_id: _ } = after
+    State { names, manuscripts, leaves, last_manuscript_id: _, last_leaf_id: _ } = after
     is_editor = tx.role >= Role.editor.rank()
 
     only_own_name = names.all_changes(before.names, (member_id, _, _) => member_id == tx.user_id)
     tx.guard_rule("only an editor can set someone else's name", only_own_name or is_editor)
 
-    in_own_name =
-      manuscripts.all_new_values(before.manuscripts, it => it.added_by, id => id == tx.user_id)
+    in_own_name = manuscripts.all_new_values(
+      before.manuscripts,
+      it => it.added_by,
+      id => id == tx.user_id,
+    ) and leaves.all_new_values(before.leaves, it => it.added_by, id => id == tx.user_id)
     kept_in_own_name = tx.keeps_rule("nothing is added in someone else's name", in_own_name)
     proved require kept_in_own_name
 
     only_own_rows = manuscripts.all_old_rows(before.manuscripts, it => it.added_by == tx.user_id)
+      and leaves.all_changes(before.leaves, (_, old_leaf, new_leaf) => {
+        was = old_leaf else return true
+        was.added_by == tx.user_id or (was.is_removed and new_leaf is none)
+      })
+
     tx.guard_rule("only an editor can change what someone else added", only_own_rows or is_editor)
+  }
+
+  // These are tested after every change too, and on all the rows when a new release starts.
+  fn invariants(before: State, after: State, edit checks: saved_state.Checks) {
+    State { manuscripts, leaves, .. } = after
+
+    has_manuscript = leaves.all_new_values(
+      before.leaves,
+      it => it.manuscript_id,
+      id => manuscripts.has(id),
+    )
+      and manuscripts.all_changes(before.manuscripts, (id, _, _) => {
+        manuscripts.has(id) or leaves.count_by(it => it.manuscript, id) == 0
+      })
+
+    checks.guard_rule("a leaf's manuscript exists", has_manuscript)
   }
 }

@@ -1,15 +1,21 @@
 // These tests break each rule in `State.rules` on purpose. The mutations never do, so nothing else
 // would notice if a rule were weakened or removed.
+import ./fixtures { leaf_named }
 import ./records { ManuscriptDetails }
 
 fn manuscript_by(added_by: Str, title: records.Title = "Psalter") -> Manuscript {
   Manuscript { details: ManuscriptDetails { title }, added_by }
 }
 
-// Ann has added a manuscript.
+fn leaf_by(added_by: Str, name: Str, manuscript_id: Int = 1) -> Leaf {
+  Leaf { manuscript_id, details: leaf_named(name), added_by }
+}
+
+// Ann has added two manuscripts, and listed three leaves under the first.
 fn sample_state() -> State {
   var sample = State {}
-  sample.manuscripts.insert(1, manuscript_by("ann"))
+  for id in 1..=2 { sample.manuscripts.insert(id, manuscript_by("ann")) }
+  for id in 1..=3 { sample.leaves.insert(id, leaf_by("ann", "{id}")) }
   sample
 }
 
@@ -30,12 +36,19 @@ test "only an editor can set someone else's name" {
 
 test "nothing is added in someone else's name" {
   user = each("ann", "bo", "ed")
-  expect is_allowed(user, db => db.manuscripts.put(2, manuscript_by("ann"))) == (user == "ann")
+  expect is_allowed(user, db => db.manuscripts.put(9, manuscript_by("ann"))) == (user == "ann")
+  expect is_allowed(user, db => db.leaves.put(9, leaf_by("ann", "Z"))) == (user == "ann")
 }
 
 test "only an editor can change what someone else added" {
   user = each("ann", "bo", "ed")
   may = user != "bo"
   expect is_allowed(user, db => db.manuscripts.put(1, manuscript_by("ann", "Missal"))) == may
-  expect is_allowed(user, db => db.manuscripts.remove(1)) == may
+  expect is_allowed(user, db => db.manuscripts.remove(2)) == may
+  expect is_allowed(user, db => db.leaves.put(1, leaf_by("ann", "Z"))) == may
+}
+
+test "a leaf's manuscript exists" {
+  expect not is_allowed("ann", db => db.manuscripts.remove(1))
+  expect not is_allowed("ann", db => db.leaves.put(9, leaf_by("ann", "Z", manuscript_id: 9)))
 }

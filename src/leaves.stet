@@ -1,0 +1,63 @@
+// Listing the leaves that survive.
+import calls { Edit, Seen }
+import server/backend { User }
+import ../share/link { LeafId }
+import ./access
+import ./records { Leaf }
+import ./state { State }
+
+pub type LeafDetails = records.LeafDetails
+
+export mutation add(
+  user: User,
+  edit db: State,
+  manuscript_id: Int,
+  details: LeafDetails,
+) -> LeafId {
+  _ = access.manuscript(db, manuscript_id)
+  insert(edit db, Leaf { manuscript_id, details, added_by: user.id })
+}
+
+pub fn insert(edit db: State, leaf: Leaf) -> LeafId {
+  id = db.last_leaf_id + 1
+  check_is_distinct(db, id, leaf)
+  db.last_leaf_id = id
+  db.leaves.insert(id, leaf)
+  id
+}
+
+export mutation update(
+  user: User,
+  edit db: State,
+  id: LeafId,
+  change: Edit<LeafDetails>,
+) -> LeafDetails {
+  var leaf = access.leaf_to_change(db, user, id)
+  leaf.details = change.over(leaf.details)
+  check_is_distinct(db, id, leaf)
+  db.leaves.put(id, leaf)
+  leaf.details
+}
+
+// The row stays, so that old claims about the leaf can still be read.
+export mutation remove(user: User, edit db: State, id: LeafId, seen: Seen<LeafDetails>) {
+  leaf = access.leaf_to_change(db, user, id)
+  seen.check_unchanged(leaf.details)
+  db.leaves.put(id, Leaf { ..leaf, is_removed: true })
+}
+
+// The table's indexes would refuse these too, but wouldn't say which leaf is in the way.
+fn check_is_distinct(db: State, id: LeafId, leaf: Leaf) {
+  if db.leaves.find(it => it.shelfmark, leaf.shelfmark_key()) is some((other_id, other))
+      and other_id != id {
+    title = access.manuscript(db, other.manuscript_id).details.title
+    fail calls.invalid(
+      "That leaf is already listed, as “{other.details.name}” in {title}. If several leaves share a shelfmark, add the folio.",
+      field: "shelfmark",
+    )
+  }
+
+  if db.leaves.find(it => it.name, leaf.name_key()) is some((other_id, _)) and other_id != id {
+    fail calls.invalid("Another leaf of this manuscript has that name.", field: "name")
+  }
+}

@@ -1,0 +1,76 @@
+import tasks
+import server/scenarios
+import ./account { joined }
+import ./fixtures { add_leaves, add_manuscript, leaf_named }
+import ./main { play }
+import ./people { invited }
+import ./manuscripts
+import ./workbench
+
+with scenarios
+
+test "a leaf can't be listed twice, however it's typed, until it's removed" {
+  play(() => {
+    ann = joined("ann")
+    _ = add_leaves(ann, "A")
+    missal = add_manuscript(ann, "A Missal")
+    again = records.LeafDetails { name: "Z", collection: " city  LIBRARY", shelfmark: "ms a" }
+    expect ann.send(Server.leaves.add(each(1, missal), again)) fails e
+      and e.message.starts_with("That leaf is already listed, as “A” in The Ely Psalter.")
+
+    ann.send(Server.leaves.remove(1, Seen.of(leaf_named("A"))))
+    expect ann.send(Server.leaves.add(missal, again)) == 2
+  })
+}
+
+test "of three people who list one leaf at the same moment, just one succeeds" {
+  play(() => {
+    scholars = ["ann", "bo", "cy"].map(name => joined(name))
+    adding = Server.leaves.add(add_manuscript(scholars[0]), leaf_named("A"))
+    replies = tasks.map_index(3, i => scholars[i].post_call(adding))
+    expect replies.count(reply => reply.status() == 200) == 1
+  })
+}
+
+test "a leaf's name only has to be its own within its manuscript" {
+  play(() => {
+    ann = joined("ann")
+    _ = add_leaves(ann, "A B")
+    renamed = records.LeafDetails { ..leaf_named("B"), name: "a" }
+    expect ann.send(Server.leaves.update(2, Edit.of(leaf_named("B"), renamed))) fails e
+      and e.message == "Another leaf of this manuscript has that name."
+    elsewhere = records.LeafDetails { ..leaf_named("C"), name: "A" }
+    _ = ann.send(Server.leaves.add(add_manuscript(ann, "A Missal"), elsewhere))
+  })
+}
+
+test "only an editor or whoever listed a leaf can edit or remove it, and only as they saw it" {
+  play(() => {
+    (ann, bo, (ed, _)) = (joined("ann"), joined("bo"), invited("ed", :editor))
+    _ = add_leaves(ann, "A")
+    (first, second) = (leaf_named("A"), leaf_named("A2"))
+    editing = Server.leaves.update(1, Edit.of(first, second))
+    expect bo.send(editing) fails e and e.kind is :forbidden
+    expect bo.send(Server.leaves.remove(1, Seen.of(first))) fails e and e.kind is :forbidden
+
+    _ = ed.send(editing)
+    expect ann.send(Server.leaves.remove(1, Seen.of(first))) fails e
+      and e.code == "changed_elsewhere"
+    ann.send(Server.leaves.remove(1, Seen.of(second)))
+    expect ed.send(editing) fails e and e.message == "That leaf has been removed."
+  })
+}
+
+test "a manuscript is only deleted once it's empty, and then takes no more leaves" {
+  play(() => {
+    (ann, bo) = (joined("ann"), joined("bo"))
+    _ = add_leaves(ann, "A")
+    deleting = Server.manuscripts.delete(1, Seen.of(ann.send(Server.workbench.get(1)).details))
+    expect ann.send(deleting) fails e and e.message.contains("Remove its leaves first")
+    ann.send(Server.leaves.remove(1, Seen.of(leaf_named("A"))))
+    expect bo.send(deleting) fails e and e.kind is :forbidden
+    ann.send(deleting)
+    expect bo.send(Server.leaves.add(1, leaf_named("B"))) fails e and e.kind is :not_found
+    expect add_manuscript(bo) == 2
+  })
+}
