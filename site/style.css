@@ -17,6 +17,12 @@
 .whoami small { margin-inline-start: .4rem; color: var(--muted-foreground) }
 .short-form { max-width: 30rem }
 
+/* Forms and text */
+dialog.roomy { width: 44rem }
+.pair { display: grid; grid-template-columns: repeat(auto-fit, minmax(min(15rem, 100%), 1fr)); gap: 1rem }
+.prose { max-width: 70ch; white-space: pre-wrap; overflow-wrap: anywhere }
+.quoted { font-family: var(--font-heading); font-size: 1.1em; font-style: italic }
+
 /* Signing in */
 .doorway { padding-top: 10vh }
 .masthead { text-align: center }

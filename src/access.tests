@@ -18,7 +18,7 @@ test "each route keeps users apart" with scenarios {
     :shared("/_calls/account/join"),
     :shared("/_calls/reset/*"),
     :shared("/_calls/manuscripts/list /_calls/workbench/get"),
-    :shared("/_calls/leaves/add"),
+    :shared("/_calls/leaves/add /_calls/leaves/get /_calls/leaves/collections"),
   ])
 }
 

@@ -3,10 +3,39 @@ import calls { Edit, Seen }
 import server/backend { User }
 import ../share/link { LeafId }
 import ./access
+import ./account
 import ./records { Leaf }
 import ./state { State }
+import ./workbench { Workbench }
 
 pub type LeafDetails = records.LeafDetails
+pub type Collection = records.Collection
+
+pub data LeafPage {
+  bench: Workbench,
+  details: LeafDetails,
+  added_by: Text,
+  is_removed: Bool,
+  may_change: Bool,
+}
+
+export query get(user: User, db: State, id: LeafId) -> LeafPage {
+  leaf = access.leaf(db, id)
+  LeafPage {
+    bench: workbench.load(db, user, leaf.manuscript_id),
+    details: leaf.details,
+    added_by: account.name_of(db, leaf.added_by),
+    is_removed: leaf.is_removed,
+    may_change: access.may_change(user, leaf.added_by) and not leaf.is_removed,
+  }
+}
+
+// Returns the name of each collection that holds a leaf of any manuscript.
+export query collections(_user: User, db: State) -> List<Text> {
+  var names = Set<Text>()
+  for row in db.leaves.all_by(it => it.shelfmark) { _ = names.add(row.value().details.collection) }
+  names.keys()
+}
 
 export mutation add(
   user: User,

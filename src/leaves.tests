@@ -1,4 +1,5 @@
 import tasks
+import test_tabs { css }
 import server/scenarios
 import ./account { joined }
 import ./fixtures { add_leaves, add_manuscript, leaf_named }
@@ -72,5 +73,39 @@ test "a manuscript is only deleted once it's empty, and then takes no more leave
     ann.send(deleting)
     expect bo.send(Server.leaves.add(1, leaf_named("B"))) fails e and e.kind is :not_found
     expect add_manuscript(bo) == 2
+  })
+}
+
+// ## Through the page
+
+test "a scholar lists a leaf, is told of a duplicate, and edits and removes one" with test_tabs {
+  play(() => {
+    ann = joined("ann")
+    _ = add_leaves(ann, "B")
+    tab = ann.open_tab("/manuscripts/1")
+    tab.click("List a leaf")
+    tab.type("Short name", "A")
+    tab.type("Collection", "cit")
+    tab.click(css("[role=option]", text: "City Library"))
+    tab.type("Shelfmark", "MS B")
+    tab.click("Add to the list")
+    expect tab.has_text(css(".field-error"), "That leaf is already listed, as “B”")
+    tab.type("Shelfmark", "MS 7")
+    tab.type("Last words of the verso", "et in via")
+    tab.click("Add to the list")
+    expect tab.value("Short name") == "" and tab.value("Collection") == ""
+    tab.click("Close")
+    expect tab.texts(css("tbody a")) == ["A", "B"]
+
+    tab.click("A")
+    tab.click("Edit")
+    tab.type("Contents", "Psalm 1")
+    tab.click("Save")
+    expect tab.is_visible("City Library, MS 7")
+    expect tab.texts(css(".facts dd")) == ["Psalm 1", "et in via", "ann"]
+    tab.click("Remove")
+    tab.click("Remove the leaf")
+    expect tab.texts(css("tbody a")) == ["B"]
+    expect not joined("bo").open_tab("/leaves/1").is_visible("Edit")
   })
 }

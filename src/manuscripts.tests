@@ -1,6 +1,7 @@
 import test_tabs { css, open_tab }
 import server/scenarios { anonymous }
 import ./account { join_by_form, joined }
+import ./fixtures { add_manuscript }
 import ./main { play }
 
 with scenarios
@@ -19,5 +20,22 @@ test "a newcomer adds a manuscript, and everyone who is signed in sees it" with 
 
     expect joined("bo").open_tab("/").texts(css(".shelf h2")) == ["The Ely Psalter"]
     expect anonymous().send(Server.manuscripts.list()) fails e and e.kind is :signed_out
+  })
+}
+
+test "whoever added a manuscript can rename it and delete it" with test_tabs {
+  play(() => {
+    ann = joined("ann")
+    address = "/manuscripts/{add_manuscript(ann)}"
+    expect not joined("bo").open_tab(address).is_visible("Edit this manuscript")
+    tab = ann.open_tab(address)
+    tab.click("Edit this manuscript")
+    tab.type("Title", "The Ely Hours")
+    tab.click("Save")
+    expect tab.texts(css("h1")) == ["The Ely Hours"]
+    tab.click("Edit this manuscript")
+    tab.click("Delete")
+    tab.click("Delete it")
+    expect tab.address() == "/" and tab.count(css(".shelf li")) == 0
   })
 }

@@ -5,6 +5,8 @@ import site
 import ./layout { Doorway }
 import ./account_screen
 import ./home_screen
+import ./leaf_screen
+import ./leaves_screen
 import ./people_screen
 import ./reset_screens
 import ./sign_in { SignInForm }

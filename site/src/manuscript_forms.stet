@@ -1,8 +1,10 @@
 // The dialogs that add a manuscript and edit one.
+import calls
 import editing { Draft }
 import router
 import widgets/dialog
 import ../../src/manuscripts { ManuscriptDetails }
+import ../../src/workbench { Workbench }
 import ./layout { Field, TextArea }
 
 pub view NewManuscript(on.close) {
@@ -25,6 +27,50 @@ pub view NewManuscript(on.close) {
       </footer>
     </form>
   </dialog.Dialog>
+}
+
+pub view ManuscriptEditor(bench: Workbench, on.close) {
+  var draft = Draft.of(bench.details)
+
+  <dialog.Dialog aria-label="Edit this manuscript" on.close={on.close()}>
+    <form
+      edits={edit @draft}
+      key={bench.id}
+      on.submit={
+        await Server.manuscripts.update(bench.id, form)
+        on.close()
+      }
+    >
+      <h2>"Edit this manuscript"</h2>
+      <ManuscriptFields details={edit @draft}/>
+      <footer>
+        if bench.leaves.all(leaf => leaf.is_removed) { <DeleteButton bench={bench}/> }
+        <button type="button" on.click={on.close()}>"Cancel"</button>
+        <button class="primary">"Save"</button>
+      </footer>
+    </form>
+  </dialog.Dialog>
+}
+
+view DeleteButton(bench: Workbench) {
+  live decision = calls.deciding_on(bench.details)
+
+  <button
+    type="button"
+    class="ghost danger"
+    on.click={
+      if await dialog.confirm(
+        "Delete {bench.details.title}?",
+        accept: "Delete it",
+        is_destructive: true,
+      ) {
+        await Server.manuscripts.delete(bench.id, @decision.seen)
+        router.push("/")
+      }
+    }
+  >
+    "Delete"
+  </button>
 }
 
 view ManuscriptFields(edit details: Draft<ManuscriptDetails>) {

@@ -1,0 +1,3 @@
+.facts { display: grid; grid-template-columns: max-content 1fr; gap: .6rem 1.5rem; align-content: start; align-items: baseline }
+.facts dt { margin: 0; color: var(--muted-foreground); font-weight: normal }
+.facts dd { margin: 0; color: var(--foreground); overflow-wrap: anywhere }

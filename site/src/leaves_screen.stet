@@ -1,0 +1,48 @@
+// A table of a manuscript's leaves.
+import fields
+import icons { Icon }
+import extra/data_table { DataTable }
+import ../../share/link { LeafId }
+import ../../src/workbench { LeafLabel }
+import ./layout { Shell }
+import ./leaf_forms { NewLeaf }
+import ./manuscript_header { ManuscriptHeader }
+
+data LeafRow { id: LeafId, name: Text, collection: Text, shelfmark: Text, contents: Text }
+
+LeafRow is fields.Fields
+
+view LeavesScreen(id: Int) at "/manuscripts/{id}" in Shell {
+  live bench = await Server.workbench.get(id)
+  live rows = @bench.leaves.filter(leaf => not leaf.is_removed).map(leaf => row_for(leaf))
+  live columns = [
+    data_table.column("name", "Leaf"),
+    data_table.column("collection", "Collection", filter: true, cell_class: "wrap"),
+    data_table.column("shelfmark", "Shelfmark"),
+    data_table.column("contents", "Contents", cell_class: "wrap"),
+  ]
+  live table = data_table.table(@rows, row => "{row.id}", @columns, default_sort: "name")
+  var is_adding = false
+
+  <title>"Leaves · {@bench.details.title}"</title>
+  <ManuscriptHeader bench={@bench} section={:leaves}/>
+  <DataTable table={@table} label="Leaves" empty="No leaves have been listed yet.">
+    view cell(row, field) {
+      match field {
+        "name" => <a class="row-link" href="/leaves/{row.id}">{row.name}</a>
+        else => "{@table.cell_text(row, field)}"
+      }
+    }
+    view buttons() {
+      <button on.click={@is_adding = true}><Icon name={icons.plus}/>"List a leaf"</button>
+    }
+  </DataTable>
+  if @is_adding {
+    <NewLeaf manuscript_id={id} on.close={@is_adding = false}/>
+  }
+}
+
+fn row_for(leaf: LeafLabel) -> LeafRow {
+  LeafLabel { id, name, collection, shelfmark, contents, .. } = leaf
+  LeafRow { id, name, collection, shelfmark, contents }
+}

@@ -1,0 +1,37 @@
+// The top of each of a manuscript's screens.
+import icons { Icon }
+import ../../src/workbench { Workbench }
+import ./manuscript_forms { ManuscriptEditor }
+
+pub type Section = leaves
+
+pub view ManuscriptHeader(bench: Workbench, section: Section) {
+  var is_editing = false
+
+  <header>
+    <hgroup>
+      <h1>{bench.details.title}</h1>
+      <p>{bench.details.origin}</p>
+    </hgroup>
+    if bench.may_change {
+      <button class="ghost" aria-label="Edit this manuscript" on.click={@is_editing = true}>
+        <Icon name={icons.pencil}/>"Edit"
+      </button>
+    }
+  </header>
+  <nav class="sections" aria-label="This manuscript">
+    <a href="/manuscripts/{bench.id}" aria-current={if section is :leaves { "page" }}>
+      "Leaves"
+    </a>
+  </nav>
+  if @is_editing {
+    <ManuscriptEditor bench={bench} on.close={@is_editing = false}/>
+  }
+}
+
+// For a screen that's about one leaf or one claim.
+pub view BackToManuscript(bench: Workbench) {
+  <a class="back" href="/manuscripts/{bench.id}">
+    <Icon name={icons.arrow_left}/>{bench.details.title}
+  </a>
+}
