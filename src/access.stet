@@ -2,8 +2,8 @@
 // change from these functions, and don't test the user themselves.
 import calls
 import server/backend { User }
-import ../share/link { LeafId }
-import ./records { Leaf, Manuscript }
+import ../share/link { ClaimId, LeafId }
+import ./records { Claim, Leaf, Manuscript }
 import ./roles { Role }
 import ./state { State }
 
@@ -38,4 +38,35 @@ pub fn leaf_to_change(db: State, user: User, id: LeafId) -> Leaf {
 
   if saved.is_removed { fail calls.invalid("That leaf has been removed.") }
   saved
+}
+
+// Turning a leaf into a different one would change what every claim about it says.
+pub fn check_may_rename(db: State, user: User, id: LeafId) {
+  if not is_editor(user) and not db.claims_about(id).is_empty() {
+    fail calls.forbidden(
+      "Claims have been made about this leaf, so only an editor can change its name, collection or shelfmark."
+    )
+  }
+}
+
+pub fn any_claim(db: State, id: ClaimId) -> Claim {
+  db.claims.get(id) else fail calls.not_found("There's no claim #{id}.")
+}
+
+// A screen may be out of date, so this says what has happened to the claim meanwhile.
+pub fn open_claim(db: State, id: ClaimId) -> Claim {
+  saved = any_claim(db, id)
+  if saved.standing is not :open {
+    fail calls.invalid("Claim #{id} has already been {saved.status().name}.")
+  }
+
+  saved
+}
+
+pub fn claim_to_withdraw(db: State, user: User, id: ClaimId) -> Claim {
+  if any_claim(db, id).author_id != user.id {
+    fail calls.forbidden("Only its author can withdraw a claim.")
+  }
+
+  open_claim(db, id)
 }

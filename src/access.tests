@@ -3,12 +3,13 @@ import server/access_test { Customer }
 import server/scenarios { TestClient, anonymous }
 import server/two_worlds
 import ./account { joined, signed_in }
-import ./fixtures { add_manuscript, leaf_named }
+import ./fixtures { add_manuscript, leaf_named, stating }
 import ./main { play }
 import ./people { invited }
 import ./records { ManuscriptDetails }
 import ./manuscripts
 import ./leaves
+import ./claims
 
 // This fails if a user can see or change what's another's, or use what's only for staff. It finds
 // each export by itself. Whatever the app is meant to share is listed here.
@@ -19,6 +20,7 @@ test "each route keeps users apart" with scenarios {
     :shared("/_calls/reset/*"),
     :shared("/_calls/manuscripts/list /_calls/workbench/get"),
     :shared("/_calls/leaves/add /_calls/leaves/get /_calls/leaves/collections"),
+    :shared("/_calls/claims/propose"),
   ])
 }
 
@@ -72,4 +74,7 @@ fn add_work(scholar: TestClient, name: Str) {
   ids = leaves.map(leaf => scholar.send(Server.leaves.add(book, leaf)))
   _ = scholar.send(Server.leaves.update(ids[0], Edit.of(leaves[0], leaves[0])))
   scholar.send(Server.leaves.remove(ids[2], Seen.of(leaves[2])))
+
+  proposing = Server.claims.propose(book, stating(ids[0], ids[1]))
+  scholar.send(Server.claims.withdraw(scholar.send(proposing)))
 }

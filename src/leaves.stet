@@ -62,16 +62,26 @@ export mutation update(
   change: Edit<LeafDetails>,
 ) -> LeafDetails {
   var leaf = access.leaf_to_change(db, user, id)
-  leaf.details = change.over(leaf.details)
+  details = change.over(leaf.details)
+  if identity(details) != identity(leaf.details) { access.check_may_rename(db, user, id) }
+  leaf.details = details
   check_is_distinct(db, id, leaf)
   db.leaves.put(id, leaf)
   leaf.details
+}
+
+fn identity(details: LeafDetails) -> (Text, Text, Text) {
+  (details.name, details.collection, details.shelfmark)
 }
 
 // The row stays, so that old claims about the leaf can still be read.
 export mutation remove(user: User, edit db: State, id: LeafId, seen: Seen<LeafDetails>) {
   leaf = access.leaf_to_change(db, user, id)
   seen.check_unchanged(leaf.details)
+  if db.claims_about(id).any(it => it.is_in_play()) {
+    fail calls.invalid("A leaf can't be removed while an open or accepted claim is about it.")
+  }
+
   db.leaves.put(id, Leaf { ..leaf, is_removed: true })
 }
 

@@ -34,6 +34,10 @@ export mutation update(
 // This is for one that was added by mistake, and takes nobody's work with it.
 export mutation delete(user: User, edit db: State, id: Int, seen: Seen<ManuscriptDetails>) {
   seen.check_unchanged(access.manuscript_to_change(db, user, id).details)
+  if db.claims.count_by(it => it.manuscript, id) > 0 {
+    fail calls.invalid("Claims have been made about this manuscript, so it's kept for the record.")
+  }
+
   for leaf_id in db.leaves.all_with_key(it => it.manuscript, id).keys() {
     if not access.leaf(db, leaf_id).is_removed {
       fail calls.invalid("This manuscript isn't empty. Remove its leaves first.")

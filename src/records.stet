@@ -1,5 +1,7 @@
 // The rows that are saved. A form shows the message that follows each `where`.
 import unicode
+import ../share/link { ClaimId, Distance, LeafId, Link }
+import ../share/terms { EvidenceKind, Status }
 
 // ## Manuscripts
 
@@ -44,3 +46,52 @@ pub fn Leaf.name_key(self) -> (Int, Text) { (@manuscript_id, plain(@details.name
 
 // Evens out case and spacing.
 fn plain(typed: Str) -> Text { unicode.name_key(typed).words().list().join(" ") }
+
+// ## Claims
+
+pub type Evidence = Text
+  where not it.is_blank() and it.char_count() <= 5_000,
+    "Give your evidence, in up to 5,000 characters."
+
+pub data Statement {
+  earlier: LeafId,
+  later: LeafId,
+  distance: Distance,
+  kind: EvidenceKind,
+  evidence: Evidence,
+  source: Line = "",
+}
+
+pub data Ruling { editor_id: Text, at: Moment, reason: Prose }
+
+pub type Standing =
+  | open
+  | withdrawn(Moment)
+  | rejected(Ruling)
+  | accepted(Ruling)
+  | retired(Ruling, Ruling)  // Its acceptance, and then its retirement.
+
+pub data Claim {
+  manuscript_id: Int,
+  statement: Statement,
+  author_id: Text,
+  proposed_at: Moment,
+  standing: Standing = :open,
+} where statement.earlier != statement.later
+
+pub fn Claim.status(self) -> Status {
+  match @standing {
+    :open => :open
+    :withdrawn(_) => :withdrawn
+    :rejected(_) => :rejected
+    :accepted(_) => :accepted
+    :retired(_, _) => :retired
+  }
+}
+
+// Whether it shapes the runs, or still might.
+pub fn Claim.is_in_play(self) -> Bool { @standing is :open | :accepted(_) }
+
+pub fn Claim.link(self, id: ClaimId) -> Link {
+  Link { id, earlier: @statement.earlier, later: @statement.later, distance: @statement.distance }
+}

@@ -3,8 +3,8 @@
 import server/members
 import server/saved_state
 import server/store
-import ../share/link { LeafId }
-import ./records { Leaf, Manuscript }
+import ../share/link { ClaimId, LeafId }
+import ./records { Claim, Leaf, Manuscript }
 import ./roles { Role }
 
 // A form shows the message that follows each `where`.
@@ -17,6 +17,7 @@ pub type State {
   pub names: store.Table<Text, UserName> = store.Table(),
   pub manuscripts: store.Table<Int, Manuscript> = store.Table(),
   pub leaves: store.Table<LeafId, Leaf, store.InMemory, LeafIndexes> = store.Table(),
+  pub claims: store.Table<ClaimId, Claim, store.InMemory, ClaimIndexes> = store.Table(),
 
   // The numbers that were last given out. None is given twice, so a link never changes its meaning.
   pub last_manuscript_id: Int = 0,
@@ -42,6 +43,16 @@ pub LeafIndexes is store.Indexes<LeafId, Leaf> {
   }
 }
 
+pub data ClaimIndexes { manuscript: store.Index<Int>, leaf: store.Index<LeafId> }
+
+pub ClaimIndexes is store.Indexes<ClaimId, Claim> {
+  fn add_keys(edit self, _id: ClaimId, saved: Claim) {
+    @manuscript.add(saved.manuscript_id)
+    @leaf.add(saved.statement.earlier)
+    @leaf.add(saved.statement.later)
+  }
+}
+
 pub const database = saved_state.Database<State>.new()
 
 // Users sign in with an email address that they've shown is theirs. Their session is in a cookie.
@@ -64,7 +75,7 @@ pub State is saved_state.Stored {
   // nothing is saved. `stet prove` shows that no mutation breaks a rule that has a
   // `proved require`.
   fn rules(before: State, after: State, edit tx: saved_state.Tx) {
-    State { names, manuscripts, leaves, last_manuscript_id: _, last_leaf_id: _ } = after
+    State { names, manuscripts, leaves, claims, last_manuscript_id: _, last_leaf_id: _ } = after
     is_editor = tx.role >= Role.editor.rank()
 
     only_own_name = names.all_changes(before.names, (member_id, _, _) => member_id == tx.user_id)
@@ -74,7 +85,9 @@ pub State is saved_state.Stored {
       before.manuscripts,
       it => it.added_by,
       id => id == tx.user_id,
-    ) and leaves.all_new_values(before.leaves, it => it.added_by, id => id == tx.user_id)
+    )
+      and leaves.all_new_values(before.leaves, it => it.added_by, id => id == tx.user_id)
+      and claims.all_new_values(before.claims, it => it.author_id, id => id == tx.user_id)
     kept_in_own_name = tx.keeps_rule("nothing is added in someone else's name", in_own_name)
     proved require kept_in_own_name
 
@@ -85,11 +98,19 @@ pub State is saved_state.Stored {
       })
 
     tx.guard_rule("only an editor can change what someone else added", only_own_rows or is_editor)
+
+    is_unaltered = claims.all_changes(before.claims, (_, old_claim, new_claim) => {
+      was = old_claim else return true
+      new_claim is some(now) and now == Claim { ..was, standing: now.standing }
+    })
+
+    kept_unaltered = tx.keeps_rule("a claim is never reworded or deleted", is_unaltered)
+    proved require kept_unaltered
   }
 
   // These are tested after every change too, and on all the rows when a new release starts.
   fn invariants(before: State, after: State, edit checks: saved_state.Checks) {
-    State { manuscripts, leaves, .. } = after
+    State { manuscripts, leaves, claims, .. } = after
 
     has_manuscript = leaves.all_new_values(
       before.leaves,
@@ -101,5 +122,27 @@ pub State is saved_state.Stored {
       })
 
     checks.guard_rule("a leaf's manuscript exists", has_manuscript)
+
+    has_leaves = claims.all_changes(before.claims, (_, _, row) => {
+      after.has_leaves_of(row else return true)
+    })
+
+    keeps_leaves = leaves.all_changes(before.leaves, (id, _, _) => {
+      after.claims_about(id).all(saved => after.has_leaves_of(saved))
+    })
+
+    checks.guard_rule("a claim's leaves are its manuscript's", has_leaves and keeps_leaves)
   }
+}
+
+pub fn State.claims_about(self, leaf: LeafId) -> List<Claim> {
+  @claims.all_with_key(it => it.leaf, leaf).values()
+}
+
+// A leaf may only have been removed if the claim is no longer in play.
+fn State.has_leaves_of(self, saved: Claim) -> Bool {
+  [saved.statement.earlier, saved.statement.later].all(id => {
+    leaf = @leaves.get(id) else return false
+    leaf.manuscript_id == saved.manuscript_id and not (leaf.is_removed and saved.is_in_play())
+  })
 }

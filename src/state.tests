@@ -1,7 +1,7 @@
 // These tests break each rule in `State.rules` on purpose. The mutations never do, so nothing else
 // would notice if a rule were weakened or removed.
-import ./fixtures { leaf_named }
-import ./records { ManuscriptDetails }
+import ./fixtures { leaf_named, stating }
+import ./records { ManuscriptDetails, Standing, Statement }
 
 fn manuscript_by(added_by: Str, title: records.Title = "Psalter") -> Manuscript {
   Manuscript { details: ManuscriptDetails { title }, added_by }
@@ -11,11 +11,16 @@ fn leaf_by(added_by: Str, name: Str, manuscript_id: Int = 1) -> Leaf {
   Leaf { manuscript_id, details: leaf_named(name), added_by }
 }
 
-// Ann has added two manuscripts, and listed three leaves under the first.
+fn anns_claim(statement: Statement, standing: Standing = :open) -> Claim {
+  Claim { manuscript_id: 1, statement, author_id: "ann", proposed_at: Moment.epoch(), standing }
+}
+
+// Ann has added two manuscripts, listed three leaves under the first, and made a claim.
 fn sample_state() -> State {
   var sample = State {}
   for id in 1..=2 { sample.manuscripts.insert(id, manuscript_by("ann")) }
   for id in 1..=3 { sample.leaves.insert(id, leaf_by("ann", "{id}")) }
+  sample.claims.insert(1, anns_claim(stating(1, 2)))
   sample
 }
 
@@ -38,6 +43,7 @@ test "nothing is added in someone else's name" {
   user = each("ann", "bo", "ed")
   expect is_allowed(user, db => db.manuscripts.put(9, manuscript_by("ann"))) == (user == "ann")
   expect is_allowed(user, db => db.leaves.put(9, leaf_by("ann", "Z"))) == (user == "ann")
+  expect is_allowed(user, db => db.claims.put(9, anns_claim(stating(2, 3)))) == (user == "ann")
 }
 
 test "only an editor can change what someone else added" {
@@ -51,4 +57,19 @@ test "only an editor can change what someone else added" {
 test "a leaf's manuscript exists" {
   expect not is_allowed("ann", db => db.manuscripts.remove(1))
   expect not is_allowed("ann", db => db.leaves.put(9, leaf_by("ann", "Z", manuscript_id: 9)))
+}
+
+test "a claim is never reworded or deleted" {
+  user = each("ann", "ed")
+  expect not is_allowed(user, db => db.claims.put(1, anns_claim(stating(1, 2, distance: 2))))
+  expect not is_allowed(user, db => db.claims.remove(1))
+}
+
+test "a claim's leaves are its manuscript's" {
+  expect not is_allowed("ann", db => db.claims.put(9, anns_claim(stating(1, 9))))
+  expect not is_allowed("ann", db => db.leaves.put(1, leaf_by("ann", "1", manuscript_id: 2)))
+  expect not is_allowed("ann", db => db.leaves.remove(2))
+  id = each(1, 2, 3)
+  removed = Leaf { ..leaf_by("ann", "{id}"), is_removed: true }
+  expect is_allowed("ann", db => db.leaves.put(id, removed)) == (id == 3)
 }

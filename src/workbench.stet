@@ -1,8 +1,10 @@
 // All that the page needs to draw one manuscript, as it stood at one moment.
 import server/backend { User }
-import ../share/link { LeafId }
+import ../share/link { ClaimId, LeafId, Link }
+import ../share/terms { EvidenceKind, Status }
 import ./access
-import ./records { Leaf, ManuscriptDetails }
+import ./account
+import ./records { Claim, Leaf, ManuscriptDetails }
 import ./state { State }
 
 pub data LeafLabel {
@@ -14,11 +16,20 @@ pub data LeafLabel {
   is_removed: Bool,
 }
 
+pub data ClaimLine {
+  link: Link,
+  status: Status,
+  kind: EvidenceKind,
+  author: Text,
+  proposed_at: Moment,
+}
+
 pub data Workbench {
   id: Int,
   details: ManuscriptDetails,
   may_change: Bool,
   leaves: List<LeafLabel>,
+  claims: List<ClaimLine>,
 }
 
 export query get(user: User, db: State, id: Int) -> Workbench { load(db, user, id) }
@@ -32,10 +43,23 @@ pub fn load(db: State, user: User, id: Int) -> Workbench {
     leaves: db.leaves
       .all_with_key(it => it.manuscript, id)
       .map(row => label(row.key(), row.value())),
+    claims: db.claims
+      .all_with_key(it => it.manuscript, id)
+      .map(row => line(db, row.key(), row.value())),
   }
 }
 
 fn label(id: LeafId, leaf: Leaf) -> LeafLabel {
   records.LeafDetails { name, collection, shelfmark, contents, .. } = leaf.details
   LeafLabel { id, name, collection, shelfmark, contents, is_removed: leaf.is_removed }
+}
+
+pub fn line(db: State, id: ClaimId, saved: Claim) -> ClaimLine {
+  ClaimLine {
+    link: saved.link(id),
+    status: saved.status(),
+    kind: saved.statement.kind,
+    author: account.name_of(db, saved.author_id),
+    proposed_at: saved.proposed_at,
+  }
 }

@@ -44,7 +44,9 @@ pub view ManuscriptEditor(bench: Workbench, on.close) {
       <h2>"Edit this manuscript"</h2>
       <ManuscriptFields details={edit @draft}/>
       <footer>
-        if bench.leaves.all(leaf => leaf.is_removed) { <DeleteButton bench={bench}/> }
+        if bench.claims.is_empty() and bench.leaves.all(leaf => leaf.is_removed) {
+          <DeleteButton bench={bench}/>
+        }
         <button type="button" on.click={on.close()}>"Cancel"</button>
         <button class="primary">"Save"</button>
       </footer>

@@ -1,0 +1,20 @@
+// The words for a claim's status and its evidence.
+
+pub table Status | label: Str {
+  open           | "Open"
+  accepted       | "Accepted"
+  rejected       | "Rejected"
+  retired        | "Retired"
+  withdrawn      | "Withdrawn"
+}
+
+pub table EvidenceKind | label: Str {
+  text                 | "The text"
+  catchword            | "Catchword or quire mark"
+  foliation            | "Old foliation"
+  traces               | "Offset, stain or wormhole"
+  parchment            | "Parchment or ruling"
+  decoration           | "Script or decoration"
+  record               | "Catalogue or other record"
+  other                | "Other evidence"
+}

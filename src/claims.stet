@@ -1,0 +1,44 @@
+// Making a claim about the order of two leaves, and taking it back.
+import calls
+import server/backend { Tx, User }
+import ../share/link { ClaimId, LeafId }
+import ./access
+import ./records { Claim }
+import ./state { State }
+
+pub type Statement = records.Statement
+
+// One that contradicts the accepted claims is saved too, since that's how those are challenged.
+export mutation propose(
+  user: User,
+  edit db: State,
+  edit tx: Tx,
+  manuscript_id: Int,
+  statement: Statement,
+) -> ClaimId {
+  check_is_listed(db, manuscript_id, statement.earlier, field: "earlier")
+  check_is_listed(db, manuscript_id, statement.later, field: "later")
+  if statement.earlier == statement.later {
+    fail calls.invalid("Choose two different leaves.", field: "later")
+  }
+
+  insert(edit db, Claim { manuscript_id, statement, author_id: user.id, proposed_at: tx.now })
+}
+
+pub fn insert(edit db: State, new_claim: Claim) -> ClaimId {
+  id = db.claims.size() + 1  // No claim is ever deleted.
+  db.claims.insert(id, new_claim)
+  id
+}
+
+fn check_is_listed(db: State, manuscript_id: Int, id: LeafId, field: Str = "") {
+  leaf = db.leaves.get(id) else fail calls.invalid("There's no such leaf.", field: field)
+  if leaf.manuscript_id != manuscript_id or leaf.is_removed {
+    fail calls.invalid("{leaf.details.name} isn't listed under this manuscript.", field: field)
+  }
+}
+
+export mutation withdraw(user: User, edit db: State, edit tx: Tx, id: ClaimId) {
+  saved = access.claim_to_withdraw(db, user, id)
+  db.claims.put(id, Claim { ..saved, standing: :withdrawn(tx.now) })
+}
