@@ -10,6 +10,7 @@ import ./records { ManuscriptDetails }
 import ./manuscripts
 import ./leaves
 import ./claims
+import ./rulings
 
 // This fails if a user can see or change what's another's, or use what's only for staff. It finds
 // each export by itself. Whatever the app is meant to share is listed here.
@@ -53,18 +54,18 @@ fn set_up_users(name: Str) -> Customer {
   expect signed_out.post("/_calls/sign_out", "").status() == 204
   ((clerk, _), (leaver, leaver_id)) =
     (invited("clerk-{name}", :editor), invited("left-{name}", :editor))
-  add_work(user, name)
+  add_work(user, clerk, name)
   Customer {
     people: [user],
     staff: [copy admin, copy clerk],  // They may see every user's data.
-    staff_only: ["/_calls/people/*"],
+    staff_only: ["/_calls/people/* /_calls/rulings/*"],
     refused: [(signed_out, "/_calls/account/me"), (clerk, only_for_admins)],
     leavers: [(leaver, admin.new_call(Server.people.set_disabled(leaver_id, true)))],
   }
 }
 
 // Makes each call that the test couldn't find by itself.
-fn add_work(scholar: TestClient, name: Str) {
+fn add_work(scholar: TestClient, editor: TestClient, name: Str) {
   details = ManuscriptDetails { title: name }
   book = add_manuscript(scholar, name)
   _ = scholar.send(Server.manuscripts.update(book, Edit.of(details, details)))
@@ -77,4 +78,8 @@ fn add_work(scholar: TestClient, name: Str) {
 
   proposing = Server.claims.propose(book, stating(ids[0], ids[1]))
   scholar.send(Server.claims.withdraw(scholar.send(proposing)))
+  editor.send(Server.rulings.reject(scholar.send(proposing), "No."))
+  accepted = scholar.send(proposing)
+  editor.send(Server.rulings.accept(accepted, [], ""))
+  editor.send(Server.rulings.retire(accepted, "No."))
 }

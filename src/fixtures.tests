@@ -7,6 +7,7 @@ import ./leaves
 import ./manuscripts
 import ./records { LeafDetails, ManuscriptDetails, Statement }
 import ./workbench
+import ./rulings
 
 pub fn add_manuscript(scholar: TestClient, title: records.Title = "The Ely Psalter") -> Int {
   scholar.send(Server.manuscripts.add(ManuscriptDetails { title }))
@@ -40,4 +41,17 @@ pub fn propose(
 
 pub fn statuses(scholar: TestClient) -> List<Status> {
   scholar.send(Server.workbench.get(1)).claims.map(line => line.status)
+}
+
+pub fn accept(editor: TestClient, id: ClaimId, retiring: List<ClaimId> = []) {
+  editor.send(
+    Server.rulings.accept(id, retiring, if retiring.is_empty() { "" } else { "A misreading." })
+  )
+}
+
+// Has the editor make each claim and accept it.
+pub fn establish(editor: TestClient, rows: [(LeafId, LeafId, Distance)]) {
+  for (earlier, later, distance) in rows {
+    accept(editor, propose(editor, earlier, later, distance))
+  }
 }

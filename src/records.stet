@@ -62,7 +62,8 @@ pub data Statement {
   source: Line = "",
 }
 
-pub data Ruling { editor_id: Text, at: Moment, reason: Prose }
+// A claim that was retired to make way for another has that one as `in_favor_of`.
+pub data Ruling { editor_id: Text, at: Moment, reason: Prose, in_favor_of: ClaimId? = none }
 
 pub type Standing =
   | open

@@ -3,8 +3,9 @@
 import server/members
 import server/saved_state
 import server/store
-import ../share/link { ClaimId, LeafId }
-import ./records { Claim, Leaf, Manuscript }
+import ../share/link { ClaimId, LeafId, Link }
+import ../share/placing { Placing }
+import ./records { Claim, Leaf, Manuscript, Standing }
 import ./roles { Role }
 
 // A form shows the message that follows each `where`.
@@ -106,6 +107,15 @@ pub State is saved_state.Stored {
 
     kept_unaltered = tx.keeps_rule("a claim is never reworded or deleted", is_unaltered)
     proved require kept_unaltered
+
+    is_in_order = claims.all_changes(before.claims, (_, old_claim, new_claim) => {
+      now = new_claim else return true
+      was = old_claim?.standing else Standing.open
+      may_move(was, now.standing, tx.user_id, is_editor, is_author: now.author_id == tx.user_id)
+    })
+
+    kept_in_order = tx.keeps_rule("only an editor rules on a claim, and only once", is_in_order)
+    proved require kept_in_order
   }
 
   // These are tested after every change too, and on all the rows when a new release starts.
@@ -132,7 +142,48 @@ pub State is saved_state.Stored {
     })
 
     checks.guard_rule("a claim's leaves are its manuscript's", has_leaves and keeps_leaves)
+
+    // share/placing.stet proves what it means for this to pass.
+    all_agree = claims.all_new_values(
+      before.claims,
+      saved => (saved.manuscript_id, saved.status()),
+      ((id, status)) => status != :accepted or Placing.of(after.accepted_links(id)) is not none,
+    )
+    checks.guard_rule("accepted claims never contradict each other", all_agree)
   }
+}
+
+// Whether this user may change a claim's standing in this way.
+fn may_move(
+  was: Standing,
+  now: Standing,
+  user_id: Str,
+  is_editor: Bool,
+  is_author: Bool = false,
+) -> Bool {
+  match (was, now) {
+    (:open, :withdrawn(_)) => is_author
+    (:open, :accepted(ruling)) | (:open, :rejected(ruling)) =>
+      is_editor and ruling.editor_id == user_id
+    (:accepted(acceptance), :retired(kept, ruling)) =>
+      is_editor and ruling.editor_id == user_id and kept == acceptance
+    else => was == now
+  }
+}
+
+fn State.accepted_links(self, manuscript_id: Int) -> List<Link> {
+  var links = List<Link>()
+  for row in @claims.all_with_key(it => it.manuscript, manuscript_id) {
+    saved = row.value()
+    if saved.standing is :accepted(_) { links.push(saved.link(row.key())) }
+  }
+
+  links
+}
+
+pub fn State.placing(self, manuscript_id: Int) -> Placing {
+  Placing.of(@accepted_links(manuscript_id))
+    else panic("the invariants keep accepted claims in agreement")
 }
 
 pub fn State.claims_about(self, leaf: LeafId) -> List<Claim> {

@@ -1,7 +1,7 @@
 // These tests break each rule in `State.rules` on purpose. The mutations never do, so nothing else
 // would notice if a rule were weakened or removed.
 import ./fixtures { leaf_named, stating }
-import ./records { ManuscriptDetails, Standing, Statement }
+import ./records { ManuscriptDetails, Ruling, Statement }
 
 fn manuscript_by(added_by: Str, title: records.Title = "Psalter") -> Manuscript {
   Manuscript { details: ManuscriptDetails { title }, added_by }
@@ -15,12 +15,16 @@ fn anns_claim(statement: Statement, standing: Standing = :open) -> Claim {
   Claim { manuscript_id: 1, statement, author_id: "ann", proposed_at: Moment.epoch(), standing }
 }
 
-// Ann has added two manuscripts, listed three leaves under the first, and made a claim.
+fn ruling_by(editor_id: Str) -> Ruling { Ruling { editor_id, at: Moment.epoch(), reason: "" } }
+
+// Ann has added two manuscripts, listed four leaves under the first, and made three claims.
 fn sample_state() -> State {
   var sample = State {}
   for id in 1..=2 { sample.manuscripts.insert(id, manuscript_by("ann")) }
-  for id in 1..=3 { sample.leaves.insert(id, leaf_by("ann", "{id}")) }
+  for id in 1..=4 { sample.leaves.insert(id, leaf_by("ann", "{id}")) }
   sample.claims.insert(1, anns_claim(stating(1, 2)))
+  sample.claims.insert(2, anns_claim(stating(1, 2, distance: 2), :accepted(ruling_by("ed"))))
+  sample.claims.insert(3, anns_claim(stating(1, 3)))
   sample
 }
 
@@ -69,7 +73,36 @@ test "a claim's leaves are its manuscript's" {
   expect not is_allowed("ann", db => db.claims.put(9, anns_claim(stating(1, 9))))
   expect not is_allowed("ann", db => db.leaves.put(1, leaf_by("ann", "1", manuscript_id: 2)))
   expect not is_allowed("ann", db => db.leaves.remove(2))
-  id = each(1, 2, 3)
+  id = each(1, 2, 3, 4)
   removed = Leaf { ..leaf_by("ann", "{id}"), is_removed: true }
-  expect is_allowed("ann", db => db.leaves.put(id, removed)) == (id == 3)
+  expect is_allowed("ann", db => db.leaves.put(id, removed)) == (id == 4)
+}
+
+fn may_set(user_id: Str, id: ClaimId, standing: Standing) -> Bool {
+  is_allowed(user_id, db => {
+    _ = db.claims.update(id, saved => { saved.standing = copy standing })
+  })
+}
+
+test "only an editor rules on a claim, and only once" {
+  user = each("ann", "bo", "ed")
+  (own, eds) = (ruling_by(user), ruling_by("ed"))
+  expect may_set(user, 3, :withdrawn(Moment.epoch())) == (user == "ann")
+  expect may_set(user, 3, :accepted(own)) == (user == "ed")
+  expect may_set(user, 3, :rejected(own)) == (user == "ed")
+  expect may_set(user, 2, :retired(eds, own)) == (user == "ed")
+
+  expect not may_set(user, 3, :accepted(ruling_by("flo")))
+  expect not may_set(user, 3, :retired(own, own))
+  expect not may_set(user, 2, :retired(ruling_by("flo"), own))
+  expect not may_set(user, 2, :open) and not may_set(user, 2, :rejected(own))
+  expect not may_set(user, 2, :withdrawn(Moment.epoch()))
+}
+
+test "accepted claims never contradict each other" {
+  accepted = Standing.accepted(ruling_by("ed"))
+  expect not may_set("ed", 1, accepted)
+  distance = each(1, 2, 3)
+  eds_claim = Claim { ..anns_claim(stating(1, 3, distance), accepted), author_id: "ed" }
+  expect is_allowed("ed", db => db.claims.put(9, eds_claim)) == (distance != 2)
 }

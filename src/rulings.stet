@@ -1,0 +1,79 @@
+// An editor's decisions. Changes are saved one at a time, so what's tested here is still true when
+// the decision is saved, whatever other editors are doing.
+import calls
+import server/backend { Staff, Tx }
+import ../share/finding
+import ../share/link { ClaimId, Link }
+import ../share/placing { Placing }
+import ../share/wording
+import ./access
+import ./records { Claim, Ruling }
+import ./state { State }
+
+pub type Reason = records.Prose
+
+// `retiring` is the accepted claims that give way to this one. If it's refused, they all stay.
+export mutation accept(
+  _: Staff,
+  edit db: State,
+  edit tx: Tx,
+  id: ClaimId,
+  retiring: List<ClaimId>,
+  reason: Reason,
+) {
+  saved = access.open_claim(db, id)
+  ruling = Ruling { editor_id: tx.user_id, at: tx.now, reason }
+  if not retiring.is_empty() and placing_of(db, saved).clashes(saved.link(id)).is_empty() {
+    fail calls.invalid("Claim #{id} no longer contradicts anything, so nothing has to be retired.")
+  }
+
+  for older in retiring {
+    if access.any_claim(db, older).manuscript_id != saved.manuscript_id {
+      fail calls.invalid("Claim #{older} is about another manuscript.")
+    }
+
+    retire_one(edit db, older, Ruling { ..ruling, in_favor_of: id })
+  }
+
+  check_fits(placing_of(db, saved), saved.link(id))
+  db.claims.put(id, Claim { ..saved, standing: :accepted(ruling) })
+}
+
+export mutation reject(_: Staff, edit db: State, edit tx: Tx, id: ClaimId, reason: Reason) {
+  saved = access.open_claim(db, id)
+  check_is_given(reason)
+  ruling = Ruling { editor_id: tx.user_id, at: tx.now, reason }
+  db.claims.put(id, Claim { ..saved, standing: :rejected(ruling) })
+}
+
+export mutation retire(_: Staff, edit db: State, edit tx: Tx, id: ClaimId, reason: Reason) {
+  retire_one(edit db, id, Ruling { editor_id: tx.user_id, at: tx.now, reason })
+}
+
+fn retire_one(edit db: State, id: ClaimId, ruling: Ruling) {
+  saved = access.any_claim(db, id)
+  if saved.standing is :retired(_, _) {
+    fail calls.invalid("Claim #{id} has already been retired.")
+  }
+
+  :accepted(acceptance) = saved.standing
+    else fail calls.invalid("Claim #{id} can't be retired, since it hasn't been accepted.")
+  check_is_given(ruling.reason)
+  db.claims.put(id, Claim { ..saved, standing: :retired(acceptance, ruling) })
+}
+
+fn check_is_given(reason: Str) {
+  if reason.is_blank() {
+    fail calls.invalid("Give a reason, for the record.", field: "reason")
+  }
+}
+
+fn placing_of(db: State, saved: Claim) -> Placing { db.placing(saved.manuscript_id) }
+
+fn check_fits(placing: Placing, link: Link) {
+  found = finding.examine(placing, link)
+  if found is :contradicts(_) {
+    behind = wording.claim_numbers(found.named_claims(link.id))
+    fail calls.invalid("Claim #{link.id} can't be accepted, since it contradicts {behind}.")
+  }
+}
