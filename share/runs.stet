@@ -1,0 +1,61 @@
+// The runs of leaves that follow from the accepted claims.
+import ./link { LeafId }
+import ./placing { Placing }
+import ./walk { Spot }
+
+// Its leaves are in order, and their offsets are counted from the first. So a run holds nothing
+// that could say where it lies against another.
+pub type Run { pub readonly spots: List<Spot> }
+  claim not @spots.is_empty() and @spots[0].offset == 0
+
+// Returns the run that has this leaf in it.
+pub fn Run.around(placing: Placing, leaf: LeafId) -> Run {
+  // Each of its leaves is tied to the first, at just the distance that's given.
+  claim every spot in result.spots {
+    placing.place(spot.leaf).run == placing.place(leaf).run
+      and spot.offset
+        == placing.place(spot.leaf).offset - placing.place(result.spots[0].leaf).offset
+  }
+
+  claim every i in 1..result.spots.size { result.spots[i - 1].offset <= result.spots[i].offset }
+
+  // None is left out.
+  claim every other: LeafId {
+    if placing.place(other).run == placing.place(leaf).run {
+      any spot in result.spots { spot.leaf == other }
+    }
+  }
+
+  var spots = placing.run_of(leaf).map((offset, other) => Spot { leaf: other, offset })
+  spots.sort_by(spot => spot.offset)
+  start = spots[0].offset
+  Run { spots: spots.map(spot => Spot { leaf: spot.leaf, offset: spot.offset - start }) }
+}
+
+// Returns the runs that have any of these leaves, in no meaningful order.
+pub fn all(placing: Placing, leaves: [LeafId]) -> List<Run> {
+  var seen = Set<LeafId>(), runs = List<Run>()
+  for leaf in leaves {
+    if seen.add(placing.place(leaf).run) { runs.push(Run.around(placing, leaf)) }
+  }
+
+  runs
+}
+
+pub fn Run.first(self) -> LeafId { @spots[0].leaf }
+pub fn Run.last(self) -> LeafId { @spots[@spots.size - 1].leaf }
+pub fn Run.is_loose(self) -> Bool { @spots.size == 1 }
+
+// How many positions between its first leaf and its last have no leaf.
+pub fn Run.missing(self) -> Int { @spots[@spots.size - 1].offset + 1 - @spots.size }
+
+pub data Tally { leaves: Int, runs: Int, loose: Int, missing: Int }
+
+pub fn tally(runs: [Run]) -> Tally {
+  Tally {
+    leaves: runs.sum(run => run.spots.size),
+    runs: runs.count(run => not run.is_loose()),
+    loose: runs.count(run => run.is_loose()),
+    missing: runs.sum(run => run.missing()),
+  }
+}
