@@ -14,8 +14,12 @@ export query list(_user: User, db: State) -> List<Overview> {
 }
 
 export mutation add(user: User, edit db: State, details: ManuscriptDetails) -> Int {
+  insert(edit db, Manuscript { details, added_by: user.id })
+}
+
+pub fn insert(edit db: State, manuscript: Manuscript) -> Int {
   db.last_manuscript_id += 1
-  db.manuscripts.insert(db.last_manuscript_id, Manuscript { details, added_by: user.id })
+  db.manuscripts.insert(db.last_manuscript_id, manuscript)
   db.last_manuscript_id
 }
 

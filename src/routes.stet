@@ -9,6 +9,7 @@ import ./manuscripts
 import ./people
 import ./reset
 import ./rulings
+import ./sample
 import ./state { database }
 import ./workbench
 
@@ -28,6 +29,7 @@ pub fn add(edit router: backend.Router) {
   people.add_routes(edit router)
   reset.add_routes(edit router)
   rulings.add_routes(edit router)
+  sample.add_routes(edit router)
   workbench.add_routes(edit router)
   backend.add_sign_out(edit router, database)
   router.background(() => account_mail.send_codes(database))

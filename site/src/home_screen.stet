@@ -1,11 +1,15 @@
 // The first screen lists the manuscripts.
 import icons { Icon }
+import router
+import ../../src/account
 import ../../src/manuscripts { Overview }
+import ../../src/sample
 import ./layout { Shell }
 import ./manuscript_forms { NewManuscript }
 
 view Home() at "/" in Shell {
   live books = await Server.manuscripts.list()
+  live me = await Server.account.me()
   var is_adding = false
 
   <title>"Manuscripts · Disiecta"</title>
@@ -21,6 +25,16 @@ view Home() at "/" in Shell {
   if @books.is_empty() {
     <div class="empty">
       <p>"There are no manuscripts yet. Add one, and then list the leaves that survive."</p>
+      if @me.role is not :scholar {
+        <button
+          on.click={
+            id = await Server.sample.load()
+            router.push("/manuscripts/{id}")
+          }
+        >
+          "Load a sample"
+        </button>
+      }
     </div>
   }
   <ul class="shelf">
