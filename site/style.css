@@ -8,13 +8,15 @@
   --radius: 6px;
   --parchment: light-dark(#f6ecd4, #3d3527);
   --parchment-edge: light-dark(#c9b482, #7b6b48);
+  --rubric: light-dark(#b3452f, #d9765f);
   --ink: light-dark(#3d2f1a, #f0e5cc);
 }
 
 /* The frame */
 .brand, .wordmark { font-family: var(--font-heading); font-size: 1.25rem }
 .whoami { display: flex; align-items: center; gap: .5rem; color: inherit; text-decoration: none }
-.whoami small { margin-inline-start: .4rem; color: var(--muted-foreground) }
+.whoami small { color: var(--muted-foreground) }
+h2 { font-family: var(--font-heading); font-size: 1.25rem }
 .short-form { max-width: 30rem }
 
 /* Forms and text */

@@ -82,7 +82,7 @@ test "a scholar lists a leaf, is told of a duplicate, and edits and removes one"
   play(() => {
     ann = joined("ann")
     _ = add_leaves(ann, "B")
-    tab = ann.open_tab("/manuscripts/1")
+    tab = ann.open_tab("/manuscripts/1/leaves")
     tab.click("List a leaf")
     tab.type("Short name", "A")
     tab.type("Collection", "cit")

@@ -9,6 +9,7 @@ import ./leaf_screen
 import ./leaves_screen
 import ./people_screen
 import ./reset_screens
+import ./runs_screen
 import ./sign_in { SignInForm }
 
 // The page's settings, which an ordinary app leaves as they are.

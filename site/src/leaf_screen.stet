@@ -59,7 +59,7 @@ view LeafButtons(id: LeafId, page: LeafPage) {
       )
       if not is_sure { return }
       await Server.leaves.remove(id, @decision.seen)
-      router.push("/manuscripts/{page.bench.id}")
+      router.push("/manuscripts/{page.bench.id}/leaves")
     }
   >
     <Icon name={icons.trash_2}/>"Remove"

@@ -12,7 +12,7 @@ data LeafRow { id: LeafId, name: Text, collection: Text, shelfmark: Text, conten
 
 LeafRow is fields.Fields
 
-view LeavesScreen(id: Int) at "/manuscripts/{id}" in Shell {
+view LeavesScreen(id: Int) at "/manuscripts/{id}/leaves" in Shell {
   live bench = await Server.workbench.get(id)
   live rows = @bench.leaves.filter(leaf => not leaf.is_removed).map(leaf => row_for(leaf))
   live columns = [

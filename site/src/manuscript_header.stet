@@ -3,7 +3,7 @@ import icons { Icon }
 import ../../src/workbench { Workbench }
 import ./manuscript_forms { ManuscriptEditor }
 
-pub type Section = leaves
+pub type Section = runs | leaves
 
 pub view ManuscriptHeader(bench: Workbench, section: Section) {
   var is_editing = false
@@ -20,7 +20,10 @@ pub view ManuscriptHeader(bench: Workbench, section: Section) {
     }
   </header>
   <nav class="sections" aria-label="This manuscript">
-    <a href="/manuscripts/{bench.id}" aria-current={if section is :leaves { "page" }}>
+    <a href="/manuscripts/{bench.id}" aria-current={if section is :runs { "page" }}>
+      "Runs"
+    </a>
+    <a href="/manuscripts/{bench.id}/leaves" aria-current={if section is :leaves { "page" }}>
       "Leaves"
     </a>
   </nav>

@@ -1,0 +1,38 @@
+.chart { --mark: var(--primary); display: flex; align-items: start; gap: .75rem; max-width: 100%; padding: .4rem .25rem .9rem; overflow-x: auto }
+.chart.clash { --mark: var(--destructive) }
+.grid { display: grid; flex: none; grid-template-rows: auto; grid-auto-rows: 1.45rem }
+.cut { flex: none; width: 3.5rem; margin: 2rem 0 0; color: var(--muted-foreground); font-size: .8rem; text-align: center }
+.slot, .gap { grid-row: 1; align-self: end }
+.slot { display: grid; gap: 6px; padding-inline: 3px }
+
+.leaf, .gap i { box-sizing: border-box; width: 5.25rem; height: 7rem; border-radius: 2px 5px 5px 2px }
+
+/* A leaf is a page of parchment, with a few lines of writing and a red initial. */
+.leaf {
+  display: flex; flex-direction: column; justify-content: end; padding: .4rem .3rem; overflow: hidden;
+  border: 1px solid var(--parchment-edge); color: var(--ink); text-align: center; text-decoration: none; line-height: 1.15;
+  background:
+    linear-gradient(var(--rubric) 0 0) .7rem .7rem / 11px 11px no-repeat,
+    repeating-linear-gradient(var(--parchment-edge) 0 1px, transparent 1px 5px) center .7rem / calc(100% - 1.4rem) 2rem no-repeat,
+    var(--parchment);
+  box-shadow: 0 1px 2px #0002;
+}
+.leaf:hover { border-color: var(--primary); box-shadow: 0 2px 6px #0003 }
+.leaf.marked { border-color: var(--mark); box-shadow: 0 0 0 2px var(--mark) }
+.leaf b { font-family: var(--font-heading); font-size: .85rem; overflow-wrap: anywhere }
+.leaf small { flex: none; height: 2.3em; margin-top: .15rem; overflow: hidden; color: inherit; font-size: .68rem; opacity: .85 }
+
+.gap { position: relative; display: flex; gap: 6px; padding-inline: 3px }
+.gap i { border: 1px dashed var(--muted-foreground); opacity: .6 }
+.gap.stacked { gap: 0 }
+.gap.stacked i + i { width: .6rem; border-inline-start: 0; border-start-start-radius: 0; border-end-start-radius: 0 }
+.gap span { position: absolute; inset: 50% auto auto 50%; translate: -50% -50%; padding: .15rem .3rem; background: var(--card); color: var(--muted-foreground); font-size: .78rem; white-space: nowrap }
+
+.bracket { position: relative; margin: 3px 5px 0; border: 1.5px solid var(--muted-foreground); border-top: 0; border-radius: 0 0 8px 8px; pointer-events: none }
+.bracket > * { position: absolute; z-index: 1; inset: 100% auto auto 50%; translate: -50% -50%; padding-inline: .25rem; background: var(--card); font-size: .75rem; font-weight: 600; line-height: 1.2; text-decoration: none; white-space: nowrap; pointer-events: auto }
+.bracket.own { border-color: var(--mark); border-style: dashed; color: var(--mark) }
+
+/* Without their brackets, the leaves of a long run can wrap like words. */
+.chart.wrapped { padding-bottom: .4rem }
+.wrapped .grid { display: flex; flex: initial; flex-wrap: wrap; row-gap: .75rem }
+.wrapped .bracket { display: none }
