@@ -49,6 +49,11 @@ pub fn Run.is_loose(self) -> Bool { @spots.size == 1 }
 // How many positions between its first leaf and its last have no leaf.
 pub fn Run.missing(self) -> Int { @spots[@spots.size - 1].offset + 1 - @spots.size }
 
+pub fn Run.size_in_words(self) -> Text {
+  leaves = @spots.size.with_noun("leaf", "leaves")
+  if @missing() == 0 { leaves } else { "{leaves} with {@missing().with_commas()} missing" }
+}
+
 pub data Tally { leaves: Int, runs: Int, loose: Int, missing: Int }
 
 pub fn tally(runs: [Run]) -> Tally {

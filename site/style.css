@@ -19,6 +19,13 @@
 h2 { font-family: var(--font-heading); font-size: 1.25rem }
 .short-form { max-width: 30rem }
 
+/* A main column, with a narrow one beside it if there's room. */
+.sides { display: grid; grid-template-columns: minmax(0, 1fr); gap: 2rem 3rem; align-items: start }
+.sides > .stack { --gap: 1.5rem; grid-template-columns: minmax(0, 1fr) }
+@media (min-width: 60rem) {
+  .sides { grid-template-columns: minmax(0, 1fr) 17rem }
+}
+
 /* Forms and text */
 dialog.roomy { width: 44rem }
 .pair { display: grid; grid-template-columns: repeat(auto-fit, minmax(min(15rem, 100%), 1fr)); gap: 1rem }

@@ -63,8 +63,10 @@ pub fn open_claim(db: State, id: ClaimId) -> Claim {
   saved
 }
 
+pub fn is_author(user: User, saved: Claim) -> Bool { saved.author_id == user.id }
+
 pub fn claim_to_withdraw(db: State, user: User, id: ClaimId) -> Claim {
-  if any_claim(db, id).author_id != user.id {
+  if not is_author(user, any_claim(db, id)) {
     fail calls.forbidden("Only its author can withdraw a claim.")
   }
 

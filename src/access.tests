@@ -21,7 +21,7 @@ test "each route keeps users apart" with scenarios {
     :shared("/_calls/reset/*"),
     :shared("/_calls/manuscripts/list /_calls/workbench/get"),
     :shared("/_calls/leaves/add /_calls/leaves/get /_calls/leaves/collections"),
-    :shared("/_calls/claims/propose"),
+    :shared("/_calls/claims/propose /_calls/claims/get"),
   ])
 }
 

@@ -3,10 +3,36 @@ import calls
 import server/backend { Tx, User }
 import ../share/link { ClaimId, LeafId }
 import ./access
+import ./history
+import ./history { Event }
 import ./records { Claim }
 import ./state { State }
+import ./workbench
+import ./workbench { Workbench }
 
 pub type Statement = records.Statement
+
+// The rest of the claim is among those in `bench`.
+pub data ClaimPage {
+  bench: Workbench,
+  evidence: Text,
+  source: Text,
+  events: List<Event>,
+  may_withdraw: Bool,
+  may_rule: Bool,
+}
+
+export query get(user: User, db: State, id: ClaimId) -> ClaimPage {
+  saved = access.any_claim(db, id)
+  ClaimPage {
+    bench: workbench.load(db, user, saved.manuscript_id),
+    evidence: saved.statement.evidence,
+    source: saved.statement.source,
+    events: history.of_claim(db, id, saved),
+    may_withdraw: access.is_author(user, saved) and saved.standing is :open,
+    may_rule: access.is_editor(user),
+  }
+}
 
 // One that contradicts the accepted claims is saved too, since that's how those are challenged.
 export mutation propose(

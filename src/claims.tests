@@ -1,10 +1,12 @@
 import calls { Edit, Seen }
+import test_tabs { css }
 import server/scenarios { kill, start }
-import ./account { joined }
-import ./fixtures { add_leaves, leaf_named, propose, stating, statuses }
+import ./account { joined, signed_in }
+import ./fixtures { add_leaves, establish, leaf_named, propose, stating, statuses }
 import ./leaves
 import ./main { play }
 import ./people { invited }
+import ./workbench { drawn }
 import ./workbench
 import ./manuscripts
 
@@ -69,5 +71,72 @@ test "a claim is saved once, even if it's sent again after the server is killed"
     start([])
     expect same_call.send(Server.claims.propose(1, stating(1, 2))) == 1
     expect statuses(ann) == [:open]
+  })
+}
+
+// ## Through the page
+
+test "a claim's screen names and draws each contradiction" with test_tabs {
+  play(() => {
+    ed = signed_in("admin")
+    _ = add_leaves(ed, "A B C D E F")
+    establish(ed, [(1, 2, 1), (2, 3, 3), (4, 5, 3), (3, 6, 1)])
+    tab = joined("ann").open_tab("/claims/{propose(ed, 3, 1, 2)}")
+    expect tab.texts(css("h1, h3")) == ["A comes 2 leaves after C", "Contradicts #1 and #2"]
+    expect tab.is_visible(
+      "It would put A in two positions, since that already comes 4 leaves before C."
+    )
+    expect drawn(tab, "The contradiction") == ["A", "B", "2 between", "C", "1 between", "A"]
+    expect tab.texts(css(".named a"))
+      == ["#1 B comes directly after A", "#2 C comes 3 leaves after B"]
+
+    tab.visit("/claims/{propose(ed, 1, 4)}")
+    expect tab.texts(css("h3")) == ["Contradicts #1, #2 and #3"]
+    expect tab.is_visible("It would put B and D in the same position.")
+    tab.click("Next clash")
+    expect tab.is_visible("It would put C and E in the same position.")
+    expect tab.texts(css(".slot:has(.marked) b")) == ["C", "E"]
+  })
+}
+
+test "a claim's screen shows the run that it would make, and the claims that it would rule out"
+    with test_tabs {
+  play(() => {
+    ed = signed_in("admin")
+    _ = add_leaves(ed, "A B C D")
+    establish(ed, [(1, 2, 3)])
+    _ = (propose(ed, 1, 3), propose(ed, 4, 2, 2), propose(ed, 4, 2), propose(ed, 2, 1))
+    tab = ed.open_tab("/claims/2")
+    expect tab.is_visible("It would make one run, A to B, of 3 leaves with 1 missing.")
+    expect drawn(tab, "The run") == ["A", "C", "1 missing", "B"]
+    expect tab.texts(css(".rivals a")) == ["#3 B comes 2 leaves after D"]
+  })
+}
+
+test "a claim's screen says what else supports it" with test_tabs {
+  play(() => {
+    ed = signed_in("admin")
+    _ = add_leaves(ed, "A B C D")
+    establish(ed, [(1, 2, 1), (2, 3, 1), (1, 3, 2), (3, 4, 1)])
+    tab = ed.open_tab("/claims/{propose(ed, 2, 4, 2)}")
+    expect tab.texts(css("h3")) == ["Already follows from #2 and #4"]
+    tab.click("#3")
+    expect tab.is_visible("This also follows from #1 and #2, so the run would hold without it.")
+    tab.click("#4")
+    expect tab.has_text(css(".finding"), "the run would come apart without this claim")
+  })
+}
+
+test "an author withdraws a claim, and the record says so" with test_tabs {
+  play(() => {
+    ann = joined("ann")
+    _ = add_leaves(ann, "A B")
+    tab = ann.open_tab("/claims/{propose(ann, 1, 2)}")
+    expect not joined("bo").open_tab("/claims/1").is_visible("Withdraw")
+    tab.click("Withdraw")
+    tab.click("Withdraw it")
+    expect tab.texts(css(".record p")) == ["Proposed by ann", "Withdrawn by ann"]
+    tab.visit("/claims/2")
+    expect tab.is_visible("There's no claim #2.")
   })
 }

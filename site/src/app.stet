@@ -4,6 +4,7 @@ import calls { CallError }
 import site
 import ./layout { Doorway }
 import ./account_screen
+import ./claim_screen
 import ./home_screen
 import ./leaf_screen
 import ./leaves_screen

@@ -68,6 +68,10 @@ view BracketView(bracket: Bracket, is_own: Bool) {
     style.grid-column="{3 * bracket.from + 3} / {3 * bracket.to + 3}"
     style.grid-row="2 / {bracket.lane + 3}"
   >
-    if is_own { <span>"this claim"</span> } else { <span>"#{bracket.id}"</span> }
+    if is_own {
+      <span>"this claim"</span>
+    } else {
+      <a href="/claims/{bracket.id}">"#{bracket.id}"</a>
+    }
   </div>
 }

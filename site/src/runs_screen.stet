@@ -71,10 +71,7 @@ view RunTray(desk: Desk, run: Run, shows_claims: Bool) {
   <article class="card run">
     <h2>
       {desk.run_name(run)}
-      <small>
-        "{run.spots.size} leaves"
-        if run.missing() > 0 { ", {run.missing().with_commas()} missing" }
-      </small>
+      <small>{run.size_in_words()}</small>
     </h2>
     <ChartView
       desk={desk}

@@ -1,0 +1,49 @@
+// Small pieces that appear wherever a claim does.
+import locale
+import ../../share/link { ClaimId, Link }
+import ../../share/terms { Status }
+import ../../src/history { Event }
+import ./desk { Desk }
+
+table tone(status: Status) -> Literal {
+  :open     => "primary"
+  :accepted => "success"
+  :rejected => "danger"
+  else      => ""
+}
+
+pub view StatusBadge(status: Status) { <span class="badge {tone(status)}">{status.label}</span> }
+
+pub view ClaimLink(desk: Desk, link: Link) {
+  <a class="claim-link" href="/claims/{link.id}"><b>"#{link.id}"</b>" {desk.sentence(link)}"</a>
+}
+
+pub view ClaimList(desk: Desk, ids: [ClaimId], ...ul) {
+  <ul class="list" ...>
+    for id in ids {
+      line = desk.line(id)
+      <li>
+        <div>
+          <ClaimLink desk={desk} link={line.link}/>
+          <small>"{line.kind.label} · {line.author}"</small>
+        </div>
+        <StatusBadge status={line.status}/>
+      </li>
+    }
+  </ul>
+}
+
+pub view EventText(event: Event) {
+  <p>
+    <b>
+      if event.status is :open { "Proposed" } else { {event.status.label} }
+    </b>
+    " by {event.by}"
+    if event.in_favor_of is some(id) {
+      " in favor of "
+      <a href="/claims/{id}">"#{id}"</a>
+    }
+  </p>
+  <small class="muted">{locale.date_time(event.at)}</small>
+  if not event.reason.is_blank() { <p class="prose reason">{event.reason}</p> }
+}

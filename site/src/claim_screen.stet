@@ -1,0 +1,65 @@
+// One claim, with its evidence, how it stands against the accepted ones, and its record.
+import widgets/dialog
+import ../../share/link { ClaimId }
+import ../../src/claims { ClaimPage }
+import ./claim_parts { EventText, StatusBadge }
+import ./desk { Desk }
+import ./finding_view { FindingView, SupportView }
+import ./layout { Shell }
+import ./manuscript_header { BackToManuscript }
+
+view ClaimScreen(id: ClaimId) at "/claims/{id}" in Shell {
+  live page = await Server.claims.get(id)
+  live desk = Desk(@page.bench)
+  live line = @desk.line(id)
+
+  <title>"Claim #{id} · {@page.bench.details.title}"</title>
+  <BackToManuscript bench={@page.bench}/>
+  <header>
+    <hgroup>
+      <h1>{@desk.sentence(@line.link)}</h1>
+      <p>"Claim #{id} " <StatusBadge status={@line.status}/></p>
+    </hgroup>
+    if @page.may_withdraw { <WithdrawButton id={id}/> }
+  </header>
+  <div class="sides">
+    <div class="stack">
+      <Evidence page={@page} kind={@line.kind.label}/>
+      match @line.status {
+        :open => <FindingView desk={@desk} link={@line.link}/>
+        :accepted => <SupportView desk={@desk} link={@line.link}/>
+        else => <p class="muted">
+          "This claim is kept for the record, and has no effect on the runs."
+        </p>
+      }
+    </div>
+    <aside>
+      <h2>"Record"</h2>
+      <ol class="record">
+        for event in @page.events key event.status { <li><EventText event={event}/></li> }
+      </ol>
+    </aside>
+  </div>
+}
+
+view Evidence(page: ClaimPage, kind: Str) {
+  <div class="evidence">
+    <h2>"Evidence " <small>{kind}</small></h2>
+    <p class="prose">{page.evidence}</p>
+    if not page.source.is_blank() { <p class="prose muted">"Source: {page.source}"</p> }
+  </div>
+}
+
+view WithdrawButton(id: ClaimId) {
+  <button
+    class="ghost"
+    on.click={
+      detail = "It will stay on the record, but can no longer be accepted."
+      if await dialog.confirm("Withdraw claim #{id}?", detail: detail, accept: "Withdraw it") {
+        await Server.claims.withdraw(id)
+      }
+    }
+  >
+    "Withdraw"
+  </button>
+}

@@ -1,0 +1,43 @@
+// What has happened to claims. It's read from the claims themselves, which keep every ruling.
+import ../share/link { ClaimId }
+import ../share/terms { Status }
+import ./account
+import ./records { Claim, Ruling }
+import ./state { State }
+
+// `status` is what the claim became, so it's :open for its proposal.
+pub data Event {
+  claim_id: ClaimId,
+  status: Status,
+  by: Text,
+  at: Moment,
+  reason: Text = "",
+  in_favor_of: ClaimId? = none,
+}
+
+// Returns the oldest first.
+pub fn of_claim(db: State, id: ClaimId, saved: Claim) -> List<Event> {
+  proposal = Event {
+    claim_id: id,
+    status: :open,
+    by: account.name_of(db, saved.author_id),
+    at: saved.proposed_at,
+  }
+
+  match saved.standing {
+    :open => [proposal]
+    :withdrawn(at) => [proposal, Event { ..proposal, status: :withdrawn, at }]
+    :rejected(ruling) => [proposal, ruled(db, id, :rejected, ruling)]
+    :accepted(ruling) => [proposal, ruled(db, id, :accepted, ruling)]
+    :retired(first, last) => [
+      proposal,
+      ruled(db, id, :accepted, first),
+      ruled(db, id, :retired, last),
+    ]
+  }
+}
+
+fn ruled(db: State, claim_id: ClaimId, status: Status, ruling: Ruling) -> Event {
+  Ruling { editor_id, at, reason, in_favor_of } = ruling
+  Event { claim_id, status, by: account.name_of(db, editor_id), at, reason, in_favor_of }
+}
