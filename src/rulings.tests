@@ -1,5 +1,6 @@
 import tasks
-import server/scenarios { anonymous, kill, start }
+import test_tabs { css }
+import server/scenarios { anonymous, becomes_true, kill, start, wait }
 import ./account { joined, signed_in }
 import ./fixtures { accept, add_leaves, establish, propose, stating, statuses }
 import ./main { play }
@@ -132,5 +133,89 @@ test "a scholar can't rule on a claim, even their own, and nor can an editor who
     }
 
     expect statuses(ann) == [:accepted, :open]
+  })
+}
+
+// ## Through the page
+
+test "an editor accepts one claim, rejects another, and retires the first" with test_tabs {
+  play(() => {
+    (ann, (ed, _)) = (joined("ann"), invited("ed", :editor))
+    _ = add_leaves(ann, "A B C")
+    _ = (propose(ann, 1, 2), propose(ann, 2, 3))
+    expect not ann.open_tab("/claims/1").is_visible("Accept")
+    tab = ed.open_tab("/claims/1")
+    tab.click("Accept")
+    expect not ann.open_tab("/claims/1").is_visible("Retire")
+
+    tab.visit("/claims/2")
+    tab.click("Reject")
+    expect tab.is_visible("Give a reason, for the record.")
+    tab.type("Reason", "The ruling differs.")
+    tab.click("Reject")
+    expect tab.texts(css(".record p"))
+      == ["Proposed by ann", "Rejected by ed", "The ruling differs."]
+
+    tab.visit("/claims/1")
+    tab.click("Retire")
+    tab.type("Reason", "A misreading.")
+    tab.click("Retire it")
+    expect tab.texts(css(".record p"))
+      == ["Proposed by ann", "Accepted by ed", "Retired by ed", "A misreading."]
+    expect statuses(ann) == [:retired, :rejected]
+  })
+}
+
+test "a contradictory claim can be accepted once enough older ones are ticked" with test_tabs {
+  play(() => {
+    ed = signed_in("admin")
+    _ = add_leaves(ed, "A B C")
+    establish(ed, [(1, 2, 1), (2, 3, 1), (1, 3, 2)])
+    tab = ed.open_tab("/claims/{propose(ed, 1, 3, 5)}")
+    expect tab.is_disabled("Accept") and tab.count(css(".ruling input")) == 1
+
+    tab.click("Retire #3: C comes 2 leaves after A")
+    expect tab.texts(css(".ruling h3")) == ["Contradicts #1 and #2"]
+    expect tab.is_disabled("Accept, and retire #3")
+    tab.click("Retire #2: C comes directly after B")
+    expect tab.texts(css(".ruling h3")) == ["Fits the accepted claims"]
+    tab.type("Reason", "Three leaves were cut out.")
+    tab.click("Accept, and retire #2 and #3")
+    expect statuses(ed) == [:accepted, :retired, :retired, :accepted]
+    tab.visit("/claims/2")
+    expect tab.is_visible("Retired by Admin in favor of #4")
+  })
+}
+
+test "of two editors who each see their claim fit, the second is told what it now contradicts"
+    with test_tabs {
+  play(() => {
+    (admin, (ed, _)) = (signed_in("admin"), invited("ed", :editor))
+    _ = add_leaves(ed, "A B C")
+    _ = (propose(ed, 1, 2), propose(ed, 1, 3))
+    (first, second) = (admin.open_tab("/claims/1"), ed.open_tab("/claims/2"))
+
+    // The second click comes first, on a slow connection, and is overtaken.
+    second.set_network(:late_request(2s))
+    second.click("Accept")
+    first.click("Accept")
+    expect becomes_true(
+      10s,
+      () => second.is_visible("Claim #2 can't be accepted, since it contradicts #1."),
+    )
+    expect becomes_true(15s, () => second.texts(css("h3")) == ["Contradicts #1"])
+    expect statuses(ed) == [:accepted, :open]
+  })
+}
+
+test "a claim is accepted with no complaint, even if the first reply is lost" with test_tabs {
+  play(() => {
+    ed = signed_in("admin")
+    _ = add_leaves(ed, "A B")
+    tab = ed.open_tab("/claims/{propose(ed, 1, 2)}")
+    tab.set_network(each(:lost_request(1), :lost_reply(1)))
+    tab.click("Accept")
+    wait(45s)
+    expect statuses(ed) == [:accepted] and not tab.has_text(css("body"), "already")
   })
 }

@@ -7,6 +7,7 @@ import ./desk { Desk }
 import ./finding_view { FindingView, SupportView }
 import ./layout { Shell }
 import ./manuscript_header { BackToManuscript }
+import ./ruling_forms { RetireButton, RulingForm }
 
 view ClaimScreen(id: ClaimId) at "/claims/{id}" in Shell {
   live page = await Server.claims.get(id)
@@ -21,6 +22,7 @@ view ClaimScreen(id: ClaimId) at "/claims/{id}" in Shell {
       <p>"Claim #{id} " <StatusBadge status={@line.status}/></p>
     </hgroup>
     if @page.may_withdraw { <WithdrawButton id={id}/> }
+    if @page.may_rule and @line.status is :accepted { <RetireButton id={id}/> }
   </header>
   <div class="sides">
     <div class="stack">
@@ -32,6 +34,7 @@ view ClaimScreen(id: ClaimId) at "/claims/{id}" in Shell {
           "This claim is kept for the record, and has no effect on the runs."
         </p>
       }
+      if @page.may_rule and @line.status is :open { <RulingForm desk={@desk} link={@line.link}/> }
     </div>
     <aside>
       <h2>"Record"</h2>

@@ -1,0 +1,88 @@
+// Where an editor accepts, rejects or retires a claim.
+import widgets/dialog
+import ../../share/finding
+import ../../share/link { ClaimId, Link }
+import ../../share/wording
+import ../../src/rulings { Reason }
+import ./desk { Desk }
+import ./finding_view { FindingView }
+import ./layout { TextArea }
+
+type Choice = accept | reject
+
+pub view RulingForm(desk: Desk, link: Link) {
+  var ticked = List<ClaimId>()
+  live in_the_way = objections(desk, link)
+
+  // Another editor may have retired some of these meanwhile, or cleared the way without them.
+  live retiring = @ticked.filter(id => not @in_the_way.is_empty() and desk.line(id).status is :accepted).sorted()
+  live cleared = desk.without(@retiring)
+  live remaining = objections(@cleared, link)
+
+  // Retiring one claim can bring to light others that say the same.
+  live candidates = Set.of(@in_the_way + @retiring + @remaining).keys().sorted()
+
+  action decide(choice: Choice, reason: Reason) {
+    skip if running
+
+    match choice {
+      :accept => await Server.rulings.accept(link.id, @retiring, reason)
+      :reject => await Server.rulings.reject(link.id, reason)
+    }
+  }
+
+  <form class="ruling" key={link.id} on.submit={decide(form)}>
+    <h2>"Your decision"</h2>
+    if not @candidates.is_empty() {
+      <fieldset>
+        <legend>"To accept it, choose which older claims to retire"</legend>
+        for id in @candidates {
+          <label>
+            <input
+              type="checkbox"
+              checked={@retiring.has(id)}
+              on.change={if checked { @ticked.push(id) } else { @ticked.retain(it => it != id) }}
+            />
+            "Retire #{id}: {desk.sentence(desk.line(id).link)}"
+          </label>
+        }
+      </fieldset>
+    }
+    if not @retiring.is_empty() {
+      <p class="muted">"Without {wording.claim_numbers(@retiring)}, this is how it would stand:"</p>
+      <FindingView desk={@cleared} link={link}/>
+    }
+    <TextArea label="Reason" name="reason" placeholder="Needed if you reject or retire a claim"/>
+    <div class="row">
+      <button class="primary" name="choice" value="accept" disabled={not @remaining.is_empty()}>
+        if @retiring.is_empty() { "Accept" } else { "Accept, and retire {wording.claim_numbers(@retiring)}" }
+      </button>
+      <button name="choice" value="reject">"Reject"</button>
+    </div>
+  </form>
+}
+
+// The accepted claims that this one contradicts.
+fn objections(desk: Desk, link: Link) -> List<ClaimId> {
+  found = finding.examine(desk.placing, link)
+  if found is :contradicts(_) { found.named_claims(link.id) } else { [] }
+}
+
+pub view RetireButton(id: ClaimId) {
+  var is_asking = false
+
+  <button on.click={@is_asking = true}>"Retire"</button>
+  if @is_asking {
+    <dialog.Dialog aria-label="Retire claim #{id}" on.close={@is_asking = false}>
+      <form on.submit={await Server.rulings.retire(id, form)}>
+        <h2>"Retire claim #{id}?"</h2>
+        <p>"It will stay on the record, but will no longer shape the runs."</p>
+        <TextArea label="Reason" name="reason" autofocus/>
+        <footer>
+          <button type="button" on.click={@is_asking = false}>"Cancel"</button>
+          <button class="danger">"Retire it"</button>
+        </footer>
+      </form>
+    </dialog.Dialog>
+  }
+}
