@@ -11,6 +11,8 @@ import ./workbench
 import ./workbench { Workbench }
 
 pub type Statement = records.Statement
+pub type Evidence = records.Evidence
+pub type Source = records.Line
 
 // The rest of the claim is among those in `bench`.
 pub data ClaimPage {

@@ -2,7 +2,7 @@ import calls { Edit, Seen }
 import test_tabs { css }
 import server/scenarios { kill, start }
 import ./account { joined, signed_in }
-import ./fixtures { add_leaves, establish, leaf_named, propose, stating, statuses }
+import ./fixtures { add_leaves, add_manuscript, establish, leaf_named, propose, stating, statuses }
 import ./leaves
 import ./main { play }
 import ./people { invited }
@@ -84,7 +84,7 @@ test "a claim's screen names and draws each contradiction" with test_tabs {
     tab = joined("ann").open_tab("/claims/{propose(ed, 3, 1, 2)}")
     expect tab.texts(css("h1, h3")) == ["A comes 2 leaves after C", "Contradicts #1 and #2"]
     expect tab.is_visible(
-      "It would put A in two positions, since that already comes 4 leaves before C."
+      "It would put A in two positions, since the accepted claims have it 4 leaves before C."
     )
     expect drawn(tab, "The contradiction") == ["A", "B", "2 between", "C", "1 between", "A"]
     expect tab.texts(css(".named a"))
@@ -138,5 +138,73 @@ test "an author withdraws a claim, and the record says so" with test_tabs {
     expect tab.texts(css(".record p")) == ["Proposed by ann", "Withdrawn by ann"]
     tab.visit("/claims/2")
     expect tab.is_visible("There's no claim #2.")
+  })
+}
+
+test "a new claim is tested as it's typed, and can be proposed even if it contradicts"
+    with test_tabs {
+  play(() => {
+    ed = signed_in("admin")
+    _ = add_leaves(ed, "A B C")
+    establish(ed, [(1, 2, 2)])
+    tab = joined("ann").open_tab("/manuscripts/1")
+    tab.click("Make a claim")
+    tab.type("Earlier leaf", "A")
+    tab.type("Later leaf", "ms c")
+    tab.click(css("[role=option]", text: "C"))
+    expect drawn(tab, "The run") == ["A", "C", "B"]
+    tab.click("Swap leaves")
+    expect tab.value("Earlier leaf") == "C"
+      and drawn(tab, "The run") == ["C", "A", "1 missing", "B"]
+    tab.click("Swap leaves")
+    tab.type("How many leaves later", "2")
+    expect tab.is_visible("That leaves room for 1 leaf between them.")
+    expect tab.texts(css("h3")) == ["Contradicts #1"] and statuses(ed).size == 1
+
+    tab.type("Kind of evidence", "Old foliation")
+    tab.type("Evidence", "They're numbered 4 and 6.")
+    tab.click("Propose it")
+    expect tab.address() == "/claims/2" and tab.texts(css("h1")) == ["C comes 2 leaves after A"]
+    expect tab.texts(css(".evidence :is(small, p)"))
+      == ["Old foliation", "They're numbered 4 and 6."]
+  })
+}
+
+test "a mistake in a new claim is explained, and the evidence survives a reload" with test_tabs {
+  play(() => {
+    ann = joined("ann")
+    _ = add_leaves(ann, "A B")
+    tab = ann.open_tab("/manuscripts/1/new-claim?earlier=1&later=1")
+    tab.type("Evidence", "A long argument.")
+    tab.click("Propose it")
+    expect tab.is_visible("Choose two different leaves.")
+    tab.type("Later leaf", "B")
+    tab.type("How many leaves later", "9000")
+    tab.click("Propose it")
+    expect tab.is_visible("Enter a whole number from 1 to 5,000.")
+    tab.reload()
+    expect tab.value("Evidence") == "A long argument." and statuses(ann).is_empty()
+  })
+}
+
+test "a withdrawn claim can be proposed again, with its leaves' facing words" with test_tabs {
+  play(() => {
+    ann = joined("ann")
+    book = add_manuscript(ann)
+    for name in ["A", "B"] {
+      details = records.LeafDetails {
+        ..leaf_named(name),
+        first_words: "{name} first",
+        last_words: "{name} last",
+      }
+
+      _ = ann.send(Server.leaves.add(book, details))
+    }
+
+    ann.send(Server.claims.withdraw(propose(ann, 2, 1, 3)))
+    tab = ann.open_tab("/claims/1")
+    tab.click("Propose it again")
+    expect tab.texts(css(".preview h2")) == ["A comes 3 leaves after B"]
+    expect tab.texts(css(".opening p")) == ["B last", "2 leaves between", "A first"]
   })
 }

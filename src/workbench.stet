@@ -13,6 +13,8 @@ pub data LeafLabel {
   collection: Text,
   shelfmark: Text,
   contents: Text,
+  first_words: Text,
+  last_words: Text,
   is_removed: Bool,
 }
 
@@ -50,8 +52,18 @@ pub fn load(db: State, user: User, id: Int) -> Workbench {
 }
 
 fn label(id: LeafId, leaf: Leaf) -> LeafLabel {
-  records.LeafDetails { name, collection, shelfmark, contents, .. } = leaf.details
-  LeafLabel { id, name, collection, shelfmark, contents, is_removed: leaf.is_removed }
+  records.LeafDetails { name, collection, shelfmark, contents, first_words, last_words, .. } =
+    leaf.details
+  LeafLabel {
+    id,
+    name,
+    collection,
+    shelfmark,
+    contents,
+    first_words,
+    last_words,
+    is_removed: leaf.is_removed,
+  }
 }
 
 pub fn line(db: State, id: ClaimId, saved: Claim) -> ClaimLine {

@@ -8,6 +8,7 @@ import ./claim_screen
 import ./home_screen
 import ./leaf_screen
 import ./leaves_screen
+import ./new_claim_screen
 import ./people_screen
 import ./reset_screens
 import ./runs_screen

@@ -30,7 +30,7 @@
 
 .bracket { position: relative; margin: 3px 5px 0; border: 1.5px solid var(--muted-foreground); border-top: 0; border-radius: 0 0 8px 8px; pointer-events: none }
 .bracket > * { position: absolute; z-index: 1; inset: 100% auto auto 50%; translate: -50% -50%; padding-inline: .25rem; background: var(--card); font-size: .75rem; font-weight: 600; line-height: 1.2; text-decoration: none; white-space: nowrap; pointer-events: auto }
-.bracket.own { border-color: var(--mark); border-style: dashed; color: var(--mark) }
+.bracket.own { margin-inline: 0; border-color: var(--mark); border-style: dashed; color: var(--mark) }
 
 /* Without their brackets, the leaves of a long run can wrap like words. */
 .chart.wrapped { padding-bottom: .4rem }

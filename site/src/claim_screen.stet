@@ -1,12 +1,13 @@
 // One claim, with its evidence, how it stands against the accepted ones, and its record.
 import widgets/dialog
-import ../../share/link { ClaimId }
+import ../../share/link { ClaimId, Link }
 import ../../src/claims { ClaimPage }
 import ./claim_parts { EventText, StatusBadge }
 import ./desk { Desk }
 import ./finding_view { FindingView, SupportView }
 import ./layout { Shell }
 import ./manuscript_header { BackToManuscript }
+import ./opening { Opening }
 import ./ruling_forms { RetireButton, RulingForm }
 
 view ClaimScreen(id: ClaimId) at "/claims/{id}" in Shell {
@@ -23,10 +24,20 @@ view ClaimScreen(id: ClaimId) at "/claims/{id}" in Shell {
     </hgroup>
     if @page.may_withdraw { <WithdrawButton id={id}/> }
     if @page.may_rule and @line.status is :accepted { <RetireButton id={id}/> }
+    if @line.status is not (:open | :accepted) {
+      Link { earlier, later, distance, .. } = @line.link
+      <a
+        class="button"
+        href="/manuscripts/{@page.bench.id}/new-claim?earlier={earlier}&later={later}&distance={distance}"
+      >
+        "Propose it again"
+      </a>
+    }
   </header>
   <div class="sides">
     <div class="stack">
       <Evidence page={@page} kind={@line.kind.label}/>
+      <Opening desk={@desk} link={@line.link}/>
       match @line.status {
         :open => <FindingView desk={@desk} link={@line.link}/>
         :accepted => <SupportView desk={@desk} link={@line.link}/>

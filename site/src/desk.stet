@@ -33,6 +33,12 @@ pub fn Desk.name(self, id: LeafId) -> Text { @leaves[id].name }
 
 pub fn Desk.listed(self) -> List<LeafLabel> { @bench.leaves.filter(leaf => not leaf.is_removed) }
 
+// Reads an id that came from a field or an address, and returns none unless its leaf is listed.
+pub fn Desk.listed_id(self, typed: Str) -> LeafId? {
+  leaf = try @leaves.get(try typed.to_int())
+  if leaf.is_removed { none } else { leaf.id }
+}
+
 pub fn Desk.runs(self) -> List<Run> { runs.all(@placing, @listed().map(leaf => leaf.id)) }
 
 // ## What if
@@ -73,7 +79,7 @@ pub fn Desk.clash_sentence(self, link: Link, contradiction: Contradiction) -> Te
   }
 
   known = @placing.place(link.later).offset - @placing.place(link.earlier).offset
-  "It would put {@name(link.later)} in two positions, since that already comes {relation(known)} {@name(link.earlier)}."
+  "It would put {@name(link.later)} in two positions, since the accepted claims have it {relation(known)} {@name(link.earlier)}."
 }
 
 table relation(offset: Int) -> Text {

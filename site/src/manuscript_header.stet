@@ -18,6 +18,9 @@ pub view ManuscriptHeader(bench: Workbench, section: Section) {
         <Icon name={icons.pencil}/>"Edit"
       </button>
     }
+    <a class="button primary" href="/manuscripts/{bench.id}/new-claim">
+      <Icon name={icons.link}/>"Make a claim"
+    </a>
   </header>
   <nav class="sections" aria-label="This manuscript">
     <a href="/manuscripts/{bench.id}" aria-current={if section is :runs { "page" }}>

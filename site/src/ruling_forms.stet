@@ -15,7 +15,8 @@ pub view RulingForm(desk: Desk, link: Link) {
   live in_the_way = objections(desk, link)
 
   // Another editor may have retired some of these meanwhile, or cleared the way without them.
-  live retiring = @ticked.filter(id => not @in_the_way.is_empty() and desk.line(id).status is :accepted).sorted()
+  live retiring =
+    @ticked.filter(id => not @in_the_way.is_empty() and desk.line(id).status is :accepted).sorted()
   live cleared = desk.without(@retiring)
   live remaining = objections(@cleared, link)
 
@@ -55,7 +56,11 @@ pub view RulingForm(desk: Desk, link: Link) {
     <TextArea label="Reason" name="reason" placeholder="Needed if you reject or retire a claim"/>
     <div class="row">
       <button class="primary" name="choice" value="accept" disabled={not @remaining.is_empty()}>
-        if @retiring.is_empty() { "Accept" } else { "Accept, and retire {wording.claim_numbers(@retiring)}" }
+        if @retiring.is_empty() {
+          "Accept"
+        } else {
+          "Accept, and retire {wording.claim_numbers(@retiring)}"
+        }
       </button>
       <button name="choice" value="reject">"Reject"</button>
     </div>

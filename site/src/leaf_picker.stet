@@ -1,0 +1,46 @@
+// A field that finds one of a manuscript's leaves by its name, shelfmark or contents.
+import editing { Draft }
+import locale
+import text_search
+import widgets/combobox
+import widgets/combobox { Option }
+import ../../src/workbench { LeafLabel }
+import ./desk { Desk }
+
+const most_options = 100
+
+pub view LeafPicker(label: Str, desk: Desk, edit value: Draft<Text?>) {
+  var search = ""
+  live chosen = desk.listed_id(@value.value() else "").map(id => option_for(desk.leaf(id)))
+
+  <div>
+    <label>
+      {label}
+      <combobox.SelectField
+        value={edit @value}
+        options={options(desk, @search)}
+        saved={@chosen}
+        placeholder="Name, shelfmark or contents"
+        not_an_option="Choose one of the listed leaves."
+        required
+        on.search={@search = value}
+      />
+    </label>
+  </div>
+}
+
+fn options(desk: Desk, search: Str) -> List<Option> {
+  var found = desk.listed().filter(leaf => {
+    described = "{option_for(leaf).label} {leaf.collection} {leaf.shelfmark}"
+    search.words().list().all(word => text_search.contains(described, word))
+  })
+
+  locale.sort_by(edit found, leaf => leaf.name)
+  found.truncate(most_options)
+  found.map(leaf => option_for(leaf))
+}
+
+fn option_for(leaf: LeafLabel) -> Option {
+  label = if leaf.contents.is_blank() { leaf.name } else { "{leaf.name} ({leaf.contents})" }
+  Option { value: "{leaf.id}", label }
+}

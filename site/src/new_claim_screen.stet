@@ -1,0 +1,139 @@
+// The form for a new claim, which is tested against the accepted ones as it's typed.
+import calls
+import drafts
+import editing { Draft }
+import icons { Icon }
+import router
+import ../../share/link { Distance, LeafId, Link }
+import ../../share/terms { EvidenceKind }
+import ../../src/claims { Evidence, Source, Statement }
+import ./desk { Desk }
+import ./finding_view { FindingView }
+import ./layout { Field, Shell, TextArea }
+import ./leaf_picker { LeafPicker }
+import ./manuscript_header { BackToManuscript }
+import ./opening { Opening }
+import ../../src/workbench
+
+// A picker holds its leaf's id as text.
+data Typed {
+  earlier: Text?,
+  later: Text?,
+  distance: Distance = 1,
+  kind: EvidenceKind = :text,
+  evidence: Evidence,
+  source: Source = "",
+}
+
+// A link can fill in the leaves and the distance.
+view NewClaimScreen(
+  id: Int,
+  earlier: LeafId? = none,
+  later: LeafId? = none,
+  distance: Int = 1,
+) at "/manuscripts/{id}/new-claim" in Shell {
+  live bench = await Server.workbench.get(id)
+  live desk = Desk(@bench)
+  var draft = Draft<Typed>.blank().preset((edit new) => {
+    new.earlier.set(earlier.map(leaf => "{leaf}"))
+    new.later.set(later.map(leaf => "{leaf}"))
+    new.distance.set(Distance.of(distance) else 1)
+  })
+
+  live link = link_so_far(@desk, @draft)
+
+  fn swap() {
+    (first, second) = (@draft.earlier.value(), @draft.later.value())
+    @draft.earlier.set(second)
+    @draft.later.set(first)
+  }
+
+  <title>"Make a claim · {@bench.details.title}"</title>
+  <BackToManuscript bench={@bench}/>
+  <h1>"Make a claim"</h1>
+  <div class="desk">
+    <form
+      edits={edit @draft}
+      key={id}
+      on.submit={
+        claim_id = await propose(id, form)
+        form.reset()
+        router.push("/claims/{claim_id}")
+      }
+    >
+      <LeafPicker label="Earlier leaf" desk={@desk} value={edit @draft.earlier}/>
+      <LeafPicker label="Later leaf" desk={@desk} value={edit @draft.later}/>
+      <div class="distance">
+        <Field
+          label="How many leaves later"
+          type="number"
+          min="1"
+          value={edit @draft.distance}
+          required
+        />
+        <button type="button" class="ghost" on.click={swap()}>
+          <Icon name={icons.arrow_up_down}/>"Swap leaves"
+        </button>
+        <small class="muted">{between(@draft.distance.value() else 1)}</small>
+      </div>
+      <label>
+        "Kind of evidence"
+        <select value={edit @draft.kind}>
+          for kind in EvidenceKind.all { <option value={kind.name}>{kind.label}</option> }
+        </select>
+      </label>
+      <TextArea label="Evidence" value={edit @draft.evidence} required/>
+      <Field label="Source, if it's published" value={edit @draft.source}/>
+      <drafts.Autosave name="new claim"/>
+      <footer>
+        <small class="muted">"It can be withdrawn, but not reworded."</small>
+        <button class="primary">"Propose it"</button>
+      </footer>
+    </form>
+    <Preview desk={@desk} link={@link}/>
+  </div>
+}
+
+view Preview(desk: Desk, link: Link?) {
+  <div class="stack preview">
+    if link is some(tested) {
+      <h2>{desk.sentence(tested)}</h2>
+      <FindingView desk={desk} link={tested}/>
+      <Opening desk={desk} link={tested}/>
+    } else {
+      <div class="empty">
+        <p>
+          "Choose two different leaves, and you'll see here how the claim stands against the accepted ones. Nothing is saved until you propose it."
+        </p>
+      </div>
+    }
+  </div>
+}
+
+// Claims are numbered from 1, so this one goes by 0 until it's saved.
+fn link_so_far(desk: Desk, draft: Draft<Typed>) -> Link? {
+  earlier = try desk.listed_id(try draft.earlier.value())
+  later = try desk.listed_id(try draft.later.value())
+  if earlier == later { return none }
+  Link { id: 0, earlier, later, distance: try draft.distance.value() }
+}
+
+table between(distance: Int) -> Text {
+  1    => "1 means directly after."
+  2    => "That leaves room for 1 leaf between them."
+  else => "That leaves room for {(distance - 1).with_commas()} leaves between them."
+}
+
+fn propose(manuscript_id: Int, typed: Typed) -> Int {
+  earlier = typed.earlier?.to_int() else fail calls.invalid("Choose a leaf.", field: "earlier")
+  later = typed.later?.to_int() else fail calls.invalid("Choose a leaf.", field: "later")
+  Typed { distance, kind, evidence, source, .. } = typed
+  await Server.claims.propose(manuscript_id, Statement {
+    earlier,
+    later,
+    distance,
+    kind,
+    evidence,
+    source,
+  })
+}
