@@ -2,6 +2,7 @@
 import ./link { Binding, ClaimId, LeafId, Link, is_possible, obeys, obeys_all }
 import ./placing { Clash, Placing }
 import ./walk { Paths, Walk }
+import ./wording
 
 // A walk that comes back to its first leaf at another position, or to its first position at another
 // leaf.
@@ -92,4 +93,16 @@ pub fn Finding.named_claims(self, own: ClaimId) -> List<ClaimId> {
   }
 
   ids.sorted()
+}
+
+// A finding in one line.
+pub data Verdict { is_contradiction: Bool, text: Text }
+
+pub fn Finding.verdict(self, own: ClaimId) -> Verdict {
+  named = wording.claim_numbers(@named_claims(own))
+  match self {
+    :joins => Verdict { is_contradiction: false, text: "Fits the accepted claims" }
+    :follows(_) => Verdict { is_contradiction: false, text: "Already follows from {named}" }
+    :contradicts(_) => Verdict { is_contradiction: true, text: "Contradicts {named}" }
+  }
 }

@@ -29,6 +29,8 @@ h2 { font-family: var(--font-heading); font-size: 1.25rem }
 /* Forms and text */
 dialog.roomy { width: 44rem }
 .pair { display: grid; grid-template-columns: repeat(auto-fit, minmax(min(15rem, 100%), 1fr)); gap: 1rem }
+a.quiet { color: inherit; text-decoration: none }
+a.quiet:hover { text-decoration: underline }
 .prose { max-width: 70ch; white-space: pre-wrap; overflow-wrap: anywhere }
 .quoted { font-family: var(--font-heading); font-size: 1.1em; font-style: italic }
 

@@ -8,6 +8,7 @@ import ./leaves
 import ./manuscripts
 import ./people
 import ./reset
+import ./review
 import ./rulings
 import ./sample
 import ./state { database }
@@ -28,6 +29,7 @@ pub fn add(edit router: backend.Router) {
   manuscripts.add_routes(edit router)
   people.add_routes(edit router)
   reset.add_routes(edit router)
+  review.add_routes(edit router)
   rulings.add_routes(edit router)
   sample.add_routes(edit router)
   workbench.add_routes(edit router)

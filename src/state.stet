@@ -44,11 +44,16 @@ pub LeafIndexes is store.Indexes<LeafId, Leaf> {
   }
 }
 
-pub data ClaimIndexes { manuscript: store.Index<Int>, leaf: store.Index<LeafId> }
+pub data ClaimIndexes {
+  manuscript: store.Index<Int>,
+  open: store.Index<Int>,
+  leaf: store.Index<LeafId>,
+}
 
 pub ClaimIndexes is store.Indexes<ClaimId, Claim> {
   fn add_keys(edit self, _id: ClaimId, saved: Claim) {
     @manuscript.add(saved.manuscript_id)
+    if saved.standing is :open { @open.add(saved.manuscript_id) }
     @leaf.add(saved.statement.earlier)
     @leaf.add(saved.statement.later)
   }

@@ -5,12 +5,14 @@ import site
 import ./layout { Doorway }
 import ./account_screen
 import ./claim_screen
+import ./claims_screen
 import ./home_screen
 import ./leaf_screen
 import ./leaves_screen
 import ./new_claim_screen
 import ./people_screen
 import ./reset_screens
+import ./review_screen
 import ./runs_screen
 import ./sign_in { SignInForm }
 

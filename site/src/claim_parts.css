@@ -1,5 +1,4 @@
-.claim-link { color: inherit; text-decoration: none }
-.claim-link:hover { text-decoration: underline }
+.status { white-space: normal }
 .claim-link b { color: var(--primary-text) }
 p { margin: 0 }
 .reason { margin-top: .3rem; font-style: italic }

@@ -1,6 +1,7 @@
 // Small pieces that appear wherever a claim does.
 import locale
-import ../../share/link { ClaimId, Link }
+import ../../share/finding { Verdict }
+import ../../share/link { ClaimId }
 import ../../share/terms { Status }
 import ../../src/history { Event }
 import ./desk { Desk }
@@ -14,8 +15,18 @@ table tone(status: Status) -> Literal {
 
 pub view StatusBadge(status: Status) { <span class="badge {tone(status)}">{status.label}</span> }
 
-pub view ClaimLink(desk: Desk, link: Link) {
-  <a class="claim-link" href="/claims/{link.id}"><b>"#{link.id}"</b>" {desk.sentence(link)}"</a>
+pub view VerdictText(verdict: Verdict) {
+  <span
+    class="status"
+    class.danger={verdict.is_contradiction}
+    class.success={not verdict.is_contradiction}
+  >
+    {verdict.text}
+  </span>
+}
+
+pub view ClaimLink(id: ClaimId, sentence: Str) {
+  <a class="claim-link quiet" href="/claims/{id}"><b>"#{id}"</b>" {sentence}"</a>
 }
 
 pub view ClaimList(desk: Desk, ids: [ClaimId], ...ul) {
@@ -24,7 +35,7 @@ pub view ClaimList(desk: Desk, ids: [ClaimId], ...ul) {
       line = desk.line(id)
       <li>
         <div>
-          <ClaimLink desk={desk} link={line.link}/>
+          <ClaimLink id={id} sentence={desk.sentence(line.link)}/>
           <small>"{line.kind.label} · {line.author}"</small>
         </div>
         <StatusBadge status={line.status}/>

@@ -4,6 +4,7 @@ import ../../share/link { ClaimId, LeafId, Link }
 import ../../share/placing { Placing }
 import ../../share/runs
 import ../../share/runs { Run }
+import ../../share/wording
 import ../../src/workbench { ClaimLine, LeafLabel, Workbench }
 
 pub type Desk {
@@ -69,7 +70,7 @@ pub fn Desk.rivals(self, link: Link) -> List<ClaimId> {
 // ## In words
 
 pub fn Desk.sentence(self, link: Link) -> Text {
-  "{@name(link.later)} comes {relation(link.distance)} {@name(link.earlier)}"
+  wording.sentence(@name(link.later), link.distance, @name(link.earlier))
 }
 
 pub fn Desk.clash_sentence(self, link: Link, contradiction: Contradiction) -> Text {
@@ -79,14 +80,7 @@ pub fn Desk.clash_sentence(self, link: Link, contradiction: Contradiction) -> Te
   }
 
   known = @placing.place(link.later).offset - @placing.place(link.earlier).offset
-  "It would put {@name(link.later)} in two positions, since the accepted claims have it {relation(known)} {@name(link.earlier)}."
-}
-
-table relation(offset: Int) -> Text {
-  1    => "directly after"
-  -1   => "directly before"
-  2..  => "{offset.with_commas()} leaves after"
-  else => "{offset.abs().with_commas()} leaves before"
+  "It would put {@name(link.later)} in two positions, since the accepted claims have it {wording.relation(known)} {@name(link.earlier)}."
 }
 
 // A run goes by its ends, since a number would suggest an order.

@@ -13,24 +13,21 @@ import ./desk { Desk }
 pub view FindingView(desk: Desk, link: Link) {
   live found = finding.examine(desk.placing, link)
   live named = @found.named_claims(link.id)
+  live headline = @found.verdict(link.id).text
 
   <div class="card stack finding">
     match @found {
       :joins => {
-        <Headline icon={icons.circle_check} class="success">"Fits the accepted claims"</Headline>
+        <Headline icon={icons.circle_check} class="success">{@headline}</Headline>
         <JoinedRun desk={desk} link={link}/>
       }
       :follows(_) => {
-        <Headline icon={icons.equal} class="primary">
-          "Already follows from {wording.claim_numbers(@named)}"
-        </Headline>
+        <Headline icon={icons.equal} class="primary">{@headline}</Headline>
         <p>"It would move no leaf, but would be more evidence for this order."</p>
         <Excerpt desk={desk} link={link} run={Run.around(desk.placing, link.earlier)}/>
       }
       :contradicts(contradictions) => {
-        <Headline icon={icons.triangle_alert} class="danger">
-          "Contradicts {wording.claim_numbers(@named)}"
-        </Headline>
+        <Headline icon={icons.triangle_alert} class="danger">{@headline}</Headline>
         <Contradictions desk={desk} link={link} found={contradictions}/>
       }
     }

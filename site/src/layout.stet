@@ -6,6 +6,7 @@ import widgets/dialog
 import widgets/toasts
 import widgets/tooltips
 import ../../src/account
+import ../../src/review
 import ./sign_in { SignInAgain }
 
 // Goes around every screen.
@@ -37,6 +38,7 @@ pub view Doorway(children: view()) in Layout {
 // Goes around the screens that need an account.
 pub view Shell(children: view()) in Layout {
   live me = await Server.account.me()
+  live waiting = await Server.review.count()
   live section = router.segments().first() else ""
 
   // Shows what other people have done meanwhile.
@@ -48,6 +50,10 @@ pub view Shell(children: view()) in Layout {
       <nav aria-label="Main">
         <a href="/" aria-current={if @section == "" { "page" }}>
           <Icon name={icons.library}/>"Manuscripts"
+        </a>
+        <a href="/review" aria-current={if @section == "review" { "page" }}>
+          <Icon name={icons.scale}/>"Open claims"
+          if @waiting > 0 { <span class="badge">"{@waiting}"</span> }
         </a>
         if @me.role is not :scholar {
           <a href="/people" aria-current={if @section == "people" { "page" }}>

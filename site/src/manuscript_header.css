@@ -6,3 +6,4 @@ h1 { overflow-wrap: anywhere }
 
 .back { display: flex; align-items: center; gap: .4rem; width: fit-content; color: var(--muted-foreground); text-decoration: none }
 .back:hover { color: var(--foreground) }
+.sections .badge { margin-inline-start: .4rem }

@@ -3,9 +3,10 @@ import icons { Icon }
 import ../../src/workbench { Workbench }
 import ./manuscript_forms { ManuscriptEditor }
 
-pub type Section = runs | leaves
+pub type Section = runs | leaves | claims
 
 pub view ManuscriptHeader(bench: Workbench, section: Section) {
+  live open_count = bench.claims.count(line => line.status is :open)
   var is_editing = false
 
   <header>
@@ -28,6 +29,10 @@ pub view ManuscriptHeader(bench: Workbench, section: Section) {
     </a>
     <a href="/manuscripts/{bench.id}/leaves" aria-current={if section is :leaves { "page" }}>
       "Leaves"
+    </a>
+    <a href="/manuscripts/{bench.id}/claims" aria-current={if section is :claims { "page" }}>
+      "Claims"
+      if @open_count > 0 { <span class="badge primary">"{@open_count} open"</span> }
     </a>
   </nav>
   if @is_editing {

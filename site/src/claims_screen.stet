@@ -1,0 +1,71 @@
+// A table of all of a manuscript's claims, with the open ones first.
+import fields
+import locale
+import extra/data_table { DataTable }
+import ../../share/finding
+import ../../share/finding { Verdict }
+import ../../share/link { ClaimId }
+import ../../share/terms { Status }
+import ../../src/workbench { ClaimLine }
+import ./claim_parts { StatusBadge, VerdictText }
+import ./desk { Desk }
+import ./layout { Shell }
+import ./manuscript_header { ManuscriptHeader }
+
+data ClaimRow {
+  id: ClaimId,
+  sentence: Text,
+  status: Status,
+  verdict: Verdict?,
+  kind: Text,
+  author: Text,
+  proposed_at: Moment,
+}
+
+ClaimRow is fields.Fields
+
+view ClaimsScreen(id: Int) at "/manuscripts/{id}/claims" in Shell {
+  live bench = await Server.workbench.get(id)
+  live desk = Desk(@bench)
+  live rows = @bench.claims.reversed().map(line => row_for(@desk, line))
+  live statuses = Status.all.map(it => data_table.FilterOption { value: it.name, label: it.label })
+  live columns = [
+    data_table.column("sentence", "Claim", sortable: false, cell_class: "wrap", also_shows: ["id"]),
+    data_table.column("status", "Status", options: @statuses),
+    data_table.column("verdict.text", "Against accepted claims", cell_class: "wrap"),
+    data_table.column("kind", "Evidence", filter: true),
+    data_table.column("author", "Author", filter: true),
+    data_table.column("proposed_at", "Proposed"),
+  ]
+  live table = data_table.table(@rows, row => "{row.id}", @columns, default_sort: "status")
+
+  <title>"Claims · {@bench.details.title}"</title>
+  <ManuscriptHeader bench={@bench} section={:claims}/>
+  <DataTable table={@table} label="Claims" empty="No claims have been made yet.">
+    view cell(row, field) {
+      match field {
+        "sentence" => <a class="row-link" href="/claims/{row.id}">"#{row.id} {row.sentence}"</a>
+        "status" => <StatusBadge status={row.status}/>
+        "verdict.text" => if row.verdict is some(verdict) { <VerdictText verdict={verdict}/> }
+        "proposed_at" => "{locale.moment_date(row.proposed_at)}"
+        else => "{@table.cell_text(row, field)}"
+      }
+    }
+  </DataTable>
+}
+
+fn row_for(desk: Desk, line: ClaimLine) -> ClaimRow {
+  ClaimRow {
+    id: line.link.id,
+    sentence: desk.sentence(line.link),
+    status: line.status,
+    verdict: if line.status is :open {
+      finding.examine(desk.placing, line.link).verdict(line.link.id)
+    } else {
+      none
+    },
+    kind: line.kind.label,
+    author: line.author,
+    proposed_at: line.proposed_at,
+  }
+}
