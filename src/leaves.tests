@@ -1,10 +1,11 @@
 import tasks
 import test_tabs { css }
 import server/scenarios
-import ./account { joined }
-import ./fixtures { add_leaves, add_manuscript, leaf_named }
+import ./account { joined, signed_in }
+import ./fixtures { add_leaves, add_manuscript, establish, leaf_named, propose }
 import ./main { play }
 import ./people { invited }
+import ./workbench { drawn }
 import ./manuscripts
 import ./workbench
 
@@ -107,5 +108,26 @@ test "a scholar lists a leaf, is told of a duplicate, and edits and removes one"
     tab.click("Remove the leaf")
     expect tab.texts(css("tbody a")) == ["B"]
     expect not joined("bo").open_tab("/leaves/1").is_visible("Edit")
+  })
+}
+
+test "a leaf is shown with its run and with the claims about it" with test_tabs {
+  play(() => {
+    ed = signed_in("admin")
+    _ = add_leaves(ed, "A B C D")
+    establish(ed, [(3, 1, 2), (1, 4, 1)])
+    _ = propose(ed, 2, 3)
+    tab = ed.open_tab("/manuscripts/1/leaves")
+    expect tab.texts(css("tbody td:last-child")) == ["C to D", "Loose", "C to D", "C to D"]
+
+    tab.click("C")
+    expect drawn(tab, "The run") == ["C", "1 missing", "A", "D"]
+      and tab.texts(css(".marked b")) == ["C"]
+    expect tab.texts(css(".claim-link"))
+      == ["#1 A comes 2 leaves after C", "#3 C comes directly after B"]
+    tab.click("Claim what came before")
+    expect tab.value("Later leaf") == "C" and tab.value("Earlier leaf") == ""
+    tab.visit("/leaves/2")
+    expect tab.is_visible("A loose leaf")
   })
 }

@@ -1,16 +1,43 @@
 // The books that are being put back together.
 import calls { Edit, Seen }
 import server/backend { User }
+import ../share/runs
+import ../share/runs { Run, Tally }
 import ./access
 import ./records { Manuscript }
 import ./state { State }
 
 pub type ManuscriptDetails = records.ManuscriptDetails
 
-pub data Overview { key id: Int, details: ManuscriptDetails }
+// `longest_run` has the offset of each of that run's leaves.
+pub data Overview {
+  key id: Int,
+  title: Text,
+  origin: Text,
+  tally: Tally,
+  longest_run: List<Int>,
+  open_claims: Int,
+}
 
 export query list(_user: User, db: State) -> List<Overview> {
-  db.manuscripts.all().map(row => Overview { id: row.key(), details: row.value().details })
+  db.manuscripts.all().map(row => overview(db, row.key(), row.value().details))
+}
+
+fn overview(db: State, id: Int, details: ManuscriptDetails) -> Overview {
+  pieces = runs.all(db.placing(id), db.listed_leaves(id))
+  Overview {
+    id,
+    title: details.title,
+    origin: details.origin,
+    tally: runs.tally(pieces),
+    longest_run: longest_run(pieces),
+    open_claims: db.claims.count_by(it => it.open, id),
+  }
+}
+
+fn longest_run(pieces: [Run]) -> List<Int> {
+  longest = pieces.max_by(run => run.spots.size) else return []
+  if longest.is_loose() { [] } else { longest.spots.map(spot => spot.offset) }
 }
 
 export mutation add(user: User, edit db: State, details: ManuscriptDetails) -> Int {
@@ -42,11 +69,11 @@ export mutation delete(user: User, edit db: State, id: Int, seen: Seen<Manuscrip
     fail calls.invalid("Claims have been made about this manuscript, so it's kept for the record.")
   }
 
-  for leaf_id in db.leaves.all_with_key(it => it.manuscript, id).keys() {
-    if not access.leaf(db, leaf_id).is_removed {
-      fail calls.invalid("This manuscript isn't empty. Remove its leaves first.")
-    }
+  if not db.listed_leaves(id).is_empty() {
+    fail calls.invalid("This manuscript isn't empty. Remove its leaves first.")
+  }
 
+  for leaf_id in db.leaves.all_with_key(it => it.manuscript, id).keys() {
     db.leaves.remove(leaf_id)
   }
 

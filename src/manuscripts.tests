@@ -1,8 +1,9 @@
 import test_tabs { css, open_tab }
 import server/scenarios { anonymous }
-import ./account { join_by_form, joined }
-import ./fixtures { add_manuscript }
+import ./account { join_by_form, joined, signed_in }
+import ./fixtures { add_leaves, add_manuscript, establish, leaf_named, propose }
 import ./main { play }
+import ./leaves
 
 with scenarios
 
@@ -37,5 +38,20 @@ test "whoever added a manuscript can rename it and delete it" with test_tabs {
     tab.click("Delete")
     tab.click("Delete it")
     expect tab.address() == "/" and tab.count(css(".shelf li")) == 0
+  })
+}
+
+test "each manuscript's card says how far it has got" with test_tabs {
+  play(() => {
+    ed = signed_in("admin")
+    _ = (add_leaves(ed, "A B C D E F G"), add_manuscript(ed, "A Missal"))
+    ed.send(Server.leaves.remove(7, Seen.of(leaf_named("G"))))
+    establish(ed, [(1, 2, 1), (3, 4, 1), (4, 5, 3)])
+    _ = propose(ed, 5, 6)
+    tab = ed.open_tab("/")
+    expect tab.texts(css(".shelf h2")) == ["A Missal", "The Ely Psalter"]
+    expect tab.texts(css(".summary > *"))
+      == ["0 leaves · 0 runs · 0 loose", "6 leaves · 2 runs · 1 loose", "1 open claim"]
+    expect (tab.count(css(".miniature i")), tab.count(css(".miniature .missing"))) == (5, 2)
   })
 }

@@ -191,6 +191,13 @@ pub fn State.placing(self, manuscript_id: Int) -> Placing {
     else panic("the invariants keep accepted claims in agreement")
 }
 
+pub fn State.listed_leaves(self, manuscript_id: Int) -> List<LeafId> {
+  @leaves
+    .all_with_key(it => it.manuscript, manuscript_id)
+    .keys()
+    .filter(id => @leaves.get(id)?.is_removed == false)
+}
+
 pub fn State.claims_about(self, leaf: LeafId) -> List<Claim> {
   @claims.all_with_key(it => it.leaf, leaf).values()
 }

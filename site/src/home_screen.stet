@@ -1,5 +1,6 @@
 // The first screen lists the manuscripts.
 import icons { Icon }
+import locale
 import router
 import ../../src/account
 import ../../src/manuscripts { Overview }
@@ -38,16 +39,44 @@ view Home() at "/" in Shell {
     </div>
   }
   <ul class="shelf">
-    for book in @books { <ManuscriptCard book={book}/> }
+    for book in by_title(@books) { <ManuscriptCard book={book}/> }
   </ul>
   if @is_adding { <NewManuscript on.close={@is_adding = false}/> }
+}
+
+fn by_title(books: [Overview]) -> List<Overview> {
+  var sorted: List<Overview> = books
+  locale.sort_by(edit sorted, book => book.title)
+  sorted
 }
 
 view ManuscriptCard(book: Overview) {
   <li class="card stack">
     <hgroup>
-      <h2><a href="/manuscripts/{book.id}">{book.details.title}</a></h2>
-      <p>{book.details.origin}</p>
+      <h2><a href="/manuscripts/{book.id}">{book.title}</a></h2>
+      <p>{book.origin}</p>
     </hgroup>
+    if not book.longest_run.is_empty() { <Miniature offsets={book.longest_run}/> }
+    <div class="row summary">
+      <small class="muted">
+        "{book.tally.leaves.with_noun("leaf", "leaves")} · {book.tally.runs.with_noun("run", "runs")} · {book.tally.loose} loose"
+      </small>
+      if book.open_claims > 0 {
+        <span class="badge primary end">
+          {book.open_claims.with_noun("open claim", "open claims")}
+        </span>
+      }
+    </div>
   </li>
+}
+
+// No card has room for more positions than this.
+const miniature_width = 30
+
+view Miniature(offsets: [Int]) {
+  live positions = min((offsets.last() else 0) + 1, miniature_width)
+
+  <div class="miniature" role="img" aria-label="The longest run has {offsets.size} leaves">
+    for offset in 0..@positions { <i class.missing={not offsets.has(offset)}></i> }
+  </div>
 }

@@ -4,7 +4,12 @@ import icons { Icon }
 import router
 import widgets/dialog
 import ../../share/link { LeafId }
+import ../../share/runs { Run }
 import ../../src/leaves { LeafPage }
+import ./chart
+import ./chart_view { ChartView }
+import ./claim_parts { ClaimList }
+import ./desk { Desk }
 import ./layout { Shell }
 import ./leaf_forms { LeafEditor }
 import ./manuscript_header { BackToManuscript }
@@ -12,6 +17,7 @@ import ./manuscript_header { BackToManuscript }
 view LeafScreen(id: LeafId) at "/leaves/{id}" in Shell {
   live page = await Server.leaves.get(id)
   live leaf = @page.details
+  live desk = Desk(@page.bench)
 
   <title>"{@leaf.name} · {@page.bench.details.title}"</title>
   <BackToManuscript bench={@page.bench}/>
@@ -34,6 +40,44 @@ view LeafScreen(id: LeafId) at "/leaves/{id}" in Shell {
     <Fact label="Notes" text={@leaf.notes} class="prose"/>
     <Fact label="Listed by" text={@page.added_by}/>
   </dl>
+  if not @page.is_removed { <Placement desk={@desk} id={id}/> }
+  <ClaimsAbout desk={@desk} id={id}/>
+}
+
+view Placement(desk: Desk, id: LeafId) {
+  live run = Run.around(desk.placing, id)
+
+  <div class="card stack placement">
+    if @run.is_loose() {
+      <h2>"A loose leaf"</h2>
+      <p class="muted">"No accepted claim places it yet."</p>
+    } else {
+      <h2>"In the run {desk.run_name(@run)}"</h2>
+      <ChartView
+        desk={desk}
+        chart={chart.excerpt(@run, desk.placing.links, [id])}
+        marked={[id]}
+        aria-label="The run"
+      />
+    }
+    <div class="row">
+      <a class="button" href="/manuscripts/{desk.bench.id}/new-claim?later={id}">
+        "Claim what came before"
+      </a>
+      <a class="button" href="/manuscripts/{desk.bench.id}/new-claim?earlier={id}">
+        "Claim what came after"
+      </a>
+    </div>
+  </div>
+}
+
+view ClaimsAbout(desk: Desk, id: LeafId) {
+  live about = desk.bench.claims.filter(line => line.link.earlier == id or line.link.later == id)
+
+  if not @about.is_empty() {
+    <h2>"Claims about this leaf"</h2>
+    <ClaimList desk={desk} ids={@about.map(line => line.link.id)}/>
+  }
 }
 
 view Fact(label: Str, text: Str, ...dd) {

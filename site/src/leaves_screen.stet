@@ -4,22 +4,32 @@ import icons { Icon }
 import extra/data_table { DataTable }
 import ../../share/link { LeafId }
 import ../../src/workbench { LeafLabel }
+import ./desk { Desk }
 import ./layout { Shell }
 import ./leaf_forms { NewLeaf }
 import ./manuscript_header { ManuscriptHeader }
 
-data LeafRow { id: LeafId, name: Text, collection: Text, shelfmark: Text, contents: Text }
+data LeafRow {
+  id: LeafId,
+  name: Text,
+  collection: Text,
+  shelfmark: Text,
+  contents: Text,
+  run: Text,
+}
 
 LeafRow is fields.Fields
 
 view LeavesScreen(id: Int) at "/manuscripts/{id}/leaves" in Shell {
   live bench = await Server.workbench.get(id)
-  live rows = @bench.leaves.filter(leaf => not leaf.is_removed).map(leaf => row_for(leaf))
+  live rows = rows_for(Desk(@bench))
   live columns = [
     data_table.column("name", "Leaf"),
     data_table.column("collection", "Collection", filter: true, cell_class: "wrap"),
     data_table.column("shelfmark", "Shelfmark"),
     data_table.column("contents", "Contents", cell_class: "wrap"),
+    // Sorting by run would line the runs up.
+    data_table.column("run", "Run", sortable: false, filter: true, cell_class: "wrap"),
   ]
   live table = data_table.table(@rows, row => "{row.id}", @columns, default_sort: "name")
   var is_adding = false
@@ -42,7 +52,15 @@ view LeavesScreen(id: Int) at "/manuscripts/{id}/leaves" in Shell {
   }
 }
 
-fn row_for(leaf: LeafLabel) -> LeafRow {
-  LeafLabel { id, name, collection, shelfmark, contents, .. } = leaf
-  LeafRow { id, name, collection, shelfmark, contents }
+fn rows_for(desk: Desk) -> List<LeafRow> {
+  rows = desk.runs().flat_map(piece => {
+    run = if piece.is_loose() { "Loose" } else { desk.run_name(piece) }
+    piece.spots.map(spot => {
+      LeafLabel { id, name, collection, shelfmark, contents, .. } = desk.leaf(spot.leaf)
+      LeafRow { id, name, collection, shelfmark, contents, run }
+    })
+  })
+
+  // Rows that tie in the table's order keep this one, which mustn't suggest a sequence of runs.
+  rows.sorted_by(row => row.id)
 }
