@@ -72,3 +72,10 @@ pub fn claim_to_withdraw(db: State, user: User, id: ClaimId) -> Claim {
 
   open_claim(db, id)
 }
+
+// One that has already gone is no trouble, since that's what the user wanted.
+pub fn check_may_remove_remark(db: State, user: User, key: (ClaimId, Text)) {
+  if db.remarks.get(key) is some(saved) and not may_change(user, saved.author_id) {
+    fail calls.forbidden("Only an editor or its author can remove a remark.")
+  }
+}

@@ -11,6 +11,7 @@ import ./manuscripts
 import ./leaves
 import ./claims
 import ./rulings
+import ./remarks
 
 // This fails if a user can see or change what's another's, or use what's only for staff. It finds
 // each export by itself. Whatever the app is meant to share is listed here.
@@ -21,7 +22,7 @@ test "each route keeps users apart" with scenarios {
     :shared("/_calls/reset/*"),
     :shared("/_calls/manuscripts/list /_calls/workbench/get /_calls/review/*"),
     :shared("/_calls/leaves/add /_calls/leaves/get /_calls/leaves/collections"),
-    :shared("/_calls/claims/propose /_calls/claims/get"),
+    :shared("/_calls/claims/propose /_calls/claims/get /_calls/remarks/list /_calls/remarks/add"),
   ])
 }
 
@@ -82,4 +83,7 @@ fn add_work(scholar: TestClient, editor: TestClient, name: Str) {
   accepted = scholar.send(proposing)
   editor.send(Server.rulings.accept(accepted, [], ""))
   editor.send(Server.rulings.retire(accepted, "No."))
+
+  for _ in 0..2 { scholar.send(Server.remarks.add(accepted, name)) }
+  scholar.send(Server.remarks.remove(accepted, scholar.send(Server.remarks.list(accepted))[0].id))
 }

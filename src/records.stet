@@ -96,3 +96,8 @@ pub fn Claim.is_in_play(self) -> Bool { @standing is :open | :accepted(_) }
 pub fn Claim.link(self, id: ClaimId) -> Link {
   Link { id, earlier: @statement.earlier, later: @statement.later, distance: @statement.distance }
 }
+
+pub type RemarkText = Text
+  where not it.is_blank() and it.char_count() <= 5_000, "Write a remark of up to 5,000 characters."
+
+pub data Remark { text: RemarkText, author_id: Text, at: Moment }

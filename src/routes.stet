@@ -7,6 +7,7 @@ import ./claims
 import ./leaves
 import ./manuscripts
 import ./people
+import ./remarks
 import ./reset
 import ./review
 import ./rulings
@@ -28,6 +29,7 @@ pub fn add(edit router: backend.Router) {
   leaves.add_routes(edit router)
   manuscripts.add_routes(edit router)
   people.add_routes(edit router)
+  remarks.add_routes(edit router)
   reset.add_routes(edit router)
   review.add_routes(edit router)
   rulings.add_routes(edit router)

@@ -5,7 +5,7 @@ import server/saved_state
 import server/store
 import ../share/link { ClaimId, LeafId, Link }
 import ../share/placing { Placing }
-import ./records { Claim, Leaf, Manuscript, Standing }
+import ./records { Claim, Leaf, Manuscript, Remark, Standing }
 import ./roles { Role }
 
 // A form shows the message that follows each `where`.
@@ -19,6 +19,7 @@ pub type State {
   pub manuscripts: store.Table<Int, Manuscript> = store.Table(),
   pub leaves: store.Table<LeafId, Leaf, store.InMemory, LeafIndexes> = store.Table(),
   pub claims: store.Table<ClaimId, Claim, store.InMemory, ClaimIndexes> = store.Table(),
+  pub remarks: store.Table<(ClaimId, Text), Remark> = store.Table(),
 
   // The numbers that were last given out. None is given twice, so a link never changes its meaning.
   pub last_manuscript_id: Int = 0,
@@ -81,7 +82,8 @@ pub State is saved_state.Stored {
   // nothing is saved. `stet prove` shows that no mutation breaks a rule that has a
   // `proved require`.
   fn rules(before: State, after: State, edit tx: saved_state.Tx) {
-    State { names, manuscripts, leaves, claims, last_manuscript_id: _, last_leaf_id: _ } = after
+    State { names, manuscripts, leaves, claims, remarks, last_manuscript_id: _, last_leaf_id: _ } =
+      after
     is_editor = tx.role >= Role.editor.rank()
 
     only_own_name = names.all_changes(before.names, (member_id, _, _) => member_id == tx.user_id)
@@ -94,10 +96,12 @@ pub State is saved_state.Stored {
     )
       and leaves.all_new_values(before.leaves, it => it.added_by, id => id == tx.user_id)
       and claims.all_new_values(before.claims, it => it.author_id, id => id == tx.user_id)
+      and remarks.all_new_values(before.remarks, it => it.author_id, id => id == tx.user_id)
     kept_in_own_name = tx.keeps_rule("nothing is added in someone else's name", in_own_name)
     proved require kept_in_own_name
 
     only_own_rows = manuscripts.all_old_rows(before.manuscripts, it => it.added_by == tx.user_id)
+      and remarks.all_old_rows(before.remarks, it => it.author_id == tx.user_id)
       and leaves.all_changes(before.leaves, (_, old_leaf, new_leaf) => {
         was = old_leaf else return true
         was.added_by == tx.user_id or (was.is_removed and new_leaf is none)

@@ -15,9 +15,12 @@ fn anns_claim(statement: Statement, standing: Standing = :open) -> Claim {
   Claim { manuscript_id: 1, statement, author_id: "ann", proposed_at: Moment.epoch(), standing }
 }
 
+const anns_remark = Remark { text: "See the plate.", author_id: "ann", at: Moment.epoch() }
+
 fn ruling_by(editor_id: Str) -> Ruling { Ruling { editor_id, at: Moment.epoch(), reason: "" } }
 
-// Ann has added two manuscripts, listed four leaves under the first, and made three claims.
+// Ann has added two manuscripts, listed four leaves under the first, and made three claims and a
+// remark.
 fn sample_state() -> State {
   var sample = State {}
   for id in 1..=2 { sample.manuscripts.insert(id, manuscript_by("ann")) }
@@ -25,6 +28,7 @@ fn sample_state() -> State {
   sample.claims.insert(1, anns_claim(stating(1, 2)))
   sample.claims.insert(2, anns_claim(stating(1, 2, distance: 2), :accepted(ruling_by("ed"))))
   sample.claims.insert(3, anns_claim(stating(1, 3)))
+  sample.remarks.insert((1, "a"), anns_remark)
   sample
 }
 
@@ -48,6 +52,7 @@ test "nothing is added in someone else's name" {
   expect is_allowed(user, db => db.manuscripts.put(9, manuscript_by("ann"))) == (user == "ann")
   expect is_allowed(user, db => db.leaves.put(9, leaf_by("ann", "Z"))) == (user == "ann")
   expect is_allowed(user, db => db.claims.put(9, anns_claim(stating(2, 3)))) == (user == "ann")
+  expect is_allowed(user, db => db.remarks.put((1, "b"), anns_remark)) == (user == "ann")
 }
 
 test "only an editor can change what someone else added" {
@@ -56,6 +61,7 @@ test "only an editor can change what someone else added" {
   expect is_allowed(user, db => db.manuscripts.put(1, manuscript_by("ann", "Missal"))) == may
   expect is_allowed(user, db => db.manuscripts.remove(2)) == may
   expect is_allowed(user, db => db.leaves.put(1, leaf_by("ann", "Z"))) == may
+  expect is_allowed(user, db => db.remarks.remove((1, "a"))) == may
 }
 
 test "a leaf's manuscript exists" {

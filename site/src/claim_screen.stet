@@ -4,14 +4,17 @@ import ../../share/link { ClaimId, Link }
 import ../../src/claims { ClaimPage }
 import ./claim_parts { EventText, StatusBadge }
 import ./desk { Desk }
+import ./discussion { Discussion }
 import ./finding_view { FindingView, SupportView }
 import ./layout { Shell }
 import ./manuscript_header { BackToManuscript }
 import ./opening { Opening }
 import ./ruling_forms { RetireButton, RulingForm }
+import ../../src/remarks
 
 view ClaimScreen(id: ClaimId) at "/claims/{id}" in Shell {
   live page = await Server.claims.get(id)
+  live thread = await Server.remarks.list(id)
   live desk = Desk(@page.bench)
   live line = @desk.line(id)
 
@@ -46,6 +49,7 @@ view ClaimScreen(id: ClaimId) at "/claims/{id}" in Shell {
         </p>
       }
       if @page.may_rule and @line.status is :open { <RulingForm desk={@desk} link={@line.link}/> }
+      <Discussion claim_id={id} remarks={@thread}/>
     </div>
     <aside>
       <h2>"Record"</h2>
