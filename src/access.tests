@@ -20,7 +20,7 @@ test "each route keeps users apart" with scenarios {
   access_test.run(play, set_up_users, [
     :shared("/_calls/account/join"),
     :shared("/_calls/reset/*"),
-    :shared("/_calls/manuscripts/list /_calls/workbench/get /_calls/review/*"),
+    :shared("/_calls/manuscripts/list /_calls/workbench/get /_calls/review/* /_calls/history/*"),
     :shared("/_calls/leaves/add /_calls/leaves/get /_calls/leaves/collections"),
     :shared("/_calls/claims/propose /_calls/claims/get /_calls/remarks/list /_calls/remarks/add"),
   ])

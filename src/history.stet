@@ -1,9 +1,12 @@
 // What has happened to claims. It's read from the claims themselves, which keep every ruling.
+import server/backend { User }
 import ../share/link { ClaimId }
 import ../share/terms { Status }
 import ./account
 import ./records { Claim, Ruling }
 import ./state { State }
+import ./workbench
+import ./workbench { Workbench }
 
 // `status` is what the claim became, so it's :open for its proposal.
 pub data Event {
@@ -13,6 +16,20 @@ pub data Event {
   at: Moment,
   reason: Text = "",
   in_favor_of: ClaimId? = none,
+}
+
+pub data History { bench: Workbench, events: List<Event> }
+
+// Gives the newest first.
+export query of_manuscript(user: User, db: State, id: Int) -> History {
+  var events = List<Event>()
+  for row in db.claims.all_with_key(it => it.manuscript, id) {
+    events.append(of_claim(db, row.key(), row.value()))
+  }
+
+  // A claim is retired before the one that replaces it is accepted, though both have the same time.
+  events.sort_by(event => (event.at, event.in_favor_of is none))
+  History { bench: workbench.load(db, user, id), events: events.reversed() }
 }
 
 // Returns the oldest first.

@@ -4,6 +4,7 @@ import server/http
 import ./account
 import ./account_mail
 import ./claims
+import ./history
 import ./leaves
 import ./manuscripts
 import ./people
@@ -26,6 +27,7 @@ pub fn config() -> http.Config {
 pub fn add(edit router: backend.Router) {
   account.add_routes(edit router)
   claims.add_routes(edit router)
+  history.add_routes(edit router)
   leaves.add_routes(edit router)
   manuscripts.add_routes(edit router)
   people.add_routes(edit router)

@@ -6,6 +6,7 @@ import ./layout { Doorway }
 import ./account_screen
 import ./claim_screen
 import ./claims_screen
+import ./history_screen
 import ./home_screen
 import ./leaf_screen
 import ./leaves_screen

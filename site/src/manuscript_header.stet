@@ -3,7 +3,7 @@ import icons { Icon }
 import ../../src/workbench { Workbench }
 import ./manuscript_forms { ManuscriptEditor }
 
-pub type Section = runs | leaves | claims
+pub type Section = runs | leaves | claims | history
 
 pub view ManuscriptHeader(bench: Workbench, section: Section) {
   live open_count = bench.claims.count(line => line.status is :open)
@@ -33,6 +33,9 @@ pub view ManuscriptHeader(bench: Workbench, section: Section) {
     <a href="/manuscripts/{bench.id}/claims" aria-current={if section is :claims { "page" }}>
       "Claims"
       if @open_count > 0 { <span class="badge primary">"{@open_count} open"</span> }
+    </a>
+    <a href="/manuscripts/{bench.id}/history" aria-current={if section is :history { "page" }}>
+      "History"
     </a>
   </nav>
   if @is_editing {

@@ -1,0 +1,2 @@
+.history > li { align-items: baseline }
+.history > li > div { flex: 1 1 18rem }
