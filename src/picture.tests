@@ -1,0 +1,75 @@
+import codec
+
+// One gray pixel, with the note "Place: home".
+pub fn noted_png() -> List<u8> {
+  hex = [
+    "89504e470d0a1a0a0000000d49484452000000010000000108000000003a7e9b55",
+    "0000000a74455874506c61636500686f6d655ba12522",
+    "0000000a49444154789c6378000000e200e1157644000000000049454e44ae426082",
+  ]
+
+  codec.from_hex(hex.join("")) else panic("that's hex")
+}
+
+fn segment(marker: u8, body: [u8]) -> List<u8> {
+  var bytes: List<u8> = [0xff, marker]
+  bytes.put_be16(u16(body.size + 2))
+  bytes + body
+}
+
+// Its pixels have an escaped 0xff and a restart marker in them.
+fn scan() -> List<u8> {
+  segment(start_of_scan, [1, 2]) + [7, 0xff, 0, 8, 0xff, 0xd3, 9]
+}
+
+fn jpeg(notes: [u8], trailer: [u8] = []) -> List<u8> {
+  concat([
+    jpeg_start,
+    segment(0xe0, "JFIF"),
+    notes,
+    segment(0xdb, [5]),
+    scan(),
+    scan(),
+    [0xff, 0xd9],
+    trailer,
+  ])
+}
+
+// Little-endian, with the camera's make and then an orientation of 6.
+fn phones_exif() -> List<u8> {
+  tiff = codec.from_hex(
+    "49492a00080000000200" + "0f0102000400000041424300" + "120103000100000006000000"
+  ) else never
+  segment(exif_marker, concat([exif_start, tiff, "home"]))
+}
+
+test "a PNG loses its notes, and nothing else" {
+  png = noted_png()
+  expect without_metadata(png + "more".bytes) == png[..33] + png[55..]
+}
+
+test "a JPEG loses its notes and whatever follows it, but stays the right way up" {
+  notes = concat([
+    phones_exif(),
+    segment(0xfe, "home"),
+    segment(exif_marker, "XMP home"),
+    segment(0xe2, "MPF"),
+  ])
+  expect without_metadata(jpeg(notes, trailer: "home")) == jpeg(exif_with(6))
+  expect without_metadata(jpeg(exif_with(6))) == jpeg(exif_with(6))
+
+  colors = segment(0xe2, "ICC_PROFILE")
+  expect without_metadata(jpeg(colors)) == jpeg(colors)
+}
+
+test "a file that's cut short is refused" {
+  for whole in [noted_png(), jpeg(phones_exif())] {
+    for size in 0..whole.size { expect without_metadata(whole[..size]) is none }
+  }
+}
+
+test "no damage to a file causes a panic" (changes: List<(u8, u8)>) {
+  var file = each(noted_png(), jpeg(phones_exif()))
+  for (at, byte) in changes { file[Int(at) % file.size] = byte }
+  _ = without_metadata(file)
+}
