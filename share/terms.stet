@@ -1,4 +1,9 @@
-// The words for a claim's status and its evidence.
+// The words for a leaf's sides, and for a claim's status and its evidence.
+
+pub table Side | label: Str {
+  recto        | "Recto"
+  verso        | "Verso"
+}
 
 pub table Status | label: Str {
   open           | "Open"

@@ -2,16 +2,19 @@ import calls { Edit, Seen }
 import server/access_test { Customer }
 import server/scenarios { TestClient, anonymous }
 import server/two_worlds
+import ../share/terms { Side }
 import ./account { joined, signed_in }
 import ./fixtures { add_manuscript, leaf_named, stating }
 import ./main { play }
 import ./people { invited }
+import ./photos { upload }
 import ./records { ManuscriptDetails }
 import ./manuscripts
 import ./leaves
 import ./claims
 import ./rulings
 import ./remarks
+import ./workbench
 
 // This fails if a user can see or change what's another's, or use what's only for staff. It finds
 // each export by itself. Whatever the app is meant to share is listed here.
@@ -20,7 +23,9 @@ test "each route keeps users apart" with scenarios {
   access_test.run(play, set_up_users, [
     :shared("/_calls/account/join"),
     :shared("/_calls/reset/*"),
-    :shared("/_calls/manuscripts/list /_calls/workbench/get /_calls/review/* /_calls/history/*"),
+    :shared(
+      "/_calls/manuscripts/list /_calls/workbench/get /_calls/review/* /_calls/history/* /photos/*"
+    ),
     :shared("/_calls/leaves/add /_calls/leaves/get /_calls/leaves/collections"),
     :shared("/_calls/claims/propose /_calls/claims/get /_calls/remarks/list /_calls/remarks/add"),
   ])
@@ -76,6 +81,9 @@ fn add_work(scholar: TestClient, editor: TestClient, name: Str) {
   ids = leaves.map(leaf => scholar.send(Server.leaves.add(book, leaf)))
   _ = scholar.send(Server.leaves.update(ids[0], Edit.of(leaves[0], leaves[0])))
   scholar.send(Server.leaves.remove(ids[2], Seen.of(leaves[2])))
+  for side in Side.all { scholar.send(Server.photos.add(ids[0], side, upload())) }
+  photo = scholar.send(Server.workbench.get(book)).leaves[0].recto_photo else ""
+  expect scholar.get("/photos/{ids[0]}/{photo}").status() == 200
 
   proposing = Server.claims.propose(book, stating(ids[0], ids[1]))
   scholar.send(Server.claims.withdraw(scholar.send(proposing)))

@@ -1,7 +1,8 @@
 // The rows that are saved. A form shows the message that follows each `where`.
 import unicode
+import server/backend_uploads { SavedFile }
 import ../share/link { ClaimId, Distance, LeafId, Link }
-import ../share/terms { EvidenceKind, Status }
+import ../share/terms { EvidenceKind, Side, Status }
 
 // ## Manuscripts
 
@@ -35,7 +36,15 @@ pub data LeafDetails {
   notes: Prose = "",
 }
 
-pub data Leaf { manuscript_id: Int, details: LeafDetails, added_by: Text, is_removed: Bool = false }
+pub data Photo { id: Text, side: Side, file: SavedFile }
+
+pub data Leaf {
+  manuscript_id: Int,
+  details: LeafDetails,
+  added_by: Text,
+  photos: List<Photo> = [],
+  is_removed: Bool = false,
+}
 
 // Two rows that have the same key are the same piece of parchment.
 pub fn Leaf.shelfmark_key(self) -> (Text, Text) {

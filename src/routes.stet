@@ -1,6 +1,7 @@
 // The server's routes.
 import server/backend
 import server/http
+import server/verbs { Verbs }
 import ./account
 import ./account_mail
 import ./claims
@@ -8,6 +9,7 @@ import ./history
 import ./leaves
 import ./manuscripts
 import ./people
+import ./photos
 import ./remarks
 import ./reset
 import ./review
@@ -31,12 +33,14 @@ pub fn add(edit router: backend.Router) {
   leaves.add_routes(edit router)
   manuscripts.add_routes(edit router)
   people.add_routes(edit router)
+  photos.add_routes(edit router)
   remarks.add_routes(edit router)
   reset.add_routes(edit router)
   review.add_routes(edit router)
   rulings.add_routes(edit router)
   sample.add_routes(edit router)
   workbench.add_routes(edit router)
+  router.stream("GET /photos/:leaf_id/:id", photos.send)
   backend.add_sign_out(edit router, database)
   router.background(() => account_mail.send_codes(database))
   router.background(() => account_mail.send_links(database))

@@ -1,5 +1,6 @@
 // What the server saves, and the rules that it follows. Rows are held in memory, and each change is
 // synced to a log on disk before the reply is sent.
+import server/attachments
 import server/members
 import server/saved_state
 import server/store
@@ -71,11 +72,18 @@ pub const store_options: saved_state.Options = saved_state.Options {
     // the rest, so say that in your README.
     top_role: Role.admin.rank(),
   },
+  // Anyone can join, so there's a limit on how much of the disk their photographs can take.
+  files: attachments.Options {
+    max_bytes_per_owner: 4_000_000_000,
+    max_files_per_owner: 5_000,
+    max_bytes_total: 40_000_000_000,
+  },
 }
 
 pub State is saved_state.Stored {
   keeps_members = true
   keeps_jobs = true
+  keeps_files = true
   staff_role = Role.editor.rank()  // The lowest rank for an export that takes `Staff`.
 
   // This runs after every change, whichever mutation, job or sign-up made it. If a rule is broken,

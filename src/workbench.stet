@@ -1,7 +1,7 @@
 // All that the page needs to draw one manuscript, as it stood at one moment.
 import server/backend { User }
 import ../share/link { ClaimId, LeafId, Link }
-import ../share/terms { EvidenceKind, Status }
+import ../share/terms { EvidenceKind, Side, Status }
 import ./access
 import ./account
 import ./records { Claim, Leaf, ManuscriptDetails }
@@ -15,6 +15,8 @@ pub data LeafLabel {
   contents: Text,
   first_words: Text,
   last_words: Text,
+  recto_photo: Text?,
+  verso_photo: Text?,
   is_removed: Bool,
 }
 
@@ -62,11 +64,17 @@ fn label(id: LeafId, leaf: Leaf) -> LeafLabel {
     contents,
     first_words,
     last_words,
+    recto_photo: photo_id(leaf, :recto),
+    verso_photo: photo_id(leaf, :verso),
     is_removed: leaf.is_removed,
   }
 }
 
-pub fn line(db: State, id: ClaimId, saved: Claim) -> ClaimLine {
+fn photo_id(leaf: Leaf, side: Side) -> Text? {
+  leaf.photos.first_where(photo => photo.side == side)?.id
+}
+
+fn line(db: State, id: ClaimId, saved: Claim) -> ClaimLine {
   ClaimLine {
     link: saved.link(id),
     status: saved.status(),

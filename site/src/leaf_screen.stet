@@ -13,6 +13,7 @@ import ./desk { Desk }
 import ./layout { Shell }
 import ./leaf_forms { LeafEditor }
 import ./manuscript_header { BackToManuscript }
+import ./photo_views { Photographs }
 
 view LeafScreen(id: LeafId) at "/leaves/{id}" in Shell {
   live page = await Server.leaves.get(id)
@@ -33,13 +34,16 @@ view LeafScreen(id: LeafId) at "/leaves/{id}" in Shell {
       "This leaf has been removed from the manuscript, and is kept for the record."
     </p>
   }
-  <dl class="facts">
-    <Fact label="Contents" text={@leaf.contents}/>
-    <Fact label="Recto begins" text={@leaf.first_words} class="quoted"/>
-    <Fact label="Verso ends" text={@leaf.last_words} class="quoted"/>
-    <Fact label="Notes" text={@leaf.notes} class="prose"/>
-    <Fact label="Listed by" text={@page.added_by}/>
-  </dl>
+  <div class="columns">
+    <dl class="facts">
+      <Fact label="Contents" text={@leaf.contents}/>
+      <Fact label="Recto begins" text={@leaf.first_words} class="quoted"/>
+      <Fact label="Verso ends" text={@leaf.last_words} class="quoted"/>
+      <Fact label="Notes" text={@leaf.notes} class="prose"/>
+      <Fact label="Listed by" text={@page.added_by}/>
+    </dl>
+    <Photographs leaf={@desk.leaf(id)} may_change={@page.may_change}/>
+  </div>
   if not @page.is_removed { <Placement desk={@desk} id={id}/> }
   <ClaimsAbout desk={@desk} id={id}/>
 }

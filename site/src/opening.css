@@ -6,3 +6,4 @@ figure p { margin: .2rem 0 0 }
 .quoted { font-size: 1.2rem }
 .unread { opacity: .7 }
 .between { align-self: center; width: 4.5rem; margin: 0; color: var(--muted-foreground); font-size: .8rem; text-align: center }
+figure :global(.photo) { margin-top: .6rem }
