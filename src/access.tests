@@ -24,7 +24,7 @@ test "each route keeps users apart" with scenarios {
     :shared("/_calls/account/join"),
     :shared("/_calls/reset/*"),
     :shared(
-      "/_calls/manuscripts/list /_calls/workbench/get /_calls/review/* /_calls/history/* /photos/*"
+      "/_calls/manuscripts/list /_calls/workbench/get /_calls/review/* /_calls/history/* /photos/* /downloads/*"
     ),
     :shared("/_calls/leaves/add /_calls/leaves/get /_calls/leaves/collections"),
     :shared("/_calls/claims/propose /_calls/claims/get /_calls/remarks/list /_calls/remarks/add"),

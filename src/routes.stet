@@ -5,6 +5,7 @@ import server/verbs { Verbs }
 import ./account
 import ./account_mail
 import ./claims
+import ./downloads
 import ./history
 import ./leaves
 import ./manuscripts
@@ -40,6 +41,8 @@ pub fn add(edit router: backend.Router) {
   rulings.add_routes(edit router)
   sample.add_routes(edit router)
   workbench.add_routes(edit router)
+  router.read("GET /downloads/:id/leaves.csv", downloads.leaves)
+  router.read("GET /downloads/:id/claims.csv", downloads.claims)
   router.stream("GET /photos/:leaf_id/:id", photos.send)
   backend.add_sign_out(edit router, database)
   router.background(() => account_mail.send_codes(database))

@@ -1,5 +1,6 @@
 // A table of all of a manuscript's claims, with the open ones first.
 import fields
+import icons { Icon }
 import locale
 import extra/data_table { DataTable }
 import ../../share/finding
@@ -50,6 +51,11 @@ view ClaimsScreen(id: Int) at "/manuscripts/{id}/claims" in Shell {
         "proposed_at" => "{locale.moment_date(row.proposed_at)}"
         else => "{@table.cell_text(row, field)}"
       }
+    }
+    view buttons() {
+      <a class="button ghost" href="/downloads/{id}/claims.csv" rel="external">
+        <Icon name={icons.download}/>"CSV"
+      </a>
     }
   </DataTable>
 }

@@ -44,6 +44,9 @@ view LeavesScreen(id: Int) at "/manuscripts/{id}/leaves" in Shell {
       }
     }
     view buttons() {
+      <a class="button ghost" href="/downloads/{id}/leaves.csv" rel="external">
+        <Icon name={icons.download}/>"CSV"
+      </a>
       <button on.click={@is_adding = true}><Icon name={icons.plus}/>"List a leaf"</button>
     }
   </DataTable>

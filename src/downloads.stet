@@ -1,0 +1,104 @@
+// A manuscript's leaves and claims as spreadsheets, to cite or to keep.
+import csv
+import error
+import extra/text_order
+import server/backend { Request }
+import server/http
+import server/sheets
+import ../share/link { LeafId }
+import ../share/runs
+import ./account
+import ./records
+import ./state { database, State }
+
+pub fn leaves(_caller: http.SignedIn<Text>, request: Request, id: Int) -> http.Response {
+  database.read(request, db => sheets.download("leaves.csv", leaf_sheet(db, id)))
+}
+
+pub fn claims(_caller: http.SignedIn<Text>, request: Request, id: Int) -> http.Response {
+  database.read(request, db => sheets.download("claims.csv", claim_sheet(db, id)))
+}
+
+// The rows are in order of name, since grouping them by run would line the runs up.
+fn leaf_sheet(db: State, id: Int) -> csv.Writer {
+  if not db.manuscripts.has(id) { fail error.not_found() }
+  var rows = List<List<Text>>()
+  for run in runs.all(db.placing(id), db.listed_leaves(id)) {
+    for spot in run.spots {
+      leaf = details(db, spot.leaf)
+      (start, offset) = if run.is_loose() {
+        ("", "")
+      } else {
+        (details(db, run.first()).name, "{spot.offset}")
+      }
+
+      rows.push([
+        leaf.name,
+        leaf.collection,
+        leaf.shelfmark,
+        leaf.contents,
+        start,
+        offset,
+        leaf.first_words,
+        leaf.last_words,
+        leaf.notes,
+      ])
+    }
+  }
+
+  text_order.sort_by(edit rows, row => row[0])
+  sheet_of(
+    [
+      "Leaf",
+      "Collection",
+      "Shelfmark",
+      "Contents",
+      "Its run begins with",
+      "Leaves after that",
+      "Recto begins",
+      "Verso ends",
+      "Notes",
+    ],
+    rows,
+  )
+}
+
+fn claim_sheet(db: State, id: Int) -> csv.Writer {
+  if not db.manuscripts.has(id) { fail error.not_found() }
+  var rows = List<List<Text>>()
+  for row in db.claims.all_with_key(it => it.manuscript, id) {
+    saved = row.value()
+    records.Statement { earlier, later, distance, kind, evidence, source } = saved.statement
+    rows.push([
+      "{row.key()}",
+      saved.status().label,
+      details(db, earlier).name,
+      details(db, later).name,
+      "{distance}",
+      kind.label,
+      evidence,
+      source,
+      account.name_of(db, saved.author_id),
+    ])
+  }
+
+  sheet_of(
+    [
+      "Claim", "Status", "Earlier leaf", "Later leaf", "Leaves later", "Kind of evidence",
+      "Evidence", "Source", "Author",
+    ],
+    rows,
+  )
+}
+
+fn details(db: State, id: LeafId) -> records.LeafDetails {
+  db.leaves.get(id)?.details else panic("a claim's leaves are never deleted")
+}
+
+fn sheet_of(headings: [Text], rows: [List<Text>]) -> csv.Writer {
+  // Otherwise a spreadsheet would take a shelfmark such as 1951.10 for a number, and shorten it.
+  var sheet = csv.Writer.for_people(',', List.filled(headings.size, csv.ColumnFormat.words))
+  sheet.write_row(headings)
+  for row in rows { sheet.write_row(row) }
+  sheet
+}
