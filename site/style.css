@@ -13,11 +13,20 @@
 }
 
 /* The frame */
-.brand, .wordmark { font-family: var(--font-heading); font-size: 1.25rem }
+.brand { font-family: var(--font-heading); font-size: 1.25rem }
 .whoami { display: flex; align-items: center; gap: .5rem; color: inherit; text-decoration: none }
 .whoami small { color: var(--muted-foreground) }
-h2 { font-family: var(--font-heading); font-size: 1.25rem }
 .short-form { max-width: 30rem }
+
+/* A page of parchment, with a few lines of writing and a red initial. */
+.parchment {
+  border: 1px solid var(--parchment-edge);
+  background:
+    linear-gradient(var(--rubric) 0 0) .6rem .6rem / 11px 11px no-repeat,
+    repeating-linear-gradient(var(--parchment-edge) 0 1px, transparent 1px 5px) center .6rem / calc(100% - 1.2rem) var(--writing, 3rem) no-repeat,
+    var(--parchment);
+  box-shadow: 0 1px 2px #0002;
+}
 
 /* A main column, with a narrow one beside it if there's room. */
 .sides { display: grid; grid-template-columns: minmax(0, 1fr); gap: 2rem 3rem; align-items: start }
@@ -27,6 +36,8 @@ h2 { font-family: var(--font-heading); font-size: 1.25rem }
 }
 
 /* Forms and text */
+input[role=combobox] { width: 100% }
+h2 { font-family: var(--font-heading); font-size: 1.25rem }
 dialog.roomy { width: 44rem }
 .pair { display: grid; grid-template-columns: repeat(auto-fit, minmax(min(15rem, 100%), 1fr)); gap: 1rem }
 a.quiet { color: inherit; text-decoration: none }
@@ -35,10 +46,6 @@ a.quiet:hover { text-decoration: underline }
 .quoted { font-family: var(--font-heading); font-size: 1.1em; font-style: italic }
 
 /* Signing in */
-.doorway { padding-top: 10vh }
-.masthead { text-align: center }
-.masthead .wordmark { display: flex; justify-content: center; align-items: center; gap: .6rem; font-size: 2.5rem; color: var(--primary-text) }
-.wordmark svg { width: 1em; height: 1em }
 .sign-in { width: 100%; max-width: 24rem; margin-inline: auto }
 .signed-out { visibility: hidden }
 .sign-in-again { width: 26rem; border: 0; background: none; box-shadow: none }

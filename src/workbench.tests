@@ -25,7 +25,7 @@ test "the runs are drawn with their gaps, from the accepted claims alone" with t
     expect drawn(tab, "C to A") == ["C", "2 missing", "B", "A"]
     expect drawn(tab, "E to D") == ["E", "40 missing", "D"]
     expect tab.texts(css(".chart[aria-label='C to A'] .bracket")) == ["#2", "#1"]
-    expect tab.texts(css(".run h2 small")).sorted()
+    expect tab.texts(css(".run .caption small")).sorted()
       == ["2 leaves with 40 missing", "3 leaves with 2 missing"]
     expect tab.texts(css(".loose b")).sorted() == ["F", "G"]
     expect tab.texts(css(".stats dd")) == ["7", "2", "42", "2"]

@@ -7,16 +7,7 @@
 
 .leaf, .gap i { box-sizing: border-box; width: 5.25rem; height: 7rem; border-radius: 2px 5px 5px 2px }
 
-/* A leaf is a page of parchment, with a few lines of writing and a red initial. */
-.leaf {
-  display: flex; flex-direction: column; justify-content: end; padding: .4rem .3rem; overflow: hidden;
-  border: 1px solid var(--parchment-edge); color: var(--ink); text-align: center; text-decoration: none; line-height: 1.15;
-  background:
-    linear-gradient(var(--rubric) 0 0) .7rem .7rem / 11px 11px no-repeat,
-    repeating-linear-gradient(var(--parchment-edge) 0 1px, transparent 1px 5px) center .7rem / calc(100% - 1.4rem) 2rem no-repeat,
-    var(--parchment);
-  box-shadow: 0 1px 2px #0002;
-}
+.leaf { --writing: 2rem; display: flex; flex-direction: column; justify-content: end; padding: .4rem .3rem; overflow: hidden; color: var(--ink); text-align: center; text-decoration: none; line-height: 1.15 }
 .leaf:hover { border-color: var(--primary); box-shadow: 0 2px 6px #0003 }
 .leaf.marked { border-color: var(--mark); box-shadow: 0 0 0 2px var(--mark) }
 .leaf b { font-family: var(--font-heading); font-size: .85rem; overflow-wrap: anywhere }
@@ -36,3 +27,9 @@
 .chart.wrapped { padding-bottom: .4rem }
 .wrapped .grid { display: flex; flex: initial; flex-wrap: wrap; row-gap: .75rem }
 .wrapped .bracket { display: none }
+
+@media (max-width: 40rem) {
+  .leaf, .gap i { width: 4.2rem; height: 5.75rem }
+  .leaf { --writing: 1rem; padding-inline: .15rem }
+  .leaf b { font-size: .75rem }
+}

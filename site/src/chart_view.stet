@@ -42,7 +42,7 @@ pub view LeafTile(desk: Desk, id: LeafId, is_marked: Bool = false) {
   live leaf = desk.leaf(id)
 
   <a
-    class="leaf"
+    class="leaf parchment"
     class.marked={is_marked}
     href="/leaves/{id}"
     data-tip="{@leaf.collection}, {@leaf.shelfmark}"

@@ -24,17 +24,6 @@ pub view Layout(children: view()) {
   if Server.session_ended { <title>"Sign in again"</title> }
 }
 
-// Goes around the screens that a visitor can reach.
-pub view Doorway(children: view()) in Layout {
-  <main class="flow narrow doorway">
-    <hgroup class="masthead">
-      <p class="wordmark"><Icon name={icons.book_open_text}/>"Disiecta"</p>
-      <p>"A workbench for putting scattered manuscript leaves back in order."</p>
-    </hgroup>
-    children()
-  </main>
-}
-
 // Goes around the screens that need an account.
 pub view Shell(children: view()) in Layout {
   live me = await Server.account.me()
@@ -48,7 +37,10 @@ pub view Shell(children: view()) in Layout {
     <header>
       <a class="brand" href="/"><Icon name={icons.book_open_text}/>"Disiecta"</a>
       <nav aria-label="Main">
-        <a href="/" aria-current={if @section == "" { "page" }}>
+        <a
+          href="/"
+          aria-current={if @section is "" | "manuscripts" | "leaves" | "claims" { "page" }}
+        >
           <Icon name={icons.library}/>"Manuscripts"
         </a>
         <a href="/review" aria-current={if @section == "review" { "page" }}>

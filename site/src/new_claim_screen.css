@@ -3,7 +3,7 @@
 .preview h2 { margin: 0 }
 .distance { display: grid; grid-template-columns: 1fr auto; gap: .35rem .5rem; align-items: end }
 .distance small { grid-column: 1 / -1 }
-footer small { margin-inline-end: auto }
+footer small { align-self: center; margin-inline-end: auto }
 
 @media (min-width: 60rem) {
   .desk { grid-template-columns: 22rem minmax(0, 1fr) }

@@ -50,7 +50,7 @@ view NewClaimScreen(
 
   <title>"Make a claim · {@bench.details.title}"</title>
   <BackToManuscript bench={@bench}/>
-  <h1>"Make a claim"</h1>
+  <header><h1>"Make a claim"</h1></header>
   <div class="desk">
     <form
       edits={edit @draft}

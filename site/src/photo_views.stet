@@ -15,7 +15,7 @@ pub fn photo_id(leaf: LeafLabel, side: Side) -> Text? {
 pub view PhotoView(leaf: LeafLabel, side: Side) {
   if photo_id(leaf, side) is some(id) {
     <div class="photo" key={id}>
-      <Zoomable label="The {side.name} of {leaf.name}">
+      <Zoomable label="The {side.name} of {leaf.name}" fills={true}>
         <img src="/photos/{leaf.id}/{id}" alt="The {side.name} of {leaf.name}"/>
       </Zoomable>
     </div>

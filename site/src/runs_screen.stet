@@ -31,13 +31,17 @@ view RunsScreen(id: Int, edit show_claims: Bool = true) at "/manuscripts/{id}" i
   } else {
     <Figures tally={runs.tally(@pieces)}/>
     <div class="row">
-      <p class="muted caveat">
-        "Nothing is known of how these pieces lie against each other, so they're shuffled at each visit."
-      </p>
-      <button class="ghost end" on.click={@seed = new_seed()}>
-        <Icon name={icons.shuffle}/>"Shuffle"
-      </button>
-      <label><input type="checkbox" role="switch" checked={edit @show_claims}/>"Show claims"</label>
+      if @pieces.size > 1 {
+        <p class="muted caveat">
+          "The order of these pieces is unknown, and one may even fill another's gaps. So they're shuffled at each visit."
+        </p>
+        <button class="ghost" on.click={@seed = new_seed()}>
+          <Icon name={icons.shuffle}/>"Shuffle"
+        </button>
+      }
+      <label class="end">
+        <input type="checkbox" role="switch" checked={edit @show_claims}/>"Show claims"
+      </label>
     </div>
     <div class="trays">
       for run in @joined key run.first() {
@@ -69,10 +73,7 @@ view Figures(tally: Tally) {
 
 view RunTray(desk: Desk, run: Run, shows_claims: Bool) {
   <article class="card run">
-    <h2>
-      {desk.run_name(run)}
-      <small>{run.size_in_words()}</small>
-    </h2>
+    <div class="caption"><h2>{desk.run_name(run)}</h2><small>{run.size_in_words()}</small></div>
     <ChartView
       desk={desk}
       chart={chart.of_run(run, desk.placing.links)}
@@ -84,7 +85,9 @@ view RunTray(desk: Desk, run: Run, shows_claims: Bool) {
 
 view LooseLeaves(desk: Desk, loose: [Run]) {
   <article class="loose">
-    <h2>"Loose leaves" <small>"No accepted claim places these."</small></h2>
+    <div class="caption">
+      <h2>"Loose leaves"</h2><small>"No accepted claim places these."</small>
+    </div>
     <ul>
       for run in loose key run.first() { <li><LeafTile desk={desk} id={run.first()}/></li> }
     </ul>
