@@ -1,0 +1,125 @@
+#!/usr/bin/env python3
+"""Runs the built server with as large a book as anyone has, and the largest photograph allowed."""
+import json
+import os
+import struct
+import subprocess
+import time
+import urllib.error
+import urllib.request
+import zlib
+from concurrent.futures import ThreadPoolExecutor
+
+URL = os.environ["URL"]
+HALF = 400  # The book is in two runs of this many leaves.
+ADMIN = {"email": "admin@example.com", "password": "a-password"}
+browser = urllib.request.build_opener(
+    urllib.request.ProxyHandler({}), urllib.request.HTTPCookieProcessor()
+)
+
+
+def call(name, **arguments):
+    """Returns the reply's JSON, whether that's a result or a refusal."""
+    request = urllib.request.Request(
+        f"{URL}/_calls/{name}",
+        json.dumps(arguments).encode(),
+        {"content-type": "application/json", "origin": URL},
+    )
+    try:
+        body = browser.open(request, timeout=30).read()
+    except urllib.error.HTTPError as refusal:
+        body = refusal.read()
+    return json.loads(body or "null")
+
+
+def wait_for_server():
+    for _ in range(200):
+        try:
+            return browser.open(f"{URL}/healthz", timeout=5)
+        except OSError:
+            time.sleep(0.1)
+    raise SystemExit("The server didn't start.")
+
+
+def propose(earlier, later, distance=1):
+    statement = dict(earlier=earlier, later=later, distance=distance, kind="text", evidence="So.")
+    return call("claims/propose", manuscript_id=1, statement=statement)
+
+
+def accept(claim):
+    """Returns the refusal's message, or None."""
+    return (call("rulings/accept", id=claim, retiring=[], reason="") or {}).get("message")
+
+
+def build_two_runs():
+    assert call("manuscripts/add", details={"title": "A Giant Bible"}) == 1
+    for leaf in range(1, 2 * HALF + 1):
+        details = {"name": f"L{leaf}", "collection": "City Library", "shelfmark": f"MS {leaf}"}
+        assert call("leaves/add", manuscript_id=1, details=details) == leaf
+    for leaf in range(1, 2 * HALF):
+        if leaf != HALF:
+            assert accept(propose(leaf, leaf + 1)) is None
+
+
+def check_overlap():
+    """Laying one run on the other clashes at almost every leaf."""
+    refusal = accept(propose(1, HALF + 1))
+    assert "contradicts #1, #2, #3" in refusal, refusal
+    assert call("review/piles")[0]["claims"][0]["verdict"]["is_contradiction"]
+
+
+def check_race():
+    """Each of these joins the runs with a different gap, so only one can be accepted."""
+    rivals = [propose(HALF, HALF + 1, distance) for distance in range(4_993, 5_001)]
+    with ThreadPoolExecutor(len(rivals)) as pool:
+        refusals = list(pool.map(accept, rivals))
+    assert refusals.count(None) == 1, refusals
+    tally = call("manuscripts/list")[0]["tally"]
+    missing = 4_992 + refusals.index(None)
+    assert tally == {"leaves": 2 * HALF, "runs": 1, "loose": 0, "missing": missing}, tally
+
+
+def chunk(kind, data):
+    return struct.pack(">I", len(data)) + kind + data + struct.pack(">I", zlib.crc32(kind + data))
+
+
+def check_photograph():
+    width, height = 3_000, 3_990
+    rows = b"".join(b"\0" + os.urandom(width) for _ in range(height))
+    png = (
+        b"\x89PNG\r\n\x1a\n"
+        + chunk(b"IHDR", struct.pack(">IIBBBBB", width, height, 8, 0, 0, 0, 0))
+        + chunk(b"IDAT", zlib.compress(rows, 0))
+        + chunk(b"IEND", b"")
+    )
+    arguments = json.dumps({"leaf_id": 1, "side": "recto", "photo": 1}).encode()
+    part = b"--edge-of-part\r\nContent-Disposition: form-data; name=%s\r\n\r\n%s\r\n"
+    form = (
+        part % (b'"arguments"', arguments)
+        + part % (b'"photo"; filename="a.png"', png)
+        + b"--edge-of-part--\r\n"
+    )
+    headers = {"content-type": "multipart/form-data; boundary=edge-of-part", "origin": URL}
+    browser.open(urllib.request.Request(f"{URL}/_calls/photos/add", form, headers))
+    photo = call("workbench/get", id=1)["leaves"][0]["recto_photo"]
+    assert browser.open(f"{URL}/photos/1/{photo}").read() == png
+
+
+def main():
+    settings = {"ADMIN_EMAIL": ADMIN["email"], "ADMIN_PASSWORD": ADMIN["password"]}
+    server = subprocess.Popen(
+        [os.environ["PROGRAM"]], env=os.environ | settings, stderr=subprocess.DEVNULL
+    )
+    try:
+        wait_for_server()
+        call("account/sign_in", **ADMIN)
+        for step in [build_two_runs, check_overlap, check_race, check_photograph]:
+            start = time.monotonic()
+            step()
+            print(f"{step.__name__}: {time.monotonic() - start:.2f} s")
+    finally:
+        server.terminate()
+        server.wait()
+
+
+main()
