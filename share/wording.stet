@@ -12,11 +12,18 @@ pub table relation(offset: Int) -> Text {
   else => "{offset.abs().with_commas()} leaves before"
 }
 
+// A claim's own screen lists all the claims that are behind it, so a sentence can stop at this
+// many.
+const most_numbers = 8
+
 pub fn claim_numbers(ids: [ClaimId]) -> Text {
-  numbers = ids.map(id => "#{id}")
-  last = numbers.last() else return ""
-  if numbers.size == 1 { last } else { "{numbers[..numbers.size - 1].join(", ")} and {last}" }
+  var parts = ids[..min(ids.size, most_numbers)].map(id => "#{id}")
+  if ids.size > most_numbers { parts.push("{ids.size - most_numbers} more") }
+  last = parts.pop() else return ""
+  if parts.is_empty() { last } else { "{parts.join(", ")} and {last}" }
 }
 
 expect claim_numbers([4]) == "#4"
 expect claim_numbers([4, 7, 12]) == "#4, #7 and #12"
+expect claim_numbers([1, 2, 3, 4, 5, 6, 7, 8]).ends_with("#7 and #8")
+expect claim_numbers([1, 2, 3, 4, 5, 6, 7, 8, 9, 10]).ends_with("#7, #8 and 2 more")

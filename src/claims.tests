@@ -208,3 +208,16 @@ test "a withdrawn claim can be proposed again, with its leaves' facing words" wi
     expect tab.texts(css(".opening p")) == ["B last", "2 leaves between", "A first"]
   })
 }
+
+test "a long chain of claims is cut short in the heading, but listed in full" with test_tabs {
+  play(() => {
+    ed = signed_in("admin")
+    _ = add_leaves(ed, "A B C D E F G H I J K L")
+    establish(ed, List.filled_by(11, i => (i + 1, i + 2, 1)))
+    tab = ed.open_tab("/claims/{propose(ed, 12, 1)}")
+    expect tab.texts(css("h3")) == ["Contradicts #1, #2, #3, #4, #5, #6, #7, #8 and 3 more"]
+    expect tab.count(css(".named li")) == 11
+    tab.visit("/leaves/5")
+    expect tab.texts(css(".cut")) == ["1 more before", "4 more after"]
+  })
+}

@@ -64,7 +64,7 @@ def build_two_runs():
 def check_overlap():
     """Laying one run on the other clashes at almost every leaf."""
     refusal = accept(propose(1, HALF + 1))
-    assert "contradicts #1, #2, #3" in refusal, refusal
+    assert refusal.endswith(f"#7, #8 and {2 * HALF - 3 - 8} more."), refusal
     assert call("review/piles")[0]["claims"][0]["verdict"]["is_contradiction"]
 
 

@@ -2,3 +2,4 @@
 h3 { display: flex; align-items: center; gap: .5rem; margin: 0; font-size: 1.05rem }
 h3 :global(svg) { flex: none }
 p { margin: 0 }
+.named { max-height: 24rem; overflow-y: auto }
