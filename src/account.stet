@@ -1,5 +1,6 @@
 // Joining, signing in, and a user's own account.
 import calls
+import calls { Edit }
 import server/backend { Password, Session, User }
 import ../share/joining { anyone_may_join }
 import ./account_mail
@@ -10,10 +11,21 @@ pub type UserName = state.UserName
 
 pub fn name_of(db: State, user_id: Str) -> Text { db.names.get(user_id) else "" }
 
-pub data Profile { name: Text, role: Role }
+pub data Profile { name: UserName, role: Role }
 
 export query me(user: User, db: State) -> Profile {
-  Profile { name: name_of(db, user.id), role: roles.with_rank(user.role) }
+  Profile { name: own_name(db, user), role: roles.with_rank(user.role) }
+}
+
+// The record goes by account, so past claims and rulings show the new name too.
+export mutation rename(user: User, edit db: State, change: Edit<UserName>) -> UserName {
+  name = change.over(own_name(db, user))
+  db.names.put(user.id, name)
+  name
+}
+
+fn own_name(db: State, user: User) -> UserName {
+  db.names.get(user.id) else panic("every account is given a name")
 }
 
 // The page calls this twice: the first call mails a code, and the second brings it. Without that, a
