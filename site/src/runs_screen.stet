@@ -1,5 +1,6 @@
 // Draws the runs of leaves that follow from the accepted claims.
 import icons { Icon }
+import page
 import random
 import ../../share/runs
 import ../../share/runs { Run, Tally }
@@ -52,7 +53,10 @@ view RunsScreen(id: Int, edit show_claims: Bool = true) at "/manuscripts/{id}" i
   }
 }
 
-fn new_seed() -> Int { Random.below(1 << 30) }
+// A view may be drawn on the server, where a UUID is the only thing that can be random.
+fn new_seed() -> Int {
+  page.uuid()[..8].parse_digits(16) else panic("a UUID begins with hex digits")
+}
 
 // Each run draws its own lot, so that a change to one doesn't move the others.
 fn shuffled(pieces: [Run], seed: Int) -> List<Run> {
