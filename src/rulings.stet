@@ -28,6 +28,10 @@ export mutation accept(
   }
 
   for older in retiring {
+    invariant every key: ClaimId {
+      is_same_or_retired((old db).claims.row(key), db.claims.row(key), tx.user_id)
+    }
+
     if access.any_claim(db, older).manuscript_id != saved.manuscript_id {
       fail calls.invalid("Claim #{older} is about another manuscript.")
     }
@@ -37,6 +41,17 @@ export mutation accept(
 
   check_fits(placing_of(db, saved), saved.link(id))
   db.claims.put(id, Claim { ..saved, standing: :accepted(ruling) })
+}
+
+spec fn is_same_or_retired(before: Claim?, after: Claim?, editor_id: Str) -> Bool {
+  after == before
+    or (before is some(was)
+      and after is some(now)
+      and was.standing is :accepted(acceptance)
+      and now.standing is :retired(kept, ruling)
+      and kept == acceptance
+      and ruling.editor_id == editor_id
+      and now == Claim { ..was, standing: now.standing })
 }
 
 export mutation reject(_: Staff, edit db: State, edit tx: Tx, id: ClaimId, reason: Reason) {

@@ -6,7 +6,8 @@ import server/saved_state
 import server/store
 import ../share/link { ClaimId, LeafId, Link }
 import ../share/placing { Placing }
-import ./records { Claim, Leaf, Manuscript, Remark, Standing }
+import ./integrity
+import ./records { Claim, Leaf, Manuscript, Remark }
 import ./roles { Role }
 
 // A form shows the message that follows each `where`.
@@ -68,8 +69,7 @@ pub const store_options: saved_state.Options = saved_state.Options {
   members: members.Options {
     token_transport: :cookie,
     names: :confirmed_emails,
-    // So that an admin who leaves can be removed by another. Any admin can then demote or disable
-    // the rest, so say that in your README.
+    // So that an admin who leaves can be removed by another.
     top_role: Role.admin.rank(),
   },
   // Anyone can join, so there's a limit on how much of the disk their photographs can take.
@@ -90,105 +90,52 @@ pub State is saved_state.Stored {
   // nothing is saved. `stet prove` shows that no mutation breaks a rule that has a
   // `proved require`.
   fn rules(before: State, after: State, edit tx: saved_state.Tx) {
-    State { names, manuscripts, leaves, claims, remarks, last_manuscript_id: _, last_leaf_id: _ } =
-      after
+    // A new table won't compile until it's listed here, as a reminder to give it a rule.
+    State {
+      names,
+      manuscripts: _,
+      leaves: _,
+      claims: _,
+      remarks: _,
+      last_manuscript_id: _,
+      last_leaf_id: _,
+    } = after
+
     is_editor = tx.role >= Role.editor.rank()
 
     only_own_name = names.all_changes(before.names, (member_id, _, _) => member_id == tx.user_id)
     tx.guard_rule("only an editor can set someone else's name", only_own_name or is_editor)
 
-    in_own_name = manuscripts.all_new_values(
-      before.manuscripts,
-      it => it.added_by,
-      id => id == tx.user_id,
-    )
-      and leaves.all_new_values(before.leaves, it => it.added_by, id => id == tx.user_id)
-      and claims.all_new_values(before.claims, it => it.author_id, id => id == tx.user_id)
-      and remarks.all_new_values(before.remarks, it => it.author_id, id => id == tx.user_id)
+    only_own_rows = integrity.changes_only_own_rows(before, after, tx.user_id)
+    tx.guard_rule("only an editor can change what someone else added", only_own_rows or is_editor)
+
+    in_own_name = integrity.adds_in_own_name(before, after, tx.user_id)
     kept_in_own_name = tx.keeps_rule("nothing is added in someone else's name", in_own_name)
     proved require kept_in_own_name
 
-    only_own_rows = manuscripts.all_old_rows(before.manuscripts, it => it.added_by == tx.user_id)
-      and remarks.all_old_rows(before.remarks, it => it.author_id == tx.user_id)
-      and leaves.all_changes(before.leaves, (_, old_leaf, new_leaf) => {
-        was = old_leaf else return true
-        was.added_by == tx.user_id or (was.is_removed and new_leaf is none)
-      })
-
-    tx.guard_rule("only an editor can change what someone else added", only_own_rows or is_editor)
-
-    is_unaltered = claims.all_changes(before.claims, (_, old_claim, new_claim) => {
-      was = old_claim else return true
-      new_claim is some(now) and now == Claim { ..was, standing: now.standing }
-    })
-
+    is_unaltered = integrity.changes_only_standings(before, after)
     kept_unaltered = tx.keeps_rule("a claim is never reworded or deleted", is_unaltered)
     proved require kept_unaltered
 
-    is_in_order = claims.all_changes(before.claims, (_, old_claim, new_claim) => {
-      now = new_claim else return true
-      was = old_claim?.standing else Standing.open
-      may_move(was, now.standing, tx.user_id, is_editor, is_author: now.author_id == tx.user_id)
-    })
-
+    is_in_order = integrity.moves_claims_in_order(before, after, tx.user_id, is_editor)
     kept_in_order = tx.keeps_rule("only an editor rules on a claim, and only once", is_in_order)
     proved require kept_in_order
   }
 
   // These are tested after every change too, and on all the rows when a new release starts.
   fn invariants(before: State, after: State, edit checks: saved_state.Checks) {
-    State { manuscripts, leaves, claims, .. } = after
-
-    has_manuscript = leaves.all_new_values(
-      before.leaves,
-      it => it.manuscript_id,
-      id => manuscripts.has(id),
-    )
-      and manuscripts.all_changes(before.manuscripts, (id, _, _) => {
-        manuscripts.has(id) or leaves.count_by(it => it.manuscript, id) == 0
-      })
-
-    checks.guard_rule("a leaf's manuscript exists", has_manuscript)
-
-    has_leaves = claims.all_changes(before.claims, (_, _, row) => {
-      after.has_leaves_of(row else return true)
-    })
-
-    keeps_leaves = leaves.all_changes(before.leaves, (id, _, _) => {
-      after.claims_about(id).all(saved => after.has_leaves_of(saved))
-    })
-
-    checks.guard_rule("a claim's leaves are its manuscript's", has_leaves and keeps_leaves)
-
-    // share/placing.stet proves what it means for this to pass.
-    all_agree = claims.all_new_values(
-      before.claims,
-      saved => (saved.manuscript_id, saved.status()),
-      ((id, status)) => status != :accepted or Placing.of(after.accepted_links(id)) is not none,
-    )
+    all_agree = integrity.accepted_claims_agree(before, after)
     checks.guard_rule("accepted claims never contradict each other", all_agree)
+
+    have_manuscripts = integrity.leaves_have_manuscripts(before, after)
+    checks.guard_rule("a leaf's manuscript exists", have_manuscripts)
+
+    have_leaves = integrity.claims_have_leaves(before, after)
+    checks.guard_rule("a claim's leaves are its manuscript's", have_leaves)
   }
 }
 
-// Whether this user may change a claim's standing in this way.
-fn may_move(
-  was: Standing,
-  now: Standing,
-  user_id: Str,
-  is_editor: Bool,
-  is_author: Bool = false,
-) -> Bool {
-  match (was, now) {
-    (:open, :withdrawn(_)) => is_author
-    (:open, :accepted(ruling)) | (:open, :rejected(ruling)) =>
-      is_editor and ruling.editor_id == user_id
-    (:accepted(acceptance), :retired(kept, ruling)) =>
-      is_editor and ruling.editor_id == user_id and kept == acceptance
-    else => was == now
-  }
-}
-
-fn State.accepted_links(self, manuscript_id: Int) -> List<Link> {
+pub fn State.accepted_links(self, manuscript_id: Int) -> List<Link> {
   var links = List<Link>()
   for row in @claims.all_with_key(it => it.manuscript, manuscript_id) {
     saved = row.value()
@@ -212,12 +159,4 @@ pub fn State.listed_leaves(self, manuscript_id: Int) -> List<LeafId> {
 
 pub fn State.claims_about(self, leaf: LeafId) -> List<Claim> {
   @claims.all_with_key(it => it.leaf, leaf).values()
-}
-
-// A leaf may only have been removed if the claim is no longer in play.
-fn State.has_leaves_of(self, saved: Claim) -> Bool {
-  [saved.statement.earlier, saved.statement.later].all(id => {
-    leaf = @leaves.get(id) else return false
-    leaf.manuscript_id == saved.manuscript_id and not (leaf.is_removed and saved.is_in_play())
-  })
 }

@@ -1,7 +1,7 @@
 // These tests break each rule in `State.rules` on purpose. The mutations never do, so nothing else
 // would notice if a rule were weakened or removed.
 import ./fixtures { leaf_named, stating }
-import ./records { ManuscriptDetails, Ruling, Statement }
+import ./records { ManuscriptDetails, Ruling, Standing, Statement }
 
 fn manuscript_by(added_by: Str, title: records.Title = "Psalter") -> Manuscript {
   Manuscript { details: ManuscriptDetails { title }, added_by }

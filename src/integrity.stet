@@ -1,0 +1,94 @@
+// What each rule in state.stet means. Each of these compares the State before a change with the
+// State after it, and reads only the rows that the change could have made wrong.
+import ../share/placing { Placing }
+import ./records { Claim, Standing }
+import ./state { State }
+
+// ## Who may change what
+
+pub fn adds_in_own_name(before: State, after: State, user_id: Str) -> Bool {
+  after.manuscripts.all_new_values(before.manuscripts, it => it.added_by, id => id == user_id)
+    and after.leaves.all_new_values(before.leaves, it => it.added_by, id => id == user_id)
+    and after.claims.all_new_values(before.claims, it => it.author_id, id => id == user_id)
+    and after.remarks.all_new_values(before.remarks, it => it.author_id, id => id == user_id)
+}
+
+// A leaf that has been removed can be deleted along with its manuscript, whoever listed it.
+pub fn changes_only_own_rows(before: State, after: State, user_id: Str) -> Bool {
+  after.manuscripts.all_old_rows(before.manuscripts, it => it.added_by == user_id)
+    and after.remarks.all_old_rows(before.remarks, it => it.author_id == user_id)
+    and after.leaves.all_changes(before.leaves, (_, old_leaf, new_leaf) => {
+      was = old_leaf else return true
+      was.added_by == user_id or (was.is_removed and new_leaf is none)
+    })
+}
+
+pub fn changes_only_standings(before: State, after: State) -> Bool {
+  after.claims.all_changes(before.claims, (_, old_claim, new_claim) => {
+    was = old_claim else return true
+    new_claim is some(now) and now == Claim { ..was, standing: now.standing }
+  })
+}
+
+// A new claim counts as having been open.
+pub fn moves_claims_in_order(before: State, after: State, user_id: Str, is_editor: Bool) -> Bool {
+  after.claims.all_changes(before.claims, (_, old_claim, new_claim) => {
+    now = new_claim else return true
+    was = old_claim?.standing else Standing.open
+    may_move(was, now.standing, user_id, is_editor, is_author: now.author_id == user_id)
+  })
+}
+
+fn may_move(
+  was: Standing,
+  now: Standing,
+  user_id: Str,
+  is_editor: Bool,
+  is_author: Bool = false,
+) -> Bool {
+  match (was, now) {
+    (:open, :withdrawn(_)) => is_author
+    (:open, :accepted(ruling)) | (:open, :rejected(ruling)) =>
+      is_editor and ruling.editor_id == user_id
+    (:accepted(acceptance), :retired(kept, ruling)) =>
+      is_editor and ruling.editor_id == user_id and kept == acceptance
+    else => was == now
+  }
+}
+
+// ## How the rows agree
+
+// share/placing.stet proves what it means for a manuscript's links to have a Placing.
+pub fn accepted_claims_agree(before: State, after: State) -> Bool {
+  after.claims.all_new_values(
+    before.claims,
+    saved => (saved.manuscript_id, saved.status()),
+    ((id, status)) => status != :accepted or Placing.of(after.accepted_links(id)) is not none,
+  )
+}
+
+pub fn leaves_have_manuscripts(before: State, after: State) -> Bool {
+  after.leaves.all_new_values(
+    before.leaves,
+    it => it.manuscript_id,
+    id => after.manuscripts.has(id),
+  )
+    and after.manuscripts.all_changes(before.manuscripts, (id, _, _) => {
+      after.manuscripts.has(id) or after.leaves.count_by(it => it.manuscript, id) == 0
+    })
+}
+
+pub fn claims_have_leaves(before: State, after: State) -> Bool {
+  after.claims.all_changes(before.claims, (_, _, row) => has_leaves(after, row else return true))
+    and after.leaves.all_changes(before.leaves, (id, _, _) => {
+      after.claims_about(id).all(saved => has_leaves(after, saved))
+    })
+}
+
+// A leaf may only have been removed if the claim is no longer in play.
+fn has_leaves(db: State, saved: Claim) -> Bool {
+  [saved.statement.earlier, saved.statement.later].all(id => {
+    leaf = db.leaves.get(id) else return false
+    leaf.manuscript_id == saved.manuscript_id and not (leaf.is_removed and saved.is_in_play())
+  })
+}
