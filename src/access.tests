@@ -4,7 +4,7 @@ import server/scenarios { TestClient, anonymous }
 import server/two_worlds
 import ../share/terms { Side }
 import ./account { joined, signed_in }
-import ./fixtures { add_manuscript, leaf_named, stating }
+import ./fixtures { add_leaves, add_manuscript, leaf_named, propose, stating }
 import ./main { play }
 import ./people { invited }
 import ./photos { upload }
@@ -32,9 +32,8 @@ test "each route keeps users apart" with scenarios {
 }
 
 // The test above lets a `:shared` route send anything. This one plays a scene twice, changing only
-// a secret, and fails if any route then sends an outsider something different. Copy it for each
-// thing that your app hides, such as a private title or a bid.
-test "only staff can tell what a member's email address is" with scenarios {
+// a secret, and fails if any route then sends an outsider something different.
+test "only editors can tell what a scholar's email address is" with scenarios {
   set_time_limit(5m)
   two_worlds.run(play, worlds => {
     (admin, (bo, _)) = (signed_in("admin"), invited("bo"))
@@ -44,6 +43,10 @@ test "only staff can tell what a member's email address is" with scenarios {
       () => admin.post_call(Server.people.invite("Ann", "ann@example.com", :scholar)),
       () => admin.post_call(Server.people.invite("Ann", "amy@example.com", :scholar)),
     )
+
+    _ = add_leaves(bo, "A B")
+    _ = propose(bo, 1, 2)
+    bo.send(Server.photos.add(1, :recto, upload()))
   })
 }
 
@@ -88,8 +91,10 @@ fn add_work(scholar: TestClient, editor: TestClient, name: Str) {
   proposing = Server.claims.propose(book, stating(ids[0], ids[1]))
   scholar.send(Server.claims.withdraw(scholar.send(proposing)))
   editor.send(Server.rulings.reject(scholar.send(proposing), "No."))
-  accepted = scholar.send(proposing)
-  editor.send(Server.rulings.accept(accepted, [], ""))
+  older = [scholar.send(proposing), scholar.send(proposing)]
+  for id in older { editor.send(Server.rulings.accept(id, [], "")) }
+  accepted = scholar.send(Server.claims.propose(book, stating(ids[1], ids[0])))
+  editor.send(Server.rulings.accept(accepted, older, "The other way round."))
   editor.send(Server.rulings.retire(accepted, "No."))
 
   for _ in 0..2 { scholar.send(Server.remarks.add(accepted, name)) }
