@@ -40,3 +40,16 @@ The brief is silent on these. Each says what the app does today.
 - An editor can accept a claim and retire those in its way in one step. Either all of that happens or none of it.
 - Rejecting or retiring a claim takes a reason.
 - A claim that already follows from the accepted ones can be accepted too, and keeps the run together if they're retired.
+- Where several chains of accepted claims lead to the same clash, a shortest one is named. If the editor ticks one of its claims to retire, the next chain is shown.
+- A sentence names at most eight claims. The claim's own screen lists them all.
+- A claim's leaves can be from 1 to 5,000 apart, where 1 is directly after.
+- A rejected, retired or withdrawn claim can be proposed again, as a new claim with a new number.
+- Claims are numbered across all manuscripts, so that "#12" is enough to cite one.
+- Collections, shelfmarks and leaves' short names are compared without regard to case or spacing. A short name is unique within its manuscript.
+- Once any claim is about a leaf, only an editor can change its name, collection or shelfmark.
+- A leaf can't be removed while an open or accepted claim is about it. A removed leaf can still be read, but not changed.
+- A manuscript can only be deleted if it has no leaves listed, and no claim has been made about it.
+- Each side of a leaf can have one JPEG or PNG of up to 12 MB, from whoever may edit the leaf. Its location and other notes are removed.
+- The table and the spreadsheet of leaves give each one's run, but are never in order of run.
+- The sample is invented, and is put in the name of the editor who loads it.
+- People can change their own names, and their past work then shows the new one.
