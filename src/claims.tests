@@ -163,10 +163,11 @@ test "a new claim is tested as it's typed, and can be proposed even if it contra
 
     tab.type("Kind of evidence", "Old foliation")
     tab.type("Evidence", "They're numbered 4 and 6.")
+    tab.type("Source, if it's published", "Ker 1954")
     tab.click("Propose it")
     expect tab.address() == "/claims/2" and tab.texts(css("h1")) == ["C comes 2 leaves after A"]
     expect tab.texts(css(".evidence :is(small, p)"))
-      == ["Old foliation", "They're numbered 4 and 6."]
+      == ["Old foliation", "They're numbered 4 and 6.", "Source: Ker 1954"]
   })
 }
 
@@ -219,5 +220,17 @@ test "a long chain of claims is cut short in the heading, but listed in full" wi
     expect tab.count(css(".named li")) == 11
     tab.visit("/leaves/5")
     expect tab.texts(css(".cut")) == ["1 more before", "4 more after"]
+  })
+}
+
+test "a removed leaf isn't offered for a claim, even by an old link" with test_tabs {
+  play(() => {
+    ann = joined("ann")
+    _ = add_leaves(ann, "A B C")
+    ann.send(Server.leaves.remove(2, Seen.of(leaf_named("B"))))
+    tab = ann.open_tab("/manuscripts/1/new-claim?earlier=2&later=99")
+    expect tab.count(css(".finding")) == 0
+    tab.type("Later leaf", "city")
+    expect tab.texts(css("[role=option]")) == ["A", "C"]
   })
 }

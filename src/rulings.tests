@@ -219,3 +219,17 @@ test "a claim is accepted with no complaint, even if the first reply is lost" wi
     expect statuses(ed) == [:accepted] and not tab.has_text(css("body"), "already")
   })
 }
+
+test "a ticked claim isn't retired if another editor has cleared the way meanwhile" with test_tabs {
+  play(() => {
+    (admin, (ed, _)) = (signed_in("admin"), invited("ed", :editor))
+    _ = add_leaves(ed, "A B C")
+    establish(ed, [(1, 2, 1), (2, 3, 1)])
+    tab = ed.open_tab("/claims/{propose(ed, 1, 3, 5)}")
+    tab.click("Retire #1: B comes directly after A")
+    admin.send(Server.rulings.retire(2, "A misreading."))
+    expect becomes_true(15s, () => tab.is_visible("Accept"))
+    tab.click("Accept")
+    expect statuses(ed) == [:accepted, :retired, :accepted]
+  })
+}

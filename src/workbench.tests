@@ -32,6 +32,29 @@ test "the runs are drawn with their gaps, from the accepted claims alone" with t
   })
 }
 
+// Their order in the markup says nothing of where the grid puts them, so this measures.
+test "on the screen, leaves and gaps go from left to right, and a bracket joins its two leaves"
+    with test_tabs {
+  play(() => {
+    ed = signed_in("admin")
+    _ = add_leaves(ed, "A B C")
+    establish(ed, [(3, 2, 3), (2, 1, 1), (3, 1, 4)])
+    tab = ed.open_tab("/manuscripts/1")
+    row = tab.bounding_boxes(css(".chart :is(.leaf, .gap)"))
+    for i in 1..row.size { expect row[i - 1].x + row[i - 1].width <= row[i].x + 0.5 }
+
+    for (number, from, to) in [("#1", "C", "B"), ("#2", "B", "A"), ("#3", "C", "A")] {
+      bracket = tab.bounding_box(css(".bracket", text: number))
+      expect is_under(tab, from, bracket.x) and is_under(tab, to, bracket.x + bracket.width)
+    }
+  })
+}
+
+fn is_under(tab: BrowserTab, name: Str, x: F64) -> Bool {
+  leaf = tab.bounding_box(css(".leaf", text: name))
+  leaf.x < x < leaf.x + leaf.width
+}
+
 test "an open screen follows a run as it's joined, and as it falls apart" with test_tabs {
   play(() => {
     ed = signed_in("admin")
