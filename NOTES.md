@@ -47,7 +47,7 @@ The brief is silent on these. Each says what the app does today.
 - Claims are numbered across all manuscripts, so that "#12" is enough to cite one.
 - Collections, shelfmarks and leaves' short names are compared without regard to case or spacing. A short name is unique within its manuscript.
 - Once any claim is about a leaf, only an editor can change its name, collection or shelfmark.
-- A leaf can't be removed while an open or accepted claim is about it. A removed leaf can still be read, but not changed.
+- A leaf can't be removed while an open or accepted claim is about it. A removed leaf loses its photographs, and can still be read, but not changed.
 - A manuscript can only be deleted if it has no leaves listed, and no claim has been made about it.
 - Each side of a leaf can have one JPEG or PNG of up to 12 MB, from whoever may edit the leaf. Its location and other notes are removed.
 - The table and the spreadsheet of leaves give each one's run, but are never in order of run.

@@ -74,7 +74,8 @@ fn identity(details: LeafDetails) -> (Text, Text, Text) {
   (details.name, details.collection, details.shelfmark)
 }
 
-// The row stays, so that old claims about the leaf can still be read.
+// The row stays, so that old claims about the leaf can still be read. Its photographs go, since
+// nobody could remove them later.
 export mutation remove(user: User, edit db: State, id: LeafId, seen: Seen<LeafDetails>) {
   leaf = access.leaf_to_change(db, user, id)
   seen.check_unchanged(leaf.details)
@@ -82,7 +83,7 @@ export mutation remove(user: User, edit db: State, id: LeafId, seen: Seen<LeafDe
     fail calls.invalid("A leaf can't be removed while an open or accepted claim is about it.")
   }
 
-  db.leaves.put(id, Leaf { ..leaf, is_removed: true })
+  db.leaves.put(id, Leaf { ..leaf, photos: [], is_removed: true })
 }
 
 // The table's indexes would refuse these too, but wouldn't say which leaf is in the way.

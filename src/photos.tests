@@ -2,10 +2,11 @@ import calls
 import test_tabs { css }
 import server/scenarios { anonymous, kill, start }
 import ./account { joined }
-import ./fixtures { add_leaves, propose }
+import ./fixtures { add_leaves, leaf_named, propose }
 import ./main { play }
 import ./picture { noted_png }
 import ./workbench
+import ./leaves
 
 with scenarios
 
@@ -41,6 +42,17 @@ test "a photograph is refused if it isn't one, would replace one, or is of someo
     expect bo.send(adding) fails e and e.kind is :forbidden
     ann.send(adding)
     expect ann.send(adding) fails e and e.message.starts_with("The recto already has a photograph.")
+  })
+}
+
+test "a leaf's photographs go when it's removed" {
+  play(() => {
+    ann = joined("ann")
+    _ = add_leaves(ann, "A")
+    ann.send(Server.photos.add(1, :recto, upload()))
+    id = ann.send(Server.workbench.get(1)).leaves[0].recto_photo else panic("it was just added")
+    ann.send(Server.leaves.remove(1, calls.Seen.of(leaf_named("A"))))
+    expect ann.get("/photos/1/{id}").status() == 404
   })
 }
 

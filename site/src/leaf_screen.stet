@@ -101,7 +101,7 @@ view LeafButtons(id: LeafId, page: LeafPage) {
     on.click={
       is_sure = await dialog.confirm(
         "Remove {page.details.name} from this manuscript?",
-        detail: "It can then be listed again, here or under another manuscript.",
+        detail: "Its photographs will be deleted. It can then be listed again, here or under another manuscript.",
         accept: "Remove the leaf",
         is_destructive: true,
       )
