@@ -70,6 +70,8 @@ test "an open screen follows a run as it's joined, and as it falls apart" with t
   })
 }
 
+type Revisit = by_link | by_reload | by_button
+
 test "unconnected runs and loose leaves come in different orders at different visits"
     with test_tabs {
   play(() => {
@@ -77,12 +79,19 @@ test "unconnected runs and loose leaves come in different orders at different vi
     _ = add_leaves(ed, "A B C D E F")
     establish(ed, [(1, 2, 1), (3, 4, 1)])
     tab = ed.open_tab("/manuscripts/1")
+    visit = each(Revisit.by_link, Revisit.by_reload, Revisit.by_button)
     var run_orders = Set<Text>(), loose_orders = Set<Text>()
     for _ in 0..20 {
       _ = run_orders.add(tab.texts(css(".run b")).join(""))
       _ = loose_orders.add(tab.texts(css(".loose b")).join(""))
-      tab.click("Leaves")
-      tab.click("Runs")
+      match visit {
+        :by_link => {
+          tab.click("Leaves")
+          tab.click("Runs")
+        }
+        :by_reload => tab.reload()
+        :by_button => tab.click("Shuffle")
+      }
     }
 
     expect run_orders == Set.of(["ABCD", "CDAB"]) and loose_orders == Set.of(["EF", "FE"])
