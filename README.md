@@ -18,7 +18,7 @@ Open http://127.0.0.1:8081, sign in with those, and press "Load a sample". Anyon
 - **Leaves never clash.** Given any list of claims, the code either places the leaves so that every claim holds and no two share a position, or reports a contradiction. It only reports one if no book could have been bound as the claims say.
 - **A contradiction's reasons are real.** Each chain that's given for one holds only accepted claims and the new one, and no book could satisfy that chain. That a chain is always found, that it's a shortest one, and that its claims' numbers are the ones printed are only tested.
 - **No order is made up.** Two leaves are only in one run if every possible book has them just that far apart.
-- **No mutation tampers with the record.** Only an editor accepts, rejects or retires a claim, in their own name, and only its author withdraws it. None of those is undone. A claim is never reworded or deleted, and nothing is added in someone else's name.
+- **No mutation tampers with the record.** Only an editor accepts, rejects or retires a claim, in their own name, and only its author withdraws it. A claim is never reopened, reworded or deleted. No manuscript, leaf, claim or remark is added under someone else's account.
 
 ## What's checked on every save
 A change is refused if it would leave a manuscript's accepted claims in contradiction, as judged by the proved code above. Changes are saved one at a time, which is why two conflicting claims can't both be accepted. It's also checked that no collection and shelfmark is listed twice, that a claim's leaves are its manuscript's, and that a scholar changes only what they added.
