@@ -1,12 +1,13 @@
 import tasks
 import test_tabs { css }
-import server/scenarios
+import server/scenarios { TestClient }
 import ./account { joined, signed_in }
 import ./fixtures { add_leaves, add_manuscript, establish, leaf_named, propose }
 import ./main { play }
 import ./people { invited }
 import ./workbench { drawn }
 import ./manuscripts
+import ./sample
 import ./workbench
 
 with scenarios
@@ -74,6 +75,89 @@ test "a manuscript is only deleted once it's empty, and then takes no more leave
     ann.send(deleting)
     expect bo.send(Server.leaves.add(1, leaf_named("B"))) fails e and e.kind is :not_found
     expect add_manuscript(bo) == 2
+  })
+}
+
+// ## Spacing, in the sample
+
+const ashby = "Ashby College Library"
+const name_is_taken = "Another leaf of this manuscript has that name."
+
+fn already_listed(name: Str) -> Text {
+  "That leaf is already listed, as “{name}” in The Wendlebury Psalter. If several leaves share a shelfmark, add the folio."
+}
+
+// Runs a scene for an editor who has loaded the sample, as manuscript 1.
+fn play_with_sample(scene: fn(TestClient)) {
+  play(() => {
+    ed = signed_in("admin")
+    _ = ed.send(Server.sample.load())
+    scene(ed)
+  })
+}
+
+// Returns "listed", or else the refusal.
+fn try_listing(
+  scholar: TestClient,
+  shelfmark: Str,
+  name: Str = "New",
+  collection: Str = ashby,
+  manuscript_id: Int = 1,
+) -> Text {
+  details = LeafDetails { name, collection, shelfmark }
+  _ = scholar.send(Server.leaves.add(manuscript_id, details)) catch e { return e.message }
+  "listed"
+}
+
+test "a shelfmark or a collection that's spaced differently is still the same leaf's" {
+  play_with_sample(ed => {
+    for shelfmark in ["MS 41, f.1", "MS\u{a0}41, f. 1", "MS 41, f. 1\u{200b}"] {
+      expect try_listing(ed, shelfmark) == already_listed("Ashby 1")
+    }
+
+    missal = add_manuscript(ed, "A Missal")
+    expect try_listing(ed, "MS41, f. 1", manuscript_id: missal) == already_listed("Ashby 1")
+    expect try_listing(ed, "Fragment 1", collection: "StOsyth's Priory")
+      == already_listed("St Osyth 1")
+    expect ed.send(Server.workbench.get(1)).leaves.size == 16
+  })
+}
+
+test "a short name that's spaced differently is still taken, within its manuscript" {
+  play_with_sample(ed => {
+    expect try_listing(ed, "MS 99", name: "Ashby1") == name_is_taken
+    missal = add_manuscript(ed, "A Missal")
+    expect try_listing(ed, "MS 99", name: "Ashby1", manuscript_id: missal) == "listed"
+  })
+}
+
+test "spacing between digits keeps two numbers apart, however much of it there is" {
+  play_with_sample(ed => {
+    for (name, shelfmark) in [("A", "MS 4 11"), ("B", "MS 41 1"), ("C", "MS 411")] {
+      expect try_listing(ed, shelfmark, name: name) == "listed"
+    }
+
+    expect try_listing(ed, "MS4  11") == already_listed("A")
+  })
+}
+
+test "punctuation tells two shelfmarks apart" {
+  play_with_sample(ed => {
+    expect try_listing(ed, "MS 41 f. 1", name: "A") == "listed"
+    expect try_listing(ed, "195.17", name: "B", collection: "Marlow Museum of Art") == "listed"
+  })
+}
+
+test "a leaf can't be edited into another by its spacing, and is shown as typed" with test_tabs {
+  play_with_sample(ed => {
+    tab = ed.open_tab("/leaves/2")
+    tab.click("Edit")
+    tab.type("Shelfmark", "MS 41,f.1")
+    tab.click("Save")
+    expect tab.texts(css(".field-error")) == [already_listed("Ashby 1")]
+    tab.type("Shelfmark", "MS 41, f.2")
+    tab.click("Save")
+    expect tab.is_visible("Ashby College Library, MS 41, f.2")
   })
 }
 
