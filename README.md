@@ -2,6 +2,8 @@
 
 A scholars' workbench that pieces loose manuscript leaves back into order. Scholars list the leaves and claim, with their evidence, that one came a known number of leaves after another. The app draws the runs that follow from the accepted claims, gaps included, and tests each new claim as it's typed. If it contradicts accepted claims, they're named and the clash is drawn. Editors accept, reject and retire claims. [NOTES.md](NOTES.md) has the rules, and who may do what.
 
+A leaf is known by its collection and shelfmark, whatever their case or spacing, so "MS 41, f.1" is refused if "MS 41, f. 1" is listed. Spacing only counts between two digits, as in "MS 4 11". **Punctuation and spelling still count,** since the app can't know what was meant. So "MS 41 f. 1", or "Saint Osyth's" for "St Osyth's", is listed as another leaf. Duplicates that an earlier release let in stay until someone corrects or removes them.
+
 ## Starting it
 It's written in Stet, and needs Node 22.15 or later.
 
@@ -21,10 +23,10 @@ Open http://127.0.0.1:8081, sign in with those, and press "Load a sample". Anyon
 - **No mutation tampers with the record.** Only an editor accepts, rejects or retires a claim, in their own name, and only its author withdraws it. A claim is never reopened, reworded or deleted. No manuscript, leaf, claim or remark is added under someone else's account.
 
 ## What's checked on every save
-A change is refused if it would leave a manuscript's accepted claims in contradiction, as judged by the proved code above. Changes are saved one at a time, which is why two conflicting claims can't both be accepted. It's also checked that no collection and shelfmark is listed twice, that a claim's leaves are its manuscript's, and that a scholar changes only what they added.
+A change is refused if it would leave a manuscript's accepted claims in contradiction, as judged by the proved code above. Changes are saved one at a time, which is why two conflicting claims can't both be accepted. It's also checked that no leaf is given another's collection and shelfmark, or a short name that's taken in its manuscript, that a claim's leaves are its manuscript's, and that a scholar changes only what they added.
 
 ## What's only tested
-Gathering a manuscript's accepted claims for that code, editors who act at the same moment, crashes and lost replies, and which claims another "already follows from". So is all that the page draws, including the shuffling of runs, and so are signing in, the spreadsheets, and removing locations from photographs. The placing code is also compared with a slow model, and a script runs the built server with 800 leaves.
+Gathering a manuscript's accepted claims for that code, editors who act at the same moment, crashes and lost replies, which claims another "already follows from", and which ways of typing a shelfmark, a collection or a name count as the same. So is all that the page draws, including the shuffling of runs, and so are signing in, the spreadsheets, and removing locations from photographs. The placing code is also compared with a slow model, and a script runs the built server with 800 leaves.
 
 ## Finding your way
 - share/ is the reasoning, which the server and the page both use. Read link, placing, finding and runs.stet in that order.

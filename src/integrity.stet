@@ -56,6 +56,20 @@ fn may_move(
   }
 }
 
+// ## Telling leaves apart
+
+// A label that's left as it was isn't tested, so two saved leaves that share one can be corrected.
+pub fn gives_only_free_labels(before: State, after: State) -> Bool {
+  after.leaves.all_changes(before.leaves, (_, old_leaf, new_leaf) => {
+    now = new_leaf else return true
+    if now.is_removed { return true }
+    with_shelfmark = after.leaves.count_by(it => it.shelfmark, now.shelfmark_key())
+    with_name = after.leaves.count_by(it => it.name, now.name_key())
+    (with_shelfmark == 1 or now.keeps_shelfmark_of(old_leaf))
+      and (with_name == 1 or now.keeps_name_of(old_leaf))
+  })
+}
+
 // ## How the rows agree
 
 // share/placing.stet proves what it means for a manuscript's links to have a Placing.

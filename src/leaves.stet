@@ -86,10 +86,13 @@ export mutation remove(user: User, edit db: State, id: LeafId, seen: Seen<LeafDe
   db.leaves.put(id, Leaf { ..leaf, photos: [], is_removed: true })
 }
 
-// The table's indexes would refuse these too, but wouldn't say which leaf is in the way.
+// `State.rules` would refuse these too, but wouldn't say which leaf is in the way.
 fn check_is_distinct(db: State, id: LeafId, leaf: Leaf) {
-  if db.leaves.find(it => it.shelfmark, leaf.shelfmark_key()) is some((other_id, other))
-      and other_id != id {
+  saved = db.leaves.get(id)
+  same_shelfmark = db.leaves.all_with_key(it => it.shelfmark, leaf.shelfmark_key()).keys()
+  if not leaf.keeps_shelfmark_of(saved)
+      and same_shelfmark.first_where(it => it != id) is some(other_id) {
+    other = access.leaf(db, other_id)
     title = access.manuscript(db, other.manuscript_id).details.title
     fail calls.invalid(
       "That leaf is already listed, as “{other.details.name}” in {title}. If several leaves share a shelfmark, add the folio.",
@@ -97,7 +100,8 @@ fn check_is_distinct(db: State, id: LeafId, leaf: Leaf) {
     )
   }
 
-  if db.leaves.find(it => it.name, leaf.name_key()) is some((other_id, _)) and other_id != id {
+  same_name = db.leaves.all_with_key(it => it.name, leaf.name_key()).keys()
+  if not leaf.keeps_name_of(saved) and same_name.any(it => it != id) {
     fail calls.invalid("Another leaf of this manuscript has that name.", field: "name")
   }
 }

@@ -53,8 +53,43 @@ pub fn Leaf.shelfmark_key(self) -> (Text, Text) {
 
 pub fn Leaf.name_key(self) -> (Int, Text) { (@manuscript_id, plain(@details.name)) }
 
-// Evens out case and spacing.
-fn plain(typed: Str) -> Text { unicode.name_key(typed).words().list().join(" ") }
+// Whether the leaf was already listed with this collection and shelfmark, typed just as they are now.
+pub fn Leaf.keeps_shelfmark_of(self, saved: Leaf?) -> Bool {
+  saved is some(was)
+    and not was.is_removed
+    and was.details.collection == @details.collection
+    and was.details.shelfmark == @details.shelfmark
+}
+
+pub fn Leaf.keeps_name_of(self, saved: Leaf?) -> Bool {
+  saved is some(was)
+    and not was.is_removed
+    and was.manuscript_id == @manuscript_id
+    and was.details.name == @details.name
+}
+
+// Evens out case and drops spacing, except for one space wherever it kept two numbers apart.
+fn plain(typed: Str) -> Text {
+  var kept = "", follows_digit = false, follows_space = false
+  for c in typed.chars {
+    if is_spacing(c) {
+      follows_space = true
+      continue
+    }
+
+    if follows_digit and follows_space and unicode.is_digit(c) { kept.push(' ') }
+    kept.push_char(c)
+    follows_digit = unicode.is_digit(c)
+    follows_space = false
+  }
+
+  unicode.name_key(kept)
+}
+
+// `is_space` leaves out the spaces that have no width, which come along with pasted text.
+fn is_spacing(c: Char) -> Bool {
+  c.is_space() or c is '\u{180e}' | '\u{200b}'..='\u{200d}' | '\u{2060}' | '\u{feff}'
+}
 
 // ## Claims
 

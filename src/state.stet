@@ -41,9 +41,10 @@ pub LeafIndexes is store.Indexes<LeafId, Leaf> {
     @manuscript.add(leaf.manuscript_id)
     if leaf.is_removed { return }
 
-    // A leaf that was listed twice could be put in two positions.
-    @shelfmark.add_unique(leaf.shelfmark_key())
-    @name.add_unique(leaf.name_key())
+    // Leaves that an earlier release saved may share a key, and the server wouldn't start on those
+    // if these were unique. `State.rules` stops any more.
+    @shelfmark.add(leaf.shelfmark_key())
+    @name.add(leaf.name_key())
   }
 }
 
@@ -120,6 +121,10 @@ pub State is saved_state.Stored {
     is_in_order = integrity.moves_claims_in_order(before, after, tx.user_id, is_editor)
     kept_in_order = tx.keeps_rule("only an editor rules on a claim, and only once", is_in_order)
     proved require kept_in_order
+
+    // A leaf that was listed twice could be put in two positions.
+    are_distinct = integrity.gives_only_free_labels(before, after)
+    tx.guard_rule("no leaf is given another's shelfmark or name", are_distinct)
   }
 
   // These are tested after every change too, and on all the rows when a new release starts.

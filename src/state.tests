@@ -1,7 +1,7 @@
 // These tests break each rule in `State.rules` on purpose. The mutations never do, so nothing else
 // would notice if a rule were weakened or removed.
 import ./fixtures { leaf_named, stating }
-import ./records { ManuscriptDetails, Ruling, Standing, Statement }
+import ./records { LeafDetails, ManuscriptDetails, Ruling, Standing, Statement }
 
 fn manuscript_by(added_by: Str, title: records.Title = "Psalter") -> Manuscript {
   Manuscript { details: ManuscriptDetails { title }, added_by }
@@ -34,7 +34,10 @@ fn sample_state() -> State {
 
 // Whether the rules let someone make this edit. Ed is an editor, and the rest are scholars.
 fn is_allowed(user_id: Str, make_edit: fn(edit State)) -> Bool {
-  before = sample_state()
+  is_allowed_from(sample_state(), user_id, make_edit)
+}
+
+fn is_allowed_from(before: State, user_id: Str, make_edit: fn(edit State)) -> Bool {
   role = if user_id == "ed" { Role.editor } else { Role.scholar }
   var after = copy before, tx = saved_state.fake_tx(user_id, Moment.epoch(), role.rank())
   make_edit(edit after)
@@ -62,6 +65,35 @@ test "only an editor can change what someone else added" {
   expect is_allowed(user, db => db.manuscripts.remove(2)) == may
   expect is_allowed(user, db => db.leaves.put(1, leaf_by("ann", "Z"))) == may
   expect is_allowed(user, db => db.remarks.remove((1, "a"))) == may
+}
+
+fn labeled(name: Str, shelfmark: Str, manuscript_id: Int = 1) -> Leaf {
+  Leaf { manuscript_id, details: LeafDetails { ..leaf_named(name), shelfmark }, added_by: "ann" }
+}
+
+test "no leaf is given another's shelfmark or name" {
+  id = each(4, 9)  // An edit, and a new leaf.
+  expect not is_allowed("ann", db => db.leaves.put(id, labeled("Z", "ms1", each(1, 2))))
+  expect not is_allowed("ann", db => db.leaves.put(id, labeled(" 1", "MS Z")))
+  expect is_allowed("ann", db => db.leaves.put(id, labeled("1", "MS Z", manuscript_id: 2)))
+}
+
+test "a saved leaf may keep a label that it shares, but can't come to share one" {
+  twin = labeled("1\u{200b}", "MS1")
+  var saved = sample_state()
+  saved.leaves.insert(5, twin)
+  saved.leaves.insert(6, Leaf { ..twin, is_removed: true })
+  saved.leaves.insert(7, labeled("2", "MS 7", manuscript_id: 2))
+
+  expect is_allowed_from(saved, "ann", db => db.leaves.put(5, labeled("Z", "MS1")))
+  expect is_allowed_from(saved, "ann", db => db.leaves.put(5, labeled("1\u{200b}", "MS Z")))
+  expect is_allowed_from(saved, "ann", db => db.leaves.put(5, Leaf { ..twin, is_removed: true }))
+
+  expect not is_allowed_from(saved, "ann", db => db.leaves.put(5, labeled("Z", "MS 1")))
+  expect not is_allowed_from(saved, "ann", db => db.leaves.put(5, labeled("1", "MS Z")))
+  expect not is_allowed_from(saved, "ann", db => db.leaves.put(6, labeled("Z", "MS1")))
+  expect not is_allowed_from(saved, "ann", db => db.leaves.put(6, labeled("1\u{200b}", "MS Z")))
+  expect not is_allowed_from(saved, "ann", db => db.leaves.put(7, labeled("2", "MS 7")))
 }
 
 test "a leaf's manuscript exists" {
