@@ -3,42 +3,14 @@
 import json
 import os
 import struct
-import subprocess
 import time
-import urllib.error
 import urllib.request
 import zlib
 from concurrent.futures import ThreadPoolExecutor
 
-URL = os.environ["URL"]
+from built_server import URL, browser, call, running
+
 HALF = 400  # The book is in two runs of this many leaves.
-ADMIN = {"email": "admin@example.com", "password": "a-password"}
-browser = urllib.request.build_opener(
-    urllib.request.ProxyHandler({}), urllib.request.HTTPCookieProcessor()
-)
-
-
-def call(name, **arguments):
-    """Returns the reply's JSON, whether that's a result or a refusal."""
-    request = urllib.request.Request(
-        f"{URL}/_calls/{name}",
-        json.dumps(arguments).encode(),
-        {"content-type": "application/json", "origin": URL},
-    )
-    try:
-        body = browser.open(request, timeout=30).read()
-    except urllib.error.HTTPError as refusal:
-        body = refusal.read()
-    return json.loads(body or "null")
-
-
-def wait_for_server():
-    for _ in range(200):
-        try:
-            return browser.open(f"{URL}/healthz", timeout=5)
-        except OSError:
-            time.sleep(0.1)
-    raise SystemExit("The server didn't start.")
 
 
 def propose(earlier, later, distance=1):
@@ -106,20 +78,11 @@ def check_photograph():
 
 
 def main():
-    settings = {"ADMIN_EMAIL": ADMIN["email"], "ADMIN_PASSWORD": ADMIN["password"]}
-    server = subprocess.Popen(
-        [os.environ["PROGRAM"]], env=os.environ | settings, stderr=subprocess.DEVNULL
-    )
-    try:
-        wait_for_server()
-        call("account/sign_in", **ADMIN)
+    with running():
         for step in [build_two_runs, check_overlap, check_race, check_photograph]:
             start = time.monotonic()
             step()
             print(f"{step.__name__}: {time.monotonic() - start:.2f} s")
-    finally:
-        server.terminate()
-        server.wait()
 
 
 main()
