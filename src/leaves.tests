@@ -26,6 +26,18 @@ test "a leaf can't be listed twice, however it's typed, until it's removed" {
   })
 }
 
+test "a Turkish collection is the same one in capitals" {
+  play(() => {
+    ann = joined("ann")
+    id = add_manuscript(ann)
+    (first, again) = each(("Topkapı", "TOPKAPI"), ("Süleymaniye", "SÜLEYMANİYE"))
+    _ = ann.send(Server.leaves.add(id, LeafDetails { ..leaf_named("A"), collection: first }))
+    twin = LeafDetails { ..leaf_named("A"), name: "B", collection: again }
+    expect ann.send(Server.leaves.add(id, twin)) fails e
+      and e.message.starts_with("That leaf is already listed, as “A”")
+  })
+}
+
 test "of three people who list one leaf at the same moment, just one succeeds" {
   play(() => {
     scholars = ["ann", "bo", "cy"].map(name => joined(name))
