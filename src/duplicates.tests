@@ -61,6 +61,22 @@ test "a label is the same one however it's typed" (signs: Signs) {
   expect keys(typed(signs)) == keys(typed(signs))
 }
 
+test "every letter is the same one in each of its cases, with or without an accent" {
+  accent = each("", "\u{301}", "\u{307}", "\u{323}")
+
+  // Unicode's own mappings leave out the Turkish capital of i.
+  var pairs: List<(Text, Text)> = [("i", "İ")]
+  for range in (unicode.property_ranges("Cased") else panic("it's a property")).chunks(2) {
+    for code in range[0]..=range[1] {
+      letter = "{Char.of(u32(code)) else continue}"
+      pairs.extend([(letter, unicode.upper(letter)), (letter, unicode.lower(letter))])
+    }
+  }
+
+  told_apart = pairs.filter(((a, b)) => keys(a + accent) != keys(b + accent))
+  expect pairs.size > 8_000 and told_apart == []
+}
+
 test "labels that differ in a number, a letter or a stop are never taken for one" (_seed: u8) {
   var labels = List<List<Sign>>()
   for first in Sign.all {
