@@ -45,7 +45,7 @@ The brief is silent on these. Each says what the app does today.
 - A claim's leaves can be from 1 to 5,000 apart, where 1 is directly after.
 - A rejected, retired or withdrawn claim can be proposed again, as a new claim with a new number.
 - Claims are numbered across all manuscripts, so that "#12" is enough to cite one.
-- Collections, shelfmarks and leaves' short names are compared without regard to case or spacing. Spaces of any kind, even those with no width, don't count anywhere, except that spacing between two digits, of any script, keeps two numbers apart. What was typed is what's shown.
+- Collections, shelfmarks and leaves' short names are compared without regard to case or spacing. Spaces of any kind, even those with no width, don't count anywhere, except that spacing between two digits, of any script, keeps two numbers apart. Turkish ı and İ count as i, since their other cases are I and i. What was typed is what's shown.
 - A leaf can't be given a short name that another leaf of its manuscript has.
 - Saved leaves that count as the same, or whose short names do, all stay, with their claims. Either can be corrected or removed by the usual rules. The label that they share can be left just as it is, or changed to one that's free, but not respaced. A refusal names the first of them to be listed.
 - Once any claim is about a leaf, only an editor can change its name, collection or shelfmark.

@@ -65,16 +65,23 @@ test "every letter is the same one in each of its cases, with or without an acce
   accent = each("", "\u{301}", "\u{307}", "\u{323}")
 
   // Unicode's own mappings leave out the Turkish capital of i.
-  var pairs: List<(Text, Text)> = [("i", "İ")]
+  var pairs: List<(Text, Text)> = [("i{accent}", "İ{accent}")]
   for range in (unicode.property_ranges("Cased") else panic("it's a property")).chunks(2) {
     for code in range[0]..=range[1] {
-      letter = "{Char.of(u32(code)) else continue}"
-      pairs.extend([(letter, unicode.upper(letter)), (letter, unicode.lower(letter))])
+      letter = unicode.nfd("{Char.of(u32(code)) else continue}{accent}")
+      for cased in [unicode.upper(letter), unicode.lower(letter)] {
+        pairs.push((unicode.nfc(letter), unicode.nfc(cased)))
+      }
     }
   }
 
-  told_apart = pairs.filter(((a, b)) => keys(a + accent) != keys(b + accent))
+  told_apart = pairs.filter(((a, b)) => keys(a) != keys(b))
   expect pairs.size > 8_000 and told_apart == []
+}
+
+test "an accent is spelling, on an i as on any other letter" {
+  labels = ["i", "í", "ị", "z", "ż", "iz", "iż"]
+  expect Set.of(labels.map(label => keys(label))).size == labels.size
 }
 
 test "labels that differ in a number, a letter or a stop are never taken for one" (_seed: u8) {

@@ -83,8 +83,23 @@ fn plain(typed: Str) -> Text {
     follows_space = false
   }
 
-  unicode.name_key(kept)
+  with_one_i(unicode.name_key(kept))
 }
+
+// Turkish pairs ı with I and i with İ, and other languages pair i with I. So case can only be
+// ignored if all four are one letter.
+fn with_one_i(folded: Str) -> Text {
+  var evened = "", is_on_i = false
+  for c in unicode.nfd(folded).chars {
+    if unicode.mark_category(c) is none { is_on_i = c is 'i' | 'ı' }
+    if is_on_i and c == dot_above { continue }
+    evened.push_char(if c == 'ı' { 'i' } else { c })
+  }
+
+  evened
+}
+
+const dot_above: Char = '\u{307}'
 
 // `is_space` leaves out the spaces that have no width, which come along with pasted text.
 fn is_spacing(c: Char) -> Bool {
