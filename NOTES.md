@@ -3,9 +3,8 @@
 ## Open questions
 The brief is silent on these. Each says what the app does today.
 
-- **May an editor accept their own claim?** Yes, since many projects have one editor, who is also their busiest scholar. The record names both the author and the editor.
-- **Who may read the work?** Everyone who is signed in, and anyone can join. For a closed project, set `anyone_may_join` to false in share/joining.stet.
-- **Is a leaf's manuscript itself open to claims?** No. A leaf is listed under one manuscript. To reattribute it, remove it there and list it under the other.
+- **Should spacing keep Roman numerals apart?** It doesn't, since only digits count as numbers. So "B. I II" is refused if "B. III" is listed, and has to be typed with a stop, as "B. I.II".
+- **Should invisible characters that aren't spaces be ignored too?** They aren't, so a shelfmark that's pasted with a soft hyphen or a direction mark counts as another.
 
 ## Rules that always hold
 
@@ -36,6 +35,9 @@ The brief is silent on these. Each says what the app does today.
 | Give roles | | | | yes |
 
 ## Other rules
+- An editor may accept their own claim. The record names both the author and the editor.
+- Anyone may join, and can then read all the work.
+- A leaf belongs to one manuscript. To reattribute it, remove it there and list it under the other.
 - A claim that contradicts accepted ones can still be proposed, since that's how a mistake is challenged.
 - An editor can accept a claim and retire those in its way in one step. Either all of that happens or none of it.
 - Rejecting or retiring a claim takes a reason.
