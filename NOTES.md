@@ -14,7 +14,7 @@ The brief is silent on these. Each says what the app does today.
 3. Two conflicting claims can't both be accepted, even at the same moment.
 4. Leaves are only drawn in one run if the accepted claims fix the distance between them.
 5. Unconnected runs are never shown in a definite order. They have no numbers and no common scale, and are shuffled at each visit.
-6. A leaf is known by its collection and shelfmark. Nobody can list one again, under one manuscript or two, or edit one into another, just by changing case or spacing. Shelfmarks whose numbers differ are never taken for one leaf.
+6. A leaf is known by its collection and shelfmark. Nobody can list one again, under one manuscript or two, or edit one into another, just by changing case or spacing. Shelfmarks whose numbers differ, as written in digits, are never taken for one leaf.
 
 ### The record
 7. Only an editor accepts, rejects or retires a claim, and the record says who did.
@@ -36,7 +36,7 @@ The brief is silent on these. Each says what the app does today.
 
 ## Other rules
 - An editor may accept their own claim. The record names both the author and the editor.
-- Anyone may join, and can then read all the work.
+- Anyone may join, and can then read all the work. For a closed project, set `anyone_may_join` to false in share/joining.stet.
 - A leaf belongs to one manuscript. To reattribute it, remove it there and list it under the other.
 - A claim that contradicts accepted ones can still be proposed, since that's how a mistake is challenged.
 - An editor can accept a claim and retire those in its way in one step. Either all of that happens or none of it.

@@ -53,7 +53,7 @@ pub fn Leaf.shelfmark_key(self) -> (Text, Text) {
 
 pub fn Leaf.name_key(self) -> (Int, Text) { (@manuscript_id, plain(@details.name)) }
 
-// Whether the leaf was already listed with this collection and shelfmark, typed just as they are now.
+// Whether the leaf was already listed with this collection and shelfmark, typed in just this way.
 pub fn Leaf.keeps_shelfmark_of(self, saved: Leaf?) -> Bool {
   saved is some(was)
     and not was.is_removed
