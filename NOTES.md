@@ -5,6 +5,7 @@ The brief is silent on these. Each says what the app does today.
 
 - **Should spacing keep Roman numerals apart?** It doesn't, since only digits count as numbers. So "B. I II" is refused if "B. III" is listed, and has to be typed with a stop, as "B. I.II".
 - **Should invisible characters that aren't spaces be ignored too?** They aren't, so a shelfmark that's pasted with a soft hyphen or a direction mark counts as another.
+- **Should an editor be able to retire more of a contradiction's claims than it takes?** They can, since all that it names are in the new claim's way, and more than one may be wrong. So in the sample, #15 can replace #6, #7 or both.
 
 ## Rules that always hold
 
@@ -39,7 +40,7 @@ The brief is silent on these. Each says what the app does today.
 - Anyone may join, and can then read all the work. For a closed project, set `anyone_may_join` to false in share/joining.stet.
 - A leaf belongs to one manuscript. To reattribute it, remove it there and list it under the other.
 - A claim that contradicts accepted ones can still be proposed, since that's how a mistake is challenged.
-- An editor can accept a claim and retire those in its way in one step. Either all of that happens or none of it.
+- An editor can accept a claim and retire those in its way in one step. Either all of that happens or none of it. A claim is in its way if the contradiction names it, or does once the chosen claims that it named are gone, and so on. If any other is chosen, the page drops its tick, and the server refuses the whole step.
 - Rejecting or retiring a claim takes a reason.
 - A claim that already follows from the accepted ones can be accepted too, and keeps the run together if they're retired.
 - Where several chains of accepted claims lead to the same clash, a shortest one is named. If the editor ticks one of its claims to retire, the next chain is shown.

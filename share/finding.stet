@@ -95,6 +95,11 @@ pub fn Finding.named_claims(self, own: ClaimId) -> List<ClaimId> {
   ids.sorted()
 }
 
+// Returns the accepted claims that the link contradicts, in order.
+pub fn objections(placing: Placing, link: Link) -> List<ClaimId> {
+  if placing.clashes(link).is_empty() { [] } else { examine(placing, link).named_claims(link.id) }
+}
+
 // A finding in one line.
 pub data Verdict { is_contradiction: Bool, text: Text }
 

@@ -1,5 +1,5 @@
 // Works out where each leaf goes, from the accepted claims. The server and the page both use this.
-import ./link { Binding, LeafId, Link, folio, is_possible, obeys, obeys_all }
+import ./link { Binding, ClaimId, LeafId, Link, folio, is_possible, obeys, obeys_all }
 
 // A run is a group of leaves whose distances from each other are known. It goes by one of its
 // leaves, from which the offsets are counted. Offsets in different runs can't be compared.
@@ -50,6 +50,12 @@ pub fn Placing.of(links: [Link]) -> Placing? {
   }
 
   placing
+}
+
+// Where the leaves would be if these claims were retired.
+pub fn Placing.without(self, retired: [ClaimId]) -> Placing {
+  Placing.of(@links.filter(link => not retired.has(link.id)))
+    else panic("retiring a claim never makes the rest contradict each other")
 }
 
 // A leaf that no link names is a run by itself.

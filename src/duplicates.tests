@@ -9,7 +9,6 @@ import ./fixtures { add_manuscript }
 import ./leaves
 import ./main { play }
 import ./records { Leaf, LeafDetails }
-import ./workbench
 
 table Sign   | text: Str | is_number: Bool {
   one        | "1"       | true

@@ -5,6 +5,7 @@ import server/backend { Staff, Tx }
 import ../share/finding
 import ../share/link { ClaimId, Link }
 import ../share/placing { Placing }
+import ../share/retiring { in_the_way }
 import ../share/wording
 import ./access
 import ./records { Claim, Ruling }
@@ -23,7 +24,8 @@ export mutation accept(
 ) {
   saved = access.open_claim(db, id)
   ruling = Ruling { editor_id: tx.user_id, at: tx.now, reason }
-  if not retiring.is_empty() and placing_of(db, saved).clashes(saved.link(id)).is_empty() {
+  (placing, link) = (placing_of(db, saved), saved.link(id))
+  if not retiring.is_empty() and placing.clashes(link).is_empty() {
     fail calls.invalid("Claim #{id} no longer contradicts anything, so nothing has to be retired.")
   }
 
@@ -39,7 +41,13 @@ export mutation accept(
     retire_one(edit db, older, Ruling { ..ruling, in_favor_of: id })
   }
 
-  check_fits(placing_of(db, saved), saved.link(id))
+  if retiring.is_empty() {
+    check_fits(placing, link)
+  } else {
+    check_fits(placing.without(retiring), link)
+    check_are_in_the_way(placing, link, retiring)
+  }
+
   db.claims.put(id, Claim { ..saved, standing: :accepted(ruling) })
 }
 
@@ -86,9 +94,17 @@ fn check_is_given(reason: Str) {
 fn placing_of(db: State, saved: Claim) -> Placing { db.placing(saved.manuscript_id) }
 
 fn check_fits(placing: Placing, link: Link) {
-  found = finding.examine(placing, link)
-  if found is :contradicts(_) {
-    behind = wording.claim_numbers(found.named_claims(link.id))
+  if not placing.clashes(link).is_empty() {
+    behind = wording.claim_numbers(finding.objections(placing, link))
     fail calls.invalid("Claim #{link.id} can't be accepted, since it contradicts {behind}.")
+  }
+}
+
+fn check_are_in_the_way(placing: Placing, link: Link, retiring: [ClaimId]) {
+  found = in_the_way(placing, link, retiring)
+  if retiring.first_where(older => not found.has(older)) is some(bystander) {
+    fail calls.invalid(
+      "Claim #{bystander} isn't in the way of #{link.id}, so it can't be retired in its favor."
+    )
   }
 }

@@ -6,6 +6,7 @@ import ./fixtures { accept, add_leaves, establish, propose, stating, statuses }
 import ./main { play }
 import ./people { invited }
 import ./claims
+import ./sample
 
 with scenarios
 
@@ -96,6 +97,43 @@ test "nothing is retired for a claim that no longer needs it, or from another ma
     expect accept(ed, challenge, retiring: [1]) fails e
       and e.message.contains("no longer contradicts")
     expect statuses(ed) == [:accepted, :retired, :open]
+  })
+}
+
+test "in the sample, #15 can only replace the claims that are in its way" {
+  play(() => {
+    ed = signed_in("admin")
+    _ = ed.send(Server.sample.load())
+    before = statuses(ed)
+
+    // #8 is in another run, and #5 is in the same run but has no part in the clash.
+    for bystander in [8, 5] {
+      expect accept(ed, 15, retiring: [7, bystander]) fails e
+        and e.message
+          == "Claim #{bystander} isn't in the way of #15, so it can't be retired in its favor."
+    }
+
+    expect statuses(ed) == before
+    retiring = each([6], [7], [7, 6])
+    accept(ed, 15, retiring: retiring)
+    for i, status in statuses(ed) {
+      id = i + 1
+      expect status
+        == if id == 15 { :accepted } else if retiring.has(id) { :retired } else { before[i] }
+    }
+  })
+}
+
+test "a claim isn't retired if its own contradiction has gone, though another is left" {
+  play(() => {
+    ed = signed_in("admin")
+    _ = add_leaves(ed, "A B C")
+    establish(ed, [(1, 2, 1), (2, 3, 1), (1, 3, 2)])
+    challenge = propose(ed, 1, 3, 5)
+    ed.send(Server.rulings.retire(1, "A misreading."))
+    expect accept(ed, challenge, retiring: [2, 3]) fails e
+      and e.message.starts_with("Claim #2 isn't in the way of #4")
+    expect statuses(ed) == [:retired, :accepted, :accepted, :open]
   })
 }
 
@@ -231,5 +269,22 @@ test "a ticked claim isn't retired if another editor has cleared the way meanwhi
     expect becomes_true(15s, () => tab.is_visible("Accept"))
     tab.click("Accept")
     expect statuses(ed) == [:accepted, :retired, :accepted]
+  })
+}
+
+test "a tick goes once another tick has put its claim out of the way" with test_tabs {
+  play(() => {
+    ed = signed_in("admin")
+    _ = add_leaves(ed, "A B C")
+    establish(ed, [(1, 2, 1), (1, 2, 1), (2, 3, 1)])
+    tab = ed.open_tab("/claims/{propose(ed, 1, 3, 5)}")
+    tab.click("Retire #1: B comes directly after A")
+    tab.click("Retire #2: B comes directly after A")
+    expect not tab.is_disabled("Accept, and retire #1 and #2")
+    tab.click("Retire #3: C comes directly after B")
+    expect not tab.is_visible("Retire #2: B comes directly after A")
+    tab.type("Reason", "Three leaves were cut out.")
+    tab.click("Accept, and retire #1 and #3")
+    expect statuses(ed) == [:retired, :accepted, :retired, :accepted]
   })
 }

@@ -18,14 +18,10 @@ pub fn Desk.new(bench: Workbench) -> Desk {
   accepted = bench.claims.filter(line => line.status is :accepted).map(line => line.link)
   Desk {
     bench,
-    placing: place(accepted),
+    placing: Placing.of(accepted) else panic("the server never accepts a contradiction"),
     leaves: Map.of(bench.leaves, leaf => (leaf.id, copy leaf)),
     lines: Map.of(bench.claims, line => (line.link.id, copy line)),
   }
-}
-
-fn place(accepted: [Link]) -> Placing {
-  Placing.of(accepted) else panic("the server never accepts a contradiction")
 }
 
 pub fn Desk.line(self, id: ClaimId) -> read ClaimLine { @lines[id] }
@@ -46,7 +42,7 @@ pub fn Desk.runs(self) -> List<Run> { runs.all(@placing, @listed().map(leaf => l
 
 // The desk as it would be if these claims were retired.
 pub fn Desk.without(self, retired: [ClaimId]) -> Desk {
-  Desk { ..self, placing: place(@placing.links.filter(link => not retired.has(link.id))) }
+  Desk { ..self, placing: @placing.without(retired) }
 }
 
 // Where the leaves would be if this claim were accepted. It has to fit.

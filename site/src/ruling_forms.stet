@@ -2,6 +2,7 @@
 import widgets/dialog
 import ../../share/finding
 import ../../share/link { ClaimId, Link }
+import ../../share/retiring { in_the_way }
 import ../../share/wording
 import ../../src/rulings { Reason }
 import ./desk { Desk }
@@ -12,16 +13,15 @@ type Choice = accept | reject
 
 pub view RulingForm(desk: Desk, link: Link) {
   var ticked = List<ClaimId>()
-  live in_the_way = objections(desk, link)
+  live named = finding.objections(desk.placing, link)
 
   // Another editor may have retired some of these meanwhile, or cleared the way without them.
-  live retiring =
-    @ticked.filter(id => not @in_the_way.is_empty() and desk.line(id).status is :accepted).sorted()
+  live retiring = in_the_way(desk.placing, link, @ticked)
   live cleared = desk.without(@retiring)
-  live remaining = objections(@cleared, link)
+  live remaining = finding.objections(@cleared.placing, link)
 
   // Retiring one claim can bring to light others that say the same.
-  live candidates = Set.of(@in_the_way + @retiring + @remaining).keys().sorted()
+  live candidates = Set.of(@named + @retiring + @remaining).keys().sorted()
 
   action decide(choice: Choice, reason: Reason) {
     skip if running
@@ -42,7 +42,9 @@ pub view RulingForm(desk: Desk, link: Link) {
             <input
               type="checkbox"
               checked={@retiring.has(id)}
-              on.change={if checked { @ticked.push(id) } else { @ticked.retain(it => it != id) }}
+              on.change={
+                @ticked = if checked { @retiring + [id] } else { @retiring.filter(it => it != id) }
+              }
             />
             "Retire #{id}: {desk.sentence(desk.line(id).link)}"
           </label>
@@ -65,12 +67,6 @@ pub view RulingForm(desk: Desk, link: Link) {
       <button name="choice" value="reject">"Reject"</button>
     </div>
   </form>
-}
-
-// The accepted claims that this one contradicts.
-fn objections(desk: Desk, link: Link) -> List<ClaimId> {
-  found = finding.examine(desk.placing, link)
-  if found is :contradicts(_) { found.named_claims(link.id) } else { [] }
 }
 
 pub view RetireButton(id: ClaimId) {
