@@ -11,10 +11,11 @@ pub type Distance = Int where 1 <= it <= 5_000, "Enter a whole number from 1 to 
 pub data Link { id: ClaimId, earlier: LeafId, later: LeafId, distance: Distance }
 
 // One way that the book might have been bound, which gives each leaf its folio number. Nobody knows
-// the real one, so the proofs speak of every binding that there could be.
-pub type Binding = Map<LeafId, Int>
+// the real one, so the proofs speak of every binding that there could be. The numbers are wide
+// enough to lay any runs end to end.
+pub type Binding = SpecMap<LeafId, i128>
 
-pub spec fn folio(binding: Binding, leaf: LeafId) -> Int { binding.get(leaf) else leaf }
+pub spec fn folio(binding: Binding, leaf: LeafId) -> Int { binding.get(leaf) else i128(leaf) }
 
 pub spec fn obeys(binding: Binding, link: Link) -> Bool {
   binding.has(link.earlier)
@@ -36,4 +37,9 @@ pub spec fn is_a_book(binding: Binding) -> Bool {
 // Whether the book could have been bound like this, if all the links are true.
 pub spec fn is_possible(binding: Binding, links: [Link]) -> Bool {
   is_a_book(binding) and obeys_all(binding, links)
+}
+
+// Whether the links could all be true of one book.
+pub spec fn could_all_be_true(links: [Link]) -> Bool {
+  any binding: Binding { is_possible(binding, links) }
 }

@@ -1,5 +1,8 @@
 // Works out where each leaf goes, from the accepted claims. The server and the page both use this.
-import ./link { Binding, ClaimId, LeafId, Link, folio, is_possible, obeys, obeys_all }
+import ./link {
+  Binding, ClaimId, LeafId, Link, could_all_be_true, folio, is_a_book, is_possible, obeys,
+  obeys_all,
+}
 
 // A run is a group of leaves whose distances from each other are known. It goes by one of its
 // leaves, from which the offsets are counted. Offsets in different runs can't be compared.
@@ -37,25 +40,66 @@ spec fn is_forced(places: Map<LeafId, Place>, binding: Binding) -> Bool {
   }
 }
 
+// Where there's a Placing, there's a book: bind its runs one after another, far apart.
+pub proof fn Placing.has_a_book(self) {
+  claim could_all_be_true(@links)
+
+  spec binding = end_to_end(@places, @places.keys())
+  prove is_a_book(binding)
+  prove is_possible(binding, @links)
+}
+
+spec fn end_to_end(places: Map<LeafId, Place>, leaves: [LeafId]) -> Binding {
+  claim every leaf: LeafId {
+    result.get(leaf)
+      == if leaves.has(leaf) and places.get(leaf) is some(place) {
+        some(far_apart(place))
+      } else {
+        none
+      }
+  }
+
+  last = leaves.last() else return Binding()
+  rest = end_to_end(places, leaves[..leaves.size - 1])
+  if places.get(last) is some(place) { rest.with_entry(last, far_apart(place)) } else { rest }
+}
+
+fn far_apart(place: Place) -> i128 {
+  i128(place.run) * (1 << 64) + (i128(place.offset) + (1 << 63))
+}
+
 // Returns none if the links contradict each other.
 pub fn Placing.of(links: [Link]) -> Placing? {
   claim if result is some(placing) { placing.links == links }
-  claim if result is none {
-    every binding: Binding { not is_possible(binding, links) }
-  }
+  claim (result is not none) == could_all_be_true(links)
 
   var placing = Placing {}
   for link in links {
     if not placing.add(link) { return none }
   }
 
+  proof placing.has_a_book()
   placing
 }
 
 // Where the leaves would be if these claims were retired.
 pub fn Placing.without(self, retired: [ClaimId]) -> Placing {
+  claim every link: Link {
+    result.links.has(link) == (@links.has(link) and not retired.has(link.id))
+  }
+
   Placing.of(@links.filter(link => not retired.has(link.id)))
     else panic("retiring a claim never makes the rest contradict each other")
+}
+
+pub fn Placing.fits(self, link: Link) -> Bool {
+  claim result == any binding: Binding { is_possible(binding, @links) and obeys(binding, link) }
+  claim result == @clashes(link).is_empty()
+
+  var trial = copy self
+  if not trial.add(link) { return false }
+  proof trial.has_a_book()
+  true
 }
 
 // A leaf that no link names is a run by itself.
@@ -66,6 +110,7 @@ pub fn Placing.place(self, leaf: LeafId) -> Place {
 // Returns false if the link contradicts the others.
 pub fn Placing.add(edit self, link: Link) -> Bool {
   claim if result { @links == (old @links) + [link] } else { identical(self, old self) }
+  claim result == (old self).clashes(link).is_empty()
   claim if not result {
     every binding: Binding { not (is_possible(binding, @links) and obeys(binding, link)) }
   }
