@@ -43,3 +43,8 @@ pub spec fn is_possible(binding: Binding, links: [Link]) -> Bool {
 pub spec fn could_all_be_true(links: [Link]) -> Bool {
   any binding: Binding { is_possible(binding, links) }
 }
+
+// Whether one book could obey the link as well as the accepted ones.
+pub spec fn fits_with(accepted: [Link], link: Link) -> Bool {
+  any binding: Binding { is_possible(binding, accepted) and obeys(binding, link) }
+}

@@ -1,7 +1,7 @@
 // Works out where each leaf goes, from the accepted claims. The server and the page both use this.
 import ./link {
-  Binding, ClaimId, LeafId, Link, could_all_be_true, folio, is_a_book, is_possible, obeys,
-  obeys_all,
+  Binding, ClaimId, LeafId, Link, could_all_be_true, fits_with, folio, is_a_book, is_possible,
+  obeys, obeys_all,
 }
 
 // A run is a group of leaves whose distances from each other are known. It goes by one of its
@@ -88,12 +88,19 @@ pub fn Placing.without(self, retired: [ClaimId]) -> Placing {
     result.links.has(link) == (@links.has(link) and not retired.has(link.id))
   }
 
+  // No runs are joined by it.
+  claim every a: LeafId {
+    every b: LeafId {
+      if result.place(a).run == result.place(b).run { @place(a).run == @place(b).run }
+    }
+  }
+
   Placing.of(@links.filter(link => not retired.has(link.id)))
     else panic("retiring a claim never makes the rest contradict each other")
 }
 
 pub fn Placing.fits(self, link: Link) -> Bool {
-  claim result == any binding: Binding { is_possible(binding, @links) and obeys(binding, link) }
+  claim result == fits_with(@links, link)
   claim result == @clashes(link).is_empty()
 
   var trial = copy self

@@ -1,18 +1,46 @@
 // Which accepted claims may be retired to make way for a new one. The page offers just these, and
 // the server refuses any others.
 import ./finding
-import ./link { ClaimId, Link }
+import ./link { Binding, ClaimId, Link, fits_with, is_a_book, obeys }
 import ./placing { Placing }
 
 // Returns those of the chosen claims that are in the link's way, in order. Those are the ones that
 // its contradiction names, then the ones that it names once those are gone, and so on.
 pub fn in_the_way(placing: Placing, link: Link, chosen: [ClaimId]) -> List<ClaimId> {
+  // Nothing is retired for a link that fits, and nothing from a run that it doesn't touch.
+  claim if fits_with(placing.links, link) { result.is_empty() }
+  claim every id in result {
+    chosen.has(id)
+      and any it in placing.links { it.id == id and finding.touches(placing, link, it) }
+  }
+
+  // If retiring the chosen claims would clear the way, then retiring these is enough.
+  claim if finding.is_new(placing.links, link) and clears(chosen, placing.links, link) {
+    clears(result, placing.links, link)
+  }
+
   var found = List<ClaimId>()
   while chosen.any(id => not found.has(id)) {
-    named = finding.objections(placing.without(found), link).filter(id => chosen.has(id))
+    invariant if fits_with(placing.links, link) { found.is_empty() }
+    invariant every id in found {
+      chosen.has(id)
+        and any it in placing.links { it.id == id and finding.touches(placing, link, it) }
+    }
+
+    rest = placing.without(found)
+    named = finding.objections(rest, link).filter(id => chosen.has(id))
     if named.is_empty() { break }
     found.append(named)
   }
 
   found.sorted()
+}
+
+// Whether one book could obey the link, and all the accepted links that aren't retired.
+pub spec fn clears(retired: [ClaimId], accepted: [Link], link: Link) -> Bool {
+  any binding: Binding {
+    is_a_book(binding)
+      and obeys(binding, link)
+      and every it in accepted { retired.has(it.id) or obeys(binding, it) }
+  }
 }

@@ -44,13 +44,13 @@ test "of any claims that would clear the way, those in the way are enough, and s
 
     found = in_the_way(placing, link, chosen)
     expect found.all(id => chosen.has(id))
-    expect clears(placing, link, found) == clears(placing, link, chosen)
+    expect model_clears(placing, link, found) == model_clears(placing, link, chosen)
 
     // The page sends what it found, so the server has to find all of that again.
     expect in_the_way(placing, link, found) == found
   }
 }
 
-fn clears(placing: Placing, link: Link, retired: [ClaimId]) -> Bool {
+fn model_clears(placing: Placing, link: Link, retired: [ClaimId]) -> Bool {
   deduce(placing.links.filter(it => not retired.has(it.id)) + [link]) is not none
 }
