@@ -1,6 +1,8 @@
 // What each rule in state.stet means. Each of these compares the State before a change with the
 // State after it, and reads only the rows that the change could have made wrong.
+import ../share/link { Binding, ClaimId }
 import ../share/placing { Placing }
+import ./agreement
 import ./records { Claim, Standing }
 import ./state { State }
 
@@ -77,8 +79,38 @@ pub fn accepted_claims_agree(before: State, after: State) -> Bool {
   after.claims.all_new_values(
     before.claims,
     saved => (saved.manuscript_id, saved.status()),
-    ((id, status)) => status != :accepted or Placing.of(after.accepted_links(id)) is not none,
+    ((id, status)) => status != :accepted or can_be_placed(after, id),
   )
+}
+
+// When a release starts, `before` is empty. The rule above tests every manuscript then too, but a
+// proof can only follow that in a plain loop.
+pub fn stored_claims_agree(before: State, after: State) -> Bool {
+  claim result
+    == ((any id: ClaimId { before.claims.row(id) is not none }) or agreement.all_have_books(after))
+
+  if before.claims.size() > 0 { return true }
+  var tested = Set<Int>()
+  for row in after.claims.all() {
+    invariant every id in tested { agreement.has_a_book(after, id) }
+    invariant every id: ClaimId {
+      if after.claims.row(id) is some(saved) {
+        _rest.rows_left().has(id) or tested.has(saved.manuscript_id)
+      }
+    }
+
+    manuscript_id = row.value().manuscript_id
+    if tested.add(manuscript_id) and not can_be_placed(after, manuscript_id) { return false }
+  }
+
+  prove every id: Int { tested.has(id) or agreement.allows(after, id, Binding()) }
+  true
+}
+
+fn can_be_placed(db: State, manuscript_id: Int) -> Bool {
+  claim result == agreement.has_a_book(db, manuscript_id)
+
+  Placing.of(db.accepted_links(manuscript_id)) is not none
 }
 
 pub fn leaves_have_manuscripts(before: State, after: State) -> Bool {

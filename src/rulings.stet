@@ -8,6 +8,7 @@ import ../share/placing { Placing }
 import ../share/retiring { in_the_way }
 import ../share/wording
 import ./access
+import ./agreement
 import ./records { Claim, Ruling }
 import ./state { State }
 
@@ -24,9 +25,10 @@ export mutation accept(
 ) {
   saved = access.open_claim(db, id)
   ruling = Ruling { editor_id: tx.user_id, at: tx.now, reason }
-  (placing, link) = (placing_of(db, saved), saved.link(id))
-  if not retiring.is_empty() and placing.clashes(link).is_empty() {
-    fail calls.invalid("Claim #{id} no longer contradicts anything, so nothing has to be retired.")
+  obstacles = if retiring.is_empty() {
+    List<ClaimId>()
+  } else {
+    obstacles_among(db, id, saved, retiring)
   }
 
   for older in retiring {
@@ -41,13 +43,35 @@ export mutation accept(
     retire_one(edit db, older, Ruling { ..ruling, in_favor_of: id })
   }
 
-  if retiring.is_empty() {
-    check_fits(placing, link)
-  } else {
-    check_fits(placing.without(retiring), link)
-    check_are_in_the_way(placing, link, retiring)
+  accept_one(edit db, id, ruling)
+
+  // This comes last, since an obstacle can be hidden behind one that wasn't chosen.
+  if retiring.first_where(older => not obstacles.has(older)) is some(bystander) {
+    fail calls.invalid(
+      "Claim #{bystander} isn't in the way of #{id}, so it can't be retired in its favor."
+    )
+  }
+}
+
+fn obstacles_among(db: State, id: ClaimId, saved: Claim, retiring: [ClaimId]) -> List<ClaimId> {
+  placing = db.placing(saved.manuscript_id)
+  if placing.fits(saved.link(id)) {
+    fail calls.invalid("Claim #{id} no longer contradicts anything, so nothing has to be retired.")
   }
 
+  in_the_way(placing, saved.link(id), retiring)
+}
+
+pub fn accept_one(edit db: State, id: ClaimId, ruling: Ruling) {
+  claim if succeeds {
+    (old db).claims.row(id) is some(was)
+      and was.standing is :open
+      and db.claims.row(id) == Claim { ..was, standing: :accepted(ruling) }
+      and agreement.has_a_book(db, was.manuscript_id)
+  }
+
+  saved = access.open_claim(db, id)
+  check_fits(db.placing(saved.manuscript_id), saved.link(id))
   db.claims.put(id, Claim { ..saved, standing: :accepted(ruling) })
 }
 
@@ -63,9 +87,12 @@ spec fn is_same_or_retired(before: Claim?, after: Claim?, editor_id: Str) -> Boo
 }
 
 export mutation reject(_: Staff, edit db: State, edit tx: Tx, id: ClaimId, reason: Reason) {
+  reject_one(edit db, id, Ruling { editor_id: tx.user_id, at: tx.now, reason })
+}
+
+pub fn reject_one(edit db: State, id: ClaimId, ruling: Ruling) {
   saved = access.open_claim(db, id)
-  check_is_given(reason)
-  ruling = Ruling { editor_id: tx.user_id, at: tx.now, reason }
+  check_is_given(ruling.reason)
   db.claims.put(id, Claim { ..saved, standing: :rejected(ruling) })
 }
 
@@ -91,20 +118,9 @@ fn check_is_given(reason: Str) {
   }
 }
 
-fn placing_of(db: State, saved: Claim) -> Placing { db.placing(saved.manuscript_id) }
-
 fn check_fits(placing: Placing, link: Link) {
-  if not placing.clashes(link).is_empty() {
+  if not placing.fits(link) {
     behind = wording.claim_numbers(finding.objections(placing, link))
     fail calls.invalid("Claim #{link.id} can't be accepted, since it contradicts {behind}.")
-  }
-}
-
-fn check_are_in_the_way(placing: Placing, link: Link, retiring: [ClaimId]) {
-  found = in_the_way(placing, link, retiring)
-  if retiring.first_where(older => not found.has(older)) is some(bystander) {
-    fail calls.invalid(
-      "Claim #{bystander} isn't in the way of #{link.id}, so it can't be retired in its favor."
-    )
   }
 }

@@ -4,10 +4,12 @@ import calls
 import server/backend { Staff, Tx }
 import ../share/link { Distance, LeafId }
 import ../share/terms { EvidenceKind }
+import ./agreement
 import ./claims
 import ./leaves
 import ./manuscripts
 import ./records { Claim, Leaf, LeafDetails, ManuscriptDetails, Ruling, Standing, Statement }
+import ./rulings
 import ./state { State }
 
 const psalter = ManuscriptDetails {
@@ -42,6 +44,8 @@ table SampleLeaf | label: Str | collection: Str | shelfmark: Str | contents: Str
 }
 
 type Outcome = open | accepted | rejected
+
+const why_rejected = "Twenty psalms have to come between them."
 
 table SampleClaim | earlier: SampleLeaf | later: SampleLeaf | distance: Distance
     | kind: EvidenceKind | outcome: Outcome | evidence: Str {
@@ -80,13 +84,26 @@ export mutation load(_: Staff, edit db: State, edit tx: Tx) -> Int {
   }
 
   for example in SampleClaim.all {
-    _ = claims.insert(edit db, Claim {
+    invariant every other: Int {
+      if agreement.gains_a_claim(old db, db, other) { agreement.has_a_book(db, other) }
+    }
+
+    spec before = db
+    id = claims.insert(edit db, Claim {
       manuscript_id,
       statement: example.statement(ids),
       author_id: tx.user_id,
       proposed_at: tx.now,
-      standing: example.outcome.standing(tx.user_id, tx.now),
     })
+
+    ruling = Ruling { editor_id: tx.user_id, at: tx.now, reason: "" }
+    match example.outcome {
+      :open => {}
+      :accepted => rulings.accept_one(edit db, id, ruling)
+      :rejected => rulings.reject_one(edit db, id, Ruling { ..ruling, reason: why_rejected })
+    }
+
+    proof agreement.only_gains_matter(before, db)
   }
 
   manuscript_id
@@ -110,14 +127,5 @@ fn SampleClaim.statement(self, ids: [LeafId]) -> Statement {
     distance: @distance,
     kind: @kind,
     evidence: @evidence,
-  }
-}
-
-fn Outcome.standing(self, editor_id: Str, at: Moment) -> Standing {
-  match self {
-    :open => :open
-    :accepted => :accepted(Ruling { editor_id, at, reason: "" })
-    :rejected =>
-      :rejected(Ruling { editor_id, at, reason: "Twenty psalms have to come between them." })
   }
 }

@@ -4,8 +4,9 @@ import server/attachments
 import server/members
 import server/saved_state
 import server/store
-import ../share/link { ClaimId, LeafId, Link }
+import ../share/link { Binding, ClaimId, LeafId, Link, is_possible }
 import ../share/placing { Placing }
+import ./agreement
 import ./integrity
 import ./records { Claim, Leaf, Manuscript, Remark }
 import ./roles { Role }
@@ -130,7 +131,18 @@ pub State is saved_state.Stored {
   // These are tested after every change too, and on all the rows when a new release starts.
   fn invariants(before: State, after: State, edit checks: saved_state.Checks) {
     all_agree = integrity.accepted_claims_agree(before, after)
-    checks.guard_rule("accepted claims never contradict each other", all_agree)
+    kept_agreement = checks.keeps_rule("accepted claims never contradict each other", all_agree)
+    proved require kept_agreement
+
+    stored_agree = integrity.stored_claims_agree(before, after)
+    checks.guard_rule("the accepted claims that were saved agree", stored_agree)
+
+    // So every manuscript has a book at all times, whichever release saved its claims.
+    prove if checks.have_passed() { stored_agree }
+    proof agreement.only_gains_matter(before, after)
+    proved require if agreement.all_have_books(before) and checks.have_passed() {
+      agreement.all_have_books(after)
+    }
 
     have_manuscripts = integrity.leaves_have_manuscripts(before, after)
     checks.guard_rule("a leaf's manuscript exists", have_manuscripts)
@@ -141,8 +153,22 @@ pub State is saved_state.Stored {
 }
 
 pub fn State.accepted_links(self, manuscript_id: Int) -> List<Link> {
+  claim every link: Link {
+    result.has(link) == agreement.is_accepted_link(self, manuscript_id, link)
+  }
+
+  claim every binding: Binding {
+    is_possible(binding, result) == agreement.allows(self, manuscript_id, binding)
+  }
+
   var links = List<Link>()
   for row in @claims.all_with_key(it => it.manuscript, manuscript_id) {
+    invariant every link: Link {
+      links.has(link)
+        == (not _rest.rows_left().has(link.id)
+          and agreement.is_accepted_link(self, manuscript_id, link))
+    }
+
     saved = row.value()
     if saved.standing is :accepted(_) { links.push(saved.link(row.key())) }
   }
@@ -151,6 +177,14 @@ pub fn State.accepted_links(self, manuscript_id: Int) -> List<Link> {
 }
 
 pub fn State.placing(self, manuscript_id: Int) -> Placing {
+  claim every link: Link {
+    result.links.has(link) == agreement.is_accepted_link(self, manuscript_id, link)
+  }
+
+  claim every binding: Binding {
+    is_possible(binding, result.links) == agreement.allows(self, manuscript_id, binding)
+  }
+
   Placing.of(@accepted_links(manuscript_id))
     else panic("the invariants keep accepted claims in agreement")
 }

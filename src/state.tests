@@ -144,3 +144,12 @@ test "accepted claims never contradict each other" {
   eds_claim = Claim { ..anns_claim(stating(1, 3, distance), accepted), author_id: "ed" }
   expect is_allowed("ed", db => db.claims.put(9, eds_claim)) == (distance != 2)
 }
+
+test "a contradiction is found among all the saved claims, but not across manuscripts" {
+  var saved = sample_state()
+  expect integrity.stored_claims_agree(State {}, saved)
+  manuscript_id = each(1, 2)
+  accepted = anns_claim(stating(1, 2), :accepted(ruling_by("ed")))
+  saved.claims.insert(9, Claim { ..accepted, manuscript_id })
+  expect integrity.stored_claims_agree(State {}, saved) == (manuscript_id == 2)
+}
