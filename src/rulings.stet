@@ -3,10 +3,12 @@
 import calls
 import server/backend { Staff, Tx }
 import ../share/finding
-import ../share/link { ClaimId, Link }
+import ../share/link { ClaimId, Link, fits_with }
 import ../share/placing { Placing }
 import ../share/retiring { in_the_way }
 import ../share/wording
+import ./accepting
+import ./accepting { are_all_needed, fits_without, is_retired_if, is_touched }
 import ./access
 import ./agreement
 import ./records { Claim, Ruling }
@@ -23,17 +25,55 @@ export mutation accept(
   retiring: List<ClaimId>,
   reason: Reason,
 ) {
+  // An open claim that fits is accepted. So is one that doesn't, if just enough is retired for it.
+  claim if (old db).claims.row(id) is some(was)
+      and was.standing is :open
+      and fits_without(old db, id, was, retiring)
+      and are_all_needed(old db, id, was, retiring)
+      and (retiring.is_empty() or not reason.is_blank()) {
+    succeeds
+  }
+
+  // It's accepted, those that were listed are retired in its favor, and no other claim changes.
+  claim if succeeds {
+    own = Ruling { editor_id: tx.user_id, at: tx.now, reason }
+    (old db).claims.row(id) is some(was)
+      and db.claims.row(id) == Claim { ..was, standing: :accepted(own) }
+      and every key: ClaimId {
+        key == id
+          or is_retired_if(retiring.has(key), (old db).claims.row(key), db.claims.row(key), Ruling {
+            ..own,
+            in_favor_of: id,
+          })
+      }
+  }
+
+  // Nothing is retired for a claim that fits, or from a run that it doesn't touch.
+  claim if succeeds and (old db).claims.row(id) is some(was) {
+    every older in retiring {
+      not fits_without(old db, id, was, []) and is_touched(old db, id, was, older)
+    }
+  }
+
   saved = access.open_claim(db, id)
   ruling = Ruling { editor_id: tx.user_id, at: tx.now, reason }
+  proof accepting.needed_are_among(db, id, saved, retiring, [])
   obstacles = if retiring.is_empty() {
     List<ClaimId>()
   } else {
     obstacles_among(db, id, saved, retiring)
   }
 
-  for older in retiring {
+  proof accepting.needed_are_among(db, id, saved, retiring, obstacles)
+
+  for done, older in retiring {
     invariant every key: ClaimId {
-      is_same_or_retired((old db).claims.row(key), db.claims.row(key), tx.user_id)
+      is_retired_if(
+        retiring[..done].has(key),
+        (old db).claims.row(key),
+        db.claims.row(key),
+        Ruling { ..ruling, in_favor_of: id },
+      )
     }
 
     if access.any_claim(db, older).manuscript_id != saved.manuscript_id {
@@ -43,6 +83,7 @@ export mutation accept(
     retire_one(edit db, older, Ruling { ..ruling, in_favor_of: id })
   }
 
+  prove if fits_without(old db, id, saved, retiring) { fits_without(db, id, saved, []) }
   accept_one(edit db, id, ruling)
 
   // This comes last, since an obstacle can be hidden behind one that wasn't chosen.
@@ -54,6 +95,13 @@ export mutation accept(
 }
 
 fn obstacles_among(db: State, id: ClaimId, saved: Claim, retiring: [ClaimId]) -> List<ClaimId> {
+  proved require db.claims.row(id) == saved and saved.standing is :open
+  claim fails == fits_without(db, id, saved, [])
+  claim if succeeds {
+    (every older in result { retiring.has(older) and is_touched(db, id, saved, older) })
+      and if fits_without(db, id, saved, retiring) { fits_without(db, id, saved, result) }
+  }
+
   placing = db.placing(saved.manuscript_id)
   if placing.fits(saved.link(id)) {
     fail calls.invalid("Claim #{id} no longer contradicts anything, so nothing has to be retired.")
@@ -63,6 +111,10 @@ fn obstacles_among(db: State, id: ClaimId, saved: Claim, retiring: [ClaimId]) ->
 }
 
 pub fn accept_one(edit db: State, id: ClaimId, ruling: Ruling) {
+  claim succeeds
+    == ((old db).claims.row(id) is some(was)
+      and was.standing is :open
+      and fits_without(old db, id, was, []))
   claim if succeeds {
     (old db).claims.row(id) is some(was)
       and was.standing is :open
@@ -73,17 +125,6 @@ pub fn accept_one(edit db: State, id: ClaimId, ruling: Ruling) {
   saved = access.open_claim(db, id)
   check_fits(db.placing(saved.manuscript_id), saved.link(id))
   db.claims.put(id, Claim { ..saved, standing: :accepted(ruling) })
-}
-
-spec fn is_same_or_retired(before: Claim?, after: Claim?, editor_id: Str) -> Bool {
-  after == before
-    or (before is some(was)
-      and after is some(now)
-      and was.standing is :accepted(acceptance)
-      and now.standing is :retired(kept, ruling)
-      and kept == acceptance
-      and ruling.editor_id == editor_id
-      and now == Claim { ..was, standing: now.standing })
 }
 
 export mutation reject(_: Staff, edit db: State, edit tx: Tx, id: ClaimId, reason: Reason) {
@@ -119,6 +160,21 @@ fn check_is_given(reason: Str) {
 }
 
 fn check_fits(placing: Placing, link: Link) {
+  proved require finding.is_new(placing.links, link)
+  claim succeeds == fits_with(placing.links, link)
+
+  // The numbers in the refusal are those of accepted claims that really rule it out.
+  claim if fails e {
+    any ids: List<ClaimId> {
+      e.message
+          == "Claim #{link.id} can't be accepted, since it contradicts {wording.claim_numbers(ids)}."
+        and finding.rule_out(ids, placing.links, link)
+        and every id in ids {
+          any it in placing.links { it.id == id }
+        }
+    }
+  }
+
   if not placing.fits(link) {
     behind = wording.claim_numbers(finding.objections(placing, link))
     fail calls.invalid("Claim #{link.id} can't be accepted, since it contradicts {behind}.")
