@@ -1,9 +1,10 @@
 // What each rule in state.stet means. Each of these compares the State before a change with the
 // State after it, and reads only the rows that the change could have made wrong.
-import ../share/link { Binding, ClaimId }
+import ../share/link { Binding, ClaimId, LeafId }
 import ../share/placing { Placing }
 import ./agreement
-import ./records { Claim, Standing }
+import ./labels
+import ./records { Claim, Leaf, Standing }
 import ./state { State }
 
 // ## Who may change what
@@ -61,16 +62,36 @@ fn may_move(
 // ## Telling leaves apart
 
 // A label that's left as it was isn't tested, so two saved leaves that share one can be corrected.
+// This doesn't use the helpers in leaves.stet, since one slip there would then fool both.
 pub fn gives_only_free_labels(before: State, after: State) -> Bool {
-  after.leaves.all_changes(before.leaves, (_, old_leaf, new_leaf) => {
+  after.leaves.all_changes(before.leaves, (id, old_leaf, new_leaf) => {
     now = new_leaf else return true
     if now.is_removed { return true }
-    with_shelfmark = after.leaves.count_by(it => it.shelfmark, now.shelfmark_key())
-    with_name = after.leaves.count_by(it => it.name, now.name_key())
-    (with_shelfmark == 1 or now.keeps_shelfmark_of(old_leaf))
-      and (with_name == 1 or now.keeps_name_of(old_leaf))
+    has_own_shelfmark = is_alone_with_shelfmark(after, id, now)
+    has_own_name = is_alone_with_name(after, id, now)
+    if old_leaf is some(was) and not was.is_removed {
+      (has_own_shelfmark or typed_shelfmark(now) == typed_shelfmark(was))
+        and (has_own_name or typed_name(now) == typed_name(was))
+    } else {
+      has_own_shelfmark and has_own_name
+    }
   })
 }
+
+fn is_alone_with_shelfmark(db: State, id: LeafId, leaf: Leaf) -> Bool {
+  claim result == not labels.shelfmark_is_taken(db, id, leaf)
+
+  db.leaves.all_with_key(it => it.shelfmark, leaf.shelfmark_key()).keys().all(it => it == id)
+}
+
+fn is_alone_with_name(db: State, id: LeafId, leaf: Leaf) -> Bool {
+  claim result == not labels.name_is_taken(db, id, leaf)
+
+  db.leaves.all_with_key(it => it.name, leaf.name_key()).keys().all(it => it == id)
+}
+
+fn typed_shelfmark(leaf: Leaf) -> (Text, Text) { (leaf.details.collection, leaf.details.shelfmark) }
+fn typed_name(leaf: Leaf) -> (Int, Text) { (leaf.manuscript_id, leaf.details.name) }
 
 // ## How the rows agree
 

@@ -4,6 +4,7 @@ import server/backend { User }
 import ../share/link { LeafId }
 import ./access
 import ./account
+import ./labels
 import ./records { Leaf }
 import ./state { State }
 import ./workbench { Workbench }
@@ -43,11 +44,26 @@ export mutation add(
   manuscript_id: Int,
   details: LeafDetails,
 ) -> LeafId {
+  // A leaf is only refused for a label that another one really has.
+  claim succeeds
+    == ((old db).manuscripts.row(manuscript_id) is not none
+      and labels.are_free(old db, (old db).last_leaf_id + 1, Leaf {
+        manuscript_id,
+        details,
+        added_by: user.id,
+      }))
+
   _ = access.manuscript(db, manuscript_id)
   insert(edit db, Leaf { manuscript_id, details, added_by: user.id })
 }
 
 pub fn insert(edit db: State, leaf: Leaf) -> LeafId {
+  claim if succeeds {
+    identical(db.leaves.row(result), some(leaf))
+      and db.leaves.differs_only_at((old db).leaves, result)
+      and labels.are_free(old db, result, leaf)
+  }
+
   id = db.last_leaf_id + 1
   check_is_distinct(db, id, leaf)
   db.last_leaf_id = id
@@ -88,9 +104,13 @@ export mutation remove(user: User, edit db: State, id: LeafId, seen: Seen<LeafDe
 
 // `State.rules` would refuse these too, but wouldn't say which leaf is in the way.
 fn check_is_distinct(db: State, id: LeafId, leaf: Leaf) {
+  claim succeeds
+    == ((keeps_shelfmark(leaf, db.leaves.row(id)) or not labels.shelfmark_is_taken(db, id, leaf))
+      and (keeps_name(leaf, db.leaves.row(id)) or not labels.name_is_taken(db, id, leaf)))
+
   saved = db.leaves.get(id)
   same_shelfmark = db.leaves.all_with_key(it => it.shelfmark, leaf.shelfmark_key()).keys()
-  if not leaf.keeps_shelfmark_of(saved)
+  if not keeps_shelfmark(leaf, saved)
       and same_shelfmark.first_where(it => it != id) is some(other_id) {
     other = access.leaf(db, other_id)
     title = access.manuscript(db, other.manuscript_id).details.title
@@ -101,7 +121,18 @@ fn check_is_distinct(db: State, id: LeafId, leaf: Leaf) {
   }
 
   same_name = db.leaves.all_with_key(it => it.name, leaf.name_key()).keys()
-  if not leaf.keeps_name_of(saved) and same_name.any(it => it != id) {
+  if not keeps_name(leaf, saved) and same_name.any(it => it != id) {
     fail calls.invalid("Another leaf of this manuscript has that name.", field: "name")
   }
+}
+
+// Whether the leaf was already listed with this collection and shelfmark, typed in just this way.
+fn keeps_shelfmark(leaf: Leaf, saved: Leaf?) -> Bool {
+  saved is some(was)
+    and was.details.collection == leaf.details.collection
+    and was.details.shelfmark == leaf.details.shelfmark
+}
+
+fn keeps_name(leaf: Leaf, saved: Leaf?) -> Bool {
+  saved is some(was) and was.details.name == leaf.details.name
 }

@@ -1,6 +1,7 @@
 // The books that are being put back together.
 import calls { Edit, Seen }
 import server/backend { User }
+import ../share/link { LeafId }
 import ../share/runs
 import ../share/runs { Run, Tally }
 import ./access
@@ -74,6 +75,10 @@ export mutation delete(user: User, edit db: State, id: Int, seen: Seen<Manuscrip
   }
 
   for leaf_id in db.leaves.all_with_key(it => it.manuscript, id).keys() {
+    invariant every key: LeafId {
+      db.leaves.row(key) is none or db.leaves.row(key) == (old db).leaves.row(key)
+    }
+
     db.leaves.remove(leaf_id)
   }
 

@@ -53,21 +53,6 @@ pub fn Leaf.shelfmark_key(self) -> (Text, Text) {
 
 pub fn Leaf.name_key(self) -> (Int, Text) { (@manuscript_id, plain(@details.name)) }
 
-// Whether the leaf was already listed with this collection and shelfmark, typed in just this way.
-pub fn Leaf.keeps_shelfmark_of(self, saved: Leaf?) -> Bool {
-  saved is some(was)
-    and not was.is_removed
-    and was.details.collection == @details.collection
-    and was.details.shelfmark == @details.shelfmark
-}
-
-pub fn Leaf.keeps_name_of(self, saved: Leaf?) -> Bool {
-  saved is some(was)
-    and not was.is_removed
-    and was.manuscript_id == @manuscript_id
-    and was.details.name == @details.name
-}
-
 // Evens out case and drops spacing, except for one space wherever it kept two numbers apart.
 fn plain(typed: Str) -> Text {
   var kept = "", follows_digit = false, follows_space = false

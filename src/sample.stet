@@ -6,6 +6,7 @@ import ../share/link { Distance, LeafId }
 import ../share/terms { EvidenceKind }
 import ./agreement
 import ./claims
+import ./labels
 import ./leaves
 import ./manuscripts
 import ./records { Claim, Leaf, LeafDetails, ManuscriptDetails, Ruling, Standing, Statement }
@@ -74,13 +75,37 @@ export mutation load(_: Staff, edit db: State, edit tx: Tx) -> Int {
 
   manuscript_id =
     manuscripts.insert(edit db, records.Manuscript { details: psalter, added_by: tx.user_id })
+  ids = list_leaves(edit db, manuscript_id, tx.user_id)
+  make_claims(edit db, manuscript_id, ids, Ruling { editor_id: tx.user_id, at: tx.now, reason: "" })
+  manuscript_id
+}
+
+fn list_leaves(edit db: State, manuscript_id: Int, editor_id: Str) -> List<LeafId> {
+  claim if succeeds { labels.changed_leaves_are_distinct(old db, db) }
+
   var ids = List<LeafId>()
   for leaf in SampleLeaf.all {
-    ids.push(leaves.insert(edit db, Leaf {
+    invariant labels.changed_leaves_are_distinct(old db, db)
+
+    spec before = db
+    id = leaves.insert(edit db, Leaf {
       manuscript_id,
       details: leaf.details(),
-      added_by: tx.user_id,
-    }))
+      added_by: editor_id,
+    })
+
+    proof labels.one_more_is_distinct(old db, before, db, id)
+    ids.push(id)
+  }
+
+  ids
+}
+
+fn make_claims(edit db: State, manuscript_id: Int, ids: [LeafId], ruling: Ruling) {
+  claim if succeeds {
+    every other: Int {
+      if agreement.gains_a_claim(old db, db, other) { agreement.has_a_book(db, other) }
+    }
   }
 
   for example in SampleClaim.all {
@@ -92,11 +117,10 @@ export mutation load(_: Staff, edit db: State, edit tx: Tx) -> Int {
     id = claims.insert(edit db, Claim {
       manuscript_id,
       statement: example.statement(ids),
-      author_id: tx.user_id,
-      proposed_at: tx.now,
+      author_id: ruling.editor_id,
+      proposed_at: ruling.at,
     })
 
-    ruling = Ruling { editor_id: tx.user_id, at: tx.now, reason: "" }
     match example.outcome {
       :open => {}
       :accepted => rulings.accept_one(edit db, id, ruling)
@@ -105,8 +129,6 @@ export mutation load(_: Staff, edit db: State, edit tx: Tx) -> Int {
 
     proof agreement.only_gains_matter(before, db)
   }
-
-  manuscript_id
 }
 
 fn SampleLeaf.details(self) -> LeafDetails {

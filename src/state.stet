@@ -8,6 +8,7 @@ import ../share/link { Binding, ClaimId, LeafId, Link, is_possible }
 import ../share/placing { Placing }
 import ./agreement
 import ./integrity
+import ./labels
 import ./records { Claim, Leaf, Manuscript, Remark }
 import ./roles { Role }
 
@@ -125,7 +126,11 @@ pub State is saved_state.Stored {
 
     // A leaf that was listed twice could be put in two positions.
     are_distinct = integrity.gives_only_free_labels(before, after)
-    tx.guard_rule("no leaf is given another's shelfmark or name", are_distinct)
+    kept_distinct = tx.keeps_rule("no leaf is given another's shelfmark or name", are_distinct)
+    proved require kept_distinct
+    if not tx.skips_proof {
+      proved require labels.makes_no_twins(before, after)
+    }
   }
 
   // These are tested after every change too, and on all the rows when a new release starts.
