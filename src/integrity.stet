@@ -26,6 +26,14 @@ pub fn changes_only_own_rows(before: State, after: State, user_id: Str) -> Bool 
     })
 }
 
+pub fn renames_no_claimed_leaf(before: State, after: State) -> Bool {
+  after.leaves.all_changes(before.leaves, (id, old_leaf, new_leaf) => {
+    (some(was), some(now)) = (old_leaf, new_leaf) else return true
+    (typed_shelfmark(now) == typed_shelfmark(was) and typed_name(now) == typed_name(was))
+      or before.claims_about(id).is_empty()
+  })
+}
+
 pub fn changes_only_standings(before: State, after: State) -> Bool {
   after.claims.all_changes(before.claims, (_, old_claim, new_claim) => {
     was = old_claim else return true

@@ -107,10 +107,18 @@ pub State is saved_state.Stored {
     is_editor = tx.role >= Role.editor.rank()
 
     only_own_name = names.all_changes(before.names, (member_id, _, _) => member_id == tx.user_id)
-    tx.guard_rule("only an editor can set someone else's name", only_own_name or is_editor)
+    kept_own_name =
+      tx.keeps_rule("only an editor can set someone else's name", only_own_name or is_editor)
+    proved require kept_own_name
 
     only_own_rows = integrity.changes_only_own_rows(before, after, tx.user_id)
-    tx.guard_rule("only an editor can change what someone else added", only_own_rows or is_editor)
+    kept_own_rows =
+      tx.keeps_rule("only an editor can change what someone else added", only_own_rows or is_editor)
+    proved require kept_own_rows
+
+    keeps_labels = is_editor or integrity.renames_no_claimed_leaf(before, after)
+    kept_labels = tx.keeps_rule("only an editor renames a leaf that has claims", keeps_labels)
+    proved require kept_labels
 
     in_own_name = integrity.adds_in_own_name(before, after, tx.user_id)
     kept_in_own_name = tx.keeps_rule("nothing is added in someone else's name", in_own_name)
@@ -202,5 +210,20 @@ pub fn State.listed_leaves(self, manuscript_id: Int) -> List<LeafId> {
 }
 
 pub fn State.claims_about(self, leaf: LeafId) -> List<Claim> {
+  claim every saved in result {
+    saved.statement.earlier == leaf or saved.statement.later == leaf
+  }
+
+  claim every saved in result {
+    any id: ClaimId { @claims.row(id) == saved }
+  }
+
+  claim every id: ClaimId {
+    if @claims.row(id) is some(saved)
+        and (saved.statement.earlier == leaf or saved.statement.later == leaf) {
+      result.has(saved)
+    }
+  }
+
   @claims.all_with_key(it => it.leaf, leaf).values()
 }

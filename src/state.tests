@@ -63,7 +63,7 @@ test "only an editor can change what someone else added" {
   may = user != "bo"
   expect is_allowed(user, db => db.manuscripts.put(1, manuscript_by("ann", "Missal"))) == may
   expect is_allowed(user, db => db.manuscripts.remove(2)) == may
-  expect is_allowed(user, db => db.leaves.put(1, leaf_by("ann", "Z"))) == may
+  expect is_allowed(user, db => db.leaves.put(4, leaf_by("ann", "Z"))) == may
   expect is_allowed(user, db => db.remarks.remove((1, "a"))) == may
 }
 
@@ -94,6 +94,26 @@ test "a saved leaf may keep a label that it shares, but can't come to share one"
   expect not is_allowed_from(saved, "ann", db => db.leaves.put(6, labeled("Z", "MS1")))
   expect not is_allowed_from(saved, "ann", db => db.leaves.put(6, labeled("1\u{200b}", "MS Z")))
   expect not is_allowed_from(saved, "ann", db => db.leaves.put(7, labeled("2", "MS 7")))
+}
+
+test "only an editor renames a leaf that has claims" {
+  // Leaf 1 is the earlier of its claims, 3 is the later of one that's been withdrawn, and 4 has
+  // none.
+  var saved = sample_state()
+  saved.claims.put(3, anns_claim(stating(1, 3), :withdrawn(Moment.epoch())))
+  (user, id) = (each("ann", "ed"), each(1, 3, 4))
+  listed = leaf_by("ann", "{id}")
+  for details in [
+    LeafDetails { ..listed.details, name: "Z" },
+    LeafDetails { ..listed.details, collection: "Town Museum" },
+    LeafDetails { ..listed.details, shelfmark: "MS Z" },
+  ] {
+    expect is_allowed_from(saved, user, db => db.leaves.put(id, Leaf { ..listed, details }))
+      == (user == "ed" or id == 4)
+  }
+
+  torn = Leaf { ..listed, details: LeafDetails { ..listed.details, notes: "Torn." } }
+  expect is_allowed_from(saved, user, db => db.leaves.put(id, torn))
 }
 
 test "a leaf's manuscript exists" {
