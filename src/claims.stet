@@ -6,6 +6,7 @@ import ./access
 import ./history
 import ./history { Event }
 import ./records { Claim }
+import ./references
 import ./state { State }
 import ./workbench
 import ./workbench { Workbench }
@@ -44,18 +45,33 @@ export mutation propose(
   manuscript_id: Int,
   statement: Statement,
 ) -> ClaimId {
+  insert(edit db, manuscript_id, statement, user.id, tx.now)
+}
+
+pub fn insert(
+  edit db: State,
+  manuscript_id: Int,
+  statement: Statement,
+  author_id: Str,
+  proposed_at: Moment,
+) -> ClaimId {
+  // Any claim about two of its manuscript's listed leaves is taken, whatever it contradicts.
+  claim succeeds
+    == (statement.earlier != statement.later
+      and references.is_listed(old db, manuscript_id, statement.earlier)
+      and references.is_listed(old db, manuscript_id, statement.later))
+  claim if succeeds {
+    db.claims.row(result) == Claim { manuscript_id, statement, author_id, proposed_at }
+  }
+
   check_is_listed(db, manuscript_id, statement.earlier, field: "earlier")
   check_is_listed(db, manuscript_id, statement.later, field: "later")
   if statement.earlier == statement.later {
     fail calls.invalid("Choose two different leaves.", field: "later")
   }
 
-  insert(edit db, Claim { manuscript_id, statement, author_id: user.id, proposed_at: tx.now })
-}
-
-pub fn insert(edit db: State, new_claim: Claim) -> ClaimId {
   id = db.claims.size() + 1  // No claim is ever deleted.
-  db.claims.insert(id, new_claim)
+  db.claims.insert(id, Claim { manuscript_id, statement, author_id, proposed_at })
   id
 }
 

@@ -74,9 +74,13 @@ export mutation delete(user: User, edit db: State, id: Int, seen: Seen<Manuscrip
     fail calls.invalid("This manuscript isn't empty. Remove its leaves first.")
   }
 
-  for leaf_id in db.leaves.all_with_key(it => it.manuscript, id).keys() {
+  leaf_ids = db.leaves.all_with_key(it => it.manuscript, id).keys()
+  for done, leaf_id in leaf_ids {
     invariant every key: LeafId {
-      db.leaves.row(key) is none or db.leaves.row(key) == (old db).leaves.row(key)
+      identical(
+        db.leaves.row(key),
+        if leaf_ids[..done].has(key) { none } else { (old db).leaves.row(key) },
+      )
     }
 
     db.leaves.remove(leaf_id)

@@ -9,7 +9,8 @@ import ./claims
 import ./labels
 import ./leaves
 import ./manuscripts
-import ./records { Claim, Leaf, LeafDetails, ManuscriptDetails, Ruling, Standing, Statement }
+import ./records { Leaf, LeafDetails, ManuscriptDetails, Ruling, Standing, Statement }
+import ./references { are_whole }
 import ./rulings
 import ./state { State }
 
@@ -81,11 +82,14 @@ export mutation load(_: Staff, edit db: State, edit tx: Tx) -> Int {
 }
 
 fn list_leaves(edit db: State, manuscript_id: Int, editor_id: Str) -> List<LeafId> {
+  proved require db.manuscripts.row(manuscript_id) is not none
   claim if succeeds { labels.changed_leaves_are_distinct(old db, db) }
+  claim if succeeds and are_whole(old db) { are_whole(db) }
 
   var ids = List<LeafId>()
   for leaf in SampleLeaf.all {
     invariant labels.changed_leaves_are_distinct(old db, db)
+    invariant if are_whole(old db) { are_whole(db) }
 
     spec before = db
     id = leaves.insert(edit db, Leaf {
@@ -108,19 +112,16 @@ fn make_claims(edit db: State, manuscript_id: Int, ids: [LeafId], ruling: Ruling
     }
   }
 
+  claim if succeeds and are_whole(old db) { are_whole(db) }
+
   for example in SampleClaim.all {
+    invariant if are_whole(old db) { are_whole(db) }
     invariant every other: Int {
       if agreement.gains_a_claim(old db, db, other) { agreement.has_a_book(db, other) }
     }
 
     spec before = db
-    id = claims.insert(edit db, Claim {
-      manuscript_id,
-      statement: example.statement(ids),
-      author_id: ruling.editor_id,
-      proposed_at: ruling.at,
-    })
-
+    id = claims.insert(edit db, manuscript_id, example.statement(ids), ruling.editor_id, ruling.at)
     match example.outcome {
       :open => {}
       :accepted => rulings.accept_one(edit db, id, ruling)

@@ -10,6 +10,7 @@ import ./agreement
 import ./integrity
 import ./labels
 import ./records { Claim, Leaf, Manuscript, Remark }
+import ./references
 import ./roles { Role }
 
 // A form shows the message that follows each `where`.
@@ -138,6 +139,7 @@ pub State is saved_state.Stored {
     proved require kept_distinct
     if not tx.skips_proof {
       proved require labels.makes_no_twins(before, after)
+      proved require if references.are_whole(before) { references.are_whole(after) }
     }
   }
 
@@ -162,6 +164,9 @@ pub State is saved_state.Stored {
 
     have_leaves = integrity.claims_have_leaves(before, after)
     checks.guard_rule("a claim's leaves are its manuscript's", have_leaves)
+    proved require if references.are_whole(before) and checks.have_passed() {
+      references.are_whole(after)
+    }
   }
 }
 
