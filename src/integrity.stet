@@ -4,7 +4,7 @@ import ../share/link { Binding, ClaimId, LeafId }
 import ../share/placing { Placing }
 import ./agreement
 import ./labels
-import ./records { Claim, Leaf, Standing }
+import ./records { Claim, Leaf, Ruling, Standing }
 import ./state { State }
 
 // ## Who may change what
@@ -65,6 +65,43 @@ fn may_move(
       is_editor and ruling.editor_id == user_id and kept == acceptance
     else => was == now
   }
+}
+
+// ## What the record keeps
+
+pub fn gives_reasons(before: State, after: State) -> Bool {
+  after.claims.all_new_values(
+    before.claims,
+    it => it.standing,
+    standing => match standing {
+      :rejected(ruling) | :retired(_, ruling) => not ruling.reason.is_blank()
+      else => true
+    },
+  )
+}
+
+// So the record can't say that a claim gave way to one that didn't take its place.
+pub fn retires_only_for_accepted(before: State, after: State) -> Bool {
+  after.claims.all_changes(before.claims, (_, _, new_claim) => {
+    now = new_claim else return true
+    :retired(_, Ruling { in_favor_of: some(id), .. }) = now.standing else return true
+    after.claims.get(id) is some(successor)
+      and successor.manuscript_id == now.manuscript_id
+      and successor.standing is :accepted(_)
+      and before.claims.get(id)?.standing is not some(:accepted(_))
+  })
+}
+
+// A listed leaf stays in its manuscript, and loses its photographs when it's removed. After that it
+// never changes, and is only deleted along with its manuscript.
+pub fn moves_leaves_in_order(before: State, after: State) -> Bool {
+  after.leaves.all_changes(before.leaves, (_, old_leaf, new_leaf) => {
+    was = old_leaf else return true
+    now = new_leaf else return was.is_removed and not after.manuscripts.has(was.manuscript_id)
+    not was.is_removed
+      and now.manuscript_id == was.manuscript_id
+      and (not now.is_removed or now.photos.is_empty())
+  })
 }
 
 // ## Telling leaves apart

@@ -59,7 +59,8 @@ export mutation add(
 
 pub fn insert(edit db: State, leaf: Leaf) -> LeafId {
   claim if succeeds {
-    identical(db.leaves.row(result), some(leaf))
+    (old db).leaves.row(result) is none
+      and identical(db.leaves.row(result), some(leaf))
       and db.leaves.differs_only_at((old db).leaves, result)
       and labels.are_free(old db, result, leaf)
   }

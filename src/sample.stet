@@ -89,6 +89,10 @@ fn list_leaves(edit db: State, manuscript_id: Int, editor_id: Str) -> List<LeafI
   var ids = List<LeafId>()
   for leaf in SampleLeaf.all {
     invariant labels.changed_leaves_are_distinct(old db, db)
+    invariant every key: LeafId {
+      (old db).leaves.row(key) is none or identical(db.leaves.row(key), (old db).leaves.row(key))
+    }
+
     invariant if are_whole(old db) { are_whole(db) }
 
     spec before = db

@@ -133,6 +133,20 @@ pub State is saved_state.Stored {
     kept_in_order = tx.keeps_rule("only an editor rules on a claim, and only once", is_in_order)
     proved require kept_in_order
 
+    has_reasons = integrity.gives_reasons(before, after)
+    kept_reasons = tx.keeps_rule("rejecting or retiring a claim takes a reason", has_reasons)
+    proved require kept_reasons
+
+    has_successors = integrity.retires_only_for_accepted(before, after)
+    kept_successors =
+      tx.keeps_rule("a claim only gives way to one that's accepted with it", has_successors)
+    proved require kept_successors
+
+    leaves_in_order = integrity.moves_leaves_in_order(before, after)
+    kept_leaves =
+      tx.keeps_rule("a leaf is never moved, or changed once it's removed", leaves_in_order)
+    proved require kept_leaves
+
     // A leaf that was listed twice could be put in two positions.
     are_distinct = integrity.gives_only_free_labels(before, after)
     kept_distinct = tx.keeps_rule("no leaf is given another's shelfmark or name", are_distinct)

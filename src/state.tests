@@ -17,7 +17,7 @@ fn anns_claim(statement: Statement, standing: Standing = :open) -> Claim {
 
 const anns_remark = Remark { text: "See the plate.", author_id: "ann", at: Moment.epoch() }
 
-fn ruling_by(editor_id: Str) -> Ruling { Ruling { editor_id, at: Moment.epoch(), reason: "" } }
+fn ruling_by(editor_id: Str) -> Ruling { Ruling { editor_id, at: Moment.epoch(), reason: "So." } }
 
 // Ann has added two manuscripts, listed four leaves under the first, and made three claims and a
 // remark.
@@ -43,6 +43,13 @@ fn is_allowed_from(before: State, user_id: Str, make_edit: fn(edit State)) -> Bo
   make_edit(edit after)
   saved_state.run_rules(before, after, edit tx)
   tx.broken_rule is none
+}
+
+// Tries one rule alone, on an edit that another would refuse too.
+fn keeps(rule: fn(State, State) -> Bool, before: State, make_edit: fn(edit State)) -> Bool {
+  var after = copy before
+  make_edit(edit after)
+  rule(before, after)
 }
 
 test "only an editor can set someone else's name" {
@@ -75,7 +82,9 @@ test "no leaf is given another's shelfmark or name" {
   id = each(4, 9)  // An edit, and a new leaf.
   expect not is_allowed("ann", db => db.leaves.put(id, labeled("Z", "ms1", each(1, 2))))
   expect not is_allowed("ann", db => db.leaves.put(id, labeled(" 1", "MS Z")))
-  expect is_allowed("ann", db => db.leaves.put(id, labeled("1", "MS Z", manuscript_id: 2)))
+  elsewhere = labeled("1", "MS Z", manuscript_id: 2)
+  expect keeps(integrity.gives_only_free_labels, sample_state(), db => db.leaves.put(id, elsewhere))
+  expect is_allowed("ann", db => db.leaves.put(9, elsewhere))
 }
 
 test "a saved leaf may keep a label that it shares, but can't come to share one" {
@@ -94,6 +103,14 @@ test "a saved leaf may keep a label that it shares, but can't come to share one"
   expect not is_allowed_from(saved, "ann", db => db.leaves.put(6, labeled("Z", "MS1")))
   expect not is_allowed_from(saved, "ann", db => db.leaves.put(6, labeled("1\u{200b}", "MS Z")))
   expect not is_allowed_from(saved, "ann", db => db.leaves.put(7, labeled("2", "MS 7")))
+
+  for (id, leaf) in [
+    (6, labeled("Z", "MS1")),
+    (6, labeled("1\u{200b}", "MS Z")),
+    (7, labeled("2", "MS 7")),
+  ] {
+    expect not keeps(integrity.gives_only_free_labels, saved, db => db.leaves.put(id, leaf))
+  }
 }
 
 test "only an editor renames a leaf that has claims" {
@@ -131,6 +148,12 @@ test "a claim's leaves are its manuscript's" {
   expect not is_allowed("ann", db => db.claims.put(9, anns_claim(stating(1, 9))))
   expect not is_allowed("ann", db => db.leaves.put(1, leaf_by("ann", "1", manuscript_id: 2)))
   expect not is_allowed("ann", db => db.leaves.remove(2))
+  expect not keeps(integrity.claims_have_leaves, sample_state(), db => db.leaves.remove(2))
+  expect not keeps(
+    integrity.claims_have_leaves,
+    sample_state(),
+    db => db.leaves.put(1, leaf_by("ann", "1", manuscript_id: 2)),
+  )
   id = each(1, 2, 3, 4)
   removed = Leaf { ..leaf_by("ann", "{id}"), is_removed: true }
   expect is_allowed("ann", db => db.leaves.put(id, removed)) == (id == 4)
@@ -155,6 +178,69 @@ test "only an editor rules on a claim, and only once" {
   expect not may_set(user, 2, :retired(ruling_by("flo"), own))
   expect not may_set(user, 2, :open) and not may_set(user, 2, :rejected(own))
   expect not may_set(user, 2, :withdrawn(Moment.epoch()))
+}
+
+test "rejecting or retiring a claim takes a reason, but accepting one doesn't" {
+  silent = Ruling { ..ruling_by("ed"), reason: each("", " ") }
+  expect not may_set("ed", 3, :rejected(silent))
+  expect not may_set("ed", 2, :retired(ruling_by("ed"), silent))
+  expect may_set("ed", 3, :accepted(silent))
+}
+
+test "a claim only gives way to one that's accepted with it" {
+  // Claim 4 was accepted earlier, and claim 5 is in another manuscript.
+  accepted = Standing.accepted(ruling_by("ed"))
+  var saved = sample_state()
+  for id in 5..=6 {
+    saved.leaves.insert(id, leaf_by("ann", "{id}", manuscript_id: 2))
+  }
+
+  saved.claims.insert(4, anns_claim(stating(3, 4), accepted))
+  saved.claims.insert(5, Claim { ..anns_claim(stating(5, 6)), manuscript_id: 2 })
+
+  successor = each(1, 3, 4, 5, 9)
+  retired = Standing.retired(ruling_by("ed"), Ruling { ..ruling_by("ed"), in_favor_of: successor })
+  is_saved = is_allowed_from(saved, "ed", db => {
+    _ = db.claims.update(2, it => { it.standing = copy retired })
+    for id in [1, 5] {
+      _ = db.claims.update(id, it => { it.standing = copy accepted })
+    }
+  })
+
+  expect is_saved == (successor == 1)
+}
+
+test "a leaf is never moved, or changed once it's removed" {
+  removed = Leaf { ..leaf_by("ann", "5", manuscript_id: 2), is_removed: true }
+  var saved = sample_state()
+  saved.leaves.insert(5, removed)
+  expect not is_allowed_from(
+    saved,
+    "ed",
+    db => db.leaves.put(4, leaf_by("ann", "4", manuscript_id: 2)),
+  )
+  expect not is_allowed_from(saved, "ed", db => db.leaves.remove(each(4, 5)))
+  expect not is_allowed_from(saved, "ed", db => db.leaves.put(5, Leaf {
+    ..removed,
+    is_removed: false,
+  }))
+
+  expect not is_allowed_from(saved, "ed", db => db.leaves.put(5, Leaf {
+    ..removed,
+    details: leaf_named("Z"),
+  }))
+}
+
+test "a manuscript is only deleted with leaves that have been removed" {
+  is_removed = each(true, false)
+  var saved = sample_state()
+  saved.leaves.insert(5, Leaf { ..leaf_by("bo", "5", manuscript_id: 2), is_removed })
+  is_saved = is_allowed_from(saved, each("ann", "ed"), db => {
+    db.leaves.remove(5)
+    db.manuscripts.remove(2)
+  })
+
+  expect is_saved == is_removed
 }
 
 test "accepted claims never contradict each other" {
