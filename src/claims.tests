@@ -1,4 +1,5 @@
 import calls { Edit, Seen }
+import tasks
 import test_tabs { css }
 import server/scenarios { kill, start }
 import ./account { joined, signed_in }
@@ -58,6 +59,23 @@ test "a scholar can't turn a leaf into another once there's a claim about it" {
 
     expect ann.send(moving) fails e and e.kind is :forbidden
     expect ed.send(moving).shelfmark == "MS 9"
+  })
+}
+
+test "a leaf is either removed or claimed, if both are tried at the same moment" {
+  play(() => {
+    ed = signed_in("admin")
+    _ = add_leaves(ed, "A B")
+    replies = simulate(only: [], () => tasks.map_index(2, i => if i == 0 {
+      ed.post_call(Server.leaves.remove(2, Seen.of(leaf_named("B"))))
+    } else {
+      ed.post_call(Server.claims.propose(1, stating(1, 2)))
+    }))
+
+    (is_removed, is_claimed) = (replies[0].status() == 200, replies[1].status() == 200)
+    expect is_removed != is_claimed and replies.all(reply => reply.status() < 500)
+    expect ed.send(Server.leaves.get(2)).is_removed == is_removed
+    expect statuses(ed).is_empty() == is_removed
   })
 }
 

@@ -51,6 +51,37 @@ test "claims that only conflict all together can't all be accepted at the same m
   })
 }
 
+test "of two claims that would each replace a third, just one does" {
+  play(() => {
+    ed = signed_in("admin")
+    _ = add_leaves(ed, "A B")
+    establish(ed, [(1, 2, 1)])
+    rivals =
+      [propose(ed, 1, 2, 2), propose(ed, 1, 2, 3)].map(id => Server.rulings.accept(id, [1], "So."))
+    won = simulate(only: [], () => tasks.map_index(2, i => ed.post_call(rivals[i]).status() == 200))
+    expect won[0] != won[1]
+    expect statuses(ed)
+      == if won[0] { [:retired, :accepted, :open] } else { [:retired, :open, :accepted] }
+  })
+}
+
+test "a claim that's accepted, rejected and withdrawn at the same moment is just one of those" {
+  play(() => {
+    ed = signed_in("admin")
+    _ = add_leaves(ed, "A B")
+    id = propose(ed, 1, 2)
+    moves = [
+      Server.rulings.accept(id, [], ""),
+      Server.rulings.reject(id, "No."),
+      Server.claims.withdraw(id),
+    ]
+    won = simulate(only: [], () => tasks.map_index(3, i => ed.post_call(moves[i]).status() == 200))
+    status = statuses(ed)[0]
+    expect status is not :open
+      and won == [status is :accepted, status is :rejected, status is :withdrawn]
+  })
+}
+
 test "older claims are only retired for a new one if that's then accepted" {
   play(() => {
     ed = signed_in("admin")
