@@ -1,5 +1,5 @@
 // The runs of leaves that follow from the accepted claims.
-import ./link { LeafId }
+import ./link { Binding, LeafId, folio, obeys_all }
 import ./placing { Placing }
 import ./walk { Spot }
 
@@ -17,7 +17,7 @@ pub fn Run.around(placing: Placing, leaf: LeafId) -> Run {
         == placing.place(spot.leaf).offset - placing.place(result.spots[0].leaf).offset
   }
 
-  claim every i in 1..result.spots.size { result.spots[i - 1].offset <= result.spots[i].offset }
+  claim every i in 1..result.spots.size { result.spots[i - 1].offset < result.spots[i].offset }
 
   // None is left out.
   claim every other: LeafId {
@@ -34,12 +34,49 @@ pub fn Run.around(placing: Placing, leaf: LeafId) -> Run {
 
 // Returns the runs that have any of these leaves, in no meaningful order.
 pub fn all(placing: Placing, leaves: [LeafId]) -> List<Run> {
+  // Each leaf is in a run, and no leaf is in two.
+  claim every leaf in leaves {
+    any run in result { run.has(leaf) }
+  }
+
+  claim every i, run in result {
+    every j, other in result {
+      i == j or every spot in run.spots { not other.has(spot.leaf) }
+    }
+  }
+
+  // Every book that the links allow has each run's leaves just as far apart as it says.
+  claim every binding: Binding {
+    if obeys_all(binding, placing.links) {
+      every run in result {
+        every spot in run.spots {
+          folio(binding, spot.leaf) == folio(binding, run.spots[0].leaf) + spot.offset
+        }
+      }
+    }
+  }
+
   var seen = Set<LeafId>(), runs = List<Run>()
-  for leaf in leaves {
+  for done, leaf in leaves {
+    invariant every earlier in leaves[..done] { seen.has(placing.place(earlier).run) }
+    invariant every other: LeafId {
+      seen.has(placing.place(other).run) == any run in runs { run.has(other) }
+    }
+
+    invariant every i, run in runs {
+      every j, other in runs {
+        i == j or every spot in run.spots { not other.has(spot.leaf) }
+      }
+    }
+
     if seen.add(placing.place(leaf).run) { runs.push(Run.around(placing, leaf)) }
   }
 
   runs
+}
+
+spec fn Run.has(self, leaf: LeafId) -> Bool {
+  any spot in @spots { spot.leaf == leaf }
 }
 
 pub fn Run.first(self) -> LeafId { @spots[0].leaf }

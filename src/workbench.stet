@@ -4,6 +4,7 @@ import ../share/link { ClaimId, LeafId, Link }
 import ../share/terms { EvidenceKind, Side, Status }
 import ./access
 import ./account
+import ./agreement
 import ./records { Claim, Leaf, ManuscriptDetails }
 import ./state { State }
 
@@ -39,7 +40,24 @@ pub data Workbench {
 export query get(user: User, db: State, id: Int) -> Workbench { load(db, user, id) }
 
 pub fn load(db: State, user: User, id: Int) -> Workbench {
+  // The claims that it calls accepted are just the manuscript's saved ones that are.
+  claim if succeeds {
+    every link: Link {
+      lists_as_accepted(result.claims, link) == agreement.is_accepted_link(db, id, link)
+    }
+  }
+
   manuscript = access.manuscript(db, id)
+  var lines = List<ClaimLine>()
+  for row in db.claims.all_with_key(it => it.manuscript, id) {
+    invariant every link: Link {
+      lists_as_accepted(lines, link)
+        == (not _rest.rows_left().has(link.id) and agreement.is_accepted_link(db, id, link))
+    }
+
+    lines.push(line(db, row.key(), row.value()))
+  }
+
   Workbench {
     id,
     details: manuscript.details,
@@ -47,10 +65,12 @@ pub fn load(db: State, user: User, id: Int) -> Workbench {
     leaves: db.leaves
       .all_with_key(it => it.manuscript, id)
       .map(row => label(row.key(), row.value())),
-    claims: db.claims
-      .all_with_key(it => it.manuscript, id)
-      .map(row => line(db, row.key(), row.value())),
+    claims: lines,
   }
+}
+
+spec fn lists_as_accepted(lines: [ClaimLine], link: Link) -> Bool {
+  any it in lines { it.status is :accepted and it.link == link }
 }
 
 fn label(id: LeafId, leaf: Leaf) -> LeafLabel {

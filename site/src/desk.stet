@@ -15,6 +15,12 @@ pub type Desk {
 }
 
 pub fn Desk.new(bench: Workbench) -> Desk {
+  // The runs and the findings come from all the accepted claims, and from no others.
+  claim every link: Link {
+    result.placing.links.has(link)
+      == any it in bench.claims { it.status is :accepted and it.link == link }
+  }
+
   accepted = bench.claims.filter(line => line.status is :accepted).map(line => line.link)
   Desk {
     bench,
