@@ -45,6 +45,16 @@ export mutation propose(
   manuscript_id: Int,
   statement: Statement,
 ) -> ClaimId {
+  // Any claim about two of its manuscript's listed leaves is taken, whatever it contradicts.
+  claim succeeds
+    == (statement.earlier != statement.later
+      and references.is_listed(old db, manuscript_id, statement.earlier)
+      and references.is_listed(old db, manuscript_id, statement.later))
+  claim if succeeds {
+    db.claims.row(result)
+      == Claim { manuscript_id, statement, author_id: user.id, proposed_at: tx.now }
+  }
+
   insert(edit db, manuscript_id, statement, user.id, tx.now)
 }
 
@@ -55,15 +65,6 @@ pub fn insert(
   author_id: Str,
   proposed_at: Moment,
 ) -> ClaimId {
-  // Any claim about two of its manuscript's listed leaves is taken, whatever it contradicts.
-  claim succeeds
-    == (statement.earlier != statement.later
-      and references.is_listed(old db, manuscript_id, statement.earlier)
-      and references.is_listed(old db, manuscript_id, statement.later))
-  claim if succeeds {
-    db.claims.row(result) == Claim { manuscript_id, statement, author_id, proposed_at }
-  }
-
   check_is_listed(db, manuscript_id, statement.earlier, field: "earlier")
   check_is_listed(db, manuscript_id, statement.later, field: "later")
   if statement.earlier == statement.later {

@@ -151,6 +151,8 @@ pub State is saved_state.Stored {
     are_distinct = integrity.gives_only_free_labels(before, after)
     kept_distinct = tx.keeps_rule("no leaf is given another's shelfmark or name", are_distinct)
     proved require kept_distinct
+
+    // These never run. The `if` leaves out the tests that break a rule on purpose.
     if not tx.skips_proof {
       proved require labels.makes_no_twins(before, after)
       proved require if references.are_whole(before) { references.are_whole(after) }
