@@ -17,20 +17,27 @@ Open http://127.0.0.1:8081, sign in with those, and press "Load a sample". Anyon
     stet release            # writes the server, with the page in it, to out/
 
 ## What's proved
-- **Leaves never clash.** Given any list of claims, the code either places the leaves so that every claim holds and no two share a position, or reports a contradiction. It only reports one if no book could have been bound as the claims say.
-- **A contradiction's reasons are real.** Each chain that's given for one holds only accepted claims and the new one, and no book could satisfy that chain. That a chain is always found, that it's a shortest one, and that its claims' numbers are the ones printed are only tested.
-- **No order is made up.** Two leaves are only in one run if every possible book has them just that far apart.
-- **No mutation tampers with the record.** Only an editor accepts, rejects or retires a claim, in their own name, and only its author withdraws it. A claim is never reopened, reworded or deleted. No manuscript, leaf, claim or remark is added under someone else's account.
+A *book* here is any way to give each leaf one position, and no two the same. The proofs are about calls that don't panic, and take Stet's word for its store, which saves changes one at a time, and for who is signed in. Those about saved data cover every mutation, including the sample's.
 
-## What's checked on every save
-A change is refused if it would leave a manuscript's accepted claims in contradiction, as judged by the proved code above. Changes are saved one at a time, which is why two conflicting claims can't both be accepted. It's also checked that no leaf is given another's collection and shelfmark, or a short name that's taken in its manuscript, that a claim's leaves are its manuscript's, and that a scholar changes only what they added.
+- **Accepted claims never conflict.** After any change, some book obeys all of a manuscript's saved accepted claims. A release doesn't start on data that has none.
+- **A claim that fits is accepted.** An editor's acceptance of an open claim goes through if some book obeys it and the accepted ones, or would once the listed ones are retired, where each of those has to go and a reason is given. Those are then retired in its favor, and no other claim changes.
+- **Nothing is retired for a claim that fits,** or from a run that it doesn't touch. That each retired claim has to be one that the contradiction names is only tested.
+- **A contradiction's reasons are real.** The numbers that it gives are those of accepted claims, and no book obeys those and the new one. Likewise, the claims that one "already follows from" leave no other possibility. That a chain is always found, that it's a shortest one, and how its numbers are put into words are only tested.
+- **No order is made up.** The runs come from just the saved accepted claims. Each leaf that's asked for is in one run, no two leaves of a run share a position, and every possible book has them just that far apart. Listing a manuscript's leaves for that, and drawing the runs, are only tested.
+- **No leaf is listed twice.** No change makes two listed leaves count as the same, or gives a leaf a short name that's taken in its manuscript. A new leaf is only refused for one of those reasons, or if its manuscript has gone. Which ways of typing a label count as the same is only tested.
+- **A claim's leaves are its manuscript's,** and stay listed while it's open or accepted. Any claim about two of a manuscript's listed leaves can be proposed. A leaf never moves to another manuscript. It loses its photographs when it's removed, and never changes after that.
+- **No mutation tampers with the record.** Only an editor accepts, rejects or retires a claim, in their own name, and only its author withdraws it. Rejecting or retiring takes a reason. A claim is never reopened, reworded or deleted. No manuscript, leaf, claim or remark is added under someone else's account.
+- **A scholar only changes what's theirs,** except that deleting their manuscript deletes its removed leaves, whoever listed them. Only an editor changes the name, collection or shelfmark of a leaf that has claims.
+
+## What's checked as it runs
+The rules about saved data are also tested on every save, and a change that broke one would be refused. When a release with new invariants starts, all the saved rows are tested for conflicting claims, and for missing leaves and manuscripts. The other rules are only about changes. So duplicates that an earlier release saved stay, and so do retirements that it let through.
 
 ## What's only tested
-Gathering a manuscript's accepted claims for that code, editors who act at the same moment, crashes and lost replies, which claims another "already follows from", and which ways of typing a shelfmark, a collection or a name count as the same. So is all that the page draws, including the shuffling of runs, and so are signing in, the spreadsheets, and removing locations from photographs. The placing code is also compared with a slow model, and a script runs the built server with 800 leaves.
+Apart from what's named above: editors who act at the same moment, crashes and lost replies, that the other valid requests succeed, who may read what, and that only editors can learn an email address. So is all that the page draws, including the shuffling of runs, and so are signing in, managing people, the spreadsheets, and removing locations from photographs. The placing code, the rulings and the listing of leaves are also compared with slow models, and a script runs the built server with 800 leaves.
 
 ## Finding your way
-- share/ is the reasoning, which the server and the page both use. Read link, placing, finding and runs.stet in that order.
-- src/ is the server. records.stet has the rows, state.stet and integrity.stet have their rules, and access.stet says who may do what. No table is private, since everyone who is signed in may read all the work.
+- share/ is the reasoning, which the server and the page both use. Read link, placing, finding, retiring and runs.stet in that order.
+- src/ is the server. records.stet has the rows, state.stet and integrity.stet have their rules, and access.stet says who may do what. agreement, accepting, labels and references.stet only say what the proofs mean. No table is private, since everyone who is signed in may read all the work.
 - site/src/ is the page, with a file for each screen.
 
 The page uses Stet's look, data table, combobox, dialogs, toasts, tooltips, uploads and zoomable. It leaves out widgets/tabs, since a manuscript's sections are links with addresses of their own. The runs scroll and aren't in a zoomable, so that their names stay readable.
