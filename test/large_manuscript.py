@@ -40,6 +40,17 @@ def check_overlap():
     assert call("review/piles")[0]["claims"][0]["verdict"]["is_contradiction"]
 
 
+def check_queue():
+    """Anyone may propose such claims, and the queue tests each one whenever it's read."""
+    for i in range(199):
+        propose(1, HALF + 1, 1 + i % 20)
+    start = time.monotonic()
+    piles = call("review/piles")
+    seconds = time.monotonic() - start
+    assert seconds < 5, f"the queue took {seconds:.1f} s"
+    assert [claim["verdict"]["is_contradiction"] for claim in piles[0]["claims"]] == [True] * 200
+
+
 def check_race():
     """Each of these joins the runs with a different gap, so only one can be accepted."""
     rivals = [propose(HALF, HALF + 1, distance) for distance in range(4_993, 5_001)]
@@ -79,7 +90,7 @@ def check_photograph():
 
 def main():
     with running():
-        for step in [build_two_runs, check_overlap, check_race, check_photograph]:
+        for step in [build_two_runs, check_overlap, check_queue, check_race, check_photograph]:
             start = time.monotonic()
             step()
             print(f"{step.__name__}: {time.monotonic() - start:.2f} s")
