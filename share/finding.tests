@@ -1,3 +1,5 @@
+import sim
+import tasks
 import ./link { Distance }
 import ./placing { Guess, deduce, links_from, placed }
 
@@ -69,4 +71,31 @@ test "two long runs that lie on top of each other clash at every leaf" {
   }
 
   expect chains(trying(placed(rows), 1, 1_001, 1)).size == 199
+}
+
+// ## The cost of a verdict
+
+const run_size = 400
+
+// Each leaf is placed from one of the `reach` that come just before it. So a reach of 1 makes a
+// chain, and a longer one makes a tree.
+fn long_run(first: LeafId, reach: Int) -> List<(LeafId, LeafId, Distance)> {
+  List.filled_by(run_size - 1, i => {
+    back = 1 + Sim.below(min(reach, i + 1))
+    (first + i + 1 - back, first + i + 1, Distance.of(back) else panic("a run is shorter"))
+  })
+}
+
+// The queue and the table give a verdict on every open claim, and anyone may propose one. This
+// limits memory, since that's the same on any machine. test/large_manuscript.py times it.
+test "whatever a claim says, its verdict takes no more than a kilobyte for each leaf" {
+  reach = each(1, 2, 3, 20, run_size)
+  placing = placed(long_run(1, reach) + long_run(1 + run_size, reach))
+  limits = tasks.Limits { memory: 1_000 * 2 * run_size }
+  for _ in 0..40 {
+    earlier = 1 + Sim.below(2 * run_size)
+    later = 1 + (earlier + Sim.below(2 * run_size - 1)) % (2 * run_size)
+    distance = Distance.of(1 + Sim.below(run_size)) else panic("a run is shorter")
+    _ = tasks.isolated(limits: limits, () => trying(placing, earlier, later, distance).verdict(0))
+  }
 }
