@@ -11,16 +11,21 @@ import ./wording
 pub type Contradiction { pub readonly walk: Walk }
   claim (@walk.end.leaf == @walk.start) != (@walk.end.offset == 0)
 
+// `clashes` has the one with the shortest chain first, and `links` are those on any of their
+// chains. Two long runs can clash at every leaf, so a chain is only put in order by `explain`.
+pub data Conflict { clashes: List<Clash>, links: List<Link> }
+
 pub type Finding =
-  | joins                             // It ties two runs together.
-  | follows(Walk)                     // These accepted links already say the same.
-  | contradicts(List<Contradiction>)  // One for each clash, with the shortest first.
+  | joins          // It ties two runs together.
+  | follows(Walk)  // These accepted links already say the same.
+  | contradicts(Conflict)
 
 pub fn examine(placing: Placing, link: Link) -> Finding {
   claim (result is :contradicts(_)) == not placing.clashes(link).is_empty()
-  claim if result is :contradicts(found) {
-    not found.is_empty()
-      and every each_one in found { is_behind(each_one.walk.links, placing, link) }
+  claim if result is :contradicts(conflict) {
+    not conflict.clashes.is_empty()
+      and (every clash in conflict.clashes { placing.is_real(link, clash) })
+      and is_behind(conflict.links, placing, link)
   }
 
   // The links that it's said to follow from are accepted ones, and leave no other possibility.
@@ -30,21 +35,36 @@ pub fn examine(placing: Placing, link: Link) -> Finding {
     }
   }
 
-  clashes = placing.clashes(link)
+  var clashes = placing.clashes(link)
   is_new = placing.place(link.earlier).run != placing.place(link.later).run
   if clashes.is_empty() and is_new { return :joins }
 
-  paths = Paths(placing.links)
+  to_later = paths_to(link.later, placing)
   if clashes.is_empty() {
     var walk = Walk(link.earlier)
-    walk_to(edit walk, link.later, placing, paths)
+    walk_to(edit walk, link.later, to_later.links_from([link.earlier]), placing)
     return :follows(walk)
   }
 
-  var found = List<Contradiction>()
-  for clash in clashes { found.push(explain(clash, link, placing, paths)) }
-  found.sort_by(it => it.walk.links.size)
-  :contradicts(found)
+  to_earlier = paths_to(link.earlier, placing)
+  clashes.sort_by(clash => {
+    (from, to) = ends(clash, link)
+    to_earlier.steps(from) + to_later.steps(to)
+  })
+
+  // The first chain alone rules the link out.
+  var links = chain(clashes[0], link, placing, to_earlier, to_later).walk.links
+  links.append(to_earlier.links_from(clashes[1..].map(clash => ends(clash, link).0)))
+  links.append(to_later.links_from(clashes[1..].map(clash => ends(clash, link).1)))
+  :contradicts(Conflict { clashes, links })
+}
+
+// Returns the chain that leads to one of the link's clashes.
+pub fn explain(placing: Placing, link: Link, clash: Clash) -> Contradiction {
+  require placing.clashes(link).has(clash)
+  claim is_behind(result.walk.links, placing, link)
+
+  chain(clash, link, placing, paths_to(link.earlier, placing), paths_to(link.later, placing))
 }
 
 // Each link that's named is the new one, or an accepted one from the runs that it touches. No book
@@ -61,45 +81,56 @@ pub spec fn touches(placing: Placing, link: Link, other: Link) -> Bool {
   run == placing.place(link.earlier).run or run == placing.place(link.later).run
 }
 
-fn explain(clash: Clash, link: Link, placing: Placing, paths: Paths) -> Contradiction {
-  proved require placing.is_real(link, clash) and paths.links == placing.links
-  claim is_behind(result.walk.links, placing, link)
+fn paths_to(goal: LeafId, placing: Placing) -> Paths {
+  claim are_in_run(result.links, placing, goal)
 
-  (from, to) = match clash {
+  run = placing.place(goal).run
+  Paths(placing.links.filter(it => placing.place(it.earlier).run == run), goal)
+}
+
+spec fn are_in_run(links: [Link], placing: Placing, leaf: LeafId) -> Bool {
+  every it in links {
+    placing.links.has(it) and placing.place(it.earlier).run == placing.place(leaf).run
+  }
+}
+
+// A clash's chain goes from the first of these leaves to the link, across it, and on to the second.
+fn ends(clash: Clash, link: Link) -> (LeafId, LeafId) {
+  match clash {
     :two_places => (link.later, link.later)
     :one_place(occupant, newcomer) => (occupant, newcomer)
   }
+}
 
+fn chain(
+  clash: Clash,
+  link: Link,
+  placing: Placing,
+  to_earlier: Paths,
+  to_later: Paths,
+) -> Contradiction {
+  proved require placing.is_real(link, clash)
+  proved require are_in_run(to_earlier.links, placing, link.earlier)
+  proved require are_in_run(to_later.links, placing, link.later)
+  claim is_behind(result.walk.links, placing, link)
+
+  (from, to) = ends(clash, link)
   var walk = Walk(from)
-  walk_to(edit walk, link.earlier, placing, paths)
+  walk_to(edit walk, link.earlier, to_earlier.links_from([from]), placing)
   walk.follow(link)
-  walk_to(edit walk, to, placing, paths)
+  walk_to(edit walk, to, to_later.links_from([to]).reversed(), placing)
   Contradiction { walk }
 }
 
-// Goes on along accepted links to `goal`, which has to be in the same run.
-fn walk_to(edit walk: Walk, goal: LeafId, placing: Placing, paths: Paths) {
-  proved require paths.links == placing.links
+// Goes on along `way`, which has to lead to `goal`.
+fn walk_to(edit walk: Walk, goal: LeafId, way: [Link], placing: Placing) {
+  proved require every link in way { placing.links.has(link) }
   claim walk.start == (old walk).start and walk.end.leaf == goal
   claim drift(walk, placing) == drift(old walk, placing)
-  claim every link in walk.links {
-    (old walk).links.has(link)
-      or (placing.links.has(link)
-        and placing.place(link.earlier).run == placing.place((old walk).end.leaf).run)
-  }
+  claim every link in walk.links { (old walk).links.has(link) or way.has(link) }
 
-  signposts = paths.signposts(walk.end.leaf, goal)
-  while walk.end.leaf != goal {
-    invariant placing.place(walk.end.leaf).run == placing.place((old walk).end.leaf).run
-    invariant every link in walk.links {
-      (old walk).links.has(link)
-        or (placing.links.has(link)
-          and placing.place(link.earlier).run == placing.place((old walk).end.leaf).run)
-    }
-
-    next = signposts.get(walk.end.leaf) else panic("a run's leaves are all linked")
-    walk.follow(paths.links[next])
-  }
+  for link in way { walk.follow(link) }
+  if walk.end.leaf != goal { panic("a run's leaves are all linked") }
 }
 
 // How far the walk's count is from the run's, which an accepted link never changes.
@@ -115,7 +146,7 @@ pub fn Finding.named_claims(self, own: ClaimId) -> List<ClaimId> {
   links = match self {
     :joins => List<Link>()
     :follows(walk) => walk.links
-    :contradicts(found) => found.flat_map(it => it.walk.links)
+    :contradicts(conflict) => conflict.links
   }
 
   Set.of(links.map(link => link.id).filter(id => id != own)).keys().sorted()
@@ -125,9 +156,7 @@ pub spec fn Finding.rests_on(self, id: ClaimId) -> Bool {
   match self {
     :joins => false
     :follows(walk) => any link in walk.links { link.id == id }
-    :contradicts(found) => any each_one in found {
-      any link in each_one.walk.links { link.id == id }
-    }
+    :contradicts(conflict) => any link in conflict.links { link.id == id }
   }
 }
 

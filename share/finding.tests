@@ -8,30 +8,37 @@ fn trying(placing: Placing, earlier: LeafId, later: LeafId, distance: Distance) 
 }
 
 // Each contradiction's leaves, with their offsets.
-fn chains(finding: Finding) -> List<List<(LeafId, Int)>> {
-  :contradicts(found) = finding else return []
-  found.map(it => it.walk.spots.map(spot => (spot.leaf, spot.offset)))
+fn chains(
+  placing: Placing,
+  earlier: LeafId,
+  later: LeafId,
+  distance: Distance,
+) -> List<List<(LeafId, Int)>> {
+  walks(placing, Link { id: 0, earlier, later, distance })
+    .map(walk => walk.spots.map(spot => (spot.leaf, spot.offset)))
+}
+
+fn walks(placing: Placing, link: Link) -> List<Walk> {
+  :contradicts(conflict) = examine(placing, link) else return []
+  conflict.clashes.map(clash => explain(placing, link, clash).walk)
 }
 
 test "a leaf in two positions is traced to the claims between its leaves, and to no others" {
   placing = placed([(1, 2, 1), (2, 3, 2), (3, 4, 1), (4, 5, 1)])
-  finding = trying(placing, 2, 4, 1)
-  expect finding.named_claims(0) == [2, 3]
-  expect chains(finding) == [[(4, 0), (3, -1), (2, -3), (4, -2)]]
+  expect trying(placing, 2, 4, 1).named_claims(0) == [2, 3]
+  expect chains(placing, 2, 4, 1) == [[(4, 0), (3, -1), (2, -3), (4, -2)]]
 }
 
 test "two leaves in one position are traced through both runs" {
   placing = placed([(1, 2, 3), (3, 4, 2), (4, 5, 1), (6, 7, 1)])
-  finding = trying(placing, 1, 3, 1)
-  expect finding.named_claims(0) == [1, 2]
-  expect chains(finding) == [[(2, 0), (1, -3), (3, -2), (4, 0)]]
+  expect trying(placing, 1, 3, 1).named_claims(0) == [1, 2]
+  expect chains(placing, 1, 3, 1) == [[(2, 0), (1, -3), (3, -2), (4, 0)]]
 }
 
 test "every clash is named, with the shortest first" {
   placing = placed([(1, 2, 1), (2, 3, 1), (5, 6, 1), (4, 5, 1)])
-  finding = trying(placing, 1, 5, 1)
-  expect finding.named_claims(0) == [1, 2, 3, 4]
-  expect chains(finding).map(it => it.size) == [3, 3, 5]
+  expect trying(placing, 1, 5, 1).named_claims(0) == [1, 2, 3, 4]
+  expect chains(placing, 1, 5, 1).map(it => it.size) == [3, 3, 5]
 }
 
 test "of two ways between the leaves, the shorter is named" {
@@ -64,13 +71,27 @@ test "the model reaches the same finding from just the claims that are named" (
   }
 }
 
+test "the claims that are named are just those on the chains that can be drawn" (
+  guesses: List<Guess>,
+) {
+  var placing = placed([])
+  for link in links_from(guesses) {
+    if placing.add(link) { continue }
+    drawn = walks(placing, link)
+    on_chains = Set.of(drawn.flat_map(walk => walk.links.map(it => it.id)))
+    expect on_chains == Set.of(objections(placing, link) + [link.id])
+    expect drawn.size == placing.clashes(link).size
+    for i in 1..drawn.size { expect drawn[i - 1].links.size <= drawn[i].links.size }
+  }
+}
+
 test "two long runs that lie on top of each other clash at every leaf" {
   var rows = List<(LeafId, LeafId, Distance)>()
   for leaf in 1..200 {
     rows.extend([(leaf, leaf + 1, 1), (leaf + 1_000, leaf + 1_001, 1)])
   }
 
-  expect chains(trying(placed(rows), 1, 1_001, 1)).size == 199
+  expect chains(placed(rows), 1, 1_001, 1).size == 199
 }
 
 // ## The cost of a verdict
@@ -96,6 +117,8 @@ test "whatever a claim says, its verdict takes no more than a kilobyte for each 
     earlier = 1 + Sim.below(2 * run_size)
     later = 1 + (earlier + Sim.below(2 * run_size - 1)) % (2 * run_size)
     distance = Distance.of(1 + Sim.below(run_size)) else panic("a run is shorter")
-    _ = tasks.isolated(limits: limits, () => trying(placing, earlier, later, distance).verdict(0))
+    link = Link { id: 0, earlier, later, distance }
+    verdict = tasks.isolated(limits: limits, () => examine(placing, link).verdict(0))
+    expect verdict.is_contradiction == not placing.fits(link)
   }
 }

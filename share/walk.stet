@@ -40,10 +40,13 @@ pub fn Walk.follow(edit self, link: Link) {
   @spots.push(@end)
 }
 
-// Finds the shortest ways between leaves.
-pub type Paths { pub readonly links: List<Link>, by_leaf: Map<LeafId, List<Size>> }
+// A leaf's way to the goal has `steps` links. The first is at position `link`, and leads to `next`.
+data Signpost { link: Size, next: LeafId, steps: Int }
 
-pub fn Paths.new(links: [Link]) -> Paths {
+// The ways to one leaf that have as few links as possible, from all the leaves that are tied to it.
+pub type Paths { pub readonly links: List<Link>, goal: LeafId, signposts: Map<LeafId, Signpost> }
+
+pub fn Paths.new(links: [Link], goal: LeafId) -> Paths {
   claim result.links == links
 
   var by_leaf = Map<LeafId, List<Size>>()
@@ -52,23 +55,38 @@ pub fn Paths.new(links: [Link]) -> Paths {
     by_leaf.get_or_insert(link.later, []).push(i)
   }
 
-  Paths { links, by_leaf }
-}
-
-// Returns the position in `links` of the link to take from each leaf on the way to `goal`. It
-// searches outward from there, so the way has as few links as possible.
-pub fn Paths.signposts(self, from: LeafId, goal: LeafId) -> Map<LeafId, Size> {
-  var signposts = Map<LeafId, Size>(), frontier = Deque<LeafId>()
-  frontier.push_back(goal)
-  while frontier.pop_front() is some(leaf) and leaf != from {
-    for i in @by_leaf.get(leaf) else [] {
-      link = @links[i]
-      neighbor = if link.earlier == leaf { link.later } else { link.earlier }
+  // It searches outward from the goal, so each leaf is first reached by a shortest way.
+  var signposts = Map<LeafId, Signpost>(), frontier = Deque<(LeafId, Int)>()
+  frontier.push_back((goal, 0))
+  while frontier.pop_front() is some((leaf, steps)) {
+    for i in by_leaf.get(leaf) else [] {
+      neighbor = if links[i].earlier == leaf { links[i].later } else { links[i].earlier }
       if neighbor == goal or signposts.has(neighbor) { continue }
-      signposts[neighbor] = i
-      frontier.push_back(neighbor)
+      signposts[neighbor] = Signpost { link: i, next: leaf, steps: steps + 1 }
+      frontier.push_back((neighbor, steps + 1))
     }
   }
 
-  signposts
+  Paths { links, goal, signposts }
+}
+
+pub fn Paths.steps(self, from: LeafId) -> Int {
+  if from == @goal { 0 } else { @signposts[from].steps }
+}
+
+// Returns the links on the ways from these leaves, each just once. A single way's are in order.
+pub fn Paths.links_from(self, leaves: [LeafId]) -> List<Link> {
+  claim every link in result { @links.has(link) }
+
+  var found = List<Link>(), passed = Set<LeafId>()
+  for start in leaves {
+    var leaf = start
+    while leaf != @goal and passed.add(leaf) {
+      signpost = @signposts[leaf]
+      found.push(@links[signpost.link])
+      leaf = signpost.next
+    }
+  }
+
+  found
 }

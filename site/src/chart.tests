@@ -1,5 +1,5 @@
 import ../../share/finding
-import ../../share/placing { placed }
+import ../../share/placing { Placing, placed }
 
 fn slots(chart: Chart) -> List<(Int, List<LeafId>)> {
   chart.slots.map(slot => (slot.gap_before, copy slot.leaves))
@@ -23,14 +23,18 @@ test "an excerpt counts the leaves that it leaves out" {
   expect (chart.cut_before, chart.cut_after, chart.brackets.size) == (2, 2, 7)
 }
 
+fn only_contradiction(placing: Placing, link: Link) -> finding.Contradiction {
+  :contradicts(finding.Conflict { clashes: [clash], .. }) =
+    finding.examine(placing, link) else never
+  finding.explain(placing, link, clash)
+}
+
 test "a contradiction has two leaves in one slot, or one leaf in two" {
   placing = placed([(1, 2, 3)])
-  :contradicts([crowded]) =
-    finding.examine(placing, Link { id: 9, earlier: 3, later: 2, distance: 3 }) else never
+  crowded = only_contradiction(placing, Link { id: 9, earlier: 3, later: 2, distance: 3 })
   expect slots(of_walk(crowded.walk)) == [(0, [3, 1]), (2, [2])]
 
-  :contradicts([split]) =
-    finding.examine(placing, Link { id: 9, earlier: 1, later: 2, distance: 1 }) else never
+  split = only_contradiction(placing, Link { id: 9, earlier: 1, later: 2, distance: 1 })
   expect slots(of_walk(split.walk)) == [(0, [1]), (0, [2]), (1, [2])]
   expect brackets(of_walk(split.walk)) == [(9, 0, 1, 0), (1, 0, 2, 1)]
 }

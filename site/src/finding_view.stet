@@ -1,8 +1,8 @@
 // Says how a claim stands against the accepted ones, and draws why.
 import icons { Icon }
 import ../../share/finding
-import ../../share/finding { Contradiction }
 import ../../share/link { ClaimId, Link }
+import ../../share/placing { Clash }
 import ../../share/runs { Run }
 import ../../share/wording
 import ./chart
@@ -26,9 +26,9 @@ pub view FindingView(desk: Desk, link: Link) {
         <p>"It would move no leaf, but would be more evidence for this order."</p>
         <Excerpt desk={desk} link={link} run={Run.around(desk.placing, link.earlier)}/>
       }
-      :contradicts(contradictions) => {
+      :contradicts(conflict) => {
         <Headline icon={icons.triangle_alert} class="danger">{@headline}</Headline>
-        <Contradictions desk={desk} link={link} found={contradictions}/>
+        <Contradictions desk={desk} link={link} clashes={conflict.clashes}/>
       }
     }
     if not @named.is_empty() { <ClaimList class="named" desk={desk} ids={@named}/> }
@@ -78,16 +78,17 @@ view Excerpt(desk: Desk, link: Link, run: Run) {
 }
 
 // One claim can cause many clashes, so they're drawn one at a time.
-view Contradictions(desk: Desk, link: Link, found: [Contradiction]) {
+view Contradictions(desk: Desk, link: Link, clashes: [Clash]) {
   var wanted = 0
-  live at = min(@wanted, found.size - 1)
-  live walk = found[@at].walk
+  live at = min(@wanted, clashes.size - 1)
+  live shown = finding.explain(desk.placing, link, clashes[@at])
+  live walk = @shown.walk
 
   <div class="row">
-    <p class="clash-text">{desk.clash_sentence(link, found[@at])}</p>
-    if found.size > 1 {
-      <small class="end muted">"Clash {@at + 1} of {found.size}"</small>
-      <button type="button" class="small" on.click={@wanted = (@at + 1) % found.size}>
+    <p class="clash-text">{desk.clash_sentence(link, @shown)}</p>
+    if clashes.size > 1 {
+      <small class="end muted">"Clash {@at + 1} of {clashes.size}"</small>
+      <button type="button" class="small" on.click={@wanted = (@at + 1) % clashes.size}>
         "Next clash"
       </button>
     }
