@@ -252,3 +252,24 @@ test "a removed leaf isn't offered for a claim, even by an old link" with test_t
     expect tab.texts(css("[role=option]")) == ["A", "C"]
   })
 }
+
+test "a leaf can be chosen by its name, though over a hundred others match those words"
+    with test_tabs {
+  play(() => {
+    ann = joined("ann")
+    book = add_manuscript(ann)
+    for folio in 1..=114 {
+      details = records.LeafDetails {
+        ..leaf_named("Ghent {folio}"),
+        shelfmark: "MS 114, f. {folio}",
+      }
+
+      _ = ann.send(Server.leaves.add(book, details))
+    }
+
+    tab = ann.open_tab("/manuscripts/1/new-claim?earlier=113")
+    tab.type("Later leaf", "Ghent 114")
+    tab.click(css("[role=option]", text: "Ghent 114"))
+    expect tab.texts(css(".preview h2")) == ["Ghent 114 comes directly after Ghent 113"]
+  })
+}
