@@ -18,7 +18,7 @@ pub view LeafPicker(label: Str, desk: Desk, edit value: Draft<Text?>) {
       {label}
       <combobox.SelectField
         value={edit @value}
-        options={options(desk, @search)}
+        options={options(desk.listed(), @search)}
         saved={@chosen}
         placeholder="Name, shelfmark or contents"
         not_an_option="Choose one of the listed leaves."
@@ -29,8 +29,8 @@ pub view LeafPicker(label: Str, desk: Desk, edit value: Draft<Text?>) {
   </div>
 }
 
-fn options(desk: Desk, search: Str) -> List<Option> {
-  var found = desk.listed().filter(leaf => {
+fn options(leaves: [LeafLabel], search: Str) -> List<Option> {
+  var found = leaves.filter(leaf => {
     described = "{option_for(leaf).label} {leaf.collection} {leaf.shelfmark}"
     search.words().list().all(word => text_search.contains(described, word))
   })
