@@ -36,9 +36,18 @@ fn options(leaves: [LeafLabel], search: Str) -> List<Option> {
   })
 
   locale.sort_by(edit found, leaf => leaf.name)
+
+  // Every leaf of "MS 114" matches the words "Ghent 114", so the one that's meant could be cut off.
+  found.sort_by(leaf => not is_called(leaf, search))
   found.truncate(most_options)
   found.map(leaf => option_for(leaf))
 }
+
+fn is_called(leaf: LeafLabel, search: Str) -> Bool {
+  [leaf.name, leaf.shelfmark, option_for(leaf).label].any(it => words_of(it) == words_of(search))
+}
+
+fn words_of(text: Str) -> Text { text_search.fold(text).words().list().join(" ") }
 
 fn option_for(leaf: LeafLabel) -> Option {
   label = if leaf.contents.is_blank() { leaf.name } else { "{leaf.name} ({leaf.contents})" }
