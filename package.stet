@@ -13,6 +13,8 @@ limits src/main.stet
 // The sites that the page may load from or send to. It checks each address against this as it runs (stet doc NEEDS, Pages).
 limits site
   may connect to self
+  // A plain Dialog discards what's been typed in it at a stray click.
+  only site/src/form_dialog may use widgets/dialog.Dialog
 
 ui site/
 shared share/  // Both the server and the page may import these files, so anyone can read them.
