@@ -45,6 +45,7 @@ The brief is silent on these. Each says what the app does today.
 - A claim that already follows from the accepted ones can be accepted too, and keeps the run together if they're retired.
 - Where several chains of accepted claims lead to the same clash, a shortest one is named. If the editor ticks one of its claims to retire, the next chain is shown.
 - A sentence names at most eight claims. The claim's own screen lists them all.
+- The field for a claim's leaf offers at most 100. One whose name or shelfmark has been typed in full comes first.
 - A claim's leaves can be from 1 to 5,000 apart, where 1 is directly after.
 - A rejected, retired or withdrawn claim can be proposed again, as a new claim with a new number.
 - Claims are numbered across all manuscripts, so that "#12" is enough to cite one.
@@ -56,5 +57,6 @@ The brief is silent on these. Each says what the app does today.
 - A manuscript can only be deleted if it has no leaves listed, and no claim has been made about it.
 - Each side of a leaf can have one JPEG or PNG of up to 12 MB, from whoever may edit the leaf. Its location and other notes are removed.
 - The table and the spreadsheet of leaves give each one's run, but are never in order of run.
+- Escape, or a click outside a dialog, asks before it discards what's been typed there. Cancel and Close don't ask.
 - The sample is invented, and is put in the name of the editor who loads it.
 - People can change their own names, and their past work then shows the new one.

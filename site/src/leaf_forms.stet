@@ -2,18 +2,19 @@
 import editing { Draft }
 import text_search
 import widgets/combobox
-import widgets/dialog
 import widgets/toasts
 import ../../share/link { LeafId }
 import ../../src/leaves { LeafDetails }
+import ./form_dialog { FormDialog }
 import ./layout { Field, TextArea }
 
 // This stays open after a save, since leaves are usually listed several at a time.
 pub view NewLeaf(manuscript_id: Int, on.close) {
   var draft = Draft<LeafDetails>.blank()
 
-  <dialog.Dialog class="roomy" aria-label="List a leaf" on.close={on.close()}>
+  <FormDialog form_id="new-leaf" class="roomy" aria-label="List a leaf" on.close={on.close()}>
     <form
+      id="new-leaf"
       edits={edit @draft}
       key={manuscript_id}
       on.submit={
@@ -31,14 +32,15 @@ pub view NewLeaf(manuscript_id: Int, on.close) {
         <button class="primary">"Add to the list"</button>
       </footer>
     </form>
-  </dialog.Dialog>
+  </FormDialog>
 }
 
 pub view LeafEditor(id: LeafId, details: LeafDetails, on.close) {
   var draft = Draft.of(details)
 
-  <dialog.Dialog class="roomy" aria-label="Edit this leaf" on.close={on.close()}>
+  <FormDialog form_id="edited-leaf" class="roomy" aria-label="Edit this leaf" on.close={on.close()}>
     <form
+      id="edited-leaf"
       edits={edit @draft}
       key={id}
       on.submit={
@@ -53,7 +55,7 @@ pub view LeafEditor(id: LeafId, details: LeafDetails, on.close) {
         <button class="primary">"Save"</button>
       </footer>
     </form>
-  </dialog.Dialog>
+  </FormDialog>
 }
 
 view LeafFields(edit details: Draft<LeafDetails>) {

@@ -5,13 +5,15 @@ import router
 import widgets/dialog
 import ../../src/manuscripts { ManuscriptDetails }
 import ../../src/workbench { Workbench }
+import ./form_dialog { FormDialog }
 import ./layout { Field, TextArea }
 
 pub view NewManuscript(on.close) {
   var draft = Draft<ManuscriptDetails>.blank()
 
-  <dialog.Dialog aria-label="Add a manuscript" on.close={on.close()}>
+  <FormDialog form_id="new-manuscript" aria-label="Add a manuscript" on.close={on.close()}>
     <form
+      id="new-manuscript"
       edits={edit @draft}
       key={0}
       on.submit={
@@ -26,14 +28,15 @@ pub view NewManuscript(on.close) {
         <button class="primary">"Add"</button>
       </footer>
     </form>
-  </dialog.Dialog>
+  </FormDialog>
 }
 
 pub view ManuscriptEditor(bench: Workbench, on.close) {
   var draft = Draft.of(bench.details)
 
-  <dialog.Dialog aria-label="Edit this manuscript" on.close={on.close()}>
+  <FormDialog form_id="edited-manuscript" aria-label="Edit this manuscript" on.close={on.close()}>
     <form
+      id="edited-manuscript"
       edits={edit @draft}
       key={bench.id}
       on.submit={
@@ -51,7 +54,7 @@ pub view ManuscriptEditor(bench: Workbench, on.close) {
         <button class="primary">"Save"</button>
       </footer>
     </form>
-  </dialog.Dialog>
+  </FormDialog>
 }
 
 view DeleteButton(bench: Workbench) {

@@ -1,5 +1,4 @@
 // Where an editor accepts, rejects or retires a claim.
-import widgets/dialog
 import ../../share/finding
 import ../../share/link { ClaimId, Link }
 import ../../share/retiring { in_the_way }
@@ -7,6 +6,7 @@ import ../../share/wording
 import ../../src/rulings { Reason }
 import ./desk { Desk }
 import ./finding_view { FindingView }
+import ./form_dialog { FormDialog }
 import ./layout { TextArea }
 
 type Choice = accept | reject
@@ -74,8 +74,8 @@ pub view RetireButton(id: ClaimId) {
 
   <button on.click={@is_asking = true}>"Retire"</button>
   if @is_asking {
-    <dialog.Dialog aria-label="Retire claim #{id}" on.close={@is_asking = false}>
-      <form on.submit={await Server.rulings.retire(id, form)}>
+    <FormDialog form_id="retirement" aria-label="Retire claim #{id}" on.close={@is_asking = false}>
+      <form id="retirement" on.submit={await Server.rulings.retire(id, form)}>
         <h2>"Retire claim #{id}?"</h2>
         <p>"It will stay on the record, but will no longer shape the runs."</p>
         <TextArea label="Reason" name="reason" autofocus/>
@@ -84,6 +84,6 @@ pub view RetireButton(id: ClaimId) {
           <button class="danger">"Retire it"</button>
         </footer>
       </form>
-    </dialog.Dialog>
+    </FormDialog>
   }
 }
