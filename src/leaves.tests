@@ -135,6 +135,18 @@ test "a shelfmark or a collection that's spaced differently is still the same le
   })
 }
 
+test "a shelfmark that's pasted with invisible marks is still the same leaf's" {
+  play_with_sample(ed => {
+    for shelfmark in ["MS 41, f. 1\u{200e}", "\u{202a}MS 41, f. 1\u{202c}", "MS 4\u{200e}1, f. 1"] {
+      expect try_listing(ed, shelfmark) == already_listed("Ashby 1")
+    }
+
+    expect try_listing(ed, "MS 41, f. 1", collection: "Ashby Col\u{ad}lege Library")
+      == already_listed("Ashby 1")
+    expect try_listing(ed, "MS 99", name: "Ashby 1\u{200f}") == name_is_taken
+  })
+}
+
 test "a short name that's spaced differently is still taken, within its manuscript" {
   play_with_sample(ed => {
     expect try_listing(ed, "MS 99", name: "Ashby1") == name_is_taken
