@@ -60,6 +60,28 @@ test "a label is the same one however it's typed" (signs: Signs) {
   expect keys(typed(signs)) == keys(typed(signs))
 }
 
+// Unicode's list of the characters that aren't drawn, less the spaces above.
+fn invisible_marks() -> List<Char> {
+  var marks = List<Char>()
+  ranges = unicode.property_ranges("Default_Ignorable_Code_Point") else panic("it's a property")
+  for range in ranges.chunks(2) {
+    for code in range[0]..=range[1] {
+      marks.push(Char.of(u32(code)) else panic("it's a character"))
+    }
+  }
+
+  marks.filter(mark => not spaces.has(mark))
+}
+
+test "a label is the same one with any invisible mark, wherever that is" {
+  // The marks go inside a number, between two numbers, and between a letter and its accent.
+  label = each("f.11", "1 1", "e\u{301}", "I\u{307}").chars.list()
+  plain = keys(label.map(c => "{c}").join(""))
+  marks = invisible_marks()
+  told_apart = marks.filter(mark => keys("{mark}" + label.map(c => "{c}{mark}").join("")) != plain)
+  expect marks.size > 4_000 and told_apart.size == 0
+}
+
 test "every letter is the same one in each of its cases, with or without an accent" {
   accent = each("", "\u{301}", "\u{307}", "\u{323}")
 
