@@ -4,7 +4,6 @@
 The brief is silent on these. Each says what the app does today.
 
 - **Should spacing keep Roman numerals apart?** It doesn't, since only digits count as numbers. So "B. I II" is refused if "B. III" is listed, and has to be typed with a stop, as "B. I.II".
-- **Should invisible characters that aren't spaces be ignored too?** They aren't, so a shelfmark that's pasted with a soft hyphen or a direction mark counts as another.
 - **Should an editor be able to retire more of a contradiction's claims than it takes?** They can, since all that it names are in the new claim's way, and more than one may be wrong. So in the sample, #15 can replace #6, #7 or both.
 
 ## Rules that always hold
@@ -15,7 +14,7 @@ The brief is silent on these. Each says what the app does today.
 3. Two conflicting claims can't both be accepted, even at the same moment.
 4. Leaves are only drawn in one run if the accepted claims fix the distance between them.
 5. Unconnected runs are never shown in a definite order. They have no numbers and no common scale, and are shuffled at each visit.
-6. A leaf is known by its collection and shelfmark. Nobody can list one again, under one manuscript or two, or edit one into another, just by changing case or spacing. Shelfmarks whose numbers differ, as written in digits, are never taken for one leaf.
+6. A leaf is known by its collection and shelfmark. Nobody can list one again, under one manuscript or two, or edit one into another, just by changing case, spacing or invisible marks. Shelfmarks whose numbers differ, as written in digits, are never taken for one leaf.
 
 ### The record
 7. Only an editor accepts, rejects or retires a claim, and the record says who did.
@@ -49,7 +48,7 @@ The brief is silent on these. Each says what the app does today.
 - A claim's leaves can be from 1 to 5,000 apart, where 1 is directly after.
 - A rejected, retired or withdrawn claim can be proposed again, as a new claim with a new number.
 - Claims are numbered across all manuscripts, so that "#12" is enough to cite one.
-- Collections, shelfmarks and leaves' short names are compared without regard to case or spacing. Spaces of any kind, even those with no width, don't count anywhere, except that spacing between two digits, of any script, keeps two numbers apart. Turkish ı and İ count as i, since their other cases are I and i. What was typed is what's shown.
+- Collections, shelfmarks and leaves' short names are compared without regard to case or spacing. Spaces of any kind, even those with no width, don't count anywhere, except that spacing between two digits, of any script, keeps two numbers apart. Invisible marks, such as a soft hyphen or a direction mark, never count, even between digits. They're the characters that Unicode calls default ignorable. Turkish ı and İ count as i, since their other cases are I and i. What was typed is what's shown.
 - A leaf can't be given a short name that another leaf of its manuscript has.
 - Saved leaves that count as the same, or whose short names do, all stay, with their claims. Either can be corrected or removed by the usual rules. The label that they share can be left just as it is, or changed to one that's free, but not respaced. A refusal names the first of them to be listed.
 - Once any claim is about a leaf, only an editor can change its name, collection or shelfmark.

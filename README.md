@@ -2,7 +2,7 @@
 
 A scholars' workbench that pieces loose manuscript leaves back into order. Scholars list the leaves and claim, with their evidence, that one came a known number of leaves after another. The app draws the runs that follow from the accepted claims, gaps included, and tests each new claim as it's typed. If it contradicts accepted claims, they're named and the clash is drawn. Editors accept, reject and retire claims. [NOTES.md](NOTES.md) has the rules, and who may do what.
 
-A leaf is known by its collection and shelfmark, whatever their case or spacing, so "MS 41, f.1" is refused if "MS 41, f. 1" is listed. Spacing only counts between two digits, as in "MS 4 11". **Punctuation and spelling still count,** since the app can't know what was meant. So "MS 41 f. 1", or "Saint Osyth's" for "St Osyth's", is listed as another leaf. Duplicates that an earlier release let in stay until someone corrects or removes them.
+A leaf is known by its collection and shelfmark, whatever their case or spacing, so "MS 41, f.1" is refused if "MS 41, f. 1" is listed. Spacing only counts between two digits, as in "MS 4 11", and invisible marks that come with pasted text never do. **Punctuation and spelling still count,** since the app can't know what was meant. So "MS 41 f. 1", or "Saint Osyth's" for "St Osyth's", is listed as another leaf. Duplicates that an earlier release let in stay until someone corrects or removes them.
 
 ## Starting it
 It's written in Stet, and needs Node 22.15 or later.

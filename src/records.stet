@@ -53,7 +53,8 @@ pub fn Leaf.shelfmark_key(self) -> (Text, Text) {
 
 pub fn Leaf.name_key(self) -> (Int, Text) { (@manuscript_id, plain(@details.name)) }
 
-// Evens out case and drops spacing, except for one space wherever it kept two numbers apart.
+// Evens out case, and drops invisible marks and spacing, except for one space wherever spacing kept
+// two numbers apart.
 fn plain(typed: Str) -> Text {
   var kept = "", follows_digit = false, follows_space = false
   for c in typed.chars {
@@ -62,6 +63,7 @@ fn plain(typed: Str) -> Text {
       continue
     }
 
+    if unicode.is_default_ignorable(c) { continue }
     if follows_digit and follows_space and unicode.is_digit(c) { kept.push(' ') }
     kept.push_char(c)
     follows_digit = unicode.is_digit(c)
