@@ -73,3 +73,9 @@ test "no damage to a file causes a panic" (changes: List<(u8, u8)>) {
   for (at, byte) in changes { file[Int(at) % file.size] = byte }
   _ = without_metadata(file)
 }
+
+test "a JPEG may have padding before a restart marker" {
+  pixels: List<u8> = [7, 0xff, 0xff, 0xd0, 8]
+  file = concat([jpeg_start, segment(start_of_scan, [1, 2]), pixels, [0xff, 0xd9]])
+  expect without_metadata(file) == file
+}
