@@ -79,3 +79,30 @@ test "a JPEG may have padding before a restart marker" {
   file = concat([jpeg_start, segment(start_of_scan, [1, 2]), pixels, [0xff, 0xd9]])
   expect without_metadata(file) == file
 }
+
+// What can come among a scan's pixels. A restart marker has a number, and may have padding first.
+type Piece = byte(u8) | restart(number: u8, padding: u8)
+data Scan { pieces: List<Piece>, padding_after: u8, has_note_after: Bool }
+
+fn padding(drawn: u8) -> List<u8> { List.filled(Int(drawn % 3), u8(0xff)) }
+
+fn written(piece: Piece) -> List<u8> {
+  match piece {
+    :byte(0xff) => [0xff, 0]
+    :byte(value) => [value]
+    :restart(number, drawn) => concat([padding(drawn), [0xff, 0xd0 + number % 8]])
+  }
+}
+
+test "any well-formed scans are kept whole, and the notes between them go" (scans: List<Scan>) {
+  var file: List<u8> = jpeg_start, expected: List<u8> = jpeg_start
+  for drawn in scans {
+    whole = segment(start_of_scan, [1, 2]) + drawn.pieces.flat_map(piece => written(piece))
+    expected.extend(whole)
+    file.extend(whole + padding(drawn.padding_after))
+    if drawn.has_note_after { file.extend(segment(0xfe, "home")) }
+  }
+
+  end: List<u8> = [0xff, end_of_image]
+  expect without_metadata(file + end) == expected + end
+}
