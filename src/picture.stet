@@ -69,10 +69,14 @@ fn is_needed(marker: u8, body: [u8]) -> Bool {
   }
 }
 
-// Among the pixels, 0xff is only followed by a zero or a restart marker.
+// Among the pixels, 0xff is only followed by a zero or a restart marker, perhaps after more 0xff as
+// padding.
 fn end_of_scan(file: [u8], from: Size) -> Size? {
-  for at in from..file.size - 1 {
-    if file[at] == 0xff and file[at + 1] is not (0 | 0xd0..=0xd7) { return at }
+  var end = from
+  for at in from..file.size {
+    if file[at] == 0xff { continue }
+    if at > end and file[at] is not (0 | 0xd0..=0xd7) { return end }
+    end = at + 1
   }
 
   none
