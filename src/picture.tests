@@ -106,3 +106,13 @@ test "any well-formed scans are kept whole, and the notes between them go" (scan
   end: List<u8> = [0xff, end_of_image]
   expect without_metadata(file + end) == expected + end
 }
+
+test "a PNG stays the right way up" {
+  // This eXIf chunk only has an orientation of 6, which is a quarter turn.
+  turn = codec.from_hex(
+    "0000001a655849664d4d002a00000008000101120003000000010006000000000000d6674b69"
+  ) else never
+  png = noted_png()
+  expect without_metadata(concat([png[..33], turn, png[33..]]))
+    == concat([png[..33], turn, png[55..]])
+}
