@@ -116,3 +116,38 @@ test "a PNG stays the right way up" {
   expect without_metadata(concat([png[..33], turn, png[33..]]))
     == concat([png[..33], turn, png[55..]])
 }
+
+type Turn = u16 where 1 <= it <= 8
+
+// Has the orientation among some other entries, and then a location.
+fn tiff_with(turn: Turn, is_big_endian: Bool, others: Int = 0) -> List<u8> {
+  var tiff: List<u8> = if is_big_endian {
+    "MM\0*\0\0\0\u{8}".bytes
+  } else {
+    "II*\0\u{8}\0\0\0".bytes
+  }
+
+  var numbers: List<u16> = [u16(others + 1)]
+  for _ in 0..others { numbers.extend([0x010f, 2, 0, 0, 0, 0]) }
+  numbers.extend([0x0112, 3])
+  numbers.extend(if is_big_endian { [0, 1, turn, 0] } else { [1, 0, turn, 0] })
+  for n in numbers {
+    if is_big_endian { tiff.put_be16(n) } else { tiff.put_le16(n) }
+  }
+
+  concat([tiff, "home"])
+}
+
+test "in each format, all that's left of any Exif is which way up it is" (turn: Turn) {
+  tiff = tiff_with(turn, each(true, false), others: each(0, 1, 5))
+  var chunk = List<u8>()
+  chunk.put_be32(u32(tiff.size))
+  chunk.extend(concat(["eXIf", tiff, "sum?"]))
+  png = concat([noted_png()[..33], chunk, noted_png()[33..]])
+
+  for file in [jpeg(segment(exif_marker, concat([exif_start, tiff]))), png] {
+    kept = without_metadata(file) else panic("it's a whole picture")
+    expect kept.contains([0x01, 0x12, 0, 3, 0, 0, 0, 1, 0, u8(turn)])
+    expect not kept.contains("home") and without_metadata(kept) == kept
+  }
+}
