@@ -54,7 +54,7 @@ The brief is silent on these. Each says what the app does today.
 - Once any claim is about a leaf, only an editor can change its name, collection or shelfmark.
 - A leaf can't be removed while an open or accepted claim is about it. A removed leaf loses its photographs, and can still be read, but not changed.
 - A manuscript can only be deleted if it has no leaves listed, and no claim has been made about it.
-- Each side of a leaf can have one JPEG or PNG of up to 12 MB, from whoever may edit the leaf. Its location and other notes are removed.
+- Each side of a leaf can have one JPEG or PNG of up to 12 MB, from whoever may edit the leaf. Its location and other notes are removed, apart from which way up it is.
 - The table and the spreadsheet of leaves give each one's run, but are never in order of run.
 - Escape, or a click outside a dialog, asks before it discards what's been typed there. Cancel and Close don't ask.
 - The sample is invented, and is put in the name of the editor who loads it.

@@ -1,5 +1,6 @@
 // Removes what a camera or an editor has noted in a picture's file. A phone notes where each photo
 // was taken, and for a leaf in private hands that's the owner's home. The pixels aren't touched.
+import crc
 
 const jpeg_start: [u8] = [0xff, 0xd8]
 const png_start: [u8] = [0x89, 'P', 'N', 'G', 0x0d, 0x0a, 0x1a, 0x0a]
@@ -24,9 +25,20 @@ fn clean_png(file: [u8]) -> List<u8>? {
     if end > file.size { return none }
     kind = try file[at + 4..at + 8].utf8()
     if png_chunks.has(kind) { kept.extend(file[at..end]) }
+    if kind == "eXIf" and orientation(file[at + 8..end - 4]) is some(turn) {
+      kept.extend(chunk_with(turn))
+    }
+
     if kind == "IEND" { return kept }
     at = end
   }
+}
+
+// Returns an Exif chunk that has nothing else in it.
+fn chunk_with(turn: u16) -> List<u8> {
+  var chunk: List<u8> = concat([[0, 0, 0, 26], "eXIf", directory_with(turn)])
+  chunk.put_be32(crc.crc32(0, chunk[4..]))
+  chunk
 }
 
 // ## JPEG
@@ -34,6 +46,7 @@ fn clean_png(file: [u8]) -> List<u8>? {
 const start_of_scan = 0xda
 const end_of_image = 0xd9
 const exif_marker = 0xe1
+const exif_start: [u8] = ['E', 'x', 'i', 'f', 0, 0]
 
 // A segment has 0xff, a marker, and a length that counts itself. Whatever follows the image is
 // dropped, since a phone may put a video there, with a location of its own.
@@ -53,7 +66,12 @@ fn clean_jpeg(file: [u8]) -> List<u8>? {
     body = file[at + 4..end]
     if marker == start_of_scan { end = try end_of_scan(file, end) }
     if is_needed(marker, body) { kept.extend(file[at..end]) }
-    if marker == exif_marker and orientation(body) is some(turn) { kept.extend(exif_with(turn)) }
+    if marker == exif_marker
+        and body.strip_prefix(exif_start) is some(tiff)
+        and orientation(tiff) is some(turn) {
+      kept.extend(exif_with(turn))
+    }
+
     at = end
   }
 }
@@ -82,12 +100,17 @@ fn end_of_scan(file: [u8], from: Size) -> Size? {
   none
 }
 
-const exif_start: [u8] = ['E', 'x', 'i', 'f', 0, 0]
+// Returns an Exif segment that has nothing else in it.
+fn exif_with(turn: u16) -> List<u8> {
+  concat([[0xff, exif_marker, 0, 34], exif_start, directory_with(turn)])
+}
+
+// ## Exif
+
 const orientation_tag = 0x0112
 
 // Exif also says which way up the camera was, and without that a photo may be shown on its side.
-fn orientation(segment: [u8]) -> u16? {
-  tiff = try segment.strip_prefix(exif_start)
+fn orientation(tiff: [u8]) -> u16? {
   is_big_endian = tiff.starts_with("MM")
   directory = Int(try if is_big_endian { tiff.be32(4) } else { tiff.le32(4) })
   for i in 0..Int(try read_u16(tiff, directory, is_big_endian)) {
@@ -103,14 +126,11 @@ fn read_u16(bytes: [u8], at: Int, is_big_endian: Bool) -> u16? {
   if is_big_endian { bytes.be16(at) } else { bytes.le16(at) }
 }
 
-// Returns an Exif segment that has nothing else in it.
-fn exif_with(turn: u16) -> List<u8> {
-  var segment: List<u8> = [0xff, exif_marker, 0, 34]
-  segment.extend(exif_start)
-  segment.extend(['M', 'M', 0, 42, 0, 0, 0, 8, 0, 1])  // The header, and a directory of one entry.
-  segment.put_be16(orientation_tag)
-  segment.extend([0, 3, 0, 0, 0, 1])  // Its value is one 16-bit number.
-  segment.put_be16(turn)
-  segment.grow_by(6, 0)  // That's padded, and no directory follows.
-  segment
+fn directory_with(turn: u16) -> List<u8> {
+  var tiff: List<u8> = ['M', 'M', 0, 42, 0, 0, 0, 8, 0, 1]  // The header, and a count of one entry.
+  tiff.put_be16(orientation_tag)
+  tiff.extend([0, 3, 0, 0, 0, 1])  // Its value is one 16-bit number.
+  tiff.put_be16(turn)
+  tiff.grow_by(6, 0)  // That's padded, and no directory follows.
+  tiff
 }
