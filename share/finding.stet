@@ -22,6 +22,12 @@ pub type Finding =
 
 pub fn examine(placing: Placing, link: Link) -> Finding {
   claim (result is :contradicts(_)) == not placing.clashes(link).is_empty()
+
+  // Otherwise the page could say that a run rests on one claim alone, when others hold it too.
+  claim if result is :joins {
+    placing.place(link.earlier).run != placing.place(link.later).run
+  }
+
   claim if result is :contradicts(conflict) {
     not conflict.clashes.is_empty()
       and (every clash in conflict.clashes { placing.is_real(link, clash) })

@@ -45,6 +45,11 @@ pub fn all(placing: Placing, leaves: [LeafId]) -> List<Run> {
     }
   }
 
+  // No run is broken up: the two leaves of a link are always in the same one.
+  claim every link in placing.links {
+    every run in result { run.has(link.earlier) == run.has(link.later) }
+  }
+
   // Every book that the links allow has each run's leaves just as far apart as it says.
   claim every binding: Binding {
     if obeys_all(binding, placing.links) {
