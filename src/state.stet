@@ -125,6 +125,11 @@ pub State is saved_state.Stored {
     kept_in_own_name = tx.keeps_rule("nothing is added in someone else's name", in_own_name)
     proved require kept_in_own_name
 
+    has_same_authors = integrity.keeps_authorship(before, after)
+    kept_authors =
+      tx.keeps_rule("no remark is reworded, and nothing changes hands", has_same_authors)
+    proved require kept_authors
+
     is_unaltered = integrity.changes_only_standings(before, after)
     kept_unaltered = tx.keeps_rule("a claim is never reworded or deleted", is_unaltered)
     proved require kept_unaltered

@@ -74,6 +74,18 @@ test "only an editor can change what someone else added" {
   expect is_allowed(user, db => db.remarks.remove((1, "a"))) == may
 }
 
+test "not even an editor can reword a remark, or take over what someone else added" {
+  reworded = Remark { ..anns_remark, text: "I was wrong." }
+  expect not is_allowed(each("ann", "ed"), db => db.remarks.put((1, "a"), reworded))
+  expect not is_allowed("ed", db => db.remarks.put((1, "a"), Remark {
+    ..anns_remark,
+    author_id: "ed",
+  }))
+
+  expect not is_allowed("ed", db => db.manuscripts.put(1, manuscript_by("ed")))
+  expect not is_allowed("ed", db => db.leaves.put(4, leaf_by("ed", "4")))
+}
+
 fn labeled(name: Str, shelfmark: Str, manuscript_id: Int = 1) -> Leaf {
   Leaf { manuscript_id, details: LeafDetails { ..leaf_named(name), shelfmark }, added_by: "ann" }
 }
