@@ -3,7 +3,11 @@
 ## Open questions
 The brief is silent on these. Each says what the app does today.
 
-- **Should spacing keep Roman numerals apart?** It doesn't, since only digits count as numbers. So "B. I II" is refused if "B. III" is listed, and has to be typed with a stop, as "B. I.II".
+- **May two people have the same name?** They may, and the record only shows names. So anyone can join under an editor's name, and their claims and remarks then read as the editor's, though they're saved under their own account (rule 8). The app could refuse a name that's taken, which would turn away real namesakes, or mark each account on the record.
+- **Should there be a limit on what one scholar adds, or a way to erase it?** There's neither, except for photographs. One account can propose 30,000 claims in half a minute, and on a book of 800 leaves the queue then takes 6 s for everyone. Editors can disable the account, but have to reject its claims one at a time. No claim's text can ever be erased, nor a manuscript that has a claim, even the sample.
+- **Should changes to a leaf that has claims be on the record?** They aren't. Whoever listed it can still replace its photographs and its first and last words, which a claim's screen shows as evidence, even after an editor has ruled. An editor can change its shelfmark, and so what its claims are about. The app could record these changes, or keep the first kind for editors too.
+- **Should deleting a manuscript take other people's removed leaves with it?** It does, with their notes, even if a scholar deletes it. The app could keep that for editors.
+- **Should spacing keep Roman numerals apart?** It doesn't, since only digits count as numbers. So "B. I II" is refused if "B. III" is listed, and has to be typed with a stop, as "B. I.II". The same goes for Chinese numerals, superscripts and fractions.
 - **Should an editor be able to retire more of a contradiction's claims than it takes?** They can, since all that it names are in the new claim's way, and more than one may be wrong. So in the sample, #15 can replace #6, #7 or both.
 
 ## Rules that always hold
@@ -18,7 +22,7 @@ The brief is silent on these. Each says what the app does today.
 
 ### The record
 7. Only an editor accepts, rejects or retires a claim, and the record says who did.
-8. Nobody makes a claim or a remark, or lists a leaf, in someone else's name.
+8. Nobody makes a claim or a remark, or lists a leaf, in someone else's name. A remark is never reworded, and nothing changes hands.
 9. A claim is never reworded or deleted, so an editor decides on just what they read.
 10. An open claim is accepted, rejected or withdrawn, once. An accepted one can be retired, once. Nothing else changes its standing.
 11. A claim that's open or accepted is about two different leaves that are listed under its manuscript.
