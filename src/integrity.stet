@@ -29,7 +29,10 @@ pub fn changes_only_own_rows(before: State, after: State, user_id: Str) -> Bool 
 // An editor may correct or remove what others added, but can't put words in their mouths or take
 // their work.
 pub fn keeps_authorship(before: State, after: State) -> Bool {
-  after.remarks.all_changes(before.remarks, (_, was, now) => was is none or now is none or now == was)
+  after.remarks.all_changes(
+    before.remarks,
+    (_, was, now) => was is none or now is none or now == was,
+  )
     and after.manuscripts.all_changes(before.manuscripts, (_, was, now) => {
       was is none or now is none or now?.added_by == was?.added_by
     })
