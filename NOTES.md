@@ -4,11 +4,8 @@
 The brief is silent on these. Each says what the app does today.
 
 - **May two people have the same name?** They may, and the record only shows names. So anyone can join under an editor's name, and their claims and remarks then read as the editor's, though they're saved under their own account (rule 8). The app could refuse a name that's taken, which would turn away real namesakes, or mark each account on the record.
-- **Should there be a limit on what one scholar adds, or a way to erase it?** There's neither, except for photographs. One account can propose 30,000 claims in half a minute, and on a book of 800 leaves the queue then takes 6 s for everyone. Editors can disable the account, but have to reject its claims one at a time. No claim's text can ever be erased, nor a manuscript that has a claim, even the sample.
 - **Should changes to a leaf that has claims be on the record?** They aren't. Whoever listed it can still replace its photographs and its first and last words, which a claim's screen shows as evidence, even after an editor has ruled. An editor can change its shelfmark, and so what its claims are about. The app could record these changes, or keep the first kind for editors too.
 - **Should deleting a manuscript take other people's removed leaves with it?** It does, with their notes, even if a scholar deletes it. The app could keep that for editors.
-- **Should spacing keep Roman numerals apart?** It doesn't, since only digits count as numbers. So "B. I II" is refused if "B. III" is listed, and has to be typed with a stop, as "B. I.II". The same goes for Chinese numerals, superscripts and fractions.
-- **Should an editor be able to retire more of a contradiction's claims than it takes?** They can, since all that it names are in the new claim's way, and more than one may be wrong. So in the sample, #15 can replace #6, #7 or both.
 
 ## Rules that always hold
 
@@ -44,6 +41,7 @@ The brief is silent on these. Each says what the app does today.
 - A leaf belongs to one manuscript. To reattribute it, remove it there and list it under the other.
 - A claim that contradicts accepted ones can still be proposed, since that's how a mistake is challenged.
 - An editor can accept a claim and retire those in its way in one step. Either all of that happens or none of it. A claim is in its way if the contradiction names it, or does once the chosen claims that it named are gone, and so on. If any other is chosen, the page drops its tick, and the server refuses the whole step.
+- An editor may retire more of the named claims than it takes, since several may be wrong. So in the sample, #15 can replace #6, #7 or both.
 - Rejecting or retiring a claim takes a reason.
 - A claim that already follows from the accepted ones can be accepted too, and keeps the run together if they're retired.
 - Where several chains of accepted claims lead to the same clash, a shortest one is named. If the editor ticks one of its claims to retire, the next chain is shown.

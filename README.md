@@ -4,6 +4,11 @@ A scholars' workbench that pieces loose manuscript leaves back into order. Schol
 
 A leaf is known by its collection and shelfmark, whatever their case or spacing, so "MS 41, f.1" is refused if "MS 41, f. 1" is listed. Spacing only counts between two digits, as in "MS 4 11", and invisible marks that come with pasted text never do. **Punctuation and spelling still count,** since the app can't know what was meant. So "MS 41 f. 1", or "Saint Osyth's" for "St Osyth's", is listed as another leaf. Duplicates that an earlier release let in stay until someone corrects or removes them.
 
+## Limits
+- Nothing limits what a scholar adds, apart from the room for their photographs, and no claim is ever erased. So a project that fears abuse should close joining, by setting `anyone_may_join` to false in share/joining.stet.
+- Spacing doesn't keep Roman numerals apart, so "B. I II" is refused if "B. III" is listed, and has to be typed as "B. I.II". Lookalike characters, such as full-width digits, and control characters still make a different shelfmark.
+- An upload is only checked for its framing, so a file that's laid out as a JPEG or a PNG is taken even if it shows nothing.
+
 ## Starting it
 It's written in Stet, and needs Node 22.15 or later.
 
