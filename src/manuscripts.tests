@@ -1,9 +1,10 @@
 import test_tabs { css, open_tab }
-import server/scenarios { anonymous }
+import server/scenarios { TestClient, anonymous }
 import ./account { join_by_form, joined, signed_in }
 import ./fixtures { add_leaves, add_manuscript, establish, leaf_named, propose }
 import ./main { play }
 import ./leaves
+import ./people { invited }
 
 with scenarios
 
@@ -38,6 +39,35 @@ test "whoever added a manuscript can rename it and delete it" with test_tabs {
     tab.click("Delete")
     tab.click("Delete it")
     expect tab.address() == "/" and tab.count(css(".shelf li")) == 0
+  })
+}
+
+fn list_and_remove(scholar: TestClient, manuscript_id: Int, name: Str) -> LeafId {
+  id = scholar.send(Server.leaves.add(manuscript_id, leaf_named(name)))
+  scholar.send(Server.leaves.remove(id, Seen.of(leaf_named(name))))
+  id
+}
+
+test "only an editor deletes a manuscript that has other people's removed leaves" with test_tabs {
+  play(() => {
+    (ann, bo, (ed, _)) = (joined("ann"), joined("bo"), invited("ed", :editor))
+    (shared, own) = (add_manuscript(ann), add_manuscript(ann))
+    _ = (list_and_remove(ann, shared, "A"), list_and_remove(ann, own, "B"))
+    bos_leaf = list_and_remove(bo, shared, "C")
+
+    tab = ann.open_tab("/manuscripts/{shared}")
+    tab.click("Edit this manuscript")
+    tab.click("Delete")
+    tab.click("Delete it")
+    expect tab.is_visible(
+      "Only an editor can delete a manuscript that has other people's removed leaves."
+    )
+    expect bo.send(Server.leaves.get(bos_leaf)).details == leaf_named("C")
+
+    seen = Seen.of(ManuscriptDetails { title: "The Ely Psalter" })
+    ed.send(Server.manuscripts.delete(shared, seen))
+    ann.send(Server.manuscripts.delete(own, seen))
+    expect ann.send(Server.manuscripts.list()).is_empty()
   })
 }
 
