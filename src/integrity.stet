@@ -16,14 +16,10 @@ pub fn adds_in_own_name(before: State, after: State, user_id: Str) -> Bool {
     and after.remarks.all_new_values(before.remarks, it => it.author_id, id => id == user_id)
 }
 
-// A leaf that has been removed can be deleted along with its manuscript, whoever listed it.
 pub fn changes_only_own_rows(before: State, after: State, user_id: Str) -> Bool {
   after.manuscripts.all_old_rows(before.manuscripts, it => it.added_by == user_id)
     and after.remarks.all_old_rows(before.remarks, it => it.author_id == user_id)
-    and after.leaves.all_changes(before.leaves, (_, old_leaf, new_leaf) => {
-      was = old_leaf else return true
-      was.added_by == user_id or (was.is_removed and new_leaf is none)
-    })
+    and after.leaves.all_old_rows(before.leaves, it => it.added_by == user_id)
 }
 
 // An editor may correct or remove what others added, but can't put words in their mouths or take

@@ -243,16 +243,16 @@ test "a leaf is never moved, or changed once it's removed" {
   }))
 }
 
-test "a manuscript is only deleted with leaves that have been removed" {
-  is_removed = each(true, false)
+test "a manuscript is only deleted with removed leaves, and with other people's by an editor" {
+  (is_removed, user, lister) = (each(true, false), each("ann", "ed"), each("ann", "bo"))
   var saved = sample_state()
-  saved.leaves.insert(5, Leaf { ..leaf_by("bo", "5", manuscript_id: 2), is_removed })
-  is_saved = is_allowed_from(saved, each("ann", "ed"), db => {
+  saved.leaves.insert(5, Leaf { ..leaf_by(lister, "5", manuscript_id: 2), is_removed })
+  is_saved = is_allowed_from(saved, user, db => {
     db.leaves.remove(5)
     db.manuscripts.remove(2)
   })
 
-  expect is_saved == is_removed
+  expect is_saved == (is_removed and (user == "ed" or user == lister))
 }
 
 test "accepted claims never contradict each other" {
