@@ -5,7 +5,6 @@ The brief is silent on these. Each says what the app does today.
 
 - **May two people have the same name?** They may, and the record only shows names. So anyone can join under an editor's name, and their claims and remarks then read as the editor's, though they're saved under their own account (rule 8). The app could refuse a name that's taken, which would turn away real namesakes, or mark each account on the record.
 - **Should changes to a leaf that has claims be on the record?** They aren't. Whoever listed it can still replace its photographs and its first and last words, which a claim's screen shows as evidence, even after an editor has ruled. An editor can change its shelfmark, and so what its claims are about. The app could record these changes, or keep the first kind for editors too.
-- **Should deleting a manuscript take other people's removed leaves with it?** It does, with their notes, even if a scholar deletes it. The app could keep that for editors.
 
 ## Rules that always hold
 
@@ -55,7 +54,7 @@ The brief is silent on these. Each says what the app does today.
 - Saved leaves that count as the same, or whose short names do, all stay, with their claims. Either can be corrected or removed by the usual rules. The label that they share can be left just as it is, or changed to one that's free, but not respaced. A refusal names the first of them to be listed.
 - Once any claim is about a leaf, only an editor can change its name, collection or shelfmark.
 - A leaf can't be removed while an open or accepted claim is about it. A removed leaf loses its photographs, and can still be read, but not changed.
-- A manuscript can only be deleted if it has no leaves listed, and no claim has been made about it.
+- A manuscript can only be deleted if it has no leaves listed, and no claim has been made about it. Its removed leaves go with it, so it takes an editor if any of those are other people's.
 - Each side of a leaf can have one JPEG or PNG of up to 12 MB, from whoever may edit the leaf. Its location and other notes are removed, apart from which way up it is.
 - The table and the spreadsheet of leaves give each one's run, but are never in order of run.
 - Escape, or a click outside a dialog, asks before it discards what's been typed there. Cancel and Close don't ask.

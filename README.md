@@ -32,7 +32,7 @@ A *book* here is any way to give each leaf one position, and no two the same. Th
 - **No leaf is listed twice.** No change makes two listed leaves count as the same, or gives a leaf a short name that's taken in its manuscript. A new leaf is only refused for one of those reasons, or if its manuscript has gone. Which ways of typing a label count as the same is only tested.
 - **A claim's leaves are its manuscript's,** and stay listed while it's open or accepted. Any claim about two of a manuscript's listed leaves can be proposed. A leaf never moves to another manuscript. It loses its photographs when it's removed, and never changes after that.
 - **No mutation tampers with the record.** Only an editor accepts, rejects or retires a claim, in their own name, and only its author withdraws it. Rejecting or retiring takes a reason. A claim is never reopened, reworded or deleted. No manuscript, leaf, claim or remark is added under someone else's account or moved to another, and no remark is reworded. Two accounts can have the same name.
-- **A scholar only changes what's theirs,** except that deleting their manuscript deletes its removed leaves, whoever listed them. Only an editor changes the name, collection or shelfmark of a leaf that has claims.
+- **A scholar only changes what's theirs,** even by deleting a manuscript. Only an editor changes the name, collection or shelfmark of a leaf that has claims.
 
 ## What's checked as it runs
 The rules about saved data are also tested on every save, and a change that broke one would be refused. When a release with new invariants starts, all the saved rows are tested for conflicting claims, and for missing leaves and manuscripts. The other rules are only about changes. So duplicates that an earlier release saved stay, and so do retirements that it let through.

@@ -26,6 +26,16 @@ pub fn manuscript_to_change(db: State, user: User, id: Int) -> Manuscript {
   saved
 }
 
+// Deleting a manuscript deletes its removed leaves too.
+pub fn check_may_delete_leaves(db: State, user: User, manuscript_id: Int) {
+  leaves = db.leaves.all_with_key(it => it.manuscript, manuscript_id).values()
+  if not leaves.all(it => may_change(user, it.added_by)) {
+    fail calls.forbidden(
+      "Only an editor can delete a manuscript that has other people's removed leaves."
+    )
+  }
+}
+
 pub fn leaf(db: State, id: LeafId) -> Leaf {
   db.leaves.get(id) else fail calls.not_found("There's no such leaf.")
 }

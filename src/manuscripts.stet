@@ -63,7 +63,7 @@ export mutation update(
   manuscript.details
 }
 
-// This is for one that was added by mistake, and takes nobody's work with it.
+// This is for one that was added by mistake.
 export mutation delete(user: User, edit db: State, id: Int, seen: Seen<ManuscriptDetails>) {
   seen.check_unchanged(access.manuscript_to_change(db, user, id).details)
   if db.claims.count_by(it => it.manuscript, id) > 0 {
@@ -74,6 +74,7 @@ export mutation delete(user: User, edit db: State, id: Int, seen: Seen<Manuscrip
     fail calls.invalid("This manuscript isn't empty. Remove its leaves first.")
   }
 
+  access.check_may_delete_leaves(db, user, id)
   leaf_ids = db.leaves.all_with_key(it => it.manuscript, id).keys()
   for done, leaf_id in leaf_ids {
     invariant every key: LeafId {
