@@ -1,11 +1,12 @@
 import tasks
 import test_tabs { css }
-import server/scenarios { anonymous, becomes_true, kill, start, wait }
+import server/scenarios { TestClient, anonymous, becomes_true, kill, start, wait }
 import ./account { joined, signed_in }
 import ./fixtures { accept, add_leaves, establish, propose, stating, statuses }
 import ./main { play }
 import ./people { invited }
 import ./claims
+import ./review
 import ./sample
 
 with scenarios
@@ -152,6 +153,71 @@ test "in the sample, #15 can only replace the claims that are in its way" {
       expect status
         == if id == 15 { :accepted } else if retiring.has(id) { :retired } else { before[i] }
     }
+  })
+}
+
+fn verdict(scholar: TestClient, id: ClaimId) -> Text {
+  waiting = scholar.send(Server.review.piles()).flat_map(pile => pile.claims)
+  waiting.first_where(it => it.id == id)?.verdict.text else panic("it's open")
+}
+
+test "in the sample, #14 only contradicts #3, and can only replace that" with test_tabs {
+  play(() => {
+    ed = signed_in("admin")
+    _ = ed.send(Server.sample.load())
+    expect [13, 14, 15].map(id => verdict(ed, id))
+      == ["Already follows from #1 and #2", "Contradicts #3", "Contradicts #6 and #7"]
+    tab = ed.open_tab("/claims/14")
+    expect tab.texts(css("h3")) == ["Contradicts #3"] and tab.count(css(".ruling input")) == 1
+    expect tab.texts(css(".slot:has(.marked) b")) == ["Ashby 2", "Tolland"]
+    expect tab.is_visible("It would put Ashby 2 and Tolland in the same position.")
+
+    before = statuses(ed)
+    expect accept(ed, 14, retiring: [2, 3]) fails e
+      and e.message.starts_with("Claim #2 isn't in the way of #14")
+    expect statuses(ed) == before
+    accept(ed, 14, retiring: [3])
+    expect statuses(ed)[1..3] == [:accepted, :retired]
+  })
+}
+
+test "a claim that folds a run on itself only contradicts the claims that the fold needs"
+    with test_tabs {
+  play(() => {
+    ed = signed_in("admin")
+    _ = add_leaves(ed, "L1 L2 L3 L4 L5 L6 L7 L8")
+    establish(ed, List.filled_by(7, i => (i + 1, i + 2, 1)))
+    ids = [propose(ed, 1, 8), propose(ed, 1, 8, 2), propose(ed, 1, 8, 6)]
+    expect ids.map(id => verdict(ed, id)) == [
+      "Contradicts #1 and #7",
+      "Contradicts #1, #2, #6 and #7",
+      "Contradicts #1, #2, #3, #4, #5, #6 and #7",
+    ]
+
+    tab = ed.open_tab("/claims/{ids[0]}")
+    expect tab.is_visible("Clash 1 of 2")
+    expect tab.is_visible("It would put L1 and L7 in the same position.")
+    tab.click("Next clash")
+    expect tab.is_visible("It would put L2 and L8 in the same position.")
+
+    expect accept(ed, ids[0]) fails e and e.message.ends_with("contradicts #1 and #7.")
+    expect accept(ed, ids[0], retiring: [1, 4, 7]) fails e
+      and e.message.starts_with("Claim #4 isn't in the way")
+    accept(ed, ids[0], retiring: [1, 7])
+  })
+}
+
+test "a claim that lays one run on another only contradicts the claims next to its leaves" {
+  play(() => {
+    ed = signed_in("admin")
+    _ = add_leaves(ed, "A1 A2 A3 A4 A5 B1 B2 B3 B4 B5")
+    for first in [1, 6] {
+      establish(ed, List.filled_by(4, i => (first + i, first + i + 1, 1)))
+    }
+
+    id = propose(ed, 3, 9)
+    expect verdict(ed, id) == "Contradicts #3 and #7"
+    accept(ed, id, retiring: [3, 7])
   })
 }
 
