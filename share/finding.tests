@@ -85,6 +85,71 @@ test "the claims that are named are just those on the chains that can be drawn" 
   }
 }
 
+// ## Naming no more than it takes
+
+fn rules_out(accepted: [Link], link: Link) -> Bool { deduce(accepted + [link]) is none }
+
+// Whether the links pass the test, and wouldn't without any one of them.
+fn is_just_enough(links: [Link], passes: fn([Link]) -> Bool) -> Bool {
+  passes(links) and links.all(spared => not passes(links.filter(it => it != spared)))
+}
+
+fn accepted_on(walk: Walk, link: Link) -> List<Link> { walk.links.filter(it => it != link) }
+
+test "each chain that's drawn rules the claim out, and wouldn't without any one of its claims" (
+  guesses: List<Guess>,
+) {
+  var placing = placed([])
+  for link in links_from(guesses) {
+    if placing.add(link) { continue }
+    for walk in walks(placing, link) {
+      expect is_just_enough(accepted_on(walk, link), part => rules_out(part, link))
+    }
+  }
+}
+
+const forest_size = 8
+
+fn any_link(id: ClaimId) -> Link {
+  earlier = Sim.below(forest_size)
+  later = (earlier + 1 + Sim.below(forest_size - 1)) % forest_size
+  Link { id, earlier, later, distance: sim.one_of([1, 1, 1, 2, 3]) }
+}
+
+// One run or two, with just one way between any two leaves of each.
+fn any_forest() -> Placing {
+  var placing = placed([])
+  link_count = forest_size - 1 - Sim.below(2)
+  while placing.links.size < link_count {
+    link = any_link(placing.links.size + 1)
+    if placing.place(link.earlier).run != placing.place(link.later).run { _ = placing.add(link) }
+  }
+
+  placing
+}
+
+// A slow model, which tries every part of the links.
+fn smallest_parts(links: [Link], passes: fn([Link]) -> Bool) -> List<List<Link>> {
+  var parts: List<List<Link>> = [[]]
+  for link in links { parts.append(parts.map(part => part + [link])) }
+  parts.filter(part => is_just_enough(part, passes))
+}
+
+fn numbers_of(chains: [List<Link>]) -> List<List<ClaimId>> {
+  chains.map(links => links.map(it => it.id).sorted()).sorted()
+}
+
+test "every smallest part of a chain that rules the claim out is drawn, once" (_seed: u8) {
+  (placing, link) = (any_forest(), any_link(0))
+
+  // Within one run, the chain is the way between the claim's leaves.
+  ways =
+    smallest_parts(placing.links, part => deduce(part)?.has((link.earlier, link.later)) == true)
+  expected = smallest_parts(ways.first() else placing.links, part => rules_out(part, link))
+  expect numbers_of(walks(placing, link).map(walk => accepted_on(walk, link)))
+    == numbers_of(expected)
+}
+
 test "two long runs that lie on top of each other clash at every leaf" {
   var rows = List<(LeafId, LeafId, Distance)>()
   for leaf in 1..200 {
