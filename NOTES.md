@@ -10,7 +10,7 @@ The brief is silent on these. Each says what the app does today.
 
 ### The order of the leaves
 1. Accepted claims never put two leaves in one position, or one leaf in two.
-2. A contradiction names the accepted claims behind it, and those really do rule the new claim out.
+2. A contradiction names the accepted claims behind it, and those really do rule the new claim out. Each belongs to a set of named claims that rules it out, and wouldn't without that one.
 3. Two conflicting claims can't both be accepted, even at the same moment.
 4. Leaves are only drawn in one run if the accepted claims fix the distance between them.
 5. Unconnected runs are never shown in a definite order. They have no numbers and no common scale, and are shuffled at each visit.
@@ -43,7 +43,7 @@ The brief is silent on these. Each says what the app does today.
 - An editor may retire more of the named claims than it takes, since several may be wrong. So in the sample, #15 can replace #6, #7 or both.
 - Rejecting or retiring a claim takes a reason.
 - A claim that already follows from the accepted ones can be accepted too, and keeps the run together if they're retired.
-- Where several chains of accepted claims lead to the same clash, a shortest one is named. If the editor ticks one of its claims to retire, the next chain is shown.
+- Where several chains of accepted claims lead to the same clash, a shortest one is named. If a smaller part of that chain rules the new claim out, the part is named and drawn in its place, and if several do, each is. If the editor ticks one of its claims to retire, the next chain is shown.
 - A sentence names at most eight claims. The claim's own screen lists them all.
 - The field for a claim's leaf offers at most 100. One whose name or shelfmark has been typed in full comes first.
 - A claim's leaves can be from 1 to 5,000 apart, where 1 is directly after.

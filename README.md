@@ -27,7 +27,7 @@ A *book* here is any way to give each leaf one position, and no two the same. Th
 - **Accepted claims never conflict.** After any change, some book obeys all of a manuscript's saved accepted claims. A release doesn't start on data that has none.
 - **A claim that fits is accepted.** An editor's acceptance of an open claim goes through if some book obeys it and the accepted ones, or would once the listed ones are retired, where each of those has to go and a reason is given. Those are then retired in its favor, and no other claim changes.
 - **Nothing is retired for a claim that fits,** or from a run that it doesn't touch. That each retired claim has to be one that the contradiction names is only tested.
-- **A contradiction's reasons are real.** The numbers that it gives are those of accepted claims, and no book obeys those and the new one. Likewise, the claims that one "already follows from" leave no other possibility, and it's only said to join two runs if they're separate. That a chain is always found, that it's a shortest one, and how its numbers are put into words are only tested.
+- **A contradiction's reasons are real.** The numbers that it gives are those of accepted claims, and no book obeys those and the new one. Likewise, the claims that one "already follows from" leave no other possibility, and it's only said to join two runs if they're separate. That a chain is always found, that it's a shortest one, that it has no claim that it could do without, and how its numbers are put into words are only tested.
 - **No order is made up.** The runs come from just the saved accepted claims. Each leaf that's asked for is in one run, no two leaves of a run share a position, an accepted claim's two leaves are in the same run, and every possible book has them just that far apart. Listing a manuscript's leaves for that, and drawing the runs, are only tested.
 - **No leaf is listed twice.** No change makes two listed leaves count as the same, or gives a leaf a short name that's taken in its manuscript. A new leaf is only refused for one of those reasons, or if its manuscript has gone. Which ways of typing a label count as the same is only tested.
 - **A claim's leaves are its manuscript's,** and stay listed while it's open or accepted. Any claim about two of a manuscript's listed leaves can be proposed. A leaf never moves to another manuscript. It loses its photographs when it's removed, and never changes after that.
@@ -38,7 +38,7 @@ A *book* here is any way to give each leaf one position, and no two the same. Th
 The rules about saved data are also tested on every save, and a change that broke one would be refused. When a release with new invariants starts, all the saved rows are tested for conflicting claims, and for missing leaves and manuscripts. The other rules are only about changes. So duplicates that an earlier release saved stay, and so do retirements that it let through.
 
 ## What's only tested
-Apart from what's named above: editors who act at the same moment, crashes and lost replies, that the other valid requests succeed, who may read what, and that only editors can learn an email address. So is all that the page draws, including the shuffling of runs, and so are signing in, managing people, the spreadsheets, and removing locations from photographs. The placing code, the rulings and the listing of leaves are also compared with slow models, and a script runs the built server with 800 leaves and 200 open claims that clash at almost every leaf.
+Apart from what's named above: editors who act at the same moment, crashes and lost replies, that the other valid requests succeed, who may read what, and that only editors can learn an email address. So is all that the page draws, including the shuffling of runs, and so are signing in, managing people, the spreadsheets, and removing locations from photographs. The placing code, the chains, the rulings and the listing of leaves are also compared with slow models, and a script runs the built server with 800 leaves and 200 open claims that clash at almost every leaf.
 
 ## Finding your way
 - share/ is the reasoning, which the server and the page both use. Read link, placing, finding, retiring and runs.stet in that order.

@@ -3,7 +3,7 @@ import ./link {
   Binding, ClaimId, LeafId, Link, fits_with, is_a_book, is_possible, obeys, obeys_all,
 }
 import ./placing { Clash, Placing }
-import ./walk { Paths, Walk }
+import ./walk { Branch, Paths, Walk }
 import ./wording
 
 // A walk that comes back to its first leaf at another position, or to its first position at another
@@ -12,7 +12,8 @@ pub type Contradiction { pub readonly walk: Walk }
   claim (@walk.end.leaf == @walk.start) != (@walk.end.offset == 0)
 
 // `clashes` has the one with the shortest chain first, and `links` are those on any of their
-// chains. Two long runs can clash at every leaf, so a chain is only put in order by `explain`.
+// chains. No chain has a link that it could do without. Two long runs can clash at every leaf, so a
+// chain is only put in order by `explain`.
 pub data Conflict { clashes: List<Clash>, links: List<Link> }
 
 pub type Finding =
@@ -52,11 +53,9 @@ pub fn examine(placing: Placing, link: Link) -> Finding {
     return :follows(walk)
   }
 
-  to_earlier = paths_to(link.earlier, placing)
-  clashes.sort_by(clash => {
-    (from, to) = ends(clash, link)
-    to_earlier.steps(from) + to_later.steps(to)
-  })
+  to_earlier = paths_to_earlier(link, placing, to_later)
+  if not is_new { clashes = clashes_within_run(link, placing, to_earlier) }
+  clashes = smallest(clashes, link, to_earlier, to_later)
 
   // The first chain alone rules the link out.
   var links = chain(clashes[0], link, placing, to_earlier, to_later).walk.links
@@ -67,10 +66,12 @@ pub fn examine(placing: Placing, link: Link) -> Finding {
 
 // Returns the chain that leads to one of the link's clashes.
 pub fn explain(placing: Placing, link: Link, clash: Clash) -> Contradiction {
-  require placing.clashes(link).has(clash)
   claim is_behind(result.walk.links, placing, link)
 
-  chain(clash, link, placing, paths_to(link.earlier, placing), paths_to(link.later, placing))
+  is_found = examine(placing, link) is :contradicts(conflict) and conflict.clashes.has(clash)
+  if not is_found { panic("only a clash that was found is explained") }
+  to_later = paths_to(link.later, placing)
+  chain(clash, link, placing, paths_to_earlier(link, placing, to_later), to_later)
 }
 
 // Each link that's named is the new one, or an accepted one from the runs that it touches. No book
@@ -94,10 +95,69 @@ fn paths_to(goal: LeafId, placing: Placing) -> Paths {
   Paths(placing.links.filter(it => placing.place(it.earlier).run == run), goal)
 }
 
+// Within one run, every chain is a part of the way between the link's leaves.
+fn paths_to_earlier(link: Link, placing: Placing, to_later: Paths) -> Paths {
+  proved require are_in_run(to_later.links, placing, link.later)
+  claim are_in_run(result.links, placing, link.earlier)
+
+  if placing.place(link.earlier).run != placing.place(link.later).run {
+    return paths_to(link.earlier, placing)
+  }
+
+  Paths(to_later.links_from([link.earlier]), link.earlier)
+}
+
 spec fn are_in_run(links: [Link], placing: Placing, leaf: LeafId) -> Bool {
   every it in links {
     placing.links.has(it) and placing.place(it.earlier).run == placing.place(leaf).run
   }
+}
+
+// The whole way between the link's leaves puts one leaf in two places. But a piece from each end of
+// that way may already put two in one, and then the rest of it isn't needed.
+fn clashes_within_run(link: Link, placing: Placing, to_earlier: Paths) -> List<Clash> {
+  proved require placing.is_real(link, :two_places)
+  claim not result.is_empty() and every clash in result { placing.is_real(link, clash) }
+
+  shift = placing.place(link.earlier).offset + link.distance - placing.place(link.later).offset
+  run = placing.run_of(link.earlier)
+  var found = List<Clash>()
+  for offset, occupant in run {
+    newcomer = run.get(offset - shift) else continue
+    if not to_earlier.reaches(occupant) or not to_earlier.reaches(newcomer) { continue }
+    if to_earlier.steps(occupant) < to_earlier.steps(newcomer) {
+      found.push(:one_place(occupant, newcomer))
+    }
+  }
+
+  if found.is_empty() { [:two_places] } else { found }
+}
+
+// A clash, with the branches of its chain's two ends.
+data Traced { clash: Clash, steps: Int, from: Branch, to: Branch }
+
+// Returns those of the clashes whose chains have no other's within them, with the shortest first.
+fn smallest(clashes: [Clash], link: Link, to_earlier: Paths, to_later: Paths) -> List<Clash> {
+  claim result.is_empty() == clashes.is_empty()
+  claim every clash in result { clashes.has(clash) }
+
+  (near_earlier, near_later) = (to_earlier.branches(), to_later.branches())
+  var traced = clashes.map(clash => {
+    (from, to) = ends(clash, link)
+    steps = to_earlier.steps(from) + to_later.steps(to)
+    Traced { clash, steps, from: near_earlier[from], to: near_later[to] }
+  })
+
+  traced.sort_by(it => it.steps)
+  var kept = List<Traced>()
+  for whole in traced {
+    invariant every it in kept { clashes.has(it.clash) }
+
+    shorter = kept[..kept.partition_point(it => it.steps < whole.steps)]
+    if not shorter.any(it => it.from.has(whole.from) and it.to.has(whole.to)) { kept.push(whole) }
+  }
+
+  kept.map(it => it.clash)
 }
 
 // A clash's chain goes from the first of these leaves to the link, across it, and on to the second.

@@ -25,8 +25,11 @@ fn walks(placing: Placing, link: Link) -> List<Walk> {
 
 test "a leaf in two positions is traced to the claims between its leaves, and to no others" {
   placing = placed([(1, 2, 1), (2, 3, 2), (3, 4, 1), (4, 5, 1)])
-  expect trying(placing, 2, 4, 1).named_claims(0) == [2, 3]
-  expect chains(placing, 2, 4, 1) == [[(4, 0), (3, -1), (2, -3), (4, -2)]]
+  expect trying(placing, 2, 4, 4).named_claims(0) == [2, 3]
+  expect chains(placing, 2, 4, 4) == [[(4, 0), (3, -1), (2, -3), (4, 1)]]
+
+  // This one would put 3 where 2 is, which takes only the claim between 3 and 4.
+  expect chains(placing, 2, 4, 1) == [[(2, 0), (4, 1), (3, 0)]]
 }
 
 test "two leaves in one position are traced through both runs" {
@@ -35,10 +38,10 @@ test "two leaves in one position are traced through both runs" {
   expect chains(placing, 1, 3, 1) == [[(2, 0), (1, -3), (3, -2), (4, 0)]]
 }
 
-test "every clash is named, with the shortest first" {
-  placing = placed([(1, 2, 1), (2, 3, 1), (5, 6, 1), (4, 5, 1)])
-  expect trying(placing, 1, 5, 1).named_claims(0) == [1, 2, 3, 4]
-  expect chains(placing, 1, 5, 1).map(it => it.size) == [3, 3, 5]
+test "every clash is named, with the shortest first, unless its chain has another's within it" {
+  placing = placed([(1, 2, 1), (2, 3, 1), (5, 6, 1), (4, 5, 2), (3, 7, 1)])
+  expect trying(placing, 1, 5, 2).named_claims(0) == [1, 2, 4]
+  expect chains(placing, 1, 5, 2).map(it => it.size) == [3, 4]
 }
 
 test "of two ways between the leaves, the shorter is named" {
@@ -80,7 +83,6 @@ test "the claims that are named are just those on the chains that can be drawn" 
     drawn = walks(placing, link)
     on_chains = Set.of(drawn.flat_map(walk => walk.links.map(it => it.id)))
     expect on_chains == Set.of(objections(placing, link) + [link.id])
-    expect drawn.size == placing.clashes(link).size
     for i in 1..drawn.size { expect drawn[i - 1].links.size <= drawn[i].links.size }
   }
 }
@@ -150,13 +152,16 @@ test "every smallest part of a chain that rules the claim out is drawn, once" (_
     == numbers_of(expected)
 }
 
-test "two long runs that lie on top of each other clash at every leaf" {
+test "two long runs that lie on top of each other can clash at every leaf" {
   var rows = List<(LeafId, LeafId, Distance)>()
   for leaf in 1..200 {
     rows.extend([(leaf, leaf + 1, 1), (leaf + 1_000, leaf + 1_001, 1)])
   }
 
-  expect chains(placed(rows), 1, 1_001, 1).size == 199
+  placing = placed(rows)
+  expect chains(placing, 1, 1_200, 199).size == 200
+  expect trying(placing, 1, 1_001, 1).named_claims(0) == [1]
+  expect trying(placing, 1, 200, 1).named_claims(0) == [1, 397]
 }
 
 // ## The cost of a verdict

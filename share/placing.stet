@@ -154,7 +154,7 @@ fn move_run(edit places: Map<LeafId, Place>, run: LeafId, into: LeafId, shift: I
   }
 }
 
-// Returns all that stands in the link's way.
+// Returns all that stands in the link's way. Within one run, that's just :two_places.
 pub fn Placing.clashes(self, link: Link) -> List<Clash> {
   claim every clash in result { @is_real(link, clash) }
   claim if result.is_empty() {
@@ -187,7 +187,7 @@ pub spec fn Placing.is_real(self, link: Link, clash: Clash) -> Bool {
   (earlier, later) = (@place(link.earlier), @place(link.later))
   match clash {
     :two_places => earlier.run == later.run and later.offset - earlier.offset != link.distance
-    :one_place(occupant, newcomer) => earlier.run != later.run
+    :one_place(occupant, newcomer) => occupant != newcomer
       and @place(occupant).run == earlier.run
       and @place(newcomer).run == later.run
       and @place(occupant).offset - earlier.offset

@@ -70,6 +70,8 @@ pub fn Paths.new(links: [Link], goal: LeafId) -> Paths {
   Paths { links, goal, signposts }
 }
 
+pub fn Paths.reaches(self, leaf: LeafId) -> Bool { leaf == @goal or @signposts.has(leaf) }
+
 pub fn Paths.steps(self, from: LeafId) -> Int {
   if from == @goal { 0 } else { @signposts[from].steps }
 }
@@ -89,4 +91,27 @@ pub fn Paths.links_from(self, leaves: [LeafId]) -> List<Link> {
   }
 
   found
+}
+
+// The leaves whose ways pass through one leaf are its branch. They're numbered so that a branch's
+// numbers are in a row, beginning with that leaf's own.
+pub type Branch { first: Int = 0, size: Int = 1 }
+
+// Whether this leaf is on the other's way.
+pub fn Branch.has(self, other: Branch) -> Bool { @first <= other.first < @first + @size }
+
+pub fn Paths.branches(self) -> Map<LeafId, Branch> {
+  var branches = Map<LeafId, Branch>()
+  branches[@goal] = Branch {}
+  for leaf, _ in @signposts { branches[leaf] = Branch {} }
+
+  // From the farthest leaf inward, each branch is put at the end of the one that it grows from.
+  for leaf in @signposts.keys().reversed() {
+    next = @signposts[leaf].next
+    branches[leaf].first = branches[next].size
+    branches[next].size += branches[leaf].size
+  }
+
+  for leaf, signpost in @signposts { branches[leaf].first += branches[signpost.next].first }
+  branches
 }

@@ -108,12 +108,12 @@ test "a claim's screen names and draws each contradiction" with test_tabs {
     expect tab.texts(css(".named a"))
       == ["#1 B comes directly after A", "#2 C comes 3 leaves after B"]
 
-    tab.visit("/claims/{propose(ed, 1, 4)}")
-    expect tab.texts(css("h3")) == ["Contradicts #1, #2 and #3"]
-    expect tab.is_visible("It would put B and D in the same position.")
-    tab.click("Next clash")
+    tab.visit("/claims/{propose(ed, 2, 5, 3)}")
+    expect tab.texts(css("h3")) == ["Contradicts #2 and #3"]
     expect tab.is_visible("It would put C and E in the same position.")
-    expect tab.texts(css(".slot:has(.marked) b")) == ["C", "E"]
+    tab.click("Next clash")
+    expect tab.is_visible("It would put B and D in the same position.")
+    expect tab.texts(css(".slot:has(.marked) b")) == ["B", "D"]
   })
 }
 

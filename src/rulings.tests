@@ -16,7 +16,7 @@ test "a contradictory claim is refused, in words that name the claims behind tha
     ed = signed_in("admin")
     _ = add_leaves(ed, "A B C D E")
     establish(ed, [(1, 2, 1), (2, 3, 2), (3, 4, 1)])
-    expect accept(ed, propose(ed, 1, 3, 2)) fails e
+    expect accept(ed, propose(ed, 1, 3, 4)) fails e
       and e.message == "Claim #4 can't be accepted, since it contradicts #1 and #2."
     expect accept(ed, propose(ed, 5, 4, 1)) fails e
       and e.message == "Claim #5 can't be accepted, since it contradicts #3."

@@ -34,16 +34,21 @@ def build_two_runs():
 
 
 def check_overlap():
-    """Laying one run on the other clashes at almost every leaf."""
-    refusal = accept(propose(1, HALF + 1))
-    assert refusal.endswith(f"#7, #8 and {2 * HALF - 3 - 8} more."), refusal
-    assert call("review/piles")[0]["claims"][0]["verdict"]["is_contradiction"]
+    """Laying one run on the other clashes at almost every leaf, which may take every claim."""
+    for statement, ending in [
+        ((1, HALF + 1), "contradicts #1."),
+        ((1, HALF), f"contradicts #1 and #{HALF - 1}."),
+        ((1, 2 * HALF, HALF - 1), f"#7, #8 and {2 * HALF - 2 - 8} more."),
+    ]:
+        refusal = accept(propose(*statement))
+        assert refusal.endswith(ending), refusal
 
 
 def check_queue():
     """Anyone may propose such claims, and the queue tests each one whenever it's read."""
-    for i in range(199):
-        propose(1, HALF + 1, 1 + i % 20)
+    for i in range(197):
+        later, distance = [(HALF + 1, 1), (HALF, HALF - 21), (2 * HALF, HALF - 1)][i % 3]
+        propose(1, later, distance + i % 20)
     start = time.monotonic()
     piles = call("review/piles")
     seconds = time.monotonic() - start
