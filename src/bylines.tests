@@ -1,0 +1,59 @@
+// Two accounts never read the same, wherever the app says who did something.
+import calls { Edit }
+import csv
+import test_tabs { css }
+import server/scenarios { TestClient }
+import ./account { joined, signed_in }
+import ./fixtures { add_manuscript, leaf_named, propose }
+import ./leaves
+import ./main { play }
+import ./people { invited }
+import ./remarks
+
+with scenarios
+
+fn rename(client: TestClient, name: Str) {
+  _ = client.send(Server.account.rename(Edit.of(client.send(Server.account.me()).name, name)))
+}
+
+// Each of the two lists a leaf, claims that it comes first, and remarks on #1.
+fn do_the_same(pair: [TestClient]) {
+  book = add_manuscript(pair[0])
+  for i, client in pair { _ = client.send(Server.leaves.add(book, leaf_named("L{i}"))) }
+  for i, client in pair {
+    _ = propose(client, 1 + i, 2 - i)
+    client.send(Server.remarks.add(1, "So."))
+  }
+}
+
+// What each place says of the first of the two, and of the second.
+fn readings(reader: TestClient) -> List<List<Text>> {
+  tab = reader.open_tab("/")
+  places: [(List<Str>, Str)] = [
+    (["/manuscripts/1/claims"], "tbody td:nth-child(5)"),
+    (["/review"], ".list small"),
+    (["/manuscripts/1/history"], ".history p"),
+    (["/claims/1", "/claims/2"], ".record p"),
+    (["/claims/1"], ".discussion article > div > :first-child"),
+    (["/leaves/1", "/leaves/2"], ".facts dd"),
+    (["/leaves/1"], ".list small"),
+  ]
+
+  var found = places.map(((addresses, selector)) => addresses.flat_map(address => {
+    tab.visit(address)
+    tab.texts(css(selector))
+  }))
+
+  sheet = csv.rows(reader.get("/downloads/1/claims.csv").body, ',')
+  found.push(sheet[1..].map(row => row[8..].join(",")))
+  found
+}
+
+test "a scholar who takes an editor's name doesn't read as the editor" with test_tabs {
+  play(() => {
+    pair = [invited("ed", :editor).0, joined("ann")]
+    for client in pair { rename(client, "Ruth Hale") }
+    do_the_same(pair)
+    expect readings(signed_in("admin")).filter(it => it.size != 2 or it[0] == it[1]) == []
+  })
+}
