@@ -9,6 +9,7 @@ import ./leaves
 import ./main { play }
 import ./people { invited }
 import ./remarks
+import ./roles { Role }
 
 with scenarios
 
@@ -55,5 +56,23 @@ test "a scholar who takes an editor's name doesn't read as the editor" with test
     for client in pair { rename(client, "Ruth Hale") }
     do_the_same(pair)
     expect readings(signed_in("admin")).filter(it => it.size != 2 or it[0] == it[1]) == []
+  })
+}
+
+type Name = Text where not it.is_blank() and it.char_count() <= 20
+
+test "nobody reads as another, by taking their name or all that a screen says of them" (
+  name: Name,
+  roles: (Role, Role),
+) with test_tabs {
+  set_time_limit(120s)
+  play(() => {
+    pair = [invited("ann", roles.0).0, invited("bo", roles.1).0]
+    rename(pair[0], name)
+    do_the_same(pair)
+    for shown in Set.of([name] + readings(pair[1]).map(it => copy it[0])) {
+      rename(pair[1], shown)
+      expect readings(pair[0]).filter(it => it.size != 2 or it[0] == it[1]) == []
+    }
   })
 }
