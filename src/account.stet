@@ -2,8 +2,10 @@
 import calls
 import calls { Edit }
 import server/backend { Password, Session, User }
+import server/members { Members }
 import ../share/joining { anyone_may_join }
 import ./account_mail
+import ./records { Account, AccountNumber }
 import ./roles { Role }
 import ./state { database, State }
 
@@ -11,10 +13,32 @@ pub type UserName = state.UserName
 
 pub fn name_of(db: State, user_id: Str) -> Text { db.names.get(user_id) else "" }
 
-pub data Profile { name: UserName, role: Role }
+// Who did something, as they are now. Anyone may take any name, so it's never shown by itself.
+pub data Byline { name: Text, number: AccountNumber, role: Role }
+
+pub fn byline(db: State, user_id: Str) -> Byline {
+  // A number is a row's key, so no two accounts can be given the same one.
+  claim db.accounts.row(result.number)?.user_id == user_id
+
+  (number, account) =
+    db.accounts.find(it => it.user_id, user_id) else panic("every account is given a number")
+  Byline { name: db.names.get(user_id) else "", number, role: roles.with_rank(account.rank) }
+}
+
+// Gives an account a number if it has none, and brings the copy of its role up to date.
+pub fn enroll(edit db: State, everyone: Members, user_id: Str) {
+  account = Account { user_id, rank: everyone.get(user_id)?.role else panic("they're a member") }
+  match db.accounts.find(it => it.user_id, user_id) {
+    none => db.accounts.insert(db.accounts.size() + 1, account)
+    some((number, saved)) => if saved != account { db.accounts.put(number, account) }
+  }
+}
+
+pub data Profile { name: UserName, number: AccountNumber, role: Role }
 
 export query me(user: User, db: State) -> Profile {
-  Profile { name: own_name(db, user), role: roles.with_rank(user.role) }
+  number = byline(db, user.id).number
+  Profile { name: own_name(db, user), number, role: roles.with_rank(user.role) }
 }
 
 // The record goes by account, so past claims and rulings show the new name too.
@@ -45,6 +69,7 @@ export mutation join(
   account_mail.check_can_send()
   backend.sign_up_with_code(edit session, email, password, code, database, (draft, user) => {
     draft.state.names.insert(user.id, name)
+    enroll(edit draft.state, draft.tx.members, user.id)
   })
 }
 

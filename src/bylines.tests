@@ -1,12 +1,14 @@
 // Two accounts never read the same, wherever the app says who did something.
 import calls { Edit }
 import csv
+import tasks
 import test_tabs { css }
-import server/scenarios { TestClient }
+import server/scenarios { TestClient, kill, start }
 import ./account { joined, signed_in }
 import ./fixtures { add_manuscript, leaf_named, propose }
 import ./leaves
 import ./main { play }
+import ./people
 import ./people { invited }
 import ./remarks
 import ./roles { Role }
@@ -16,6 +18,50 @@ with scenarios
 fn rename(client: TestClient, name: Str) {
   _ = client.send(Server.account.rename(Edit.of(client.send(Server.account.me()).name, name)))
 }
+
+// ## Numbers
+
+fn numbers(staff: TestClient) -> List<Int> {
+  staff.send(Server.people.list()).map(it => it.byline.number).sorted()
+}
+
+test "an account's number outlasts a renaming and a restart, and is shown to its owner and to staff"
+    with test_tabs {
+  play(() => {
+    (admin, ann, _) = (signed_in("admin"), joined("ann"), invited("ed", :editor))
+    rename(ann, "ed")
+    kill()
+    start([])
+    expect ann.open_tab("/account").has_text(css("main"), "Your account's number is 2.")
+    expect admin.open_tab("/people").texts(css(".byline")).sorted()
+      == ["Admin account 1 admin", "ed account 2", "ed account 3 editor"]
+  })
+}
+
+test "someone who is invited twice has one number, which nobody gets if they're deleted" {
+  play(() => {
+    admin = signed_in("admin")
+    for _ in 0..2 {
+      admin.send(Server.people.invite("bo", "bo@example.com", :scholar))
+    }
+
+    expect numbers(admin) == [1, 2]
+    bo = admin.send(Server.people.list()).first_where(it => it.is_invited)?.id else never
+    admin.send(Server.people.withdraw(bo))
+    _ = joined("bo")
+    expect numbers(admin) == [1, 3]
+  })
+}
+
+test "people who are invited at the same moment get different numbers" {
+  play(() => {
+    admin = signed_in("admin")
+    _ = tasks.map_index(3, i => admin.send(Server.people.invite("bo", "{i}@example.com", :scholar)))
+    expect numbers(admin) == [1, 2, 3, 4]
+  })
+}
+
+// ## Who did something
 
 // Each of the two lists a leaf, claims that it comes first, and remarks on #1.
 fn do_the_same(pair: [TestClient]) {

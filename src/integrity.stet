@@ -1,5 +1,6 @@
 // What each rule in state.stet means. Each of these compares the State before a change with the
 // State after it, and reads only the rows that the change could have made wrong.
+import server/members { Members }
 import ../share/link { Binding, ClaimId, LeafId }
 import ../share/placing { Placing }
 import ./agreement
@@ -113,6 +114,29 @@ pub fn moves_leaves_in_order(before: State, after: State) -> Bool {
       and now.manuscript_id == was.manuscript_id
       and (not now.is_removed or now.photos.is_empty())
   })
+}
+
+// ## Telling people apart
+
+pub fn keeps_account_numbers(before: State, after: State) -> Bool {
+  after.accounts.all_changes(before.accounts, (_, was, now) => {
+    was is none or now?.user_id == was?.user_id
+  })
+}
+
+pub fn enrolls_accounts(before: State, after: State, everyone: Members) -> Bool {
+  after.names.all_changes(before.names, (id, was, _) => {
+    was is not none or is_enrolled(after, everyone, id)
+  })
+    and after.accounts.all_changes(before.accounts, (_, _, now) => {
+      is_enrolled(after, everyone, now?.user_id else return true)
+    })
+    and everyone.new_roles().all(it => is_enrolled(after, everyone, it.id))
+}
+
+fn is_enrolled(db: State, everyone: Members, id: Str) -> Bool {
+  db.accounts.find(it => it.user_id, id) is some((_, account))
+    and everyone.get(id)?.role == account.rank
 }
 
 // ## Telling leaves apart

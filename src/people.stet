@@ -7,8 +7,9 @@
 import server/backend { After, Staff, Tx }
 import server/members
 import server/password_reset
+import server/rules
 import ./account
-import ./account { UserName }
+import ./account { Byline, UserName }
 import ./account_mail
 import ./roles
 import ./roles { Role }
@@ -22,13 +23,23 @@ pub fn add_first_admin() {
     "ADMIN_PASSWORD",
     database,
     Role.admin.rank(),
-    (draft, admin) => { draft.state.names.insert(admin.id, "Admin") },
+    (draft, admin) => {
+      draft.state.names.insert(admin.id, "Admin")
+      account.enroll(edit draft.state, draft.tx.members, admin.id)
+    },
   )
+}
+
+// An earlier release may have saved accounts that have no numbers.
+pub fn enroll_saved_accounts() {
+  database.change(rules.no_caller(), (db, tx) => {
+    for member in tx.members.list().items { account.enroll(edit db, tx.members, member.id) }
+  })
 }
 
 pub data Person {
   key id: Text,
-  name: Text,
+  byline: Byline,
   email: Text,
   role: Role,
   is_invited: Bool,
@@ -39,7 +50,7 @@ pub data Person {
 export query list(staff: Staff) -> List<Person> {
   database.members().list().items.map(member => Person {
     id: member.id,
-    name: account.name_of(database.state(), member.id),
+    byline: account.byline(database.state(), member.id),
     email: member.name,
     role: roles.with_rank(member.role),
     is_invited: member.invited,
@@ -65,6 +76,7 @@ Invitation is backend.Change {
     member = password_reset.invite(edit tx, @email, members.as_staff(staff), database)
     members.set_role(edit tx, member.id, @role.rank(), members.as_staff(staff), database)
     db.names.put(member.id, @name)
+    account.enroll(edit db, tx.members, member.id)
   }
 }
 
@@ -74,9 +86,10 @@ export mutation withdraw(staff: Staff, edit db: State, edit tx: Tx, id: Text) {
   db.names.remove(id)
 }
 
-export mutation set_role(staff: Staff, edit _db: State, edit tx: Tx, id: Text, role: Role) {
+export mutation set_role(staff: Staff, edit db: State, edit tx: Tx, id: Text, role: Role) {
   roles.check_at_least(staff.role, :admin)
   members.set_role(edit tx, id, role.rank(), members.as_staff(staff), database)
+  account.enroll(edit db, tx.members, id)
 }
 
 // For someone who has left. They're signed out and can't sign in, and their rows stay.

@@ -4,6 +4,13 @@ import server/backend_uploads { SavedFile }
 import ../share/link { ClaimId, Distance, LeafId, Link }
 import ../share/terms { EvidenceKind, Side, Status }
 
+// ## Accounts
+
+pub type AccountNumber = Int
+
+// `rank` is a copy of the member's role, since a query that reads the State can't read that.
+pub data Account { user_id: Text, rank: Int }
+
 // ## Manuscripts
 
 pub type Title = Text

@@ -9,7 +9,7 @@ import ../share/placing { Placing }
 import ./agreement
 import ./integrity
 import ./labels
-import ./records { Claim, Leaf, Manuscript, Remark }
+import ./records { Account, AccountNumber, Claim, Leaf, Manuscript, Remark }
 import ./references
 import ./roles { Role }
 
@@ -21,6 +21,8 @@ pub type UserName = Text
 pub type State {
   // By user id. Show these to others, and not email addresses.
   pub names: store.Table<Text, UserName> = store.Table(),
+  // A row stays even if its invitation is withdrawn, so that its number is never given again.
+  pub accounts: store.Table<AccountNumber, Account, store.InMemory, AccountIndexes> = store.Table(),
   pub manuscripts: store.Table<Int, Manuscript> = store.Table(),
   pub leaves: store.Table<LeafId, Leaf, store.InMemory, LeafIndexes> = store.Table(),
   pub claims: store.Table<ClaimId, Claim, store.InMemory, ClaimIndexes> = store.Table(),
@@ -32,6 +34,14 @@ pub type State {
 }
 
 pub State is store.Tables
+
+pub data AccountIndexes { user_id: store.Index<Text> }
+
+pub AccountIndexes is store.Indexes<AccountNumber, Account> {
+  fn add_keys(edit self, _number: AccountNumber, account: Account) {
+    @user_id.add_unique(account.user_id)
+  }
+}
 
 pub data LeafIndexes {
   manuscript: store.Index<Int>,
@@ -97,6 +107,7 @@ pub State is saved_state.Stored {
     // A new table won't compile until it's listed here, as a reminder to give it a rule.
     State {
       names,
+      accounts: _,
       manuscripts: _,
       leaves: _,
       claims: _,
@@ -111,6 +122,13 @@ pub State is saved_state.Stored {
     kept_own_name =
       tx.keeps_rule("only an editor can set someone else's name", only_own_name or is_editor)
     proved require kept_own_name
+
+    has_same_numbers = integrity.keeps_account_numbers(before, after)
+    kept_numbers = tx.keeps_rule("an account's number is never changed or reused", has_same_numbers)
+    proved require kept_numbers
+
+    are_enrolled = integrity.enrolls_accounts(before, after, tx.members)
+    tx.guard_rule("each account has a number, and a true copy of its role", are_enrolled)
 
     only_own_rows = integrity.changes_only_own_rows(before, after, tx.user_id)
     kept_own_rows =

@@ -23,6 +23,8 @@ fn ruling_by(editor_id: Str) -> Ruling { Ruling { editor_id, at: Moment.epoch(),
 // remark.
 fn sample_state() -> State {
   var sample = State {}
+  sample.names.insert("ann", "A.")
+  sample.accounts.insert(1, Account { user_id: "ann", rank: 0 })
   for id in 1..=2 { sample.manuscripts.insert(id, manuscript_by("ann")) }
   for id in 1..=4 { sample.leaves.insert(id, leaf_by("ann", "{id}")) }
   sample.claims.insert(1, anns_claim(stating(1, 2)))
@@ -55,6 +57,22 @@ fn keeps(rule: fn(State, State) -> Bool, before: State, make_edit: fn(edit State
 test "only an editor can set someone else's name" {
   expect is_allowed(each("ann", "ed"), db => db.names.put("ann", "Ann"))
   expect not is_allowed("bo", db => db.names.put("ann", "Ann"))
+}
+
+test "an account's number is never changed or reused" {
+  rule = integrity.keeps_account_numbers
+  expect keeps(rule, sample_state(), db => db.accounts.put(1, Account { user_id: "ann", rank: 1 }))
+  expect not keeps(rule, sample_state(), db => db.accounts.put(1, Account {
+    user_id: "bo",
+    rank: 0,
+  }))
+
+  expect not is_allowed(each("ann", "ed"), db => db.accounts.remove(1))
+}
+
+test "each account has a number, and a true copy of its role" {
+  expect not is_allowed("bo", db => db.names.put("bo", "Bo"))
+  expect not is_allowed("ann", db => db.accounts.put(1, Account { user_id: "ann", rank: 1 }))
 }
 
 test "nothing is added in someone else's name" {

@@ -14,7 +14,7 @@ browser = urllib.request.build_opener(
 )
 
 
-def call(name, **arguments):
+def call(name, /, **arguments):
     """Returns the reply's JSON, whether that's a result or a refusal."""
     request = urllib.request.Request(
         f"{URL}/_calls/{name}",

@@ -10,6 +10,9 @@ view AccountScreen() at "/account" in Shell {
 
   <title>"Your account"</title>
   <h1>"Your account"</h1>
+  <p>
+    "Your account's number is {@me.number}. It never changes, and is shown beside your name to tell you from any namesake."
+  </p>
   <NameForm name={@me.name}/>
   <form
     class="card short-form"

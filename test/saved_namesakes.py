@@ -1,0 +1,38 @@
+#!/usr/bin/env python3
+"""Runs the built server on accounts that have no numbers, and on rulings that it would refuse now.
+
+saved_namesakes.zip is the data that commit 4f0146c's server wrote. The admin, named "Ruth Hale",
+loaded the sample and accepted #14, retiring both #2 and #3. A scholar of the same name then
+proposed #16, withdrew it, and remarked on #1.
+"""
+import os
+import pathlib
+import zipfile
+
+from built_server import call, running
+
+
+def check_numbers():
+    assert {person["email"]: person["byline"] for person in call("people/list")} == {
+        "admin@example.com": {"name": "Ruth Hale", "number": 1, "role": "admin"},
+        "ruth@example.com": {"name": "Ruth Hale", "number": 2, "role": "scholar"},
+    }
+
+
+def check_rulings():
+    newest_first = call("history/of_manuscript", id=1)["events"]
+    for claim, status, successor in [(2, "retired", 14), (3, "retired", 14), (14, "accepted", None)]:
+        ruling = next(event for event in newest_first if event["claim_id"] == claim)
+        assert (ruling["status"], ruling.get("in_favor_of")) == (status, successor), ruling
+
+
+def main():
+    os.mkdir("data", 0o700)
+    zipfile.ZipFile(pathlib.Path(__file__).with_suffix(".zip")).extractall("data")
+    for _start in range(2):
+        with running():
+            check_numbers()
+            check_rulings()
+
+
+main()
