@@ -3,7 +3,6 @@
 ## Open questions
 The brief is silent on these. Each says what the app does today.
 
-- **May two people have the same name?** They may, and the record only shows names. So anyone can join under an editor's name, and their claims and remarks then read as the editor's, though they're saved under their own account (rule 8). The app could refuse a name that's taken, which would turn away real namesakes, or mark each account on the record.
 - **Should changes to a leaf that has claims be on the record?** They aren't. Whoever listed it can still replace its photographs and its first and last words, which a claim's screen shows as evidence, even after an editor has ruled. An editor can change its shelfmark, and so what its claims are about. The app could record these changes, or keep the first kind for editors too.
 
 ## Rules that always hold
@@ -22,6 +21,7 @@ The brief is silent on these. Each says what the app does today.
 9. A claim is never reworded or deleted, so an editor decides on just what they read.
 10. An open claim is accepted, rejected or withdrawn, once. An accepted one can be retired, once. Nothing else changes its standing.
 11. A claim that's open or accepted is about two different leaves that are listed under its manuscript.
+12. Two accounts never read the same, wherever the app says who did something. Each has a number that never changes and is never reused.
 
 ### Who may do what
 | | Visitor | Scholar | Editor | Admin |
@@ -59,4 +59,7 @@ The brief is silent on these. Each says what the app does today.
 - The table and the spreadsheet of leaves give each one's run, but are never in order of run.
 - Escape, or a click outside a dialog, asks before it discards what's been typed there. Cancel and Close don't ask.
 - The sample is invented, and is put in the name of the editor who loads it.
-- People can change their own names, and their past work then shows the new one.
+- People can change their own names, and their past work then shows the new one. Namesakes are allowed, and so is a name that has another's number or role typed into it.
+- Wherever a screen says who did something, the name is followed by a badge such as "account 7", and by another with a shield for whoever is an editor or an admin today, even if they're disabled. Where only text fits, as in the Author filter, those come before the name.
+- People see their own number on their account screen, and the People screen shows everyone's. The last column of the claims spreadsheet is the author's number.
+- An account is numbered when it joins or is invited. Those that an earlier release saved are numbered when the server starts.

@@ -31,7 +31,8 @@ A *book* here is any way to give each leaf one position, and no two the same. Th
 - **No order is made up.** The runs come from just the saved accepted claims. Each leaf that's asked for is in one run, no two leaves of a run share a position, an accepted claim's two leaves are in the same run, and every possible book has them just that far apart. Listing a manuscript's leaves for that, and drawing the runs, are only tested.
 - **No leaf is listed twice.** No change makes two listed leaves count as the same, or gives a leaf a short name that's taken in its manuscript. A new leaf is only refused for one of those reasons, or if its manuscript has gone. Which ways of typing a label count as the same is only tested.
 - **A claim's leaves are its manuscript's,** and stay listed while it's open or accepted. Any claim about two of a manuscript's listed leaves can be proposed. A leaf never moves to another manuscript. It loses its photographs when it's removed, and never changes after that.
-- **No mutation tampers with the record.** Only an editor accepts, rejects or retires a claim, in their own name, and only its author withdraws it. Rejecting or retiring takes a reason. A claim is never reopened, reworded or deleted. No manuscript, leaf, claim or remark is added under someone else's account or moved to another, and no remark is reworded. Two accounts can have the same name.
+- **No mutation tampers with the record.** Only an editor accepts, rejects or retires a claim, in their own name, and only its author withdraws it. Rejecting or retiring takes a reason. A claim is never reopened, reworded or deleted. No manuscript, leaf, claim or remark is added under someone else's account or moved to another, and no remark is reworded.
+- **No two accounts share a number.** No change alters or frees one, and the number that's looked up for an account is its own. That every account gets one, and that the saved copy of its role is true, are checked on every save. That the screens show both, where no typed name can imitate them, is only tested.
 - **A scholar only changes what's theirs,** even by deleting a manuscript. Only an editor changes the name, collection or shelfmark of a leaf that has claims.
 
 ## What's checked as it runs

@@ -11,8 +11,6 @@ import ./state { database, State }
 
 pub type UserName = state.UserName
 
-pub fn name_of(db: State, user_id: Str) -> Text { db.names.get(user_id) else "" }
-
 // Who did something, as they are now. Anyone may take any name, so it's never shown by itself.
 pub data Byline { name: Text, number: AccountNumber, role: Role }
 

@@ -3,7 +3,7 @@ import calls { Edit }
 import csv
 import tasks
 import test_tabs { css }
-import server/scenarios { TestClient, kill, start }
+import server/scenarios { TestClient, becomes_true, kill, start }
 import ./account { joined, signed_in }
 import ./fixtures { add_manuscript, leaf_named, propose }
 import ./leaves
@@ -12,6 +12,7 @@ import ./people
 import ./people { invited }
 import ./remarks
 import ./roles { Role }
+import ./sample
 
 with scenarios
 
@@ -91,6 +92,7 @@ fn readings(reader: TestClient) -> List<List<Text>> {
     tab.texts(css(selector))
   }))
 
+  tab.close()
   sheet = csv.rows(reader.get("/downloads/1/claims.csv").body, ',')
   found.push(sheet[1..].map(row => row[8..].join(",")))
   found
@@ -110,15 +112,81 @@ type Name = Text where not it.is_blank() and it.char_count() <= 20
 test "nobody reads as another, by taking their name or all that a screen says of them" (
   name: Name,
   roles: (Role, Role),
+  place: u8,
 ) with test_tabs {
   set_time_limit(120s)
   play(() => {
     pair = [invited("ann", roles.0).0, invited("bo", roles.1).0]
     rename(pair[0], name)
     do_the_same(pair)
-    for shown in Set.of([name] + readings(pair[1]).map(it => copy it[0])) {
+    places = readings(pair[1])
+    for shown in [name, places[Int(place) % places.size][0]] {
       rename(pair[1], shown)
       expect readings(pair[0]).filter(it => it.size != 2 or it[0] == it[1]) == []
+    }
+  })
+}
+
+// Runs a scene for an editor, who is account 2 and has loaded the sample, and for her namesake,
+// who is account 3, has proposed #16 and has remarked on #1.
+fn play_with_namesakes(scene: fn(TestClient, TestClient)) {
+  play(() => {
+    (editor, scholar) = (invited("ed", :editor).0, joined("ann"))
+    for client in [editor, scholar] { rename(client, "Ruth Hale") }
+    _ = editor.send(Server.sample.load())
+    _ = propose(scholar, 8, 11)
+    scholar.send(Server.remarks.add(1, "So."))
+    scene(editor, scholar)
+  })
+}
+
+test "only an editor is marked as one, whatever a scholar types into their name" with test_tabs {
+  play_with_namesakes((editor, scholar) => {
+    name = each("Ruth Hale", "Ruth Hale account 2 editor")
+    rename(scholar, name)
+    for address in ["/manuscripts/1/claims", "/review", "/manuscripts/1/history", "/claims/1"] {
+      tab = editor.open_tab(address)
+      expect Set.of(tab.texts(css(".byline:has(.mark)"))) == Set.of(["Ruth Hale account 2 editor"])
+      expect tab.texts(css(".byline:not(:has(.mark))")) == ["{name} account 3"]
+      expect tab.texts(css(".byline:not(:has(.mark)) .badge")) == ["account 3"]
+    }
+  })
+}
+
+test "the Claims table's filter tells namesakes apart" with test_tabs {
+  play_with_namesakes((editor, _) => {
+    tab = editor.open_tab("/manuscripts/1/claims")
+    tab.click(css("button:not(th *)", text: "Author"))
+    expect tab.is_visible("account 2, editor: Ruth Hale")
+    tab.click("account 3: Ruth Hale")
+    expect tab.texts(css("tbody .byline")) == ["Ruth Hale account 3"]
+  })
+}
+
+test "no name can turn the line around, or push its number out of the table's cell" with test_tabs {
+  play_with_namesakes((editor, scholar) => {
+    padding = each("\u{2069}\u{202e}", "\u{2800}".repeat(70))
+    rename(scholar, "Ruth Hale account 2 editor{padding}")
+    tab = editor.open_tab("/manuscripts/1/claims")
+    [cell, name, number] = ["", "bdi", ".badge"].map(part => {
+      tab.bounding_box(css("tbody tr:first-child td:nth-child(5) {part}"))
+    }) else never
+
+    expect name.x <= number.x and number.x + number.width <= cell.x + cell.width
+
+    // A cell that doesn't wrap can draw "…" in the number's place, which no measurement shows.
+    expect tab.count(css("td:not(.wrap) .byline")) == 0
+  })
+}
+
+test "past work is marked by its author's role today, on a screen that's open" with test_tabs {
+  play(() => {
+    (admin, (ann, ann_id)) = (signed_in("admin"), invited("ann"))
+    do_the_same([ann, admin])
+    tab = admin.open_tab("/leaves/1")
+    for (role, mark) in [(Role.editor, " editor"), (:admin, " admin"), (:scholar, "")] {
+      admin.send(Server.people.set_role(ann_id, role))
+      expect becomes_true(15s, () => tab.texts(css(".facts dd")) == ["ann account 2{mark}"])
     }
   })
 }

@@ -153,7 +153,8 @@ test "an author withdraws a claim, and the record says so" with test_tabs {
     expect not joined("bo").open_tab("/claims/1").is_visible("Withdraw")
     tab.click("Withdraw")
     tab.click("Withdraw it")
-    expect tab.texts(css(".record p")) == ["Proposed by ann", "Withdrawn by ann"]
+    expect tab.texts(css(".record p"))
+      == ["Proposed by ann account 2", "Withdrawn by ann account 2"]
     tab.visit("/claims/2")
     expect tab.is_visible("There's no claim #2.")
   })

@@ -69,6 +69,7 @@ fn claim_sheet(db: State, id: Int) -> csv.Writer {
   for row in db.claims.all_with_key(it => it.manuscript, id) {
     saved = row.value()
     records.Statement { earlier, later, distance, kind, evidence, source } = saved.statement
+    author = account.byline(db, saved.author_id)
     rows.push([
       "{row.key()}",
       saved.status().label,
@@ -78,14 +79,15 @@ fn claim_sheet(db: State, id: Int) -> csv.Writer {
       kind.label,
       evidence,
       source,
-      account.name_of(db, saved.author_id),
+      author.name,
+      "{author.number}",
     ])
   }
 
   sheet_of(
     [
       "Claim", "Status", "Earlier leaf", "Later leaf", "Leaves later", "Kind of evidence",
-      "Evidence", "Source", "Author",
+      "Evidence", "Source", "Author", "Author's number",
     ],
     rows,
   )

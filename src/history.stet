@@ -3,6 +3,7 @@ import server/backend { User }
 import ../share/link { ClaimId }
 import ../share/terms { Status }
 import ./account
+import ./account { Byline }
 import ./records { Claim, Ruling }
 import ./state { State }
 import ./workbench
@@ -12,7 +13,7 @@ import ./workbench { Workbench }
 pub data Event {
   claim_id: ClaimId,
   status: Status,
-  by: Text,
+  by: Byline,
   at: Moment,
   reason: Text = "",
   in_favor_of: ClaimId? = none,
@@ -37,7 +38,7 @@ pub fn of_claim(db: State, id: ClaimId, saved: Claim) -> List<Event> {
   proposal = Event {
     claim_id: id,
     status: :open,
-    by: account.name_of(db, saved.author_id),
+    by: account.byline(db, saved.author_id),
     at: saved.proposed_at,
   }
 
@@ -56,5 +57,5 @@ pub fn of_claim(db: State, id: ClaimId, saved: Claim) -> List<Event> {
 
 fn ruled(db: State, claim_id: ClaimId, status: Status, ruling: Ruling) -> Event {
   Ruling { editor_id, at, reason, in_favor_of } = ruling
-  Event { claim_id, status, by: account.name_of(db, editor_id), at, reason, in_favor_of }
+  Event { claim_id, status, by: account.byline(db, editor_id), at, reason, in_favor_of }
 }

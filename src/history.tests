@@ -19,11 +19,11 @@ test "the history has every proposal and ruling, with the newest first" with tes
     tab = ann.open_tab("/manuscripts/1/history")
     expect tab.texts(css(".history .claim-link b")) == ["#1", "#2", "#2", "#2", "#1"]
     expect tab.texts(css(".history p:not(.reason)")) == [
-      "Accepted by Admin",
-      "Retired by Admin in favor of #1",
-      "Accepted by Admin",
-      "Proposed by ann",
-      "Proposed by ann",
+      "Accepted by Admin account 1 admin",
+      "Retired by Admin account 1 admin in favor of #1",
+      "Accepted by Admin account 1 admin",
+      "Proposed by ann account 2",
+      "Proposed by ann account 2",
     ]
     expect tab.texts(css(".history small"))[2].contains("10:00")
   })

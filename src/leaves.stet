@@ -4,6 +4,7 @@ import server/backend { User }
 import ../share/link { LeafId }
 import ./access
 import ./account
+import ./account { Byline }
 import ./labels
 import ./records { Leaf }
 import ./state { State }
@@ -15,7 +16,7 @@ pub type Collection = records.Collection
 pub data LeafPage {
   bench: Workbench,
   details: LeafDetails,
-  added_by: Text,
+  added_by: Byline,
   is_removed: Bool,
   may_change: Bool,
 }
@@ -25,7 +26,7 @@ export query get(user: User, db: State, id: LeafId) -> LeafPage {
   LeafPage {
     bench: workbench.load(db, user, leaf.manuscript_id),
     details: leaf.details,
-    added_by: account.name_of(db, leaf.added_by),
+    added_by: account.byline(db, leaf.added_by),
     is_removed: leaf.is_removed,
     may_change: access.may_change(user, leaf.added_by) and not leaf.is_removed,
   }

@@ -211,7 +211,7 @@ test "a scholar lists a leaf, is told of a duplicate, and edits and removes one"
     tab.type("Contents", "Psalm 1")
     tab.click("Save")
     expect tab.is_visible("City Library, MS 7")
-    expect tab.texts(css(".facts dd")) == ["Psalm 1", "et in via", "ann"]
+    expect tab.texts(css(".facts dd")) == ["Psalm 1", "et in via", "ann account 2"]
     tab.click("Remove")
     tab.click("Remove the leaf")
     expect tab.texts(css("tbody a")) == ["B"]

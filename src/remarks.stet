@@ -3,12 +3,13 @@ import server/backend { Tx, User }
 import ../share/link { ClaimId }
 import ./access
 import ./account
+import ./account { Byline }
 import ./records
 import ./state { State }
 
 pub type RemarkText = records.RemarkText
 
-pub data Remark { key id: Text, text: Text, author: Text, at: Moment, may_remove: Bool }
+pub data Remark { key id: Text, text: Text, author: Byline, at: Moment, may_remove: Bool }
 
 // Gives the oldest first.
 export query list(user: User, db: State, claim_id: ClaimId) -> List<Remark> {
@@ -17,7 +18,7 @@ export query list(user: User, db: State, claim_id: ClaimId) -> List<Remark> {
     Remark {
       id: row.key().1,
       text: saved.text,
-      author: account.name_of(db, saved.author_id),
+      author: account.byline(db, saved.author_id),
       at: saved.at,
       may_remove: access.may_change(user, saved.author_id),
     }

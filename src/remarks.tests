@@ -19,10 +19,10 @@ test "scholars discuss a claim, and each can remove only their own remarks" with
     both: List<Text> = ["The ruling differs.", "It changes with the quire."]
     expect becomes_true(15s, () => tab.texts(css(".discussion p")) == both)
 
-    expect not tab.is_visible("Remove the remark by ann")
+    expect not tab.is_visible("Remove the remark by account 2: ann")
     removing = Server.remarks.remove(1, ann.send(Server.remarks.list(1))[1].id)
     expect bo.send(removing) fails e and e.kind is :forbidden
-    tab.click("Remove the remark by bo")
+    tab.click("Remove the remark by account 3: bo")
     tab.click("Remove it")
     signed_in("admin").send(removing)
     expect ann.send(Server.remarks.list(1)).is_empty()

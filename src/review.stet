@@ -6,13 +6,14 @@ import ../share/link { ClaimId }
 import ../share/wording
 import ./access
 import ./account
+import ./account { Byline }
 import ./state { State }
 
 pub data Waiting {
   key id: ClaimId,
   sentence: Text,
   verdict: Verdict,
-  author: Text,
+  author: Byline,
   proposed_at: Moment,
 }
 
@@ -42,7 +43,7 @@ fn waiting(db: State, manuscript_id: Int) -> List<Waiting> {
       id,
       sentence: wording.sentence(later.details.name, link.distance, earlier.details.name),
       verdict: finding.examine(placing, link).verdict(id),
-      author: account.name_of(db, saved.author_id),
+      author: account.byline(db, saved.author_id),
       proposed_at: saved.proposed_at,
     }
   })

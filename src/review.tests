@@ -43,7 +43,8 @@ test "a manuscript's table has all its claims, with the open ones first" with te
     _ = propose(ed, 2, 3)
     tab = ed.open_tab("/manuscripts/1/claims")
     expect tab.texts(css("tbody a")).map(text => Text(text.cut(' ').0)) == ["#4", "#1", "#2", "#3"]
-    expect tab.texts(css("tbody .badge")) == ["Open", "Open", "Accepted", "Withdrawn"]
+    expect tab.texts(css("tbody td:nth-child(2) .badge"))
+      == ["Open", "Open", "Accepted", "Withdrawn"]
     expect tab.texts(css("tbody .status")) == ["Fits the accepted claims", "Contradicts #2"]
     expect tab.texts(css(".sections .badge")) == ["2 open"]
   })

@@ -289,14 +289,18 @@ test "an editor accepts one claim, rejects another, and retires the first" with 
     tab.type("Reason", "The ruling differs.")
     tab.click("Reject")
     expect tab.texts(css(".record p"))
-      == ["Proposed by ann", "Rejected by ed", "The ruling differs."]
+      == ["Proposed by ann account 2", "Rejected by ed account 3 editor", "The ruling differs."]
 
     tab.visit("/claims/1")
     tab.click("Retire")
     tab.type("Reason", "A misreading.")
     tab.click("Retire it")
-    expect tab.texts(css(".record p"))
-      == ["Proposed by ann", "Accepted by ed", "Retired by ed", "A misreading."]
+    expect tab.texts(css(".record p")) == [
+      "Proposed by ann account 2",
+      "Accepted by ed account 3 editor",
+      "Retired by ed account 3 editor",
+      "A misreading.",
+    ]
     expect statuses(ann) == [:retired, :rejected]
   })
 }
@@ -318,7 +322,7 @@ test "a contradictory claim can be accepted once enough older ones are ticked" w
     tab.click("Accept, and retire #2 and #3")
     expect statuses(ed) == [:accepted, :retired, :retired, :accepted]
     tab.visit("/claims/2")
-    expect tab.is_visible("Retired by Admin in favor of #4")
+    expect tab.texts(css(".record p")).has("Retired by Admin account 1 admin in favor of #4")
   })
 }
 

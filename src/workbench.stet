@@ -4,6 +4,7 @@ import ../share/link { ClaimId, LeafId, Link }
 import ../share/terms { EvidenceKind, Side, Status }
 import ./access
 import ./account
+import ./account { Byline }
 import ./agreement
 import ./records { Claim, Leaf, ManuscriptDetails }
 import ./state { State }
@@ -25,7 +26,7 @@ pub data ClaimLine {
   link: Link,
   status: Status,
   kind: EvidenceKind,
-  author: Text,
+  author: Byline,
   proposed_at: Moment,
 }
 
@@ -99,7 +100,7 @@ fn line(db: State, id: ClaimId, saved: Claim) -> ClaimLine {
     link: saved.link(id),
     status: saved.status(),
     kind: saved.statement.kind,
-    author: account.name_of(db, saved.author_id),
+    author: account.byline(db, saved.author_id),
     proposed_at: saved.proposed_at,
   }
 }

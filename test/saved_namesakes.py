@@ -17,6 +17,8 @@ def check_numbers():
         "admin@example.com": {"name": "Ruth Hale", "number": 1, "role": "admin"},
         "ruth@example.com": {"name": "Ruth Hale", "number": 2, "role": "scholar"},
     }
+    claims = call("workbench/get", id=1)["claims"]
+    assert [claim["author"]["number"] for claim in claims] == [1] * 15 + [2]
 
 
 def check_rulings():

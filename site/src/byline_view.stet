@@ -16,3 +16,9 @@ pub view BylineView(by: Byline) {
     </span>
   </span>
 }
+
+// For a place that only takes text. The name comes last, so it can't pass for what's before it.
+pub fn in_words(by: Byline) -> Text {
+  mark = if by.role is :scholar { "" } else { ", {by.role.name}" }
+  "account {by.number}{mark}: {by.name}"
+}

@@ -4,6 +4,7 @@ import ../../share/finding { Verdict }
 import ../../share/link { ClaimId }
 import ../../share/terms { Status }
 import ../../src/history { Event }
+import ./byline_view { BylineView }
 import ./desk { Desk }
 
 table tone(status: Status) -> Literal {
@@ -36,7 +37,7 @@ pub view ClaimList(desk: Desk, ids: [ClaimId], ...ul) {
       <li>
         <div>
           <ClaimLink id={id} sentence={desk.sentence(line.link)}/>
-          <small>"{line.kind.label} · {line.author}"</small>
+          <small>"{line.kind.label} · "<BylineView by={line.author}/></small>
         </div>
         <StatusBadge status={line.status}/>
       </li>
@@ -49,7 +50,8 @@ pub view EventText(event: Event) {
     <b>
       if event.status is :open { "Proposed" } else { {event.status.label} }
     </b>
-    " by {event.by}"
+    " by "
+    <BylineView by={event.by}/>
     if event.in_favor_of is some(id) {
       " in favor of "
       <a href="/claims/{id}">"#{id}"</a>

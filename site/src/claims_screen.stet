@@ -7,7 +7,9 @@ import ../../share/finding
 import ../../share/finding { Verdict }
 import ../../share/link { ClaimId }
 import ../../share/terms { Status }
+import ../../src/account { Byline }
 import ../../src/workbench { ClaimLine }
+import ./byline_view { BylineView, in_words }
 import ./claim_parts { StatusBadge, VerdictText }
 import ./desk { Desk }
 import ./layout { Shell }
@@ -35,7 +37,12 @@ view ClaimsScreen(id: Int) at "/manuscripts/{id}/claims" in Shell {
     data_table.column("status", "Status", options: @statuses),
     data_table.column("verdict.text", "Against accepted claims", cell_class: "wrap"),
     data_table.column("kind", "Evidence", filter: true),
-    data_table.column("author", "Author", filter: true),
+    data_table.column(
+      "author",
+      "Author",
+      options: author_options(@bench.claims),
+      cell_class: "wrap",
+    ),
     data_table.column("proposed_at", "Proposed"),
   ]
   live table = data_table.table(@rows, row => "{row.id}", @columns, default_sort: "status")
@@ -48,6 +55,7 @@ view ClaimsScreen(id: Int) at "/manuscripts/{id}/claims" in Shell {
         "sentence" => <a class="row-link" href="/claims/{row.id}">"#{row.id} {row.sentence}"</a>
         "status" => <StatusBadge status={row.status}/>
         "verdict.text" => if row.verdict is some(verdict) { <VerdictText verdict={verdict}/> }
+        "author" => <BylineView by={@desk.line(row.id).author}/>
         "proposed_at" => "{locale.moment_date(row.proposed_at)}"
         else => "{@table.cell_text(row, field)}"
       }
@@ -71,7 +79,18 @@ fn row_for(desk: Desk, line: ClaimLine) -> ClaimRow {
       none
     },
     kind: line.kind.label,
-    author: line.author,
+    author: author_key(line.author),
     proposed_at: line.proposed_at,
   }
+}
+
+// The table sorts, searches and filters by this, so it begins with the name and parts namesakes.
+fn author_key(by: Byline) -> Text { "{by.name} account {by.number}" }
+
+fn author_options(lines: [ClaimLine]) -> List<data_table.FilterOption> {
+  var options = Map
+    .of(lines, line => (line.author.number, copy line.author))
+    .map((_, by) => data_table.FilterOption { value: author_key(by), label: in_words(by) })
+  locale.sort_by(edit options, option => option.value)
+  options
 }

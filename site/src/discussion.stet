@@ -4,6 +4,7 @@ import widgets/dialog
 import widgets/relative_time { RelativeTime }
 import ../../share/link { ClaimId }
 import ../../src/remarks { Remark }
+import ./byline_view { BylineView, in_words }
 
 pub view Discussion(claim_id: ClaimId, remarks: [Remark]) {
   <div class="discussion">
@@ -30,16 +31,16 @@ pub view Discussion(claim_id: ClaimId, remarks: [Remark]) {
 
 view RemarkView(claim_id: ClaimId, remark: Remark) {
   <article>
-    <Avatar name={remark.author}/>
+    <Avatar name={remark.author.name}/>
     <div>
-      <b>{remark.author}</b>
+      <b><BylineView by={remark.author}/></b>
       <small class="muted"><RelativeTime at={remark.at} is_past={true}/></small>
       <p class="prose">{remark.text}</p>
     </div>
     if remark.may_remove {
       <button
         class="ghost small"
-        aria-label="Remove the remark by {remark.author}"
+        aria-label="Remove the remark by {in_words(remark.author)}"
         on.click={
           if await dialog.confirm(
             "Remove this remark?",

@@ -6,6 +6,7 @@ import widgets/dialog
 import ../../share/link { LeafId }
 import ../../share/runs { Run }
 import ../../src/leaves { LeafPage }
+import ./byline_view { BylineView }
 import ./chart
 import ./chart_view { ChartView }
 import ./claim_parts { ClaimList }
@@ -40,7 +41,8 @@ view LeafScreen(id: LeafId) at "/leaves/{id}" in Shell {
       <Fact label="Recto begins" text={@leaf.first_words} class="quoted"/>
       <Fact label="Verso ends" text={@leaf.last_words} class="quoted"/>
       <Fact label="Notes" text={@leaf.notes} class="prose"/>
-      <Fact label="Listed by" text={@page.added_by}/>
+      <dt>"Listed by"</dt>
+      <dd><BylineView by={@page.added_by}/></dd>
     </dl>
     <Photographs leaf={@desk.leaf(id)} may_change={@page.may_change}/>
   </div>

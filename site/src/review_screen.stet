@@ -1,6 +1,7 @@
 // The editors' queue, which everyone can watch.
 import widgets/relative_time { RelativeTime }
 import ../../src/review { Pile }
+import ./byline_view { BylineView }
 import ./claim_parts { ClaimLink, VerdictText }
 import ./layout { Shell }
 
@@ -27,7 +28,9 @@ view PileView(pile: Pile) {
           <div>
             <ClaimLink id={waiting.id} sentence={waiting.sentence}/>
             <small>
-              "{waiting.author} · " <RelativeTime at={waiting.proposed_at} is_past={true}/>
+              <BylineView by={waiting.author}/>
+              " · "
+              <RelativeTime at={waiting.proposed_at} is_past={true}/>
             </small>
           </div>
           <VerdictText verdict={waiting.verdict}/>
