@@ -1,8 +1,17 @@
-// The words for a leaf's sides, and for a claim's status and its evidence.
+// The words for a leaf's sides and fields, and for a claim's status and its evidence.
 
 pub table Side | label: Str {
   recto        | "Recto"
   verso        | "Verso"
+}
+
+// The fields that say which leaf a claim is about, or that its screen shows as evidence.
+pub table LeafField | label: Str {
+  short_name  | "Short name"
+  collection  | "Collection"
+  shelfmark   | "Shelfmark"
+  first_words | "First words"
+  last_words  | "Last words"
 }
 
 pub table Status | label: Str {

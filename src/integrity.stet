@@ -3,9 +3,10 @@
 import server/members { Members }
 import ../share/link { Binding, ClaimId, LeafId }
 import ../share/placing { Placing }
+import ../share/terms { LeafField }
 import ./agreement
 import ./labels
-import ./records { Claim, Leaf, Ruling, Standing }
+import ./records { Change, Claim, Leaf, Ruling, Standing }
 import ./state { State }
 
 // ## Who may change what
@@ -114,6 +115,60 @@ pub fn moves_leaves_in_order(before: State, after: State) -> Bool {
       and now.manuscript_id == was.manuscript_id
       and (not now.is_removed or now.photos.is_empty())
   })
+}
+
+// ## Changes to a leaf that has claims
+
+pub fn records_changes_to_leaves(before: State, after: State) -> Bool {
+  after.leaves.all_changes(before.leaves, (id, old_leaf, new_leaf) => {
+    (some(was), some(now)) = (old_leaf, new_leaf) else return true
+    revision = after.revisions.get((id, after.last_revision))
+    recorded = if after.last_revision > before.last_revision { revision?.changes else [] } else { [] }
+    before.claims_about(id).is_empty() or leaves_nothing_out(recorded, was, now)
+  })
+}
+
+fn leaves_nothing_out(changes: [Change], was: Leaf, now: Leaf) -> Bool {
+  LeafField.all.all(field => {
+    (old_text, new_text) = (text_of(was, field), text_of(now, field))
+    old_text == new_text or changes.has(:reworded(field, old_text, new_text))
+  })
+    and was.photos.all(it => now.photos.has(it) or changes.has(:photo_removed(it.side)))
+    and now.photos.all(it => was.photos.has(it) or changes.has(:photo_added(it.side)))
+    and (was.is_removed == now.is_removed or changes.has(:leaf_removed))
+}
+
+// A new revision comes after all the others, and says who did just what to its leaf, and when.
+pub fn adds_only_true_revisions(before: State, after: State, user_id: Str, at: Moment) -> Bool {
+  after.last_revision >= before.last_revision
+    and after.revisions.all_changes(before.revisions, ((id, number), old_row, new_row) => {
+      (none, some(revision)) = (old_row, new_row) else return false
+      (some(was), some(now)) = (before.leaves.get(id), after.leaves.get(id)) else return false
+      before.last_revision < number <= after.last_revision
+        and revision.user_id == user_id
+        and revision.at == at
+        and revision.changes.all(change => has_happened(change, was, now))
+    })
+}
+
+fn has_happened(change: Change, was: Leaf, now: Leaf) -> Bool {
+  match change {
+    :reworded(field, old_text, new_text) =>
+      old_text != new_text and old_text == text_of(was, field) and new_text == text_of(now, field)
+    :photo_added(side) => now.photos.any(it => it.side == side and not was.photos.has(it))
+    :photo_removed(side) => was.photos.any(it => it.side == side and not now.photos.has(it))
+    :leaf_removed => now.is_removed and not was.is_removed
+  }
+}
+
+fn text_of(leaf: Leaf, field: LeafField) -> Text {
+  match field {
+    :short_name => leaf.details.name
+    :collection => leaf.details.collection
+    :shelfmark => leaf.details.shelfmark
+    :first_words => leaf.details.first_words
+    :last_words => leaf.details.last_words
+  }
 }
 
 // ## Telling people apart

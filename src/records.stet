@@ -2,7 +2,7 @@
 import unicode
 import server/backend_uploads { SavedFile }
 import ../share/link { ClaimId, Distance, LeafId, Link }
-import ../share/terms { EvidenceKind, Side, Status }
+import ../share/terms { EvidenceKind, LeafField, Side, Status }
 
 // ## Accounts
 
@@ -99,6 +99,17 @@ const dot_above: Char = '\u{307}'
 fn is_spacing(c: Char) -> Bool {
   c.is_space() or c is '\u{180e}' | '\u{200b}'..='\u{200d}' | '\u{2060}' | '\u{feff}'
 }
+
+// ## Changes to a leaf that has claims
+
+pub type Change =
+  | reworded(LeafField, was: Text, now: Text)
+  | photo_added(Side)
+  | photo_removed(Side)
+  | leaf_removed
+
+// All that one save did to one leaf.
+pub data Revision { changes: List<Change>, user_id: Text, at: Moment }
 
 // ## Claims
 

@@ -9,7 +9,7 @@ import ../share/placing { Placing }
 import ./agreement
 import ./integrity
 import ./labels
-import ./records { Account, AccountNumber, Claim, Leaf, Manuscript, Remark }
+import ./records { Account, AccountNumber, Claim, Leaf, Manuscript, Remark, Revision }
 import ./references
 import ./roles { Role }
 
@@ -27,10 +27,13 @@ pub type State {
   pub leaves: store.Table<LeafId, Leaf, store.InMemory, LeafIndexes> = store.Table(),
   pub claims: store.Table<ClaimId, Claim, store.InMemory, ClaimIndexes> = store.Table(),
   pub remarks: store.Table<(ClaimId, Text), Remark> = store.Table(),
+  // Revisions are numbered across all leaves, in the order that they were saved.
+  pub revisions: store.Table<(LeafId, Int), Revision> = store.Table(),
 
   // The numbers that were last given out. None is given twice, so a link never changes its meaning.
   pub last_manuscript_id: Int = 0,
   pub last_leaf_id: LeafId = 0,
+  pub last_revision: Int = 0,
 }
 
 pub State is store.Tables
@@ -112,8 +115,10 @@ pub State is saved_state.Stored {
       leaves: _,
       claims: _,
       remarks: _,
+      revisions: _,
       last_manuscript_id: _,
       last_leaf_id: _,
+      last_revision: _,
     } = after
 
     is_editor = tx.role >= Role.editor.rank()
@@ -169,6 +174,15 @@ pub State is saved_state.Stored {
     kept_leaves =
       tx.keeps_rule("a leaf is never moved, or changed once it's removed", leaves_in_order)
     proved require kept_leaves
+
+    is_on_record = integrity.records_changes_to_leaves(before, after)
+    kept_on_record =
+      tx.keeps_rule("a leaf that has claims only changes on the record", is_on_record)
+    proved require kept_on_record
+
+    are_true = integrity.adds_only_true_revisions(before, after, tx.user_id, tx.now)
+    kept_true = tx.keeps_rule("a revision is true, and is never altered or removed", are_true)
+    proved require kept_true
 
     // A leaf that was listed twice could be put in two positions.
     are_distinct = integrity.gives_only_free_labels(before, after)

@@ -1,7 +1,7 @@
 // These tests break each rule in `State.rules` on purpose. The mutations never do, so nothing else
 // would notice if a rule were weakened or removed.
 import ./fixtures { leaf_named, stating }
-import ./records { LeafDetails, ManuscriptDetails, Ruling, Standing, Statement }
+import ./records { Change, LeafDetails, ManuscriptDetails, Ruling, Standing, Statement }
 
 fn manuscript_by(added_by: Str, title: records.Title = "Psalter") -> Manuscript {
   Manuscript { details: ManuscriptDetails { title }, added_by }
@@ -143,6 +143,74 @@ test "a saved leaf may keep a label that it shares, but can't come to share one"
   }
 }
 
+// An edit of each field that's recorded, and what the record has to say of it.
+fn rewordings(was: LeafDetails) -> List<(LeafDetails, Change)> {
+  [
+    (LeafDetails { ..was, name: "Z" }, :reworded(:short_name, was.name, "Z")),
+    (LeafDetails { ..was, collection: "Z" }, :reworded(:collection, was.collection, "Z")),
+    (LeafDetails { ..was, shelfmark: "Z" }, :reworded(:shelfmark, was.shelfmark, "Z")),
+    (LeafDetails { ..was, first_words: "Z" }, :reworded(:first_words, was.first_words, "Z")),
+    (LeafDetails { ..was, last_words: "Z" }, :reworded(:last_words, was.last_words, "Z")),
+  ]
+}
+
+fn record(
+  edit db: State,
+  id: LeafId,
+  user_id: Str,
+  changes: [Change],
+  at: Moment = Moment.epoch(),
+) {
+  db.last_revision += 1
+  db.revisions.insert((id, db.last_revision), Revision { changes, user_id, at })
+}
+
+test "a leaf that has claims only changes on the record" {
+  id = each(1, 3, 4)  // Leaf 4 has no claims.
+  listed = leaf_by("ann", "{id}")
+  edits = rewordings(listed.details)
+  for (details, change) in edits {
+    reworded = Leaf { ..listed, details }
+    expect is_allowed("ed", db => db.leaves.put(id, reworded)) == (id == 4)
+    for (_, told) in edits {
+      is_saved = is_allowed("ed", db => {
+        db.leaves.put(id, reworded)
+        record(edit db, id, "ed", [told])
+      })
+
+      expect is_saved == (told == change)
+    }
+  }
+
+  removing = Leaf { ..listed, is_removed: true }
+  rule = integrity.records_changes_to_leaves
+  expect keeps(rule, sample_state(), db => db.leaves.put(id, removing)) == (id == 4)
+}
+
+test "a revision is true, and is never altered or removed" {
+  var saved = sample_state()
+  record(edit saved, 1, "ann", [:photo_added(:recto)])
+  user = each("ann", "ed")
+  expect not is_allowed_from(saved, user, db => db.revisions.remove((1, 1)))
+  expect not is_allowed_from(saved, user, db => { db.last_revision = 0 })
+  expect not is_allowed_from(saved, user, db => {
+    _ = db.revisions.update((1, 1), it => { it.changes = [] })
+  })
+
+  for invented in [Change.photo_added(:recto), :photo_removed(:recto), :leaf_removed] {
+    expect not is_allowed(user, db => record(edit db, 1, user, [invented]))
+  }
+
+  (details, change) = rewordings(leaf_named("1"))[3]
+  (signer, delay) = (each("ann", "ed"), each(0s, 1s))
+  is_saved = is_allowed(user, db => {
+    db.leaves.put(1, Leaf { ..leaf_by("ann", "1"), details })
+    record(edit db, 1, signer, [change], at: Moment.epoch() + delay)
+  })
+
+  expect is_saved == (signer == user and delay == 0s)
+}
+
 test "only an editor renames a leaf that has claims" {
   // Leaf 1 is the earlier of its claims, 3 is the later of one that's been withdrawn, and 4 has
   // none.
@@ -150,13 +218,13 @@ test "only an editor renames a leaf that has claims" {
   saved.claims.put(3, anns_claim(stating(1, 3), :withdrawn(Moment.epoch())))
   (user, id) = (each("ann", "ed"), each(1, 3, 4))
   listed = leaf_by("ann", "{id}")
-  for details in [
-    LeafDetails { ..listed.details, name: "Z" },
-    LeafDetails { ..listed.details, collection: "Town Museum" },
-    LeafDetails { ..listed.details, shelfmark: "MS Z" },
-  ] {
-    expect is_allowed_from(saved, user, db => db.leaves.put(id, Leaf { ..listed, details }))
-      == (user == "ed" or id == 4)
+  for (details, change) in rewordings(listed.details)[..3] {
+    is_saved = is_allowed_from(saved, user, db => {
+      db.leaves.put(id, Leaf { ..listed, details })
+      record(edit db, id, user, [change])
+    })
+
+    expect is_saved == (user == "ed" or id == 4)
   }
 
   torn = Leaf { ..listed, details: LeafDetails { ..listed.details, notes: "Torn." } }
