@@ -35,6 +35,12 @@
   .sides { grid-template-columns: minmax(0, 1fr) 17rem }
 }
 
+/* What has happened to a claim or a leaf, down a line of dots. */
+.record { margin: .75rem 0 0; padding: 0; list-style: none }
+.record li { position: relative; margin: 0; padding: 0 0 1.1rem 1.25rem }
+.record li::before { content: ""; position: absolute; inset: .4rem auto auto 0; width: 9px; height: 9px; border-radius: 50%; background: var(--muted-foreground) }
+.record li:not(:last-child)::after { content: ""; position: absolute; inset: 1.2rem auto -.15rem 4px; width: 1px; background: var(--border) }
+
 /* Forms and text */
 input[role=combobox] { width: 100% }
 h2 { font-family: var(--font-heading); font-size: 1.25rem }

@@ -1,12 +1,13 @@
 // Listing the leaves that survive.
 import calls { Edit, Seen }
-import server/backend { User }
+import server/backend { Tx, User }
 import ../share/link { LeafId }
 import ./access
 import ./account
 import ./account { Byline }
 import ./labels
 import ./records { Leaf }
+import ./revisions
 import ./state { State }
 import ./workbench { Workbench }
 
@@ -19,6 +20,7 @@ pub data LeafPage {
   added_by: Byline,
   is_removed: Bool,
   may_change: Bool,
+  record: List<revisions.Entry>,
 }
 
 export query get(user: User, db: State, id: LeafId) -> LeafPage {
@@ -29,6 +31,7 @@ export query get(user: User, db: State, id: LeafId) -> LeafPage {
     added_by: account.byline(db, leaf.added_by),
     is_removed: leaf.is_removed,
     may_change: access.may_change(user, leaf.added_by) and not leaf.is_removed,
+    record: revisions.of_leaf(db, id),
   }
 }
 
@@ -76,6 +79,7 @@ pub fn insert(edit db: State, leaf: Leaf) -> LeafId {
 export mutation update(
   user: User,
   edit db: State,
+  edit tx: Tx,
   id: LeafId,
   change: Edit<LeafDetails>,
 ) -> LeafDetails {
@@ -84,7 +88,7 @@ export mutation update(
   if identity(details) != identity(leaf.details) { access.check_may_rename(db, user, id) }
   leaf.details = details
   check_is_distinct(db, id, leaf)
-  db.leaves.put(id, leaf)
+  revisions.save_leaf(edit db, tx, id, leaf)
   leaf.details
 }
 
@@ -94,14 +98,14 @@ fn identity(details: LeafDetails) -> (Text, Text, Text) {
 
 // The row stays, so that old claims about the leaf can still be read. Its photographs go, since
 // nobody could remove them later.
-export mutation remove(user: User, edit db: State, id: LeafId, seen: Seen<LeafDetails>) {
+export mutation remove(user: User, edit db: State, edit tx: Tx, id: LeafId, seen: Seen<LeafDetails>) {
   leaf = access.leaf_to_change(db, user, id)
   seen.check_unchanged(leaf.details)
   if db.claims_about(id).any(it => it.is_in_play()) {
     fail calls.invalid("A leaf can't be removed while an open or accepted claim is about it.")
   }
 
-  db.leaves.put(id, Leaf { ..leaf, photos: [], is_removed: true })
+  revisions.save_leaf(edit db, tx, id, Leaf { ..leaf, photos: [], is_removed: true })
 }
 
 // `State.rules` would refuse these too, but wouldn't say which leaf is in the way.

@@ -8,6 +8,7 @@ import ../share/terms { Side }
 import ./access
 import ./picture
 import ./records { Photo }
+import ./revisions
 import ./state { database, State }
 
 pub type PhotoUpload = calls.Upload<12_000_000>
@@ -41,15 +42,15 @@ NewPhoto is backend_uploads.Change {
     }
 
     leaf.photos.push(Photo { id: tx.new_id(), side: @side, file })
-    db.leaves.put(@leaf_id, leaf)
+    revisions.save_leaf(edit db, tx, @leaf_id, leaf)
   }
 }
 
 // This goes by the photo's id and not its side, so it can't remove one that the user hasn't seen.
-export mutation remove(user: User, edit db: State, leaf_id: LeafId, photo_id: Text) {
+export mutation remove(user: User, edit db: State, edit tx: Tx, leaf_id: LeafId, photo_id: Text) {
   var leaf = access.leaf_to_change(db, user, leaf_id)
   leaf.photos.retain(photo => photo.id != photo_id)
-  db.leaves.put(leaf_id, leaf)
+  revisions.save_leaf(edit db, tx, leaf_id, leaf)
 }
 
 pub fn send(

@@ -1,9 +1,11 @@
 // Once a claim is about a leaf, the evidence never changes off the record.
-import calls { Edit }
+import calls { Edit, Seen }
+import tasks
 import test_tabs { css }
-import server/scenarios { TestClient }
+import server/scenarios { TestClient, wait }
 import ./account { joined, signed_in }
-import ./fixtures { accept, propose }
+import ./fixtures { accept, add_leaves, leaf_named, propose }
+import ./claims
 import ./leaves
 import ./main { play }
 import ./photos { upload }
@@ -61,5 +63,50 @@ test "what happens to a leaf after a claim is on its screen, and in that claim's
     expect tab.texts(css(".record a")) == ["Hale", "Hale", "Hale", "Hale"]
     tab.visit("/claims/{propose(ann, hale, 11)}")
     expect tab.texts(css(".record p")) == ["Proposed by ann account 2"]
+  })
+}
+
+test "each field of one edit is an entry, and a removed leaf's photographs are too" with test_tabs {
+  play(() => {
+    (ed, ann) = (signed_in("admin"), joined("ann"))
+    _ = add_leaves(ann, "A B")
+    ann.send(Server.photos.add(1, :verso, upload()))
+    ann.send(Server.claims.withdraw(propose(ann, 1, 2)))
+    ann.send(Server.photos.remove(1, "one that has gone"))
+    wait(1h)
+    now = LeafDetails { name: "Z", collection: "Museum", shelfmark: "MS A", last_words: "amen" }
+    _ = ed.send(Server.leaves.update(1, Edit.of(leaf_named("A"), now)))
+    wait(1h)
+    ann.send(Server.leaves.remove(1, Seen.of(now)))
+
+    tab = ann.open_tab("/leaves/1")
+    expect tab.texts(css(".record b")) == [
+      "Short name changed",
+      "Collection changed",
+      "Last words changed",
+      "Photograph of the verso removed",
+      "Leaf removed",
+    ]
+    expect tab.texts(css(".wording"))
+      == ["from A", "to Z", "from City Library", "to Museum", "from nothing", "to amen"]
+    expect tab.texts(css(".record small")).map(it => it.contains("10:00"))
+      == [true, true, true, false, false]
+  })
+}
+
+test "of two edits at the same moment, just the one that's saved is recorded" {
+  play(() => {
+    people = [joined("ann"), signed_in("admin")]
+    _ = add_leaves(people[0], "A B")
+    _ = propose(people[0], 1, 2)
+    saved = simulate(only: [], () => tasks.map_index(2, i => {
+      now = LeafDetails { ..leaf_named("A"), first_words: "{i}" }
+      people[i].post_call(Server.leaves.update(1, Edit.of(leaf_named("A"), now))).status() == 200
+    }))
+
+    page = people[0].send(Server.leaves.get(1))
+    expect saved[0] != saved[1]
+    expect page.record.map(it => (it.change, it.by.name == "ann"))
+      == [(:reworded(:first_words, "", page.details.first_words), saved[0])]
   })
 }

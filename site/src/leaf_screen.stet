@@ -11,6 +11,7 @@ import ./chart
 import ./chart_view { ChartView }
 import ./claim_parts { ClaimList }
 import ./desk { Desk }
+import ./entry_view { EntryText }
 import ./layout { Shell }
 import ./leaf_forms { LeafEditor }
 import ./manuscript_header { BackToManuscript }
@@ -48,6 +49,12 @@ view LeafScreen(id: LeafId) at "/leaves/{id}" in Shell {
   </div>
   if not @page.is_removed { <Placement desk={@desk} id={id}/> }
   <ClaimsAbout desk={@desk} id={id}/>
+  if not @page.record.is_empty() {
+    <h2>"Changes since its first claim"</h2>
+    <ol class="record">
+      for i, entry in @page.record key i { <li><EntryText entry={entry}/></li> }
+    </ol>
+  }
 }
 
 view Placement(desk: Desk, id: LeafId) {
