@@ -1,9 +1,7 @@
 # Notes
 
 ## Open questions
-The brief is silent on these. Each says what the app does today.
-
-- **Should changes to a leaf that has claims be on the record?** They aren't. Whoever listed it can still replace its photographs and its first and last words, which a claim's screen shows as evidence, even after an editor has ruled. An editor can change its shelfmark, and so what its claims are about. The app could record these changes, or keep the first kind for editors too.
+There are none.
 
 ## Rules that always hold
 
@@ -22,6 +20,7 @@ The brief is silent on these. Each says what the app does today.
 10. An open claim is accepted, rejected or withdrawn, once. An accepted one can be retired, once. Nothing else changes its standing.
 11. A claim that's open or accepted is about two different leaves that are listed under its manuscript.
 12. Two accounts never read the same, wherever the app says who did something. Each has a number that never changes and is never reused.
+13. Once a claim is about a leaf, its short name, collection, shelfmark, first and last words and photographs never change off the record. Nobody can alter or remove an entry.
 
 ### Who may do what
 | | Visitor | Scholar | Editor | Admin |
@@ -53,6 +52,8 @@ The brief is silent on these. Each says what the app does today.
 - A leaf can't be given a short name that another leaf of its manuscript has.
 - Saved leaves that count as the same, or whose short names do, all stay, with their claims. Either can be corrected or removed by the usual rules. The label that they share can be left just as it is, or changed to one that's free, but not respaced. A refusal names the first of them to be listed.
 - Once any claim is about a leaf, only an editor can change its name, collection or shelfmark.
+- From then on, whatever becomes of that claim, the leaf's screen lists who changed what, and when. Each changed field is one entry, with its old and new text. So is each photograph that's added or removed, even along with the leaf, and the leaf's removal. Its contents and notes aren't recorded, and removed photographs aren't kept.
+- A claim's Record has what happened to its two leaves after it was proposed, even once it's been rejected, retired or withdrawn. That's in the order that things were saved, whatever the clock said. The manuscript's history only has its claims.
 - A leaf can't be removed while an open or accepted claim is about it. A removed leaf loses its photographs, and can still be read, but not changed.
 - A manuscript can only be deleted if it has no leaves listed, and no claim has been made about it. Its removed leaves go with it, so it takes an editor if any of those are other people's.
 - Each side of a leaf can have one JPEG or PNG of up to 12 MB, from whoever may edit the leaf. Its location and other notes are removed, apart from which way up it is.

@@ -7,11 +7,11 @@ pub table Side | label: Str {
 
 // The fields that say which leaf a claim is about, or that its screen shows as evidence.
 pub table LeafField | label: Str {
-  short_name  | "Short name"
-  collection  | "Collection"
-  shelfmark   | "Shelfmark"
-  first_words | "First words"
-  last_words  | "Last words"
+  short_name        | "Short name"
+  collection        | "Collection"
+  shelfmark         | "Shelfmark"
+  first_words       | "First words"
+  last_words        | "Last words"
 }
 
 pub table Status | label: Str {

@@ -4,7 +4,7 @@ import server/backend { Tx, User }
 import ../share/link { ClaimId, LeafId }
 import ./access
 import ./history
-import ./history { Event }
+import ./history { RecordLine }
 import ./records { Claim }
 import ./references
 import ./state { State }
@@ -20,7 +20,7 @@ pub data ClaimPage {
   bench: Workbench,
   evidence: Text,
   source: Text,
-  events: List<Event>,
+  record: List<RecordLine>,
   may_withdraw: Bool,
   may_rule: Bool,
 }
@@ -31,7 +31,7 @@ export query get(user: User, db: State, id: ClaimId) -> ClaimPage {
     bench: workbench.load(db, user, saved.manuscript_id),
     evidence: saved.statement.evidence,
     source: saved.statement.source,
-    events: history.of_claim(db, id, saved),
+    record: history.record_of(db, id, saved),
     may_withdraw: access.is_author(user, saved) and saved.standing is :open,
     may_rule: access.is_editor(user),
   }
@@ -72,7 +72,8 @@ pub fn insert(
   }
 
   id = db.claims.size() + 1  // No claim is ever deleted.
-  db.claims.insert(id, Claim { manuscript_id, statement, author_id, proposed_at })
+  if db.claims.has(id) { panic("claims are numbered in a row") }
+  db.save_step(id, Claim { manuscript_id, statement, author_id, proposed_at })
   id
 }
 
@@ -85,5 +86,5 @@ fn check_is_listed(db: State, manuscript_id: Int, id: LeafId, field: Str = "") {
 
 export mutation withdraw(user: User, edit db: State, edit tx: Tx, id: ClaimId) {
   saved = access.claim_to_withdraw(db, user, id)
-  db.claims.put(id, Claim { ..saved, standing: :withdrawn(tx.now) })
+  db.save_step(id, Claim { ..saved, standing: :withdrawn(tx.now) })
 }

@@ -5,6 +5,7 @@ import ../share/terms { Status }
 import ./account
 import ./account { Byline }
 import ./records { Claim, Ruling }
+import ./revisions
 import ./state { State }
 import ./workbench
 import ./workbench { Workbench }
@@ -33,8 +34,28 @@ export query of_manuscript(user: User, db: State, id: Int) -> History {
   History { bench: workbench.load(db, user, id), events: events.reversed() }
 }
 
+pub type RecordLine = step(Event) | change(revisions.Entry)
+
+// Returns a claim's own steps, and what has happened to its leaves since it was proposed, with the
+// oldest first.
+pub fn record_of(db: State, id: ClaimId, saved: Claim) -> List<RecordLine> {
+  var lines = List<RecordLine>()
+  for leaf in [saved.statement.earlier, saved.statement.later] {
+    entries = revisions.of_leaf(db, leaf, since: db.revision_before(id, :open))
+    lines.append(entries.map(entry => RecordLine.change(entry)))
+  }
+
+  lines.append(of_claim(db, id, saved).map(event => RecordLine.step(event)))
+
+  // The sort is stable, so a step stays after the revision that came before it.
+  lines.sorted_by(line => match line {
+    :change(entry) => entry.revision
+    :step(event) => db.revision_before(id, event.status)
+  })
+}
+
 // Returns the oldest first.
-pub fn of_claim(db: State, id: ClaimId, saved: Claim) -> List<Event> {
+fn of_claim(db: State, id: ClaimId, saved: Claim) -> List<Event> {
   proposal = Event {
     claim_id: id,
     status: :open,

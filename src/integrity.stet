@@ -123,7 +123,12 @@ pub fn records_changes_to_leaves(before: State, after: State) -> Bool {
   after.leaves.all_changes(before.leaves, (id, old_leaf, new_leaf) => {
     (some(was), some(now)) = (old_leaf, new_leaf) else return true
     revision = after.revisions.get((id, after.last_revision))
-    recorded = if after.last_revision > before.last_revision { revision?.changes else [] } else { [] }
+    recorded = if after.last_revision > before.last_revision {
+      revision?.changes else []
+    } else {
+      []
+    }
+
     before.claims_about(id).is_empty() or leaves_nothing_out(recorded, was, now)
   })
 }
@@ -148,6 +153,14 @@ pub fn adds_only_true_revisions(before: State, after: State, user_id: Str, at: M
         and revision.user_id == user_id
         and revision.at == at
         and revision.changes.all(change => has_happened(change, was, now))
+    })
+}
+
+pub fn places_steps_among_revisions(before: State, after: State) -> Bool {
+  after.steps.all_changes(before.steps, (_, was, now) => was is none and now == after.last_revision)
+    and after.claims.all_changes(before.claims, (id, was, new_claim) => {
+      now = new_claim else return true
+      was?.status() == now.status() or after.steps.has((id, now.status().name))
     })
 }
 

@@ -98,7 +98,13 @@ fn identity(details: LeafDetails) -> (Text, Text, Text) {
 
 // The row stays, so that old claims about the leaf can still be read. Its photographs go, since
 // nobody could remove them later.
-export mutation remove(user: User, edit db: State, edit tx: Tx, id: LeafId, seen: Seen<LeafDetails>) {
+export mutation remove(
+  user: User,
+  edit db: State,
+  edit tx: Tx,
+  id: LeafId,
+  seen: Seen<LeafDetails>,
+) {
   leaf = access.leaf_to_change(db, user, id)
   seen.check_unchanged(leaf.details)
   if db.claims_about(id).any(it => it.is_in_play()) {

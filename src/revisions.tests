@@ -1,8 +1,10 @@
 // Once a claim is about a leaf, the evidence never changes off the record.
 import calls { Edit, Seen }
+import sim
 import tasks
 import test_tabs { css }
-import server/scenarios { TestClient, wait }
+import server/scenarios { TestClient, kill, start, wait }
+import ../share/terms { Status }
 import ./account { joined, signed_in }
 import ./fixtures { accept, add_leaves, leaf_named, propose }
 import ./claims
@@ -10,6 +12,7 @@ import ./leaves
 import ./main { play }
 import ./photos { upload }
 import ./records { LeafDetails }
+import ./rulings
 import ./sample
 
 with scenarios
@@ -108,5 +111,105 @@ test "of two edits at the same moment, just the one that's saved is recorded" {
     expect saved[0] != saved[1]
     expect page.record.map(it => (it.change, it.by.name == "ann"))
       == [(:reworded(:first_words, "", page.details.first_words), saved[0])]
+  })
+}
+
+// ## The server against a diary
+
+// What one call did. A claim's step has its id, and a change to a leaf has that leaf's.
+type Note = step(Int, Status) | change(Int, Change)
+
+type Move = propose | decide | reword | photograph | restart
+type Moves = List<Move> where it.size <= 14
+
+// Claims 1, 3 and so on are about leaves 1 and 2, and the rest are about 2 and 3.
+fn leaves_of(id: Int) -> List<Int> {
+  if id % 2 == 1 { [1, 2] } else { [2, 3] }
+}
+
+fn decide(ed: TestClient, id: Int, status: Status) -> Status? {
+  next: Status = match status {
+    :open => sim.one_of([Status.accepted, :accepted, :rejected, :withdrawn])
+    :accepted => :retired
+    else => return none
+  }
+
+  ed.send(match next {
+    :accepted => Server.rulings.accept(id, [], "")
+    :rejected => Server.rulings.reject(id, "No.")
+    :retired => Server.rulings.retire(id, "No.")
+    else => Server.claims.withdraw(id)
+  })
+
+  next
+}
+
+fn change_leaf(ed: TestClient, leaf: Int, move: Move, words: Str) -> Change {
+  if move is :reword {
+    was = ed.send(Server.leaves.get(leaf)).details.last_words
+    amend(ed, leaf, it => { it.last_words = words })
+    return :reworded(:last_words, was, words)
+  }
+
+  if recto_of(ed, leaf) is some(photo) {
+    ed.send(Server.photos.remove(leaf, photo))
+    return :photo_removed(:recto)
+  }
+
+  ed.send(Server.photos.add(leaf, :recto, upload()))
+  :photo_added(:recto)
+}
+
+// The notes about these leaves and this claim, from the proposal of claim `first` on.
+fn excerpt(diary: [Note], first: Int, leaf_ids: [Int], claim_id: Int? = none) -> List<Note> {
+  from = diary.find(:step(first, :open)) else diary.size
+  diary[from..].filter(note => match note {
+    :step(id, _) => id == claim_id
+    :change(leaf, _) => leaf_ids.has(leaf)
+  })
+}
+
+test "each record is what a diary of all the calls says, in the same order" (moves: Moves) {
+  set_time_limit(120s)
+  play(() => {
+    ed = signed_in("admin")
+    _ = add_leaves(ed, "A B C")
+    var diary = List<Note>(), statuses = List<Status>()
+    for i, move in [Move.reword, :propose, :reword, :propose, :photograph, :decide] + moves {
+      match move {
+        :propose => {
+          statuses.push(:open)
+          pair = leaves_of(statuses.size)
+          diary.push(:step(propose(ed, pair[0], pair[1]), :open))
+        }
+        :decide => {
+          at = Sim.below(statuses.size)
+          statuses[at] = decide(ed, at + 1, statuses[at]) else continue
+          diary.push(:step(at + 1, statuses[at]))
+        }
+        :reword | :photograph => {
+          leaf = 1 + Sim.below(3)
+          diary.push(:change(leaf, change_leaf(ed, leaf, move, "{i}")))
+        }
+        :restart => {
+          kill()
+          start([])
+        }
+      }
+    }
+
+    for id in 1..=statuses.size {
+      record = ed.send(Server.claims.get(id)).record.map(line => match line {
+        :step(event) => Note.step(event.claim_id, event.status)
+        :change(entry) => Note.change(entry.leaf, entry.change)
+      })
+
+      expect record == excerpt(diary, id, leaves_of(id), claim_id: id)
+    }
+
+    for (leaf, first_claim) in [(1, 1), (2, 1), (3, 2)] {
+      expect ed.send(Server.leaves.get(leaf)).record.map(it => Note.change(it.leaf, it.change))
+        == excerpt(diary, first_claim, [leaf])
+    }
   })
 }

@@ -124,7 +124,7 @@ pub fn accept_one(edit db: State, id: ClaimId, ruling: Ruling) {
 
   saved = access.open_claim(db, id)
   check_fits(db.placing(saved.manuscript_id), saved.link(id))
-  db.claims.put(id, Claim { ..saved, standing: :accepted(ruling) })
+  db.save_step(id, Claim { ..saved, standing: :accepted(ruling) })
 }
 
 export mutation reject(_: Staff, edit db: State, edit tx: Tx, id: ClaimId, reason: Reason) {
@@ -134,7 +134,7 @@ export mutation reject(_: Staff, edit db: State, edit tx: Tx, id: ClaimId, reaso
 pub fn reject_one(edit db: State, id: ClaimId, ruling: Ruling) {
   saved = access.open_claim(db, id)
   check_is_given(ruling.reason)
-  db.claims.put(id, Claim { ..saved, standing: :rejected(ruling) })
+  db.save_step(id, Claim { ..saved, standing: :rejected(ruling) })
 }
 
 export mutation retire(_: Staff, edit db: State, edit tx: Tx, id: ClaimId, reason: Reason) {
@@ -150,7 +150,7 @@ fn retire_one(edit db: State, id: ClaimId, ruling: Ruling) {
   :accepted(acceptance) = saved.standing
     else fail calls.invalid("Claim #{id} can't be retired, since it hasn't been accepted.")
   check_is_given(ruling.reason)
-  db.claims.put(id, Claim { ..saved, standing: :retired(acceptance, ruling) })
+  db.save_step(id, Claim { ..saved, standing: :retired(acceptance, ruling) })
 }
 
 fn check_is_given(reason: Str) {

@@ -6,6 +6,7 @@ import server/saved_state
 import server/store
 import ../share/link { Binding, ClaimId, LeafId, Link, is_possible }
 import ../share/placing { Placing }
+import ../share/terms { Status }
 import ./agreement
 import ./integrity
 import ./labels
@@ -29,6 +30,9 @@ pub type State {
   pub remarks: store.Table<(ClaimId, Text), Remark> = store.Table(),
   // Revisions are numbered across all leaves, in the order that they were saved.
   pub revisions: store.Table<(LeafId, Int), Revision> = store.Table(),
+  // The last revision there had been when a claim took a status, by the claim and that status's
+  // name. Times couldn't put the two in order, since they can tie, and the clock can be set back.
+  pub steps: store.Table<(ClaimId, Text), Int> = store.Table(),
 
   // The numbers that were last given out. None is given twice, so a link never changes its meaning.
   pub last_manuscript_id: Int = 0,
@@ -116,6 +120,7 @@ pub State is saved_state.Stored {
       claims: _,
       remarks: _,
       revisions: _,
+      steps: _,
       last_manuscript_id: _,
       last_leaf_id: _,
       last_revision: _,
@@ -184,6 +189,10 @@ pub State is saved_state.Stored {
     kept_true = tx.keeps_rule("a revision is true, and is never altered or removed", are_true)
     proved require kept_true
 
+    are_placed = integrity.places_steps_among_revisions(before, after)
+    kept_placed = tx.keeps_rule("a claim's steps keep their places among the revisions", are_placed)
+    proved require kept_placed
+
     // A leaf that was listed twice could be put in two positions.
     are_distinct = integrity.gives_only_free_labels(before, after)
     kept_distinct = tx.keeps_rule("no leaf is given another's shelfmark or name", are_distinct)
@@ -221,6 +230,17 @@ pub State is saved_state.Stored {
       references.are_whole(after)
     }
   }
+}
+
+// Saves a claim that has just been proposed, ruled on or withdrawn.
+pub fn State.save_step(edit self, id: ClaimId, saved: Claim) {
+  @steps.insert((id, saved.status().name), @last_revision)
+  @claims.put(id, saved)
+}
+
+// A step that an earlier release saved has no row, and came before any revision.
+pub fn State.revision_before(self, id: ClaimId, status: Status) -> Int {
+  @steps.get((id, status.name)) else 0
 }
 
 pub fn State.accepted_links(self, manuscript_id: Int) -> List<Link> {

@@ -43,6 +43,12 @@ fn is_allowed_from(before: State, user_id: Str, make_edit: fn(edit State)) -> Bo
   role = if user_id == "ed" { Role.editor } else { Role.scholar }
   var after = copy before, tx = saved_state.fake_tx(user_id, Moment.epoch(), role.rank())
   make_edit(edit after)
+
+  // Otherwise the rule about steps would refuse each edit of a claim, and hide the other rules.
+  for (id, saved) in after.claims.all().to_list() {
+    if before.claims.get(id)?.status() != saved.status() { after.save_step(id, saved) }
+  }
+
   saved_state.run_rules(before, after, edit tx)
   tx.broken_rule is none
 }
@@ -209,6 +215,20 @@ test "a revision is true, and is never altered or removed" {
   })
 
   expect is_saved == (signer == user and delay == 0s)
+}
+
+test "a claim's steps keep their places among the revisions" {
+  var saved = sample_state()
+  saved.steps.insert((1, "open"), 0)
+  saved.last_revision = 5
+  expect not is_allowed_from(saved, "ed", db => db.steps.put((1, "open"), 5))
+  expect not is_allowed_from(saved, "ed", db => db.steps.remove((1, "open")))
+  expect not is_allowed_from(saved, "ed", db => db.steps.put((1, "rejected"), 4))
+
+  rule = integrity.places_steps_among_revisions
+  (id, rejected) = (each(1, 9), anns_claim(stating(1, 2), :rejected(ruling_by("ed"))))
+  expect keeps(rule, saved, db => db.save_step(id, rejected))
+  expect not keeps(rule, saved, db => db.claims.put(id, rejected))
 }
 
 test "only an editor renames a leaf that has claims" {

@@ -5,6 +5,7 @@ import ../../src/claims { ClaimPage }
 import ./claim_parts { EventText, StatusBadge }
 import ./desk { Desk }
 import ./discussion { Discussion }
+import ./entry_view { EntryText }
 import ./finding_view { FindingView, SupportView }
 import ./layout { Shell }
 import ./manuscript_header { BackToManuscript }
@@ -54,7 +55,17 @@ view ClaimScreen(id: ClaimId) at "/claims/{id}" in Shell {
     <aside>
       <h2>"Record"</h2>
       <ol class="record">
-        for event in @page.events key event.status { <li><EventText event={event}/></li> }
+        for i, item in @page.record key i {
+          <li>
+            match item {
+              :step(event) => <EventText event={event}/>
+              :change(entry) => {
+                <a href="/leaves/{entry.leaf}">{@desk.name(entry.leaf)}</a>
+                <EntryText entry={entry}/>
+              }
+            }
+          </li>
+        }
       </ol>
     </aside>
   </div>
