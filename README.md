@@ -1,6 +1,6 @@
 # Disiecta
 
-A scholars' workbench that pieces loose manuscript leaves back into order. Scholars list the leaves and claim, with their evidence, that one came a known number of leaves after another. The app draws the runs that follow from the accepted claims, gaps included, and tests each new claim as it's typed. If it contradicts accepted claims, they're named and the clash is drawn. Editors accept, reject and retire claims. [NOTES.md](NOTES.md) has the rules, and who may do what.
+A scholars' workbench that pieces loose manuscript leaves back into order. Scholars list the leaves and claim, with their evidence, that one came a known number of leaves after another. The app draws the runs that follow from the accepted claims, gaps included, and tests each new claim as it's typed. If it contradicts accepted claims, they're named and the clash is drawn. Editors accept, reject and retire claims. Every account has a number, which is shown beside its name, and changes to a leaf that has claims are recorded. [NOTES.md](NOTES.md) has the rules, and who may do what.
 
 A leaf is known by its collection and shelfmark, whatever their case or spacing, so "MS 41, f.1" is refused if "MS 41, f. 1" is listed. Spacing only counts between two digits, as in "MS 4 11", and invisible marks that come with pasted text never do. **Punctuation and spelling still count,** since the app can't know what was meant. So "MS 41 f. 1", or "Saint Osyth's" for "St Osyth's", is listed as another leaf. Duplicates that an earlier release let in stay until someone corrects or removes them.
 
@@ -33,13 +33,14 @@ A *book* here is any way to give each leaf one position, and no two the same. Th
 - **A claim's leaves are its manuscript's,** and stay listed while it's open or accepted. Any claim about two of a manuscript's listed leaves can be proposed. A leaf never moves to another manuscript. It loses its photographs when it's removed, and never changes after that.
 - **No mutation tampers with the record.** Only an editor accepts, rejects or retires a claim, in their own name, and only its author withdraws it. Rejecting or retiring takes a reason. A claim is never reopened, reworded or deleted. No manuscript, leaf, claim or remark is added under someone else's account or moved to another, and no remark is reworded.
 - **No two accounts share a number.** No change alters or frees one, and the number that's looked up for an account is its own. That every account gets one, and that the saved copy of its role is true, are checked on every save. That the screens show both, where no typed name can imitate them, is only tested.
+- **The evidence never changes off the record.** Once any claim is about a leaf, each change to its short name, collection, shelfmark, first or last words or photographs, and its removal, is saved with who made it, when, and any old and new text. No entry is made up, altered or removed, and each step of a claim notes its place among them. Listing them on the leaf's screen, and in order in a claim's Record, is only tested. What changed before this record was kept isn't known.
 - **A scholar only changes what's theirs,** even by deleting a manuscript. Only an editor changes the name, collection or shelfmark of a leaf that has claims.
 
 ## What's checked as it runs
 The rules about saved data are also tested on every save, and a change that broke one would be refused. When a release with new invariants starts, all the saved rows are tested for conflicting claims, and for missing leaves and manuscripts. The other rules are only about changes. So duplicates that an earlier release saved stay, and so do retirements that it let through.
 
 ## What's only tested
-Apart from what's named above: editors who act at the same moment, crashes and lost replies, that the other valid requests succeed, who may read what, and that only editors can learn an email address. So is all that the page draws, including the shuffling of runs, and so are signing in, managing people, the spreadsheets, and removing locations from photographs. The placing code, the chains, the rulings and the listing of leaves are also compared with slow models, and a script runs the built server with 800 leaves and 200 open claims that clash at almost every leaf.
+Apart from what's named above: editors who act at the same moment, crashes and lost replies, that the other valid requests succeed, who may read what, and that only editors can learn an email address. So is all that the page draws, including the shuffling of runs, and so are signing in, managing people, the spreadsheets, and removing locations from photographs. The placing code, the chains, the rulings, the records and the listing of leaves are also compared with slow models, and a script runs the built server with 800 leaves and 200 open claims that clash at almost every leaf.
 
 ## Finding your way
 - share/ is the reasoning, which the server and the page both use. Read link, placing, finding, retiring and runs.stet in that order.
@@ -55,4 +56,5 @@ For a hosting service, run `stet release --verify --target x86_64-linux-gnu` and
 - DATA is the folder that it saves in, which has to be on a disk that lasts. After the first start, set DATA_THERE=1, so that it won't start empty if that disk is missing. Back it up with `out/backup --from FOLDER --to NEW_FOLDER`, and never with cp.
 - ADMIN_EMAIL and ADMIN_PASSWORD add an admin. Use an address that's yours, since its mail can reset the password, and that hasn't already joined. If no admin can sign in, a new address adds another.
 - SMTP is the mail relay's HOST:PORT, and SMTP_LOGIN is user:password@HOST if it needs a login. MAIL_FROM is the sender's address, and SITE_URL is where a mail's links lead.
+- A release from before accounts had numbers won't start on data that this one has opened, so take a backup first.
 - Photographs are kept in DATA too. src/state.stet limits them to 4 GB for each person, and 40 GB in all.

@@ -133,7 +133,7 @@ pub fn records_changes_to_leaves(before: State, after: State) -> Bool {
   })
 }
 
-fn leaves_nothing_out(changes: [Change], was: Leaf, now: Leaf) -> Bool {
+pub fn leaves_nothing_out(changes: [Change], was: Leaf, now: Leaf) -> Bool {
   LeafField.all.all(field => {
     (old_text, new_text) = (text_of(was, field), text_of(now, field))
     old_text == new_text or changes.has(:reworded(field, old_text, new_text))
@@ -164,7 +164,7 @@ pub fn places_steps_among_revisions(before: State, after: State) -> Bool {
     })
 }
 
-fn has_happened(change: Change, was: Leaf, now: Leaf) -> Bool {
+pub fn has_happened(change: Change, was: Leaf, now: Leaf) -> Bool {
   match change {
     :reworded(field, old_text, new_text) =>
       old_text != new_text and old_text == text_of(was, field) and new_text == text_of(now, field)

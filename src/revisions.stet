@@ -5,6 +5,7 @@ import ../share/terms { LeafField }
 import ./access
 import ./account
 import ./account { Byline }
+import ./integrity
 import ./records { Leaf, Revision }
 import ./state { State }
 
@@ -34,8 +35,11 @@ pub fn save_leaf(edit db: State, tx: Tx, id: LeafId, leaf: Leaf) {
   db.leaves.put(id, leaf)
 }
 
-// This shares nothing with the rules in integrity.stet, since one slip would then fool both.
+// This calls nothing that the rules in integrity.stet do, since one slip would then fool both.
 fn changes_between(was: Leaf, now: Leaf) -> List<Change> {
+  claim if not was.is_removed { integrity.leaves_nothing_out(result, was, now) }
+  claim every change in result { integrity.has_happened(change, was, now) }
+
   (before, after) = (was.details, now.details)
   rewording(:short_name, before.name, after.name)
     + rewording(:collection, before.collection, after.collection)
