@@ -67,6 +67,16 @@ def check_race():
     assert tally == {"leaves": 2 * HALF, "runs": 1, "loose": 0, "missing": missing}, tally
 
 
+def check_record():
+    """Nothing limits how often a leaf is changed, and its claims' Records list every change."""
+    was = call("leaves/get", id=3)["details"]
+    for i in range(1_000):
+        now = was | {"first_words": f"{i:é<300}", "last_words": f"{i:é>300}"}
+        was = call("leaves/update", id=3, change={"was": was, "now": now})
+    assert len(call("leaves/get", id=3)["record"]) == 2_000
+    assert len(call("claims/get", id=2)["record"]) == 2 + 2_000
+
+
 def chunk(kind, data):
     return struct.pack(">I", len(data)) + kind + data + struct.pack(">I", zlib.crc32(kind + data))
 
@@ -95,7 +105,8 @@ def check_photograph():
 
 def main():
     with running():
-        for step in [build_two_runs, check_overlap, check_queue, check_race, check_photograph]:
+        checks = [check_overlap, check_queue, check_race, check_record, check_photograph]
+        for step in [build_two_runs] + checks:
             start = time.monotonic()
             step()
             print(f"{step.__name__}: {time.monotonic() - start:.2f} s")

@@ -28,6 +28,21 @@ def check_rulings():
         assert (ruling["status"], ruling.get("in_favor_of")) == (status, successor), ruling
 
 
+def check_record():
+    """#1 was accepted before changes were recorded, and is retired between two of them."""
+
+    def reword(words):
+        was = call("leaves/get", id=1)["details"]
+        call("leaves/update", id=1, change={"was": was, "now": was | {"last_words": words}})
+
+    reword("cera")
+    assert call("rulings/retire", id=1, reason="A misreading.") is None
+    reword("sicut cera")
+    record = call("claims/get", id=1)["record"]
+    steps = [line["step"]["status"] if "step" in line else "change" for line in record]
+    assert steps == ["open", "accepted", "change", "retired", "change"], record
+
+
 def main():
     os.mkdir("data", 0o700)
     zipfile.ZipFile(pathlib.Path(__file__).with_suffix(".zip")).extractall("data")
@@ -35,6 +50,8 @@ def main():
         with running():
             check_numbers()
             check_rulings()
+    with running():
+        check_record()
 
 
 main()
