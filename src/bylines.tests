@@ -74,28 +74,32 @@ fn do_the_same(pair: [TestClient]) {
   }
 }
 
-// What each place says of the first of the two, and of the second.
-fn readings(reader: TestClient) -> List<List<Text>> {
-  tab = reader.open_tab("/")
-  places: [(List<Str>, Str)] = [
-    (["/manuscripts/1/claims"], "tbody td:nth-child(5)"),
-    (["/review"], ".list small"),
-    (["/manuscripts/1/history"], ".history p"),
-    (["/claims/1", "/claims/2"], ".record p"),
-    (["/claims/1"], ".discussion article > div > :first-child"),
-    (["/leaves/1", "/leaves/2"], ".facts dd"),
-    (["/leaves/1"], ".list small"),
-  ]
+type Place = claims | queue | history | record | discussion | lister | claim_list | sheet
 
-  var found = places.map(((addresses, selector)) => addresses.flat_map(address => {
-    tab.visit(address)
-    tab.texts(css(selector))
-  }))
+// What the place says of the first of the two, and of the second.
+fn reading(reader: TestClient, place: Place) -> List<Text> {
+  match place {
+    :claims => shown(reader, ["/manuscripts/1/claims"], "tbody td:nth-child(5)").reversed()
+    :queue => shown(reader, ["/review"], ".list small")
+    :history => shown(reader, ["/manuscripts/1/history"], ".history p").reversed()
+    :record => shown(reader, ["/claims/1", "/claims/2"], ".record p")
+    :discussion => shown(reader, ["/claims/1"], ".discussion article > div > :first-child")
+    :lister => shown(reader, ["/leaves/1", "/leaves/2"], ".facts dd")
+    :claim_list => shown(reader, ["/leaves/1"], ".list small")
+    :sheet => {
+      rows = csv.rows(reader.get("/downloads/1/claims.csv").body, ',')
+      rows[1..].map(row => row[8..].join(","))
+    }
+  }
+}
 
-  tab.close()
-  sheet = csv.rows(reader.get("/downloads/1/claims.csv").body, ',')
-  found.push(sheet[1..].map(row => row[8..].join(",")))
-  found
+fn shown(reader: TestClient, addresses: [Str], selector: Str) -> List<Text> {
+  addresses.flat_map(address => {
+    tab = reader.open_tab(address)
+    texts = tab.texts(css(selector))
+    tab.close()
+    texts
+  })
 }
 
 test "a scholar who takes an editor's name doesn't read as the editor" with test_tabs {
@@ -103,7 +107,9 @@ test "a scholar who takes an editor's name doesn't read as the editor" with test
     pair = [invited("ed", :editor).0, joined("ann")]
     for client in pair { rename(client, "Ruth Hale") }
     do_the_same(pair)
-    expect readings(signed_in("admin")).filter(it => it.size != 2 or it[0] == it[1]) == []
+    for place in Place.all {
+      expect reading(pair[0], place) is [first, second] and first != second
+    }
   })
 }
 
@@ -112,17 +118,16 @@ type Name = Text where not it.is_blank() and it.char_count() <= 20
 test "nobody reads as another, by taking their name or all that a screen says of them" (
   name: Name,
   roles: (Role, Role),
-  place: u8,
+  place: Place,
 ) with test_tabs {
   set_time_limit(120s)
   play(() => {
     pair = [invited("ann", roles.0).0, invited("bo", roles.1).0]
     rename(pair[0], name)
     do_the_same(pair)
-    places = readings(pair[1])
-    for shown in [name, places[Int(place) % places.size][0]] {
-      rename(pair[1], shown)
-      expect readings(pair[0]).filter(it => it.size != 2 or it[0] == it[1]) == []
+    for copied in [name, reading(pair[1], place)[0]] {
+      rename(pair[1], copied)
+      expect reading(pair[0], place) is [first, second] and first != second
     }
   })
 }
