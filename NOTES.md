@@ -6,11 +6,11 @@ There are none.
 ## Rules that always hold
 
 ### The order of the leaves
-1. Accepted claims never put two leaves in one position, or one leaf in two.
+1. Some book always obeys all of a manuscript's accepted claims, both the distances and those that say "somewhere after". So they never put two leaves in one position, or one leaf in two.
 2. A contradiction names the accepted claims behind it, and those really do rule the new claim out. Each belongs to a set of named claims that rules it out, and wouldn't without that one.
 3. Two conflicting claims can't both be accepted, even at the same moment.
 4. Leaves are only drawn in one run if the accepted claims fix the distance between them.
-5. Unconnected runs are never shown in a definite order. They have no numbers and no common scale, and are shuffled at each visit.
+5. One piece, which is a run or a loose leaf, is only shown as preceding another if every book that the accepted claims allow has it so. Pieces have no numbers and no common scale, and wherever their order is open they're shuffled at each visit.
 6. A leaf is known by its collection and shelfmark. Nobody can list one again, under one manuscript or two, or edit one into another, just by changing case, spacing or invisible marks. Shelfmarks whose numbers differ, as written in digits, are never taken for one leaf.
 
 ### The record
@@ -42,10 +42,13 @@ There are none.
 - An editor may retire more of the named claims than it takes, since several may be wrong. So in the sample, #15 can replace #6, #7 or both.
 - Rejecting or retiring a claim takes a reason.
 - A claim that already follows from the accepted ones can be accepted too, and keeps the run together if they're retired.
-- Where several chains of accepted claims lead to the same clash, a shortest one is named. If a smaller part of that chain rules the new claim out, the part is named and drawn in its place, and if several do, each is. If the editor ticks one of its claims to retire, the next chain is shown.
+- Where accepted distances alone rule out a new distance, and several chains of them lead to the same clash, a shortest one is named. If a smaller part of that chain rules the new claim out, the part is named and drawn in its place, and if several do, each is. If the editor ticks one of its claims to retire, the next chain is shown.
+- Any other contradiction names one set of accepted claims, with none to spare, and says why in a sentence. If the editor ticks one of them, the next set is shown.
+- A "somewhere after" claim already follows if no book could have it otherwise, and names one such set. A distance only already follows from distances, and only distances make a run.
+- A claim that's too tangled to test can be proposed, rejected or withdrawn, but not accepted, and nothing can be retired in its favor. The limit never stops a plain retirement, a screen or the server's start.
 - A sentence names at most eight claims. The claim's own screen lists them all.
 - The field for a claim's leaf offers at most 100. One whose name or shelfmark has been typed in full comes first.
-- A claim's leaves can be from 1 to 5,000 apart, where 1 is directly after.
+- A claim's leaves can be from 1 to 5,000 apart, where 1 is directly after. "Somewhere after" is one or more leaves later, with no upper limit, and the claims spreadsheet has "somewhere" for it.
 - A rejected, retired or withdrawn claim can be proposed again, as a new claim with a new number.
 - Claims are numbered across all manuscripts, so that "#12" is enough to cite one.
 - Collections, shelfmarks and leaves' short names are compared without regard to case or spacing. Spaces of any kind, even those with no width, don't count anywhere, except that spacing between two digits, of any script, keeps two numbers apart. Invisible marks, such as a soft hyphen or a direction mark, never count, even between digits. They're the characters that Unicode calls default ignorable. Turkish ı and İ count as i, since their other cases are I and i. What was typed is what's shown.
@@ -57,6 +60,7 @@ There are none.
 - A leaf can't be removed while an open or accepted claim is about it. A removed leaf loses its photographs, and can still be read, but not changed.
 - A manuscript can only be deleted if it has no leaves listed, and no claim has been made about it. Its removed leaves go with it, so it takes an editor if any of those are other people's.
 - Each side of a leaf can have one JPEG or PNG of up to 12 MB, from whoever may edit the leaf. Its location and other notes are removed, apart from which way up it is.
+- The Runs screen names a piece at a gap if the claims lead forward from the leaf before the gap to the piece's first leaf, and from its last to the leaf after. Each piece links to the accepted "somewhere after" claims about its leaves.
 - The table and the spreadsheet of leaves give each one's run, but are never in order of run.
 - Escape, or a click outside a dialog, asks before it discards what's been typed there. Cancel and Close don't ask.
 - The sample is invented, and is put in the name of the editor who loads it.
