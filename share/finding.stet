@@ -1,4 +1,4 @@
-// Tests a claim against the accepted ones, and names those that are behind the answer.
+// Tests a distance against the accepted distances, and names those that are behind the answer.
 import ./link {
   Binding, ClaimId, LeafId, Link, fits_with, is_a_book, is_possible, obeys, obeys_all,
 }
@@ -22,6 +22,7 @@ pub type Finding =
   | contradicts(Conflict)
 
 pub fn examine(placing: Placing, link: Link) -> Finding {
+  require link.is_distance()
   claim (result is :contradicts(_)) == not placing.clashes(link).is_empty()
 
   // Otherwise the page could say that a run rests on one claim alone, when others hold it too.
@@ -66,6 +67,7 @@ pub fn examine(placing: Placing, link: Link) -> Finding {
 
 // Returns the chain that leads to one of the link's clashes.
 pub fn explain(placing: Placing, link: Link, clash: Clash) -> Contradiction {
+  require link.is_distance()
   claim is_behind(result.walk.links, placing, link)
 
   is_found = examine(placing, link) is :contradicts(conflict) and conflict.clashes.has(clash)
@@ -119,7 +121,7 @@ fn clashes_within_run(link: Link, placing: Placing, to_earlier: Paths) -> List<C
   proved require placing.is_real(link, :two_places)
   claim not result.is_empty() and every clash in result { placing.is_real(link, clash) }
 
-  shift = placing.place(link.earlier).offset + link.distance - placing.place(link.later).offset
+  shift = placing.place(link.earlier).offset + link.least() - placing.place(link.later).offset
   run = placing.run_of(link.earlier)
   var found = List<Clash>()
   for offset, occupant in run {
@@ -175,7 +177,7 @@ fn chain(
   to_earlier: Paths,
   to_later: Paths,
 ) -> Contradiction {
-  proved require placing.is_real(link, clash)
+  proved require link.is_distance() and placing.is_real(link, clash)
   proved require are_in_run(to_earlier.links, placing, link.earlier)
   proved require are_in_run(to_later.links, placing, link.later)
   claim is_behind(result.walk.links, placing, link)
@@ -228,6 +230,7 @@ pub spec fn Finding.rests_on(self, id: ClaimId) -> Bool {
 
 // Returns the accepted claims that the link contradicts, in order.
 pub fn objections(placing: Placing, link: Link) -> List<ClaimId> {
+  require link.is_distance()
   claim every id in result {
     any it in placing.links { it.id == id and touches(placing, link, it) }
   }

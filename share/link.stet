@@ -7,8 +7,23 @@ pub type ClaimId = Int
 // volumes.
 pub type Distance = Int where 1 <= it <= 5_000, "Enter a whole number from 1 to 5,000."
 
-// Says that `later` came `distance` leaves after `earlier`, where 1 is directly after.
-pub data Link { id: ClaimId, earlier: LeafId, later: LeafId, distance: Distance }
+// Says that `later` came `distance` leaves after `earlier`, where 1 is directly after. With no
+// distance, it says that `later` came somewhere after, and is called an order.
+pub data Link { id: ClaimId, earlier: LeafId, later: LeafId, distance: Distance? }
+
+pub fn Link.is_distance(self) -> Bool { @distance is not none }
+
+// The fewest leaves that `later` can be after `earlier`.
+pub fn Link.least(self) -> Distance { @distance else 1 }
+
+// The order that puts its two leaves the other way round.
+pub fn Link.reversed(self) -> Link {
+  Link { id: @id, earlier: @later, later: @earlier, distance: none }
+}
+
+pub spec fn are_distances(links: [Link]) -> Bool {
+  every link in links { link.is_distance() }
+}
 
 // One way that the book might have been bound, which gives each leaf its folio number. Nobody knows
 // the real one, so the proofs speak of every binding that there could be. The numbers are wide
@@ -18,9 +33,10 @@ pub type Binding = SpecMap<LeafId, i128>
 pub spec fn folio(binding: Binding, leaf: LeafId) -> Int { binding.get(leaf) else i128(leaf) }
 
 pub spec fn obeys(binding: Binding, link: Link) -> Bool {
-  binding.has(link.earlier)
-    and binding.has(link.later)
-    and folio(binding, link.later) == folio(binding, link.earlier) + link.distance
+  binding.has(link.earlier) and binding.has(link.later) and match link.distance {
+    some(distance) => folio(binding, link.later) == folio(binding, link.earlier) + distance
+    none => folio(binding, link.later) > folio(binding, link.earlier)
+  }
 }
 
 pub spec fn obeys_all(binding: Binding, links: [Link]) -> Bool {

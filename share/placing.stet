@@ -1,7 +1,8 @@
-// Works out where each leaf goes, from the accepted claims. The server and the page both use this.
+// Works out where each leaf goes, from the accepted distances. The server and the page both use
+// this.
 import ./link {
-  Binding, ClaimId, LeafId, Link, could_all_be_true, fits_with, folio, is_a_book, is_possible,
-  obeys, obeys_all,
+  Binding, ClaimId, LeafId, Link, are_distances, could_all_be_true, fits_with, folio, is_a_book,
+  is_possible, obeys, obeys_all,
 }
 
 // A run is a group of leaves whose distances from each other are known. It goes by one of its
@@ -28,10 +29,11 @@ pub type Placing { pub readonly links: List<Link> = [], places: Map<LeafId, Plac
   claim every _, place in @places { @places.has(place.run) }
 
 spec fn agrees(places: Map<LeafId, Place>, link: Link) -> Bool {
-  places.get(link.earlier) is some(earlier)
+  link.is_distance()
+    and places.get(link.earlier) is some(earlier)
     and places.get(link.later) is some(later)
     and later.run == earlier.run
-    and later.offset == earlier.offset + link.distance
+    and later.offset == earlier.offset + link.least()
 }
 
 spec fn is_forced(places: Map<LeafId, Place>, binding: Binding) -> Bool {
@@ -70,6 +72,7 @@ fn far_apart(place: Place) -> i128 {
 
 // Returns none if the links contradict each other.
 pub fn Placing.of(links: [Link]) -> Placing? {
+  proved require are_distances(links)
   claim if result is some(placing) { placing.links == links }
   claim (result is not none) == could_all_be_true(links)
 
@@ -100,6 +103,7 @@ pub fn Placing.without(self, retired: [ClaimId]) -> Placing {
 }
 
 pub fn Placing.fits(self, link: Link) -> Bool {
+  require link.is_distance()
   claim result == fits_with(@links, link)
   claim result == @clashes(link).is_empty()
 
@@ -116,6 +120,7 @@ pub fn Placing.place(self, leaf: LeafId) -> Place {
 
 // Returns false if the link contradicts the others.
 pub fn Placing.add(edit self, link: Link) -> Bool {
+  require link.is_distance()
   claim if result { @links == (old @links) + [link] } else { identical(self, old self) }
   claim result == (old self).clashes(link).is_empty()
   claim if not result {
@@ -131,7 +136,7 @@ pub fn Placing.add(edit self, link: Link) -> Bool {
   (earlier, later) = (@place(link.earlier), @place(link.later))
   @places[link.earlier] = earlier
   @places[link.later] = later
-  move_run(edit @places, later.run, earlier.run, earlier.offset + link.distance - later.offset)
+  move_run(edit @places, later.run, earlier.run, earlier.offset + link.least() - later.offset)
   @links.push(link)
   true
 }
@@ -156,13 +161,14 @@ fn move_run(edit places: Map<LeafId, Place>, run: LeafId, into: LeafId, shift: I
 
 // Returns all that stands in the link's way. Within one run, that's just :two_places.
 pub fn Placing.clashes(self, link: Link) -> List<Clash> {
+  require link.is_distance()
   claim every clash in result { @is_real(link, clash) }
   claim if result.is_empty() {
     every clash: Clash { not @is_real(link, clash) }
   }
 
   (earlier, later) = (@place(link.earlier), @place(link.later))
-  shift = earlier.offset + link.distance - later.offset
+  shift = earlier.offset + link.least() - later.offset
   if earlier.run == later.run {
     return if shift == 0 { [] } else { [:two_places] }
   }
@@ -186,12 +192,12 @@ pub fn Placing.clashes(self, link: Link) -> List<Clash> {
 pub spec fn Placing.is_real(self, link: Link, clash: Clash) -> Bool {
   (earlier, later) = (@place(link.earlier), @place(link.later))
   match clash {
-    :two_places => earlier.run == later.run and later.offset - earlier.offset != link.distance
+    :two_places => earlier.run == later.run and later.offset - earlier.offset != link.least()
     :one_place(occupant, newcomer) => occupant != newcomer
       and @place(occupant).run == earlier.run
       and @place(newcomer).run == later.run
       and @place(occupant).offset - earlier.offset
-        == link.distance + @place(newcomer).offset - later.offset
+        == link.least() + @place(newcomer).offset - later.offset
   }
 }
 

@@ -29,7 +29,7 @@ pub fn placed(rows: [(LeafId, LeafId, Distance)]) -> Placing {
 // and returns how far each leaf is from each other. It's none if the links are contradictory.
 pub fn deduce(links: [Link]) -> Map<(LeafId, LeafId), Int>? {
   var known = Map<(LeafId, LeafId), Int>(), news = List<(LeafId, LeafId, Int)>()
-  for link in links { news.push((link.earlier, link.later, link.distance)) }
+  for link in links { news.push((link.earlier, link.later, link.least())) }
   while news.pop() is some((from, to, distance)) {
     if (from == to) != (distance == 0) { return none }
     if known.get((from, to)) is some(found) {

@@ -28,12 +28,13 @@ pub fn Walk.new(start: LeafId) -> Walk {
 
 // Goes to the link's other leaf, whether that's forward or back.
 pub fn Walk.follow(edit self, link: Link) {
+  require link.is_distance()
   require @end.leaf == link.earlier or @end.leaf == link.later
 
   @end = if @end.leaf == link.earlier {
-    Spot { leaf: link.later, offset: @end.offset + link.distance }
+    Spot { leaf: link.later, offset: @end.offset + link.least() }
   } else {
-    Spot { leaf: link.earlier, offset: @end.offset - link.distance }
+    Spot { leaf: link.earlier, offset: @end.offset - link.least() }
   }
 
   @links.push(link)

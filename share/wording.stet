@@ -1,9 +1,12 @@
 // Phrases that the server and the page both use.
-import ./link { ClaimId }
+import ./link { ClaimId, Distance }
 
-pub fn sentence(later: Str, distance: Int, earlier: Str) -> Text {
-  "{later} comes {relation(distance)} {earlier}"
+pub fn sentence(later: Str, distance: Distance?, earlier: Str) -> Text {
+  how_far = if distance is some(leaves) { relation(leaves) } else { "somewhere after" }
+  "{later} comes {how_far} {earlier}"
 }
+
+expect sentence("Litany", none, "Sale leaf") == "Litany comes somewhere after Sale leaf"
 
 pub table relation(offset: Int) -> Text {
   1    => "directly after"

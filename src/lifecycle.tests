@@ -111,7 +111,7 @@ test "claims are decided just as a plain list of them would be" (steps: Steps) w
     var rows = List<Row>()
     for step in [Step.accept, :accept, :accept] + steps {
       link = any_link(rows.size + 1)
-      expect propose(ann, link.earlier, link.later, link.distance) == link.id
+      expect propose(ann, link.earlier, link.later, link.least()) == link.id
       rows.push(Row { link })
 
       // It's mostly the newest claim that's decided, since the others soon have been.

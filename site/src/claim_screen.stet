@@ -29,10 +29,10 @@ view ClaimScreen(id: ClaimId) at "/claims/{id}" in Shell {
     if @page.may_withdraw { <WithdrawButton id={id}/> }
     if @page.may_rule and @line.status is :accepted { <RetireButton id={id}/> }
     if @line.status is not (:open | :accepted) {
-      Link { earlier, later, distance, .. } = @line.link
+      Link { earlier, later, .. } = @line.link
       <a
         class="button"
-        href="/manuscripts/{@page.bench.id}/new-claim?earlier={earlier}&later={later}&distance={distance}"
+        href="/manuscripts/{@page.bench.id}/new-claim?earlier={earlier}&later={later}&distance={@line.link.least()}"
       >
         "Propose it again"
       </a>

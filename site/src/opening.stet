@@ -12,8 +12,12 @@ pub view Opening(desk: Desk, link: Link) {
   if has_anything(@earlier, :verso) or has_anything(@later, :recto) {
     <div class="opening">
       <FacingPage leaf={@earlier} side={:verso}/>
-      if link.distance > 1 {
-        <p class="between">"{(link.distance - 1).with_noun("leaf", "leaves")} between"</p>
+      match link.distance {
+        none => <p class="between">"Distance unknown"</p>
+        some(1) => {}
+        some(distance) => <p class="between">
+          "{(distance - 1).with_noun("leaf", "leaves")} between"
+        </p>
       }
       <FacingPage leaf={@later} side={:recto}/>
     </div>
