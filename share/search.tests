@@ -1,0 +1,76 @@
+import sim
+import ./book { bound_at, numbered, some_book_obeys, somewhere }
+import ./link { Distance }
+
+// Adds each link that fits, and returns the impasses of the rest.
+fn impasses(links: [Link]) -> List<Impasse> {
+  var book = Book {}, accepted = List<Link>(), found = List<Impasse>()
+  for link in links {
+    var effort = Effort {}
+    match fit(book, accepted, link, edit effort) {
+      :found(layout) => {
+        book = layout.book()
+        accepted.push(link)
+        expect book.bears_out(accepted)
+      }
+      :stuck(impasse) => found.push(impasse)
+    }
+  }
+
+  found
+}
+
+test "two leaves that are joined don't fit in two gaps of one, but can interleave with them" {
+  y_after_x = each(1, 2)
+  links = numbered([(1, 2, 2), (2, 3, 2), (4, 5, y_after_x), (1, 4, somewhere), (5, 3, somewhere)])
+  expect impasses(links).map(it => it.links) == if y_after_x == 1 { [Set.of(links)] } else { [] }
+}
+
+// Leaves 1 and 2 are some way apart, and most of the others lie between them. So these often run
+// out of room, which links that are drawn evenly seldom do.
+pub fn any_tight_links() -> List<Link> {
+  leaf_count = 4 + Sim.below(4)
+  var rows: List<(LeafId, LeafId, Distance?)> = [(1, 2, Distance.of(leaf_count - 2 + Sim.below(3)))]
+  for leaf in 3..=leaf_count {
+    if Sim.below(6) > 0 { rows.push((1, leaf, somewhere)) }
+    if Sim.below(6) > 0 { rows.push((leaf, 2, somewhere)) }
+  }
+
+  for _ in 0..2 + Sim.below(6) {
+    earlier = Sim.below(leaf_count)
+    later = (earlier + 1 + Sim.below(leaf_count - 1)) % leaf_count
+    rows.push((earlier + 1, later + 1, Distance.of(Sim.below(4))))
+  }
+
+  numbered(List.filled_by(rows.size, _ => rows.swap_remove(Sim.below(rows.size))))
+}
+
+test "it finds a book just when the model does" (_seed: u8) {
+  var book = Book {}, accepted = List<Link>()
+  for link in any_tight_links() {
+    var effort = Effort {}
+    match fit(book, accepted, link, edit effort) {
+      :found(layout) => {
+        book = layout.book()
+        accepted.push(link)
+        expect book.bears_out(accepted) and some_book_obeys(accepted)
+      }
+      :stuck(impasse) => {
+        expect impasse.links.all(it => it == link or accepted.has(it))
+        expect not some_book_obeys(impasse.links.keys())
+      }
+    }
+  }
+}
+
+test "a book's folios stay small, however often its leaves are moved" {
+  var book = bound_at([0, 5_000, 1, 5_001])
+  distances = numbered([(1, 2, 5_000), (3, 4, 5_000)])
+  for i in 0..200 {
+    var effort = Effort {}
+    link = Link { id: 3, earlier: 2 + 2 * (i % 2), later: 3 - 2 * (i % 2), distance: none }
+    :found(layout) = fit(book, distances, link, edit effort) else never
+    book = layout.book()
+    expect book.folios.all((_, folio) => 1 <= folio <= 10_002)
+  }
+}
