@@ -6,7 +6,8 @@ import ./book { Book }
 import ./effort { Effort }
 import ./graph { Graph, Node, push_on, reach }
 import ./impasse { Impasse }
-import ./link { LeafId, Link }
+import ./link { Link }
+import ./room
 
 pub type Answer = found(Layout) | stuck(Impasse)
 
@@ -85,10 +86,26 @@ const guess_id = -1
 // Adds the link, and then parts the leaves that collide, a pair at a time. Returns none once the
 // folios are a book.
 fn Search.settle(edit self, link: Link, edit effort: Effort) -> Impasse? {
-  var choices = List<Choice>(), start = copy @folios
-  var stuck = @impose(link, edit effort)
+  start = copy @folios
+  if @impose(link, edit effort) is some(circle) { return circle }
+
+  // The room is counted in one run before any guess, and in one more each time that guessing fails.
+  unguessed = copy @knot
+  var anchors = anchors_in(unguessed), should_count = true
+  var choices = List<Choice>(), stuck: Impasse? = none
   loop {
     effort.spend(2 * @folios.size)
+    if replace(edit should_count, false) and anchors.pop() is some(anchor) {
+      match room.count(unguessed, anchor, edit effort) {
+        :crowded(impasse) => return impasse
+        :seated(folios) => {
+          @folios = folios
+          return none
+        }
+        :unsettled => {}
+      }
+    }
+
     impasse = stuck.take() else {
       guess = try @next_guess(start)
       choices.push(Choice { guess, folios_before: @folios })
@@ -104,12 +121,26 @@ fn Search.settle(edit self, link: Link, edit effort: Effort) -> Impasse? {
       stuck = impasse
     } else if refuted is some(other) {
       stuck = Impasse.either_way(guess, impasse, other)
+      should_count = true
     } else {
       @folios = folios_before
       choices.push(Choice { guess: guess.reversed(), folios_before: [], refuted: impasse })
       stuck = @impose(guess.reversed(), edit effort)
     }
   }
+}
+
+// Returns one leaf of each run that may have a gap. The last is the nearest to the new link.
+fn anchors_in(knot: Graph) -> List<Node> {
+  runs = knot.ahead.map(arrows => arrows.filter(it => knot.links[it.link].is_distance()))
+  var anchors = List<Node>(), is_counted = List.filled(runs.size, false)
+  for node, arrows in runs {
+    if is_counted[node] or not arrows.any(it => it.least.abs() > 1) { continue }
+    anchors.push(node)
+    for other in reach(runs, node) { is_counted[other] = true }
+  }
+
+  anchors.reversed()
 }
 
 // Adds the link, and moves leaves later until it holds. The other links all held, so if this goes

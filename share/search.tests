@@ -1,6 +1,6 @@
 import sim
 import ./book { bound_at, numbered, some_book_obeys, somewhere }
-import ./link { Distance }
+import ./link { Distance, LeafId }
 
 // Adds each link that fits, and returns the impasses of the rest.
 fn impasses(links: [Link]) -> List<Impasse> {
@@ -73,4 +73,24 @@ test "a book's folios stay small, however often its leaves are moved" {
     book = layout.book()
     expect book.folios.all((_, folio) => 1 <= folio <= 10_002)
   }
+}
+
+// Leaf 2 is `distance` after leaf 1, and the next `count` leaves are somewhere between them.
+pub fn filled_gap(distance: Distance, count: Int) -> List<(LeafId, LeafId, Distance?)> {
+  var rows: List<(LeafId, LeafId, Distance?)> = [(1, 2, distance)]
+  for leaf in 3..3 + count { rows.extend([(1, leaf, somewhere), (leaf, 2, somewhere)]) }
+  rows
+}
+
+test "forty loose leaves fit in a gap of forty, and one more is seen not to" {
+  [impasse] = impasses(numbered(filled_gap(41, 41))) else never
+  expect impasse.why is :crowd(leaves, 40) and leaves.size == 41
+}
+
+test "the room in a gap is counted even if other runs are nearer to the new link" {
+  // Leaves 50 and 51 are a run with a gap, and the last link squeezes that into the other gap.
+  var rows = filled_gap(31, 29)
+  rows.extend([(50, 51, 2), (1, 50, somewhere), (52, 2, 1), (51, 52, somewhere)])
+  [impasse] = impasses(numbered(rows)) else never
+  expect impasse.why is :crowd(_, 30)
 }
