@@ -1,0 +1,172 @@
+// A manuscript's accepted claims of both kinds, and the test of a new claim against them.
+import ./book { Book }
+import ./effort { Effort }
+import ./finding
+import ./finding { Finding, is_new, rule_out }
+import ./impasse { Impasse, Why }
+import ./link { ClaimId, Link, are_distances, fits_with, is_possible }
+import ./placing { Placing }
+import ./search
+
+// `placing` has the distances, and `orders` the rest. Each search starts from `book`.
+pub type Accepted {
+  pub readonly links: List<Link>,
+  pub readonly placing: Placing,
+  pub readonly orders: List<Link>,
+  book: Book,
+}
+  claim every link: Link {
+    @placing.links.has(link) == (@links.has(link) and link.is_distance())
+      and @orders.has(link) == (@links.has(link) and not link.is_distance())
+  }
+
+// If any of the links is an order, `saved` has to bear them all out.
+pub fn Accepted.new(links: [Link], saved: Book) -> Accepted {
+  claim result.links == links
+
+  placing = Placing.of(links.filter(link => link.is_distance()))
+    else panic("accepted claims never contradict each other")
+  orders = links.filter(link => not link.is_distance())
+  Accepted {
+    links,
+    placing,
+    orders,
+    book: if orders.is_empty() { end_to_end(placing) } else { saved },
+  }
+}
+
+// A book in which each run has a stretch to itself.
+fn end_to_end(placing: Placing) -> Book {
+  stretch = 2 * placing.links.sum(link => Int(link.least())) + 1
+  var book = Book {}
+  for link in placing.links {
+    for leaf in [link.earlier, link.later] {
+      place = placing.place(leaf)
+      book.folios[leaf] = place.run * stretch + place.offset
+    }
+  }
+
+  book
+}
+
+// What would be left if these claims were retired.
+pub fn Accepted.without(self, retired: [ClaimId]) -> Accepted {
+  claim every link: Link {
+    result.links.has(link) == (@links.has(link) and not retired.has(link.id))
+  }
+
+  Accepted {
+    links: @links.filter(link => not retired.has(link.id)),
+    placing: @placing.without(retired),
+    orders: @orders.filter(link => not retired.has(link.id)),
+    book: @book,
+  }
+}
+
+// ## Testing a claim
+
+pub type Outcome =
+  // It's a distance that fits, or that the distances alone rule out.
+  | by_distances(Finding)
+  // It's an order that fits, in some books but not in all.
+  | fits
+  // It's an order that no book could have otherwise, given these claims.
+  | follows(List<ClaimId>)
+  | contradicts(List<ClaimId>, Why)
+  | too_tangled
+
+pub fn Outcome.is_contradiction(self) -> Bool {
+  self is :contradicts(_, _) | :by_distances(:contradicts(_))
+}
+
+pub fn Outcome.is_acceptable(self) -> Bool { not @is_contradiction() and self is not :too_tangled }
+
+// If the claim is acceptable and there would be any orders, `book` bears them all out.
+pub data Trial { outcome: Outcome, book: Book? = none }
+
+pub fn Accepted.test(self, link: Link) -> Trial {
+  var effort = Effort {}
+  @test_with(link, edit effort)
+}
+
+fn Accepted.test_with(self, link: Link, edit effort: Effort) -> Trial {
+  if not link.is_distance() {
+    return @test_order(link, edit effort) catch _ { Trial { outcome: :too_tangled } }
+  }
+
+  found = finding.examine(@placing, link)
+  if @orders.is_empty() or found is :contradicts(_) {
+    return Trial { outcome: :by_distances(found) }
+  }
+
+  @make_room(link, :by_distances(found), edit effort) catch _ { Trial { outcome: :too_tangled } }
+}
+
+// The book is an example of the order or of its reverse, so only the other has to be looked for.
+fn Accepted.test_order(self, order: Link, edit effort: Effort) -> Trial {
+  if @book.follows(order)
+      and search.fit(@book, @links, order.reversed(), edit effort) is :stuck(impasse) {
+    (behind, _) = @blame(impasse, order.reversed(), edit effort)
+    return @make_room(order, :follows(behind), edit effort)
+  }
+
+  @make_room(order, :fits, edit effort)
+}
+
+// Gives `outcome` if it finds a book that obeys the link too, and otherwise a contradiction.
+fn Accepted.make_room(self, link: Link, take outcome: Outcome, edit effort: Effort) -> Trial {
+  effort.spend(steps_to_check * @links.size)
+  book = if @book.follows(link) {
+    @book
+  } else {
+    match search.fit(@book, @links, link, edit effort) {
+      :found(layout) => layout.book()
+      :stuck(impasse) => {
+        (behind, why) = @blame(impasse, link, edit effort)
+        return Trial { outcome: :contradicts(behind, why) }
+      }
+    }
+  }
+
+  if not (book.bears_out(@links) and book.follows(link)) { panic("a search only finds true books") }
+  Trial { outcome, book }
+}
+
+// Making a book and checking it are about this many looks at each link.
+const steps_to_check = 8
+
+// Returns accepted claims that rule the link out, and wouldn't without any one of them.
+fn Accepted.blame(
+  self,
+  take impasse: Impasse,
+  link: Link,
+  edit effort: Effort,
+) -> (List<ClaimId>, Why) {
+  var least = impasse
+  for spared in least.links.keys() {
+    // Without any one of its links, a circle is a mere chain. The distances are known to agree, and
+    // an order in a chain can always be met, so there's no need to try each.
+    if least.why is :circle(_, _, _) { break }
+    if spared == link or not least.links.has(spared) { continue }
+    rest = least.links.keys().filter(it => it != spared and it != link)
+    if search.fit(@book, rest, link, edit effort) is :stuck(smaller) { least = smaller }
+  }
+
+  named = Set.of(@links.filter(it => least.links.has(it)))
+  if not least.links.all(it => it == link or named.has(it)) { panic("no guess is blamed") }
+  (named.map(it => it.id).sorted(), least.why)
+}
+
+// Returns the accepted claims that are behind the outcome for claim `own`, in order.
+pub fn Outcome.named_claims(self, own: ClaimId) -> List<ClaimId> {
+  match self {
+    :by_distances(found) => found.named_claims(own)
+    :follows(behind) | :contradicts(behind, _) => behind
+    :fits | :too_tangled => []
+  }
+}
+
+// Returns the accepted claims that claim `own` contradicts, in order.
+pub fn Outcome.objections(self, own: ClaimId) -> List<ClaimId> {
+  if @is_contradiction() { @named_claims(own) } else { [] }
+}

@@ -1,0 +1,98 @@
+import sim
+import ./book { numbered, some_book_obeys, somewhere }
+import ./link { Distance, LeafId }
+import ./search { any_tight_links, filled_gap }
+
+// Returns the claims with this one too, or none if it isn't acceptable.
+pub fn plus(accepted: Accepted, link: Link) -> Accepted? {
+  Trial { outcome, book } = accepted.test(link)
+  if not outcome.is_acceptable() { return none }
+  Accepted(accepted.links + [link], book else Book {})
+}
+
+pub fn accepting(rows: [(LeafId, LeafId, Distance?)]) -> Accepted {
+  var accepted = Accepted([], Book {})
+  for link in numbered(rows) {
+    accepted = plus(accepted, link) else panic("#{link.id} isn't acceptable")
+  }
+
+  accepted
+}
+
+fn trying(accepted: Accepted, earlier: LeafId, later: LeafId, distance: Distance?) -> Outcome {
+  accepted.test(Link { id: 0, earlier, later, distance }).outcome
+}
+
+// Whether the claims rule the link out, and wouldn't without any one of them.
+fn just_rule_out(named: [Link], link: Link) -> Bool {
+  not some_book_obeys(named + [link])
+    and named.all(spared => some_book_obeys(named.filter(it => it != spared) + [link]))
+}
+
+test "each outcome is the model's, and no claim that's named is idle" (_seed: u8) {
+  set_time_limit(120s)
+  var accepted = accepting([])
+  for link in any_tight_links() {
+    outcome = accepted.test(link).outcome
+    named = accepted.links.filter(it => outcome.named_claims(link.id).has(it.id))
+    reverse = Link { ..link, earlier: link.later, later: link.earlier }
+    distances_agree = link.distance is none or some_book_obeys(accepted.placing.links + [link])
+    expect outcome.is_acceptable() == some_book_obeys(accepted.links + [link])
+    match outcome {
+      :by_distances(found) =>
+        expect link.distance is not none and (found is :contradicts(_)) != distances_agree
+      :fits => expect link.distance is none and some_book_obeys(accepted.links + [reverse])
+      :follows(_) => expect link.distance is none and just_rule_out(named, reverse)
+      :contradicts(_, _) => expect distances_agree and just_rule_out(named, link)
+      :too_tangled => expect false
+    }
+
+    accepted = plus(accepted, link) else accepted
+    if Sim.below(8) == 0 { accepted = accepted.without([1 + Sim.below(link.id)]) }
+  }
+}
+
+test "an order can follow from lack of room alone" {
+  // 3 and 4 are joined, so they only fit in the second gap, which is after 2.
+  accepted = accepting([(1, 2, 2), (2, 5, 3), (3, 4, 1), (1, 3, somewhere), (6, 7, 1)])
+  expect trying(accepted, 2, 3, somewhere) is :follows([1, 3, 4])
+}
+
+test "a distance doesn't follow from orders, even if they leave its leaf just one place" {
+  accepted = accepting(filled_gap(2, 1))
+  expect trying(accepted, 1, 3, 1) is :by_distances(:joins)
+}
+
+test "of two ways round a circle, the shorter is named" {
+  accepted = accepting([(1, 2, somewhere), (2, 3, somewhere), (3, 4, somewhere), (1, 4, somewhere)])
+  expect trying(accepted, 4, 1, each(somewhere, 7)) is :contradicts([4], _)
+}
+
+test "a gap that's overfilled by a hundred leaves names them all" {
+  accepted = accepting(filled_gap(100, 99) + [(1, 102, somewhere)])
+  expect trying(accepted, 102, 2, somewhere) is :contradicts(named, :crowd(_, 99))
+    and named.size == 200
+}
+
+// A run of `gaps` gaps of three, from leaf 1 on, with a pair of joined leaves in each. One more
+// pair, 201 and 202, comes after leaf 1. It can't come before the run's last leaf, though there are
+// enough positions, and only trying the pairs in every order shows that.
+pub fn paired_gaps(gaps: Int) -> List<(LeafId, LeafId, Distance?)> {
+  var rows = List<(LeafId, LeafId, Distance?)>()
+  for leaf in 1..=gaps { rows.push((leaf, leaf + 1, 4)) }
+  for pair in 1..=gaps {
+    first = gaps + 2 * pair
+    rows.extend([(first, first + 1, 1), (1, first, somewhere), (first + 1, gaps + 1, somewhere)])
+  }
+
+  rows + [(201, 202, 1), (1, 201, somewhere)]
+}
+
+test "past the limit a claim is too tangled, but others about the same leaves are still tested" {
+  expect trying(accepting(paired_gaps(3)), 202, 4, somewhere) is :contradicts(_, :collision(_))
+
+  accepted = accepting(paired_gaps(12))
+  expect trying(accepted, 202, 13, somewhere) is :too_tangled
+  expect trying(accepted, 14, 300, somewhere) is :fits
+  expect trying(accepted, 13, 14, somewhere).is_contradiction()
+}
