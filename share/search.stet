@@ -89,20 +89,23 @@ fn Search.settle(edit self, link: Link, edit effort: Effort) -> Impasse? {
   start = copy @folios
   if @impose(link, edit effort) is some(circle) { return circle }
 
-  // The room is counted in one run before any guess, and in one more each time that guessing fails.
-  unguessed = copy @knot
-  var anchors = anchors_in(unguessed), should_count = true
+  // The room is counted before any guess, and whenever one has had to be reversed. If that settles
+  // nothing, it's the next run's turn. A run's first count leaves the guesses out, so that a crowd
+  // isn't blamed on them if it would be there anyway.
+  (anchors, unguessed) = (anchors_in(@knot), copy @knot)
+  var turn = 0, should_count = true
   var choices = List<Choice>(), stuck: Impasse? = none
   loop {
     effort.spend(2 * @folios.size)
-    if replace(edit should_count, false) and anchors.pop() is some(anchor) {
-      match room.count(unguessed, anchor, edit effort) {
-        :crowded(impasse) => return impasse
+    if replace(edit should_count, false) and not anchors.is_empty() {
+      counted = if turn < anchors.size { unguessed } else { @knot }
+      match room.count(counted, anchors[turn % anchors.size], edit effort) {
+        :crowded(impasse) => stuck = impasse
         :seated(folios) => {
           @folios = folios
           return none
         }
-        :unsettled => {}
+        :unsettled => turn += 1
       }
     }
 
@@ -121,16 +124,16 @@ fn Search.settle(edit self, link: Link, edit effort: Effort) -> Impasse? {
       stuck = impasse
     } else if refuted is some(other) {
       stuck = Impasse.either_way(guess, impasse, other)
-      should_count = true
     } else {
       @folios = folios_before
       choices.push(Choice { guess: guess.reversed(), folios_before: [], refuted: impasse })
       stuck = @impose(guess.reversed(), edit effort)
+      should_count = stuck is none
     }
   }
 }
 
-// Returns one leaf of each run that may have a gap. The last is the nearest to the new link.
+// Returns one leaf of each run that may have a gap. The first is the nearest to the new link.
 fn anchors_in(knot: Graph) -> List<Node> {
   runs = knot.ahead.map(arrows => arrows.filter(it => knot.links[it.link].is_distance()))
   var anchors = List<Node>(), is_counted = List.filled(runs.size, false)
@@ -140,7 +143,7 @@ fn anchors_in(knot: Graph) -> List<Node> {
     for other in reach(runs, node) { is_counted[other] = true }
   }
 
-  anchors.reversed()
+  anchors
 }
 
 // Adds the link, and moves leaves later until it holds. The other links all held, so if this goes
