@@ -1,12 +1,13 @@
 // A manuscript's accepted claims of both kinds, and the test of a new claim against them.
 import ./book { Book }
-import ./effort { Effort }
+import ./effort { Allowance, Effort, limit }
 import ./finding
-import ./finding { Finding, is_new, rule_out }
+import ./finding { Finding, Verdict, is_new, rule_out }
 import ./impasse { Impasse, Why }
 import ./link { ClaimId, Link, are_distances, fits_with, is_possible }
 import ./placing { Placing }
 import ./search
+import ./wording
 
 // `placing` has the distances, and `orders` the rest. Each search starts from `book`.
 pub type Accepted {
@@ -157,6 +158,8 @@ fn Accepted.blame(
   (named.map(it => it.id).sorted(), least.why)
 }
 
+// ## What's said of a claim
+
 // Returns the accepted claims that are behind the outcome for claim `own`, in order.
 pub fn Outcome.named_claims(self, own: ClaimId) -> List<ClaimId> {
   match self {
@@ -169,4 +172,78 @@ pub fn Outcome.named_claims(self, own: ClaimId) -> List<ClaimId> {
 // Returns the accepted claims that claim `own` contradicts, in order.
 pub fn Outcome.objections(self, own: ClaimId) -> List<ClaimId> {
   if @is_contradiction() { @named_claims(own) } else { [] }
+}
+
+pub fn Outcome.verdict(self, own: ClaimId) -> Verdict {
+  claim result.is_contradiction == @is_contradiction()
+
+  match self {
+    :by_distances(found) => found.verdict(own)
+    :fits => Verdict { is_contradiction: false, text: "Fits the accepted claims" }
+    :follows(behind) => Verdict {
+      is_contradiction: false,
+      text: "Already follows from {wording.claim_numbers(behind)}",
+    }
+    :contradicts(behind, _) => Verdict {
+      is_contradiction: true,
+      text: "Contradicts {wording.claim_numbers(behind)}",
+    }
+    :too_tangled => unsettled("Too tangled to test")
+  }
+}
+
+fn unsettled(text: Str) -> Verdict { Verdict { is_contradiction: false, text, is_settled: false } }
+
+// The verdict on one claim of a list, which shares an allowance with the rest.
+pub fn Accepted.verdict(self, link: Link, edit allowance: Allowance) -> Verdict {
+  var effort = allowance.lend()
+  is_in_full = effort.left == limit
+  outcome = @test_with(link, edit effort).outcome
+  allowance.take_back(effort)
+  if outcome is :too_tangled and not is_in_full { return unsettled("Open it to test it") }
+  outcome.verdict(link.id)
+}
+
+// ## What else accepting a claim would rule out
+
+// The claims with this one too. `trial` is its test, and has to have found it acceptable.
+pub fn Accepted.plus(self, link: Link, trial: Trial) -> Accepted {
+  var placing = @placing, orders = @orders
+  if not link.is_distance() {
+    orders.push(link)
+  } else if not placing.add(link) {
+    panic("the claim was found to fit")
+  }
+
+  book = trial.book else end_to_end(placing)
+  Accepted { links: @links + [link], placing, orders, book }
+}
+
+pub data Rivals { ids: List<ClaimId> = [], are_all_tested: Bool = true }
+
+// Returns those of the open claims that fit these accepted ones, but not those that come `after`.
+pub fn Accepted.rivals(self, after: Accepted, open: [Link]) -> Rivals {
+  // This is worked out as a claim is typed, so it's allowed less than a list is.
+  var rivals = Rivals {}, allowance = Allowance { left: 3 * limit }
+  for link in open {
+    var effort = allowance.lend()
+    is_rival = (not after.has_room(link, edit effort) and @has_room(link, edit effort)) catch _ {
+      rivals.are_all_tested = false
+      false
+    }
+
+    allowance.take_back(effort)
+    if is_rival { rivals.ids.push(link.id) }
+  }
+
+  rivals
+}
+
+fn Accepted.has_room(self, link: Link, edit effort: Effort) -> Bool {
+  if link.is_distance() {
+    if not @placing.clashes(link).is_empty() { return false }
+    if @orders.is_empty() { return true }
+  }
+
+  @book.follows(link) or search.fit(@book, @links, link, edit effort) is :found(_)
 }

@@ -4,16 +4,15 @@ import ./link { Distance, LeafId }
 import ./search { any_tight_links, filled_gap }
 
 // Returns the claims with this one too, or none if it isn't acceptable.
-pub fn plus(accepted: Accepted, link: Link) -> Accepted? {
-  Trial { outcome, book } = accepted.test(link)
-  if not outcome.is_acceptable() { return none }
-  Accepted(accepted.links + [link], book else Book {})
+pub fn adding(accepted: Accepted, link: Link) -> Accepted? {
+  trial = accepted.test(link)
+  if trial.outcome.is_acceptable() { accepted.plus(link, trial) } else { none }
 }
 
 pub fn accepting(rows: [(LeafId, LeafId, Distance?)]) -> Accepted {
   var accepted = Accepted([], Book {})
   for link in numbered(rows) {
-    accepted = plus(accepted, link) else panic("#{link.id} isn't acceptable")
+    accepted = adding(accepted, link) else panic("#{link.id} isn't acceptable")
   }
 
   accepted
@@ -47,7 +46,7 @@ test "each outcome is the model's, and no claim that's named is idle" (_seed: u8
       :too_tangled => expect false
     }
 
-    accepted = plus(accepted, link) else accepted
+    accepted = adding(accepted, link) else accepted
     if Sim.below(8) == 0 { accepted = accepted.without([1 + Sim.below(link.id)]) }
   }
 }
@@ -95,4 +94,31 @@ test "past the limit a claim is too tangled, but others about the same leaves ar
   expect trying(accepted, 202, 13, somewhere) is :too_tangled
   expect trying(accepted, 14, 300, somewhere) is :fits
   expect trying(accepted, 13, 14, somewhere).is_contradiction()
+}
+
+test "a claim's rivals are the others that the model only rules out once it's accepted" (
+  _seed: u8,
+) {
+  set_time_limit(120s)
+  links = any_tight_links()
+  var before = accepting([])
+  for i, link in links {
+    after = adding(before, link) else continue
+    open = links[i + 1..min(i + 4, links.size)]
+    rivals = open.filter(
+      it => some_book_obeys(before.links + [it]) and not some_book_obeys(after.links + [it])
+    )
+    expect before.rivals(after, open) == Rivals { ids: rivals.map(it => it.id) }
+    before = after
+  }
+}
+
+test "a list that has used most of its allowance leaves hard claims untested, but not easy ones" {
+  accepted = accepting(paired_gaps(12))
+  [hard, easy] = numbered([(202, 13, somewhere), (202, 300, somewhere)]) else never
+  var allowance = Allowance { left: 10 * limit }
+  expect [hard, hard, easy].map(link => accepted.verdict(link, edit allowance).text)
+    == ["Too tangled to test", "Open it to test it", "Fits the accepted claims"]
+  expect accepted.rivals(adding(accepted, easy) else never, [hard])
+    == Rivals { are_all_tested: false }
 }

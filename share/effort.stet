@@ -12,3 +12,15 @@ pub fn Effort.spend(edit self, steps: Int) {
   @left -= steps
   if @left < 0 { fail TooTangled {} }
 }
+
+// Anyone may propose any number of tangled claims, so a screen that tests many has a limit for them
+// all. Each may take a tenth of what's left, so easy ones are still tested after many hard ones.
+pub data Allowance { left: Int = 100 * limit }
+
+pub fn Allowance.lend(edit self) -> Effort {
+  share = min(limit, @left / 10)
+  @left -= share
+  Effort { left: share }
+}
+
+pub fn Allowance.take_back(edit self, unspent: Effort) { @left += max(unspent.left, 0) }

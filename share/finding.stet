@@ -228,22 +228,6 @@ pub spec fn Finding.rests_on(self, id: ClaimId) -> Bool {
   }
 }
 
-// Returns the accepted claims that the link contradicts, in order.
-pub fn objections(placing: Placing, link: Link) -> List<ClaimId> {
-  require link.is_distance()
-  claim every id in result {
-    any it in placing.links { it.id == id and touches(placing, link, it) }
-  }
-
-  claim if fits_with(placing.links, link) {
-    result.is_empty()
-  } else if is_new(placing.links, link) {
-    rule_out(result, placing.links, link)
-  }
-
-  if placing.fits(link) { [] } else { examine(placing, link).named_claims(link.id) }
-}
-
 pub spec fn is_new(accepted: [Link], link: Link) -> Bool {
   every it in accepted { it.id != link.id }
 }
@@ -258,7 +242,7 @@ pub spec fn rule_out(ids: [ClaimId], accepted: [Link], link: Link) -> Bool {
 }
 
 // A finding in one line.
-pub data Verdict { is_contradiction: Bool, text: Text }
+pub data Verdict { is_contradiction: Bool, text: Text, is_settled: Bool = true }
 
 pub fn Finding.verdict(self, own: ClaimId) -> Verdict {
   claim result.is_contradiction == (self is :contradicts(_))

@@ -82,7 +82,7 @@ test "the claims that are named are just those on the chains that can be drawn" 
     if placing.add(link) { continue }
     drawn = walks(placing, link)
     on_chains = Set.of(drawn.flat_map(walk => walk.links.map(it => it.id)))
-    expect on_chains == Set.of(objections(placing, link) + [link.id])
+    expect on_chains == Set.of(examine(placing, link).named_claims(link.id) + [link.id])
     for i in 1..drawn.size { expect drawn[i - 1].links.size <= drawn[i].links.size }
   }
 }

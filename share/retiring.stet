@@ -1,34 +1,34 @@
 // Which accepted claims may be retired to make way for a new one. The page offers just these, and
 // the server refuses any others.
+import ./accepted { Accepted }
 import ./finding
 import ./link { Binding, ClaimId, Link, fits_with, is_a_book, obeys }
-import ./placing { Placing }
 
 // Returns those of the chosen claims that are in the link's way, in order. Those are the ones that
 // its contradiction names, then the ones that it names once those are gone, and so on.
-pub fn in_the_way(placing: Placing, link: Link, chosen: [ClaimId]) -> List<ClaimId> {
+pub fn in_the_way(accepted: Accepted, link: Link, chosen: [ClaimId]) -> List<ClaimId> {
   // Nothing is retired for a link that fits, and nothing from a run that it doesn't touch.
-  claim if fits_with(placing.links, link) { result.is_empty() }
+  claim if fits_with(accepted.links, link) { result.is_empty() }
   claim every id in result {
     chosen.has(id)
-      and any it in placing.links { it.id == id and finding.touches(placing, link, it) }
+      and any it in accepted.links { it.id == id and finding.touches(accepted.placing, link, it) }
   }
 
   // If retiring the chosen claims would clear the way, then retiring these is enough.
-  claim if finding.is_new(placing.links, link) and clears(chosen, placing.links, link) {
-    clears(result, placing.links, link)
+  claim if finding.is_new(accepted.links, link) and clears(chosen, accepted.links, link) {
+    clears(result, accepted.links, link)
   }
 
   var found = List<ClaimId>()
   while chosen.any(id => not found.has(id)) {
-    invariant if fits_with(placing.links, link) { found.is_empty() }
+    invariant if fits_with(accepted.links, link) { found.is_empty() }
     invariant every id in found {
       chosen.has(id)
-        and any it in placing.links { it.id == id and finding.touches(placing, link, it) }
+        and any it in accepted.links { it.id == id and finding.touches(accepted.placing, link, it) }
     }
 
-    rest = placing.without(found)
-    named = finding.objections(rest, link).filter(id => chosen.has(id))
+    rest = accepted.without(found)
+    named = rest.test(link).outcome.objections(link.id).filter(id => chosen.has(id))
     if named.is_empty() { break }
     found.append(named)
   }

@@ -1,30 +1,34 @@
-import ./placing { Guess, deduce, links_from, placed }
+import sim
+import ./accepted { accepting, adding }
+import ./book { some_book_obeys }
+import ./placing { Guess, deduce, links_from }
+import ./search { any_tight_links }
 
 test "a claim is only in the way if it's behind the contradiction" {
-  placing = placed([(1, 2, 1), (2, 3, 1), (3, 4, 1), (5, 6, 1)])
+  accepted = accepting([(1, 2, 1), (2, 3, 1), (3, 4, 1), (5, 6, 1)])
   link = Link { id: 9, earlier: 1, later: 3, distance: 5 }
-  expect in_the_way(placing, link, [4, 3, 2, 1, 1, 7, 9]) == [1, 2]
-  expect in_the_way(placing, link, [2]) == [2]
-  expect in_the_way(placing, link, []) == []
+  expect in_the_way(accepted, link, [4, 3, 2, 1, 1, 7, 9]) == [1, 2]
+  expect in_the_way(accepted, link, [2]) == [2]
+  expect in_the_way(accepted, link, []) == []
 }
 
 test "nothing is in the way of a claim that fits, not even the ones that it follows from" {
-  placing = placed([(1, 2, 1), (2, 3, 1)])
+  accepted = accepting([(1, 2, 1), (2, 3, 1)])
   (later, distance) = each((3, 2), (4, 3))
-  expect in_the_way(placing, Link { id: 9, earlier: 1, later, distance }, [1, 2]) == []
+  expect in_the_way(accepted, Link { id: 9, earlier: 1, later, distance }, [1, 2]) == []
 }
 
 test "a claim can be in the way once another is gone, unless a third has cleared it" {
-  placing = placed([(1, 2, 1), (1, 2, 1), (2, 3, 1)])
+  accepted = accepting([(1, 2, 1), (1, 2, 1), (2, 3, 1)])
   link = Link { id: 9, earlier: 1, later: 3, distance: 5 }
-  expect in_the_way(placing, link, [1, 2]) == [1, 2]
-  expect in_the_way(placing, link, [1, 2, 3]) == [1, 3]
+  expect in_the_way(accepted, link, [1, 2]) == [1, 2]
+  expect in_the_way(accepted, link, [1, 2, 3]) == [1, 3]
 }
 
 test "parting two leaves can bring a side branch into the way" {
   // Without #1, leaf 2 could move up by one, but would then be where #2 puts leaf 3.
-  placing = placed([(1, 2, 1), (1, 3, 2)])
-  expect in_the_way(placing, Link { id: 9, earlier: 1, later: 2, distance: 2 }, [1, 2]) == [1, 2]
+  accepted = accepting([(1, 2, 1), (1, 3, 2)])
+  expect in_the_way(accepted, Link { id: 9, earlier: 1, later: 2, distance: 2 }, [1, 2]) == [1, 2]
 }
 
 type FewGuesses = List<Guess> where it.size <= 7
@@ -33,24 +37,40 @@ test "of any claims that would clear the way, those in the way are enough, and s
   guesses: FewGuesses,
   challenge: Guess,
 ) {
-  var placing = placed([])
-  for accepted in links_from(guesses) { _ = placing.add(accepted) }
+  var accepted = accepting([])
+  for it in links_from(guesses) { accepted = adding(accepted, it) else accepted }
   link = Link { ..links_from([challenge])[0], id: 9 }
-  for subset in 0..(1 << placing.links.size) {
+  for subset in 0..(1 << accepted.links.size) {
     var chosen = List<ClaimId>()
-    for i, accepted in placing.links {
-      if ((subset >> i) & 1) == 1 { chosen.push(accepted.id) }
+    for i, it in accepted.links {
+      if ((subset >> i) & 1) == 1 { chosen.push(it.id) }
     }
 
-    found = in_the_way(placing, link, chosen)
+    found = in_the_way(accepted, link, chosen)
     expect found.all(id => chosen.has(id))
-    expect model_clears(placing, link, found) == model_clears(placing, link, chosen)
+    expect model_clears(accepted, link, found) == model_clears(accepted, link, chosen)
 
     // The page sends what it found, so the server has to find all of that again.
-    expect in_the_way(placing, link, found) == found
+    expect in_the_way(accepted, link, found) == found
   }
 }
 
-fn model_clears(placing: Placing, link: Link, retired: [ClaimId]) -> Bool {
-  deduce(placing.links.filter(it => not retired.has(it.id)) + [link]) is not none
+fn model_clears(accepted: Accepted, link: Link, retired: [ClaimId]) -> Bool {
+  deduce(accepted.links.filter(it => not retired.has(it.id)) + [link]) is not none
+}
+
+test "the same is so of claims of both kinds" (_seed: u8) {
+  set_time_limit(120s)
+  var accepted = accepting([])
+  for link in any_tight_links() {
+    chosen = accepted.links.map(it => it.id).filter(_ => Sim.below(3) == 0)
+    found = in_the_way(accepted, link, chosen)
+    [is_cleared, would_be] = [found, chosen].map(retired => {
+      some_book_obeys(accepted.links.filter(it => not retired.has(it.id)) + [link])
+    }) else never
+
+    expect is_cleared == would_be and found.all(id => chosen.has(id))
+    expect in_the_way(accepted, link, found) == found
+    accepted = adding(accepted, link) else accepted
+  }
 }

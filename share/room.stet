@@ -31,11 +31,13 @@ pub fn count(knot: Graph, anchor: Node, edit effort: Effort) -> Count {
     node = waiting.pop((a, b) => latest[a] < latest[b]) else panic("a leaf was waiting")
     if latest[node] < folio {
       crowd = crowd_around(node, folio, seated, earliest)
-      return :crowded(Impasse.crowd(
-        Set.of(crowd.map(it => knot.leaves.key_at(it))),
-        knot.steps_to(crowd, outward),
-        knot.steps_to(crowd, inward),
-      ))
+      return :crowded(
+        Impasse.crowd(
+          Set.of(crowd.map(it => knot.leaves.key_at(it))),
+          knot.steps_to(crowd, outward),
+          knot.steps_to(crowd, inward),
+        )
+      )
     }
 
     seated.push(node)

@@ -35,7 +35,11 @@ pub spec fn is_touched(db: State, id: ClaimId, saved: Claim, older: ClaimId) -> 
 
   db.claims.row(older) is some(other)
     and is_accepted_in(other, saved.manuscript_id)
-    and finding.touches(db.placing(saved.manuscript_id), link_in(id, saved), link_in(older, other))
+    and finding.touches(
+      db.accepted(saved.manuscript_id).placing,
+      link_in(id, saved),
+      link_in(older, other),
+    )
 }
 
 // A claim that was chosen has been retired by this ruling, and one that wasn't is as it was.

@@ -23,7 +23,7 @@ pub fn claims(_caller: http.SignedIn<Text>, request: Request, id: Int) -> http.R
 fn leaf_sheet(db: State, id: Int) -> csv.Writer {
   if not db.manuscripts.has(id) { fail error.not_found() }
   var rows = List<List<Text>>()
-  for run in runs.all(db.placing(id), db.listed_leaves(id)) {
+  for run in runs.all(db.accepted(id).placing, db.listed_leaves(id)) {
     for spot in run.spots {
       leaf = details(db, spot.leaf)
       (start, offset) = if run.is_loose() {

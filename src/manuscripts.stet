@@ -25,7 +25,7 @@ export query list(_user: User, db: State) -> List<Overview> {
 }
 
 fn overview(db: State, id: Int, details: ManuscriptDetails) -> Overview {
-  pieces = runs.all(db.placing(id), db.listed_leaves(id))
+  pieces = runs.all(db.accepted(id).placing, db.listed_leaves(id))
   Overview {
     id,
     title: details.title,

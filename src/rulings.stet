@@ -2,9 +2,9 @@
 // the decision is saved, whatever other editors are doing.
 import calls
 import server/backend { Staff, Tx }
+import ../share/accepted { Accepted }
 import ../share/finding
 import ../share/link { ClaimId, Link, fits_with }
-import ../share/placing { Placing }
 import ../share/retiring { in_the_way }
 import ../share/wording
 import ./accepting
@@ -102,12 +102,12 @@ fn obstacles_among(db: State, id: ClaimId, saved: Claim, retiring: [ClaimId]) ->
       and if fits_without(db, id, saved, retiring) { fits_without(db, id, saved, result) }
   }
 
-  placing = db.placing(saved.manuscript_id)
-  if placing.fits(saved.link(id)) {
+  accepted = db.accepted(saved.manuscript_id)
+  if accepted.test(saved.link(id)).outcome.is_acceptable() {
     fail calls.invalid("Claim #{id} no longer contradicts anything, so nothing has to be retired.")
   }
 
-  in_the_way(placing, saved.link(id), retiring)
+  in_the_way(accepted, saved.link(id), retiring)
 }
 
 pub fn accept_one(edit db: State, id: ClaimId, ruling: Ruling) {
@@ -123,7 +123,7 @@ pub fn accept_one(edit db: State, id: ClaimId, ruling: Ruling) {
   }
 
   saved = access.open_claim(db, id)
-  check_fits(db.placing(saved.manuscript_id), saved.link(id))
+  check_fits(db.accepted(saved.manuscript_id), saved.link(id))
   db.save_step(id, Claim { ..saved, standing: :accepted(ruling) })
 }
 
@@ -159,24 +159,25 @@ fn check_is_given(reason: Str) {
   }
 }
 
-fn check_fits(placing: Placing, link: Link) {
-  proved require finding.is_new(placing.links, link)
-  claim succeeds == fits_with(placing.links, link)
+fn check_fits(accepted: Accepted, link: Link) {
+  proved require finding.is_new(accepted.links, link)
+  claim succeeds == fits_with(accepted.links, link)
 
   // The numbers in the refusal are those of accepted claims that really rule it out.
   claim if fails e {
     any ids: List<ClaimId> {
       e.message
           == "Claim #{link.id} can't be accepted, since it contradicts {wording.claim_numbers(ids)}."
-        and finding.rule_out(ids, placing.links, link)
+        and finding.rule_out(ids, accepted.links, link)
         and every id in ids {
-          any it in placing.links { it.id == id }
+          any it in accepted.links { it.id == id }
         }
     }
   }
 
-  if not placing.fits(link) {
-    behind = wording.claim_numbers(finding.objections(placing, link))
+  outcome = accepted.test(link).outcome
+  if outcome.is_contradiction() {
+    behind = wording.claim_numbers(outcome.objections(link.id))
     fail calls.invalid("Claim #{link.id} can't be accepted, since it contradicts {behind}.")
   }
 }

@@ -4,8 +4,9 @@ import server/attachments
 import server/members
 import server/saved_state
 import server/store
+import ../share/accepted { Accepted }
+import ../share/book { Book }
 import ../share/link { Binding, ClaimId, LeafId, Link, is_possible }
-import ../share/placing { Placing }
 import ../share/terms { Status }
 import ./agreement
 import ./integrity
@@ -267,7 +268,7 @@ pub fn State.accepted_links(self, manuscript_id: Int) -> List<Link> {
   links
 }
 
-pub fn State.placing(self, manuscript_id: Int) -> Placing {
+pub fn State.accepted(self, manuscript_id: Int) -> Accepted {
   claim every link: Link {
     result.links.has(link) == agreement.is_accepted_link(self, manuscript_id, link)
   }
@@ -276,8 +277,7 @@ pub fn State.placing(self, manuscript_id: Int) -> Placing {
     is_possible(binding, result.links) == agreement.allows(self, manuscript_id, binding)
   }
 
-  Placing.of(@accepted_links(manuscript_id))
-    else panic("the invariants keep accepted claims in agreement")
+  Accepted(@accepted_links(manuscript_id), Book {})
 }
 
 pub fn State.listed_leaves(self, manuscript_id: Int) -> List<LeafId> {

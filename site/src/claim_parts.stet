@@ -20,7 +20,8 @@ pub view VerdictText(verdict: Verdict) {
   <span
     class="status"
     class.danger={verdict.is_contradiction}
-    class.success={not verdict.is_contradiction}
+    class.warning={not verdict.is_settled}
+    class.success={verdict.is_settled and not verdict.is_contradiction}
   >
     {verdict.text}
   </span>

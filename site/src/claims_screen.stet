@@ -3,7 +3,7 @@ import fields
 import icons { Icon }
 import locale
 import extra/data_table { DataTable }
-import ../../share/finding
+import ../../share/effort { Allowance }
 import ../../share/finding { Verdict }
 import ../../share/link { ClaimId }
 import ../../share/terms { Status }
@@ -30,7 +30,7 @@ ClaimRow is fields.Fields
 view ClaimsScreen(id: Int) at "/manuscripts/{id}/claims" in Shell {
   live bench = await Server.workbench.get(id)
   live desk = Desk(@bench)
-  live rows = @bench.claims.reversed().map(line => row_for(@desk, line))
+  live rows = rows_for(@desk)
   live statuses = Status.all.map(it => data_table.FilterOption { value: it.name, label: it.label })
   live columns = [
     data_table.column("sentence", "Claim", sortable: false, cell_class: "wrap", also_shows: ["id"]),
@@ -68,13 +68,18 @@ view ClaimsScreen(id: Int) at "/manuscripts/{id}/claims" in Shell {
   </DataTable>
 }
 
-fn row_for(desk: Desk, line: ClaimLine) -> ClaimRow {
+fn rows_for(desk: Desk) -> List<ClaimRow> {
+  var allowance = Allowance {}
+  desk.bench.claims.reversed().map(line => row_for(desk, line, edit allowance))
+}
+
+fn row_for(desk: Desk, line: ClaimLine, edit allowance: Allowance) -> ClaimRow {
   ClaimRow {
     id: line.link.id,
     sentence: desk.sentence(line.link),
     status: line.status,
     verdict: if line.status is :open {
-      finding.examine(desk.placing, line.link).verdict(line.link.id)
+      desk.accepted.verdict(line.link, edit allowance)
     } else {
       none
     },

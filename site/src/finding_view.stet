@@ -1,5 +1,6 @@
 // Says how a claim stands against the accepted ones, and draws why.
 import icons { Icon }
+import ../../share/accepted { Accepted }
 import ../../share/finding
 import ../../share/link { ClaimId, Link }
 import ../../share/placing { Clash }
@@ -11,34 +12,45 @@ import ./claim_parts { ClaimList }
 import ./desk { Desk }
 
 pub view FindingView(desk: Desk, link: Link) {
-  live found = finding.examine(desk.placing, link)
-  live named = @found.named_claims(link.id)
-  live headline = @found.verdict(link.id).text
+  live trial = desk.accepted.test(link)
+  live named = @trial.outcome.named_claims(link.id)
+  live headline = @trial.outcome.verdict(link.id).text
 
   <div class="card stack finding">
-    match @found {
-      :joins => {
+    match @trial.outcome {
+      :by_distances(:joins) | :fits => {
         <Headline icon={icons.circle_check} class="success">{@headline}</Headline>
-        <JoinedRun desk={desk} link={link}/>
+        <Consequences desk={desk} link={link} after={desk.accepted.plus(link, @trial)}/>
       }
-      :follows(_) => {
+      :by_distances(:follows(_)) | :follows(_) => {
         <Headline icon={icons.equal} class="primary">{@headline}</Headline>
         <p>"It would move no leaf, but would be more evidence for this order."</p>
-        <Excerpt desk={desk} link={link} run={Run.around(desk.placing, link.earlier)}/>
+        if link.is_distance() {
+          <Excerpt desk={desk} link={link} run={Run.around(desk.accepted.placing, link.earlier)}/>
+        }
       }
-      :contradicts(conflict) => {
+      :by_distances(:contradicts(conflict)) => {
         <Headline icon={icons.triangle_alert} class="danger">{@headline}</Headline>
         <Contradictions desk={desk} link={link} clashes={conflict.clashes}/>
       }
+      :contradicts(_, _) => <Headline icon={icons.triangle_alert} class="danger">
+        {@headline}
+      </Headline>
+      :too_tangled => {
+        <Headline icon={icons.circle_help} class="warning">{@headline}</Headline>
+        <p>
+          "There are too many ways to fit these leaves into the gaps. It can be proposed, but can't be accepted unless other claims settle more of them."
+        </p>
+      }
     }
     if not @named.is_empty() { <ClaimList class="named" desk={desk} ids={@named}/> }
-    if @found is :joins { <Rivals desk={desk} ids={desk.rivals(link)}/> }
   </div>
 }
 
 // For a claim that has been accepted, this says how much rests on it.
 pub view SupportView(desk: Desk, link: Link) {
-  live others = finding.examine(desk.without([link.id]).placing, link).named_claims(link.id)
+  live others =
+    finding.examine(desk.accepted.placing.without([link.id]), link).named_claims(link.id)
 
   <div class="card stack finding">
     <Headline icon={icons.link} class="success">"Part of a run"</Headline>
@@ -49,7 +61,7 @@ pub view SupportView(desk: Desk, link: Link) {
         "This also follows from {wording.claim_numbers(@others)}, so the run would hold without it."
       }
     </p>
-    <Excerpt desk={desk} link={link} run={Run.around(desk.placing, link.earlier)}/>
+    <Excerpt desk={desk} link={link} run={Run.around(desk.accepted.placing, link.earlier)}/>
   </div>
 }
 
@@ -57,16 +69,29 @@ view Headline(icon: icons.Drawing, children: view(), ...h3) {
   <h3 role="status" ...><Icon name={icon}/><span>children()</span></h3>
 }
 
-view JoinedRun(desk: Desk, link: Link) {
-  live run = Run.around(desk.placing_with(link), link.earlier)
+// What a claim that fits would change. `after` has the accepted claims along with it.
+view Consequences(desk: Desk, link: Link, after: Accepted) {
+  live rivals = desk.accepted.rivals(after, desk.open_links())
 
-  <p>"It would make one run, {desk.run_name(@run)}, of {@run.size_in_words()}."</p>
-  <Excerpt desk={desk} link={link} run={@run}/>
+  if link.is_distance() {
+    run = Run.around(after.placing, link.earlier)
+    <p>"It would make one run, {desk.run_name(run)}, of {run.size_in_words()}."</p>
+    <Excerpt desk={desk} link={link} run={run}/>
+  } else {
+    <p>"It would put these two leaves in order, but would join no runs."</p>
+  }
+  if not @rivals.ids.is_empty() {
+    <p>"Accepting it would rule out {@rivals.ids.size.with_noun("open claim", "open claims")}:"</p>
+    <ClaimList class="rivals" desk={desk} ids={@rivals.ids}/>
+  }
+  if not @rivals.are_all_tested {
+    <p class="muted">"Some open claims were too tangled to compare with this one."</p>
+  }
 }
 
 view Excerpt(desk: Desk, link: Link, run: Run) {
   live ends = [link.earlier, link.later]
-  live links = desk.placing.links.filter(it => it.id != link.id) + [link]
+  live links = desk.accepted.placing.links.filter(it => it.id != link.id) + [link]
 
   <ChartView
     desk={desk}
@@ -81,7 +106,7 @@ view Excerpt(desk: Desk, link: Link, run: Run) {
 view Contradictions(desk: Desk, link: Link, clashes: [Clash]) {
   var wanted = 0
   live at = min(@wanted, clashes.size - 1)
-  live shown = finding.explain(desk.placing, link, clashes[@at])
+  live shown = finding.explain(desk.accepted.placing, link, clashes[@at])
   live walk = @shown.walk
 
   <div class="row">
@@ -102,11 +127,4 @@ view Contradictions(desk: Desk, link: Link, clashes: [Clash]) {
     class="clash"
     aria-label="The contradiction"
   />
-}
-
-view Rivals(desk: Desk, ids: [ClaimId]) {
-  if not ids.is_empty() {
-    <p>"Accepting it would rule out {ids.size.with_noun("open claim", "open claims")}:"</p>
-    <ClaimList class="rivals" desk={desk} ids={ids}/>
-  }
 }

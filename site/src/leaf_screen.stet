@@ -58,7 +58,7 @@ view LeafScreen(id: LeafId) at "/leaves/{id}" in Shell {
 }
 
 view Placement(desk: Desk, id: LeafId) {
-  live run = Run.around(desk.placing, id)
+  live run = Run.around(desk.accepted.placing, id)
 
   <div class="card stack placement">
     if @run.is_loose() {
@@ -68,7 +68,7 @@ view Placement(desk: Desk, id: LeafId) {
       <h2>"In the run {desk.run_name(@run)}"</h2>
       <ChartView
         desk={desk}
-        chart={chart.excerpt(@run, desk.placing.links, [id])}
+        chart={chart.excerpt(@run, desk.accepted.placing.links, [id])}
         marked={[id]}
         aria-label="The run"
       />

@@ -1,5 +1,4 @@
 // Where an editor accepts, rejects or retires a claim.
-import ../../share/finding
 import ../../share/link { ClaimId, Link }
 import ../../share/retiring { in_the_way }
 import ../../share/wording
@@ -13,12 +12,13 @@ type Choice = accept | reject
 
 pub view RulingForm(desk: Desk, link: Link) {
   var ticked = List<ClaimId>()
-  live named = finding.objections(desk.placing, link)
+  live named = desk.accepted.test(link).outcome.objections(link.id)
 
   // Another editor may have retired some of these meanwhile, or cleared the way without them.
-  live retiring = in_the_way(desk.placing, link, @ticked)
+  live retiring = in_the_way(desk.accepted, link, @ticked)
   live cleared = desk.without(@retiring)
-  live remaining = finding.objections(@cleared.placing, link)
+  live outcome = @cleared.accepted.test(link).outcome
+  live remaining = @outcome.objections(link.id)
 
   // Retiring one claim can bring to light others that say the same.
   live candidates = Set.of(@named + @retiring + @remaining).keys().sorted()
@@ -57,7 +57,7 @@ pub view RulingForm(desk: Desk, link: Link) {
     }
     <TextArea label="Reason" name="reason" placeholder="Needed if you reject or retire a claim"/>
     <div class="row">
-      <button class="primary" name="choice" value="accept" disabled={not @remaining.is_empty()}>
+      <button class="primary" name="choice" value="accept" disabled={not @outcome.is_acceptable()}>
         if @retiring.is_empty() {
           "Accept"
         } else {

@@ -80,7 +80,7 @@ view RunTray(desk: Desk, run: Run, shows_claims: Bool) {
     <div class="caption"><h2>{desk.run_name(run)}</h2><small>{run.size_in_words()}</small></div>
     <ChartView
       desk={desk}
-      chart={chart.of_run(run, desk.placing.links)}
+      chart={chart.of_run(run, desk.accepted.placing.links)}
       aria-label={desk.run_name(run)}
       class.wrapped={not shows_claims}
     />
