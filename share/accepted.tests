@@ -74,8 +74,8 @@ test "a gap that's overfilled by a hundred leaves names them all" {
 }
 
 // A run of `gaps` gaps of three, from leaf 1 on, with a pair of joined leaves in each. One more
-// pair, 201 and 202, comes after leaf 1. It can't come before the run's last leaf, though there are
-// enough positions, and only trying the pairs in every order shows that.
+// pair, with the last two numbers, comes after leaf 1. It can't come before the run's last leaf,
+// though there are enough positions, and only trying the pairs in every order shows that.
 pub fn paired_gaps(gaps: Int) -> List<(LeafId, LeafId, Distance?)> {
   var rows = List<(LeafId, LeafId, Distance?)>()
   for leaf in 1..=gaps { rows.push((leaf, leaf + 1, 4)) }
@@ -84,14 +84,14 @@ pub fn paired_gaps(gaps: Int) -> List<(LeafId, LeafId, Distance?)> {
     rows.extend([(first, first + 1, 1), (1, first, somewhere), (first + 1, gaps + 1, somewhere)])
   }
 
-  rows + [(201, 202, 1), (1, 201, somewhere)]
+  rows + [(3 * gaps + 2, 3 * gaps + 3, 1), (1, 3 * gaps + 2, somewhere)]
 }
 
 test "past the limit a claim is too tangled, but others about the same leaves are still tested" {
-  expect trying(accepting(paired_gaps(3)), 202, 4, somewhere) is :contradicts(_, :collision(_))
+  expect trying(accepting(paired_gaps(3)), 12, 4, somewhere) is :contradicts(_, :collision(_))
 
   accepted = accepting(paired_gaps(12))
-  expect trying(accepted, 202, 13, somewhere) is :too_tangled
+  expect trying(accepted, 39, 13, somewhere) is :too_tangled
   expect trying(accepted, 14, 300, somewhere) is :fits
   expect trying(accepted, 13, 14, somewhere).is_contradiction()
 }
@@ -115,7 +115,7 @@ test "a claim's rivals are the others that the model only rules out once it's ac
 
 test "a list that has used most of its allowance leaves hard claims untested, but not easy ones" {
   accepted = accepting(paired_gaps(12))
-  [hard, easy] = numbered([(202, 13, somewhere), (202, 300, somewhere)]) else never
+  [hard, easy] = numbered([(39, 13, somewhere), (39, 300, somewhere)]) else never
   var allowance = Allowance { left: 10 * limit }
   expect [hard, hard, easy].map(link => accepted.verdict(link, edit allowance).text)
     == ["Too tangled to test", "Open it to test it", "Fits the accepted claims"]

@@ -1,8 +1,12 @@
 // One book that some claims allow. It shows that they can all be true, which is quick to check
 // however hard the book was to find. It's one of many, so no screen shows it.
+import json { Json }
 import ./link { Binding, LeafId, Link, is_possible, obeys }
 
 pub data Book { folios: Map<LeafId, Int> = Map() }
+
+// The server saves one, and sends all of it to the page.
+pub Book is Json
 
 pub spec fn Book.binding(self) -> Binding {
   claim every leaf: LeafId {

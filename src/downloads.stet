@@ -75,7 +75,7 @@ fn claim_sheet(db: State, id: Int) -> csv.Writer {
       saved.status().label,
       details(db, earlier).name,
       details(db, later).name,
-      "{distance}",
+      if distance is some(count) { "{count}" } else { "somewhere" },
       kind.label,
       evidence,
       source,

@@ -6,7 +6,7 @@ import ./main { play }
 with scenarios
 
 // Returns the given columns of each row below the headings.
-fn cells(client: TestClient, path: Str, columns: [Int]) -> List<Text> {
+pub fn cells(client: TestClient, path: Str, columns: [Int]) -> List<Text> {
   rows = csv.rows(client.get(path).body, ',')
   rows[1..].map(row => columns.map(i => copy row[i]).join("|"))
 }

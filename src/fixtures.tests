@@ -24,7 +24,7 @@ pub fn add_leaves(scholar: TestClient, names: Str) -> List<LeafId> {
   names.words().list().map(name => scholar.send(Server.leaves.add(id, leaf_named(name))))
 }
 
-pub fn stating(earlier: LeafId, later: LeafId, distance: Distance = 1) -> Statement {
+pub fn stating(earlier: LeafId, later: LeafId, distance: Distance? = 1) -> Statement {
   Statement { earlier, later, distance, kind: :text, evidence: "The text runs on." }
 }
 
@@ -34,7 +34,7 @@ pub fn propose(
   scholar: TestClient,
   earlier: LeafId,
   later: LeafId,
-  distance: Distance = 1,
+  distance: Distance? = 1,
 ) -> ClaimId {
   scholar.send(Server.claims.propose(1, stating(earlier, later, distance)))
 }
@@ -50,7 +50,7 @@ pub fn accept(editor: TestClient, id: ClaimId, retiring: List<ClaimId> = []) {
 }
 
 // Has the editor make each claim and accept it.
-pub fn establish(editor: TestClient, rows: [(LeafId, LeafId, Distance)]) {
+pub fn establish(editor: TestClient, rows: [(LeafId, LeafId, Distance?)]) {
   for (earlier, later, distance) in rows {
     accept(editor, propose(editor, earlier, later, distance))
   }

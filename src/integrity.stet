@@ -249,7 +249,7 @@ pub fn accepted_claims_agree(before: State, after: State) -> Bool {
     before.claims,
     saved => (saved.manuscript_id, saved.status()),
     ((id, status)) => status != :accepted or can_be_placed(after, id),
-  )
+  ) and after.books.all_changes(before.books, (id, _, _) => can_be_placed(after, id))
 }
 
 // When a release starts, `before` is empty. The rule above tests every manuscript then too, but a
@@ -279,7 +279,9 @@ pub fn stored_claims_agree(before: State, after: State) -> Bool {
 fn can_be_placed(db: State, manuscript_id: Int) -> Bool {
   claim result == agreement.has_a_book(db, manuscript_id)
 
-  Placing.of(db.accepted_links(manuscript_id)) is not none
+  links = db.accepted_links(manuscript_id)
+  if links.all(link => link.is_distance()) { return Placing.of(links) is not none }
+  db.book(manuscript_id).bears_out(links)
 }
 
 pub fn leaves_have_manuscripts(before: State, after: State) -> Bool {

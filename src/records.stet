@@ -120,7 +120,7 @@ pub type Evidence = Text
 pub data Statement {
   earlier: LeafId,
   later: LeafId,
-  distance: Distance,
+  distance: Distance?,  // It's none if the claim is that `later` came somewhere after.
   kind: EvidenceKind,
   evidence: Evidence,
   source: Line = "",

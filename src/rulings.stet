@@ -2,7 +2,8 @@
 // the decision is saved, whatever other editors are doing.
 import calls
 import server/backend { Staff, Tx }
-import ../share/accepted { Accepted }
+import ../share/accepted { Accepted, Trial }
+import ../share/book { Book }
 import ../share/finding
 import ../share/link { ClaimId, Link, fits_with }
 import ../share/retiring { in_the_way }
@@ -103,7 +104,9 @@ fn obstacles_among(db: State, id: ClaimId, saved: Claim, retiring: [ClaimId]) ->
   }
 
   accepted = db.accepted(saved.manuscript_id)
-  if accepted.test(saved.link(id)).outcome.is_acceptable() {
+  outcome = accepted.test(saved.link(id)).outcome
+  if outcome is :too_tangled { fail too_tangled(id) }
+  if outcome.is_acceptable() {
     fail calls.invalid("Claim #{id} no longer contradicts anything, so nothing has to be retired.")
   }
 
@@ -123,7 +126,8 @@ pub fn accept_one(edit db: State, id: ClaimId, ruling: Ruling) {
   }
 
   saved = access.open_claim(db, id)
-  check_fits(db.accepted(saved.manuscript_id), saved.link(id))
+  book = check_fits(db.accepted(saved.manuscript_id), saved.link(id))
+  if book is some(found) { db.books.put(saved.manuscript_id, found) }
   db.save_step(id, Claim { ..saved, standing: :accepted(ruling) })
 }
 
@@ -159,7 +163,8 @@ fn check_is_given(reason: Str) {
   }
 }
 
-fn check_fits(accepted: Accepted, link: Link) {
+// Returns the book that has to be saved with the claim, unless there are only distances.
+fn check_fits(accepted: Accepted, link: Link) -> Book? {
   proved require finding.is_new(accepted.links, link)
   claim succeeds == fits_with(accepted.links, link)
 
@@ -175,9 +180,16 @@ fn check_fits(accepted: Accepted, link: Link) {
     }
   }
 
-  outcome = accepted.test(link).outcome
+  Trial { outcome, book } = accepted.test(link)
+  if outcome is :too_tangled { fail too_tangled(link.id) }
   if outcome.is_contradiction() {
     behind = wording.claim_numbers(outcome.objections(link.id))
     fail calls.invalid("Claim #{link.id} can't be accepted, since it contradicts {behind}.")
   }
+
+  book
+}
+
+fn too_tangled(id: ClaimId) -> calls.CallError {
+  calls.invalid("Claim #{id} can't be accepted, since it's too tangled to test.")
 }

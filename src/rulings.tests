@@ -156,7 +156,7 @@ test "in the sample, #15 can only replace the claims that are in its way" {
   })
 }
 
-fn verdict(scholar: TestClient, id: ClaimId) -> Text {
+pub fn verdict(scholar: TestClient, id: ClaimId) -> Text {
   waiting = scholar.send(Server.review.piles()).flat_map(pile => pile.claims)
   waiting.first_where(it => it.id == id)?.verdict.text else panic("it's open")
 }

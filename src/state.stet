@@ -28,6 +28,10 @@ pub type State {
   pub manuscripts: store.Table<Int, Manuscript> = store.Table(),
   pub leaves: store.Table<LeafId, Leaf, store.InMemory, LeafIndexes> = store.Table(),
   pub claims: store.Table<ClaimId, Claim, store.InMemory, ClaimIndexes> = store.Table(),
+  // By manuscript. While it has any accepted orders, this bears out all its accepted claims.
+  // Finding such a book can take too many tries, so it's kept, and the invariants only have to
+  // check it.
+  pub books: store.Table<Int, Book> = store.Table(),
   pub remarks: store.Table<(ClaimId, Text), Remark> = store.Table(),
   // Revisions are numbered across all leaves, in the order that they were saved.
   pub revisions: store.Table<(LeafId, Int), Revision> = store.Table(),
@@ -119,6 +123,7 @@ pub State is saved_state.Stored {
       manuscripts: _,
       leaves: _,
       claims: _,
+      books: _,
       remarks: _,
       revisions: _,
       steps: _,
@@ -277,8 +282,11 @@ pub fn State.accepted(self, manuscript_id: Int) -> Accepted {
     is_possible(binding, result.links) == agreement.allows(self, manuscript_id, binding)
   }
 
-  Accepted(@accepted_links(manuscript_id), Book {})
+  Accepted(@accepted_links(manuscript_id), @book(manuscript_id))
 }
+
+// It's empty until the manuscript's first order is accepted.
+pub fn State.book(self, manuscript_id: Int) -> Book { @books.get(manuscript_id) else Book {} }
 
 pub fn State.listed_leaves(self, manuscript_id: Int) -> List<LeafId> {
   @leaves

@@ -1,5 +1,6 @@
 // These tests break each rule in `State.rules` on purpose. The mutations never do, so nothing else
 // would notice if a rule were weakened or removed.
+import ../share/book { bound_at, somewhere }
 import ./fixtures { leaf_named, stating }
 import ./records { Change, LeafDetails, ManuscriptDetails, Ruling, Standing, Statement }
 
@@ -376,4 +377,30 @@ test "a contradiction is found among all the saved claims, but not across manusc
   accepted = anns_claim(stating(1, 2), :accepted(ruling_by("ed")))
   saved.claims.insert(9, Claim { ..accepted, manuscript_id })
   expect integrity.stored_claims_agree(State {}, saved) == (manuscript_id == 2)
+}
+
+test "an order is only accepted with a book that bears out every accepted claim, and that's kept" {
+  order = Claim {
+    ..anns_claim(stating(2, 3, somewhere), :accepted(ruling_by("ed"))),
+    author_id: "ed",
+  }
+
+  var saved = sample_state()
+  saved.claims.insert(9, order)
+  expect not is_allowed("ed", db => db.claims.put(9, order))
+  expect not integrity.stored_claims_agree(State {}, saved)
+
+  // Claim 2 has leaf 2 two leaves after leaf 1.
+  folios = each([1, 3, 4], [1, 3, 2], [1, 2, 4], [1, 3, 3])
+  is_true = folios == [1, 3, 4]
+  is_saved = is_allowed("ed", db => {
+    db.claims.put(9, order)
+    db.books.put(1, bound_at(folios))
+  })
+
+  expect is_saved == is_true
+  saved.books.put(1, bound_at([1, 3, 5]))
+  expect integrity.stored_claims_agree(State {}, saved)
+  expect is_allowed_from(saved, "ed", db => db.books.put(1, bound_at(folios))) == is_true
+  expect not is_allowed_from(saved, "ed", db => db.books.remove(1))
 }

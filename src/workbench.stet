@@ -1,5 +1,6 @@
 // All that the page needs to draw one manuscript, as it stood at one moment.
 import server/backend { User }
+import ../share/book { Book }
 import ../share/link { ClaimId, LeafId, Link }
 import ../share/terms { EvidenceKind, Side, Status }
 import ./access
@@ -36,6 +37,7 @@ pub data Workbench {
   may_change: Bool,
   leaves: List<LeafLabel>,
   claims: List<ClaimLine>,
+  book: Book,  // The page's tests of a claim start from this, as the server's do.
 }
 
 export query get(user: User, db: State, id: Int) -> Workbench { load(db, user, id) }
@@ -67,6 +69,7 @@ pub fn load(db: State, user: User, id: Int) -> Workbench {
       .all_with_key(it => it.manuscript, id)
       .map(row => label(row.key(), row.value())),
     claims: lines,
+    book: db.book(id),
   }
 }
 

@@ -1,6 +1,5 @@
 // A manuscript as the server sent it, along with what the page works out from that.
 import ../../share/accepted { Accepted }
-import ../../share/book { Book }
 import ../../share/finding { Contradiction }
 import ../../share/link { ClaimId, LeafId, Link }
 import ../../share/runs
@@ -25,7 +24,7 @@ pub fn Desk.new(bench: Workbench) -> Desk {
 
   Desk {
     bench,
-    accepted: Accepted(links_that_are(bench, :accepted), Book {}),
+    accepted: Accepted(links_that_are(bench, :accepted), bench.book),
     leaves: Map.of(bench.leaves, leaf => (leaf.id, copy leaf)),
     lines: Map.of(bench.claims, line => (line.link.id, copy line)),
   }

@@ -1,0 +1,191 @@
+// Claims that a leaf came somewhere after another, from their proposal to their retirement.
+import calls { Seen }
+import tasks
+import server/scenarios { TestClient, kill, start }
+import ../share/accepted { paired_gaps }
+import ../share/book { somewhere }
+import ../share/link { Distance, LeafId }
+import ./account { joined, signed_in }
+import ./downloads { cells }
+import ./fixtures { accept, add_leaves, establish, propose, statuses }
+import ./leaves
+import ./main { play }
+import ./manuscripts
+import ./people { invited }
+import ./rulings
+import ./rulings { verdict }
+import ./sample
+import ./workbench
+
+with scenarios
+
+pub fn leaf_id(scholar: TestClient, name: Str) -> LeafId {
+  scholar.send(Server.workbench.get(1)).leaves.first_where(it => it.name == name)?.id
+    else panic("it's listed")
+}
+
+// Loads the sample, and accepts that the first leaf of each pair came somewhere after the second.
+pub fn sample_with(pairs: [(Str, Str)]) -> TestClient {
+  ed = signed_in("admin")
+  _ = ed.send(Server.sample.load())
+  for (later, earlier) in pairs {
+    accept(ed, propose(ed, leaf_id(ed, earlier), leaf_id(ed, later), somewhere))
+  }
+
+  ed
+}
+
+pub fn psalter_in_order() -> TestClient {
+  sample_with([
+    ("Ashby 1", "Calendar"),
+    ("St Osyth 1", "Marlow 8"),
+    ("Marlow 12", "Ashby 5"),
+    ("Litany", "Sale leaf"),
+  ])
+}
+
+pub fn verhaegen_in_a_gap() -> TestClient {
+  sample_with([("Verhaegen", "Tolland"), ("Marlow 7", "Verhaegen"), ("Wrapper", "Tolland")])
+}
+
+fn verdict_on(scholar: TestClient, later: Str, distance: Distance?, earlier: Str) -> Text {
+  verdict(scholar, propose(scholar, leaf_id(scholar, earlier), leaf_id(scholar, later), distance))
+}
+
+test "orders are saved and downloaded, and hold their leaves, but make no runs" {
+  play(() => {
+    ed = psalter_in_order()
+    kill()
+    start([])
+    tally = ed.send(Server.manuscripts.list())[0].tally
+    expect (tally.leaves, tally.runs, tally.missing, tally.loose) == (16, 3, 9, 4)
+    expect cells(ed, "/downloads/1/claims.csv", [0, 1, 2, 3, 4])[15]
+      == "16|Accepted|Calendar|Ashby 1|somewhere"
+    expect cells(ed, "/downloads/1/leaves.csv", [0, 4, 5]).has("Calendar||")
+
+    calendar = leaf_id(ed, "Calendar")
+    seen = Seen.of(ed.send(Server.leaves.get(calendar)).details)
+    expect ed.send(Server.leaves.remove(calendar, seen)) fails e
+      and e.message.contains("while an open or accepted claim")
+  })
+}
+
+test "claims of both kinds are tested against the accepted orders" {
+  play(() => {
+    ed = psalter_in_order()
+    expect verdict_on(ed, "Marlow 8", somewhere, "St Osyth 2") == "Contradicts #5 and #17"
+    expect verdict_on(ed, "Calendar", 1, "Marlow 8") == "Contradicts #1, #2, #3, #4 and #16"
+    expect verdict_on(ed, "Okafor", somewhere, "Lindqvist") == "Already follows from #7, #8 and #18"
+    expect verdict_on(ed, "Marlow 7", somewhere, "Ashby 2") == "Already follows from #2 and #3"
+    expect verdict_on(ed, "Ashby 2", somewhere, "Marlow 7") == "Contradicts #2 and #3"
+    expect verdict(ed, 14) == "Contradicts #3"
+    expect verdict_on(ed, "St Osyth 1", 1, "Marlow 8") == "Fits the accepted claims"
+
+    accept(ed, 25)
+    expect ed.send(Server.manuscripts.list())[0].tally.runs == 2 and statuses(ed)[16] is :accepted
+    accept(ed, 22)
+    expect accept(ed, 20) fails e
+      and e.message.starts_with("Claim #20 can't be accepted, since it contradicts")
+  })
+}
+
+test "a gap of one has room for one leaf, and only a claim that's in the way gives way" {
+  play(() => {
+    ed = verhaegen_in_a_gap()
+    expect verdict(ed, 11) == "Fits the accepted claims"
+    expect verdict_on(ed, "Marlow 7", somewhere, "Wrapper") == "Contradicts #3, #16, #17 and #18"
+    expect verdict(ed, 12) == "Contradicts #3, #16 and #17"
+
+    before = statuses(ed)
+    expect accept(ed, 12, retiring: [2, 17]) fails e
+      and e.message.starts_with("Claim #2 isn't in the way of #12")
+    expect statuses(ed) == before
+    accept(ed, 12, retiring: [17])
+    expect statuses(ed)[11] is :accepted and statuses(ed)[16] is :retired
+  })
+}
+
+test "two free positions aren't room for two joined leaves, unless they're side by side" {
+  play(() => {
+    ed = signed_in("admin")
+    [p, q, r, x, y] = add_leaves(ed, "P Q R X Y") else never
+    y_after_x = each(1, 2)
+    establish(ed, [(p, q, 2), (q, r, 2), (x, y, y_after_x), (p, x, somewhere)])
+    expect verdict(ed, propose(ed, y, r, somewhere))
+      == if y_after_x == 1 { "Contradicts #1, #2, #3 and #4" } else { "Fits the accepted claims" }
+  })
+}
+
+// B and C each come somewhere after A, and D somewhere after both.
+pub fn diamond() -> TestClient {
+  ed = signed_in("admin")
+  _ = add_leaves(ed, "A B C D")
+  establish(ed, [(1, 2, somewhere), (1, 3, somewhere), (2, 4, somewhere), (3, 4, somewhere)])
+  ed
+}
+
+test "of two opposite orders that are accepted at the same moment, just one is, and is named" {
+  play(() => {
+    simulate(only: [], () => {
+      editors = [diamond(), invited("ed", :editor).0]
+      ids = [propose(editors[0], 2, 3, somewhere), propose(editors[1], 3, 2, somewhere)]
+      expect ids.all(id => verdict(editors[0], id) == "Fits the accepted claims")
+      refusals = tasks.map_index(2, i => {
+        accept(editors[i], ids[i]) catch e { return e.message }
+        ""
+      })
+
+      (won, lost) = if refusals[0].is_empty() { (0, 1) } else { (1, 0) }
+      expect refusals[won].is_empty()
+      expect refusals[lost]
+        == "Claim #{ids[lost]} can't be accepted, since it contradicts #{ids[won]}."
+      expect statuses(editors[0])[4 + won] is :accepted and statuses(editors[0])[4 + lost] is :open
+    })
+  })
+}
+
+test "an order and its book are saved together or not at all, even if the server crashes" {
+  play(() => {
+    ed = diamond()
+    accepting = Server.rulings.accept(propose(ed, 3, 2, somewhere), [], "")
+    same_call = ed.with_header("idempotency-key", "k1")
+    _ = simulate(() => same_call.post_call(accepting))
+    same_call.send(accepting)
+    expect verdict(ed, propose(ed, 2, 3, somewhere)) == "Contradicts #5"
+  })
+}
+
+test "distances that are accepted while there are no orders still count once there are again" {
+  play(() => {
+    ed = signed_in("admin")
+    _ = add_leaves(ed, "A B C")
+    establish(ed, [(1, 2, somewhere)])
+    accept(ed, propose(ed, 2, 1, 2), retiring: [1])
+    establish(ed, [(2, 3, somewhere), (3, 1, somewhere)])
+    expect verdict(ed, propose(ed, 1, 3, somewhere)) == "Contradicts #4"
+  })
+}
+
+// Returns the editor, and the number of an open claim that's too tangled to test.
+pub fn tangle() -> (TestClient, Int) {
+  ed = signed_in("admin")
+  _ = add_leaves(ed, List.filled_by(39, i => "L{i + 1}").join(" "))
+  establish(ed, paired_gaps(12))
+  (ed, propose(ed, 39, 13, somewhere))
+}
+
+test "a claim that's too tangled isn't accepted, and stops no retirement and no restart" {
+  play(() => {
+    (ed, id) = tangle()
+    expect verdict(joined("ann"), id) == "Too tangled to test"
+    for retiring in [List<Int>(), [1]] {
+      expect accept(ed, id, retiring: retiring) fails e
+        and e.message == "Claim #{id} can't be accepted, since it's too tangled to test."
+    }
+
+    kill()
+    start([])
+    ed.send(Server.rulings.retire(12, "A misreading."))
+    accept(ed, id)
+  })
+}
