@@ -27,8 +27,10 @@ pub fn fit(book: Book, links: [Link], link: Link, edit effort: Effort) -> Answer
     _ = knot.include(whole.leaves.key_at(node))
   }
 
-  // A leaf that's new has no links yet, so it can start anywhere.
-  var folios = whole.leaves.map(leaf => book.folios.get(leaf) else 0)
+  // A leaf that's new has no links yet, so it can start before all the others.
+  known = whole.leaves.map(leaf => book.folios.get(leaf))
+  front = (known.filter_map(folio => folio).min() else 0) - 1
+  var folios = known.map(folio => folio else front)
   if not knot.leaves.is_empty() {
     for it in links {
       if knot.leaves.has(it.earlier) and knot.leaves.has(it.later) { knot.add(it) }

@@ -94,3 +94,12 @@ test "the room in a gap is counted even if other runs are nearer to the new link
   [impasse] = impasses(numbered(rows)) else never
   expect impasse.why is :crowd(_, 30)
 }
+
+test "a new leaf gets a folio of its own, whatever numbers the book has used" {
+  first = each(-2, -1, 0, 1)
+  links = numbered([(1, 2, 1), (2, 3, 1), (4, 5, somewhere)])
+  var effort = Effort {}
+  :found(layout) =
+    fit(bound_at([first, first + 1, first + 2]), links[..2], links[2], edit effort) else never
+  expect layout.book().bears_out(links)
+}
