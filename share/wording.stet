@@ -17,11 +17,13 @@ pub table relation(offset: Int) -> Text {
 
 // A claim's own screen lists all the claims that are behind it, so a sentence can stop at this
 // many.
-const most_numbers = 8
+const most_named = 8
 
-pub fn claim_numbers(ids: [ClaimId]) -> Text {
-  var parts = ids[..min(ids.size, most_numbers)].map(id => "#{id}")
-  if ids.size > most_numbers { parts.push("{ids.size - most_numbers} more") }
+pub fn claim_numbers(ids: [ClaimId]) -> Text { list(ids, id => "#{id}") }
+
+pub fn list(ids: [Int], name: fn(Int) -> Text) -> Text {
+  var parts = ids[..min(ids.size, most_named)].map(name)
+  if ids.size > most_named { parts.push("{ids.size - most_named} more") }
   last = parts.pop() else return ""
   if parts.is_empty() { last } else { "{parts.join(", ")} and {last}" }
 }

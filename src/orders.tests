@@ -1,6 +1,7 @@
 // Claims that a leaf came somewhere after another, from their proposal to their retirement.
 import calls { Seen }
 import tasks
+import test_tabs { css }
 import server/scenarios { TestClient, kill, start }
 import ../share/accepted { paired_gaps }
 import ../share/book { somewhere }
@@ -16,6 +17,7 @@ import ./rulings
 import ./rulings { verdict }
 import ./sample
 import ./workbench
+import ./workbench { drawn }
 
 with scenarios
 
@@ -187,5 +189,124 @@ test "a claim that's too tangled isn't accepted, and stops no retirement and no 
     start([])
     ed.send(Server.rulings.retire(12, "A misreading."))
     accept(ed, id)
+  })
+}
+
+// ## Through the page
+
+test "an order is tested as it's typed, and can be withdrawn and proposed again" with test_tabs {
+  play(() => {
+    ed = psalter_in_order()
+    (sale, litany) = (leaf_id(ed, "Sale leaf"), leaf_id(ed, "Litany"))
+    tab = joined("ann").open_tab("/manuscripts/1/new-claim?earlier={sale}&later={litany}")
+    tab.type("How many leaves later", "9000")
+    tab.click("Somewhere after")
+    expect tab.texts(css(".preview :is(h2, h3)"))
+      == ["Litany comes somewhere after Sale leaf", "Already follows from #19"]
+    expect tab.texts(css(".between")) == ["Distance unknown"]
+    tab.click("Swap leaves")
+    expect tab.texts(css("h3")) == ["Contradicts #19"]
+
+    tab.type("Evidence", "The litany opens some psalters.")
+    tab.click("Propose it")
+    expect tab.texts(css("h1")) == ["Sale leaf comes somewhere after Litany"]
+    tab.click("Withdraw")
+    tab.click("Withdraw it")
+    tab.click("Propose it again")
+    expect tab.texts(css(".preview h2")) == ["Sale leaf comes somewhere after Litany"]
+    tab.click("At a known distance")
+    expect tab.texts(css(".preview h2")) == ["Sale leaf comes directly after Litany"]
+  })
+}
+
+test "a contradiction that takes an order says why in a sentence" with test_tabs {
+  play(() => {
+    ed = signed_in("admin")
+    [p, q, r, x, y, z, w] = add_leaves(ed, "P Q R X Y Z W") else never
+    establish(ed, [(p, q, 2), (q, r, 2), (x, y, 1), (p, x, somewhere)])
+    establish(ed, [(p, z, somewhere), (z, q, somewhere), (z, w, somewhere)])
+    tab = ed.open_tab("/manuscripts/1")
+    for (id, why) in [
+      (propose(ed, y, p, 3), "The order would go in a circle, since these claims put P before Y."),
+      (
+        propose(ed, p, w, 1),
+        "There's no room for it, since these claims put W at least 2 leaves after P.",
+      ),
+      (propose(ed, z, q, 3), "These claims put Q at most 1 leaf after Z."),
+      (
+        propose(ed, w, q, somewhere),
+        "There's no room for it, since these claims put Q no later than W.",
+      ),
+      (
+        propose(ed, x, q, somewhere),
+        "There's no room for it, since X and Z would have just 1 position between them.",
+      ),
+    ] {
+      tab.visit("/claims/{id}")
+      expect tab.texts(css(".clash-text")) == [why] and tab.count(css(".chart")) == 0
+    }
+
+    ed.send(Server.rulings.retire(6, "A misreading."))
+    tab.visit("/claims/{propose(ed, y, r, somewhere)}")
+    expect tab.texts(css(".clash-text")) == [
+      "There's no room for it, since however they're arranged, two of Q, X and Y would be in the same position.",
+    ]
+  })
+}
+
+test "a distance that distances alone rule out is still drawn" with test_tabs {
+  play(() => {
+    tab = psalter_in_order().open_tab("/claims/14")
+    expect tab.texts(css("h3")) == ["Contradicts #3"]
+    expect tab.texts(css(".slot:has(.marked) b")) == ["Ashby 2", "Tolland"]
+  })
+}
+
+test "ticking a claim of one set shows the next set" with test_tabs {
+  play(() => {
+    ed = diamond()
+    tab = ed.open_tab("/claims/{propose(ed, 4, 1, somewhere)}")
+    expect tab.texts(css("h3")) == ["Contradicts #1 and #3"] and tab.is_disabled("Accept")
+    tab.click("Retire #1: B comes somewhere after A")
+    expect tab.texts(css(".ruling h3")) == ["Contradicts #2 and #4"]
+    tab.click("Retire #4: D comes somewhere after C")
+    tab.type("Reason", "A misreading.")
+    tab.click("Accept, and retire #1 and #4")
+    expect statuses(ed) == [:retired, :accepted, :accepted, :retired, :accepted]
+  })
+}
+
+test "an order's screen says what it would rule out, and later what else supports it"
+    with test_tabs {
+  play(() => {
+    ed = diamond()
+    _ = (
+      propose(ed, 2, 3, somewhere),
+      propose(ed, 3, 2, 4),
+      propose(ed, 1, 4, 3),
+      propose(ed, 4, 1),
+    )
+    tab = ed.open_tab("/claims/5")
+    expect tab.texts(css(".rivals a")) == ["#6 B comes 4 leaves after C"]
+    tab.click("Accept")
+    expect tab.is_visible("Nothing else puts these two leaves in this order.")
+    tab.visit("/claims/2")
+    expect tab.is_visible("This also follows from #1 and #5, so the order would hold without it.")
+    tab.visit("/leaves/2")
+    expect tab.has_text(css(".placement"), "at no known distance")
+  })
+}
+
+test "a claim that's too tangled says so, and can only be rejected" with test_tabs {
+  play(() => {
+    (ed, id) = tangle()
+    tab = ed.open_tab("/manuscripts/1/claims")
+    expect tab.texts(css("tbody .status.warning")) == ["Too tangled to test"]
+    tab.visit("/claims/{id}")
+    expect tab.texts(css("h3")) == ["Too tangled to test"]
+    expect tab.is_disabled("Accept") and tab.count(css(".ruling input")) == 0
+    tab.type("Reason", "It can't be tested.")
+    tab.click("Reject")
+    expect statuses(ed).last() is some(:rejected)
   })
 }

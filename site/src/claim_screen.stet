@@ -29,13 +29,7 @@ view ClaimScreen(id: ClaimId) at "/claims/{id}" in Shell {
     if @page.may_withdraw { <WithdrawButton id={id}/> }
     if @page.may_rule and @line.status is :accepted { <RetireButton id={id}/> }
     if @line.status is not (:open | :accepted) {
-      Link { earlier, later, .. } = @line.link
-      <a
-        class="button"
-        href="/manuscripts/{@page.bench.id}/new-claim?earlier={earlier}&later={later}&distance={@line.link.least()}"
-      >
-        "Propose it again"
-      </a>
+      <AgainButton manuscript_id={@page.bench.id} link={@line.link}/>
     }
   </header>
   <div class="sides">
@@ -77,6 +71,26 @@ view Evidence(page: ClaimPage, kind: Str) {
     <p class="prose">{page.evidence}</p>
     if not page.source.is_blank() { <p class="prose muted">"Source: {page.source}"</p> }
   </div>
+}
+
+view AgainButton(manuscript_id: Int, link: Link) {
+  Link { earlier, later, .. } = link
+
+  if link.distance is some(distance) {
+    <a
+      class="button"
+      href="/manuscripts/{manuscript_id}/new-claim?earlier={earlier}&later={later}&distance={distance}"
+    >
+      "Propose it again"
+    </a>
+  } else {
+    <a
+      class="button"
+      href="/manuscripts/{manuscript_id}/new-claim?earlier={earlier}&later={later}&how_far=somewhere"
+    >
+      "Propose it again"
+    </a>
+  }
 }
 
 view WithdrawButton(id: ClaimId) {

@@ -1,6 +1,7 @@
 // A manuscript as the server sent it, along with what the page works out from that.
 import ../../share/accepted { Accepted }
 import ../../share/finding { Contradiction }
+import ../../share/impasse { Why }
 import ../../share/link { ClaimId, LeafId, Link }
 import ../../share/runs
 import ../../share/runs { Run }
@@ -48,6 +49,14 @@ pub fn Desk.listed_id(self, typed: Str) -> LeafId? {
   if leaf.is_removed { none } else { leaf.id }
 }
 
+// The accepted "somewhere after" claims that are about any of the run's leaves.
+pub fn Desk.orders_about(self, run: Run) -> List<Link> {
+  home = @accepted.placing.place(run.first()).run
+  @accepted.orders.filter(it => {
+    @accepted.placing.place(it.earlier).run == home or @accepted.placing.place(it.later).run == home
+  })
+}
+
 pub fn Desk.runs(self) -> List<Run> { runs.all(@accepted.placing, @listed().map(leaf => leaf.id)) }
 
 // ## What if
@@ -72,6 +81,25 @@ pub fn Desk.clash_sentence(self, link: Link, contradiction: Contradiction) -> Te
   known = @accepted.placing.place(link.later).offset - @accepted.placing.place(link.earlier).offset
   "It would put {@name(link.later)} in two positions, since the accepted claims have it {wording.relation(known)} {@name(link.earlier)}."
 }
+
+// Says why the claims that are named rule the link out.
+pub fn Desk.impasse_sentence(self, link: Link, why: Why) -> Text {
+  (earlier, later) = (@name(link.earlier), @name(link.later))
+  match why {
+    :circle(from, _, most) if from == link.later => "There's no room for it, since these claims put {later} at least {-most} leaves after {earlier}."
+    :circle(_, _, most) if most < 0 =>
+      "The order would go in a circle, since these claims put {later} before {earlier}."
+    :circle(_, _, 0) =>
+      "There's no room for it, since these claims put {later} no later than {earlier}."
+    :circle(_, _, most) =>
+      "These claims put {later} at most {most.with_noun("leaf", "leaves")} after {earlier}."
+    :crowd(leaves, room) => "There's no room for it, since {@names(leaves)} would have just {room.with_noun("position", "positions")} between them."
+    :collision(leaves) => "There's no room for it, since however they're arranged, two of {@names(leaves)} would be in the same position."
+  }
+}
+
+// They're listed by number, so as not to suggest an order.
+fn Desk.names(self, leaves: [LeafId]) -> Text { wording.list(leaves.sorted(), id => @name(id)) }
 
 // A run goes by its ends, since a number would suggest an order.
 pub fn Desk.run_name(self, run: Run) -> Text { "{@name(run.first())} to {@name(run.last())}" }

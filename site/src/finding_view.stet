@@ -33,9 +33,10 @@ pub view FindingView(desk: Desk, link: Link) {
         <Headline icon={icons.triangle_alert} class="danger">{@headline}</Headline>
         <Contradictions desk={desk} link={link} clashes={conflict.clashes}/>
       }
-      :contradicts(_, _) => <Headline icon={icons.triangle_alert} class="danger">
-        {@headline}
-      </Headline>
+      :contradicts(_, why) => {
+        <Headline icon={icons.triangle_alert} class="danger">{@headline}</Headline>
+        <p class="clash-text">{desk.impasse_sentence(link, why)}</p>
+      }
       :too_tangled => {
         <Headline icon={icons.circle_help} class="warning">{@headline}</Headline>
         <p>
@@ -49,6 +50,31 @@ pub view FindingView(desk: Desk, link: Link) {
 
 // For a claim that has been accepted, this says how much rests on it.
 pub view SupportView(desk: Desk, link: Link) {
+  if link.is_distance() {
+    <DistanceSupport desk={desk} link={link}/>
+  } else {
+    <OrderSupport desk={desk} link={link}/>
+  }
+}
+
+view OrderSupport(desk: Desk, link: Link) {
+  live outcome = desk.accepted.without([link.id]).test(link).outcome
+
+  <div class="card stack finding">
+    <Headline icon={icons.move_right} class="success">"Part of the order"</Headline>
+    <p>
+      match @outcome {
+        :follows(
+          others
+        ) => "This also follows from {wording.claim_numbers(others)}, so the order would hold without it."
+        :too_tangled => "Whether this also follows from other claims is too tangled to test."
+        else => "Nothing else puts these two leaves in this order."
+      }
+    </p>
+  </div>
+}
+
+view DistanceSupport(desk: Desk, link: Link) {
   live others =
     finding.examine(desk.accepted.placing.without([link.id]), link).named_claims(link.id)
 

@@ -63,7 +63,13 @@ view Placement(desk: Desk, id: LeafId) {
   <div class="card stack placement">
     if @run.is_loose() {
       <h2>"A loose leaf"</h2>
-      <p class="muted">"No accepted claim places it yet."</p>
+      <p class="muted">
+        if desk.orders_about(@run).is_empty() {
+          "No accepted claim places it yet."
+        } else {
+          "Accepted claims put it before or after other leaves, but at no known distance."
+        }
+      </p>
     } else {
       <h2>"In the run {desk.run_name(@run)}"</h2>
       <ChartView

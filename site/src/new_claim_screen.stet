@@ -15,10 +15,13 @@ import ./manuscript_header { BackToManuscript }
 import ./opening { Opening }
 import ../../src/workbench
 
+type HowFar = known | somewhere
+
 // A picker holds its leaf's id as text.
 data Typed {
   earlier: Text?,
   later: Text?,
+  how_far: HowFar = :known,
   distance: Distance = 1,
   kind: EvidenceKind = :text,
   evidence: Evidence,
@@ -30,6 +33,7 @@ view NewClaimScreen(
   id: Int,
   earlier: LeafId? = none,
   later: LeafId? = none,
+  how_far: HowFar = :known,
   distance: Int = 1,
 ) at "/manuscripts/{id}/new-claim" in Shell {
   live bench = await Server.workbench.get(id)
@@ -37,10 +41,13 @@ view NewClaimScreen(
   var draft = Draft<Typed>.blank().preset((edit new) => {
     new.earlier.set(earlier.map(leaf => "{leaf}"))
     new.later.set(later.map(leaf => "{leaf}"))
+    new.how_far.set(how_far)
     new.distance.set(Distance.of(distance) else 1)
   })
 
   live link = link_so_far(@desk, @draft)
+
+  live is_somewhere = @draft.how_far.value() is some(:somewhere)
 
   fn swap() {
     (first, second) = (@draft.earlier.value(), @draft.later.value())
@@ -63,18 +70,42 @@ view NewClaimScreen(
     >
       <LeafPicker label="Earlier leaf" desk={@desk} value={edit @draft.earlier}/>
       <LeafPicker label="Later leaf" desk={@desk} value={edit @draft.later}/>
+      <fieldset>
+        <legend>"The later leaf comes"</legend>
+        <label>
+          <input type="radio" value="known" checked={edit @draft.how_far}/>"At a known distance"
+        </label>
+        <label>
+          // A distance that isn't valid would stop the form, though it no longer counts.
+          <input
+            type="radio"
+            value="somewhere"
+            checked={edit @draft.how_far}
+            on.change={@draft.distance.set(@draft.distance.value() else 1)}
+          />
+          "Somewhere after"
+        </label>
+      </fieldset>
       <div class="distance">
-        <Field
-          label="How many leaves later"
-          type="number"
-          min="1"
-          value={edit @draft.distance}
-          required
-        />
+        if not @is_somewhere {
+          <Field
+            label="How many leaves later"
+            type="number"
+            min="1"
+            value={edit @draft.distance}
+            required
+          />
+        }
         <button type="button" class="ghost" on.click={swap()}>
           <Icon name={icons.arrow_up_down}/>"Swap leaves"
         </button>
-        <small class="muted">{between(@draft.distance.value() else 1)}</small>
+        <small class="muted">
+          if @is_somewhere {
+            "That's one or more leaves later, with no upper limit."
+          } else {
+            {between(@draft.distance.value() else 1)}
+          }
+        </small>
       </div>
       <label>
         "Kind of evidence"
@@ -115,7 +146,13 @@ fn link_so_far(desk: Desk, draft: Draft<Typed>) -> Link? {
   earlier = try desk.listed_id(try draft.earlier.value())
   later = try desk.listed_id(try draft.later.value())
   if earlier == later { return none }
-  Link { id: 0, earlier, later, distance: try draft.distance.value() }
+  distance = if draft.how_far.value() is some(:somewhere) {
+    none
+  } else {
+    some(try draft.distance.value())
+  }
+
+  Link { id: 0, earlier, later, distance }
 }
 
 table between(distance: Int) -> Text {
@@ -127,11 +164,11 @@ table between(distance: Int) -> Text {
 fn propose(manuscript_id: Int, typed: Typed) -> Int {
   earlier = typed.earlier?.to_int() else fail calls.invalid("Choose a leaf.", field: "earlier")
   later = typed.later?.to_int() else fail calls.invalid("Choose a leaf.", field: "later")
-  Typed { distance, kind, evidence, source, .. } = typed
+  Typed { how_far, distance, kind, evidence, source, .. } = typed
   await Server.claims.propose(manuscript_id, Statement {
     earlier,
     later,
-    distance,
+    distance: if how_far is :somewhere { none } else { some(distance) },
     kind,
     evidence,
     source,
