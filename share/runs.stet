@@ -88,6 +88,11 @@ pub fn Run.first(self) -> LeafId { @spots[0].leaf }
 pub fn Run.last(self) -> LeafId { @spots[@spots.size - 1].leaf }
 pub fn Run.is_loose(self) -> Bool { @spots.size == 1 }
 
+// Each of its leaves but the last, with the next one.
+pub fn Run.neighbors(self) -> List<(LeafId, LeafId)> {
+  List.filled_by(@spots.size - 1, i => (@spots[i].leaf, @spots[i + 1].leaf))
+}
+
 // How many positions between its first leaf and its last have no leaf.
 pub fn Run.missing(self) -> Int { @spots[@spots.size - 1].offset + 1 - @spots.size }
 

@@ -1,0 +1,102 @@
+// Which pieces the accepted claims put before which. A piece is a run or a loose leaf.
+//
+// This only follows steps forward: to a later leaf of the same run, or along an order. So it may
+// miss an order that only lack of room forces.
+import ./accepted { Accepted }
+import ./link { Binding, LeafId, Link, folio, obeys_all }
+import ./runs
+import ./runs { Run }
+
+// For each of some leaves, others that are all on one side of it.
+type Neighbors = Map<LeafId, Set<LeafId>>
+
+// `ahead` has the leaves that steps lead to from each piece's last leaf, and `behind` has those
+// from which they lead to its first.
+pub type Precedence {
+  pub readonly links: List<Link>,
+  pub readonly pieces: List<Run>,
+  ahead: Neighbors = Map(),
+  behind: Neighbors = Map(),
+}
+  claim every binding: Binding {
+    if obeys_all(binding, @links) {
+      lie(binding, @ahead, :after) and lie(binding, @behind, :before)
+    }
+  }
+
+type Side = before | after
+
+spec fn lie(binding: Binding, neighbors: Neighbors, side: Side) -> Bool {
+  every leaf, others in neighbors {
+    every other in others { lies(binding, other, side, leaf) }
+  }
+}
+
+spec fn lies(binding: Binding, other: LeafId, side: Side, leaf: LeafId) -> Bool {
+  match side {
+    :before => folio(binding, other) < folio(binding, leaf)
+    :after => folio(binding, other) > folio(binding, leaf)
+  }
+}
+
+pub fn Precedence.new(accepted: Accepted, leaves: [LeafId]) -> Precedence {
+  claim result.links == accepted.links
+
+  pieces = runs.all(accepted.placing, leaves)
+  if accepted.orders.is_empty() { return Precedence { links: accepted.links, pieces } }
+
+  steps =
+    accepted.orders.map(it => (it.earlier, it.later)) + pieces.flat_map(run => run.neighbors())
+  Precedence {
+    links: accepted.links,
+    pieces,
+    ahead: follow(steps, pieces.map(run => run.last()), :after),
+    behind: follow(steps, pieces.map(run => run.first()), :before),
+  }
+}
+
+// Returns the leaves that the steps put on one side of each start.
+fn follow(steps: [(LeafId, LeafId)], starts: [LeafId], side: Side) -> Neighbors {
+  var next = Map<LeafId, List<LeafId>>(), found = Neighbors()
+  for (earlier, later) in steps {
+    (from, to) = if side is :after { (earlier, later) } else { (later, earlier) }
+    next.get_or_insert(from, []).push(to)
+  }
+
+  for start in starts { found[start] = reached(next, start) }
+  found
+}
+
+fn reached(next: Map<LeafId, List<LeafId>>, start: LeafId) -> Set<LeafId> {
+  var found = Set<LeafId>(), waiting: List<LeafId> = [start]
+  while waiting.pop() is some(leaf) {
+    onward = next.get(leaf) else continue
+    for other in onward {
+      if found.add(other) { waiting.push(other) }
+    }
+  }
+
+  found
+}
+
+pub fn Precedence.precedes(self, piece: Run, other: Run) -> Bool {
+  claim every binding: Binding {
+    if result and obeys_all(binding, @links) {
+      folio(binding, piece.last()) < folio(binding, other.first())
+    }
+  }
+
+  @ahead.get(piece.last())?.has(other.first()) == true
+}
+
+// Whether the whole piece is after one leaf and before the other.
+pub fn Precedence.is_between(self, piece: Run, earlier: LeafId, later: LeafId) -> Bool {
+  claim every binding: Binding {
+    if result and obeys_all(binding, @links) {
+      folio(binding, earlier) < folio(binding, piece.first())
+        and folio(binding, piece.last()) < folio(binding, later)
+    }
+  }
+
+  @behind.get(piece.first())?.has(earlier) == true and @ahead.get(piece.last())?.has(later) == true
+}
