@@ -21,9 +21,9 @@ const most_named = 8
 
 pub fn claim_numbers(ids: [ClaimId]) -> Text { list(ids, id => "#{id}") }
 
-pub fn list(ids: [Int], name: fn(Int) -> Text) -> Text {
-  var parts = ids[..min(ids.size, most_named)].map(name)
-  if ids.size > most_named { parts.push("{ids.size - most_named} more") }
+pub fn list<T>(items: [T], name: fn(T) -> Text) -> Text {
+  var parts = items[..min(items.size, most_named)].map(name)
+  if items.size > most_named { parts.push("{items.size - most_named} more") }
   last = parts.pop() else return ""
   if parts.is_empty() { last } else { "{parts.join(", ")} and {last}" }
 }

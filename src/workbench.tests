@@ -1,9 +1,11 @@
 // Reads the drawing of the runs back from the page.
 import test_tabs { BrowserTab, css }
-import server/scenarios { becomes_true }
+import server/scenarios { becomes_true, kill, start }
+import ../share/book { somewhere }
 import ./account { joined, signed_in }
 import ./fixtures { accept, add_leaves, add_manuscript, establish, propose }
 import ./main { play }
+import ./orders { diamond, psalter_in_order, sample_with, verhaegen_in_a_gap }
 import ./rulings
 
 with scenarios
@@ -104,5 +106,98 @@ test "a manuscript with no leaves says how to begin" with test_tabs {
     tab = ann.open_tab("/manuscripts/{add_manuscript(ann)}")
     tab.click("Go to the leaves")
     expect tab.is_visible("No leaves have been listed yet.")
+  })
+}
+
+// ## Pieces in order
+
+// The pieces that are within `place`, as they're drawn.
+fn pieces(tab: BrowserTab, place: Str) -> Text {
+  tab.texts(css("{place} :is(.run h2, .piece > .leaf b)")).join(", ")
+}
+
+// The different orders that the pieces come in, over many visits.
+fn orders_seen(tab: BrowserTab, place: Str) -> Set<Text> {
+  Set.of(List.filled_by(20, _ => {
+    tab.reload()
+    pieces(tab, place)
+  }))
+}
+
+test "pieces are drawn in the order that's accepted, and sequences are shuffled" with test_tabs {
+  play(() => {
+    ed = psalter_in_order()
+    kill()
+    start([])
+    tab = ed.open_tab("/manuscripts/1")
+    (front, back) =
+      ("Calendar, Ashby 1 to Marlow 8", "St Osyth 1 to Ashby 5, Marlow 12 to Sale leaf, Litany")
+    expect orders_seen(tab, ".sequence") == Set.of(["{front}, {back}"])
+    expect tab.texts(css(".stretch")) == List.filled(4, Text("somewhere later"))
+    expect tab.texts(css(".loose b")).sorted() == ["Verhaegen", "Wrapper"]
+    expect tab.texts(css(".stats dd")) == ["16", "3", "9", "4"]
+    expect tab.texts(css(".orders a")) == ["#16", "#16", "#17", "#17", "#18", "#18", "#19", "#19"]
+
+    ed.send(Server.rulings.retire(17, "A misreading."))
+    expect orders_seen(tab, ".sequence") == Set.of(["{front}, {back}", "{back}, {front}"])
+    expect tab.count(css(".trays > .sequence")) == 2 and tab.count(css(".stretch")) == 3
+  })
+}
+
+test "on the screen, each piece of a sequence is to the right of the last, or below it"
+    with test_tabs {
+  play(() => {
+    tab = psalter_in_order().open_tab("/manuscripts/1")
+    tab.resize(each(390, 1_300), 800)
+    row = tab.bounding_boxes(css(".sequence .piece"))
+    expect row.size == 5
+    for i in 1..row.size {
+      (last, next) = (row[i - 1], row[i])
+      expect last.y + last.height < next.y
+        or (last.x + last.width < next.x and last.y < next.y + next.height)
+    }
+  })
+}
+
+test "a piece that lies in a gap is named there, but isn't in the run" with test_tabs {
+  play(() => {
+    tab = verhaegen_in_a_gap().open_tab("/manuscripts/1")
+    expect tab.texts(css(".chart[aria-label='Ashby 1 to Marlow 8'] :is(.leaf b, .gap, .guests a)"))
+      == ["Ashby 1", "Ashby 2", "Tolland", "Verhaegen", "1 missing", "Marlow 7", "Marlow 8"]
+    expect tab.texts(css(".guests a")) == ["Verhaegen"] and tab.count(css(".sequence")) == 0
+    expect tab.texts(css(".stats dd")) == ["16", "3", "9", "4"]
+    expect tab.texts(css(".piece:not(.run) .orders a")).sorted() == ["#16", "#17", "#18"]
+  })
+}
+
+test "two runs aren't put in order if one could lie in the other's gap" with test_tabs {
+  play(() => {
+    tab = sample_with([("Sale leaf", "Marlow 8")]).open_tab("/manuscripts/1")
+    expect tab.count(css(".sequence")) == 0
+    expect tab.texts(css(".run:has(.orders a[href='/claims/16']) h2")).sorted()
+      == ["Ashby 1 to Marlow 8", "Marlow 12 to Sale leaf"]
+    tab.click(css(".run:has([aria-label='Ashby 1 to Marlow 8']) .orders a"))
+    expect tab.texts(css("h1")) == ["Sale leaf comes somewhere after Marlow 8"]
+  })
+}
+
+test "an open order within a sequence is marked, and shuffled" with test_tabs {
+  play(() => {
+    tab = diamond().open_tab("/manuscripts/1")
+    expect orders_seen(tab, ".sequence") == Set.of(["A, B, C, D", "A, C, B, D"])
+    expect orders_seen(tab, ".sequence .open") == Set.of(["B, C", "C, B"])
+    expect tab.is_visible("Order open") and tab.count(css(".open .stretch")) == 0
+  })
+}
+
+test "where no sequence would be true, each piece says where it stands" with test_tabs {
+  play(() => {
+    ed = signed_in("admin")
+    _ = add_leaves(ed, "A B C D")
+    establish(ed, [(1, 3, somewhere), (2, 3, somewhere), (2, 4, somewhere)])
+    tab = ed.open_tab("/manuscripts/1")
+    expect tab.count(css(".stretch")) == 0
+    words = tab.texts(css(".partial li:has(a[href='/leaves/4']) :is(dt, dd)"))
+    expect words == ["Somewhere after", "B", "Order open with", "A and C"]
   })
 }

@@ -102,4 +102,6 @@ pub fn Desk.impasse_sentence(self, link: Link, why: Why) -> Text {
 fn Desk.names(self, leaves: [LeafId]) -> Text { wording.list(leaves.sorted(), id => @name(id)) }
 
 // A run goes by its ends, since a number would suggest an order.
-pub fn Desk.run_name(self, run: Run) -> Text { "{@name(run.first())} to {@name(run.last())}" }
+pub fn Desk.run_name(self, run: Run) -> Text {
+  if run.is_loose() { @name(run.first()) } else { "{@name(run.first())} to {@name(run.last())}" }
+}
