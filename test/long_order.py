@@ -1,0 +1,92 @@
+#!/usr/bin/env python3
+"""Runs the built server on 300 leaves that are all in order, and on a flood of tangled claims."""
+import time
+
+from built_server import call, running
+
+SOMEWHERE = None
+FITS = "Fits the accepted claims"
+
+
+class Manuscript:
+    """Its leaves are L1, L2 and so on, and go by those numbers here."""
+
+    def __init__(self, title, leaf_count):
+        self.id = call("manuscripts/add", details={"title": title})
+        self.leaves = {}
+        for n in range(1, leaf_count + 1):
+            details = {"name": f"L{n}", "collection": title, "shelfmark": f"MS {n}"}
+            self.leaves[n] = call("leaves/add", manuscript_id=self.id, details=details)
+
+    def propose(self, earlier, later, distance):
+        ends = dict(earlier=self.leaves[earlier], later=self.leaves[later])
+        statement = ends | dict(distance=distance, kind="text", evidence="So.")
+        return call("claims/propose", manuscript_id=self.id, statement=statement)
+
+    def establish(self, *statement):
+        refusal = call("rulings/accept", id=self.propose(*statement), retiring=[], reason="")
+        assert refusal is None, (statement, refusal)
+
+
+def verdicts(most_seconds):
+    start = time.monotonic()
+    piles = call("review/piles")
+    seconds = time.monotonic() - start
+    print(f"the queue took {seconds:.2f} s")
+    assert seconds < most_seconds
+    return {claim["id"]: claim["verdict"]["text"] for pile in piles for claim in pile["claims"]}
+
+
+def numbers(ids):
+    return ", ".join(f"#{id}" for id in ids[:-1]) + f" and #{ids[-1]}"
+
+
+def check_long_order():
+    """Claim n has L(n + 1) somewhere after Ln, and each ten leaves have two missing among them."""
+    book = Manuscript("A Long Psalter", 300)
+    for n in range(1, 300):
+        book.establish(n, n + 1, SOMEWHERE)
+    for n in range(1, 291, 10):
+        book.establish(n, n + 10, 12)
+
+    expected = {}
+    for gap in range(0, 13):
+        first = 1 + 10 * gap
+        for distance, verdict in [
+            (8, FITS),
+            (10, FITS),
+            (7, "Contradicts " + numbers(range(first + 1, first + 9))),
+            (11, "Contradicts " + numbers([first, first + 9, 300 + gap])),
+        ]:
+            expected[book.propose(first + 1, first + 9, distance)] = verdict
+    assert verdicts(most_seconds=1) == expected
+    return expected
+
+
+def check_flood():
+    """Twelve gaps of three have a pair in each, and only trying every order shows that's all."""
+    book = Manuscript("A Tangle", 39)
+    for n in range(1, 13):
+        book.establish(n, n + 1, 4)
+    for first in range(14, 39, 2):
+        book.establish(first, first + 1, 1)
+        book.establish(1, first, SOMEWHERE)
+        if first < 38:
+            book.establish(first + 1, 13, SOMEWHERE)
+
+    tangled = [book.propose(39, 13, SOMEWHERE) for _ in range(1_000)]
+    found = verdicts(most_seconds=8)
+    assert {found[id] for id in tangled[:50]} == {"Too tangled to test"}
+    assert {found[id] for id in tangled} == {"Too tangled to test", "Open it to test it"}
+
+
+def main():
+    with running():
+        expected = check_long_order()
+    with running():
+        assert verdicts(most_seconds=1) == expected
+        check_flood()
+
+
+if __name__ == "__main__":
+    main()
