@@ -3,7 +3,8 @@
 import calls { CallError }
 import sim
 import server/scenarios { TestClient, kill, start }
-import ../share/link { ClaimId, Link }
+import ../share/book { some_book_obeys }
+import ../share/link { ClaimId, Distance, Link }
 import ../share/placing { deduce }
 import ../share/terms { Status }
 import ./account { joined, signed_in }
@@ -27,13 +28,14 @@ fn accepted(rows: [Row]) -> List<Link> {
 }
 
 fn fits(rows: [Row], link: Link, retired: [ClaimId]) -> Bool {
-  deduce(accepted(rows).filter(it => not retired.has(it.id)) + [link]) is not none
+  some_book_obeys(accepted(rows).filter(it => not retired.has(it.id)) + [link])
 }
 
-fn any_link(id: ClaimId) -> Link {
+fn any_link(id: ClaimId, may_be_order: Bool) -> Link {
+  distance = if may_be_order and Sim.below(2) == 0 { none } else { Distance.of(1 + Sim.below(2)) }
   earlier = Sim.below(leaf_count)
   later = (earlier + 1 + Sim.below(leaf_count - 1)) % leaf_count
-  Link { id, earlier: earlier + 1, later: later + 1, distance: 1 + Sim.below(2) }
+  Link { id, earlier: earlier + 1, later: later + 1, distance }
 }
 
 // Returns the refusal, or none if it's accepted.
@@ -52,20 +54,24 @@ fn check_accepting(editor: TestClient, edit rows: List<Row>, at: Int, retiring: 
     expect not (is_possible and is_just_enough)
     if status is :open and not is_possible {
       named = accepted(rows).filter(it => numbers_in(refusal).has(it.id))
-      expect named.all(it => not retiring.has(it.id)) and deduce(named + [link]) is none
+      expect named.all(it => not retiring.has(it.id)) and not some_book_obeys(named + [link])
     }
 
     return
   }
 
   expect is_possible and not is_needless
-  known = deduce(accepted(rows)) else panic("the accepted claims agree")
-  for id in retiring {
-    leaf = rows[id - 1].link.earlier
-    expect [link.earlier, link.later].any(end => end == leaf or known.has((leaf, end)))
-    rows[id - 1].status = :retired
+
+  // An order can bring a run into the way that the claim doesn't touch.
+  if (accepted(rows) + [link]).all(it => it.distance is not none) {
+    known = deduce(accepted(rows)) else panic("the accepted claims agree")
+    for id in retiring {
+      leaf = rows[id - 1].link.earlier
+      expect [link.earlier, link.later].any(end => end == leaf or known.has((leaf, end)))
+    }
   }
 
+  for id in retiring { rows[id - 1].status = :retired }
   rows[at].status = :accepted
 }
 
@@ -98,20 +104,22 @@ fn check_screens(scholar: TestClient, rows: [Row]) {
   expect waiting.map(it => (it.id, not it.verdict.is_contradiction))
     == rows.filter(row => row.status is :open).map(row => (row.link.id, fits(rows, row.link, [])))
 
-  placed = Set.of(accepted(rows).flat_map(link => [link.earlier, link.later]))
+  distances = accepted(rows).filter(it => it.distance is not none)
+  placed = Set.of(distances.flat_map(link => [link.earlier, link.later]))
   expect scholar.send(Server.manuscripts.list()).first_where(it => it.id == 1)?.tally.loose
     == leaf_count - placed.size
 }
 
-test "claims are decided just as a plain list of them would be" (steps: Steps) with scenarios {
+test "claims are decided just as a plain list of them would be" (steps: Steps, has_orders: Bool)
+    with scenarios {
   set_time_limit(120s)
   play(() => {
     (ed, ann) = (signed_in("admin"), joined("ann"))
     _ = add_leaves(ann, "A B C D E")
     var rows = List<Row>()
     for step in [Step.accept, :accept, :accept] + steps {
-      link = any_link(rows.size + 1)
-      expect propose(ann, link.earlier, link.later, link.least()) == link.id
+      link = any_link(rows.size + 1, has_orders)
+      expect propose(ann, link.earlier, link.later, link.distance) == link.id
       rows.push(Row { link })
 
       // It's mostly the newest claim that's decided, since the others soon have been.
