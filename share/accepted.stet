@@ -2,9 +2,11 @@
 import ./book { Book }
 import ./effort { Allowance, Effort, limit }
 import ./finding
-import ./finding { Finding, Verdict, is_new, rule_out }
+import ./finding { Finding, Verdict, is_new, rule_out, touches }
 import ./impasse { Impasse, Why }
-import ./link { ClaimId, Link, are_distances, fits_with, is_possible }
+import ./link {
+  Binding, ClaimId, LeafId, Link, are_distances, fits_with, is_a_book, is_possible, obeys,
+}
 import ./placing { Placing }
 import ./search
 import ./wording
@@ -56,6 +58,15 @@ pub fn Accepted.without(self, retired: [ClaimId]) -> Accepted {
     result.links.has(link) == (@links.has(link) and not retired.has(link.id))
   }
 
+  // No runs are joined by it.
+  claim every a: LeafId {
+    every b: LeafId {
+      if result.placing.place(a).run == result.placing.place(b).run {
+        @placing.place(a).run == @placing.place(b).run
+      }
+    }
+  }
+
   Accepted {
     links: @links.filter(link => not retired.has(link.id)),
     placing: @placing.without(retired),
@@ -85,17 +96,69 @@ pub fn Outcome.is_acceptable(self) -> Bool { not @is_contradiction() and self is
 // If the claim is acceptable and there would be any orders, `book` bears them all out.
 pub data Trial { outcome: Outcome, book: Book? = none }
 
+// Whether the link and all the accepted ones are distances, so that there's nothing to search for.
+pub spec fn Accepted.needs_no_search(self, link: Link) -> Bool {
+  are_distances(@links) and link.is_distance()
+}
+
+// All that a trial promises.
+pub spec fn Accepted.is_true(self, trial: Trial, link: Link) -> Bool {
+  Trial { outcome, book } = trial
+  if outcome is :too_tangled { return not @needs_no_search(link) }
+  if outcome.is_contradiction() {
+    return not fits_with(@links, link)
+      and (every id in outcome.objections(link.id) {
+        any it in @links {
+          it.id == id and if @needs_no_search(link) { touches(@placing, link, it) }
+        }
+      })
+      and if is_new(@links, link) { rule_out(outcome.objections(link.id), @links, link) }
+  }
+
+  if outcome is :follows(behind) and not @rule_out(behind, link.reversed()) { return false }
+  match book {
+    some(found) => not @needs_no_search(link)
+      and is_possible(found.binding(), @links)
+      and obeys(found.binding(), link)
+    none => @needs_no_search(link)
+  }
+}
+
+spec fn Accepted.rule_out(self, ids: [ClaimId], link: Link) -> Bool {
+  rule_out(ids, @links, link) and every id in ids {
+    any it in @links { it.id == id }
+  }
+}
+
 pub fn Accepted.test(self, link: Link) -> Trial {
+  claim @is_true(result, link)
+  claim if result.outcome.is_acceptable() { fits_with(@links, link) }
+
   var effort = Effort {}
-  @test_with(link, edit effort)
+  trial = @test_with(link, edit effort)
+
+  // No book is made for distances alone, so placing the link is what shows that there is one.
+  if trial.book is none and trial.outcome.is_acceptable() and not @placing.fits(link) {
+    panic("a distance that has no clashes can be placed")
+  }
+
+  prove if @needs_no_search(link) {
+    every binding: Binding {
+      is_possible(binding, @placing.links) == is_possible(binding, @links)
+    }
+  }
+
+  trial
 }
 
 fn Accepted.test_with(self, link: Link, edit effort: Effort) -> Trial {
+  claim @is_true(result, link)
+
   if not link.is_distance() {
     return @test_order(link, edit effort) catch _ { Trial { outcome: :too_tangled } }
   }
 
-  found = finding.examine(@placing, link)
+  found = @measure(link)
   if @orders.is_empty() or found is :contradicts(_) {
     return Trial { outcome: :by_distances(found) }
   }
@@ -103,8 +166,31 @@ fn Accepted.test_with(self, link: Link, edit effort: Effort) -> Trial {
   @make_room(link, :by_distances(found), edit effort) catch _ { Trial { outcome: :too_tangled } }
 }
 
+// Tests a distance against the accepted distances alone.
+fn Accepted.measure(self, link: Link) -> Finding {
+  proved require link.is_distance()
+  claim if @orders.is_empty() or result is :contradicts(_) {
+    @is_true(Trial { outcome: :by_distances(result) }, link)
+  }
+
+  found = finding.examine(@placing, link)
+  prove @orders.is_empty() == @needs_no_search(link)
+  if found is :contradicts(conflict) {
+    prove every binding: Binding {
+      if is_a_book(binding) and obeys(binding, link) {
+        any it in conflict.links { @links.has(it) and not obeys(binding, it) }
+      }
+    }
+  }
+
+  found
+}
+
 // The book is an example of the order or of its reverse, so only the other has to be looked for.
 fn Accepted.test_order(self, order: Link, edit effort: Effort) -> Trial {
+  proved require not order.is_distance()
+  claim if succeeds { @is_true(result, order) }
+
   if @book.follows(order)
       and search.fit(@book, @links, order.reversed(), edit effort) is :stuck(impasse) {
     (behind, _) = @blame(impasse, order.reversed(), edit effort)
@@ -116,6 +202,10 @@ fn Accepted.test_order(self, order: Link, edit effort: Effort) -> Trial {
 
 // Gives `outcome` if it finds a book that obeys the link too, and otherwise a contradiction.
 fn Accepted.make_room(self, link: Link, take outcome: Outcome, edit effort: Effort) -> Trial {
+  proved require outcome.is_acceptable() and not @needs_no_search(link)
+  proved require if outcome is :follows(behind) { @rule_out(behind, link.reversed()) }
+  claim if succeeds { @is_true(result, link) }
+
   effort.spend(steps_to_check * @links.size)
   book = if @book.follows(link) {
     @book
@@ -143,6 +233,8 @@ fn Accepted.blame(
   link: Link,
   edit effort: Effort,
 ) -> (List<ClaimId>, Why) {
+  claim if succeeds { @rule_out(result.0, link) }
+
   var least = impasse
   for spared in least.links.keys() {
     // Without any one of its links, a circle is a mere chain. The distances are known to agree, and

@@ -66,6 +66,22 @@ pub fn Impasse.crowd(leaves: Set<LeafId>, outward: [Step], inward: [Step]) -> Im
   last = crowd.map(leaf => latest[leaf]).max() else panic("a crowd has leaves")
   room = last + 1 - first
   if not (0 <= room < crowd.size) { panic("a crowd has more leaves than positions") }
+  prove every binding: Binding { not (is_a_book(binding) and obeys_each(binding, links)) } by {
+    if is_a_book(binding) and obeys_each(binding, links) {
+      prove binding.has(anchor)
+      prove every leaf in crowd {
+        binding.has(leaf) and first <= folio(binding, leaf) - folio(binding, anchor) <= last
+      }
+
+      pigeonhole_in_range(
+        crowd,
+        leaf => folio(binding, leaf),
+        folio(binding, anchor) + first,
+        folio(binding, anchor) + last + 1,
+      )
+    }
+  }
+
   Impasse { links, why: :crowd(crowd, room) }
 }
 

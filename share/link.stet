@@ -50,6 +50,13 @@ pub spec fn is_a_book(binding: Binding) -> Bool {
   }
 }
 
+// If a book has both of an order's leaves, it obeys just one of that order and its reverse.
+pub proof fn one_comes_first(binding: Binding, order: Link) {
+  require is_a_book(binding) and binding.has(order.earlier) and binding.has(order.later)
+  require order.distance is none and order.earlier != order.later
+  claim obeys(binding, order) != obeys(binding, order.reversed())
+}
+
 // Whether the book could have been bound like this, if all the links are true.
 pub spec fn is_possible(binding: Binding, links: [Link]) -> Bool {
   is_a_book(binding) and obeys_all(binding, links)

@@ -40,7 +40,7 @@ spec fn lies(binding: Binding, other: LeafId, side: Side, leaf: LeafId) -> Bool 
 }
 
 pub fn Precedence.new(accepted: Accepted, leaves: [LeafId]) -> Precedence {
-  claim result.links == accepted.links
+  claim result.links == accepted.links and result.pieces == runs.all(accepted.placing, leaves)
 
   pieces = runs.all(accepted.placing, leaves)
   if accepted.orders.is_empty() { return Precedence { links: accepted.links, pieces } }
@@ -57,26 +57,65 @@ pub fn Precedence.new(accepted: Accepted, leaves: [LeafId]) -> Precedence {
 
 // Returns the leaves that the steps put on one side of each start.
 fn follow(steps: [(LeafId, LeafId)], starts: [LeafId], side: Side) -> Neighbors {
-  var next = Map<LeafId, List<LeafId>>(), found = Neighbors()
-  for (earlier, later) in steps {
-    (from, to) = if side is :after { (earlier, later) } else { (later, earlier) }
-    next.get_or_insert(from, []).push(to)
+  claim every binding: Binding {
+    if go_forward(binding, steps) { lie(binding, result, side) }
   }
 
-  for start in starts { found[start] = reached(next, start) }
+  var next = Neighbors(), found = Neighbors()
+  for (earlier, later) in steps {
+    invariant every binding: Binding {
+      if go_forward(binding, steps) { lie(binding, next, side) }
+    }
+
+    (from, to) = if side is :after { (earlier, later) } else { (later, earlier) }
+    next.get_or_insert(from, Set()).add(to)
+  }
+
+  for start in starts {
+    invariant every binding: Binding {
+      if go_forward(binding, steps) { lie(binding, found, side) }
+    }
+
+    found[start] = reached(next, start)
+  }
+
   found
 }
 
-fn reached(next: Map<LeafId, List<LeafId>>, start: LeafId) -> Set<LeafId> {
+spec fn go_forward(binding: Binding, steps: [(LeafId, LeafId)]) -> Bool {
+  every step in steps { folio(binding, step.0) < folio(binding, step.1) }
+}
+
+fn reached(next: Neighbors, start: LeafId) -> Set<LeafId> {
+  claim carries_on(next, start, result)
+
   var found = Set<LeafId>(), waiting: List<LeafId> = [start]
   while waiting.pop() is some(leaf) {
+    invariant carries_on(next, start, found)
+    invariant every it in waiting { it == start or found.has(it) }
+
     onward = next.get(leaf) else continue
     for other in onward {
+      invariant carries_on(next, start, found)
+      invariant leaf == start or found.has(leaf)
+      invariant every it in waiting { it == start or found.has(it) }
+
       if found.add(other) { waiting.push(other) }
     }
   }
 
   found
+}
+
+// Whichever side each leaf's neighbors are on, these are all on that side of `start`.
+spec fn carries_on(next: Neighbors, start: LeafId, leaves: Set<LeafId>) -> Bool {
+  every binding: Binding {
+    every side: Side {
+      if lie(binding, next, side) {
+        every leaf in leaves { lies(binding, leaf, side, start) }
+      }
+    }
+  }
 }
 
 pub fn Precedence.precedes(self, piece: Run, other: Run) -> Bool {

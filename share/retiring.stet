@@ -7,15 +7,21 @@ import ./link { Binding, ClaimId, Link, fits_with, is_a_book, obeys }
 // Returns those of the chosen claims that are in the link's way, in order. Those are the ones that
 // its contradiction names, then the ones that it names once those are gone, and so on.
 pub fn in_the_way(accepted: Accepted, link: Link, chosen: [ClaimId]) -> List<ClaimId> {
-  // Nothing is retired for a link that fits, and nothing from a run that it doesn't touch.
+  // Nothing is retired for a link that fits. Among distances, nothing is retired from a run that it
+  // doesn't touch.
   claim if fits_with(accepted.links, link) { result.is_empty() }
   claim every id in result {
-    chosen.has(id)
-      and any it in accepted.links { it.id == id and finding.touches(accepted.placing, link, it) }
+    chosen.has(id) and any it in accepted.links {
+      it.id == id
+        and if accepted.needs_no_search(link) { finding.touches(accepted.placing, link, it) }
+    }
   }
 
-  // If retiring the chosen claims would clear the way, then retiring these is enough.
-  claim if finding.is_new(accepted.links, link) and clears(chosen, accepted.links, link) {
+  // If retiring the chosen claims would clear the way, then retiring these is enough. That isn't
+  // promised where a search may stop at its limit.
+  claim if accepted.needs_no_search(link)
+      and finding.is_new(accepted.links, link)
+      and clears(chosen, accepted.links, link) {
     clears(result, accepted.links, link)
   }
 
@@ -23,8 +29,10 @@ pub fn in_the_way(accepted: Accepted, link: Link, chosen: [ClaimId]) -> List<Cla
   while chosen.any(id => not found.has(id)) {
     invariant if fits_with(accepted.links, link) { found.is_empty() }
     invariant every id in found {
-      chosen.has(id)
-        and any it in accepted.links { it.id == id and finding.touches(accepted.placing, link, it) }
+      chosen.has(id) and any it in accepted.links {
+        it.id == id
+          and if accepted.needs_no_search(link) { finding.touches(accepted.placing, link, it) }
+      }
     }
 
     rest = accepted.without(found)

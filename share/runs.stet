@@ -7,6 +7,7 @@ import ./walk { Spot }
 // that could say where it lies against another.
 pub type Run { pub readonly spots: List<Spot> }
   claim not @spots.is_empty() and @spots[0].offset == 0
+  claim every i in 1..@spots.size { @spots[i - 1].offset < @spots[i].offset }
 
 // Returns the run that has this leaf in it.
 pub fn Run.around(placing: Placing, leaf: LeafId) -> Run {
@@ -16,8 +17,6 @@ pub fn Run.around(placing: Placing, leaf: LeafId) -> Run {
       and spot.offset
         == placing.place(spot.leaf).offset - placing.place(result.spots[0].leaf).offset
   }
-
-  claim every i in 1..result.spots.size { result.spots[i - 1].offset < result.spots[i].offset }
 
   // None is left out.
   claim every other: LeafId {

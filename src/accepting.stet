@@ -1,7 +1,8 @@
 // The terms that the claims in rulings.stet use. This is only for proofs.
 import ../share/finding
-import ../share/link { Binding, ClaimId, is_a_book, obeys }
-import ./agreement { is_accepted_in, link_in }
+import ../share/link { Binding, ClaimId, Link, are_distances, is_a_book, obeys }
+import ../share/retiring { clears }
+import ./agreement { has_only_distances, is_accepted_in, is_accepted_link, link_in }
 import ./records { Claim, Ruling }
 import ./state { State }
 
@@ -19,6 +20,12 @@ pub spec fn fits_without(db: State, id: ClaimId, saved: Claim, retired: [ClaimId
   }
 }
 
+// Whether the claim and all its manuscript's accepted ones are distances. Such a claim is never too
+// tangled to test.
+pub spec fn is_among_distances(db: State, saved: Claim) -> Bool {
+  saved.statement.distance is not none and has_only_distances(db, saved.manuscript_id)
+}
+
 // Each is an accepted claim that's listed once, and the new one wouldn't fit if that stayed.
 pub spec fn are_all_needed(db: State, id: ClaimId, saved: Claim, retiring: [ClaimId]) -> Bool {
   every i, older in retiring {
@@ -27,6 +34,11 @@ pub spec fn are_all_needed(db: State, id: ClaimId, saved: Claim, retiring: [Clai
       and is_accepted_in(other, saved.manuscript_id)
       and not fits_without(db, id, saved, retiring.filter(it => it != older))
   }
+}
+
+// Whether `older` is an accepted claim of the same manuscript.
+pub spec fn is_accepted_beside(db: State, saved: Claim, older: ClaimId) -> Bool {
+  db.claims.row(older) is some(other) and is_accepted_in(other, saved.manuscript_id)
 }
 
 // Whether `older` is an accepted claim in the same run as one of this claim's leaves.
@@ -68,6 +80,36 @@ pub proof fn needed_are_among(
     if fits_without(db, id, saved, enough)
         and every key in enough { needed.has(key) and key != older } {
       fits_without(db, id, saved, needed.filter(it => it != older))
+    }
+  }
+}
+
+// What's said of a manuscript's accepted links is so of its saved claims.
+pub proof fn links_stand_for_rows(
+  db: State,
+  id: ClaimId,
+  saved: Claim,
+  links: [Link],
+  retired: [ClaimId],
+) {
+  require every link: Link {
+    links.has(link) == is_accepted_link(db, saved.manuscript_id, link)
+  }
+
+  claim are_distances(links) == has_only_distances(db, saved.manuscript_id)
+  claim clears(retired, links, link_in(id, saved)) == fits_without(db, id, saved, retired)
+
+  prove every key: ClaimId {
+    if db.claims.row(key) is some(other) and is_accepted_in(other, saved.manuscript_id) {
+      links.has(link_in(key, other))
+    }
+  }
+
+  prove every binding: Binding {
+    (every it in links { retired.has(it.id) or obeys(binding, it) }) == every key: ClaimId {
+      if db.claims.row(key) is some(other) and is_accepted_in(other, saved.manuscript_id) {
+        retired.has(key) or obeys(binding, link_in(key, other))
+      }
     }
   }
 }

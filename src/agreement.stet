@@ -41,6 +41,24 @@ pub spec fn all_have_books(db: State) -> Bool {
   every manuscript_id: Int { has_a_book(db, manuscript_id) }
 }
 
+pub spec fn has_only_distances(db: State, manuscript_id: Int) -> Bool {
+  every id: ClaimId {
+    if db.claims.row(id) is some(saved) and is_accepted_in(saved, manuscript_id) {
+      saved.statement.distance is not none
+    }
+  }
+}
+
+// Whether it has a book that takes no search to find, since it's saved or there are only distances.
+pub spec fn shows_a_book(db: State, manuscript_id: Int) -> Bool {
+  (has_only_distances(db, manuscript_id) and has_a_book(db, manuscript_id))
+    or (db.books.row(manuscript_id) is some(book) and allows(db, manuscript_id, book.binding()))
+}
+
+pub spec fn all_show_books(db: State) -> Bool {
+  every manuscript_id: Int { shows_a_book(db, manuscript_id) }
+}
+
 // Whether the manuscript has an accepted claim that it didn't have before.
 pub spec fn gains_a_claim(before: State, after: State, manuscript_id: Int) -> Bool {
   any id: ClaimId {
@@ -52,8 +70,14 @@ pub spec fn gains_a_claim(before: State, after: State, manuscript_id: Int) -> Bo
   }
 }
 
+// Whether it has gained a claim, or its saved book has changed.
+pub spec fn is_at_risk(before: State, after: State, manuscript_id: Int) -> Bool {
+  gains_a_claim(before, after, manuscript_id)
+    or not identical(after.books.row(manuscript_id), before.books.row(manuscript_id))
+}
+
 pub proof fn a_new_server_agrees() {
-  claim all_have_books(State {})
+  claim all_have_books(State {}) and all_show_books(State {})
 
   prove every manuscript_id: Int { allows(State {}, manuscript_id, Binding()) }
 }
@@ -63,6 +87,12 @@ pub proof fn only_gains_matter(before: State, after: State) {
   claim every manuscript_id: Int {
     if has_a_book(before, manuscript_id) and not gains_a_claim(before, after, manuscript_id) {
       has_a_book(after, manuscript_id)
+    }
+  }
+
+  claim every manuscript_id: Int {
+    if shows_a_book(before, manuscript_id) and not is_at_risk(before, after, manuscript_id) {
+      shows_a_book(after, manuscript_id)
     }
   }
 }

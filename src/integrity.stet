@@ -243,7 +243,8 @@ fn typed_name(leaf: Leaf) -> (Int, Text) { (leaf.manuscript_id, leaf.details.nam
 
 // ## How the rows agree
 
-// share/placing.stet proves what it means for a manuscript's links to have a Placing.
+// share/placing.stet proves what it means for a manuscript's links to have a Placing, and
+// share/book.stet for a book to bear them out. Neither searches, so no limit of effort applies.
 pub fn accepted_claims_agree(before: State, after: State) -> Bool {
   after.claims.all_new_values(
     before.claims,
@@ -256,12 +257,12 @@ pub fn accepted_claims_agree(before: State, after: State) -> Bool {
 // proof can only follow that in a plain loop.
 pub fn stored_claims_agree(before: State, after: State) -> Bool {
   claim result
-    == ((any id: ClaimId { before.claims.row(id) is not none }) or agreement.all_have_books(after))
+    == ((any id: ClaimId { before.claims.row(id) is not none }) or agreement.all_show_books(after))
 
   if before.claims.size() > 0 { return true }
   var tested = Set<Int>()
   for row in after.claims.all() {
-    invariant every id in tested { agreement.has_a_book(after, id) }
+    invariant every id in tested { agreement.shows_a_book(after, id) }
     invariant every id: ClaimId {
       if after.claims.row(id) is some(saved) {
         _rest.rows_left().has(id) or tested.has(saved.manuscript_id)
@@ -277,7 +278,7 @@ pub fn stored_claims_agree(before: State, after: State) -> Bool {
 }
 
 fn can_be_placed(db: State, manuscript_id: Int) -> Bool {
-  claim result == agreement.has_a_book(db, manuscript_id)
+  claim result == agreement.shows_a_book(db, manuscript_id)
 
   links = db.accepted_links(manuscript_id)
   if links.all(link => link.is_distance()) { return Placing.of(links) is not none }

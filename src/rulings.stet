@@ -5,11 +5,13 @@ import server/backend { Staff, Tx }
 import ../share/accepted { Accepted, Trial }
 import ../share/book { Book }
 import ../share/finding
-import ../share/link { ClaimId, Link, fits_with }
+import ../share/link { Binding, ClaimId, Link, fits_with, is_possible, obeys }
 import ../share/retiring { in_the_way }
 import ../share/wording
 import ./accepting
-import ./accepting { are_all_needed, fits_without, is_retired_if, is_touched }
+import ./accepting {
+  are_all_needed, fits_without, is_accepted_beside, is_among_distances, is_retired_if, is_touched,
+}
 import ./access
 import ./agreement
 import ./records { Claim, Ruling }
@@ -26,13 +28,24 @@ export mutation accept(
   retiring: List<ClaimId>,
   reason: Reason,
 ) {
-  // An open claim that fits is accepted. So is one that doesn't, if just enough is retired for it.
+  // Among distances, an open claim that fits is accepted. So is one that doesn't, if just enough is
+  // retired for it.
   claim if (old db).claims.row(id) is some(was)
       and was.standing is :open
+      and is_among_distances(old db, was)
       and fits_without(old db, id, was, retiring)
       and are_all_needed(old db, id, was, retiring)
       and (retiring.is_empty() or not reason.is_blank()) {
     succeeds
+  }
+
+  // Any other that fits is only refused for being too tangled.
+  claim if fails e
+      and (old db).claims.row(id) is some(was)
+      and was.standing is :open
+      and fits_without(old db, id, was, [])
+      and retiring.is_empty() {
+    e is calls.CallError(refusal) and refusal.message == too_tangled(id)
   }
 
   // It's accepted, those that were listed are retired in its favor, and no other claim changes.
@@ -49,10 +62,13 @@ export mutation accept(
       }
   }
 
-  // Nothing is retired for a claim that fits, or from a run that it doesn't touch.
+  // Nothing is retired for a claim that fits, or from another manuscript. Among distances, nothing
+  // is retired from a run that it doesn't touch.
   claim if succeeds and (old db).claims.row(id) is some(was) {
     every older in retiring {
-      not fits_without(old db, id, was, []) and is_touched(old db, id, was, older)
+      not fits_without(old db, id, was, [])
+        and is_accepted_beside(old db, was, older)
+        and if is_among_distances(old db, was) { is_touched(old db, id, was, older) }
     }
   }
 
@@ -97,38 +113,70 @@ export mutation accept(
 
 fn obstacles_among(db: State, id: ClaimId, saved: Claim, retiring: [ClaimId]) -> List<ClaimId> {
   proved require db.claims.row(id) == saved and saved.standing is :open
-  claim fails == fits_without(db, id, saved, [])
+  claim if fits_without(db, id, saved, []) { fails }
   claim if succeeds {
-    (every older in result { retiring.has(older) and is_touched(db, id, saved, older) })
-      and if fits_without(db, id, saved, retiring) { fits_without(db, id, saved, result) }
+    every older in result { retiring.has(older) and is_accepted_beside(db, saved, older) }
+  }
+
+  claim if is_among_distances(db, saved) {
+    fails == fits_without(db, id, saved, [])
+      and if succeeds {
+        (every older in result { is_touched(db, id, saved, older) })
+          and if fits_without(db, id, saved, retiring) { fits_without(db, id, saved, result) }
+      }
   }
 
   accepted = db.accepted(saved.manuscript_id)
+  proof accepting.links_stand_for_rows(db, id, saved, accepted.links, [])
   outcome = accepted.test(saved.link(id)).outcome
-  if outcome is :too_tangled { fail too_tangled(id) }
+  if outcome is :too_tangled { fail calls.invalid(too_tangled(id)) }
   if outcome.is_acceptable() {
     fail calls.invalid("Claim #{id} no longer contradicts anything, so nothing has to be retired.")
   }
 
-  in_the_way(accepted, saved.link(id), retiring)
+  obstacles = in_the_way(accepted, saved.link(id), retiring)
+  proof accepting.links_stand_for_rows(db, id, saved, accepted.links, retiring)
+  proof accepting.links_stand_for_rows(db, id, saved, accepted.links, obstacles)
+  prove finding.is_new(accepted.links, saved.link(id))
+  obstacles
 }
 
 pub fn accept_one(edit db: State, id: ClaimId, ruling: Ruling) {
-  claim succeeds
-    == ((old db).claims.row(id) is some(was)
+  claim if fails e
+      and (old db).claims.row(id) is some(was)
       and was.standing is :open
-      and fits_without(old db, id, was, []))
+      and fits_without(old db, id, was, []) {
+    not is_among_distances(old db, was) and e.message == too_tangled(id)
+  }
+
   claim if succeeds {
     (old db).claims.row(id) is some(was)
       and was.standing is :open
+      and fits_without(old db, id, was, [])
       and db.claims.row(id) == Claim { ..was, standing: :accepted(ruling) }
-      and agreement.has_a_book(db, was.manuscript_id)
+      and agreement.shows_a_book(db, was.manuscript_id)
+      and db.books.differs_only_at((old db).books, was.manuscript_id)
   }
 
   saved = access.open_claim(db, id)
   book = check_fits(db.accepted(saved.manuscript_id), saved.link(id))
   if book is some(found) { db.books.put(saved.manuscript_id, found) }
+  spec proposal = saved
   db.save_step(id, Claim { ..saved, standing: :accepted(ruling) })
+  prove every binding: Binding {
+    if agreement.allows(old db, proposal.manuscript_id, binding)
+        and obeys(binding, proposal.link(id)) {
+      agreement.allows(db, proposal.manuscript_id, binding)
+    }
+  }
+
+  prove agreement.has_a_book(db, proposal.manuscript_id)
+  prove if book is none { agreement.has_only_distances(db, proposal.manuscript_id) }
+  prove if book is some(found) {
+    db.books.row(proposal.manuscript_id) is some(kept)
+      and identical(kept, found)
+      and agreement.allows(db, proposal.manuscript_id, found.binding())
+  }
 }
 
 export mutation reject(_: Staff, edit db: State, edit tx: Tx, id: ClaimId, reason: Reason) {
@@ -166,22 +214,29 @@ fn check_is_given(reason: Str) {
 // Returns the book that has to be saved with the claim, unless there are only distances.
 fn check_fits(accepted: Accepted, link: Link) -> Book? {
   proved require finding.is_new(accepted.links, link)
-  claim succeeds == fits_with(accepted.links, link)
-
-  // The numbers in the refusal are those of accepted claims that really rule it out.
-  claim if fails e {
-    any ids: List<ClaimId> {
-      e.message
-          == "Claim #{link.id} can't be accepted, since it contradicts {wording.claim_numbers(ids)}."
-        and finding.rule_out(ids, accepted.links, link)
-        and every id in ids {
-          any it in accepted.links { it.id == id }
-        }
+  claim if succeeds {
+    fits_with(accepted.links, link) and match result {
+      some(book) => is_possible(book.binding(), accepted.links) and obeys(book.binding(), link)
+      none => accepted.needs_no_search(link)
     }
   }
 
+  // Unless it's too tangled, the numbers in the refusal are those of accepted claims that really
+  // rule it out.
+  claim if fails e {
+    (e.message == too_tangled(link.id) and not accepted.needs_no_search(link))
+      or any ids: List<ClaimId> {
+        e.message
+            == "Claim #{link.id} can't be accepted, since it contradicts {wording.claim_numbers(ids)}."
+          and finding.rule_out(ids, accepted.links, link)
+          and every id in ids {
+            any it in accepted.links { it.id == id }
+          }
+      }
+  }
+
   Trial { outcome, book } = accepted.test(link)
-  if outcome is :too_tangled { fail too_tangled(link.id) }
+  if outcome is :too_tangled { fail calls.invalid(too_tangled(link.id)) }
   if outcome.is_contradiction() {
     behind = wording.claim_numbers(outcome.objections(link.id))
     fail calls.invalid("Claim #{link.id} can't be accepted, since it contradicts {behind}.")
@@ -190,6 +245,6 @@ fn check_fits(accepted: Accepted, link: Link) -> Book? {
   book
 }
 
-fn too_tangled(id: ClaimId) -> calls.CallError {
-  calls.invalid("Claim #{id} can't be accepted, since it's too tangled to test.")
+fn too_tangled(id: ClaimId) -> Text {
+  "Claim #{id} can't be accepted, since it's too tangled to test."
 }

@@ -112,7 +112,7 @@ fn list_leaves(edit db: State, manuscript_id: Int, editor_id: Str) -> List<LeafI
 fn make_claims(edit db: State, manuscript_id: Int, ids: [LeafId], ruling: Ruling) {
   claim if succeeds {
     every other: Int {
-      if agreement.gains_a_claim(old db, db, other) { agreement.has_a_book(db, other) }
+      if agreement.is_at_risk(old db, db, other) { agreement.shows_a_book(db, other) }
     }
   }
 
@@ -121,7 +121,7 @@ fn make_claims(edit db: State, manuscript_id: Int, ids: [LeafId], ruling: Ruling
   for example in SampleClaim.all {
     invariant if are_whole(old db) { are_whole(db) }
     invariant every other: Int {
-      if agreement.gains_a_claim(old db, db, other) { agreement.has_a_book(db, other) }
+      if agreement.is_at_risk(old db, db, other) { agreement.shows_a_book(db, other) }
     }
 
     spec before = db

@@ -227,6 +227,11 @@ pub State is saved_state.Stored {
       agreement.all_have_books(after)
     }
 
+    // So a release always starts on what this one has saved, however tangled that is.
+    proved require if agreement.all_show_books(before) and checks.have_passed() {
+      agreement.all_show_books(after)
+    }
+
     have_manuscripts = integrity.leaves_have_manuscripts(before, after)
     checks.guard_rule("a leaf's manuscript exists", have_manuscripts)
 
