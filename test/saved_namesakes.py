@@ -11,6 +11,8 @@ import zipfile
 
 from built_server import call, running
 
+MARLOW_8, OSYTH_1, OSYTH_2 = 8, 11, 12
+
 
 def check_numbers():
     assert {person["email"]: person["byline"] for person in call("people/list")} == {
@@ -43,6 +45,13 @@ def check_record():
     assert steps == ["open", "accepted", "change", "retired", "change"], record
 
 
+def accept_order(earlier, later):
+    """Returns the refusal's message, or None."""
+    statement = dict(earlier=earlier, later=later, distance=None, kind="text", evidence="So.")
+    claim = call("claims/propose", manuscript_id=1, statement=statement)
+    return (call("rulings/accept", id=claim, retiring=[], reason="") or {}).get("message")
+
+
 def main():
     os.mkdir("data", 0o700)
     zipfile.ZipFile(pathlib.Path(__file__).with_suffix(".zip")).extractall("data")
@@ -52,6 +61,9 @@ def main():
             check_rulings()
     with running():
         check_record()
+        assert accept_order(MARLOW_8, OSYTH_1) is None
+    with running():
+        assert accept_order(OSYTH_2, MARLOW_8).endswith("contradicts #5 and #17.")
 
 
 main()
