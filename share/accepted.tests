@@ -73,6 +73,14 @@ test "a gap that's overfilled by a hundred leaves names them all" {
     and named.size == 200
 }
 
+test "one leaf too many for a whole book of 300 is still within the limit" {
+  set_time_limit(120s)
+  var rows: List<(LeafId, LeafId, Distance?)> = [(1, 300, 299), (1, 301, somewhere)]
+  for leaf in 1..300 { rows.push((leaf, leaf + 1, somewhere)) }
+  expect trying(accepting(rows), 301, 300, somewhere) is :contradicts(named, _)
+    and named.size == 301
+}
+
 // A run of `gaps` gaps of three, from leaf 1 on, with a pair of joined leaves in each. One more
 // pair, with the last two numbers, comes after leaf 1. It can't come before the run's last leaf,
 // though there are enough positions, and only trying the pairs in every order shows that.

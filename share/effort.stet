@@ -2,7 +2,7 @@
 // not in seconds, so the page and the server agree on it, on any machine.
 
 // The most that's spent on testing one claim. A step is one look at a leaf or a link.
-pub const limit = 1_000_000
+pub const limit = 3_000_000
 
 pub data TooTangled {}
 
@@ -15,7 +15,7 @@ pub fn Effort.spend(edit self, steps: Int) {
 
 // Anyone may propose any number of tangled claims, so a screen that tests many has a limit for them
 // all. Each may take a tenth of what's left, so easy ones are still tested after many hard ones.
-pub data Allowance { left: Int = 100 * limit }
+pub data Allowance { left: Int = 70 * limit }
 
 pub fn Allowance.lend(edit self) -> Effort {
   share = min(limit, @left / 10)
