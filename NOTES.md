@@ -46,7 +46,8 @@ There are none.
 - Any other contradiction names one set of accepted claims, with none to spare, and says why in a sentence. If the editor ticks one of them, the next set is shown.
 - A "somewhere after" claim already follows if no book could have it otherwise, and names one such set. A distance only already follows from distances, and only distances make a run.
 - A claim that's too tangled to test can be proposed, rejected or withdrawn, but not accepted, and nothing can be retired in its favor. The limit never stops a plain retirement, a screen or the server's start.
-- A sentence names at most eight claims. The claim's own screen lists them all.
+- The queue and the table of claims share one allowance of effort among their claims. Any that it doesn't cover say "Open it to test it". The list of claims that a new one would rule out has a smaller allowance, and says when some weren't compared.
+- A sentence names at most eight claims or leaves. The claim's own screen lists them all.
 - The field for a claim's leaf offers at most 100. One whose name or shelfmark has been typed in full comes first.
 - A claim's leaves can be from 1 to 5,000 apart, where 1 is directly after. "Somewhere after" is one or more leaves later, with no upper limit, and the claims spreadsheet has "somewhere" for it.
 - A rejected, retired or withdrawn claim can be proposed again, as a new claim with a new number.
@@ -60,6 +61,8 @@ There are none.
 - A leaf can't be removed while an open or accepted claim is about it. A removed leaf loses its photographs, and can still be read, but not changed.
 - A manuscript can only be deleted if it has no leaves listed, and no claim has been made about it. Its removed leaves go with it, so it takes an editor if any of those are other people's.
 - Each side of a leaf can have one JPEG or PNG of up to 12 MB, from whoever may edit the leaf. Its location and other notes are removed, apart from which way up it is.
+- On the Runs screen, a box is "In order" if each of its parts wholly precedes the next, and "Order open" if none precedes another. Where neither is true, or boxes would nest over six deep, it's "Order partly open": the pieces come in an order that the claims allow, and each says which it comes after and which it's open with.
+- A loose leaf that an accepted "somewhere after" claim is about is drawn by itself, and not under "Loose leaves", though it's still counted as loose. "Show claims" hides the links to those claims too.
 - The Runs screen names a piece at a gap if the claims lead forward from the leaf before the gap to the piece's first leaf, and from its last to the leaf after. Each piece links to the accepted "somewhere after" claims about its leaves.
 - The table and the spreadsheet of leaves give each one's run, but are never in order of run.
 - Escape, or a click outside a dialog, asks before it discards what's been typed there. Cancel and Close don't ask.

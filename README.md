@@ -1,10 +1,14 @@
 # Disiecta
 
-A scholars' workbench that pieces loose manuscript leaves back into order. Scholars list the leaves and claim, with their evidence, that one came a known number of leaves after another. The app draws the runs that follow from the accepted claims, gaps included, and tests each new claim as it's typed. If it contradicts accepted claims, they're named and the clash is drawn. Editors accept, reject and retire claims. Every account has a number, which is shown beside its name, and changes to a leaf that has claims are recorded. [NOTES.md](NOTES.md) has the rules, and who may do what.
+A scholars' workbench that pieces loose manuscript leaves back into order. Scholars list the leaves and claim, with their evidence, that one came a known number of leaves after another, or just somewhere after it. The app draws the runs that follow from the accepted claims, gaps included, in as much of an order as is known, and tests each new claim as it's typed. If it contradicts accepted claims, they're named, and the clash is drawn or explained. Editors accept, reject and retire claims. Every account has a number, which is shown beside its name, and changes to a leaf that has claims are recorded. [NOTES.md](NOTES.md) has the rules, and who may do what.
 
 A leaf is known by its collection and shelfmark, whatever their case or spacing, so "MS 41, f.1" is refused if "MS 41, f. 1" is listed. Spacing only counts between two digits, as in "MS 4 11", and invisible marks that come with pasted text never do. **Punctuation and spelling still count,** since the app can't know what was meant. So "MS 41 f. 1", or "Saint Osyth's" for "St Osyth's", is listed as another leaf. Duplicates that an earlier release let in stay until someone corrects or removes them.
 
+Only distances make a run. A run or a loose leaf is a *piece*, and **one piece precedes another when the accepted claims lead forward, leaf by leaf, from its last leaf to the other's first.** A step forward is to a later leaf of the same run, or along a "somewhere after" claim. The same steps put a piece in a gap. This rule may miss an order that only lack of room forces, so the Runs screen can show an order as open although a claim of it "Already follows".
+
 ## Limits
+- **Testing one claim is limited to 3,000,000 steps,** where a step is about one look at a leaf or a claim. They're counted and not timed, so it's the same on every machine. The limit covers finding a book, seeing whether the claim already follows, and paring down the claims that are named. Past it, the verdict is "Too tangled to test", and the claim can be proposed but not accepted. That takes something like a dozen joined pairs that could each lie in any of a dozen tight gaps, or an overfull gap with over 200 leaves in it. It never happens among distances alone. The limit is in share/effort.stet.
+- So that a screen always opens, the queue and the table of claims each have 70 times that limit for all their claims, of which one claim may take a tenth of what's left. After about 60 tangled claims, or thousands of easy ones, the rest may say "Open it to test it".
 - Nothing limits what a scholar adds, apart from the room for their photographs, and no claim is ever erased. So a project that fears abuse should close joining, by setting `anyone_may_join` to false in share/joining.stet.
 - Spacing doesn't keep Roman numerals apart, so "B. I II" is refused if "B. III" is listed, and has to be typed as "B. I.II". Lookalike characters, such as full-width digits, and control characters still make a different shelfmark.
 - An upload is only checked for its framing, so a file that's laid out as a JPEG or a PNG is taken even if it shows nothing.
@@ -24,11 +28,11 @@ Open http://127.0.0.1:8081, sign in with those, and press "Load a sample". Anyon
 ## What's proved
 A *book* here is any way to give each leaf one position, and no two the same. The proofs are about calls that don't panic, and take Stet's word for its store, which saves changes one at a time, and for who is signed in. Those about saved data cover every mutation, including the sample's.
 
-- **Accepted claims never conflict.** After any change, some book obeys all of a manuscript's saved accepted claims. A release doesn't start on data that has none.
-- **A claim that fits is accepted.** An editor's acceptance of an open claim goes through if some book obeys it and the accepted ones, or would once the listed ones are retired, where each of those has to go and a reason is given. Those are then retired in its favor, and no other claim changes.
-- **Nothing is retired for a claim that fits,** or from a run that it doesn't touch. That each retired claim has to be one that the contradiction names is only tested.
-- **A contradiction's reasons are real.** The numbers that it gives are those of accepted claims, and no book obeys those and the new one. Likewise, the claims that one "already follows from" leave no other possibility, and it's only said to join two runs if they're separate. That a chain is always found, that it's a shortest one, that it has no claim that it could do without, and how its numbers are put into words are only tested.
-- **No order is made up.** The runs come from just the saved accepted claims. Each leaf that's asked for is in one run, no two leaves of a run share a position, an accepted claim's two leaves are in the same run, and every possible book has them just that far apart. Listing a manuscript's leaves for that, and drawing the runs, are only tested.
+- **Accepted claims never conflict.** After any change, some book obeys all of a manuscript's saved accepted claims, of both kinds. A release doesn't start on data that has none. Where any say "somewhere after", such a book is saved with them and stays true, so neither a start nor a retirement has to search for one.
+- **A claim that fits is accepted.** An editor's acceptance of an open claim that fits, with nothing to retire, is only refused for being too tangled. Where it and the accepted claims are all distances, it's never too tangled, and it also goes through if it would fit once the listed ones are retired, where each of those has to go and a reason is given. Whichever the kinds, the listed claims are then retired in its favor, and no other claim changes. With "somewhere after" claims, it's only tested that such a replacement goes through, and that ordinary claims stay within the limit.
+- **Nothing is retired for a claim that fits,** or from another manuscript. Among distances alone, nothing is retired from a run that it doesn't touch. That each retired claim has to be one that the contradiction names is only tested.
+- **A contradiction's reasons are real.** The numbers that it gives are those of accepted claims, and no book obeys those and the new one. Likewise, the claims that one "already follows from" leave no other possibility, and a distance is only said to join two runs if they're separate. The search that "somewhere after" claims need isn't proved. Its reasoning, or the book that it finds, is checked on every call, and those checks are proved. That an answer is always found, that a chain of distances is a shortest one, that no claim that's named is idle, that a claim which follows is said to, and how all this is put into words are only tested.
+- **No order is made up.** The runs come from just the saved accepted distances. Each leaf that's asked for is in one run, no two leaves of a run share a position, an accepted distance's two leaves are in the same run, and every possible book has them just that far apart. A piece is only found to precede another, or to lie in a gap, if every possible book has it so. That each such order that the steps give is found, listing a manuscript's leaves, and grouping and drawing the pieces are only tested.
 - **No leaf is listed twice.** No change makes two listed leaves count as the same, or gives a leaf a short name that's taken in its manuscript. A new leaf is only refused for one of those reasons, or if its manuscript has gone. Which ways of typing a label count as the same is only tested.
 - **A claim's leaves are its manuscript's,** and stay listed while it's open or accepted. Any claim about two of a manuscript's listed leaves can be proposed. A leaf never moves to another manuscript. It loses its photographs when it's removed, and never changes after that.
 - **No mutation tampers with the record.** Only an editor accepts, rejects or retires a claim, in their own name, and only its author withdraws it. Rejecting or retiring takes a reason. A claim is never reopened, reworded or deleted. No manuscript, leaf, claim or remark is added under someone else's account or moved to another, and no remark is reworded.
@@ -40,10 +44,10 @@ A *book* here is any way to give each leaf one position, and no two the same. Th
 The rules about saved data are also tested on every save, and a change that broke one would be refused. When a release with new invariants starts, all the saved rows are tested for conflicting claims, and for missing leaves and manuscripts. The other rules are only about changes. So duplicates that an earlier release saved stay, and so do retirements that it let through.
 
 ## What's only tested
-Apart from what's named above: editors who act at the same moment, crashes and lost replies, that the other valid requests succeed, who may read what, and that only editors can learn an email address. So is all that the page draws, including the shuffling of runs, and so are signing in, managing people, the spreadsheets, and removing locations from photographs. The placing code, the chains, the rulings, the records and the listing of leaves are also compared with slow models, and a script runs the built server with 800 leaves and 200 open claims that clash at almost every leaf.
+Apart from what's named above: editors who act at the same moment, crashes and lost replies, that the other valid requests succeed, who may read what, and that only editors can learn an email address. So is all that the page draws, including the shuffling of runs, and so are signing in, managing people, the spreadsheets, and removing locations from photographs. The placing code, the chains, the search, the order of the pieces, the rulings, the records and the listing of leaves are also compared with slow models, and a script runs the built server with 800 leaves and 200 open claims that clash at almost every leaf. Another has 300 leaves in order within a run's gaps, and a queue of 1,000 tangled claims.
 
 ## Finding your way
-- share/ is the reasoning, which the server and the page both use. Read link, placing, finding, retiring and runs.stet in that order.
+- share/ is the reasoning, which the server and the page both use. For distances, read link, placing, finding and runs.stet in that order. The code calls a "somewhere after" claim an *order*. For those, go on with book, impasse, graph, search and room.stet. accepted.stet tests a claim of either kind, retiring.stet says what's in its way, and precedence.stet orders the pieces.
 - src/ is the server. records.stet has the rows, state.stet and integrity.stet have their rules, and access.stet says who may do what. agreement, accepting, labels and references.stet only say what the proofs mean. No table is private, since everyone who is signed in may read all the work.
 - site/src/ is the page, with a file for each screen.
 
@@ -56,5 +60,5 @@ For a hosting service, run `stet release --verify --target x86_64-linux-gnu` and
 - DATA is the folder that it saves in, which has to be on a disk that lasts. After the first start, set DATA_THERE=1, so that it won't start empty if that disk is missing. Back it up with `out/backup --from FOLDER --to NEW_FOLDER`, and never with cp.
 - ADMIN_EMAIL and ADMIN_PASSWORD add an admin. Use an address that's yours, since its mail can reset the password, and that hasn't already joined. If no admin can sign in, a new address adds another.
 - SMTP is the mail relay's HOST:PORT, and SMTP_LOGIN is user:password@HOST if it needs a login. MAIL_FROM is the sender's address, and SITE_URL is where a mail's links lead.
-- A release from before accounts had numbers won't start on data that this one has opened, so take a backup first.
+- A release from before accounts had numbers won't start on data that this one has opened, and nor will one from before "somewhere after" once such a claim has been made. So take a backup first.
 - Photographs are kept in DATA too. src/state.stet limits them to 4 GB for each person, and 40 GB in all.
