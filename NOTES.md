@@ -1,7 +1,8 @@
 # Notes
 
 ## Open questions
-There are none.
+- **Should the leaves spreadsheet keep still where the order is open?** The ticket doesn't say what it does there, and a fixed list would show unconnected runs in a definite order. So by rule 5 those rows say "order open", and are shuffled at each download. Two downloads are only sure to match once the whole order is known.
+- **Should it say "somewhere" for an order that only lack of room forces?** It goes by the steps alone, as the Runs screen does. So if B is directly after A, and X somewhere after A, then X is below B but says "order open". Accepting "X somewhere after B" settles that.
 
 ## Rules that always hold
 
@@ -10,7 +11,7 @@ There are none.
 2. A contradiction names the accepted claims behind it, and those really do rule the new claim out. Each belongs to a set of named claims that rules it out, and wouldn't without that one.
 3. Two conflicting claims can't both be accepted, even at the same moment.
 4. Leaves are only drawn in one run if the accepted claims fix the distance between them.
-5. One piece, which is a run or a loose leaf, is only shown as preceding another if every book that the accepted claims allow has it so. Pieces have no numbers and no common scale, and wherever their order is open they're shuffled at each visit.
+5. One piece, which is a run or a loose leaf, is only shown as preceding another if every book that the accepted claims allow has it so. Pieces have no numbers and no common scale, and wherever their order is open they're shuffled at each visit, and in each download.
 6. A leaf is known by its collection and shelfmark. Nobody can list one again, under one manuscript or two, or edit one into another, just by changing case, spacing or invisible marks. Shelfmarks whose numbers differ, as written in digits, are never taken for one leaf.
 
 ### The record
@@ -21,6 +22,10 @@ There are none.
 11. A claim that's open or accepted is about two different leaves that are listed under its manuscript.
 12. Two accounts never read the same, wherever the app says who did something. Each has a number that never changes and is never reused.
 13. Once a claim is about a leaf, its short name, collection, shelfmark, first and last words and photographs never change off the record. Nobody can alter or remove an entry.
+
+### The leaves spreadsheet
+14. Every listed leaf of the manuscript is in it exactly once.
+15. A leaf never comes above one that the steps forward put before it.
 
 ### Who may do what
 | | Visitor | Scholar | Editor | Admin |
@@ -61,10 +66,13 @@ There are none.
 - A leaf can't be removed while an open or accepted claim is about it. A removed leaf loses its photographs, and can still be read, but not changed.
 - A manuscript can only be deleted if it has no leaves listed, and no claim has been made about it. Its removed leaves go with it, so it takes an editor if any of those are other people's.
 - Each side of a leaf can have one JPEG or PNG of up to 12 MB, from whoever may edit the leaf. Its location and other notes are removed, apart from which way up it is.
-- On the Runs screen, a box is "In order" if each of its parts wholly precedes the next, and "Order open" if none precedes another. Where neither is true, or boxes would nest over six deep, it's "Order partly open": the pieces come in an order that the claims allow, and each says which it comes after and which it's open with.
+- On the Runs screen, a box is "In order" if each of its parts wholly precedes the next, and "Order open" if none precedes another. Where neither is true, or boxes would nest over six deep, it's "Order partly open": the pieces come in an order that the claims allow, and each says which it comes after. Which it's open with is only shown on request. An arrow joins two neighbors there if one precedes the other.
 - A loose leaf that an accepted "somewhere after" claim is about is drawn by itself, and not under "Loose leaves", though it's still counted as loose. "Show claims" hides the links to those claims too.
 - The Runs screen names a piece at a gap if the claims lead forward from the leaf before the gap to the piece's first leaf, and from its last to the leaf after. Each piece links to the accepted "somewhere after" claims about its leaves.
-- The table and the spreadsheet of leaves give each one's run, but are never in order of run.
+- The table of leaves gives each one's run, but is never in order of run.
+- The leaves spreadsheet is in the order of the book, and has no row for a missing leaf. It takes no search, so it's never too tangled.
+- Its "After the leaf above" is empty in the first row. It has the distance if the two are in one run, "somewhere" if the steps otherwise lead from one to the other, and "order open" if they don't. The last column, "Known to come after", names each leaf that's one step back, so it shows how far an open row could move.
+- However the spreadsheet is shuffled, pieces that claims connect stay together, and nothing parts a leaf from the one that's directly after it. Pieces are only interleaved if the steps leave no way to put them end to end. Where it's open which gap a leaf lies in, the one that it's shown in may have no room for it.
 - Escape, or a click outside a dialog, asks before it discards what's been typed there. Cancel and Close don't ask.
 - The sample is invented, and is put in the name of the editor who loads it.
 - People can change their own names, and their past work then shows the new one. Namesakes are allowed, and so is a name that has another's number or role typed into it.
