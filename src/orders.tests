@@ -239,7 +239,7 @@ test "a contradiction that takes an order says why in a sentence" with test_tabs
       ),
       (
         propose(ed, x, q, somewhere),
-        "There's no room for it, since X and Z would have just 1 position between them.",
+        "There's no room for it, since X and Z would have to share 1 position.",
       ),
     ] {
       tab.visit("/claims/{id}")
@@ -251,6 +251,18 @@ test "a contradiction that takes an order says why in a sentence" with test_tabs
     expect tab.texts(css(".clash-text")) == [
       "There's no room for it, since however they're arranged, two of Q, X and Y would be in the same position.",
     ]
+  })
+}
+
+test "leaves that overfill a gap are said to have to share its positions" with test_tabs {
+  play(() => {
+    ed = signed_in("admin")
+    [p, q, x, y, z] = add_leaves(ed, "P Q X Y Z") else never
+    establish(ed, [(p, q, 3), (p, x, somewhere), (p, y, somewhere), (p, z, somewhere)])
+    establish(ed, [(x, q, somewhere), (y, q, somewhere)])
+    tab = ed.open_tab("/claims/{propose(ed, z, q, somewhere)}")
+    expect tab.texts(css(".clash-text"))
+      == ["There's no room for it, since X, Y and Z would have to share 2 positions."]
   })
 }
 

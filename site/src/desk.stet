@@ -93,7 +93,7 @@ pub fn Desk.impasse_sentence(self, link: Link, why: Why) -> Text {
       "There's no room for it, since these claims put {later} no later than {earlier}."
     :circle(_, _, most) =>
       "These claims put {later} at most {most.with_noun("leaf", "leaves")} after {earlier}."
-    :crowd(leaves, room) => "There's no room for it, since {@names(leaves)} would have just {room.with_noun("position", "positions")} between them."
+    :crowd(leaves, room) => "There's no room for it, since {@names(leaves)} would have to share {room.with_noun("position", "positions")}."
     :collision(leaves) => "There's no room for it, since however they're arranged, two of {@names(leaves)} would be in the same position."
   }
 }
