@@ -190,14 +190,39 @@ test "an open order within a sequence is marked, and shuffled" with test_tabs {
   })
 }
 
-test "where no sequence would be true, each piece says where it stands" with test_tabs {
+// C comes after A and B, and D only after B, which no boxes could describe.
+fn zigzag() -> BrowserTab {
+  ed = signed_in("admin")
+  _ = add_leaves(ed, "A B C D")
+  establish(ed, [(1, 3, somewhere), (2, 3, somewhere), (2, 4, somewhere)])
+  ed.open_tab("/manuscripts/1")
+}
+
+test "where no sequence would be true, each piece says what it's after, and on request what's open"
+    with test_tabs {
   play(() => {
-    ed = signed_in("admin")
-    _ = add_leaves(ed, "A B C D")
-    establish(ed, [(1, 3, somewhere), (2, 3, somewhere), (2, 4, somewhere)])
-    tab = ed.open_tab("/manuscripts/1")
-    expect tab.count(css(".stretch")) == 0
-    words = tab.texts(css(".partial li:has(a[href='/leaves/4']) :is(dt, dd)"))
-    expect words == ["Somewhere after", "B", "Order open with", "A and C"]
+    tab = zigzag()
+    d = ".partial li:has(a[href='/leaves/4'])"
+    expect tab.texts(css("{d} :is(dt, dd, summary)")) == ["Somewhere after", "B", "Order open with"]
+    expect not tab.is_visible("A and C") and not tab.is_visible("B and D")
+    tab.click(css("{d} summary"))
+    expect tab.is_visible("A and C") and not tab.is_visible("B and D")
+    tab.click(css("{d} summary"))
+    expect not tab.is_visible("A and C")
+  })
+}
+
+test "where the order is partly open, an arrow joins just the neighbors whose order is known"
+    with test_tabs {
+  play(() => {
+    tab = zigzag()
+
+    // The rarest order comes once in 24 shuffles.
+    seen = Set.of(List.filled_by(400, _ => {
+      tab.click("Shuffle")
+      tab.texts(css(".partial :is(.leaf b, .stretch)")).join(" ").replace("somewhere later", "→")
+    }))
+
+    expect seen == Set.of(["A B → C D", "A B → D C", "B A → C D", "B A D C", "B → D A → C"])
   })
 }

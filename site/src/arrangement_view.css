@@ -23,10 +23,14 @@
 .stretch { display: grid; flex: none; justify-items: center; width: 5rem; color: var(--primary-text); font-size: .72rem; font-style: italic; line-height: 1.15; text-align: center }
 .stretch :global(svg) { width: 1.75rem; height: 1.75rem; stroke-width: 1.5 }
 
-.partial > ul > li { flex-direction: column }
-.standing { display: block; width: 0; min-width: max(100%, 8rem); margin: .3rem 0 0; font-size: .75rem; text-align: center; overflow-wrap: anywhere }
-.standing dt { color: var(--muted-foreground) }
-.standing dd { margin: 0 }
+.box.partial > ul { justify-content: start }
+.partial > ul > li { align-items: start }
+.partial .stretch { width: 4rem; margin: 2.5rem 1rem 0 0 }
+.placed { display: flex; flex-direction: column; align-items: center; min-width: 0; max-width: 100% }
+.standing { width: 0; min-width: max(100%, 8rem); margin: .3rem 0 0; font-size: .75rem; text-align: center; overflow-wrap: anywhere }
+.standing :is(dl, dd, details, p) { display: block; margin: 0; border: 0 }
+.standing :is(dt, summary) { color: var(--muted-foreground) }
+.standing summary { width: fit-content; margin-inline: auto; padding-block: .25rem }
 
 .loose ul { display: flex; flex-wrap: wrap; gap: 1rem 1.4rem; margin: 0; padding: .6rem .5rem; list-style: none }
 .loose li { margin: 0; rotate: -3deg }
@@ -37,6 +41,8 @@
   .trays { padding: .6rem; gap: 1rem }
   .run, .loose, .box { padding-inline: .4rem }
   .sequence > ol, .sequence > ol > li { flex-flow: column nowrap; gap: 0 }
+  .box.partial > ul, .partial > ul > li { flex-flow: column nowrap; align-items: center }
+  .partial .stretch { width: auto; margin: -1rem 0 0 }
   .stretch { display: flex; align-items: center; width: auto; padding-block: .4rem }
   .stretch :global(svg) { rotate: 90deg }
 }

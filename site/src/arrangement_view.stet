@@ -41,9 +41,7 @@ view GroupView(scene: Scene, group: Group) {
       <ol>
         for i, part in parts key part.id() {
           <li>
-            if i > 0 {
-              <span class="stretch"><Icon name={icons.move_right}/>"somewhere later"</span>
-            }
+            if i > 0 { <Stretch/> }
             <GroupView scene={scene} group={part}/>
           </li>
         }
@@ -59,13 +57,16 @@ view GroupView(scene: Scene, group: Group) {
       <p class="legend">
         <Icon name={icons.shuffle}/>
         <b>"Order partly open"</b>
-        " Each piece says which of these it comes after. The rest is shuffled."
+        " Each piece says which of these it comes after. Neighbors with no arrow between them are shuffled."
       </p>
       <ul>
-        for standing in standings key standing.piece.first() {
+        for i, standing in standings key standing.piece.first() {
           <li>
-            <PieceView scene={scene} run={standing.piece}/>
-            <StandingText desk={scene.desk} standing={standing}/>
+            if i > 0 and scene.known.precedes(standings[i - 1].piece, standing.piece) { <Stretch/> }
+            <div class="placed">
+              <PieceView scene={scene} run={standing.piece}/>
+              <StandingText desk={scene.desk} standing={standing}/>
+            </div>
           </li>
         }
       </ul>
@@ -73,20 +74,25 @@ view GroupView(scene: Scene, group: Group) {
   }
 }
 
+view Stretch() {
+  <span class="stretch"><Icon name={icons.move_right}/>"somewhere later"</span>
+}
+
 view StandingText(desk: Desk, standing: Standing) {
   live after = standing.after.map(run => desk.run_name(run))
   live beside = standing.beside.map(run => desk.run_name(run))
 
-  <dl class="standing">
+  <div class="standing">
     if not @after.is_empty() {
-      <dt>"Somewhere after"</dt>
-      <dd>{@after.join(", ")}</dd>
+      <dl><dt>"Somewhere after"</dt><dd>{@after.join(", ")}</dd></dl>
     }
     if not @beside.is_empty() {
-      <dt>"Order open with"</dt>
-      <dd>{wording.list(@beside, name => name)}</dd>
+      <details>
+        <summary>"Order open with"</summary>
+        <p>{wording.list(@beside, name => name)}</p>
+      </details>
     }
-  </dl>
+  </div>
 }
 
 view PieceView(scene: Scene, run: Run) {
