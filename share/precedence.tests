@@ -5,7 +5,7 @@ import ./placing { deduce }
 import ./search { any_tight_links }
 
 // A slow model of the rule, which takes steps until it finds no more pairs.
-fn forward_pairs(links: [Link]) -> Set<(LeafId, LeafId)> {
+pub fn forward_pairs(links: [Link]) -> Set<(LeafId, LeafId)> {
   known = deduce(links.filter(it => it.distance is not none)) else panic("they agree")
   var pairs = Set.of(links.map(it => (it.earlier, it.later)))
   for pair, distance in known {

@@ -1,0 +1,83 @@
+import sim
+import ../share/accepted { Accepted, accepting, adding }
+import ../share/book { somewhere }
+import ../share/link { Distance }
+import ../share/precedence { forward_pairs }
+import ../share/runs
+import ../share/search { any_tight_links }
+
+fn sorted_leaves(accepted: Accepted, count: Int, seed: Int) -> List<LeafId> {
+  sort(runs.all(accepted.placing, List.filled_by(count, i => i + 1)), accepted.orders, seed)
+}
+
+// The different orders that leaves 1 to `count` come in.
+fn orders_seen(count: Int, rows: [(LeafId, LeafId, Distance?)]) -> Set<Text> {
+  accepted = accepting(rows)
+  Set.of(List.filled_by(200, seed => {
+    sorted_leaves(accepted, count, seed).map(leaf => "{leaf}").join("")
+  }))
+}
+
+test "unconnected pieces are shuffled, and none is put in another's gap" {
+  expect orders_seen(5, [(2, 1, 5), (3, 4, 2)])
+    == Set.of(["21345", "21534", "34215", "34521", "52134", "53421"])
+}
+
+test "a leaf that nothing places doesn't break up a sequence" {
+  expect orders_seen(4, [(1, 2, somewhere), (2, 3, somewhere)]) == Set.of(["1234", "4123"])
+}
+
+test "the middle of a diamond is shuffled, and so are the leaves that share a gap" {
+  diamond = [(1, 2), (1, 3), (2, 4), (3, 4)].map(((a, b)) => (a, b, somewhere))
+  expect orders_seen(4, diamond) == Set.of(["1234", "1324"])
+  expect orders_seen(4, diamond + [(1, 4, Distance.of(3))]) == Set.of(["1234", "1324"])
+}
+
+test "a leaf that only one end of a run bounds is kept out of its gap" {
+  expect orders_seen(3, [(1, 2, 4), (1, 3, somewhere)]) == Set.of(["123"])
+  expect orders_seen(3, [(1, 2, 4), (3, 2, somewhere)]) == Set.of(["312"])
+}
+
+test "where two runs have to interleave, nothing parts a leaf from the one directly after it" {
+  expect orders_seen(4, [(1, 2, 5), (3, 4, 1), (1, 4, somewhere), (3, 2, somewhere)])
+    == Set.of(["1342"])
+}
+
+// Claims about leaves 1 to 7, which may be crowded into a gap or scattered.
+pub fn any_accepted() -> Accepted {
+  var accepted = accepting([])
+  odds = 1 + Sim.below(4)
+  for link in any_tight_links() {
+    if Sim.below(4) < odds { accepted = adding(accepted, link) else accepted }
+  }
+
+  accepted
+}
+
+test "each leaf comes once, after all that the steps put before it, and runs are seldom parted" (
+  seed: u8,
+) {
+  accepted = any_accepted()
+  order = sorted_leaves(accepted, 8, seed)
+  expect order.sorted() == [1, 2, 3, 4, 5, 6, 7, 8]
+
+  pairs = forward_pairs(accepted.links)
+  for i, above in order {
+    expect order[i..].all(below => not pairs.has((below, above)))
+  }
+
+  // Whatever parts a run lies in a real gap, and is tied to that run on both sides.
+  place = Map.of(order, leaf => (leaf, accepted.placing.place(leaf)))
+  run_pairs = forward_pairs(accepted.orders.map(it => {
+    Link { ..it, earlier: place[it.earlier].run, later: place[it.later].run }
+  }))
+
+  for i, above in order {
+    parted = order[i + 1..].find_where(leaf => place[leaf].run == place[above].run) else continue
+    for guest in order[i + 1..i + 1 + parted] {
+      (host, other) = (place[above].run, place[guest].run)
+      expect place[order[i + 1 + parted]].offset > place[above].offset + 1
+      expect run_pairs.has((host, other)) and run_pairs.has((other, host))
+    }
+  }
+}
