@@ -45,14 +45,18 @@ pub fn Precedence.new(accepted: Accepted, leaves: [LeafId]) -> Precedence {
   pieces = runs.all(accepted.placing, leaves)
   if accepted.orders.is_empty() { return Precedence { links: accepted.links, pieces } }
 
-  steps =
-    accepted.orders.map(it => (it.earlier, it.later)) + pieces.flat_map(run => run.neighbors())
+  steps = steps_forward(accepted, pieces)
   Precedence {
     links: accepted.links,
     pieces,
     ahead: follow(steps, pieces.map(run => run.last()), :after),
     behind: follow(steps, pieces.map(run => run.first()), :before),
   }
+}
+
+// Each is from a leaf to a later one: along an order, or to the next of the same run.
+pub fn steps_forward(accepted: Accepted, pieces: [Run]) -> List<(LeafId, LeafId)> {
+  accepted.orders.map(it => (it.earlier, it.later)) + pieces.flat_map(run => run.neighbors())
 }
 
 // Returns the leaves that the steps put on one side of each start.

@@ -1,29 +1,30 @@
 // A manuscript's leaves and claims as spreadsheets, to cite or to keep.
 import csv
 import error
-import extra/text_order
 import server/backend { Request }
 import server/http
 import server/sheets
 import ../share/link { LeafId }
-import ../share/runs
 import ./account
+import ./lineup { Lineup, Spacing }
 import ./records
 import ./state { database, State }
 
 pub fn leaves(_caller: http.SignedIn<Text>, request: Request, id: Int) -> http.Response {
-  database.read(request, db => sheets.download("leaves.csv", leaf_sheet(db, id)))
+  seed = Random.below(Int.max_value())
+  database.read(request, db => sheets.download("leaves.csv", leaf_sheet(db, id, seed)))
 }
 
 pub fn claims(_caller: http.SignedIn<Text>, request: Request, id: Int) -> http.Response {
   database.read(request, db => sheets.download("claims.csv", claim_sheet(db, id)))
 }
 
-// The rows are in order of name, since grouping them by run would line the runs up.
-fn leaf_sheet(db: State, id: Int) -> csv.Writer {
+// The rows are in the order of the book. Where that's open, they say so, and the seed decides.
+fn leaf_sheet(db: State, id: Int, seed: Int) -> csv.Writer {
   if not db.manuscripts.has(id) { fail error.not_found() }
-  var rows = List<List<Text>>()
-  for run in runs.all(db.accepted(id).placing, db.listed_leaves(id)) {
+  lineup = Lineup(db.accepted(id), db.listed_leaves(id), seed)
+  var cells = Map<LeafId, List<Text>>()
+  for run in lineup.pieces {
     for spot in run.spots {
       leaf = details(db, spot.leaf)
       (start, offset) = if run.is_loose() {
@@ -32,7 +33,7 @@ fn leaf_sheet(db: State, id: Int) -> csv.Writer {
         (details(db, run.first()).name, "{spot.offset}")
       }
 
-      rows.push([
+      cells[spot.leaf] = [
         leaf.name,
         leaf.collection,
         leaf.shelfmark,
@@ -42,11 +43,15 @@ fn leaf_sheet(db: State, id: Int) -> csv.Writer {
         leaf.first_words,
         leaf.last_words,
         leaf.notes,
-      ])
+      ]
     }
   }
 
-  text_order.sort_by(edit rows, row => row[0])
+  rows = lineup.rows.map(row => {
+    after = row.after.map(leaf => details(db, leaf).name)
+    cells[row.leaf] + [spacing_text(row.spacing), after.join("; ")]
+  })
+
   sheet_of(
     [
       "Leaf",
@@ -58,9 +63,18 @@ fn leaf_sheet(db: State, id: Int) -> csv.Writer {
       "Recto begins",
       "Verso ends",
       "Notes",
+      "After the leaf above",
+      "Known to come after",
     ],
     rows,
   )
+}
+
+table spacing_text(spacing: Spacing) -> Text {
+  :first           => ""
+  :distance(count) => "{count}"
+  :somewhere       => "somewhere"
+  :open            => "order open"
 }
 
 fn claim_sheet(db: State, id: Int) -> csv.Writer {

@@ -1,7 +1,12 @@
-import server/scenarios { TestClient, anonymous }
+import calls { Seen }
+import server/scenarios { TestClient, anonymous, kill, start }
+import ../share/book { somewhere }
 import ./account { joined, signed_in }
-import ./fixtures { add_leaves, establish, propose }
+import ./fixtures { accept, add_leaves, add_manuscript, establish, leaf_named, propose }
+import ./leaves
 import ./main { play }
+import ./orders { diamond, sample_with, tangle }
+import ./rulings
 
 with scenarios
 
@@ -17,7 +22,7 @@ test "the spreadsheets give each leaf's place within its own run, and every clai
     _ = add_leaves(ed, "B A C D E")
     establish(ed, [(3, 2, 4), (1, 4, 1)])
     _ = propose(joined("ann"), 5, 3, 2)
-    expect cells(ed, "/downloads/1/leaves.csv", [0, 4, 5])
+    expect cells(ed, "/downloads/1/leaves.csv", [0, 4, 5]).sorted()
       == ["A|C|4", "B|B|0", "C|C|0", "D|B|1", "E||"]
     expect cells(ed, "/downloads/1/claims.csv", [0, 1, 2, 3, 4, 8, 9])
       == ["1|Accepted|C|A|4|Admin|1", "2|Accepted|B|D|1|Admin|1", "3|Open|E|C|2|ann|2"]
@@ -26,5 +31,115 @@ test "the spreadsheets give each leaf's place within its own run, and every clai
       expect anonymous().get("/downloads/1/{name}.csv").status() == 401
       expect ed.get("/downloads/2/{name}.csv").status() == 404
     }
+  })
+}
+
+// Each leaf of manuscript 1, with its "After the leaf above".
+fn lineup_of(client: TestClient) -> Text {
+  cells(client, "/downloads/1/leaves.csv", [0, 9]).join(", ")
+}
+
+const psalter_orders: List<(Str, Str)> = [
+  ("Calendar", "Wrapper"),
+  ("Ashby 1", "Calendar"),
+  ("St Osyth 1", "Marlow 8"),
+  ("Marlow 12", "Ashby 5"),
+  ("Litany", "Sale leaf"),
+]
+
+fn psalter_lineup(verhaegen_and_marlow: Str) -> Text {
+  "Wrapper|, Calendar|somewhere, Ashby 1|somewhere, Ashby 2|1, Tolland|1, {verhaegen_and_marlow}, "
+    + "Marlow 8|1, St Osyth 1|somewhere, St Osyth 2|1, Lindqvist|3, Ashby 5|1, "
+    + "Marlow 12|somewhere, Okafor|1, Sale leaf|7, Litany|somewhere"
+}
+
+test "the leaves are in the order of the book, and are the same after a restart" {
+  play(() => {
+    ed = sample_with(psalter_orders)
+    accept(ed, 11)
+    expect lineup_of(ed) == psalter_lineup("Verhaegen|1, Marlow 7|1")
+    expect cells(ed, "/downloads/1/leaves.csv", [0, 4, 5]).has("Lindqvist|St Osyth 1|4")
+
+    before = ed.get("/downloads/1/leaves.csv").body
+    kill()
+    start([])
+    expect ed.get("/downloads/1/leaves.csv").body == before
+  })
+}
+
+test "a leaf that lies in a gap comes between the gap's two leaves, but names no run" {
+  play(() => {
+    ed = sample_with(psalter_orders + [("Verhaegen", "Tolland"), ("Marlow 7", "Verhaegen")])
+    expect lineup_of(ed) == psalter_lineup("Verhaegen|somewhere, Marlow 7|somewhere")
+    expect cells(ed, "/downloads/1/leaves.csv", [0, 4, 5, 10])[5..7]
+      == ["Verhaegen|||Tolland", "Marlow 7|Ashby 1|4|Tolland; Verhaegen"]
+  })
+}
+
+test "two runs that interleave come leaf by leaf" {
+  play(() => {
+    ed = signed_in("admin")
+    [a, b, p, q] = add_leaves(ed, "A B P Q") else never
+    establish(ed, [(p, q, 2), (a, b, 2), (p, a, somewhere), (a, q, somewhere), (q, b, somewhere)])
+    expect lineup_of(ed) == "P|, A|somewhere, Q|somewhere, B|somewhere"
+  })
+}
+
+test "only accepted claims and listed leaves count" {
+  play(() => {
+    ed = signed_in("admin")
+    [a, b, c, d] = add_leaves(ed, "A B C D") else never
+    establish(ed, [(c, a, 5), (c, b, 2)])
+    _ = propose(ed, a, c)
+    ed.send(Server.rulings.reject(propose(ed, b, d, somewhere), "No."))
+    ed.send(Server.leaves.remove(d, Seen.of(ed.send(Server.leaves.get(d)).details)))
+    expect lineup_of(ed) == "C|, B|2, A|3"
+
+    accept(ed, propose(ed, a, b), retiring: [2])
+    expect lineup_of(ed) == "C|, A|5, B|1"
+  })
+}
+
+test "with no leaves there are just the headings, and a lone leaf is after nothing" {
+  play(() => {
+    ann = joined("ann")
+    id = add_manuscript(ann)
+    expect ann.get("/downloads/1/leaves.csv").body
+      == "\u{feff}Leaf,Collection,Shelfmark,Contents,Its run begins with,Leaves after that,Recto begins,Verso ends,Notes,After the leaf above,Known to come after\r\n"
+
+    _ = ann.send(Server.leaves.add(id, leaf_named("A")))
+    expect cells(ann, "/downloads/1/leaves.csv", [0, 9, 10]) == ["A||"]
+  })
+}
+
+// The different spreadsheets that come, over many downloads.
+fn lineups_seen(client: TestClient) -> Set<Text> {
+  Set.of(List.filled_by(40, _ => cells(client, "/downloads/1/leaves.csv", [0, 9, 10]).join(", ")))
+}
+
+test "unconnected runs are marked as open, and come in either order" {
+  play(() => {
+    ed = signed_in("admin")
+    _ = add_leaves(ed, "A B C D")
+    establish(ed, [(1, 2, 3), (3, 4, 1)])
+    expect lineups_seen(ed)
+      == Set.of(["A||, B|3|A, C|order open|, D|1|C", "C||, D|1|C, A|order open|, B|3|A"])
+  })
+}
+
+test "an open order within a sequence is marked, and its rows say what bounds it" {
+  play(() => {
+    expect lineups_seen(diamond()) == Set.of([
+      "A||, B|somewhere|A, C|order open|A, D|somewhere|B; C",
+      "A||, C|somewhere|A, B|order open|A, D|somewhere|C; B",
+    ])
+  })
+}
+
+test "a manuscript whose claims are too tangled to test is still downloaded" {
+  play(() => {
+    (ed, _) = tangle()
+    expect cells(ed, "/downloads/1/leaves.csv", [0]).sorted()
+      == List.filled_by(39, i => "L{i + 1}").sorted()
   })
 }
