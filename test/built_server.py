@@ -1,5 +1,7 @@
 """Starts the built server for a script, and calls it as its admin."""
 import contextlib
+import csv
+import io
 import json
 import os
 import subprocess
@@ -26,6 +28,17 @@ def call(name, /, **arguments):
     except urllib.error.HTTPError as refusal:
         body = refusal.read()
     return json.loads(body or "null")
+
+
+def download_leaves(manuscript_id, most_seconds):
+    """Returns each row's leaf, with its "After the leaf above"."""
+    start = time.monotonic()
+    body = browser.open(f"{URL}/downloads/{manuscript_id}/leaves.csv", timeout=30).read()
+    seconds = time.monotonic() - start
+    print(f"the leaves spreadsheet took {seconds:.3f} s")
+    assert seconds < most_seconds
+    rows = csv.DictReader(io.StringIO(body.decode("utf-8-sig"), newline=""))
+    return [(row["Leaf"], row["After the leaf above"]) for row in rows]
 
 
 def wait_for_server():

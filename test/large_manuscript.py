@@ -8,7 +8,7 @@ import urllib.request
 import zlib
 from concurrent.futures import ThreadPoolExecutor
 
-from built_server import URL, browser, call, running
+from built_server import URL, browser, call, download_leaves, running
 
 HALF = 400  # The book is in two runs of this many leaves.
 
@@ -31,6 +31,15 @@ def build_two_runs():
     for leaf in range(1, 2 * HALF):
         if leaf != HALF:
             assert accept(propose(leaf, leaf + 1)) is None
+
+
+def check_spreadsheet():
+    """Either run may come first."""
+    rows = download_leaves(1, most_seconds=1)
+    front, back = [[f"L{first + i}" for i in range(HALF)] for first in (1, HALF + 1)]
+    assert [leaf for leaf, _ in rows] in (front + back, back + front)
+    rest_of_run = ["1"] * (HALF - 1)
+    assert [after for _, after in rows] == [""] + rest_of_run + ["order open"] + rest_of_run
 
 
 def check_overlap():
@@ -106,7 +115,7 @@ def check_photograph():
 def main():
     with running():
         checks = [check_overlap, check_queue, check_race, check_record, check_photograph]
-        for step in [build_two_runs] + checks:
+        for step in [build_two_runs, check_spreadsheet] + checks:
             start = time.monotonic()
             step()
             print(f"{step.__name__}: {time.monotonic() - start:.2f} s")

@@ -1,20 +1,21 @@
 #!/usr/bin/env python3
 """Runs the built server on 300 leaves that are all in order, and on a flood of tangled claims."""
+import random
 import time
 
-from built_server import call, running
+from built_server import call, download_leaves, running
 
 SOMEWHERE = None
 FITS = "Fits the accepted claims"
 
 
 class Manuscript:
-    """Its leaves are L1, L2 and so on, and go by those numbers here."""
+    """Its leaves are L1, L2 and so on, and go by those numbers here. They're listed in a jumble."""
 
     def __init__(self, title, leaf_count):
         self.id = call("manuscripts/add", details={"title": title})
         self.leaves = {}
-        for n in range(1, leaf_count + 1):
+        for n in random.Random(1).sample(range(1, leaf_count + 1), leaf_count):
             details = {"name": f"L{n}", "collection": title, "shelfmark": f"MS {n}"}
             self.leaves[n] = call("leaves/add", manuscript_id=self.id, details=details)
 
@@ -48,6 +49,9 @@ def check_long_order():
         book.establish(n, n + 1, SOMEWHERE)
     for n in range(1, 291, 10):
         book.establish(n, n + 10, 12)
+
+    rows = download_leaves(book.id, most_seconds=1)
+    assert rows == [("L1", "")] + [(f"L{n}", "somewhere") for n in range(2, 301)]
 
     expected = {}
     for gap in range(0, 13):
