@@ -56,6 +56,10 @@ pub fn Precedence.new(accepted: Accepted, leaves: [LeafId]) -> Precedence {
 
 // Each is from a leaf to a later one: along an order, or to the next of the same run.
 pub fn steps_forward(accepted: Accepted, pieces: [Run]) -> List<(LeafId, LeafId)> {
+  claim every run in pieces {
+    every i in 1..run.spots.size { result.has((run.spots[i - 1].leaf, run.spots[i].leaf)) }
+  }
+
   accepted.orders.map(it => (it.earlier, it.later)) + pieces.flat_map(run => run.neighbors())
 }
 
@@ -86,7 +90,7 @@ fn follow(steps: [(LeafId, LeafId)], starts: [LeafId], side: Side) -> Neighbors 
   found
 }
 
-spec fn go_forward(binding: Binding, steps: [(LeafId, LeafId)]) -> Bool {
+pub spec fn go_forward(binding: Binding, steps: [(LeafId, LeafId)]) -> Bool {
   every step in steps { folio(binding, step.0) < folio(binding, step.1) }
 }
 
