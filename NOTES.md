@@ -72,7 +72,7 @@
 - The table of leaves gives each one's run, but is never in order of run.
 - The leaves spreadsheet is in the order of the book, and has no row for a missing leaf. It takes no search, so it's never too tangled.
 - Its "After the leaf above" is empty in the first row. It has the distance if the two are in one run, "somewhere" if the steps otherwise lead from one to the other, and "order open" if they don't. The last column, "Known to come after", names each leaf that's one step back, so it shows how far an open row could move.
-- However the spreadsheet is shuffled, pieces that claims connect stay together, and nothing parts a leaf from the one that's directly after it. Pieces are only interleaved if the steps leave no way to put them end to end. Where it's open which gap a leaf lies in, the one that it's shown in may have no room for it.
+- However the spreadsheet is shuffled, pieces that claims connect stay together, and nothing parts a leaf from the one that's directly after it. A piece is only put in a run's gap if claims tie it to that run on both sides. Where it's open which gap a leaf lies in, the one that it's shown in may have no room for it.
 - Escape, or a click outside a dialog, asks before it discards what's been typed there. Cancel and Close don't ask.
 - The sample is invented, and is put in the name of the editor who loads it.
 - People can change their own names, and their past work then shows the new one. Namesakes are allowed, and so is a name that has another's number or role typed into it.

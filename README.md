@@ -6,6 +6,8 @@ A leaf is known by its collection and shelfmark, whatever their case or spacing,
 
 Only distances make a run. A run or a loose leaf is a *piece*, and **one piece precedes another when the accepted claims lead forward, leaf by leaf, from its last leaf to the other's first.** A step forward is to a later leaf of the same run, or along a "somewhere after" claim. The same steps put a piece in a gap. This rule may miss an order that only lack of room forces, so the Runs screen can show an order as open although a claim of it "Already follows".
 
+The leaves spreadsheet takes the same steps, leaf by leaf, to list the leaves from first to last. Its column "After the leaf above" has a distance, "somewhere" or "order open", and "Known to come after" names the leaves that are one step back. **Where a row says "order open", the order is only one of several that the steps allow,** and is shuffled at each download. So look for those before you publish it.
+
 ## Limits
 - **Testing one claim is limited to 3,000,000 steps,** where a step is about one look at a leaf or a claim. They're counted and not timed, so it's the same on every machine. The limit covers finding a book, seeing whether the claim already follows, and paring down the claims that are named. Past it, the verdict is "Too tangled to test", and the claim can be proposed but not accepted. That takes something like a dozen joined pairs that could each lie in any of a dozen tight gaps, or an overfull gap with over 200 leaves in it. It never happens among distances alone. The limit is in share/effort.stet.
 - So that a screen always opens, the queue and the table of claims each have 70 times that limit for all their claims, of which one claim may take a tenth of what's left. After about 60 tangled claims, or thousands of easy ones, the rest may say "Open it to test it".
@@ -33,6 +35,7 @@ A *book* here is any way to give each leaf one position, and no two the same. Th
 - **Nothing is retired for a claim that fits,** or from another manuscript. Among distances alone, nothing is retired from a run that it doesn't touch. That each retired claim has to be one that the contradiction names is only tested.
 - **A contradiction's reasons are real.** The numbers that it gives are those of accepted claims, and no book obeys those and the new one. Likewise, the claims that one "already follows from" leave no other possibility, and a distance is only said to join two runs if they're separate. The search that "somewhere after" claims need isn't proved. Its reasoning, or the book that it finds, is checked on every call, and those checks are proved. That an answer is always found, that a chain of distances is a shortest one, that no claim that's named is idle, that a claim which follows is said to, and how all this is put into words are only tested.
 - **No order is made up.** The runs come from just the saved accepted distances. Each leaf that's asked for is in one run, no two leaves of a run share a position, an accepted distance's two leaves are in the same run, and every possible book has them just that far apart. A piece is only found to precede another, or to lie in a gap, if every possible book has it so. That each such order that the steps give is found, listing a manuscript's leaves, and grouping and drawing the pieces are only tested.
+- **The leaves spreadsheet makes up no order.** Whatever distance a row gives from the leaf above, every possible book has it so. The same goes for "somewhere", and for the leaves that it's known to come after. That each leaf has just one row, below every leaf that a step puts before it, is checked on every call, and that check is proved. That the sorting always passes it, that "order open" is only said where no steps lead, the shuffling, finding the listed leaves and writing the cells are only tested.
 - **No leaf is listed twice.** No change makes two listed leaves count as the same, or gives a leaf a short name that's taken in its manuscript. A new leaf is only refused for one of those reasons, or if its manuscript has gone. Which ways of typing a label count as the same is only tested.
 - **A claim's leaves are its manuscript's,** and stay listed while it's open or accepted. Any claim about two of a manuscript's listed leaves can be proposed. A leaf never moves to another manuscript. It loses its photographs when it's removed, and never changes after that.
 - **No mutation tampers with the record.** Only an editor accepts, rejects or retires a claim, in their own name, and only its author withdraws it. Rejecting or retiring takes a reason. A claim is never reopened, reworded or deleted. No manuscript, leaf, claim or remark is added under someone else's account or moved to another, and no remark is reworded.
@@ -44,11 +47,11 @@ A *book* here is any way to give each leaf one position, and no two the same. Th
 The rules about saved data are also tested on every save, and a change that broke one would be refused. When a release with new invariants starts, all the saved rows are tested for conflicting claims, and for missing leaves and manuscripts. The other rules are only about changes. So duplicates that an earlier release saved stay, and so do retirements that it let through.
 
 ## What's only tested
-Apart from what's named above: editors who act at the same moment, crashes and lost replies, that the other valid requests succeed, who may read what, and that only editors can learn an email address. So is all that the page draws, including the shuffling of runs, and so are signing in, managing people, the spreadsheets, and removing locations from photographs. The placing code, the chains, the search, the order of the pieces, the rulings, the records and the listing of leaves are also compared with slow models, and a script runs the built server with 800 leaves and 200 open claims that clash at almost every leaf. Another has 300 leaves in order within a run's gaps, and a queue of 1,000 tangled claims.
+Apart from what's named above: editors who act at the same moment, crashes and lost replies, that the other valid requests succeed, who may read what, and that only editors can learn an email address. So is all that the page draws, including the shuffling of runs, and so are signing in, managing people, the rest of the spreadsheets, and removing locations from photographs. The placing code, the chains, the search, the order of the pieces and of the spreadsheet's rows, the rulings, the records and the listing of leaves are also compared with slow models, and a script runs the built server with 800 leaves and 200 open claims that clash at almost every leaf. Another has 300 leaves in order within a run's gaps, and a queue of 1,000 tangled claims. Both time the leaves spreadsheet.
 
 ## Finding your way
 - share/ is the reasoning, which the server and the page both use. For distances, read link, placing, finding and runs.stet in that order. The code calls a "somewhere after" claim an *order*. For those, go on with book, impasse, graph, search and room.stet. accepted.stet tests a claim of either kind, retiring.stet says what's in its way, and precedence.stet orders the pieces.
-- src/ is the server. records.stet has the rows, state.stet and integrity.stet have their rules, and access.stet says who may do what. agreement, accepting, labels and references.stet only say what the proofs mean. No table is private, since everyone who is signed in may read all the work.
+- src/ is the server. records.stet has the rows, state.stet and integrity.stet have their rules, and access.stet says who may do what. agreement, accepting, labels and references.stet only say what the proofs mean. sorting and lineup.stet order the leaves spreadsheet. No table is private, since everyone who is signed in may read all the work.
 - site/src/ is the page, with a file for each screen.
 
 The page uses Stet's look, data table, combobox, dialogs, toasts, tooltips, uploads and zoomable. It leaves out widgets/tabs, since a manuscript's sections are links with addresses of their own. The runs scroll and aren't in a zoomable, so that their names stay readable.
