@@ -28,26 +28,36 @@ Open http://127.0.0.1:8081, sign in with those, and press "Load a sample". Anyon
     stet release            # writes the server, with the page in it, to out/
 
 ## What's proved
-A *book* here is any way to give each leaf one position, and no two the same. The proofs are about calls that don't panic, and take Stet's word for its store, which saves changes one at a time, and for who is signed in. Those about saved data cover every mutation, including the sample's.
+A *book* here is any way to give each leaf one position, and no two the same. A *possible* book is one that obeys all the accepted claims. The proofs are about calls that don't panic, and take Stet's word for its store, which saves changes one at a time, and for who is signed in. Those about saved data cover every mutation, including the sample's.
 
-- **Accepted claims never conflict.** After any change, some book obeys all of a manuscript's saved accepted claims, of both kinds. A release doesn't start on data that has none. Where any say "somewhere after", such a book is saved with them and stays true, so neither a start nor a retirement has to search for one.
-- **A claim that fits is accepted.** An editor's acceptance of an open claim that fits, with nothing to retire, is only refused for being too tangled. Where it and the accepted claims are all distances, it's never too tangled, and it also goes through if it would fit once the listed ones are retired, where each of those has to go and a reason is given. Whichever the kinds, the listed claims are then retired in its favor, and no other claim changes. With "somewhere after" claims, it's only tested that such a replacement goes through, and that ordinary claims stay within the limit.
+They're about what's saved and what's worked out. **How an answer then reaches a screen or a spreadsheet, and how it's worded or drawn there, is only tested.**
+
+### The order of the leaves
+- **Accepted claims never conflict.** After any change, each manuscript has a possible book, and a release doesn't start on data that has none. If any accepted claim says "somewhere after", one such book is kept, so neither a start nor a retirement has to search for one.
+- **A claim that fits is accepted, unless it's too tangled.** That's when an editor accepts an open claim and retires nothing. It's never too tangled if it and the accepted claims are all distances. Otherwise nothing is proved about how soon the limit is reached, and a true claim about 18 leaves can reach it ([REVIEWS.md](REVIEWS.md)).
+- **A replacement changes just the claims that were chosen.** The new claim is accepted, those are retired in its favor, and no other claim changes. Among distances alone, it goes through if the new claim then fits, each chosen claim had to go, and a reason is given. With "somewhere after" claims, that's only tested.
 - **Nothing is retired for a claim that fits,** or from another manuscript. Among distances alone, nothing is retired from a run that it doesn't touch. That each retired claim has to be one that the contradiction names is only tested.
-- **A contradiction's reasons are real.** The numbers that it gives are those of accepted claims, and no book obeys those and the new one. Likewise, the claims that one "already follows from" leave no other possibility, and a distance is only said to join two runs if they're separate. The search that "somewhere after" claims need isn't proved. Its reasoning, or the book that it finds, is checked on every call, and those checks are proved. That an answer is always found, that a chain of distances is a shortest one, that no claim that's named is idle, that a claim which follows is said to, and how all this is put into words are only tested.
-- **No order is made up.** The runs come from just the saved accepted distances. Each leaf that's asked for is in one run, no two leaves of a run share a position, an accepted distance's two leaves are in the same run, and every possible book has them just that far apart. A piece is only found to precede another, or to lie in a gap, if every possible book has it so. That each such order that the steps give is found, listing a manuscript's leaves, and grouping and drawing the pieces are only tested.
-- **The leaves spreadsheet makes up no order.** Whatever distance a row gives from the leaf above, every possible book has it so. The same goes for "somewhere", and for the leaves that it's known to come after. That each leaf has just one row, below every leaf that a step puts before it, is checked on every call, and that check is proved. That the sorting always passes it, that "order open" is only said where no steps lead, the shuffling, finding the listed leaves and writing the cells are only tested.
-- **No leaf is listed twice.** No change makes two listed leaves count as the same, or gives a leaf a short name that's taken in its manuscript. A new leaf is only refused for one of those reasons, or if its manuscript has gone. Which ways of typing a label count as the same is only tested.
+- **The claims that a contradiction names really rule the new one out.** They're accepted claims, and no book obeys both them and it. Likewise, the claims that one "already follows from" leave no other possibility, and a distance is only said to join two runs if they're separate.
+  - The search that "somewhere after" claims need isn't proved. Its answer is checked on every call, and that check is proved.
+  - It's only tested that an answer is always found, that every claim that's named is needed, that a chain of distances is a shortest one, and that a claim which follows is said to. So are the leaves and numbers in the sentence that says why, and the list of open claims that a new one would rule out.
+- **No run or order is made up.** The runs come from just the saved accepted distances. A leaf is in one run, at a position of its own. An accepted distance's two leaves are in the same run, and every possible book has a run's leaves just as far apart as it says. A piece is only found to precede another, or to lie in a gap, if every possible book has it so. Finding all such orders, finding a manuscript's listed leaves, and grouping the pieces are only tested.
+- **What a row of the leaves spreadsheet says of the order is true.** Every possible book has its distance from the leaf above, its "somewhere", and the leaves that it's known to come after. That each leaf has just one row, below every leaf that a step puts before it, is checked on every call. That the sorting always passes this check, and that "order open" is only said where no steps lead, are only tested.
+  - **If any row says "order open", the list as a whole may not be a possible book,** since leaves can be shown in a gap that has no room for them. The shuffling isn't proved either, and it never changes which of a run's gaps a piece is shown in ([REVIEWS.md](REVIEWS.md)).
+
+### The record
+- **No leaf is newly listed twice.** No change makes two listed leaves count as the same, or gives a leaf a short name that's taken in its manuscript. A new leaf that's properly filled in is only refused for one of those reasons, or if its manuscript has gone. Which ways of typing a label count as the same is only tested.
 - **A claim's leaves are its manuscript's,** and stay listed while it's open or accepted. Any claim about two of a manuscript's listed leaves can be proposed. A leaf never moves to another manuscript. It loses its photographs when it's removed, and never changes after that.
-- **No mutation tampers with the record.** Only an editor accepts, rejects or retires a claim, in their own name, and only its author withdraws it. Rejecting or retiring takes a reason. A claim is never reopened, reworded or deleted. No manuscript, leaf, claim or remark is added under someone else's account or moved to another, and no remark is reworded.
-- **No two accounts share a number.** No change alters or frees one, and the number that's looked up for an account is its own. That every account gets one, and that the saved copy of its role is true, are checked on every save. That the screens show both, where no typed name can imitate them, is only tested.
-- **The evidence never changes off the record.** Once any claim is about a leaf, each change to its short name, collection, shelfmark, first or last words or photographs, and its removal, is saved with who made it, when, and any old and new text. No entry is made up, altered or removed, and each step of a claim notes its place among them. Listing them on the leaf's screen, and in order in a claim's Record, is only tested. What changed before this record was kept isn't known.
+- **Nobody tampers with a claim or a ruling.** Only an editor accepts, rejects or retires a claim, in their own name, and only its author withdraws it. Rejecting or retiring takes a reason. A claim is never reopened, reworded or deleted.
+- **Nobody writes in another's name.** No manuscript, leaf, claim or remark is added under someone else's account or moved to another. A remark is never reworded, though its author or an editor can remove it.
+- **No two accounts share a number.** No change alters or frees one, and the number that's looked up for an account is its own. That every account gets one, and that the saved copy of its role is true, are checked on every save.
+- **Changes to a leaf that has claims are recorded,** apart from its contents and notes. Each change to its short name, collection, shelfmark, first or last words or photographs, and its removal, is saved with who made it, when, and any old and new text. No entry is made up, altered or removed, and each proposal, ruling or withdrawal notes which entries came before it. What changed before this record was kept isn't known.
 - **A scholar only changes what's theirs,** even by deleting a manuscript. Only an editor changes the name, collection or shelfmark of a leaf that has claims.
 
 ## What's checked as it runs
 The rules about saved data are also tested on every save, and a change that broke one would be refused. When a release with new invariants starts, all the saved rows are tested for conflicting claims, and for missing leaves and manuscripts. The other rules are only about changes. So duplicates that an earlier release saved stay, and so do retirements that it let through.
 
 ## What's only tested
-Apart from what's named above: editors who act at the same moment, crashes and lost replies, that the other valid requests succeed, who may read what, and that only editors can learn an email address. So is all that the page draws, including the shuffling of runs, and so are signing in, managing people, the rest of the spreadsheets, and removing locations from photographs. The placing code, the chains, the search, the order of the pieces and of the spreadsheet's rows, the rulings, the records and the listing of leaves are also compared with slow models, and a script runs the built server with 800 leaves and 200 open claims that clash at almost every leaf. Another has 300 leaves in order within a run's gaps, and a queue of 1,000 tangled claims. Both time the leaves spreadsheet.
+Apart from what's named above: editors who act at the same moment, crashes and lost replies, that the other valid requests succeed, who may read what, and that only editors can learn an email address. So is all that the page draws, including the shuffling of runs, the order of a claim's Record, and badges that no typed name can imitate. So are signing in, managing people, the rest of the spreadsheets, and removing locations from photographs. The placing code, the chains, the search, the order of the pieces and of the spreadsheet's rows, the rulings, the records and the listing of leaves are also compared with slow models, and a script runs the built server with 800 leaves and 200 open claims that clash at almost every leaf. Another has 300 leaves in order within a run's gaps, and a queue of 1,000 tangled claims. Both time the leaves spreadsheet.
 
 ## Finding your way
 - share/ is the reasoning, which the server and the page both use. For distances, read link, placing, finding and runs.stet in that order. The code calls a "somewhere after" claim an *order*. For those, go on with book, impasse, graph, search and room.stet. accepted.stet tests a claim of either kind, retiring.stet says what's in its way, and precedence.stet orders the pieces.
