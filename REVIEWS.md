@@ -40,3 +40,41 @@ These are known gaps, and I saw each happen.
 - **May the spreadsheet give an order that no book could have?** Even if it were shuffled, the second input of bug 2 would often put two leaves in a gap of one. The only sign is "order open" in a later row, which doesn't say that the order is impossible. This is the list that gets published.
 - **Should it say "somewhere" where only lack of room forces the order?** If B is directly after A, and X somewhere after A, then X says "order open", though the queue says that "X somewhere after B" already follows. The ticket asks for "somewhere" wherever the accepted claims put the leaf later. NOTES.md asks this too.
 - **Should a change to a leaf's contents be recorded?** After a claim has been accepted, its leaf's contents can be changed with no entry. They're shown on the leaf in every run, and are often what a claim about the text rests on.
+
+## 2027-01-09, a second look, at f1bbb6e
+
+### What I tried
+I read the code, and drove the built server from Chromium, looking where the review above didn't. Apart from what's below, all of this went as it should.
+- 413 drawn manuscripts of 5 to 9 leaves, read off the screens and compared with a solver of my own. That covered the boxes, arrows and gaps on the Runs screen, and for 2,696 open claims, the verdict, the sentence that explains a contradiction and the claims that would be ruled out. I also ticked and saved 401 replacements.
+- 102 uploads, with their pixels compared before and after. They included progressive, CMYK and interlaced pictures, every Exif orientation, notes of several kinds, and files of 12 MB and a byte more.
+- Back while a dialog is open, leaving a half-typed remark, reason or claim, a slow save, two people editing one leaf, odd distances and addresses, long names, and a phone's width.
+- Two admins demoting each other at once, and restarts with ADMIN_EMAIL blank, new, invited or demoted.
+- 200 manuscripts with 20,000 claims, and then a kill. The list, the queue and the restart each took well under a second.
+
+I didn't try a backup or the Dockerfile, since the toolchain here lacks the tool for `stet deploy docker`.
+
+### Bugs
+
+#### 1. Invisible marks in leaves' names make a claim read as its opposite
+**Input.** As a scholar, list two leaves. One's short name is U+202B, "Hale" and U+200F, and the other's is U+200F and "Ward". The form takes both, and they're shown as plain "Hale" and "Ward". Propose that Hale comes somewhere after Ward, and have an editor open the claim.
+
+**Right answer.** The editor reads "Hale comes somewhere after Ward", or the names are refused. Rule 9 of NOTES.md has an editor decide on just what they read.
+
+**What it did.** The queue and the claim's heading both read **"Ward comes somewhere after Hale"**, and nothing else on the claim's screen gave the order. The editor accepted it. The history then read the same way, while the leaves spreadsheet had Ward first, with Hale "somewhere" after. It only shows in a real browser, since the page's text has the words in the right order.
+
+With names in Hebrew, one stray mark is enough, as pasted text could bring. If "גניזה 2" begins with U+202B, a claim that it comes after a plain "גניזה 1" is shown with the two names swapped.
+
+#### 2. A leaf can be listed twice by an invisible mark between two digits
+**Input.** In the sample, list "Ashby first" of Ashby College Library as "MS 41, f. 1", with a zero-width joiner (U+200D) between the 4 and the 1.
+
+**Right answer.** It's refused, naming "Ashby 1", as it is with a soft hyphen there. Rule 6 says that nobody can list a leaf again by invisible marks. NOTES.md adds that they "never count, even between digits", and are those that Unicode calls default ignorable, as this one is. README.md says the same.
+
+**What it did.** It was listed, and the Leaves screen showed two rows with the same collection and shelfmark. A claim that it comes directly after Marlow 8 was accepted, so one leaf stood both first and seventh in a run.
+
+U+200C, U+2060, U+200B, U+FEFF and U+180E get in too. The tests count all six as spaces, and NOTES.md says that a space with no width keeps two numbers apart. So its two rules disagree about the last three, but the joiners and the non-joiner aren't spaces.
+
+### For the owner to decide
+I saw each of these happen. None breaks a stated rule.
+- **Should a slightly irregular JPEG be taken?** One with two stray bytes between its segments is shown perfectly by Chromium, but is refused with "Choose a JPEG or a PNG picture", which doesn't say what's wrong with it.
+- **Should a PNG always keep its colors?** One that gives its color space only by a cICP chunk, here Display P3, loses that with its notes. It's then shown in other colors, with no warning, and the original isn't kept.
+- **Should a leaf's name count once it's typed in full?** On "Make a claim", type "Tolland" over a chosen "Ashby 1", and press Tab or Enter. The field says "Tolland", but the verdict beside it is still for Ashby 1. Nothing wrong is saved, since proposing it is refused with "Choose one of the listed leaves".
