@@ -1,6 +1,7 @@
 """Starts the built server for a script, and calls it as its admin."""
 import contextlib
 import csv
+import http.cookiejar
 import io
 import json
 import os
@@ -11,8 +12,9 @@ import urllib.request
 
 URL = os.environ["URL"]
 ADMIN = {"email": "admin@example.com", "password": "a-password"}
+cookies = http.cookiejar.CookieJar()
 browser = urllib.request.build_opener(
-    urllib.request.ProxyHandler({}), urllib.request.HTTPCookieProcessor()
+    urllib.request.ProxyHandler({}), urllib.request.HTTPCookieProcessor(cookies)
 )
 
 
