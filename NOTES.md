@@ -17,7 +17,7 @@
 ### The record
 7. Only an editor accepts, rejects or retires a claim, and the record says who did.
 8. Nobody makes a claim or a remark, or lists a leaf, in someone else's name. A remark is never reworded, and nothing changes hands.
-9. A claim is never reworded or deleted, so an editor decides on just what they read.
+9. A claim is never reworded or deleted, and is shown the way round that it was made, whatever its leaves are called. So an editor decides on just what they read.
 10. An open claim is accepted, rejected or withdrawn, once. An accepted one can be retired, once. Nothing else changes its standing.
 11. A claim that's open or accepted is about two different leaves that are listed under its manuscript.
 12. Two accounts never read the same, wherever the app says who did something. Each has a number that never changes and is never reused.
@@ -58,6 +58,7 @@
 - A rejected, retired or withdrawn claim can be proposed again, as a new claim with a new number.
 - Claims are numbered across all manuscripts, so that "#12" is enough to cite one.
 - Collections, shelfmarks and leaves' short names are compared without regard to case or spacing. Spaces of any kind, even those with no width, don't count anywhere, except that spacing between two digits, of any script, keeps two numbers apart. Invisible marks, such as a soft hyphen or a direction mark, never count, even between digits. They're the characters that Unicode calls default ignorable. Turkish ı and İ count as i, since their other cases are I and i. What was typed is what's shown.
+- On a screen, a leaf's short name is shown without its direction marks, and with a space for any tab or line break. One that has right-to-left text reads in the direction of its first letter, and moves nothing around it. The field that edits it and the spreadsheets have it just as it was typed.
 - A leaf can't be given a short name that another leaf of its manuscript has.
 - Saved leaves that count as the same, or whose short names do, all stay, with their claims. Either can be corrected or removed by the usual rules. The label that they share can be left just as it is, or changed to one that's free, but not respaced. A refusal names the first of them to be listed.
 - Once any claim is about a leaf, only an editor can change its name, collection or shelfmark.

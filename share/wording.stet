@@ -1,9 +1,10 @@
 // Phrases that the server and the page both use.
 import ./link { ClaimId, Distance }
+import ./names
 
 pub fn sentence(later: Str, distance: Distance?, earlier: Str) -> Text {
   how_far = if distance is some(leaves) { relation(leaves) } else { "somewhere after" }
-  "{later} comes {how_far} {earlier}"
+  "{names.shown(later)} comes {how_far} {names.shown(earlier)}"
 }
 
 expect sentence("Litany", none, "Sale leaf") == "Litany comes somewhere after Sale leaf"

@@ -2,6 +2,7 @@
 import calls
 import server/backend { Tx, User }
 import ../share/link { ClaimId, LeafId }
+import ../share/names
 import ./access
 import ./history
 import ./history { RecordLine }
@@ -80,7 +81,10 @@ pub fn insert(
 fn check_is_listed(db: State, manuscript_id: Int, id: LeafId, field: Str = "") {
   leaf = db.leaves.get(id) else fail calls.invalid("There's no such leaf.", field: field)
   if leaf.manuscript_id != manuscript_id or leaf.is_removed {
-    fail calls.invalid("{leaf.details.name} isn't listed under this manuscript.", field: field)
+    fail calls.invalid(
+      "{names.shown(leaf.details.name)} isn't listed under this manuscript.",
+      field: field,
+    )
   }
 }
 

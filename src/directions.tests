@@ -1,11 +1,12 @@
 // A browser may reorder a whole line around right-to-left text, or around an invisible direction
-// mark. These tests give leaves drawn names, and then look for either on every screen.
+// mark. These tests give leaves such names, and then look for either on every screen.
 import calls { Edit }
 import sim
 import test_tabs { BrowserTab }
 import unicode
 import server/scenarios
 import ../share/book { somewhere }
+import ../share/wording
 import ./account { signed_in }
 import ./fixtures { add_manuscript, establish, leaf_named, propose, stating }
 import ./leaves
@@ -56,9 +57,17 @@ fn check_screen(tab: BrowserTab, names: [Text]) {
   expect lines.filter(line => not is_steady(line, names)) == []
 }
 
-test "no leaf's name can move the words around it, on any screen" (_seed: u8) with test_tabs {
+test "no two names can turn a claim round" (_seed: u8) {
+  (later, earlier) = (any_name("A"), any_name("B"))
+  sentence = wording.sentence(later, somewhere, earlier)
+  expect is_steady(sentence, [later, earlier])
+  expect letters(sentence) == letters("{later} comes somewhere after {earlier}")
+}
+
+// It's slow to open every screen, so here each name has all three kinds of character at once.
+test "no leaf's name can move the words around it, on any screen" with test_tabs {
   set_time_limit(120s)
-  names = "A B C D E F G H".words().list().map(any_name)
+  names = "A B C D E F G H".words().list().map(initial => "\u{2069}\u{202b}{initial}\u{2029}ג")
   play(() => {
     ed = signed_in("admin")
     book = add_manuscript(ed)

@@ -2,6 +2,7 @@
 import calls { Edit, Seen }
 import server/backend { Tx, User }
 import ../share/link { LeafId }
+import ../share/names
 import ./access
 import ./account
 import ./account { Byline }
@@ -127,7 +128,7 @@ fn check_is_distinct(db: State, id: LeafId, leaf: Leaf) {
     other = access.leaf(db, other_id)
     title = access.manuscript(db, other.manuscript_id).details.title
     fail calls.invalid(
-      "That leaf is already listed, as “{other.details.name}” in {title}. If several leaves share a shelfmark, add the folio.",
+      "That leaf is already listed, as “{names.shown(other.details.name)}” in {title}. If several leaves share a shelfmark, add the folio.",
       field: "shelfmark",
     )
   }

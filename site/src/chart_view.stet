@@ -55,7 +55,7 @@ pub view LeafTile(desk: Desk, id: LeafId, is_marked: Bool = false) {
     href="/leaves/{id}"
     data-tip="{@leaf.collection}, {@leaf.shelfmark}"
   >
-    <b>{@leaf.name}</b>
+    <b>{desk.name(id)}</b>
     <small>{@leaf.contents}</small>
   </a>
 }

@@ -3,6 +3,7 @@ import ../../share/accepted { Accepted }
 import ../../share/finding { Contradiction }
 import ../../share/impasse { Why }
 import ../../share/link { ClaimId, LeafId, Link }
+import ../../share/names
 import ../../share/runs
 import ../../share/runs { Run }
 import ../../share/terms { Status }
@@ -39,7 +40,7 @@ pub fn Desk.open_links(self) -> List<Link> { links_that_are(@bench, :open) }
 
 pub fn Desk.line(self, id: ClaimId) -> read ClaimLine { @lines[id] }
 pub fn Desk.leaf(self, id: LeafId) -> read LeafLabel { @leaves[id] }
-pub fn Desk.name(self, id: LeafId) -> Text { @leaves[id].name }
+pub fn Desk.name(self, id: LeafId) -> Text { names.shown(@leaves[id].name) }
 
 pub fn Desk.listed(self) -> List<LeafLabel> { @bench.leaves.filter(leaf => not leaf.is_removed) }
 
@@ -69,7 +70,7 @@ pub fn Desk.without(self, retired: [ClaimId]) -> Desk {
 // ## In words
 
 pub fn Desk.sentence(self, link: Link) -> Text {
-  wording.sentence(@name(link.later), link.distance, @name(link.earlier))
+  wording.sentence(@leaves[link.later].name, link.distance, @leaves[link.earlier].name)
 }
 
 pub fn Desk.clash_sentence(self, link: Link, contradiction: Contradiction) -> Text {

@@ -1,14 +1,15 @@
 // What has happened to a leaf since a claim was made about it.
 import locale
+import ../../share/names
 import ../../src/revisions { Change, Entry }
 import ./byline_view { BylineView }
 
 pub view EntryText(entry: Entry) {
   <p><b>{heading(entry.change)}</b>" by "<BylineView by={entry.by}/></p>
   <small class="muted">{locale.date_time(entry.at)}</small>
-  if entry.change is :reworded(_, was, now) {
-    <Wording label="from" text={was}/>
-    <Wording label="to" text={now}/>
+  if entry.change is :reworded(field, was, now) {
+    <Wording label="from" text={if field is :short_name { names.shown(was) } else { was }}/>
+    <Wording label="to" text={if field is :short_name { names.shown(now) } else { now }}/>
   }
 }
 

@@ -4,6 +4,7 @@ import text_search
 import widgets/combobox
 import widgets/toasts
 import ../../share/link { LeafId }
+import ../../share/names
 import ../../src/leaves { LeafDetails }
 import ./form_dialog { FormDialog }
 import ./layout { Field, TextArea }
@@ -18,7 +19,7 @@ pub view NewLeaf(manuscript_id: Int, on.close) {
       edits={edit @draft}
       key={manuscript_id}
       on.submit={
-        name = @draft.name.text()
+        name = names.shown(@draft.name.text())
         _ = await Server.leaves.add(manuscript_id, form)
         toasts.show("Listed {name}.", kind: :success)
         form.reset()

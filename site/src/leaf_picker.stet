@@ -4,6 +4,7 @@ import locale
 import text_search
 import widgets/combobox
 import widgets/combobox { Option }
+import ../../share/names
 import ../../src/workbench { LeafLabel }
 import ./desk { Desk }
 
@@ -50,6 +51,7 @@ fn is_called(leaf: LeafLabel, search: Str) -> Bool {
 fn words_of(text: Str) -> Text { text_search.fold(text).words().list().join(" ") }
 
 fn option_for(leaf: LeafLabel) -> Option {
-  label = if leaf.contents.is_blank() { leaf.name } else { "{leaf.name} ({leaf.contents})" }
+  name = names.shown(leaf.name)
+  label = if leaf.contents.is_blank() { name } else { "{name} ({leaf.contents})" }
   Option { value: "{leaf.id}", label }
 }

@@ -4,6 +4,7 @@ import icons { Icon }
 import router
 import widgets/dialog
 import ../../share/link { LeafId }
+import ../../share/names
 import ../../share/runs { Run }
 import ../../src/leaves { LeafPage }
 import ./byline_view { BylineView }
@@ -22,11 +23,11 @@ view LeafScreen(id: LeafId) at "/leaves/{id}" in Shell {
   live leaf = @page.details
   live desk = Desk(@page.bench)
 
-  <title>"{@leaf.name} · {@page.bench.details.title}"</title>
+  <title>"{@desk.name(id)} · {@page.bench.details.title}"</title>
   <BackToManuscript bench={@page.bench}/>
   <header>
     <hgroup>
-      <h1>{@leaf.name}</h1>
+      <h1>{@desk.name(id)}</h1>
       <p>"{@leaf.collection}, {@leaf.shelfmark}"</p>
     </hgroup>
     if @page.may_change { <LeafButtons id={id} page={@page}/> }
@@ -115,7 +116,7 @@ view LeafButtons(id: LeafId, page: LeafPage) {
     class="ghost"
     on.click={
       is_sure = await dialog.confirm(
-        "Remove {page.details.name} from this manuscript?",
+        "Remove {names.shown(page.details.name)} from this manuscript?",
         detail: "Its photographs will be deleted. It can then be listed again, here or under another manuscript.",
         accept: "Remove the leaf",
         is_destructive: true,

@@ -3,6 +3,7 @@ import fields
 import icons { Icon }
 import extra/data_table { DataTable }
 import ../../share/link { LeafId }
+import ../../share/names
 import ../../src/workbench { LeafLabel }
 import ./desk { Desk }
 import ./layout { Shell }
@@ -39,7 +40,7 @@ view LeavesScreen(id: Int) at "/manuscripts/{id}/leaves" in Shell {
   <DataTable table={@table} label="Leaves" empty="No leaves have been listed yet.">
     view cell(row, field) {
       match field {
-        "name" => <a class="row-link" href="/leaves/{row.id}">{row.name}</a>
+        "name" => <a class="row-link" href="/leaves/{row.id}">{names.shown(row.name)}</a>
         else => "{@table.cell_text(row, field)}"
       }
     }

@@ -1,5 +1,6 @@
 // Shows a claim's two leaves as they would face each other in the open book.
 import ../../share/link { Link }
+import ../../share/names
 import ../../share/terms { Side }
 import ../../src/workbench { LeafLabel }
 import ./desk { Desk }
@@ -36,9 +37,9 @@ view FacingPage(leaf: LeafLabel, side: Side) {
   <figure class.verso={side is :verso}>
     <figcaption>
       if side is :verso {
-        "The verso of {leaf.name} ends"
+        "The verso of {names.shown(leaf.name)} ends"
       } else {
-        "The recto of {leaf.name} begins"
+        "The recto of {names.shown(leaf.name)} begins"
       }
     </figcaption>
     if words(leaf, side).is_blank() {

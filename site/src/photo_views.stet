@@ -3,6 +3,7 @@ import uploads
 import extra/zoomable { Zoomable }
 import widgets/dialog
 import ../../share/link { LeafId }
+import ../../share/names
 import ../../share/terms { Side }
 import ../../src/photos
 import ../../src/workbench { LeafLabel }
@@ -14,9 +15,10 @@ pub fn photo_id(leaf: LeafLabel, side: Side) -> Text? {
 // Draws nothing if that side has no photograph.
 pub view PhotoView(leaf: LeafLabel, side: Side) {
   if photo_id(leaf, side) is some(id) {
+    label = "The {side.name} of {names.shown(leaf.name)}"
     <div class="photo" key={id}>
-      <Zoomable label="The {side.name} of {leaf.name}" fills={true}>
-        <img src="/photos/{leaf.id}/{id}" alt="The {side.name} of {leaf.name}"/>
+      <Zoomable label={label} fills={true}>
+        <img src="/photos/{leaf.id}/{id}" alt={label}/>
       </Zoomable>
     </div>
   }
