@@ -147,6 +147,22 @@ test "a shelfmark that's pasted with invisible marks is still the same leaf's" {
   })
 }
 
+test "a character that has no width doesn't part a number, and a space that has some does" {
+  play_with_sample(ed => {
+    tolland = ed.send(Server.leaves.get(3)).details
+    for mark in "\u{200d}\u{200c}\u{2060}\u{200b}\u{feff}\u{180e}".chars {
+      shelfmark = "MS 4{mark}1, f. 1"
+      expect try_listing(ed, shelfmark, name: "Ashby first") == already_listed("Ashby 1")
+      twin = LeafDetails { ..tolland, collection: ashby, shelfmark }
+      expect ed.send(Server.leaves.update(3, Edit.of(tolland, twin))) fails e
+        and e.message == already_listed("Ashby 1")
+    }
+
+    expect try_listing(ed, "MS 4 1, f. 1", name: "Ashby first") == "listed"
+    expect try_listing(ed, "MS 4\u{a0}1, f. 1") == already_listed("Ashby first")
+  })
+}
+
 test "a short name that's spaced differently is still taken, within its manuscript" {
   play_with_sample(ed => {
     expect try_listing(ed, "MS 99", name: "Ashby1") == name_is_taken

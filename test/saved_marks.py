@@ -66,13 +66,27 @@ def check_claim_reads_forward(tab):
             check_reads(tab, f"2 {word[::-1]}", f"1 {word[::-1]}")
 
 
+def check_twins_stay():
+    bench = call("workbench/get", id=1)
+    assert [leaf["is_removed"] for leaf in bench["leaves"]] == [False] * 17
+    for claim, end, leaf in [(1, "earlier", 1), (16, "later", 17)]:
+        line = bench["claims"][claim - 1]
+        assert (line["link"][end], line["status"]) == (leaf, "accepted"), line
+
+    third = {"name": "Third", "collection": "Ashby College Library", "shelfmark": "MS 4\u200d1, f. 1"}
+    refusal = call("leaves/add", manuscript_id=1, details=third)["message"]
+    assert refusal.startswith("That leaf is already listed, as “Ashby 1”"), refusal
+
+
 def main():
     os.mkdir("data", 0o700)
     zipfile.ZipFile(pathlib.Path(__file__).with_suffix(".zip")).extractall("data")
-    with running(), chromium.opened() as tab:
-        for cookie in built_server.cookies:
-            tab.send("Network.setCookie", name=cookie.name, value=cookie.value, url=URL)
-        check_claim_reads_forward(tab)
+    with running():
+        check_twins_stay()
+        with chromium.opened() as tab:
+            for cookie in built_server.cookies:
+                tab.send("Network.setCookie", name=cookie.name, value=cookie.value, url=URL)
+            check_claim_reads_forward(tab)
 
 
 main()
