@@ -21,11 +21,11 @@ table Sign   | text: Str | is_number: Bool {
   comma      | ","       | false
 }
 
-// Each of Unicode's white spaces, and then those that have no width.
+// Each of Unicode's white spaces, and then the blank of Braille. All of these have width.
 const spaces = (
   "\t\n\u{b}\u{c}\r \u{85}\u{a0}\u{1680}\u{2000}\u{2001}\u{2002}\u{2003}\u{2004}\u{2005}\u{2006}"
     + "\u{2007}\u{2008}\u{2009}\u{200a}\u{2028}\u{2029}\u{202f}\u{205f}\u{3000}"
-    + "\u{180e}\u{200b}\u{200c}\u{200d}\u{2060}\u{feff}"
+    + "\u{2800}"
 ).chars.list()
 
 fn any_spacing(at_least: Int = 0) -> Text {
@@ -60,17 +60,19 @@ test "a label is the same one however it's typed" (signs: Signs) {
   expect keys(typed(signs)) == keys(typed(signs))
 }
 
-// Unicode's list of the characters that aren't drawn, less the spaces above.
+// Unicode's list of the characters that aren't drawn, four more to which Chromium gives no width,
+// and the control characters that aren't spaces.
 fn invisible_marks() -> List<Char> {
+  ignorable = unicode.property_ranges("Default_Ignorable_Code_Point") else panic("it's a property")
+  controls = [0, 0x08, 0x0e, 0x1f, 0x7f, 0x84, 0x86, 0x9f]
   var marks = List<Char>()
-  ranges = unicode.property_ranges("Default_Ignorable_Code_Point") else panic("it's a property")
-  for range in ranges.chunks(2) {
+  for range in (ignorable + [0xfff9, 0xfffc] + controls).chunks(2) {
     for code in range[0]..=range[1] {
       marks.push(Char.of(u32(code)) else panic("it's a character"))
     }
   }
 
-  marks.filter(mark => not spaces.has(mark))
+  marks
 }
 
 test "a label is the same one with any invisible mark, wherever that is" {
@@ -79,7 +81,7 @@ test "a label is the same one with any invisible mark, wherever that is" {
   plain = keys(label.map(c => "{c}").join(""))
   marks = invisible_marks()
   told_apart = marks.filter(mark => keys("{mark}" + label.map(c => "{c}{mark}").join("")) != plain)
-  expect marks.size > 4_000 and told_apart.size == 0
+  expect marks.size > 4_000 and told_apart == []
 }
 
 test "every letter is the same one in each of its cases, with or without an accent" {
