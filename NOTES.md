@@ -57,7 +57,7 @@
 - A claim's leaves can be from 1 to 5,000 apart, where 1 is directly after. "Somewhere after" is one or more leaves later, with no upper limit, and the claims spreadsheet has "somewhere" for it.
 - A rejected, retired or withdrawn claim can be proposed again, as a new claim with a new number.
 - Claims are numbered across all manuscripts, so that "#12" is enough to cite one.
-- Collections, shelfmarks and leaves' short names are compared without regard to case or spacing. Spaces of any kind, even those with no width, don't count anywhere, except that spacing between two digits, of any script, keeps two numbers apart. Invisible marks, such as a soft hyphen or a direction mark, never count, even between digits. They're the characters that Unicode calls default ignorable. Turkish ı and İ count as i, since their other cases are I and i. What was typed is what's shown.
+- Collections, shelfmarks and leaves' short names are compared without regard to case or spacing. A character that shows nothing and has no width never counts, even between digits, and even if it's called a space. Those are the ones that Unicode calls default ignorable, U+FFF9 to U+FFFC, and the control characters. Spacing that has width, which includes tabs, line breaks and the blank of Braille, only counts between two digits, of any script, where it keeps two numbers apart. Turkish ı and İ count as i, since their other cases are I and i. What was typed is what's saved.
 - On a screen, a leaf's short name is shown without its direction marks, and with a space for any tab or line break. One that has right-to-left text reads in the direction of its first letter, and moves nothing around it. The field that edits it and the spreadsheets have it just as it was typed.
 - A leaf can't be given a short name that another leaf of its manuscript has.
 - Saved leaves that count as the same, or whose short names do, all stay, with their claims. Either can be corrected or removed by the usual rules. The label that they share can be left just as it is, or changed to one that's free, but not respaced. A refusal names the first of them to be listed.

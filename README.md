@@ -2,7 +2,7 @@
 
 A scholars' workbench that pieces loose manuscript leaves back into order. Scholars list the leaves and claim, with their evidence, that one came a known number of leaves after another, or just somewhere after it. The app draws the runs that follow from the accepted claims, gaps included, in as much of an order as is known, and tests each new claim as it's typed. If it contradicts accepted claims, they're named, and the clash is drawn or explained. Editors accept, reject and retire claims. Every account has a number, which is shown beside its name, and changes to a leaf that has claims are recorded. [NOTES.md](NOTES.md) has the rules, and who may do what.
 
-A leaf is known by its collection and shelfmark, whatever their case or spacing, so "MS 41, f.1" is refused if "MS 41, f. 1" is listed. Spacing only counts between two digits, as in "MS 4 11", and invisible marks that come with pasted text never do. **Punctuation and spelling still count,** since the app can't know what was meant. So "MS 41 f. 1", or "Saint Osyth's" for "St Osyth's", is listed as another leaf. Duplicates that an earlier release let in stay until someone corrects or removes them.
+A leaf is known by its collection and shelfmark, whatever their case or spacing, so "MS 41, f.1" is refused if "MS 41, f. 1" is listed. Spacing that has width only counts between two digits, as in "MS 4 11". A character that shows nothing and has no width never does, even if it's called a space. **Punctuation and spelling still count,** since the app can't know what was meant. So "MS 41 f. 1", or "Saint Osyth's" for "St Osyth's", is listed as another leaf. Duplicates that an earlier release let in stay until someone corrects or removes them.
 
 Only distances make a run. A run or a loose leaf is a *piece*, and **one piece precedes another when the accepted claims lead forward, leaf by leaf, from its last leaf to the other's first.** A step forward is to a later leaf of the same run, or along a "somewhere after" claim. The same steps put a piece in a gap. This rule may miss an order that only lack of room forces, so the Runs screen can show an order as open although a claim of it "Already follows".
 
@@ -12,7 +12,7 @@ The leaves spreadsheet takes the same steps, leaf by leaf, to list the leaves fr
 - **Testing one claim is limited to 3,000,000 steps,** where a step is about one look at a leaf or a claim. They're counted and not timed, so it's the same on every machine. The limit covers finding a book, seeing whether the claim already follows, and paring down the claims that are named. Past it, the verdict is "Too tangled to test", and the claim can be proposed but not accepted. That takes something like a dozen joined pairs that could each lie in any of a dozen tight gaps, or an overfull gap with over 200 leaves in it. It never happens among distances alone. The limit is in share/effort.stet.
 - So that a screen always opens, the queue and the table of claims each have 70 times that limit for all their claims, of which one claim may take a tenth of what's left. After about 60 tangled claims, or thousands of easy ones, the rest may say "Open it to test it".
 - Nothing limits what a scholar adds, apart from the room for their photographs, and no claim is ever erased. So a project that fears abuse should close joining, by setting `anyone_may_join` to false in share/joining.stet.
-- Spacing doesn't keep Roman numerals apart, so "B. I II" is refused if "B. III" is listed, and has to be typed as "B. I.II". Lookalike characters, such as full-width digits, and control characters still make a different shelfmark.
+- Spacing doesn't keep Roman numerals apart, so "B. I II" is refused if "B. III" is listed, and has to be typed as "B. I.II". Lookalike characters, such as full-width digits, still make a different shelfmark.
 - An upload is only checked for its framing, so a file that's laid out as a JPEG or a PNG is taken even if it shows nothing.
 
 ## Starting it

@@ -1,8 +1,20 @@
-// How a leaf's short name goes on a screen. A browser reorders a line around right-to-left text,
-// and a claim that's reordered says the opposite of what was meant.
+// The characters in a leaf's labels that can't be seen, and how its short name goes on a screen.
+import unicode
 
-// Drops the name's own direction marks. If it has any right-to-left text, it's put in an isolate,
-// where it reads by its first letter and can't move anything outside.
+// It shows nothing, but has width. U+2800 is the blank of Braille.
+pub fn is_spacing(c: Char) -> Bool { c.is_space() or c == '\u{2800}' }
+
+// It has no width, even if it's called a space. Unicode's list leaves out the control characters,
+// and four marks for annotations and embedded objects.
+pub fn is_invisible(c: Char) -> Bool {
+  unicode.is_default_ignorable(c)
+    or c is '\u{fff9}'..='\u{fffc}'
+    or (c is '\0'..='\u{1f}' | '\u{7f}'..='\u{9f}' and not c.is_space())
+}
+
+// A browser reorders a line around right-to-left text, which can turn a claim into its opposite. So
+// this drops the name's own direction marks. If it has any right-to-left text, it's put in an
+// isolate, where it reads by its first letter and can't move anything outside.
 pub fn shown(name: Str) -> Text {
   var kept = "", needs_isolate = false
   for c in name.chars {

@@ -2,6 +2,7 @@
 import unicode
 import server/backend_uploads { SavedFile }
 import ../share/link { ClaimId, Distance, LeafId, Link }
+import ../share/names
 import ../share/terms { EvidenceKind, LeafField, Side, Status }
 
 // ## Accounts
@@ -65,12 +66,12 @@ pub fn Leaf.name_key(self) -> (Int, Text) { (@manuscript_id, plain(@details.name
 fn plain(typed: Str) -> Text {
   var kept = "", follows_digit = false, follows_space = false
   for c in typed.chars {
-    if is_spacing(c) {
+    if names.is_spacing(c) {
       follows_space = true
       continue
     }
 
-    if unicode.is_default_ignorable(c) { continue }
+    if names.is_invisible(c) { continue }
     if follows_digit and follows_space and unicode.is_digit(c) { kept.push(' ') }
     kept.push_char(c)
     follows_digit = unicode.is_digit(c)
@@ -94,11 +95,6 @@ fn with_one_i(folded: Str) -> Text {
 }
 
 const dot_above: Char = '\u{307}'
-
-// `is_space` leaves out the spaces that have no width, which come along with pasted text.
-fn is_spacing(c: Char) -> Bool {
-  c.is_space() or c is '\u{180e}' | '\u{200b}'..='\u{200d}' | '\u{2060}' | '\u{feff}'
-}
 
 // ## Changes to a leaf that has claims
 
