@@ -1,12 +1,13 @@
 import calls { Edit, Seen }
 import tasks
-import test_tabs { css }
+import test_tabs { BrowserTab, css }
 import server/scenarios { kill, start }
 import ./account { joined, signed_in }
 import ./fixtures { add_leaves, add_manuscript, establish, leaf_named, propose, stating, statuses }
 import ./leaves
 import ./main { play }
 import ./people { invited }
+import ./sample
 import ./workbench { drawn }
 import ./workbench
 import ./manuscripts
@@ -187,6 +188,39 @@ test "a new claim is tested as it's typed, and can be proposed even if it contra
     expect tab.address() == "/claims/2" and tab.texts(css("h1")) == ["C comes 2 leaves after A"]
     expect tab.texts(css(".evidence :is(small, p)"))
       == ["Old foliation", "They're numbered 4 and 6.", "Source: Ker 1954"]
+  })
+}
+
+// In the sample, Ashby 1 is leaf 1, and Calendar is leaf 4.
+fn claiming_in_sample() -> BrowserTab {
+  _ = signed_in("admin").send(Server.sample.load())
+  tab = joined("ann").open_tab("/manuscripts/1/new-claim?earlier=1&later=4")
+  expect tab.texts(css("h3")) == ["Contradicts #1"]
+  tab.type("Evidence", "The ruling matches.")
+  tab
+}
+
+test "a short name that's typed in full chooses its leaf" with test_tabs {
+  play(() => {
+    tab = claiming_in_sample()
+    tab.type("Earlier leaf", "Tolland")
+    tab.press(each("tab", "enter"))
+    expect tab.texts(css(".preview :is(h2, h3)"))
+      == ["Calendar comes directly after Tolland", "Fits the accepted claims"]
+    tab.click("Propose it")
+    expect tab.texts(css("h1")) == ["Calendar comes directly after Tolland"]
+  })
+}
+
+test "words that name no single leaf get no verdict, and can't be proposed" with test_tabs {
+  play(() => {
+    tab = claiming_in_sample()
+    tab.type("Earlier leaf", "Ashby")
+    tab.press("tab")
+    expect tab.count(css(".preview :is(h2, h3)")) == 0 and tab.value("Earlier leaf") == "Ashby"
+    tab.click("Propose it")
+    expect tab.is_visible("Choose one of the listed leaves.")
+    expect statuses(signed_in("admin")).size == 15
   })
 }
 
