@@ -54,6 +54,7 @@
 - The queue and the table of claims share one allowance of effort among their claims. Any that it doesn't cover say "Open it to test it". The list of claims that a new one would rule out has a smaller allowance, and says when some weren't compared.
 - A sentence names at most eight claims or leaves. The claim's own screen lists them all.
 - The field for a claim's leaf offers at most 100. One whose name or shelfmark has been typed in full comes first.
+- Typing a leaf's whole short name or label there chooses it, in any case, and without its accents if no other leaf then matches. Enter or leaving the field fills in its label, and an Enter that does so doesn't propose the claim. While a field names no single leaf, there's no verdict.
 - A claim's leaves can be from 1 to 5,000 apart, where 1 is directly after. "Somewhere after" is one or more leaves later, with no upper limit, and the claims spreadsheet has "somewhere" for it.
 - A rejected, retired or withdrawn claim can be proposed again, as a new claim with a new number.
 - Claims are numbered across all manuscripts, so that "#12" is enough to cite one.

@@ -224,6 +224,16 @@ test "words that name no single leaf get no verdict, and can't be proposed" with
   })
 }
 
+test "Escape takes back what was typed over a leaf" with test_tabs {
+  play(() => {
+    tab = claiming_in_sample()
+    tab.type("Earlier leaf", each("Tolland", "Marlow"))
+    for _ in 0..2 { tab.press("escape") }
+    expect tab.value("Earlier leaf") == "Ashby 1 (Ps. 21:2–15)"
+    expect tab.texts(css("h3")) == ["Contradicts #1"]
+  })
+}
+
 test "a mistake in a new claim is explained, and the evidence survives a reload" with test_tabs {
   play(() => {
     ann = joined("ann")

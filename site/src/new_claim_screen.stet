@@ -10,17 +10,16 @@ import ../../src/claims { Evidence, Source, Statement }
 import ./desk { Desk }
 import ./finding_view { FindingView }
 import ./layout { Field, Shell, TextArea }
-import ./leaf_picker { LeafPicker }
+import ./leaf_picker { LeafChoice, LeafPicker }
 import ./manuscript_header { BackToManuscript }
 import ./opening { Opening }
 import ../../src/workbench
 
 type HowFar = known | somewhere
 
-// A picker holds its leaf's id as text.
 data Typed {
-  earlier: Text?,
-  later: Text?,
+  earlier: LeafChoice?,
+  later: LeafChoice?,
   how_far: HowFar = :known,
   distance: Distance = 1,
   kind: EvidenceKind = :text,
@@ -50,9 +49,9 @@ view NewClaimScreen(
   live is_somewhere = @draft.how_far.value() is some(:somewhere)
 
   fn swap() {
-    (first, second) = (@draft.earlier.value(), @draft.later.value())
-    @draft.earlier.set(second)
-    @draft.later.set(first)
+    (first, second) = (copy @draft.earlier, copy @draft.later)
+    @draft.earlier = second
+    @draft.later = first
   }
 
   <title>"Make a claim · {@bench.details.title}"</title>
