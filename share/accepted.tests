@@ -81,6 +81,37 @@ test "one leaf too many for a whole book of 300 is still within the limit" {
     and named.size == 301
 }
 
+// A run from leaf 1 on that has these gaps, and then pieces of these many joined leaves. Each is
+// put after the run's first leaf, and then before its last.
+pub fn between_ends(gaps: [Int], sizes: [Int]) -> List<(LeafId, LeafId, Distance?)> {
+  var rows: List<(LeafId, LeafId, Distance?)> =
+    List.filled_by(gaps.size, i => (i + 1, i + 2, Distance.of(gaps[i] + 1)))
+  var first = gaps.size + 2
+  for size in sizes {
+    last = first + size - 1
+    for leaf in first..last { rows.push((leaf, leaf + 1, 1)) }
+    rows.extend([(1, first, somewhere), (last, gaps.size + 1, somewhere)])
+    first += size
+  }
+
+  rows
+}
+
+// The outcome of the last row, once the others are accepted.
+fn last_outcome(rows: [(LeafId, LeafId, Distance?)]) -> Outcome {
+  (earlier, later, distance) = rows[rows.size - 1]
+  trying(accepting(rows[..rows.size - 1]), earlier, later, distance)
+}
+
+test "three pairs and eight leaves just fill three gaps" {
+  expect last_outcome(between_ends([5, 8, 1], [2, 2, 2] + [1].repeat(8))) is :fits
+}
+
+test "seven pairs don't fit in two gaps of seven, and every claim is needed to show it" {
+  expect last_outcome(between_ends([7, 7], [2].repeat(7))) is :contradicts(named, _)
+    and named.size == 22
+}
+
 // A run of `gaps` gaps of three, from leaf 1 on, with a pair of joined leaves in each. One more
 // pair, with the last two numbers, comes after leaf 1. It can't come before the run's last leaf,
 // though there are enough positions, and only trying the pairs in every order shows that.
