@@ -316,7 +316,7 @@ pub data Rivals { ids: List<ClaimId> = [], are_all_tested: Bool = true }
 // Returns those of the open claims that fit these accepted ones, but not those that come `after`.
 pub fn Accepted.rivals(self, after: Accepted, open: [Link]) -> Rivals {
   // This is worked out as a claim is typed, so it's allowed less than a list is.
-  var rivals = Rivals {}, allowance = Allowance { left: limit }
+  var rivals = Rivals {}, allowance = Allowance { left: limit / 2 }
   for link in open {
     var effort = allowance.lend()
     is_rival = (not after.has_room(link, edit effort) and @has_room(link, edit effort)) catch _ {

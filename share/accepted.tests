@@ -112,10 +112,23 @@ test "seven pairs don't fit in two gaps of seven, and every claim is needed to s
     and named.size == 22
 }
 
+test "one leaf more than sixty pairs in a gap of 120 names every claim" {
+  set_time_limit(120s)
+  expect last_outcome(between_ends([120], [2].repeat(60) + [1])) is :contradicts(named, _)
+    and named.size == 182
+}
+
+test "pairs that don't fit are still named if other leaves have a very wide gap to lie in" {
+  var rows: List<(LeafId, LeafId, Distance?)> = [(20, 1, 5_000), (21, 22, 1), (23, 24, 2)]
+  for leaf in 21..=26 { rows.extend([(20, leaf, somewhere), (leaf, 3, somewhere)]) }
+  expect last_outcome(rows + between_ends([7, 7], [2].repeat(7))) is :contradicts(named, _)
+    and named.size == 22
+}
+
 // A run of `gaps` gaps of three, from leaf 1 on, with a pair of joined leaves in each. One more
 // pair, with the last two numbers, comes after leaf 1. It can't come before the run's last leaf,
-// though there are enough positions, and only trying the pairs in every order shows that.
-pub fn paired_gaps(gaps: Int) -> List<(LeafId, LeafId, Distance?)> {
+// though there are enough positions.
+fn paired_gaps(gaps: Int) -> List<(LeafId, LeafId, Distance?)> {
   var rows = List<(LeafId, LeafId, Distance?)>()
   for leaf in 1..=gaps { rows.push((leaf, leaf + 1, 4)) }
   for pair in 1..=gaps {
@@ -126,13 +139,32 @@ pub fn paired_gaps(gaps: Int) -> List<(LeafId, LeafId, Distance?)> {
   rows + [(3 * gaps + 2, 3 * gaps + 3, 1), (1, 3 * gaps + 2, somewhere)]
 }
 
-test "past the limit a claim is too tangled, but others about the same leaves are still tested" {
-  expect trying(accepting(paired_gaps(3)), 12, 4, somewhere) is :contradicts(_, :collision(_))
+test "one pair too many is named, for a dozen gaps as for three" {
+  gaps = each(3, 12)
+  expect trying(accepting(paired_gaps(gaps)), 3 * gaps + 3, gaps + 1, somewhere)
+      is :contradicts(named, :collision(_))
+    and named.size == 4 * gaps + 2
+}
 
-  accepted = accepting(paired_gaps(12))
-  expect trying(accepted, 39, 13, somewhere) is :too_tangled
-  expect trying(accepted, 14, 300, somewhere) is :fits
-  expect trying(accepted, 13, 14, somewhere).is_contradiction()
+// Leaves 1 and 2 have a gap of twenty, and the ten pairs after them are each another distance
+// apart. The last pair, which ends with leaf 22, comes after leaf 1. It can't come before leaf 2 as
+// the others do, though there are enough positions, and only trying every way shows that.
+pub fn unlike_pairs() -> List<(LeafId, LeafId, Distance?)> {
+  var rows: List<(LeafId, LeafId, Distance?)> = [(1, 2, 21)]
+  for pair in 1..=10 {
+    first = 2 * pair + 1
+    rows.extend([(first, first + 1, Distance.of(pair)), (1, first, somewhere)])
+    if pair < 10 { rows.push((first + 1, 2, somewhere)) }
+  }
+
+  rows
+}
+
+test "past the limit a claim is too tangled, but others about the same leaves are still tested" {
+  accepted = accepting(unlike_pairs())
+  expect trying(accepted, 22, 2, somewhere) is :too_tangled
+  expect trying(accepted, 3, 300, somewhere) is :fits
+  expect trying(accepted, 2, 3, somewhere).is_contradiction()
 }
 
 test "a claim's rivals are the others that the model only rules out once it's accepted" (
@@ -153,8 +185,8 @@ test "a claim's rivals are the others that the model only rules out once it's ac
 }
 
 test "a list that has used most of its allowance leaves hard claims untested, but not easy ones" {
-  accepted = accepting(paired_gaps(12))
-  [hard, easy] = numbered([(39, 13, somewhere), (39, 300, somewhere)]) else never
+  accepted = accepting(unlike_pairs())
+  [hard, easy] = numbered([(22, 2, somewhere), (22, 300, somewhere)]) else never
   var allowance = Allowance { left: 10 * limit }
   expect [hard, hard, easy].map(link => accepted.verdict(link, edit allowance).text)
     == ["Too tangled to test", "Open it to test it", "Fits the accepted claims"]

@@ -2,20 +2,30 @@
 // not in seconds, so the page and the server agree on it, on any machine.
 
 // The most that's spent on testing one claim. A step is one look at a leaf or a link.
-pub const limit = 3_000_000
+pub const limit = 6_000_000
 
 pub data TooTangled {}
 
-pub data Effort { left: Int = limit }
+pub data Effort { left: Int = limit, spent: Int = 0 }
 
 pub fn Effort.spend(edit self, steps: Int) {
   @left -= steps
+  @spent += steps
   if @left < 0 { fail TooTangled {} }
+}
+
+// Returns none if the work would take more than `most` steps, which are then spent.
+pub fn Effort.within<T>(edit self, most: Int, work: fn(edit Effort) -> T? fails TooTangled) -> T? {
+  lent = min(most, @left)
+  var part = Effort { left: lent }
+  result = work(edit part) catch _ { none }
+  @spend(lent - part.left)
+  result
 }
 
 // Anyone may propose any number of tangled claims, so a screen that tests many has a limit for them
 // all. Each may take a tenth of what's left, so easy ones are still tested after many hard ones.
-pub data Allowance { left: Int = 70 * limit }
+pub data Allowance { left: Int = 35 * limit }
 
 pub fn Allowance.lend(edit self) -> Effort {
   share = min(limit, @left / 10)

@@ -1,5 +1,5 @@
-// Reasons why no book obeys some links. A search proposes them, but can only make one by the three
-// functions here, and each of those checks the reasoning.
+// Reasons why no book obeys some links. A search proposes them, but can only make one by the
+// functions here, and each of those checks the reasoning or needs a proof of it.
 import ./link { Binding, LeafId, Link, folio, is_a_book, obeys }
 
 // Says that `to()` is at least `least()` leaves after `from()`. Only a distance can be followed
@@ -87,7 +87,7 @@ pub fn Impasse.crowd(leaves: Set<LeafId>, outward: [Step], inward: [Step]) -> Im
 
 // Adds the steps' links, and returns how far after `anchor` each of their leaves then is: at least,
 // if they go outward, and otherwise at most.
-fn bounds(
+pub fn bounds(
   edit links: Set<Link>,
   anchor: LeafId,
   steps: [Step],
@@ -143,6 +143,13 @@ pub fn Impasse.either_way(guess: Link, one: Impasse, other: Impasse) -> Impasse 
 
   leaves = [guess.earlier, guess.later] + one.why.leaves() + other.why.leaves()
   Impasse { links, why: :collision(Set.of(leaves).keys()) }
+}
+
+// For a search that's proved to miss no book, and has found none.
+pub fn Impasse.collision(links: Set<Link>, leaves: [LeafId]) -> Impasse {
+  proved require every binding: Binding { not (is_a_book(binding) and obeys_each(binding, links)) }
+
+  Impasse { links, why: :collision(leaves) }
 }
 
 fn mention(links: Set<Link>, leaf: LeafId) -> Bool {

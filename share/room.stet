@@ -2,7 +2,7 @@
 // it's quick to see whether there are twenty positions for them.
 import ./effort { Effort }
 import ./graph { Arrow, Graph, Node, push_on }
-import ./impasse { Impasse }
+import ./impasse { Impasse, Step }
 
 pub type Count =
   | crowded(Impasse)
@@ -52,6 +52,19 @@ pub fn count(knot: Graph, anchor: Node, edit effort: Effort) -> Count {
 
 // Sorting and seating a leaf are about this many looks at it.
 const steps_to_seat = 10
+
+// Returns the steps that say how early these leaves can be, counting from `anchor`, and those that
+// say how late.
+pub fn steps_around(
+  knot: Graph,
+  anchor: Node,
+  nodes: [Node],
+  edit effort: Effort,
+) -> (List<Step>, List<Step>) {
+  (_, outward) = spread(knot.ahead, anchor, edit effort)
+  (_, inward) = spread(knot.behind, anchor, edit effort)
+  (knot.steps_to(nodes, outward), knot.steps_to(nodes, inward))
+}
 
 // Returns the earliest that each leaf can be if `anchor` is at 0, and the arrow that says so.
 fn spread(arrows: [List<Arrow>], anchor: Node, edit effort: Effort) -> (List<Int>, List<Arrow?>) {

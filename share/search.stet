@@ -6,7 +6,8 @@ import ./book { Book }
 import ./effort { Effort }
 import ./graph { Graph, Node, push_on, reach }
 import ./impasse { Impasse }
-import ./link { Link }
+import ./link { LeafId, Link }
+import ./puzzle { Puzzle, Solution }
 import ./room
 
 pub type Answer = found(Layout) | stuck(Impasse)
@@ -97,8 +98,25 @@ fn Search.settle(edit self, link: Link, edit effort: Effort) -> Impasse? {
   (anchors, unguessed) = (anchors_in(@knot), copy @knot)
   var turn = 0, should_count = true
   var choices = List<Choice>(), stuck: Impasse? = none
+
+  // Some knots take very many guesses, and others are too loose to pack. So the two take turns.
+  var stint = first_stint
+  var guess_until = max(stint, effort.spent + steps_to_guess * @knot.links.size)
   loop {
     effort.spend(2 * @folios.size)
+    if effort.spent > guess_until and stuck is none {
+      match effort.within(stint, (edit part) => pack(unguessed, choices, edit part)) {
+        some(:stuck(impasse)) => return impasse
+        some(:folios(folios)) => {
+          @folios = @knot.leaves.map(leaf => folios[leaf])
+          return none
+        }
+        none => stint *= 2
+      }
+
+      guess_until = effort.spent + stint
+    }
+
     if replace(edit should_count, false) and not anchors.is_empty() {
       counted = if turn < anchors.size { unguessed } else { @knot }
       match room.count(counted, anchors[turn % anchors.size], edit effort) {
@@ -133,6 +151,42 @@ fn Search.settle(edit self, link: Link, edit effort: Effort) -> Impasse? {
       should_count = stuck is none
     }
   }
+}
+
+// Nothing is packed until a claim has taken this many steps, which an ordinary one doesn't.
+const first_stint = 200_000
+
+// After that, each search for the same claim still guesses first, for this many looks at each link.
+const steps_to_guess = 20
+
+// The suspects are the links that guesses have foundered on. If the trouble is among their leaves,
+// it's quicker to pack just those, and then there's less to pare down.
+fn pack(knot: Graph, choices: [Choice], edit effort: Effort) -> Solution? {
+  suspects = choices.flat_map(it => it.refuted?.links.keys() else [])
+  if not suspects.is_empty() {
+    part = part_around(knot, suspects, edit effort)
+    if part.links.size < knot.links.size
+        and (try Puzzle.of(part, edit effort)).solve(edit effort) is :stuck(impasse) {
+      return :stuck(impasse)
+    }
+  }
+
+  (try Puzzle.of(knot, edit effort)).solve(edit effort)
+}
+
+// A smaller knot, in which the suspects' leaves have no more room to move.
+fn part_around(knot: Graph, suspects: [Link], edit effort: Effort) -> Graph {
+  effort.spend(steps_to_draw * knot.links.size)
+  leaves = Set.of(suspects.flat_map(it => [it.earlier, it.later]))
+  nodes = leaves.map(leaf => knot.node(leaf))
+  (outward, inward) = room.steps_around(knot, nodes[0], nodes, edit effort)
+  ways = Set.of((outward + inward).map(step => step.link))
+  var part = Graph()
+  for it in knot.links {
+    if ways.has(it) or (leaves.has(it.earlier) and leaves.has(it.later)) { part.add(it) }
+  }
+
+  part
 }
 
 // Returns one leaf of each run that may have a gap. The first is the nearest to the new link.

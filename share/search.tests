@@ -1,6 +1,7 @@
 import sim
 import ./book { bound_at, numbered, some_book_obeys, somewhere }
 import ./link { Distance, LeafId }
+import ./placing { Placing }
 
 // Adds each link that fits, and returns the impasses of the rest.
 fn impasses(links: [Link]) -> List<Impasse> {
@@ -60,6 +61,36 @@ test "it finds a book just when the model does" (_seed: u8) {
         expect not some_book_obeys(impasse.links.keys())
       }
     }
+  }
+}
+
+// The search only packs a knot that's much larger than the model can try.
+test "packing finds a book just when the model does" (_seed: u8) {
+  var knot = Graph(), effort = Effort {}
+  for link in any_knot() { knot.add(link) }
+  puzzle = Puzzle.of(knot, edit effort) else panic("the distances agree")
+  match puzzle.solve(edit effort) {
+    :folios(folios) => expect Book { folios }.bears_out(knot.links)
+    :stuck(_) => expect not some_book_obeys(knot.links)
+  }
+}
+
+// Leaves 3 to 9 are between 1 and 2. Each link is true of some folios, but leaves may share those.
+fn any_knot() -> List<Link> {
+  loop {
+    width = 7 + Sim.below(3)
+    folios = [0, width] + List.filled_by(7, _ => 1 + Sim.below(width - 1))
+    var rows = filled_gap(Distance(width), 7)
+    for _ in 0..Sim.below(12) {
+      (a, b) = (Sim.below(9), Sim.below(9))
+      if folios[a] >= folios[b] { continue }
+      rows.push(
+        (a + 1, b + 1, if Sim.below(3) > 0 { Distance.of(folios[b] - folios[a]) } else { none })
+      )
+    }
+
+    links = numbered(rows)
+    if Placing.of(links.filter(it => it.is_distance())) is not none { return links }
   }
 }
 

@@ -140,6 +140,6 @@ test "a manuscript whose claims are too tangled to test is still downloaded" {
   play(() => {
     (ed, _) = tangle()
     expect cells(ed, "/downloads/1/leaves.csv", [0]).sorted()
-      == List.filled_by(39, i => "L{i + 1}").sorted()
+      == List.filled_by(22, i => "L{i + 1}").sorted()
   })
 }

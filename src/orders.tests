@@ -3,7 +3,7 @@ import calls { Seen }
 import tasks
 import test_tabs { css }
 import server/scenarios { TestClient, kill, start }
-import ../share/accepted { paired_gaps }
+import ../share/accepted { unlike_pairs }
 import ../share/book { somewhere }
 import ../share/link { Distance, LeafId }
 import ./account { joined, signed_in }
@@ -171,9 +171,9 @@ test "distances that are accepted while there are no orders still count once the
 // Returns the editor, and the number of an open claim that's too tangled to test.
 pub fn tangle() -> (TestClient, Int) {
   ed = signed_in("admin")
-  _ = add_leaves(ed, List.filled_by(39, i => "L{i + 1}").join(" "))
-  establish(ed, paired_gaps(12))
-  (ed, propose(ed, 39, 13, somewhere))
+  _ = add_leaves(ed, List.filled_by(22, i => "L{i + 1}").join(" "))
+  establish(ed, unlike_pairs())
+  (ed, propose(ed, 22, 2, somewhere))
 }
 
 test "a claim that's too tangled isn't accepted, and stops no retirement and no restart" {
@@ -187,7 +187,7 @@ test "a claim that's too tangled isn't accepted, and stops no retirement and no 
 
     kill()
     start([])
-    ed.send(Server.rulings.retire(12, "A misreading."))
+    ed.send(Server.rulings.retire(1, "A misreading."))
     accept(ed, id)
   })
 }

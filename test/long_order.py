@@ -68,19 +68,18 @@ def check_long_order():
 
 
 def check_flood():
-    """Twelve gaps of three have a pair in each, and only trying every order shows that's all."""
-    book = Manuscript("A Tangle", 39)
-    for n in range(1, 13):
-        book.establish(n, n + 1, 4)
-    for first in range(14, 39, 2):
-        book.establish(first, first + 1, 1)
-        book.establish(1, first, SOMEWHERE)
-        if first < 38:
-            book.establish(first + 1, 13, SOMEWHERE)
+    """Ten pairs, each another distance apart, can't fill a gap of 20. Only trying them all shows it."""
+    book = Manuscript("A Tangle", 22)
+    book.establish(1, 2, 21)
+    for pair in range(1, 11):
+        book.establish(2 * pair + 1, 2 * pair + 2, pair)
+        book.establish(1, 2 * pair + 1, SOMEWHERE)
+        if pair < 10:
+            book.establish(2 * pair + 2, 2, SOMEWHERE)
 
-    tangled = [book.propose(39, 13, SOMEWHERE) for _ in range(1_000)]
+    tangled = [book.propose(22, 2, SOMEWHERE) for _ in range(1_000)]
     found = verdicts(most_seconds=8)
-    assert {found[id] for id in tangled[:50]} == {"Too tangled to test"}
+    assert {found[id] for id in tangled[:25]} == {"Too tangled to test"}
     assert {found[id] for id in tangled} == {"Too tangled to test", "Open it to test it"}
 
 

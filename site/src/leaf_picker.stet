@@ -25,9 +25,14 @@ pub view LeafPicker(label: Str, desk: Desk, edit value: Draft<LeafChoice?>) {
 
   fn type_in(words: Str) {
     if @before_typing is none { @before_typing = @value }
+
     // Words that name no leaf have to fail LeafChoice, even if they happen to be a number.
     unnamed = if words.is_blank() { "" } else { "?" }
-    editing.enter(edit @value, named_by(desk.listed(), words).map(id => "{id}") else unnamed, shown: words)
+    editing.enter(
+      edit @value,
+      named_by(desk.listed(), words).map(id => "{id}") else unnamed,
+      shown: words,
+    )
   }
 
   // These only get the keys that the list has no use for.
