@@ -49,7 +49,7 @@ spec fn avoids(shape: [Int], start: Int, taken: [Int]) -> Bool {
   }
 }
 
-spec fn are_apart(shape: [Int], start: Int, other: [Int], other_start: Int) -> Bool {
+pub spec fn are_apart(shape: [Int], start: Int, other: [Int], other_start: Int) -> Bool {
   every a in shape {
     every b in other { start + a != other_start + b }
   }
@@ -57,6 +57,22 @@ spec fn are_apart(shape: [Int], start: Int, other: [Int], other_start: Int) -> B
 
 pub spec fn Pieces.is_hopeless(self, stage: Stage) -> Bool {
   every seating: Seating { not @solves(seating, stage) }
+}
+
+spec fn Pieces.are_hopeless(self, stages: Set<Stage>) -> Bool {
+  every stage in stages { @is_hopeless(stage) }
+}
+
+spec fn Pieces.keeps_solutions(self, before: Stage, after: Stage) -> Bool {
+  every seating: Seating {
+    if @solves(seating, before) { @solves(seating, after) }
+  }
+}
+
+spec fn Pieces.never_starts(self, stage: Stage, piece: Int, start: Int) -> Bool {
+  every seating: Seating {
+    if @solves(seating, stage) { seating.starts[piece] != start }
+  }
 }
 
 fn Stage.is_waiting(self, piece: Int) -> Bool { @windows.get(piece) is some(some(_)) }
@@ -71,30 +87,35 @@ pub fn Pieces.pack(self, stage: Stage, edit effort: Effort) -> Map<Size, Int>? {
   @fill(stage, edit hopeless, edit effort)
 }
 
+// `hopeless` has stages that have already been found to be.
+// allow(may-not-terminate): each call places a piece, and spends some of the effort.
 fn Pieces.fill(
   self,
   take start: Stage,
   edit hopeless: Set<Stage>,
   edit effort: Effort,
 ) -> Map<Size, Int>? {
-  proved require every it in hopeless { @is_hopeless(it) }
-  claim if succeeds {
-    every it in hopeless { @is_hopeless(it) }
-  }
-
-  claim if succeeds and result is none { @is_hopeless(old start) }
+  proved require @are_hopeless(hopeless)
+  claim if succeeds and result is none { @are_hopeless(hopeless) and @is_hopeless(old start) }
 
   var stage = start, passed = List<Stage>()
   loop {
+    invariant @are_hopeless(hopeless)
+    invariant if @is_hopeless(stage) {
+      @is_hopeless(old start) and every it in passed { @is_hopeless(it) }
+    }
+
     effort.spend(@steps_to_look(stage))
+    spec before = stage
     if not @narrow(edit stage) { break }
     (piece, window) = stage.next() else return Map<Size, Int>()
-    stage.taken.retain(position => position >= window.earliest)
-    if @is_crowded(stage, window.earliest) or hopeless.has(stage) { break }
-    if take @fill(@placing(stage, piece, window.earliest), edit hopeless, edit effort)
-        is some(found) {
+    front = window.earliest
+    stage.taken.retain(position => position >= front)
+    prove @keeps_solutions(before, stage)
+    if @is_crowded(stage, front) or hopeless.has(stage) { break }
+    if take @fill(@placing(stage, piece, front), edit hopeless, edit effort) is some(found) {
       var starts = found
-      starts[piece] = window.earliest
+      starts[piece] = front
       return starts
     }
 
@@ -117,6 +138,8 @@ fn Pieces.steps_to_look(self, stage: Stage) -> Int {
 
 // Of the pieces that can start first, returns the one that's most pressed.
 fn Stage.next(self) -> (Size, Window)? {
+  claim if result is some((piece, window)) { @windows.get(piece) == some(some(window)) }
+
   var best: (Size, Window)? = none
   for piece, it in @windows {
     window = it else continue
@@ -132,46 +155,109 @@ fn Stage.next(self) -> (Size, Window)? {
 }
 
 pub fn Pieces.placing(self, stage: Stage, piece: Size, start: Int) -> Stage {
-  var windows = copy stage.windows
-  windows[piece] = none
+  require stage.is_waiting(piece)
+  claim every seating: Seating {
+    if @solves(seating, stage) and seating.starts[piece] == start { @solves(seating, result) }
+  }
+
+  var next = Stage {
+    windows: stage.windows,
+    taken: (stage.taken + @shapes[piece].map(offset => start + offset)).sorted(),
+  }
+
+  next.windows[piece] = none
   for tie in @ties {
-    if tie.from == piece and edit windows[tie.to] is some(to) {
-      to.earliest = max(to.earliest, start + tie.least)
+    invariant every i: Int {
+      if next.is_waiting(i) { stage.is_waiting(i) }
     }
 
-    if tie.to == piece and edit windows[tie.from] is some(from) {
-      from.latest = min(from.latest, start - tie.least)
+    invariant every seating: Seating {
+      if @solves(seating, stage) and seating.starts[piece] == start { @solves(seating, next) }
+    }
+
+    if tie.from == piece { @delay(edit next, tie.to, start + tie.least) }
+    if tie.to == piece { @hasten(edit next, tie.from, start - tie.least) }
+  }
+
+  next
+}
+
+// Has the piece start no earlier than this, if it's waiting.
+fn Pieces.delay(self, edit stage: Stage, piece: Size, earliest: Int) {
+  claim every i: Int { stage.is_waiting(i) == (old stage).is_waiting(i) }
+  claim every seating: Seating {
+    if @solves(seating, old stage)
+        and (not stage.is_waiting(piece) or seating.starts[piece] >= earliest) {
+      @solves(seating, stage)
     }
   }
 
-  Stage { windows, taken: (stage.taken + @shapes[piece].map(offset => start + offset)).sorted() }
+  if edit stage.windows[piece] is some(window) { window.earliest = max(window.earliest, earliest) }
+}
+
+fn Pieces.hasten(self, edit stage: Stage, piece: Size, latest: Int) {
+  claim every i: Int { stage.is_waiting(i) == (old stage).is_waiting(i) }
+  claim every seating: Seating {
+    if @solves(seating, old stage)
+        and (not stage.is_waiting(piece) or seating.starts[piece] <= latest) {
+      @solves(seating, stage)
+    }
+  }
+
+  if edit stage.windows[piece] is some(window) { window.latest = min(window.latest, latest) }
 }
 
 // Trims the windows by the ties, and by what's taken. Returns false if that closes one.
 fn Pieces.narrow(self, edit stage: Stage) -> Bool {
+  claim @keeps_solutions(old stage, stage)
+  claim result or @is_hopeless(stage)
+
   for tie in @ties {
-    from = copy (stage.windows[tie.from] else continue)
-    if edit stage.windows[tie.to] is some(to) {
-      to.earliest = max(to.earliest, from.earliest + tie.least)
-    }
+    invariant @keeps_solutions(old stage, stage)
+
+    earliest = stage.windows[tie.from]?.earliest else continue
+    @delay(edit stage, tie.to, earliest + tie.least)
   }
 
   for _, tie in reverse @ties {
-    to = copy (stage.windows[tie.to] else continue)
-    if edit stage.windows[tie.from] is some(from) {
-      from.latest = min(from.latest, to.latest - tie.least)
-    }
+    invariant @keeps_solutions(old stage, stage)
+
+    latest = stage.windows[tie.to]?.latest else continue
+    @hasten(edit stage, tie.from, latest - tie.least)
   }
 
   for piece, shape in @shapes {
-    var window = stage.windows[piece] else continue
-    while stage.blocks(shape, window.earliest) { window.earliest += 1 }
-    while stage.blocks(shape, window.latest) { window.latest -= 1 }
-    if window.earliest > window.latest { return false }
-    stage.windows[piece] = window
+    invariant @keeps_solutions(old stage, stage)
+
+    Window { earliest, latest } = stage.trimmed(stage.windows[piece] else continue, shape)
+    if earliest > latest { return false }
+    @delay(edit stage, piece, earliest)
+    @hasten(edit stage, piece, latest)
   }
 
   true
+}
+
+// Moves each end of the window inward, until a piece of this shape could start there.
+fn Stage.trimmed(self, window: Window, shape: [Int]) -> Window {
+  claim every start in window.earliest..=window.latest {
+    if avoids(shape, start, @taken) { result.earliest <= start <= result.latest }
+  }
+
+  var earliest = window.earliest, latest = window.latest
+  while @blocks(shape, earliest) {
+    invariant every start in window.earliest..earliest { not avoids(shape, start, @taken) }
+
+    earliest += 1
+  }
+
+  while @blocks(shape, latest) {
+    invariant every start in latest + 1..=window.latest { not avoids(shape, start, @taken) }
+
+    latest -= 1
+  }
+
+  Window { earliest, latest }
 }
 
 fn Stage.blocks(self, shape: [Int], start: Int) -> Bool {
@@ -184,6 +270,8 @@ fn Stage.is_taken(self, position: Int) -> Bool {
 
 // Whether more leaves are due by some position than there's room for, counting from `front`.
 fn Pieces.is_crowded(self, stage: Stage, front: Int) -> Bool {
+  claim if result { @is_hopeless(stage) }
+
   var deadlines = copy stage.taken
   for piece, shape in @shapes {
     window = stage.windows[piece] else continue
@@ -198,37 +286,141 @@ fn Pieces.is_crowded(self, stage: Stage, front: Int) -> Bool {
   false
 }
 
+// A piece, and an offset in it.
+type Leaf = (Size, Int)
+
 // Whether more leaves are confined to these positions than are free.
 fn Pieces.overfill(self, stage: Stage, first: Int, last: Int) -> Bool {
-  var crowd = Set<(Size, Int)>()
+  claim if result { @is_hopeless(stage) }
+
+  var confined = Set<Leaf>()
   for piece, shape in @shapes {
+    invariant every leaf in confined { @confines(stage, leaf, first, last) }
+
     window = stage.windows[piece] else continue
     for offset in shape {
-      if window.earliest + offset >= first and window.latest + offset <= last {
-        crowd.add((piece, offset))
+      invariant every leaf in confined { @confines(stage, leaf, first, last) }
+
+      if first <= window.earliest + offset and window.latest + offset <= last {
+        confined.add((piece, offset))
       }
     }
   }
 
-  free =
-    List.filled_by(max(last + 1 - first, 0), i => first + i).filter(it => not stage.is_taken(it))
+  var free = List<Int>()
+  for position in first..last + 1 {
+    invariant every it in first..position { stage.taken.has(it) or free.has(it) }
+
+    if not stage.is_taken(position) { free.push(position) }
+  }
+
+  crowd = confined.keys()
+  prove every seating: Seating {
+    if @solves(seating, stage) { crowd.size <= free.size }
+  } by {
+    if @solves(seating, stage) {
+      prove every leaf in crowd { free.has(seating.position(leaf)) }
+      prove every a in crowd {
+        every b in crowd { a == b or seating.position(a) != seating.position(b) }
+      }
+
+      pigeonhole(crowd, leaf => seating.position(leaf), free)
+    }
+  }
+
   crowd.size > free.size
 }
 
-// `piece` has failed at the start of its window. Any other that it could change places with would
-// fail there too.
+spec fn Seating.position(self, leaf: Leaf) -> Int { @starts[leaf.0] + leaf.1 }
+
+spec fn Pieces.confines(self, stage: Stage, leaf: Leaf, first: Int, last: Int) -> Bool {
+  (piece, offset) = leaf
+  @shapes.get(piece) is some(shape)
+    and shape.has(offset)
+    and stage.windows.get(piece) is some(some(window))
+    and first <= window.earliest + offset
+    and window.latest + offset <= last
+}
+
+// ## Pieces that are alike
+
+// `piece` has failed at the front of its window. So would any other that it could stand in for.
 fn Pieces.put_off(self, edit stage: Stage, piece: Size, window: Window) {
+  proved require stage.windows.get(piece) == some(some(window))
+  proved require @never_starts(stage, piece, window.earliest)
+  claim @keeps_solutions(old stage, stage)
+
+  alike = @stood_in_for(stage, piece, window)
+  prove every other in alike { @never_starts(stage, other, window.earliest) } by {
+    @fails_too(stage, piece, other, window.earliest)
+  }
+
+  for other in alike + [piece] {
+    invariant @keeps_solutions(old stage, stage)
+
+    @delay(edit stage, other, window.earliest + 1)
+  }
+}
+
+fn Pieces.stood_in_for(self, stage: Stage, piece: Size, window: Window) -> List<Size> {
+  proved require stage.windows.get(piece) == some(some(window))
+  claim every other in result { @stands_in(stage, piece, other, window.earliest) }
+
   ties = @ties.filter(it => stage.is_waiting(it.from) and stage.is_waiting(it.to))
+  if ties.any(it => it.to == piece) { return [] }
   onward = ties.filter(it => it.from == piece)
-  held = ties
-    .filter(tie => not onward.any(it => it.to == tie.to and it.least >= tie.least))
-    .map(it => it.from)
-  is_free = not ties.any(it => it.to == piece)
+  tighter = ties.filter(tie => not onward.any(it => it.to == tie.to and it.least >= tie.least))
+  var alike = List<Size>()
   for other, shape in @shapes {
-    if edit stage.windows[other] is some(its) and its.earliest == window.earliest {
-      is_alike =
-        is_free and shape == @shapes[piece] and its.latest >= window.latest and not held.has(other)
-      if other == piece or is_alike { its.earliest += 1 }
+    invariant every it in alike { @stands_in(stage, piece, it, window.earliest) }
+
+    if stage.windows[other] is some(its)
+        and its.earliest == window.earliest
+        and its.latest >= window.latest
+        and shape == @shapes[piece]
+        and not tighter.any(it => it.from == other) {
+      alike.push(other)
+    }
+  }
+
+  alike
+}
+
+// Whether `piece` could start at `front` in place of `other`, and `other` wherever `piece` had.
+spec fn Pieces.stands_in(self, stage: Stage, piece: Int, other: Int, front: Int) -> Bool {
+  stage.windows.get(piece) is some(some(own))
+    and stage.windows.get(other) is some(some(its))
+    and own.earliest == front
+    and its.earliest == front
+    and own.latest <= its.latest
+    and @shapes.get(piece) == @shapes.get(other)
+    and every tie in @ties {
+      if stage.is_waiting(tie.from) and stage.is_waiting(tie.to) {
+        tie.to != piece
+          and if tie.from == other {
+            any it in @ties {
+              it.from == piece and it.to == tie.to and it.least >= tie.least
+            }
+          }
+      }
+    }
+}
+
+proof fn Pieces.fails_too(self, stage: Stage, piece: Int, other: Int, front: Int) {
+  require @stands_in(stage, piece, other, front) and @never_starts(stage, piece, front)
+  claim @never_starts(stage, other, front)
+
+  prove every seating: Seating {
+    if @solves(seating, stage) { seating.starts[other] != front }
+  } by {
+    if @solves(seating, stage) and seating.starts[other] == front {
+      spec swapped = Seating {
+        starts: seating.starts
+          .with_item_at(other, seating.starts[piece])
+          .with_item_at(piece, front),
+      }
+
+      prove @solves(swapped, stage)
     }
   }
 }

@@ -1,9 +1,9 @@
 // Sets a knot out as pieces to pack, and reads the answer back as folios.
 import ./effort { Effort }
 import ./graph { Graph }
-import ./impasse { Impasse, bounds }
-import ./link { LeafId, Link }
-import ./packing { Pieces, Stage, Tie, Window }
+import ./impasse { Impasse, bounds, obeys_each }
+import ./link { Binding, LeafId, Link, folio, is_a_book, obeys_all }
+import ./packing { Pieces, Seating, Stage, Tie, Window, are_apart }
 import ./placing { Placing }
 import ./room
 import ./runs
@@ -16,6 +16,10 @@ pub type Puzzle {
   pub readonly pieces: Pieces,
   pub readonly opening: Stage,
 }
+  // No book is left out: if the pieces can't be packed, then none obeys the links.
+  claim if @pieces.is_hopeless(@opening) {
+    every binding: Binding { not (is_a_book(binding) and obeys_each(binding, @links)) }
+  }
 
 // Returns none if the knot's distances contradict each other.
 pub fn Puzzle.of(knot: Graph, edit effort: Effort) -> Puzzle? {
@@ -24,17 +28,22 @@ pub fn Puzzle.of(knot: Graph, edit effort: Effort) -> Puzzle? {
   found = runs.all(placing, knot.leaves.keys())
   widest = try found.find_max_by(run => run.spots.size + run.missing())
   anchor = found[widest].first()
-  (outward, inward) = room.steps_around(
-    knot,
-    knot.node(anchor),
-    found.map(run => knot.node(run.first())),
-    edit effort,
-  )
+  starts = found.map(run => knot.node(run.first()))
+  (outward, inward) = room.steps_around(knot, starts[widest], starts, edit effort)
   var links = Set.of(knot.links)
   earliest = bounds(edit links, anchor, outward, true)
   latest = bounds(edit links, anchor, inward, false)
-  windows =
-    found.map(run => some(Window { earliest: earliest[run.first()], latest: latest[run.first()] }))
+  unplaced = Stage {
+    windows: found.map(run => some(Window {
+      earliest: earliest[run.first()],
+      latest: latest[run.first()],
+    })),
+  }
+
+  named = Set.of(knot.links.flat_map(it => [it.earlier, it.later]))
+  if not found.all(run => run.spots.all(spot => named.has(spot.leaf))) {
+    panic("links name every leaf")
+  }
 
   // The windows already allow for the widest run's ties.
   ties = ties_between(found, knot.links).filter(it => it.from != widest and it.to != widest)
@@ -43,7 +52,60 @@ pub fn Puzzle.of(knot: Graph, edit effort: Effort) -> Puzzle? {
     ties: ties.sorted_by(tie => earliest[found[tie.from].first()]),
   }
 
-  Puzzle { links, runs: found, opening: pieces.placing(Stage { windows }, widest, 0), pieces }
+  opening = pieces.placing(unplaced, widest, 0)
+  prove every binding: Binding {
+    if is_a_book(binding) and obeys_each(binding, links) { not pieces.is_hopeless(opening) }
+  } by {
+    if is_a_book(binding) and obeys_each(binding, links) {
+      prove obeys_all(binding, knot.links) and obeys_all(binding, placing.links)
+      prove every run in found { keeps_whole(binding, run) }
+      prove every leaf in named { binding.has(leaf) }
+      spec seating = Seating {
+        starts: found.map(run => folio(binding, run.first()) - folio(binding, anchor)),
+      }
+
+      prove every i in 0..found.size {
+        every j in 0..found.size {
+          i == j
+            or are_apart(pieces.shapes[i], seating.starts[i], pieces.shapes[j], seating.starts[j])
+        }
+      } by {
+        if i != j {
+          keeps_apart(binding, found[i], found[j], folio(binding, anchor))
+        }
+      }
+
+      prove every tie in pieces.ties { keeps_tie(binding, found, tie) }
+      prove pieces.solves(seating, unplaced)
+      prove pieces.solves(seating, opening)
+    }
+  }
+
+  Puzzle { links, runs: found, pieces, opening }
+}
+
+spec fn keeps_whole(binding: Binding, run: Run) -> Bool {
+  every spot in run.spots {
+    folio(binding, spot.leaf) == folio(binding, run.first()) + spot.offset
+  }
+}
+
+proof fn keeps_apart(binding: Binding, run: Run, other: Run, origin: Int) {
+  require is_a_book(binding) and keeps_whole(binding, run) and keeps_whole(binding, other)
+  require every spot in run.spots { binding.has(spot.leaf) and not other.has(spot.leaf) }
+  require every spot in other.spots { binding.has(spot.leaf) }
+  claim are_apart(
+    run.spots.map(spot => spot.offset),
+    folio(binding, run.first()) - origin,
+    other.spots.map(spot => spot.offset),
+    folio(binding, other.first()) - origin,
+  )
+}
+
+spec fn keeps_tie(binding: Binding, pieces: [Run], tie: Tie) -> Bool {
+  pieces.get(tie.from) is some(from)
+    and pieces.get(tie.to) is some(to)
+    and folio(binding, to.first()) >= folio(binding, from.first()) + tie.least
 }
 
 // Finding a leaf's run and its window are about this many looks at it, besides those at other
@@ -51,17 +113,40 @@ pub fn Puzzle.of(knot: Graph, edit effort: Effort) -> Puzzle? {
 const steps_to_set_out = 20
 
 fn ties_between(pieces: [Run], links: [Link]) -> List<Tie> {
-  var homes = Map<LeafId, (Size, Int)>(), ties = List<Tie>()
-  for piece, run in pieces {
-    for spot in run.spots { homes[spot.leaf] = (piece, spot.offset) }
+  claim every binding: Binding {
+    if obeys_all(binding, links) and (every run in pieces { keeps_whole(binding, run) }) {
+      every tie in result { keeps_tie(binding, pieces, tie) }
+    }
   }
 
-  for link in links {
+  homes = homes_in(pieces)
+  links.filter_map(link => {
     ((from, earlier), (to, later)) = (homes[link.earlier], homes[link.later])
-    if from != to { ties.push(Tie { from, to, least: earlier + 1 - later }) }
+    if from == to { none } else { Tie { from, to, least: earlier + 1 - later } }
+  })
+}
+
+// Gives each leaf's piece, and its offset there.
+fn homes_in(pieces: [Run]) -> Map<LeafId, (Size, Int)> {
+  claim every leaf, home in result { is_home(pieces, leaf, home) }
+
+  var homes = Map<LeafId, (Size, Int)>()
+  for piece, run in pieces {
+    invariant every leaf, home in homes { is_home(pieces, leaf, home) }
+
+    for spot in run.spots {
+      invariant every leaf, home in homes { is_home(pieces, leaf, home) }
+
+      homes[spot.leaf] = (piece, spot.offset)
+    }
   }
 
-  ties
+  homes
+}
+
+spec fn is_home(pieces: [Run], leaf: LeafId, home: (Size, Int)) -> Bool {
+  pieces.get(home.0) is some(run)
+    and any spot in run.spots { spot.leaf == leaf and spot.offset == home.1 }
 }
 
 pub type Solution = folios(Map<LeafId, Int>) | stuck(Impasse)

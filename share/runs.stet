@@ -79,7 +79,7 @@ pub fn all(placing: Placing, leaves: [LeafId]) -> List<Run> {
   runs
 }
 
-spec fn Run.has(self, leaf: LeafId) -> Bool {
+pub spec fn Run.has(self, leaf: LeafId) -> Bool {
   any spot in @spots { spot.leaf == leaf }
 }
 
