@@ -1,6 +1,8 @@
 import calls { Seen }
 import server/scenarios { TestClient, anonymous, kill, start }
+import ../share/accepted { between_ends }
 import ../share/book { somewhere }
+import ../share/link { Distance }
 import ./account { joined, signed_in }
 import ./fixtures { accept, add_leaves, add_manuscript, establish, leaf_named, propose }
 import ./leaves
@@ -133,6 +135,71 @@ test "an open order within a sequence is marked, and its rows say what bounds it
       "A||, B|somewhere|A, C|order open|A, D|somewhere|B; C",
       "A||, C|somewhere|A, B|order open|A, D|somewhere|C; B",
     ])
+  })
+}
+
+// Accepts claims about leaves that are named in order by `names`, so the first is leaf 1.
+fn established(names: Str, rows: [(LeafId, LeafId, Distance?)]) -> TestClient {
+  ed = signed_in("admin")
+  _ = add_leaves(ed, names)
+  establish(ed, rows)
+  ed
+}
+
+// How often each order comes.
+fn tally_of(client: TestClient, downloads: Int) -> Map<Text, Int> {
+  var tally = Map<Text, Int>()
+  for _ in 0..downloads { tally.get_or_insert(lineup_of(client), 0) += 1 }
+  tally
+}
+
+test "a leaf is kept out of a gap that another has to fill, also after a restart" {
+  play(() => {
+    in_gaps = [(1, 4), (4, 2), (1, 5), (5, 3)].map(((a, b)) => (a, b, somewhere))
+    ed = established("A B C V X", between_ends([1, 1], []) + in_gaps)
+    for _ in 0..2 {
+      expect tally_of(ed, 20).keys() == ["A|, V|somewhere, B|somewhere, X|order open, C|somewhere"]
+      kill()
+      start([])
+    }
+  })
+}
+
+test "a pair is kept out of a gap that's too small for it" {
+  play(() => {
+    expect tally_of(established("A B C P Q", between_ends([1, 2], [2])), 20).keys()
+      == ["A|, B|2, P|order open, Q|1, C|somewhere"]
+  })
+}
+
+test "two runs only interleave as their distances allow" {
+  play(() => {
+    ed = established("A B C D", [(1, 2, 2), (3, 4, 2), (1, 3, somewhere), (3, 2, somewhere)])
+    expect tally_of(ed, 20).keys() == ["A|, C|somewhere, B|somewhere, D|order open"]
+  })
+}
+
+test "a leaf that could lie in either of two gaps is shuffled between them" {
+  play(() => {
+    tally = tally_of(established("A B C X", between_ends([2, 2], [1])), 200)
+    expect tally.keys().sorted()
+      == ["A|, B|3, X|order open, C|somewhere", "A|, X|somewhere, B|order open, C|3"]
+    expect tally.all((_, count) => count >= 20)
+  })
+}
+
+test "three gaps that are just full each get as many leaves as they have room for" {
+  play(() => {
+    ed = established(
+      "A B C D P1 Q1 P2 Q2 P3 Q3 X1 X2 X3 X4 X5 X6 X7 X8",
+      between_ends([5, 8, 1], [2, 2, 2] + [1].repeat(8)),
+    )
+
+    for _ in 0..20 {
+      rows = cells(ed, "/downloads/1/leaves.csv", [0])
+      expect [0, 6, 15, 17].map(i => copy rows[i]) == ["A", "B", "C", "D"]
+      expect rows[16].starts_with("X")
+    }
   })
 }
 
