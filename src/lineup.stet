@@ -1,7 +1,7 @@
 // The leaves from first to last, with what's known of each against those above it. sorting.stet
 // proposes the order, and this checks it.
 import ../share/accepted { Accepted }
-import ../share/link { Binding, LeafId, folio, obeys_all }
+import ../share/link { Binding, LeafId, folio, is_possible, obeys_all }
 import ../share/placing { Placing }
 import ../share/precedence { go_forward, steps_forward }
 import ../share/runs
@@ -39,6 +39,11 @@ pub fn Lineup.new(accepted: Accepted, leaves: [LeafId], seed: Int) -> Lineup {
     if obeys_all(binding, accepted.links) {
       every i in 0..result.rows.size { is_true_of(binding, result.rows, i) }
     }
+  }
+
+  // Some book that obeys all the claims has the leaves in just this order.
+  claim any binding: Binding {
+    is_possible(binding, accepted.links) and has_in_order(binding, result.rows.map(row => row.leaf))
   }
 
   pieces = runs.all(accepted.placing, leaves)
@@ -79,6 +84,11 @@ pub fn Lineup.new(accepted: Accepted, leaves: [LeafId], seed: Int) -> Lineup {
   }
 
   Lineup { pieces, rows }
+}
+
+spec fn has_in_order(binding: Binding, order: [LeafId]) -> Bool {
+  (every leaf in order { binding.has(leaf) })
+    and every i in 1..order.size { folio(binding, order[i - 1]) < folio(binding, order[i]) }
 }
 
 spec fn is_above(rows: [Row], earlier: LeafId, later: LeafId) -> Bool {

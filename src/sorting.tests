@@ -1,6 +1,6 @@
 import sim
-import ../share/accepted { Accepted, accepting, adding }
-import ../share/book { somewhere }
+import ../share/accepted { Accepted, accepting, adding, between_ends }
+import ../share/book { some_book_obeys, somewhere }
 import ../share/link { Distance }
 import ../share/precedence { forward_pairs }
 import ../share/runs
@@ -80,4 +80,43 @@ test "each leaf comes once, after all that the steps put before it, and runs are
       expect run_pairs.has((host, other)) and run_pairs.has((other, host))
     }
   }
+}
+
+// Whether the model finds a book that has the leaves in this order.
+fn is_possible_order(links: [Link], order: [LeafId]) -> Bool {
+  some_book_obeys(
+    links + List.filled_by(order.size - 1, i => Link {
+      id: 0,
+      earlier: order[i],
+      later: order[i + 1],
+      distance: none,
+    })
+  )
+}
+
+test "some book has the leaves in the order that they're sorted into" (seed: u8) {
+  accepted = any_accepted()
+  expect is_possible_order(accepted.links, sorted_leaves(accepted, 8, seed))
+}
+
+fn permutations(leaves: [LeafId]) -> List<List<LeafId>> {
+  if leaves.size == 1 { return [leaves] }
+  leaves.flat_map(
+    first => permutations(leaves.filter(it => it != first)).map(rest => [first] + rest)
+  )
+}
+
+test "within a run's gaps, every order that some book has comes up" (_seed: u8) {
+  set_time_limit(120s)
+  var accepted = accepting(between_ends([1 + Sim.below(3), 2 + Sim.below(2)], [1, 1, 1]))
+  for id in 9..9 + Sim.below(4) {
+    (earlier, later) = (2 + Sim.below(5), 4 + Sim.below(3))
+    link = Link { id, earlier, later, distance: Distance.of(Sim.below(4)) }
+    if earlier != later { accepted = adding(accepted, link) else accepted }
+  }
+
+  possible = permutations([2, 4, 5, 6])
+    .map(middle => [1] + middle + [3])
+    .filter(order => is_possible_order(accepted.links, order))
+  expect Set.of(List.filled_by(1_000, seed => sorted_leaves(accepted, 6, seed))) == Set.of(possible)
 }
