@@ -1,8 +1,7 @@
 # Notes
 
 ## Open questions
-- **Should the leaves spreadsheet keep still where the order is open?** The ticket doesn't say what it does there, and a fixed list would show unconnected runs in a definite order. So by rule 5 those rows say "order open", and are shuffled at each download. Two downloads are only sure to match once the whole order is known.
-- **Should it say "somewhere" for an order that only lack of room forces?** It goes by the steps alone, as the Runs screen does. So if B is directly after A, and X somewhere after A, then X is below B but says "order open". Accepting "X somewhere after B" settles that.
+- **Should a piece that's bounded on only one side be shuffled into a run's gaps too?** If X is only known to come after A, and B is 4 after A, then some books have X between them. The spreadsheet has always kept such a piece out of the gap, so that runs aren't broken up without evidence, and it still does. Its row says "order open".
 
 ## Rules that always hold
 
@@ -25,7 +24,7 @@
 
 ### The leaves spreadsheet
 14. Every listed leaf of the manuscript is in it exactly once.
-15. A leaf never comes above one that the steps forward put before it.
+15. Some book that obeys all the accepted claims has the leaves in its order. So a leaf never comes above one that the steps forward put before it, or in a gap that has no room for it.
 
 ### Who may do what
 | | Visitor | Scholar | Editor | Admin |
@@ -72,9 +71,10 @@
 - A loose leaf that an accepted "somewhere after" claim is about is drawn by itself, and not under "Loose leaves", though it's still counted as loose. "Show claims" hides the links to those claims too.
 - The Runs screen names a piece at a gap if the claims lead forward from the leaf before the gap to the piece's first leaf, and from its last to the leaf after. Each piece links to the accepted "somewhere after" claims about its leaves.
 - The table of leaves gives each one's run, but is never in order of run.
-- The leaves spreadsheet is in the order of the book, and has no row for a missing leaf. It takes no search, so it's never too tangled.
-- Its "After the leaf above" is empty in the first row. It has the distance if the two are in one run, "somewhere" if the steps otherwise lead from one to the other, and "order open" if they don't. The last column, "Known to come after", names each leaf that's one step back, so it shows how far an open row could move.
-- However the spreadsheet is shuffled, pieces that claims connect stay together, and nothing parts a leaf from the one that's directly after it. A piece is only put in a run's gap if claims tie it to that run on both sides. Where it's open which gap a leaf lies in, the one that it's shown in may have no room for it.
+- The leaves spreadsheet is in the order of the book, and has no row for a missing leaf. It's never refused, however tangled the manuscript is.
+- What's open in it is shuffled at each download, including which gap a piece lies in. So two downloads are only sure to match once the whole order is known. Past the limit in README.md, it's only partly shuffled.
+- Its "After the leaf above" is empty in the first row. It has the distance if the two are in one run, "somewhere" if the steps otherwise lead from one to the other, and "order open" if they don't. The last column, "Known to come after", names each leaf that's one step back, so it shows how far an open row could move. Both columns go by the steps alone, so an order that only lack of room forces still says "order open".
+- However the spreadsheet is shuffled, pieces that claims connect stay together, and nothing parts a leaf from the one that's directly after it. A piece is only put in a run's gap if claims tie it to that run on both sides.
 - Escape, or a click outside a dialog, asks before it discards what's been typed there. Cancel and Close don't ask.
 - The sample is invented, and is put in the name of the editor who loads it.
 - People can change their own names, and their past work then shows the new one. Namesakes are allowed, and so is a name that has another's number or role typed into it.

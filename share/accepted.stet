@@ -16,7 +16,7 @@ pub type Accepted {
   pub readonly links: List<Link>,
   pub readonly placing: Placing,
   pub readonly orders: List<Link>,
-  book: Book,
+  pub readonly book: Book,
 }
   claim every link: Link {
     @placing.links.has(link) == (@links.has(link) and link.is_distance())

@@ -16,10 +16,10 @@ pub fn Effort.spend(edit self, steps: Int) {
 
 // Returns none if the work would take more than `most` steps, which are then spent.
 pub fn Effort.within<T>(edit self, most: Int, work: fn(edit Effort) -> T? fails TooTangled) -> T? {
-  lent = min(most, @left)
-  var part = Effort { left: lent }
+  var part = Effort { left: min(most, @left) }
   result = work(edit part) catch _ { none }
-  @spend(lent - part.left)
+  @left -= part.spent
+  @spent += part.spent
   result
 }
 

@@ -79,19 +79,26 @@ fn Stage.is_waiting(self, piece: Int) -> Bool { @windows.get(piece) is some(some
 
 // ## The search
 
-// Returns where each of the waiting pieces starts, or none if they don't fit.
-pub fn Pieces.pack(self, stage: Stage, edit effort: Effort) -> Map<Size, Int>? {
+// Returns where each of the waiting pieces starts, or none if they don't fit. It first tries a
+// piece where `wishes` says, and one that has no wish as early as it can.
+pub fn Pieces.pack(
+  self,
+  stage: Stage,
+  edit effort: Effort,
+  wishes: Map<Size, Int> = Map(),
+) -> Map<Size, Int>? {
   claim if succeeds and result is none { @is_hopeless(stage) }
 
   var hopeless = Set<Stage>()
-  @fill(stage, edit hopeless, edit effort)
+  @fill(stage, wishes, edit hopeless, edit effort)
 }
 
 // `hopeless` has stages that have already been found to be.
-// allow(may-not-terminate): each call places a piece, and spends some of the effort.
+// allow(may-not-terminate): each call spends some of the effort.
 fn Pieces.fill(
   self,
   take start: Stage,
+  wishes: Map<Size, Int>,
   edit hopeless: Set<Stage>,
   edit effort: Effort,
 ) -> Map<Size, Int>? {
@@ -108,12 +115,21 @@ fn Pieces.fill(
     effort.spend(@steps_to_look(stage))
     spec before = stage
     if not @narrow(edit stage) { break }
-    (piece, window) = stage.next() else return Map<Size, Int>()
+    (piece, window) = stage.next(wishes) else return Map<Size, Int>()
     front = window.earliest
     stage.taken.retain(position => position >= front)
     prove @keeps_solutions(before, stage)
     if @is_crowded(stage, front) or hopeless.has(stage) { break }
-    if take @fill(@placing(stage, piece, front), edit hopeless, edit effort) is some(found) {
+
+    // Skipping to the first wish may miss a solution, so nothing is learned if it fails.
+    if passed.is_empty()
+        and @skipping(stage, wishes, front) is some(later)
+        and take @fill(later, wishes, edit hopeless, edit effort) is some(starts) {
+      return starts
+    }
+
+    if take @fill(@placing(stage, piece, front), wishes, edit hopeless, edit effort)
+        is some(found) {
       var starts = found
       starts[piece] = front
       return starts
@@ -136,22 +152,31 @@ fn Pieces.steps_to_look(self, stage: Stage) -> Int {
   2 * (@shapes.size + leaves) + @ties.size
 }
 
-// Of the pieces that can start first, returns the one that's most pressed.
-fn Stage.next(self) -> (Size, Window)? {
+// Of the pieces that can start first, returns the one with the earliest wish, or else the most
+// pressed.
+fn Stage.next(self, wishes: Map<Size, Int>) -> (Size, Window)? {
   claim if result is some((piece, window)) { @windows.get(piece) == some(some(window)) }
 
-  var best: (Size, Window)? = none
+  var best: (Size, Window)? = none, lowest = (0, 0, 0)
   for piece, it in @windows {
     window = it else continue
-    if best is some((_, other))
-        and (other.earliest, other.latest) <= (window.earliest, window.latest) {
-      continue
-    }
-
-    best = (piece, window)
+    rank = (window.earliest, wishes.get(piece) else window.earliest, window.latest)
+    if best is none or rank < lowest { (best, lowest) = (some((piece, window)), rank) }
   }
 
   best
+}
+
+// Leaves every position empty until some piece both wishes to start and can.
+fn Pieces.skipping(self, stage: Stage, wishes: Map<Size, Int>, front: Int) -> Stage? {
+  until = try wishes
+    .map((piece, wish) => stage.windows[piece].map(it => wish.clamp(it.earliest, it.latest)))
+    .filter_map(it => it)
+    .min()
+  if until <= front { return none }
+  var later = stage
+  for piece in 0..@shapes.size { @delay(edit later, piece, until) }
+  later
 }
 
 pub fn Pieces.placing(self, stage: Stage, piece: Size, start: Int) -> Stage {
@@ -161,8 +186,8 @@ pub fn Pieces.placing(self, stage: Stage, piece: Size, start: Int) -> Stage {
   }
 
   var next = Stage {
-    windows: stage.windows,
-    taken: (stage.taken + @shapes[piece].map(offset => start + offset)).sorted(),
+    windows: copy stage.windows,
+    taken: (copy stage.taken + @shapes[piece].map(offset => start + offset)).sorted(),
   }
 
   next.windows[piece] = none

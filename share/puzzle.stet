@@ -1,4 +1,5 @@
 // Sets a knot out as pieces to pack, and reads the answer back as folios.
+import ./book { Book }
 import ./effort { Effort }
 import ./graph { Graph }
 import ./impasse { Impasse, bounds, obeys_each }
@@ -154,6 +155,19 @@ pub type Solution = folios(Map<LeafId, Int>) | stuck(Impasse)
 pub fn Puzzle.solve(self, edit effort: Effort) -> Solution {
   if @pieces.pack(@opening, edit effort) is some(starts) { return :folios(@folios(starts)) }
   :stuck(Impasse.collision(@links, @runs.flat_map(run => run.spots.map(spot => spot.leaf))))
+}
+
+// Where the book has each piece but the widest.
+pub fn Puzzle.starts_in(self, book: Book) -> Map<Size, Int> {
+  widest = @opening.windows.find(none) else panic("it's placed")
+  var starts = Map<Size, Int>()
+  for piece, run in @runs {
+    if piece != widest {
+      starts[piece] = book.folios[run.first()] - book.folios[@runs[widest].first()]
+    }
+  }
+
+  starts
 }
 
 // `starts` has every piece but the widest.

@@ -1,7 +1,8 @@
 // The leaves from first to last, with what's known of each against those above it. sorting.stet
-// proposes the order, and this checks it.
+// proposes a book, and this checks it.
 import ../share/accepted { Accepted }
-import ../share/link { Binding, LeafId, folio, is_possible, obeys_all }
+import ../share/book { Book }
+import ../share/link { Binding, LeafId, Link, folio, is_possible, obeys_all }
 import ../share/placing { Placing }
 import ../share/precedence { go_forward, steps_forward }
 import ../share/runs
@@ -48,7 +49,15 @@ pub fn Lineup.new(accepted: Accepted, leaves: [LeafId], seed: Int) -> Lineup {
 
   pieces = runs.all(accepted.placing, leaves)
   steps = steps_forward(accepted, pieces)
-  order = sorting.sort(pieces, accepted.orders, seed)
+  prove every binding: Binding {
+    if obeys_all(binding, accepted.links) {
+      obeys_all(binding, accepted.placing.links)
+        and (every run in pieces { go_forward(binding, run.neighbors()) })
+        and go_forward(binding, steps)
+    }
+  }
+
+  order = checked_order(sorting.sort(pieces, accepted, seed), accepted.links)
   positions = checked_positions(order, leaves, steps)
   var behind = List.filled(order.size, Set<LeafId>())
   for (earlier, later) in steps {
@@ -57,14 +66,6 @@ pub fn Lineup.new(accepted: Accepted, leaves: [LeafId], seed: Int) -> Lineup {
     }
 
     behind[positions[later]].add(earlier)
-  }
-
-  prove every binding: Binding {
-    if obeys_all(binding, accepted.links) {
-      obeys_all(binding, accepted.placing.links)
-        and (every run in pieces { go_forward(binding, run.neighbors()) })
-        and go_forward(binding, steps)
-    }
   }
 
   rows = List.filled_by(order.size, i => Row {
@@ -105,6 +106,16 @@ spec fn is_true_of(binding: Binding, rows: [Row], i: Int) -> Bool {
     :somewhere => i > 0 and at > folio(binding, rows[i - 1].leaf)
     :open => i > 0
   }
+}
+
+// Returns the book's leaves from first to last.
+fn checked_order(book: Book, links: [Link]) -> List<LeafId> {
+  claim any binding: Binding {
+    is_possible(binding, links) and has_in_order(binding, result)
+  }
+
+  if not book.bears_out(links) { panic("the book obeys the claims") }
+  book.folios.keys().sorted_by(leaf => book.folios[leaf])
 }
 
 // Returns where each leaf is in the order.

@@ -1,60 +1,57 @@
-// Sorts the leaves into an order that the steps forward allow. Of the many that there may be, it
-// picks one that reads well, and leaves the rest to chance.
+// Binds the leaves into a book that the claims allow. Of the many that there may be, it picks one
+// that reads well, and leaves the rest to chance.
 import graph { Graph }
 import random
-import ../share/link { LeafId, Link }
+import ../share/accepted { Accepted }
+import ../share/book { Book }
+import ../share/effort { Effort }
+import ../share/link { LeafId }
 import ../share/runs { Run }
+import ./shuffling
 
-// What's sorted are blocks, which are the parts of a run between its gaps, since nothing can lie
-// inside one. A block goes by its position in `leaves`.
-type Blocks {
-  leaves: List<List<LeafId>> = [],
-  holding: Map<LeafId, Int> = Map(),
-  gaps: List<Wait> = [],
-  ends: List<Int> = [],  // The last block of each piece.
-}
-
-// The first of these blocks has to wait for the second.
-type Wait = (Int, Int)
-
-pub fn sort(pieces: [Run], orders: [Link], seed: Int) -> List<LeafId> {
+pub fn sort(pieces: [Run], accepted: Accepted, seed: Int) -> Book {
   var lots = random.new(seed)
-  blocks = cut_at_gaps(lots.sample(pieces, pieces.size))
-  claimed = orders.map(it => (blocks.holding[it.later], blocks.holding[it.earlier]))
+  shuffled = lots.sample(pieces, pieces.size)
+  links = lots.sample(accepted.links, accepted.links.size)
+  var holding = Map<LeafId, Int>()
+  for piece, run in shuffled {
+    for spot in run.spots { holding[spot.leaf] = piece }
+  }
 
-  // With its gaps last, a run doesn't begin until whatever can come before it has come.
-  waits = lots.sample(claimed, claimed.size) + blocks.gaps
+  // The first of each two pieces has to wait for the second.
+  waits = links.map(it => (holding[it.later], holding[it.earlier]))
 
   // Any claim connects two pieces into a cluster. A knot is pieces that wait for each other, and so
   // can't go end to end. It has a higher number than the knots that it waits for.
-  clusters = blocks.graph(waits + reversed(waits)).strongly_connected_components()
-  knots = blocks.graph(waits + reversed(blocks.gaps)).strongly_connected_components()
+  clusters = components(pieces.size, waits + waits.map(((waiting, awaited)) => (awaited, waiting)))
+  knots = components(pieces.size, waits)
   var turns = List.filled_by(clusters.count, i => i)
   lots.shuffle(edit turns)
-  ends = blocks.ends.sorted_by(end => (turns[clusters.labels[end]], knots.labels[end]))
-  blocks.graph(waits).postorder(ends).flat_map(block => copy blocks.leaves[block])
-}
+  inner = links
+    .filter(it => knots.labels[holding[it.earlier]] == knots.labels[holding[it.later]])
+    .group_by(it => Int(knots.labels[holding[it.earlier]]))
 
-fn cut_at_gaps(pieces: [Run]) -> Blocks {
-  var blocks = Blocks {}
-  for run in pieces {
-    for i, spot in run.spots {
-      follows_gap = i > 0 and spot.offset > run.spots[i - 1].offset + 1
-      if i == 0 or follows_gap { blocks.leaves.push([]) }
-      block = blocks.leaves.size - 1
-      if follows_gap { blocks.gaps.push((block, block - 1)) }
-      blocks.leaves[block].push(spot.leaf)
-      blocks.holding[spot.leaf] = block
+  var book = Book {}, end = 0, effort = Effort { left: shuffling.limit }
+  for knot in List
+      .filled_by(knots.count, i => i)
+      .sorted_by(it => turns[clusters.labels[knots.members(it)[0]]]) {
+    folios = if knots.members(knot) is [only] {
+      Map.of(shuffled[only].spots, spot => (spot.leaf, spot.offset))
+    } else {
+      shuffling.shuffle(inner[knot], accepted.book, edit lots, edit effort)
     }
 
-    blocks.ends.push(blocks.leaves.size - 1)
+    shift = end + 1 - (folios.values().min() else panic("a knot has leaves"))
+    for leaf, folio in folios {
+      book.folios[leaf] = folio + shift
+      end = max(end, folio + shift)
+    }
   }
 
-  blocks
+  book
 }
 
-fn Blocks.graph(self, waits: [Wait]) -> Graph {
-  Graph.from_edges(@leaves.size, waits) else panic("only blocks wait for each other")
+fn components(count: Size, waits: [(Int, Int)]) -> graph.Components {
+  waiting = Graph.from_edges(count, waits) else panic("only pieces wait for each other")
+  waiting.strongly_connected_components()
 }
-
-fn reversed(waits: [Wait]) -> List<Wait> { waits.map(((waiting, awaited)) => (awaited, waiting)) }

@@ -1,13 +1,14 @@
 import sim
 import ../share/accepted { Accepted, accepting, adding, between_ends }
 import ../share/book { some_book_obeys, somewhere }
-import ../share/link { Distance }
+import ../share/link { Distance, Link }
 import ../share/precedence { forward_pairs }
 import ../share/runs
 import ../share/search { any_tight_links }
 
 fn sorted_leaves(accepted: Accepted, count: Int, seed: Int) -> List<LeafId> {
-  sort(runs.all(accepted.placing, List.filled_by(count, i => i + 1)), accepted.orders, seed)
+  book = sort(runs.all(accepted.placing, List.filled_by(count, i => i + 1)), accepted, seed)
+  book.folios.keys().sorted_by(leaf => book.folios[leaf])
 }
 
 // The different orders that leaves 1 to `count` come in.

@@ -1,5 +1,5 @@
 #!/usr/bin/env python3
-"""Runs the built server on 300 leaves that are all in order, and on a flood of tangled claims."""
+"""Runs the built server on leaves that are all in order, on 500 in gaps, and on a flood of tangled claims."""
 import random
 import time
 
@@ -67,6 +67,23 @@ def check_long_order():
     return expected
 
 
+def check_shuffled_gaps():
+    """L1 to L101 are a run with gaps of five, and 200 pairs could each lie in any of them."""
+    book = Manuscript("A Loose Bible", 501)
+    for n in range(1, 101):
+        book.establish(n, n + 1, 6)
+    for first in range(102, 502, 2):
+        book.establish(first, first + 1, 1)
+        book.establish(1, first, SOMEWHERE)
+        book.establish(first + 1, 101, SOMEWHERE)
+
+    orders = [[leaf for leaf, _ in download_leaves(book.id, most_seconds=2)] for _ in range(2)]
+    for order in orders:
+        assert order[::5] == [f"L{n}" for n in range(1, 102)]
+    moved = [leaf for leaf in orders[0] if orders[0].index(leaf) // 5 != orders[1].index(leaf) // 5]
+    assert len(moved) > 200
+
+
 def check_flood():
     """Ten pairs, each another distance apart, can't fill a gap of 20. Only trying them all shows it."""
     book = Manuscript("A Tangle", 22)
@@ -86,6 +103,7 @@ def check_flood():
 def main():
     with running():
         expected = check_long_order()
+        check_shuffled_gaps()
     with running():
         assert verdicts(most_seconds=1) == expected
         check_flood()
