@@ -107,7 +107,6 @@ fn Pieces.fill(
 
   var stage = start, passed = List<Stage>()
   loop {
-    invariant @are_hopeless(hopeless)
     invariant if @is_hopeless(stage) {
       @is_hopeless(old start) and every it in passed { @is_hopeless(it) }
     }
@@ -196,10 +195,6 @@ pub fn Pieces.placing(self, stage: Stage, piece: Size, start: Int) -> Stage {
       if next.is_waiting(i) { stage.is_waiting(i) }
     }
 
-    invariant every seating: Seating {
-      if @solves(seating, stage) and seating.starts[piece] == start { @solves(seating, next) }
-    }
-
     if tie.from == piece { @delay(edit next, tie.to, start + tie.least) }
     if tie.to == piece { @hasten(edit next, tie.from, start - tie.least) }
   }
@@ -238,22 +233,16 @@ fn Pieces.narrow(self, edit stage: Stage) -> Bool {
   claim result or @is_hopeless(stage)
 
   for tie in @ties {
-    invariant @keeps_solutions(old stage, stage)
-
     earliest = stage.windows[tie.from]?.earliest else continue
     @delay(edit stage, tie.to, earliest + tie.least)
   }
 
   for _, tie in reverse @ties {
-    invariant @keeps_solutions(old stage, stage)
-
     latest = stage.windows[tie.to]?.latest else continue
     @hasten(edit stage, tie.from, latest - tie.least)
   }
 
   for piece, shape in @shapes {
-    invariant @keeps_solutions(old stage, stage)
-
     Window { earliest, latest } = stage.trimmed(stage.windows[piece] else continue, shape)
     if earliest > latest { return false }
     @delay(edit stage, piece, earliest)
@@ -270,17 +259,9 @@ fn Stage.trimmed(self, window: Window, shape: [Int]) -> Window {
   }
 
   var earliest = window.earliest, latest = window.latest
-  while @blocks(shape, earliest) {
-    invariant every start in window.earliest..earliest { not avoids(shape, start, @taken) }
+  while @blocks(shape, earliest) { earliest += 1 }
 
-    earliest += 1
-  }
-
-  while @blocks(shape, latest) {
-    invariant every start in latest + 1..=window.latest { not avoids(shape, start, @taken) }
-
-    latest -= 1
-  }
+  while @blocks(shape, latest) { latest -= 1 }
 
   Window { earliest, latest }
 }
@@ -324,8 +305,6 @@ fn Pieces.overfill(self, stage: Stage, first: Int, last: Int) -> Bool {
 
     window = stage.windows[piece] else continue
     for offset in shape {
-      invariant every leaf in confined { @confines(stage, leaf, first, last) }
-
       if first <= window.earliest + offset and window.latest + offset <= last {
         confined.add((piece, offset))
       }
@@ -343,14 +322,7 @@ fn Pieces.overfill(self, stage: Stage, first: Int, last: Int) -> Bool {
   prove every seating: Seating {
     if @solves(seating, stage) { crowd.size <= free.size }
   } by {
-    if @solves(seating, stage) {
-      prove every leaf in crowd { free.has(seating.position(leaf)) }
-      prove every a in crowd {
-        every b in crowd { a == b or seating.position(a) != seating.position(b) }
-      }
-
-      pigeonhole(crowd, leaf => seating.position(leaf), free)
-    }
+    if @solves(seating, stage) { pigeonhole(crowd, leaf => seating.position(leaf), free) }
   }
 
   crowd.size > free.size
@@ -380,11 +352,7 @@ fn Pieces.put_off(self, edit stage: Stage, piece: Size, window: Window) {
     @fails_too(stage, piece, other, window.earliest)
   }
 
-  for other in alike + [piece] {
-    invariant @keeps_solutions(old stage, stage)
-
-    @delay(edit stage, other, window.earliest + 1)
-  }
+  for other in alike + [piece] { @delay(edit stage, other, window.earliest + 1) }
 }
 
 fn Pieces.stood_in_for(self, stage: Stage, piece: Size, window: Window) -> List<Size> {

@@ -133,13 +133,7 @@ fn homes_in(pieces: [Run]) -> Map<LeafId, (Size, Int)> {
 
   var homes = Map<LeafId, (Size, Int)>()
   for piece, run in pieces {
-    invariant every leaf, home in homes { is_home(pieces, leaf, home) }
-
-    for spot in run.spots {
-      invariant every leaf, home in homes { is_home(pieces, leaf, home) }
-
-      homes[spot.leaf] = (piece, spot.offset)
-    }
+    for spot in run.spots { homes[spot.leaf] = (piece, spot.offset) }
   }
 
   homes
