@@ -125,6 +125,14 @@ test "pairs that don't fit are still named if other leaves have a very wide gap 
     and named.size == 22
 }
 
+test "pairs that don't fit are still named if the same run has fifty more leaves in other gaps" {
+  set_time_limit(120s)
+  others = between_ends([5, 8, 3, 9, 7, 6, 9, 8, 5], [1, 2, 3].repeat(9))
+    .map(((earlier, later, distance)) => (earlier + 100, later + 100, distance))
+  rows = others + [(110, 1, Distance.of(1))] + between_ends([7, 7], [2].repeat(7))
+  expect last_outcome(rows) is :contradicts(named, _) and named.size == 22
+}
+
 // A run of `gaps` gaps of three, from leaf 1 on, with a pair of joined leaves in each. One more
 // pair, with the last two numbers, comes after leaf 1. It can't come before the run's last leaf,
 // though there are enough positions.

@@ -93,7 +93,7 @@ pub fn Pieces.pack(
   @fill(stage, wishes, edit hopeless, edit effort)
 }
 
-// `hopeless` has stages that have already been found to be.
+// `hopeless` has the stages that are already known to have no solution.
 // allow(may-not-terminate): each call spends some of the effort.
 fn Pieces.fill(
   self,
@@ -260,7 +260,6 @@ fn Stage.trimmed(self, window: Window, shape: [Int]) -> Window {
 
   var earliest = window.earliest, latest = window.latest
   while @blocks(shape, earliest) { earliest += 1 }
-
   while @blocks(shape, latest) { latest -= 1 }
 
   Window { earliest, latest }

@@ -151,6 +151,20 @@ pub fn Puzzle.solve(self, edit effort: Effort) -> Solution {
   :stuck(Impasse.collision(@links, @runs.flat_map(run => run.spots.map(spot => spot.leaf))))
 }
 
+// The leaves that are confined to the stretch in which the link's own two can lie.
+pub fn Puzzle.leaves_near(self, link: Link) -> List<LeafId> {
+  var bounded = Map<LeafId, (Int, Int)>()
+  for piece, run in @runs {
+    window = @opening.windows[piece] else Window { earliest: 0, latest: 0 }
+    for spot in run.spots {
+      bounded[spot.leaf] = (window.earliest + spot.offset, window.latest + spot.offset)
+    }
+  }
+
+  (first, last) = (bounded[link.earlier].0, bounded[link.later].1)
+  bounded.keys().filter(leaf => first <= bounded[leaf].0 and bounded[leaf].1 <= last)
+}
+
 // Where the book has each piece but the widest.
 pub fn Puzzle.starts_in(self, book: Book) -> Map<Size, Int> {
   widest = @opening.windows.find(none) else panic("it's placed")

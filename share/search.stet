@@ -105,7 +105,7 @@ fn Search.settle(edit self, link: Link, edit effort: Effort) -> Impasse? {
   loop {
     effort.spend(2 * @folios.size)
     if effort.spent > guess_until and stuck is none {
-      match effort.within(stint, (edit part) => pack(unguessed, choices, edit part)) {
+      match effort.within(stint, (edit part) => pack(unguessed, link, choices, edit part)) {
         some(:stuck(impasse)) => return impasse
         some(:folios(folios)) => {
           @folios = @knot.leaves.map(leaf => folios[leaf])
@@ -159,25 +159,26 @@ const first_stint = 200_000
 // After that, each search for the same claim still guesses first, for this many looks at each link.
 const steps_to_guess = 20
 
-// The suspects are the links that guesses have foundered on. If the trouble is among their leaves,
-// it's quicker to pack just those, and then there's less to pare down.
-fn pack(knot: Graph, choices: [Choice], edit effort: Effort) -> Solution? {
-  suspects = choices.flat_map(it => it.refuted?.links.keys() else [])
-  if not suspects.is_empty() {
-    part = part_around(knot, suspects, edit effort)
+// The trouble is often among a few leaves: those near the new link, or those that guesses have
+// foundered on. It's quicker to pack just those, and then there's less to pare down.
+fn pack(knot: Graph, link: Link, choices: [Choice], edit effort: Effort) -> Solution? {
+  whole = try Puzzle.of(knot, edit effort)
+  foundered = choices.flat_map(it => it.refuted?.links.keys() else [])
+  for suspects in [whole.leaves_near(link), foundered.flat_map(it => [it.earlier, it.later])] {
+    if suspects.is_empty() { continue }
+    part = part_around(knot, Set.of(suspects), edit effort)
     if part.links.size < knot.links.size
         and (try Puzzle.of(part, edit effort)).solve(edit effort) is :stuck(impasse) {
       return :stuck(impasse)
     }
   }
 
-  (try Puzzle.of(knot, edit effort)).solve(edit effort)
+  whole.solve(edit effort)
 }
 
-// A smaller knot, in which the suspects' leaves have no more room to move.
-fn part_around(knot: Graph, suspects: [Link], edit effort: Effort) -> Graph {
+// A smaller knot, in which these leaves have no more room to move.
+fn part_around(knot: Graph, leaves: Set<LeafId>, edit effort: Effort) -> Graph {
   effort.spend(steps_to_draw * knot.links.size)
-  leaves = Set.of(suspects.flat_map(it => [it.earlier, it.later]))
   nodes = leaves.map(leaf => knot.node(leaf))
   (outward, inward) = room.steps_around(knot, nodes[0], nodes, edit effort)
   ways = Set.of((outward + inward).map(step => step.link))
