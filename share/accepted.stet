@@ -247,7 +247,9 @@ fn Accepted.blame(
 
   named = Set.of(@links.filter(it => least.links.has(it)))
   if not least.links.all(it => it == link or named.has(it)) { panic("no guess is blamed") }
-  (named.map(it => it.id).sorted(), least.why)
+  ids = named.map(it => it.id).sorted()
+  prove every it in least.links { it == link or (@links.has(it) and ids.has(it.id)) }
+  (ids, least.why)
 }
 
 // ## What's said of a claim

@@ -3,7 +3,7 @@ import calls { Seen }
 import tasks
 import test_tabs { css }
 import server/scenarios { TestClient, kill, start }
-import ../share/accepted { unlike_pairs }
+import ../share/accepted { between_ends, unlike_pairs }
 import ../share/book { somewhere }
 import ../share/link { Distance, LeafId }
 import ./account { joined, signed_in }
@@ -263,6 +263,17 @@ test "leaves that overfill a gap are said to have to share its positions" with t
     tab = ed.open_tab("/claims/{propose(ed, z, q, somewhere)}")
     expect tab.texts(css(".clash-text"))
       == ["There's no room for it, since X, Y and Z would have to share 2 positions."]
+  })
+}
+
+test "a seventh pair in two gaps of seven lists all 22 claims that it contradicts" with test_tabs {
+  play(() => {
+    ed = signed_in("admin")
+    _ = add_leaves(ed, List.filled_by(17, i => "L{i + 1}").join(" "))
+    establish(ed, between_ends([7, 7], [2].repeat(7))[..22])
+    tab = ed.open_tab("/claims/{propose(ed, 17, 3, somewhere)}")
+    expect tab.texts(css("h3")) == ["Contradicts #1, #2, #3, #4, #5, #6, #7, #8 and 14 more"]
+    expect tab.count(css(".named li")) == 22
   })
 }
 

@@ -1,5 +1,5 @@
 #!/usr/bin/env python3
-"""Runs the built server on leaves that are all in order, on 500 in gaps, and on a flood of tangled claims."""
+"""Runs the built server on 300 leaves in order, on 400 in gaps, and on a flood of tangles."""
 import random
 import time
 
@@ -85,7 +85,7 @@ def check_shuffled_gaps():
 
 
 def check_flood():
-    """Ten pairs, each another distance apart, can't fill a gap of 20. Only trying them all shows it."""
+    """Ten unlike pairs can't fill a gap of 20, and only trying every way shows that."""
     book = Manuscript("A Tangle", 22)
     book.establish(1, 2, 21)
     for pair in range(1, 11):

@@ -20,7 +20,8 @@ HALE, WARD = 18, 19
 AS_DRAWN = """(path, selector) => {
   const element = location.pathname === path && document.querySelector(selector);
   if (!element) return null;
-  const drawn = [], range = new Range(), walk = document.createTreeWalker(element, NodeFilter.SHOW_TEXT);
+  const drawn = [], range = new Range();
+  const walk = document.createTreeWalker(element, NodeFilter.SHOW_TEXT);
   for (let node; (node = walk.nextNode()); ) {
     for (let i = 0; i < node.length; i++) {
       range.setStart(node, i);
@@ -73,7 +74,7 @@ def check_twins_stay():
         line = bench["claims"][claim - 1]
         assert (line["link"][end], line["status"]) == (leaf, "accepted"), line
 
-    third = {"name": "Third", "collection": "Ashby College Library", "shelfmark": "MS 4\u200d1, f. 1"}
+    third = call("leaves/get", id=17)["details"] | {"name": "Third"}
     refusal = call("leaves/add", manuscript_id=1, details=third)["message"]
     assert refusal.startswith("That leaf is already listed, as “Ashby 1”"), refusal
 
