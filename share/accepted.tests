@@ -1,22 +1,9 @@
 import sim
-import ./book { numbered, some_book_obeys, somewhere }
+import ./examples {
+  LinkRow, accepting, adding, any_tight_links, between_ends, numbered, somewhere, unlike_pairs,
+}
 import ./link { Distance, LeafId }
-import ./search { any_tight_links, filled_gap }
-
-// Returns the claims with this one too, or none if it isn't acceptable.
-pub fn adding(accepted: Accepted, link: Link) -> Accepted? {
-  trial = accepted.test(link)
-  if trial.outcome.is_acceptable() { accepted.plus(link, trial) } else { none }
-}
-
-pub fn accepting(rows: [(LeafId, LeafId, Distance?)]) -> Accepted {
-  var accepted = Accepted([], Book {})
-  for link in numbered(rows) {
-    accepted = adding(accepted, link) else panic("#{link.id} isn't acceptable")
-  }
-
-  accepted
-}
+import ./models { some_book_obeys }
 
 fn trying(accepted: Accepted, earlier: LeafId, later: LeafId, distance: Distance?) -> Outcome {
   accepted.test(Link { id: 0, earlier, later, distance }).outcome
@@ -58,7 +45,7 @@ test "an order can follow from lack of room alone" {
 }
 
 test "a distance doesn't follow from orders, even if they leave its leaf just one place" {
-  accepted = accepting(filled_gap(2, 1))
+  accepted = accepting(between_ends([1], [1]))
   expect trying(accepted, 1, 3, 1) is :by_distances(:joins)
 }
 
@@ -68,37 +55,21 @@ test "of two ways round a circle, the shorter is named" {
 }
 
 test "a gap that's overfilled by a hundred leaves names them all" {
-  accepted = accepting(filled_gap(100, 99) + [(1, 102, somewhere)])
+  accepted = accepting(between_ends([99], [1].repeat(99)) + [(1, 102, somewhere)])
   expect trying(accepted, 102, 2, somewhere) is :contradicts(named, :crowd(_, 99))
     and named.size == 200
 }
 
 test "one leaf too many for a whole book of 300 is still within the limit" {
   set_time_limit(120s)
-  var rows: List<(LeafId, LeafId, Distance?)> = [(1, 300, 299), (1, 301, somewhere)]
+  var rows: List<LinkRow> = [(1, 300, 299), (1, 301, somewhere)]
   for leaf in 1..300 { rows.push((leaf, leaf + 1, somewhere)) }
   expect trying(accepting(rows), 301, 300, somewhere) is :contradicts(named, _)
     and named.size == 301
 }
 
-// A run from leaf 1 on that has these gaps, and then pieces of these many joined leaves. Each is
-// put after the run's first leaf, and then before its last.
-pub fn between_ends(gaps: [Int], sizes: [Int]) -> List<(LeafId, LeafId, Distance?)> {
-  var rows: List<(LeafId, LeafId, Distance?)> =
-    List.filled_by(gaps.size, i => (i + 1, i + 2, Distance.of(gaps[i] + 1)))
-  var first = gaps.size + 2
-  for size in sizes {
-    last = first + size - 1
-    for leaf in first..last { rows.push((leaf, leaf + 1, 1)) }
-    rows.extend([(1, first, somewhere), (last, gaps.size + 1, somewhere)])
-    first += size
-  }
-
-  rows
-}
-
 // The outcome of the last row, once the others are accepted.
-fn last_outcome(rows: [(LeafId, LeafId, Distance?)]) -> Outcome {
+fn last_outcome(rows: [LinkRow]) -> Outcome {
   (earlier, later, distance) = rows[rows.size - 1]
   trying(accepting(rows[..rows.size - 1]), earlier, later, distance)
 }
@@ -119,7 +90,7 @@ test "one leaf more than sixty pairs in a gap of 120 names every claim" {
 }
 
 test "pairs that don't fit are still named if other leaves have a very wide gap to lie in" {
-  var rows: List<(LeafId, LeafId, Distance?)> = [(20, 1, 5_000), (21, 22, 1), (23, 24, 2)]
+  var rows: List<LinkRow> = [(20, 1, 5_000), (21, 22, 1), (23, 24, 2)]
   for leaf in 21..=26 { rows.extend([(20, leaf, somewhere), (leaf, 3, somewhere)]) }
   expect last_outcome(rows + between_ends([7, 7], [2].repeat(7))) is :contradicts(named, _)
     and named.size == 22
@@ -133,39 +104,12 @@ test "pairs that don't fit are still named if the same run has fifty more leaves
   expect last_outcome(rows) is :contradicts(named, _) and named.size == 22
 }
 
-// A run of `gaps` gaps of three, from leaf 1 on, with a pair of joined leaves in each. One more
-// pair, with the last two numbers, comes after leaf 1. It can't come before the run's last leaf,
-// though there are enough positions.
-fn paired_gaps(gaps: Int) -> List<(LeafId, LeafId, Distance?)> {
-  var rows = List<(LeafId, LeafId, Distance?)>()
-  for leaf in 1..=gaps { rows.push((leaf, leaf + 1, 4)) }
-  for pair in 1..=gaps {
-    first = gaps + 2 * pair
-    rows.extend([(first, first + 1, 1), (1, first, somewhere), (first + 1, gaps + 1, somewhere)])
-  }
-
-  rows + [(3 * gaps + 2, 3 * gaps + 3, 1), (1, 3 * gaps + 2, somewhere)]
-}
-
+// There are enough positions for the last pair, but no two of them are side by side.
 test "one pair too many is named, for a dozen gaps as for three" {
   gaps = each(3, 12)
-  expect trying(accepting(paired_gaps(gaps)), 3 * gaps + 3, gaps + 1, somewhere)
+  expect last_outcome(between_ends([3].repeat(gaps), [2].repeat(gaps + 1)))
       is :contradicts(named, :collision(_))
     and named.size == 4 * gaps + 2
-}
-
-// Leaves 1 and 2 have a gap of twenty, and the ten pairs after them are each another distance
-// apart. The last pair, which ends with leaf 22, comes after leaf 1. It can't come before leaf 2 as
-// the others do, though there are enough positions, and only trying every way shows that.
-pub fn unlike_pairs() -> List<(LeafId, LeafId, Distance?)> {
-  var rows: List<(LeafId, LeafId, Distance?)> = [(1, 2, 21)]
-  for pair in 1..=10 {
-    first = 2 * pair + 1
-    rows.extend([(first, first + 1, Distance.of(pair)), (1, first, somewhere)])
-    if pair < 10 { rows.push((first + 1, 2, somewhere)) }
-  }
-
-  rows
 }
 
 test "past the limit a claim is too tangled, but others about the same leaves are still tested" {

@@ -1,7 +1,8 @@
 import sim
 import tasks
+import ./examples { LinkRow, SmallLink, as_links, placed }
 import ./link { Distance }
-import ./placing { Guess, deduce, links_from, placed }
+import ./models { deduce }
 
 fn trying(placing: Placing, earlier: LeafId, later: LeafId, distance: Distance) -> Finding {
   examine(placing, Link { id: 0, earlier, later, distance })
@@ -57,10 +58,10 @@ test "a claim joins two runs, or else already follows" {
 }
 
 test "the model reaches the same finding from just the claims that are named" (
-  guesses: List<Guess>,
+  small_links: List<SmallLink>,
 ) {
   var placing = placed([])
-  for link in links_from(guesses) {
+  for link in as_links(small_links) {
     finding = examine(placing, link)
     named = placing.links.filter(it => finding.named_claims(link.id).has(it.id))
     pair = (link.earlier, link.later)
@@ -75,10 +76,10 @@ test "the model reaches the same finding from just the claims that are named" (
 }
 
 test "the claims that are named are just those on the chains that can be drawn" (
-  guesses: List<Guess>,
+  small_links: List<SmallLink>,
 ) {
   var placing = placed([])
-  for link in links_from(guesses) {
+  for link in as_links(small_links) {
     if placing.add(link) { continue }
     drawn = walks(placing, link)
     on_chains = Set.of(drawn.flat_map(walk => walk.links.map(it => it.id)))
@@ -99,10 +100,10 @@ fn is_just_enough(links: [Link], passes: fn([Link]) -> Bool) -> Bool {
 fn accepted_on(walk: Walk, link: Link) -> List<Link> { walk.links.filter(it => it != link) }
 
 test "each chain that's drawn rules the claim out, and wouldn't without any one of its claims" (
-  guesses: List<Guess>,
+  small_links: List<SmallLink>,
 ) {
   var placing = placed([])
-  for link in links_from(guesses) {
+  for link in as_links(small_links) {
     if placing.add(link) { continue }
     for walk in walks(placing, link) {
       expect is_just_enough(accepted_on(walk, link), part => rules_out(part, link))
@@ -153,7 +154,7 @@ test "every smallest part of a chain that rules the claim out is drawn, once" (_
 }
 
 test "two long runs that lie on top of each other can clash at every leaf" {
-  var rows = List<(LeafId, LeafId, Distance)>()
+  var rows = List<LinkRow>()
   for leaf in 1..200 {
     rows.extend([(leaf, leaf + 1, 1), (leaf + 1_000, leaf + 1_001, 1)])
   }
@@ -170,10 +171,10 @@ const run_size = 400
 
 // Each leaf is placed from one of the `reach` that come just before it. So a reach of 1 makes a
 // chain, and a longer one makes a tree.
-fn long_run(first: LeafId, reach: Int) -> List<(LeafId, LeafId, Distance)> {
+fn long_run(first: LeafId, reach: Int) -> List<LinkRow> {
   List.filled_by(run_size - 1, i => {
     back = 1 + Sim.below(min(reach, i + 1))
-    (first + i + 1 - back, first + i + 1, Distance.of(back) else panic("a run is shorter"))
+    (first + i + 1 - back, first + i + 1, Distance(back))
   })
 }
 

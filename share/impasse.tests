@@ -1,4 +1,4 @@
-import ./book { numbered, somewhere }
+import ./examples { numbered, somewhere }
 
 fn on(link: Link) -> Step { Step { link } }
 fn back(link: Link) -> Step { Step { link, is_forward: false } }

@@ -1,28 +1,6 @@
 import sim
-import ./accepted { accepting, adding }
-import ./book { some_book_obeys, somewhere }
-import ./placing { deduce }
-import ./search { any_tight_links }
-
-// A slow model of the rule, which takes steps until it finds no more pairs.
-pub fn forward_pairs(links: [Link]) -> Set<(LeafId, LeafId)> {
-  known = deduce(links.filter(it => it.distance is not none)) else panic("they agree")
-  var pairs = Set.of(links.map(it => (it.earlier, it.later)))
-  for pair, distance in known {
-    if distance > 0 { pairs.add(pair) }
-  }
-
-  loop {
-    before = pairs.keys()
-    for (a, b) in before {
-      for (c, d) in before {
-        if b == c { pairs.add((a, d)) }
-      }
-    }
-
-    if pairs.size == before.size { return pairs }
-  }
-}
+import ./examples { accepting, adding, any_tight_links, somewhere }
+import ./models { forward_pairs, some_book_obeys }
 
 test "a piece precedes another just when steps lead there, and no book then has it otherwise" (
   _seed: u8,

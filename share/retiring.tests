@@ -1,8 +1,6 @@
 import sim
-import ./accepted { accepting, adding }
-import ./book { some_book_obeys }
-import ./placing { Guess, deduce, links_from }
-import ./search { any_tight_links }
+import ./examples { SmallLink, accepting, adding, any_tight_links, as_links }
+import ./models { deduce, some_book_obeys }
 
 test "a claim is only in the way if it's behind the contradiction" {
   accepted = accepting([(1, 2, 1), (2, 3, 1), (3, 4, 1), (5, 6, 1)])
@@ -31,15 +29,15 @@ test "parting two leaves can bring a side branch into the way" {
   expect in_the_way(accepted, Link { id: 9, earlier: 1, later: 2, distance: 2 }, [1, 2]) == [1, 2]
 }
 
-type FewGuesses = List<Guess> where it.size <= 7
+type FewLinks = List<SmallLink> where it.size <= 7
 
 test "of any claims that would clear the way, those in the way are enough, and stay so" (
-  guesses: FewGuesses,
-  challenge: Guess,
+  small_links: FewLinks,
+  challenge: SmallLink,
 ) {
   var accepted = accepting([])
-  for it in links_from(guesses) { accepted = adding(accepted, it) else accepted }
-  link = Link { ..links_from([challenge])[0], id: 9 }
+  for it in as_links(small_links) { accepted = adding(accepted, it) else accepted }
+  link = Link { ..as_links([challenge])[0], id: 9 }
   for subset in 0..(1 << accepted.links.size) {
     var chosen = List<ClaimId>()
     for i, it in accepted.links {

@@ -1,4 +1,5 @@
-import ./placing { Guess, deduce, links_from, placed }
+import ./examples { SmallLink, as_links, placed }
+import ./models { deduce }
 
 test "a run is counted from its first leaf, whichever claim came first" {
   runs = all(placed([(1, 2, 1), (3, 1, 4), (5, 4, 2)]), [1, 2, 3, 4, 5, 6])
@@ -8,10 +9,10 @@ test "a run is counted from its first leaf, whichever claim came first" {
 }
 
 test "each leaf is in just one run, with those whose distance the model knows" (
-  guesses: List<Guess>,
+  small_links: List<SmallLink>,
 ) {
   var placing = placed([])
-  for link in links_from(guesses) { _ = placing.add(link) }
+  for link in as_links(small_links) { _ = placing.add(link) }
   known = deduce(placing.links) else panic("each link was tested")
   leaves: List<LeafId> = [1, 2, 3, 4, 5, 6, 7]
   runs = all(placing, leaves)

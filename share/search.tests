@@ -1,6 +1,7 @@
 import sim
-import ./book { bound_at, numbered, some_book_obeys, somewhere }
-import ./link { Distance, LeafId }
+import ./examples { any_tight_links, between_ends, bound_at, numbered, somewhere }
+import ./link { Distance }
+import ./models { some_book_obeys }
 import ./placing { Placing }
 
 // Adds each link that fits, and returns the impasses of the rest.
@@ -25,25 +26,6 @@ test "two leaves that are joined don't fit in two gaps of one, but can interleav
   y_after_x = each(1, 2)
   links = numbered([(1, 2, 2), (2, 3, 2), (4, 5, y_after_x), (1, 4, somewhere), (5, 3, somewhere)])
   expect impasses(links).map(it => it.links) == if y_after_x == 1 { [Set.of(links)] } else { [] }
-}
-
-// Leaves 1 and 2 are some way apart, and most of the others lie between them. So these often run
-// out of room, which links that are drawn evenly seldom do.
-pub fn any_tight_links() -> List<Link> {
-  leaf_count = 4 + Sim.below(4)
-  var rows: List<(LeafId, LeafId, Distance?)> = [(1, 2, Distance.of(leaf_count - 2 + Sim.below(3)))]
-  for leaf in 3..=leaf_count {
-    if Sim.below(6) > 0 { rows.push((1, leaf, somewhere)) }
-    if Sim.below(6) > 0 { rows.push((leaf, 2, somewhere)) }
-  }
-
-  for _ in 0..2 + Sim.below(6) {
-    earlier = Sim.below(leaf_count)
-    later = (earlier + 1 + Sim.below(leaf_count - 1)) % leaf_count
-    rows.push((earlier + 1, later + 1, Distance.of(Sim.below(4))))
-  }
-
-  numbered(List.filled_by(rows.size, _ => rows.swap_remove(Sim.below(rows.size))))
 }
 
 test "it finds a book just when the model does" (_seed: u8) {
@@ -80,7 +62,7 @@ fn any_knot() -> List<Link> {
   loop {
     width = 7 + Sim.below(3)
     folios = [0, width] + List.filled_by(7, _ => 1 + Sim.below(width - 1))
-    var rows = filled_gap(Distance(width), 7)
+    var rows = between_ends([width - 1], [1].repeat(7))
     for _ in 0..Sim.below(12) {
       (a, b) = (Sim.below(9), Sim.below(9))
       if folios[a] >= folios[b] { continue }
@@ -106,21 +88,14 @@ test "a book's folios stay small, however often its leaves are moved" {
   }
 }
 
-// Leaf 2 is `distance` after leaf 1, and the next `count` leaves are somewhere between them.
-pub fn filled_gap(distance: Distance, count: Int) -> List<(LeafId, LeafId, Distance?)> {
-  var rows: List<(LeafId, LeafId, Distance?)> = [(1, 2, distance)]
-  for leaf in 3..3 + count { rows.extend([(1, leaf, somewhere), (leaf, 2, somewhere)]) }
-  rows
-}
-
 test "forty loose leaves fit in a gap of forty, and one more is seen not to" {
-  [impasse] = impasses(numbered(filled_gap(41, 41))) else never
+  [impasse] = impasses(numbered(between_ends([40], [1].repeat(41)))) else never
   expect impasse.why is :crowd(leaves, 40) and leaves.size == 41
 }
 
 test "the room in a gap is counted even if other runs are nearer to the new link" {
   // Leaves 50 and 51 are a run with a gap, and the last link squeezes that into the other gap.
-  var rows = filled_gap(31, 29)
+  var rows = between_ends([30], [1].repeat(29))
   rows.extend([(50, 51, 2), (1, 50, somewhere), (52, 2, 1), (51, 52, somewhere)])
   [impasse] = impasses(numbered(rows)) else never
   expect impasse.why is :crowd(_, 30)

@@ -1,14 +1,13 @@
-// Manuscripts that are too large for the slow model in book.tests, and that have little or no room
-// to spare. Their verdicts are known in other ways, and none may be too tangled.
+// Manuscripts that are too large for the slow models in models.tests, and that have little or no
+// room to spare. Their verdicts are known in other ways, and none may be too tangled.
 import sim
-import ./accepted { accepting, adding, between_ends }
-import ./book { numbered, somewhere }
+import ./examples { LinkRow, accepting, adding, between_ends, numbered, somewhere }
 import ./link { Distance, LeafId }
 
 // True claims about a book of 16 to 40 leaves, nearly all of which survive. A leaf's id is its
 // folio. Some are one run from end to end, and the rest are pieces between two of that run's
 // leaves.
-pub fn any_true_rows() -> List<(LeafId, LeafId, Distance?)> {
+fn any_true_rows() -> List<LinkRow> {
   last = 16 + Sim.below(25)
   var spine: List<LeafId> = [1], pieces = List<List<LeafId>>()
   for leaf in 2..last {
@@ -21,7 +20,7 @@ pub fn any_true_rows() -> List<(LeafId, LeafId, Distance?)> {
   }
 
   spine.push(last)
-  var rows = List<(LeafId, LeafId, Distance?)>()
+  var rows = List<LinkRow>()
   for run in [spine] + pieces {
     for i in 1..run.size {
       rows.push((run[i - 1], run[i], Distance.of(run[i] - run[i - 1])))

@@ -5,7 +5,7 @@ import sim
 import test_tabs { BrowserTab }
 import unicode
 import server/scenarios
-import ../share/book { somewhere }
+import ../share/examples { somewhere }
 import ../share/wording
 import ./account { signed_in }
 import ./fixtures { add_manuscript, establish, leaf_named, propose, stating }

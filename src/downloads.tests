@@ -1,7 +1,6 @@
 import calls { Seen }
 import server/scenarios { TestClient, anonymous, kill, start }
-import ../share/accepted { between_ends }
-import ../share/book { somewhere }
+import ../share/examples { between_ends, somewhere }
 import ../share/link { Distance }
 import ./account { joined, signed_in }
 import ./fixtures { accept, add_leaves, add_manuscript, establish, leaf_named, propose }

@@ -3,9 +3,8 @@
 import calls { CallError }
 import sim
 import server/scenarios { TestClient, kill, start }
-import ../share/book { some_book_obeys }
 import ../share/link { ClaimId, Distance, Link }
-import ../share/placing { deduce }
+import ../share/models { deduce, some_book_obeys }
 import ../share/terms { Status }
 import ./account { joined, signed_in }
 import ./claims

@@ -1,6 +1,5 @@
-import ../share/placing { deduce }
-import ../share/precedence { forward_pairs }
-import ./sorting { any_accepted }
+import ../share/examples { any_accepted }
+import ../share/models { deduce, forward_pairs }
 
 test "each row says just what the model knows of it and the one above" (seed: u8) {
   accepted = any_accepted()

@@ -3,8 +3,7 @@ import calls { Seen }
 import tasks
 import test_tabs { css }
 import server/scenarios { TestClient, kill, start }
-import ../share/accepted { between_ends, unlike_pairs }
-import ../share/book { somewhere }
+import ../share/examples { between_ends, somewhere, unlike_pairs }
 import ../share/link { Distance, LeafId }
 import ./account { joined, signed_in }
 import ./downloads { cells }

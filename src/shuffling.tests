@@ -1,5 +1,4 @@
-import ../share/accepted { between_ends }
-import ../share/book { bound_at, numbered }
+import ../share/examples { between_ends, bound_at, numbered }
 
 // Forty gaps of five have two pairs in each. A pair that's put one position further on can leave no
 // room for a second, and that only shows once all the gaps have been passed.

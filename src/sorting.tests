@@ -1,10 +1,8 @@
 import sim
-import ../share/accepted { Accepted, accepting, adding, between_ends }
-import ../share/book { some_book_obeys, somewhere }
+import ../share/examples { LinkRow, accepting, adding, any_accepted, between_ends, somewhere }
 import ../share/link { Distance, Link }
-import ../share/precedence { forward_pairs }
+import ../share/models { forward_pairs, some_book_obeys }
 import ../share/runs
-import ../share/search { any_tight_links }
 
 fn sorted_leaves(accepted: Accepted, count: Int, seed: Int) -> List<LeafId> {
   book = sort(runs.all(accepted.placing, List.filled_by(count, i => i + 1)), accepted, seed)
@@ -12,7 +10,7 @@ fn sorted_leaves(accepted: Accepted, count: Int, seed: Int) -> List<LeafId> {
 }
 
 // The different orders that leaves 1 to `count` come in.
-fn orders_seen(count: Int, rows: [(LeafId, LeafId, Distance?)]) -> Set<Text> {
+fn orders_seen(count: Int, rows: [LinkRow]) -> Set<Text> {
   accepted = accepting(rows)
   Set.of(List.filled_by(200, seed => {
     sorted_leaves(accepted, count, seed).map(leaf => "{leaf}").join("")
@@ -42,17 +40,6 @@ test "a leaf that only one end of a run bounds is kept out of its gap" {
 test "where two runs have to interleave, nothing parts a leaf from the one directly after it" {
   expect orders_seen(4, [(1, 2, 5), (3, 4, 1), (1, 4, somewhere), (3, 2, somewhere)])
     == Set.of(["1342"])
-}
-
-// Claims about leaves 1 to 7, which may be crowded into a gap or scattered.
-pub fn any_accepted() -> Accepted {
-  var accepted = accepting([])
-  odds = 1 + Sim.below(4)
-  for link in any_tight_links() {
-    if Sim.below(4) < odds { accepted = adding(accepted, link) else accepted }
-  }
-
-  accepted
 }
 
 test "each leaf comes once, after all that the steps put before it, and runs are seldom parted" (

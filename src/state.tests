@@ -1,6 +1,6 @@
 // These tests break each rule in `State.rules` on purpose. The mutations never do, so nothing else
 // would notice if a rule were weakened or removed.
-import ../share/book { bound_at, somewhere }
+import ../share/examples { bound_at, somewhere }
 import ./fixtures { leaf_named, stating }
 import ./records { Change, LeafDetails, ManuscriptDetails, Ruling, Standing, Statement }
 

@@ -1,7 +1,7 @@
 // Reads the drawing of the runs back from the page.
 import test_tabs { BrowserTab, css }
 import server/scenarios { becomes_true, kill, start }
-import ../share/book { somewhere }
+import ../share/examples { somewhere }
 import ./account { joined, signed_in }
 import ./fixtures { accept, add_leaves, add_manuscript, establish, propose }
 import ./main { play }

@@ -1,6 +1,5 @@
 import sim
-import ../../share/accepted { accepting }
-import ../../share/book { somewhere }
+import ../../share/examples { accepting, somewhere }
 
 fn loose_leaves(count: Int, orders: [(LeafId, LeafId)]) -> Precedence {
   accepted = accepting(orders.map(((earlier, later)) => (earlier, later, somewhere)))

@@ -1,5 +1,6 @@
 import ../../share/finding
-import ../../share/placing { Placing, placed }
+import ../../share/examples { placed }
+import ../../share/placing { Placing }
 
 fn slots(chart: Chart) -> List<(Int, List<LeafId>)> {
   chart.slots.map(slot => (slot.gap_before, copy slot.leaves))
