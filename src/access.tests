@@ -4,10 +4,9 @@ import server/scenarios { TestClient, anonymous }
 import server/two_worlds
 import ../share/terms { Side }
 import ./account { joined, signed_in }
-import ./fixtures { add_leaves, add_manuscript, leaf_named, propose, stating }
+import ./fixtures { add_leaves, add_manuscript, leaf_named, propose, stating, upload }
 import ./main { play }
 import ./people { invited }
-import ./photos { upload }
 import ./records { ManuscriptDetails }
 import ./manuscripts
 import ./leaves
@@ -15,6 +14,7 @@ import ./claims
 import ./rulings
 import ./remarks
 import ./workbench
+import ./photos
 
 // This fails if a user can see or change what's another's, or use what's only for staff. It finds
 // each export by itself. Whatever the app is meant to share is listed here.

@@ -3,12 +3,13 @@ import tasks
 import test_tabs { BrowserTab, css }
 import server/scenarios { kill, start }
 import ./account { joined, signed_in }
-import ./fixtures { add_leaves, add_manuscript, establish, leaf_named, propose, stating, statuses }
+import ./fixtures {
+  add_leaves, add_manuscript, drawn, established, leaf_named, propose, stating, statuses,
+}
 import ./leaves
 import ./main { play }
 import ./people { invited }
 import ./sample
-import ./workbench { drawn }
 import ./workbench
 import ./manuscripts
 
@@ -97,9 +98,7 @@ test "a claim is saved once, even if it's sent again after the server is killed"
 
 test "a claim's screen names and draws each contradiction" with test_tabs {
   play(() => {
-    ed = signed_in("admin")
-    _ = add_leaves(ed, "A B C D E F")
-    establish(ed, [(1, 2, 1), (2, 3, 3), (4, 5, 3), (3, 6, 1)])
+    ed = established("A B C D E F", [(1, 2, 1), (2, 3, 3), (4, 5, 3), (3, 6, 1)])
     tab = joined("ann").open_tab("/claims/{propose(ed, 3, 1, 2)}")
     expect tab.texts(css("h1, h3")) == ["A comes 2 leaves after C", "Contradicts #1 and #2"]
     expect tab.is_visible(
@@ -121,9 +120,7 @@ test "a claim's screen names and draws each contradiction" with test_tabs {
 test "a claim's screen shows the run that it would make, and the claims that it would rule out"
     with test_tabs {
   play(() => {
-    ed = signed_in("admin")
-    _ = add_leaves(ed, "A B C D")
-    establish(ed, [(1, 2, 3)])
+    ed = established("A B C D", [(1, 2, 3)])
     _ = (propose(ed, 1, 3), propose(ed, 4, 2, 2), propose(ed, 4, 2), propose(ed, 2, 1))
     tab = ed.open_tab("/claims/2")
     expect tab.is_visible("It would make one run, A to B, of 3 leaves with 1 missing.")
@@ -134,9 +131,7 @@ test "a claim's screen shows the run that it would make, and the claims that it 
 
 test "a claim's screen says what else supports it" with test_tabs {
   play(() => {
-    ed = signed_in("admin")
-    _ = add_leaves(ed, "A B C D")
-    establish(ed, [(1, 2, 1), (2, 3, 1), (1, 3, 2), (3, 4, 1)])
+    ed = established("A B C D", [(1, 2, 1), (2, 3, 1), (1, 3, 2), (3, 4, 1)])
     tab = ed.open_tab("/claims/{propose(ed, 2, 4, 2)}")
     expect tab.texts(css("h3")) == ["Already follows from #2 and #4"]
     tab.click("#3")
@@ -164,9 +159,7 @@ test "an author withdraws a claim, and the record says so" with test_tabs {
 test "a new claim is tested as it's typed, and can be proposed even if it contradicts"
     with test_tabs {
   play(() => {
-    ed = signed_in("admin")
-    _ = add_leaves(ed, "A B C")
-    establish(ed, [(1, 2, 2)])
+    ed = established("A B C", [(1, 2, 2)])
     tab = joined("ann").open_tab("/manuscripts/1")
     tab.click("Make a claim")
     tab.type("Earlier leaf", "A")
@@ -275,9 +268,7 @@ test "a withdrawn claim can be proposed again, with its leaves' facing words" wi
 
 test "a long chain of claims is cut short in the heading, but listed in full" with test_tabs {
   play(() => {
-    ed = signed_in("admin")
-    _ = add_leaves(ed, "A B C D E F G H I J K L")
-    establish(ed, List.filled_by(11, i => (i + 1, i + 2, 1)))
+    ed = established("A B C D E F G H I J K L", List.filled_by(11, i => (i + 1, i + 2, 1)))
     tab = ed.open_tab("/claims/{propose(ed, 12, 1)}")
     expect tab.texts(css("h3")) == ["Contradicts #1, #2, #3, #4, #5, #6, #7, #8 and 3 more"]
     expect tab.count(css(".named li")) == 11

@@ -1,8 +1,7 @@
 // What's typed in a dialog is only lost if its writer says so.
 import test_tabs { css }
 import server/scenarios
-import ./account { signed_in }
-import ./fixtures { add_leaves, establish }
+import ./fixtures { established }
 import ./main { play }
 
 with scenarios
@@ -17,9 +16,7 @@ table Form    | address: Str            | button: Str            | field: Str {
 
 fn play_in_each_dialog(scene: fn(test_tabs.BrowserTab, Form)) {
   play(() => {
-    ed = signed_in("admin")
-    _ = add_leaves(ed, "A B")
-    establish(ed, [(1, 2, 1)])
+    ed = established("A B", [(1, 2, 1)])
     for form in Form.all {
       tab = ed.open_tab(form.address)
       tab.click(form.button)

@@ -1,27 +1,20 @@
 import calls { Seen }
 import server/scenarios { TestClient, anonymous, kill, start }
 import ../share/examples { between_ends, somewhere }
-import ../share/link { Distance }
 import ./account { joined, signed_in }
-import ./fixtures { accept, add_leaves, add_manuscript, establish, leaf_named, propose }
+import ./fixtures {
+  accept, add_leaves, add_manuscript, cells, diamond, establish, established, leaf_named, propose,
+  sample_with, tangle,
+}
 import ./leaves
 import ./main { play }
-import ./orders { diamond, sample_with, tangle }
 import ./rulings
 
 with scenarios
 
-// Returns the given columns of each row below the headings.
-pub fn cells(client: TestClient, path: Str, columns: [Int]) -> List<Text> {
-  rows = csv.rows(client.get(path).body, ',')
-  rows[1..].map(row => columns.map(i => copy row[i]).join("|"))
-}
-
 test "the spreadsheets give each leaf's place within its own run, and every claim" {
   play(() => {
-    ed = signed_in("admin")
-    _ = add_leaves(ed, "B A C D E")
-    establish(ed, [(3, 2, 4), (1, 4, 1)])
+    ed = established("B A C D E", [(3, 2, 4), (1, 4, 1)])
     _ = propose(joined("ann"), 5, 3, 2)
     expect cells(ed, "/downloads/1/leaves.csv", [0, 4, 5]).sorted()
       == ["A|C|4", "B|B|0", "C|C|0", "D|B|1", "E||"]
@@ -120,9 +113,7 @@ fn lineups_seen(client: TestClient) -> Set<Text> {
 
 test "unconnected runs are marked as open, and come in either order" {
   play(() => {
-    ed = signed_in("admin")
-    _ = add_leaves(ed, "A B C D")
-    establish(ed, [(1, 2, 3), (3, 4, 1)])
+    ed = established("A B C D", [(1, 2, 3), (3, 4, 1)])
     expect lineups_seen(ed)
       == Set.of(["A||, B|3|A, C|order open|, D|1|C", "C||, D|1|C, A|order open|, B|3|A"])
   })
@@ -135,14 +126,6 @@ test "an open order within a sequence is marked, and its rows say what bounds it
       "A||, C|somewhere|A, B|order open|A, D|somewhere|C; B",
     ])
   })
-}
-
-// Accepts claims about leaves that are named in order by `names`, so the first is leaf 1.
-fn established(names: Str, rows: [(LeafId, LeafId, Distance?)]) -> TestClient {
-  ed = signed_in("admin")
-  _ = add_leaves(ed, names)
-  establish(ed, rows)
-  ed
 }
 
 // How often each order comes.

@@ -2,10 +2,9 @@ import tasks
 import test_tabs { css }
 import server/scenarios { TestClient }
 import ./account { joined, signed_in }
-import ./fixtures { add_leaves, add_manuscript, establish, leaf_named, propose }
+import ./fixtures { add_leaves, add_manuscript, drawn, established, leaf_named, propose }
 import ./main { play }
 import ./people { invited }
-import ./workbench { drawn }
 import ./manuscripts
 import ./sample
 import ./workbench
@@ -237,9 +236,7 @@ test "a scholar lists a leaf, is told of a duplicate, and edits and removes one"
 
 test "a leaf is shown with its run and with the claims about it" with test_tabs {
   play(() => {
-    ed = signed_in("admin")
-    _ = add_leaves(ed, "A B C D")
-    establish(ed, [(3, 1, 2), (1, 4, 1)])
+    ed = established("A B C D", [(3, 1, 2), (1, 4, 1)])
     _ = propose(ed, 2, 3)
     tab = ed.open_tab("/manuscripts/1/leaves")
     expect tab.texts(css("tbody td:last-child")) == ["C to D", "Loose", "C to D", "C to D"]

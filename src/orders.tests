@@ -6,48 +6,17 @@ import server/scenarios { TestClient, kill, start }
 import ../share/examples { between_ends, somewhere, unlike_pairs }
 import ../share/link { Distance, LeafId }
 import ./account { joined, signed_in }
-import ./downloads { cells }
-import ./fixtures { accept, add_leaves, establish, propose, statuses }
+import ./fixtures {
+  accept, add_leaves, cells, diamond, establish, established, leaf_id, numbered_names, propose,
+  psalter_in_order, statuses, tangle, verdict, verhaegen_in_a_gap,
+}
 import ./leaves
 import ./main { play }
 import ./manuscripts
 import ./people { invited }
 import ./rulings
-import ./rulings { verdict }
-import ./sample
-import ./workbench
-import ./workbench { drawn }
 
 with scenarios
-
-pub fn leaf_id(scholar: TestClient, name: Str) -> LeafId {
-  scholar.send(Server.workbench.get(1)).leaves.first_where(it => it.name == name)?.id
-    else panic("it's listed")
-}
-
-// Loads the sample, and accepts that the first leaf of each pair came somewhere after the second.
-pub fn sample_with(pairs: [(Str, Str)]) -> TestClient {
-  ed = signed_in("admin")
-  _ = ed.send(Server.sample.load())
-  for (later, earlier) in pairs {
-    accept(ed, propose(ed, leaf_id(ed, earlier), leaf_id(ed, later), somewhere))
-  }
-
-  ed
-}
-
-pub fn psalter_in_order() -> TestClient {
-  sample_with([
-    ("Ashby 1", "Calendar"),
-    ("St Osyth 1", "Marlow 8"),
-    ("Marlow 12", "Ashby 5"),
-    ("Litany", "Sale leaf"),
-  ])
-}
-
-pub fn verhaegen_in_a_gap() -> TestClient {
-  sample_with([("Verhaegen", "Tolland"), ("Marlow 7", "Verhaegen"), ("Wrapper", "Tolland")])
-}
 
 fn verdict_on(scholar: TestClient, later: Str, distance: Distance?, earlier: Str) -> Text {
   verdict(scholar, propose(scholar, leaf_id(scholar, earlier), leaf_id(scholar, later), distance))
@@ -117,14 +86,6 @@ test "two free positions aren't room for two joined leaves, unless they're side 
   })
 }
 
-// B and C each come somewhere after A, and D somewhere after both.
-pub fn diamond() -> TestClient {
-  ed = signed_in("admin")
-  _ = add_leaves(ed, "A B C D")
-  establish(ed, [(1, 2, somewhere), (1, 3, somewhere), (2, 4, somewhere), (3, 4, somewhere)])
-  ed
-}
-
 test "of two opposite orders that are accepted at the same moment, just one is, and is named" {
   play(() => {
     simulate(only: [], () => {
@@ -158,21 +119,11 @@ test "an order and its book are saved together or not at all, even if the server
 
 test "distances that are accepted while there are no orders still count once there are again" {
   play(() => {
-    ed = signed_in("admin")
-    _ = add_leaves(ed, "A B C")
-    establish(ed, [(1, 2, somewhere)])
+    ed = established("A B C", [(1, 2, somewhere)])
     accept(ed, propose(ed, 2, 1, 2), retiring: [1])
     establish(ed, [(2, 3, somewhere), (3, 1, somewhere)])
     expect verdict(ed, propose(ed, 1, 3, somewhere)) == "Contradicts #4"
   })
-}
-
-// Returns the editor, and the number of an open claim that's too tangled to test.
-pub fn tangle() -> (TestClient, Int) {
-  ed = signed_in("admin")
-  _ = add_leaves(ed, List.filled_by(22, i => "L{i + 1}").join(" "))
-  establish(ed, unlike_pairs())
-  (ed, propose(ed, 22, 2, somewhere))
 }
 
 test "a claim that's too tangled isn't accepted, and stops no retirement and no restart" {
@@ -267,9 +218,7 @@ test "leaves that overfill a gap are said to have to share its positions" with t
 
 test "a seventh pair in two gaps of seven lists all 22 claims that it contradicts" with test_tabs {
   play(() => {
-    ed = signed_in("admin")
-    _ = add_leaves(ed, List.filled_by(17, i => "L{i + 1}").join(" "))
-    establish(ed, between_ends([7, 7], [2].repeat(7))[..22])
+    ed = established(numbered_names(17), between_ends([7, 7], [2].repeat(7))[..22])
     tab = ed.open_tab("/claims/{propose(ed, 17, 3, somewhere)}")
     expect tab.texts(css("h3")) == ["Contradicts #1, #2, #3, #4, #5, #6, #7, #8 and 14 more"]
     expect tab.count(css(".named li")) == 22

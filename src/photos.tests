@@ -2,17 +2,12 @@ import calls
 import test_tabs { css }
 import server/scenarios { anonymous, kill, start }
 import ./account { joined }
-import ./fixtures { add_leaves, leaf_named, propose }
+import ./fixtures { add_leaves, leaf_named, noted_png, propose, upload }
 import ./main { play }
-import ./picture { noted_png }
 import ./workbench
 import ./leaves
 
 with scenarios
-
-pub fn upload(bytes: [u8] = noted_png()) -> PhotoUpload {
-  calls.Upload { client_file_name: "home.png", client_content_type: "image/png", bytes }
-}
 
 test "a photograph is kept without its notes, and only shown to those who are signed in" {
   play(() => {

@@ -1,15 +1,5 @@
 import codec
-
-// One gray pixel, with the note "Place: home".
-pub fn noted_png() -> List<u8> {
-  hex = [
-    "89504e470d0a1a0a0000000d49484452000000010000000108000000003a7e9b55",
-    "0000000a74455874506c61636500686f6d655ba12522",
-    "0000000a49444154789c6378000000e200e1157644000000000049454e44ae426082",
-  ]
-
-  codec.from_hex(hex.join("")) else panic("that's hex")
-}
+import ./fixtures { noted_png }
 
 fn segment(marker: u8, body: [u8]) -> List<u8> {
   var bytes: List<u8> = [0xff, marker]

@@ -6,14 +6,14 @@ import test_tabs { css }
 import server/scenarios { TestClient, kill, start, wait }
 import ../share/terms { Status }
 import ./account { joined, signed_in }
-import ./fixtures { accept, add_leaves, leaf_named, propose }
+import ./fixtures { accept, add_leaves, leaf_named, propose, upload }
 import ./claims
 import ./leaves
 import ./main { play }
-import ./photos { upload }
 import ./records { LeafDetails }
 import ./rulings
 import ./sample
+import ./photos
 
 with scenarios
 

@@ -2,20 +2,19 @@ import tasks
 import test_tabs { css }
 import server/scenarios { TestClient, anonymous, becomes_true, kill, start, wait }
 import ./account { joined, signed_in }
-import ./fixtures { accept, add_leaves, establish, propose, stating, statuses }
+import ./fixtures {
+  accept, add_leaves, establish, established, numbered_names, propose, stating, statuses, verdict,
+}
 import ./main { play }
 import ./people { invited }
 import ./claims
-import ./review
 import ./sample
 
 with scenarios
 
 test "a contradictory claim is refused, in words that name the claims behind that" {
   play(() => {
-    ed = signed_in("admin")
-    _ = add_leaves(ed, "A B C D E")
-    establish(ed, [(1, 2, 1), (2, 3, 2), (3, 4, 1)])
+    ed = established("A B C D E", [(1, 2, 1), (2, 3, 2), (3, 4, 1)])
     expect accept(ed, propose(ed, 1, 3, 4)) fails e
       and e.message == "Claim #4 can't be accepted, since it contradicts #1 and #2."
     expect accept(ed, propose(ed, 5, 4, 1)) fails e
@@ -54,9 +53,7 @@ test "claims that only conflict all together can't all be accepted at the same m
 
 test "of two claims that would each replace a third, just one does" {
   play(() => {
-    ed = signed_in("admin")
-    _ = add_leaves(ed, "A B")
-    establish(ed, [(1, 2, 1)])
+    ed = established("A B", [(1, 2, 1)])
     rivals =
       [propose(ed, 1, 2, 2), propose(ed, 1, 2, 3)].map(id => Server.rulings.accept(id, [1], "So."))
     won = simulate(only: [], () => tasks.map_index(2, i => ed.post_call(rivals[i]).status() == 200))
@@ -85,9 +82,7 @@ test "a claim that's accepted, rejected and withdrawn at the same moment is just
 
 test "older claims are only retired for a new one if that's then accepted" {
   play(() => {
-    ed = signed_in("admin")
-    _ = add_leaves(ed, "A B C")
-    establish(ed, [(1, 2, 1), (2, 3, 1), (1, 3, 2)])
+    ed = established("A B C", [(1, 2, 1), (2, 3, 1), (1, 3, 2)])
     challenge = propose(ed, 1, 3, 5)
     expect accept(ed, challenge, retiring: [3]) fails e
       and e.message.ends_with("contradicts #1 and #2.")
@@ -104,9 +99,7 @@ test "older claims are only retired for a new one if that's then accepted" {
 
 test "a replacement is saved whole or not at all, even if the server crashes or its disk fails" {
   play(() => {
-    ed = signed_in("admin")
-    _ = add_leaves(ed, "A B")
-    establish(ed, [(1, 2, 1)])
+    ed = established("A B", [(1, 2, 1)])
     replacing = Server.rulings.accept(propose(ed, 2, 1), [1], "A misreading.")
     same_call = ed.with_header("idempotency-key", "k1")
     _ = simulate(() => same_call.post_call(replacing))
@@ -156,11 +149,6 @@ test "in the sample, #15 can only replace the claims that are in its way" {
   })
 }
 
-pub fn verdict(scholar: TestClient, id: ClaimId) -> Text {
-  waiting = scholar.send(Server.review.piles()).flat_map(pile => pile.claims)
-  waiting.first_where(it => it.id == id)?.verdict.text else panic("it's open")
-}
-
 test "in the sample, #14 only contradicts #3, and can only replace that" with test_tabs {
   play(() => {
     ed = signed_in("admin")
@@ -184,9 +172,7 @@ test "in the sample, #14 only contradicts #3, and can only replace that" with te
 test "a claim that folds a run on itself only contradicts the claims that the fold needs"
     with test_tabs {
   play(() => {
-    ed = signed_in("admin")
-    _ = add_leaves(ed, "L1 L2 L3 L4 L5 L6 L7 L8")
-    establish(ed, List.filled_by(7, i => (i + 1, i + 2, 1)))
+    ed = established(numbered_names(8), List.filled_by(7, i => (i + 1, i + 2, 1)))
     ids = [propose(ed, 1, 8), propose(ed, 1, 8, 2), propose(ed, 1, 8, 6)]
     expect ids.map(id => verdict(ed, id)) == [
       "Contradicts #1 and #7",
@@ -223,9 +209,7 @@ test "a claim that lays one run on another only contradicts the claims next to i
 
 test "a claim isn't retired if its own contradiction has gone, though another is left" {
   play(() => {
-    ed = signed_in("admin")
-    _ = add_leaves(ed, "A B C")
-    establish(ed, [(1, 2, 1), (2, 3, 1), (1, 3, 2)])
+    ed = established("A B C", [(1, 2, 1), (2, 3, 1), (1, 3, 2)])
     challenge = propose(ed, 1, 3, 5)
     ed.send(Server.rulings.retire(1, "A misreading."))
     expect accept(ed, challenge, retiring: [2, 3]) fails e
@@ -236,9 +220,7 @@ test "a claim isn't retired if its own contradiction has gone, though another is
 
 test "a ruling that comes too late is refused, and says what has happened" {
   play(() => {
-    ed = signed_in("admin")
-    _ = add_leaves(ed, "A B")
-    establish(ed, [(1, 2, 1)])
+    ed = established("A B", [(1, 2, 1)])
     expect ed.send(Server.rulings.reject(1, "No.")) fails e
       and e.message == "Claim #1 has already been accepted."
     ed.send(Server.rulings.retire(1, "No."))
@@ -307,9 +289,7 @@ test "an editor accepts one claim, rejects another, and retires the first" with 
 
 test "a contradictory claim can be accepted once enough older ones are ticked" with test_tabs {
   play(() => {
-    ed = signed_in("admin")
-    _ = add_leaves(ed, "A B C")
-    establish(ed, [(1, 2, 1), (2, 3, 1), (1, 3, 2)])
+    ed = established("A B C", [(1, 2, 1), (2, 3, 1), (1, 3, 2)])
     tab = ed.open_tab("/claims/{propose(ed, 1, 3, 5)}")
     expect tab.is_disabled("Accept") and tab.count(css(".ruling input")) == 1
 
@@ -375,9 +355,7 @@ test "a ticked claim isn't retired if another editor has cleared the way meanwhi
 
 test "a tick goes once another tick has put its claim out of the way" with test_tabs {
   play(() => {
-    ed = signed_in("admin")
-    _ = add_leaves(ed, "A B C")
-    establish(ed, [(1, 2, 1), (1, 2, 1), (2, 3, 1)])
+    ed = established("A B C", [(1, 2, 1), (1, 2, 1), (2, 3, 1)])
     tab = ed.open_tab("/claims/{propose(ed, 1, 3, 5)}")
     tab.click("Retire #1: B comes directly after A")
     tab.click("Retire #2: B comes directly after A")

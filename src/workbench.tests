@@ -3,23 +3,18 @@ import test_tabs { BrowserTab, css }
 import server/scenarios { becomes_true, kill, start }
 import ../share/examples { somewhere }
 import ./account { joined, signed_in }
-import ./fixtures { accept, add_leaves, add_manuscript, establish, propose }
+import ./fixtures {
+  accept, add_manuscript, diamond, drawn, established, propose, psalter_in_order, sample_with,
+  verhaegen_in_a_gap,
+}
 import ./main { play }
-import ./orders { diamond, psalter_in_order, sample_with, verhaegen_in_a_gap }
 import ./rulings
 
 with scenarios
 
-// The leaves and gaps of the run that has this name, from left to right.
-pub fn drawn(tab: BrowserTab, name: Str) -> List<Text> {
-  tab.texts(css(".chart[aria-label='{name}'] :is(.leaf b, .gap)"))
-}
-
 test "the runs are drawn with their gaps, from the accepted claims alone" with test_tabs {
   play(() => {
-    ed = signed_in("admin")
-    _ = add_leaves(ed, "A B C D E F G")
-    establish(ed, [(2, 1, 1), (3, 2, 3), (5, 4, 41)])
+    ed = established("A B C D E F G", [(2, 1, 1), (3, 2, 3), (5, 4, 41)])
     _ = propose(ed, 1, 6)
     ed.send(Server.rulings.reject(propose(ed, 4, 7), "No."))
 
@@ -38,9 +33,7 @@ test "the runs are drawn with their gaps, from the accepted claims alone" with t
 test "on the screen, leaves and gaps go from left to right, and a bracket joins its two leaves"
     with test_tabs {
   play(() => {
-    ed = signed_in("admin")
-    _ = add_leaves(ed, "A B C")
-    establish(ed, [(3, 2, 3), (2, 1, 1), (3, 1, 4)])
+    ed = established("A B C", [(3, 2, 3), (2, 1, 1), (3, 1, 4)])
     tab = ed.open_tab("/manuscripts/1")
     row = tab.bounding_boxes(css(".chart :is(.leaf, .gap)"))
     for i in 1..row.size { expect row[i - 1].x + row[i - 1].width <= row[i].x + 0.5 }
@@ -59,9 +52,7 @@ fn is_under(tab: BrowserTab, name: Str, x: F64) -> Bool {
 
 test "an open screen follows a run as it's joined, and as it falls apart" with test_tabs {
   play(() => {
-    ed = signed_in("admin")
-    _ = add_leaves(ed, "A B C D")
-    establish(ed, [(1, 2, 2), (3, 4, 2)])
+    ed = established("A B C D", [(1, 2, 2), (3, 4, 2)])
     tab = joined("ann").open_tab("/manuscripts/1")
     accept(ed, propose(ed, 1, 3))
     expect becomes_true(15s, () => drawn(tab, "A to D") == ["A", "C", "B", "D"])
@@ -77,9 +68,7 @@ type Revisit = by_link | by_reload | by_button
 test "unconnected runs and loose leaves come in different orders at different visits"
     with test_tabs {
   play(() => {
-    ed = signed_in("admin")
-    _ = add_leaves(ed, "A B C D E F")
-    establish(ed, [(1, 2, 1), (3, 4, 1)])
+    ed = established("A B C D E F", [(1, 2, 1), (3, 4, 1)])
     tab = ed.open_tab("/manuscripts/1")
     visit = each(Revisit.by_link, Revisit.by_reload, Revisit.by_button)
     var run_orders = Set<Text>(), loose_orders = Set<Text>()
@@ -192,9 +181,7 @@ test "an open order within a sequence is marked, and shuffled" with test_tabs {
 
 // C comes after A and B, and D only after B, which no boxes could describe.
 fn zigzag() -> BrowserTab {
-  ed = signed_in("admin")
-  _ = add_leaves(ed, "A B C D")
-  establish(ed, [(1, 3, somewhere), (2, 3, somewhere), (2, 4, somewhere)])
+  ed = established("A B C D", [(1, 3, somewhere), (2, 3, somewhere), (2, 4, somewhere)])
   ed.open_tab("/manuscripts/1")
 }
 
