@@ -4,12 +4,12 @@ import test_tabs { BrowserTab, css }
 import server/scenarios { kill, start }
 import ./account { joined, signed_in }
 import ./fixtures {
-  add_leaves, add_manuscript, drawn, established, leaf_named, propose, stating, statuses,
+  add_leaves, add_manuscript, drawn, established, leaf_named, propose, sample_with, stating,
+  statuses,
 }
 import ./leaves
 import ./main { play }
 import ./people { invited }
-import ./sample
 import ./workbench
 import ./manuscripts
 
@@ -141,6 +141,17 @@ test "a claim's screen says what else supports it" with test_tabs {
   })
 }
 
+test "in the sample, #13 already follows, and #10 is only kept for the record" with test_tabs {
+  play(() => {
+    tab = sample_with([]).open_tab("/claims/13")
+    expect tab.texts(css("h3")) == ["Already follows from #1 and #2"]
+    expect tab.is_visible("It would move no leaf, but would be more evidence for this order.")
+    tab.visit("/claims/10")
+    expect tab.is_visible("This claim is kept for the record, and has no effect on the runs.")
+    expect tab.count(css(".finding")) == 0
+  })
+}
+
 test "an author withdraws a claim, and the record says so" with test_tabs {
   play(() => {
     ann = joined("ann")
@@ -186,11 +197,24 @@ test "a new claim is tested as it's typed, and can be proposed even if it contra
 
 // In the sample, Ashby 1 is leaf 1, and Calendar is leaf 4.
 fn claiming_in_sample() -> BrowserTab {
-  _ = signed_in("admin").send(Server.sample.load())
+  _ = sample_with([])
   tab = joined("ann").open_tab("/manuscripts/1/new-claim?earlier=1&later=4")
   expect tab.texts(css("h3")) == ["Contradicts #1"]
   tab.type("Evidence", "The ruling matches.")
   tab
+}
+
+test "in the sample, Ashby 1 can't be two leaves after Ashby 2" with test_tabs {
+  play(() => {
+    tab = sample_with([]).open_tab("/manuscripts/1/new-claim")
+    tab.type("Earlier leaf", "Ashby 2")
+    tab.type("Later leaf", "Ashby 1")
+    tab.type("How many leaves later", "2")
+    expect tab.texts(css("h3")) == ["Contradicts #1"]
+    expect tab.is_visible(
+      "It would put Ashby 1 in two positions, since the accepted claims have it directly before Ashby 2."
+    )
+  })
 }
 
 test "a short name that's typed in full chooses its leaf" with test_tabs {
@@ -214,6 +238,43 @@ test "words that name no single leaf get no verdict, and can't be proposed" with
     tab.click("Propose it")
     expect tab.is_visible("Choose one of the listed leaves.")
     expect statuses(signed_in("admin")).size == 15
+  })
+}
+
+test "a field that's blank can't be proposed, and is the one that says so" with test_tabs {
+  play(() => {
+    tab = claiming_in_sample()
+    (blank, other) = each(("Earlier leaf", "Later leaf"), ("Later leaf", "Earlier leaf"))
+    tab.type(blank, " ")
+    tab.click("Propose it")
+    expect tab.is_visible("Choose a leaf.")
+    expect [blank, other].map(it => tab.attribute(it, "aria-invalid") == "true") == [true, false]
+  })
+}
+
+test "Enter fills in a leaf's label, and only proposes the claim once that's there" with test_tabs {
+  play(() => {
+    tab = claiming_in_sample()
+    tab.type("Later leaf", "wrapper")
+    expect tab.value("Later leaf") == "wrapper"
+    tab.press("enter")
+    expect tab.value("Later leaf") == "Wrapper (Too worn to read)"
+    expect statuses(signed_in("admin")).size == 15
+    tab.press("enter")
+    expect tab.address() == "/claims/16"
+  })
+}
+
+test "a chosen leaf's field offers all the leaves, and other words narrow them" with test_tabs {
+  play(() => {
+    tab = claiming_in_sample()
+    tab.press_in("Earlier leaf", "arrowdown")
+    expect tab.count(css("[role=option]")) == 16
+    tab.type("Earlier leaf", "priory")
+    expect tab.count(css("[role=option]")) == 3
+    tab.press("tab")
+    tab.press_in("Earlier leaf", "arrowdown")
+    expect tab.count(css("[role=option]")) == 3
   })
 }
 
@@ -261,6 +322,7 @@ test "a withdrawn claim can be proposed again, with its leaves' facing words" wi
     ann.send(Server.claims.withdraw(propose(ann, 2, 1, 3)))
     tab = ann.open_tab("/claims/1")
     tab.click("Propose it again")
+    expect tab.address() == "/manuscripts/1/new-claim?earlier=2&later=1&distance=3"
     expect tab.texts(css(".preview h2")) == ["A comes 3 leaves after B"]
     expect tab.texts(css(".opening p")) == ["B last", "2 leaves between", "A first"]
   })
@@ -284,6 +346,7 @@ test "a removed leaf isn't offered for a claim, even by an old link" with test_t
     ann.send(Server.leaves.remove(2, Seen.of(leaf_named("B"))))
     tab = ann.open_tab("/manuscripts/1/new-claim?earlier=2&later=99")
     expect tab.count(css(".finding")) == 0
+    expect tab.value("Earlier leaf") == "" and tab.value("Later leaf") == ""
     tab.type("Later leaf", "city")
     expect tab.texts(css("[role=option]")) == ["A", "C"]
   })

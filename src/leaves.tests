@@ -58,6 +58,23 @@ test "a leaf's name only has to be its own within its manuscript" {
   })
 }
 
+test "a short name can have 24 characters, however many bytes they take" with test_tabs {
+  play(() => {
+    ann = joined("ann")
+    tab = ann.open_tab("/manuscripts/{add_manuscript(ann)}/leaves")
+    length = each(24, 25)
+    name = "\u{e9}".repeat(length)
+    tab.click("List a leaf")
+    tab.type("Short name", name)
+    tab.type("Collection", "City Library")
+    tab.type("Shelfmark", "MS 1")
+    tab.click("Add to the list")
+    expect tab.is_visible("Enter a name of up to 24 characters.") == (length == 25)
+    expect ann.send(Server.workbench.get(1)).leaves.map(leaf => leaf.name)
+      == if length == 24 { [name] } else { [] }
+  })
+}
+
 test "only an editor or whoever listed a leaf can edit or remove it, and only as they saw it" {
   play(() => {
     (ann, bo, (ed, _)) = (joined("ann"), joined("bo"), invited("ed", :editor))

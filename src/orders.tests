@@ -7,8 +7,8 @@ import ../share/examples { between_ends, somewhere, unlike_pairs }
 import ../share/link { Distance, LeafId }
 import ./account { joined, signed_in }
 import ./fixtures {
-  accept, add_leaves, cells, diamond, establish, established, leaf_id, numbered_names, propose,
-  psalter_in_order, statuses, tangle, verdict, verhaegen_in_a_gap,
+  accept, add_leaves, cells, diamond, establish, established, leaf_id, leaf_named, numbered_names,
+  propose, psalter_in_order, sample_with, statuses, tangle, verdict, verhaegen_in_a_gap,
 }
 import ./leaves
 import ./main { play }
@@ -169,6 +169,18 @@ test "an order is tested as it's typed, and can be withdrawn and proposed again"
   })
 }
 
+test "in the sample, Ashby 1 can come somewhere after Calendar" with test_tabs {
+  play(() => {
+    tab = sample_with([]).open_tab("/manuscripts/1/new-claim")
+    tab.type("Earlier leaf", "Calendar")
+    tab.type("Later leaf", "Ashby 1")
+    tab.press("tab")
+    tab.click("Somewhere after")
+    expect tab.texts(css("h3")) == ["Fits the accepted claims"]
+    expect tab.is_visible("It would put these two leaves in order, but would join no runs.")
+  })
+}
+
 test "a contradiction that takes an order says why in a sentence" with test_tabs {
   play(() => {
     ed = signed_in("admin")
@@ -279,5 +291,19 @@ test "a claim that's too tangled says so, and can only be rejected" with test_ta
     tab.type("Reason", "It can't be tested.")
     tab.click("Reject")
     expect statuses(ed).last() is some(:rejected)
+  })
+}
+
+test "a claim that fits can be accepted, though an open one is too tangled to compare with it"
+    with test_tabs {
+  play(() => {
+    (ed, _) = tangle()
+    [y, z] = ["Y", "Z"].map(name => ed.send(Server.leaves.add(1, leaf_named(name)))) else never
+    tab = ed.open_tab("/claims/{propose(ed, y, z)}")
+    expect tab.texts(css("h3")) == ["Fits the accepted claims"]
+    expect tab.is_visible("It would make one run, Y to Z, of 2 leaves.")
+    expect tab.is_visible("Some open claims were too tangled to compare with this one.")
+    tab.click("Accept")
+    expect statuses(ed).last() is some(:accepted)
   })
 }

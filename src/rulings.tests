@@ -3,7 +3,8 @@ import test_tabs { css }
 import server/scenarios { TestClient, anonymous, becomes_true, kill, start, wait }
 import ./account { joined, signed_in }
 import ./fixtures {
-  accept, add_leaves, establish, established, numbered_names, propose, stating, statuses, verdict,
+  accept, add_leaves, establish, established, numbered_names, propose, sample_with, stating,
+  statuses, verdict,
 }
 import ./main { play }
 import ./people { invited }
@@ -229,6 +230,19 @@ test "a ruling that comes too late is refused, and says what has happened" {
       and e.message == "Claim #1 has already been retired."
     expect ed.send(Server.rulings.reject(propose(ed, 1, 2), "")) fails e
       and e.message.starts_with("Give a reason")
+  })
+}
+
+test "in the sample, neither open #11 nor rejected #10 can be retired" {
+  play(() => {
+    ed = sample_with([])
+    before = statuses(ed)
+    for id in [11, 10] {
+      expect ed.send(Server.rulings.retire(id, "A misreading.")) fails e
+        and e.message == "Claim #{id} can't be retired, since it hasn't been accepted."
+    }
+
+    expect statuses(ed) == before
   })
 }
 

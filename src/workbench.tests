@@ -133,6 +133,17 @@ test "pieces are drawn in the order that's accepted, and sequences are shuffled"
   })
 }
 
+test "with its claims hidden, the screen still has the order and the gaps" with test_tabs {
+  play(() => {
+    tab = established("A B C", [(1, 2, 2), (2, 3, somewhere)]).open_tab("/manuscripts/1")
+    links = css(".trays a[href^='/claims/']")
+    expect tab.texts(links) == ["#1", "#2", "#2"] and tab.is_visible("#1")
+    tab.click("Show claims")
+    expect not tab.is_visible("#1") and not tab.is_visible("#2")
+    expect tab.is_visible("In order") and tab.is_visible("1 missing")
+  })
+}
+
 test "on the screen, each piece of a sequence is to the right of the last, or below it"
     with test_tabs {
   play(() => {

@@ -30,3 +30,11 @@ test "any leaf is offered once its name, its shelfmark or its label is typed" (
     expect options(leaves, typed).has(option_for(leaf))
   }
 }
+
+test "a name chooses its leaf without its accents, unless another leaf then matches too" {
+  leaves = leaves_of(1, "")
+  named = ["Évreux", "Liège", "Liége"]
+  listed = List.filled_by(3, i => LeafLabel { ..leaves[i], name: named[i] })
+  expect ["evreux", "LIÈGE", "liége", "liege", "MS 1, f. 1"].map(typed => named_by(listed, typed))
+    == [some(1), some(2), some(3), none, none]
+}
