@@ -8,26 +8,18 @@ import urllib.request
 import zlib
 from concurrent.futures import ThreadPoolExecutor
 
-from built_server import URL, browser, call, download_leaves, running
+from built_server import (
+    URL, accept, browser, call, details, download_leaves, edit_leaf, propose, running, verdicts
+)
 
 HALF = 400  # The book is in two runs of this many leaves.
-
-
-def propose(earlier, later, distance=1):
-    statement = dict(earlier=earlier, later=later, distance=distance, kind="text", evidence="So.")
-    return call("claims/propose", manuscript_id=1, statement=statement)
-
-
-def accept(claim):
-    """Returns the refusal's message, or None."""
-    return (call("rulings/accept", id=claim, retiring=[], reason="") or {}).get("message")
 
 
 def build_two_runs():
     assert call("manuscripts/add", details={"title": "A Giant Bible"}) == 1
     for leaf in range(1, 2 * HALF + 1):
-        details = {"name": f"L{leaf}", "collection": "City Library", "shelfmark": f"MS {leaf}"}
-        assert call("leaves/add", manuscript_id=1, details=details) == leaf
+        label = {"name": f"L{leaf}", "collection": "City Library", "shelfmark": f"MS {leaf}"}
+        assert call("leaves/add", manuscript_id=1, details=label) == leaf
     for leaf in range(1, 2 * HALF):
         if leaf != HALF:
             assert accept(propose(leaf, leaf + 1)) is None
@@ -58,11 +50,8 @@ def check_queue():
     for i in range(197):
         later, distance = [(HALF + 1, 1), (HALF, HALF - 21), (2 * HALF, HALF - 1)][i % 3]
         propose(1, later, distance + i % 20)
-    start = time.monotonic()
-    piles = call("review/piles")
-    seconds = time.monotonic() - start
-    assert seconds < 5, f"the queue took {seconds:.1f} s"
-    assert [claim["verdict"]["is_contradiction"] for claim in piles[0]["claims"]] == [True] * 200
+    found = verdicts(most_seconds=5).values()
+    assert [verdict["is_contradiction"] for verdict in found] == [True] * 200
 
 
 def check_race():
@@ -78,10 +67,11 @@ def check_race():
 
 def check_record():
     """Nothing limits how often a leaf is changed, and its claims' Records list every change."""
-    was = call("leaves/get", id=3)["details"]
+    was = details(3)
     for i in range(1_000):
-        now = was | {"first_words": f"{i:é<300}", "last_words": f"{i:é>300}"}
-        was = call("leaves/update", id=3, change={"was": was, "now": now})
+        words = {"first_words": f"{i:é<300}", "last_words": f"{i:é>300}"}
+        assert edit_leaf(3, was, **words) is None
+        was |= words
     assert len(call("leaves/get", id=3)["record"]) == 2_000
     assert len(call("claims/get", id=2)["record"]) == 2 + 2_000
 

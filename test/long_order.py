@@ -1,11 +1,9 @@
 #!/usr/bin/env python3
 """Runs the built server on 300 leaves in order, on 400 in gaps, and on a flood of tangles."""
 import random
-import time
 
-from built_server import call, download_leaves, running
+from built_server import SOMEWHERE, accept, call, download_leaves, propose, running, verdicts
 
-SOMEWHERE = None
 FITS = "Fits the accepted claims"
 
 
@@ -20,22 +18,15 @@ class Manuscript:
             self.leaves[n] = call("leaves/add", manuscript_id=self.id, details=details)
 
     def propose(self, earlier, later, distance):
-        ends = dict(earlier=self.leaves[earlier], later=self.leaves[later])
-        statement = ends | dict(distance=distance, kind="text", evidence="So.")
-        return call("claims/propose", manuscript_id=self.id, statement=statement)
+        return propose(self.leaves[earlier], self.leaves[later], distance, self.id)
 
     def establish(self, *statement):
-        refusal = call("rulings/accept", id=self.propose(*statement), retiring=[], reason="")
+        refusal = accept(self.propose(*statement))
         assert refusal is None, (statement, refusal)
 
 
-def verdicts(most_seconds):
-    start = time.monotonic()
-    piles = call("review/piles")
-    seconds = time.monotonic() - start
-    print(f"the queue took {seconds:.2f} s")
-    assert seconds < most_seconds
-    return {claim["id"]: claim["verdict"]["text"] for pile in piles for claim in pile["claims"]}
+def verdict_texts(most_seconds):
+    return {claim: verdict["text"] for claim, verdict in verdicts(most_seconds).items()}
 
 
 def numbers(ids):
@@ -63,7 +54,7 @@ def check_long_order():
             (11, "Contradicts " + numbers([first, first + 9, 300 + gap])),
         ]:
             expected[book.propose(first + 1, first + 9, distance)] = verdict
-    assert verdicts(most_seconds=1) == expected
+    assert verdict_texts(most_seconds=1) == expected
     return expected
 
 
@@ -95,7 +86,7 @@ def check_flood():
             book.establish(2 * pair + 2, 2, SOMEWHERE)
 
     tangled = [book.propose(22, 2, SOMEWHERE) for _ in range(1_000)]
-    found = verdicts(most_seconds=8)
+    found = verdict_texts(most_seconds=8)
     assert {found[id] for id in tangled[:25]} == {"Too tangled to test"}
     assert {found[id] for id in tangled} == {"Too tangled to test", "Open it to test it"}
 
@@ -105,7 +96,7 @@ def main():
         expected = check_long_order()
         check_shuffled_gaps()
     with running():
-        assert verdicts(most_seconds=1) == expected
+        assert verdict_texts(most_seconds=1) == expected
         check_flood()
 
 

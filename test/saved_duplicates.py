@@ -5,31 +5,23 @@ saved_duplicates.zip is the data that commit e54995b's server wrote. Manuscript 
 plus leaf 17, "Ashby first", at "MS 41, f.1", and accepted claim 16, that it comes directly after
 Marlow 8. Manuscript 2 has leaves 18 and 19, which are named "Ely 1" and "Ely1".
 """
-import os
-import pathlib
-import zipfile
-
-from built_server import call, running
+from built_server import call, details, edit_leaf, refusal, running, unpack_data
 
 ALREADY_LISTED = "That leaf is already listed, as “Ashby 1” in The Wendlebury Psalter."
 NAME_IS_TAKEN = "Another leaf of this manuscript has that name."
 
 
-def details(leaf):
-    return call("leaves/get", id=leaf)["details"]
-
-
-def edit(leaf, **changes):
-    """Returns the refusal's message, or None."""
+def correct(leaf, **changes):
+    """Returns the refusal's message, or None, and checks that the saved leaf agrees with that."""
     was = details(leaf)
-    refusal = call("leaves/update", id=leaf, change={"was": was, "now": was | changes})
-    assert details(leaf) == (was if "message" in refusal else was | changes)
-    return refusal.get("message")
+    message = edit_leaf(leaf, was, **changes)
+    assert details(leaf) == (was if message else was | changes)
+    return message
 
 
 def remove(leaf):
     """Returns the refusal's message, or None."""
-    return (call("leaves/remove", id=leaf, seen=details(leaf)) or {}).get("message")
+    return refusal(call("leaves/remove", id=leaf, seen=details(leaf)))
 
 
 def list_third():
@@ -51,14 +43,14 @@ def check_all_stay():
 
 
 def check_corrections():
-    assert edit(1, notes="Listed twice.") is None
-    assert edit(17, name="Ashby again") is None
-    assert edit(17, shelfmark="MS 41, f. 1").startswith(ALREADY_LISTED)
+    assert correct(1, notes="Listed twice.") is None
+    assert correct(17, name="Ashby again") is None
+    assert correct(17, shelfmark="MS 41, f. 1").startswith(ALREADY_LISTED)
 
-    assert edit(18, shelfmark="MS 3") is None
-    assert edit(19, name="Ely 1") == NAME_IS_TAKEN
-    assert edit(19, name="Ely 2") is None
-    assert edit(19, name="Ely1") == NAME_IS_TAKEN
+    assert correct(18, shelfmark="MS 3") is None
+    assert correct(19, name="Ely 1") == NAME_IS_TAKEN
+    assert correct(19, name="Ely 2") is None
+    assert correct(19, name="Ely1") == NAME_IS_TAKEN
 
 
 def check_removal():
@@ -70,8 +62,7 @@ def check_removal():
 
 
 def main():
-    os.mkdir("data", 0o700)
-    zipfile.ZipFile(pathlib.Path(__file__).with_suffix(".zip")).extractall("data")
+    unpack_data("saved_duplicates.zip")
     with running():
         check_all_stay()
         check_corrections()

@@ -6,13 +6,9 @@ leaf 17, "Ashby first", at Ashby 1's shelfmark with U+200D between its 4 and its
 claim 16, that it comes directly after Marlow 8. Manuscript 2 has leaf 18, named U+202B, "Hale" and
 U+200F, and leaf 19, named U+200F and "Ward". Open claim 17 has Hale somewhere after Ward.
 """
-import os
-import pathlib
-import zipfile
-
 import built_server
 import chromium
-from built_server import URL, call, running
+from built_server import URL, call, details, edit_leaf, running, unpack_data
 
 HALE, WARD = 18, 19
 
@@ -34,12 +30,6 @@ AS_DRAWN = """(path, selector) => {
 }"""
 
 
-def rename(leaf, name):
-    was = call("leaves/get", id=leaf)["details"]
-    now = was | {"name": name}
-    assert call("leaves/update", id=leaf, change={"was": was, "now": now}) == now
-
-
 def check_reads(tab, later, earlier):
     sentence = f"{later} comes somewhere after {earlier}"
     for path, selector, expected in [
@@ -56,14 +46,14 @@ def check_reads(tab, later, earlier):
 def check_claim_reads_forward(tab):
     check_reads(tab, "Hale", "Ward")
     for start in ["\u2069\u202b", "\u2067"]:
-        rename(HALE, f"{start}Hale\u200f")
+        assert edit_leaf(HALE, name=f"{start}Hale\u200f") is None
         check_reads(tab, "Hale", "Ward")
 
     # These read from right to left, so each is drawn with its number first.
     for word in ["גניזה", "ورقة"]:
-        rename(WARD, f"{word} 1")
+        assert edit_leaf(WARD, name=f"{word} 1") is None
         for start in ["\u202b", ""]:
-            rename(HALE, f"{start}{word} 2")
+            assert edit_leaf(HALE, name=f"{start}{word} 2") is None
             check_reads(tab, f"2 {word[::-1]}", f"1 {word[::-1]}")
 
 
@@ -74,14 +64,13 @@ def check_twins_stay():
         line = bench["claims"][claim - 1]
         assert (line["link"][end], line["status"]) == (leaf, "accepted"), line
 
-    third = call("leaves/get", id=17)["details"] | {"name": "Third"}
+    third = details(17) | {"name": "Third"}
     refusal = call("leaves/add", manuscript_id=1, details=third)["message"]
     assert refusal.startswith("That leaf is already listed, as “Ashby 1”"), refusal
 
 
 def main():
-    os.mkdir("data", 0o700)
-    zipfile.ZipFile(pathlib.Path(__file__).with_suffix(".zip")).extractall("data")
+    unpack_data("saved_marks.zip")
     with running():
         check_twins_stay()
         with chromium.opened() as tab:

@@ -5,11 +5,7 @@ saved_namesakes.zip is the data that commit 4f0146c's server wrote. The admin, n
 loaded the sample and accepted #14, retiring both #2 and #3. A scholar of the same name then
 proposed #16, withdrew it, and remarked on #1.
 """
-import os
-import pathlib
-import zipfile
-
-from built_server import call, running
+from built_server import SOMEWHERE, accept, call, edit_leaf, propose, running, unpack_data
 
 MARLOW_8, OSYTH_1, OSYTH_2 = 8, 11, 12
 
@@ -32,38 +28,25 @@ def check_rulings():
 
 def check_record():
     """#1 was accepted before changes were recorded, and is retired between two of them."""
-
-    def reword(words):
-        was = call("leaves/get", id=1)["details"]
-        call("leaves/update", id=1, change={"was": was, "now": was | {"last_words": words}})
-
-    reword("cera")
+    assert edit_leaf(1, last_words="cera") is None
     assert call("rulings/retire", id=1, reason="A misreading.") is None
-    reword("sicut cera")
+    assert edit_leaf(1, last_words="sicut cera") is None
     record = call("claims/get", id=1)["record"]
     steps = [line["step"]["status"] if "step" in line else "change" for line in record]
     assert steps == ["open", "accepted", "change", "retired", "change"], record
 
 
-def accept_order(earlier, later):
-    """Returns the refusal's message, or None."""
-    statement = dict(earlier=earlier, later=later, distance=None, kind="text", evidence="So.")
-    claim = call("claims/propose", manuscript_id=1, statement=statement)
-    return (call("rulings/accept", id=claim, retiring=[], reason="") or {}).get("message")
-
-
 def main():
-    os.mkdir("data", 0o700)
-    zipfile.ZipFile(pathlib.Path(__file__).with_suffix(".zip")).extractall("data")
+    unpack_data("saved_namesakes.zip")
     for _start in range(2):
         with running():
             check_numbers()
             check_rulings()
     with running():
         check_record()
-        assert accept_order(MARLOW_8, OSYTH_1) is None
+        assert accept(propose(MARLOW_8, OSYTH_1, SOMEWHERE)) is None
     with running():
-        assert accept_order(OSYTH_2, MARLOW_8).endswith("contradicts #5 and #17.")
+        assert accept(propose(OSYTH_2, MARLOW_8, SOMEWHERE)).endswith("contradicts #5 and #17.")
 
 
 main()
