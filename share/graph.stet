@@ -18,6 +18,9 @@ pub type Graph {
   pub readonly behind: List<List<Arrow>> = [],
 }
 
+// Drawing a link's arrows and finding its part of the book are about this many looks at it.
+pub const steps_to_draw = 8
+
 pub fn Graph.new() -> Graph { Graph {} }
 
 pub fn Graph.node(self, leaf: LeafId) -> Node {

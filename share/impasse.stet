@@ -29,6 +29,10 @@ pub type Why =
 pub type Impasse { pub readonly links: Set<Link>, pub readonly why: Why }
   claim every binding: Binding { not (is_a_book(binding) and obeys_each(binding, @links)) }
 
+// What any way of searching comes to: a book, in the form that it was found in, or why there's
+// none.
+pub type Answer<Folios> = found(Folios) | stuck(Impasse)
+
 pub spec fn obeys_each(binding: Binding, links: Set<Link>) -> Bool {
   every link in links { obeys(binding, link) }
 }

@@ -2,7 +2,7 @@
 import ./book { Book }
 import ./effort { Effort }
 import ./graph { Graph }
-import ./impasse { Impasse, bounds, obeys_each }
+import ./impasse { Answer, Impasse, bounds, obeys_each }
 import ./link { Binding, LeafId, Link, folio, is_a_book, obeys_all }
 import ./packing { Pieces, Seating, Stage, Tie, Window, are_apart }
 import ./placing { Placing }
@@ -144,10 +144,8 @@ spec fn is_home(pieces: [Run], leaf: LeafId, home: (Size, Int)) -> Bool {
     and any spot in run.spots { spot.leaf == leaf and spot.offset == home.1 }
 }
 
-pub type Solution = folios(Map<LeafId, Int>) | stuck(Impasse)
-
-pub fn Puzzle.solve(self, edit effort: Effort) -> Solution {
-  if @pieces.pack(@opening, edit effort) is some(starts) { return :folios(@folios(starts)) }
+pub fn Puzzle.solve(self, edit effort: Effort) -> Answer<Map<LeafId, Int>> {
+  if @pieces.pack(@opening, edit effort) is some(starts) { return :found(@folios(starts)) }
   :stuck(Impasse.collision(@links, @runs.flat_map(run => run.spots.map(spot => spot.leaf))))
 }
 

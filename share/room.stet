@@ -1,18 +1,53 @@
 // Counts the room in a run's gaps. Trying twenty loose leaves in every order would never end, but
 // it's quick to see whether there are twenty positions for them.
 import ./effort { Effort }
-import ./graph { Arrow, Graph, Node, push_on }
-import ./impasse { Impasse, Step }
+import ./graph { Arrow, Graph, Node, push_on, reach }
+import ./impasse { Answer, Impasse, Step }
 
-pub type Count =
-  | crowded(Impasse)
-  | seated(List<Int>)  // Each leaf's folio, in a book that obeys the knot's links.
-  | unsettled          // There's room, if runs could be broken up to use it.
+// ## When to count
+
+// The room is counted before any guess, and whenever one has had to be reversed. If that settles
+// nothing, it's the next run's turn.
+pub type Counter { anchors: List<Node>, turn: Int = 0, is_due: Bool = true }
+
+pub fn Counter.new(knot: Graph) -> Counter { Counter { anchors: anchors_in(knot) } }
+
+pub fn Counter.count_again(edit self) { @is_due = true }
+
+// A run's first count leaves the guesses out, so that a crowd isn't blamed on them if it would be
+// there anyway.
+pub fn Counter.take_turn(
+  edit self,
+  unguessed: Graph,
+  guessed: Graph,
+  edit effort: Effort,
+) -> Answer<List<Int>>? {
+  if not replace(edit @is_due, false) or @anchors.is_empty() { return none }
+  knot = if @turn < @anchors.size { unguessed } else { guessed }
+  answer = count(knot, @anchors[@turn % @anchors.size], edit effort)
+  if answer is none { @turn += 1 }
+  answer
+}
+
+// Returns one leaf of each run that may have a gap. The first is the nearest to the new link.
+fn anchors_in(knot: Graph) -> List<Node> {
+  runs = knot.ahead.map(arrows => arrows.filter(it => knot.links[it.link].is_distance()))
+  var anchors = List<Node>(), is_counted = List.filled(runs.size, false)
+  for node, arrows in runs {
+    if is_counted[node] or not arrows.any(it => it.least.abs() > 1) { continue }
+    anchors.push(node)
+    for other in reach(runs, node) { is_counted[other] = true }
+  }
+
+  anchors
+}
+
+// ## Counting
 
 // Works out how early and how late each leaf can be, counting from `anchor`, and gives each
-// position to the most pressed leaf that can take it. Its answer is only :unsettled if the knot has
-// another run besides the anchor's.
-pub fn count(knot: Graph, anchor: Node, edit effort: Effort) -> Count {
+// position to the most pressed leaf that can take it. Returns none if there's room, but other
+// runs than the anchor's would have to be broken up to use it.
+fn count(knot: Graph, anchor: Node, edit effort: Effort) -> Answer<List<Int>>? {
   effort.spend(steps_to_seat * knot.leaves.size)
   (earliest, outward) = spread(knot.ahead, anchor, edit effort)
   (mirrored, inward) = spread(knot.behind, anchor, edit effort)
@@ -31,7 +66,7 @@ pub fn count(knot: Graph, anchor: Node, edit effort: Effort) -> Count {
     node = waiting.pop((a, b) => latest[a] < latest[b]) else panic("a leaf was waiting")
     if latest[node] < folio {
       crowd = crowd_around(node, folio, seated, earliest)
-      return :crowded(
+      return :stuck(
         Impasse.crowd(
           Set.of(crowd.map(it => knot.leaves.key_at(it))),
           knot.steps_to(crowd, outward),
@@ -47,7 +82,7 @@ pub fn count(knot: Graph, anchor: Node, edit effort: Effort) -> Count {
 
   is_obeyed =
     knot.ahead.all(arrows => arrows.all(it => folios[it.to] >= folios[it.from] + it.least))
-  if is_obeyed { :seated(folios) } else { :unsettled }
+  if is_obeyed { :found(folios) } else { none }
 }
 
 // Sorting and seating a leaf are about this many looks at it.

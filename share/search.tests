@@ -1,5 +1,6 @@
 import sim
 import ./examples { any_tight_links, between_ends, bound_at, numbered, somewhere }
+import ./impasse { Impasse }
 import ./link { Distance }
 import ./models { some_book_obeys }
 import ./placing { Placing }
@@ -52,7 +53,7 @@ test "packing finds a book just when the model does" (_seed: u8) {
   for link in any_knot() { knot.add(link) }
   puzzle = Puzzle.of(knot, edit effort) else panic("the distances agree")
   match puzzle.solve(edit effort) {
-    :folios(folios) => expect Book { folios }.bears_out(knot.links)
+    :found(folios) => expect Book { folios }.bears_out(knot.links)
     :stuck(_) => expect not some_book_obeys(knot.links)
   }
 }
