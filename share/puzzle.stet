@@ -10,10 +10,13 @@ import ./room
 import ./runs
 import ./runs { Run }
 
-// Positions are counted from the first leaf of the widest run, which `opening` has already placed.
+// Positions are counted from the start of the `widest` piece, which never moves. So its window is
+// just 0, and `opening` has already placed it.
 pub type Puzzle {
   links: Set<Link>,
-  pub readonly runs: List<Run>,
+  runs: List<Run>,
+  widest: Size,
+  windows: List<Window>,
   pub readonly pieces: Pieces,
   pub readonly opening: Stage,
 }
@@ -34,12 +37,9 @@ pub fn Puzzle.of(knot: Graph, edit effort: Effort) -> Puzzle? {
   var links = Set.of(knot.links)
   earliest = bounds(edit links, anchor, outward, true)
   latest = bounds(edit links, anchor, inward, false)
-  unplaced = Stage {
-    windows: found.map(run => some(Window {
-      earliest: earliest[run.first()],
-      latest: latest[run.first()],
-    })),
-  }
+  windows =
+    found.map(run => Window { earliest: earliest[run.first()], latest: latest[run.first()] })
+  unplaced = Stage { windows: windows.map(window => some(window)) }
 
   named = Set.of(knot.links.flat_map(it => [it.earlier, it.later]))
   if not found.all(run => run.spots.all(spot => named.has(spot.leaf))) {
@@ -82,7 +82,7 @@ pub fn Puzzle.of(knot: Graph, edit effort: Effort) -> Puzzle? {
     }
   }
 
-  Puzzle { links, runs: found, pieces, opening }
+  Puzzle { links, runs: found, widest, windows, pieces, opening }
 }
 
 spec fn keeps_whole(binding: Binding, run: Run) -> Bool {
@@ -153,7 +153,7 @@ pub fn Puzzle.solve(self, edit effort: Effort) -> Answer<Map<LeafId, Int>> {
 pub fn Puzzle.leaves_near(self, link: Link) -> List<LeafId> {
   var bounded = Map<LeafId, (Int, Int)>()
   for piece, run in @runs {
-    window = @opening.windows[piece] else Window { earliest: 0, latest: 0 }
+    window = @windows[piece]
     for spot in run.spots {
       bounded[spot.leaf] = (window.earliest + spot.offset, window.latest + spot.offset)
     }
@@ -163,24 +163,22 @@ pub fn Puzzle.leaves_near(self, link: Link) -> List<LeafId> {
   bounded.keys().filter(leaf => first <= bounded[leaf].0 and bounded[leaf].1 <= last)
 }
 
-// Where the book has each piece but the widest.
+// Where the book has each piece that can move.
 pub fn Puzzle.starts_in(self, book: Book) -> Map<Size, Int> {
-  widest = @opening.windows.find(none) else panic("it's placed")
+  origin = book.folios[@runs[@widest].first()]
   var starts = Map<Size, Int>()
   for piece, run in @runs {
-    if piece != widest {
-      starts[piece] = book.folios[run.first()] - book.folios[@runs[widest].first()]
-    }
+    if piece != @widest { starts[piece] = book.folios[run.first()] - origin }
   }
 
   starts
 }
 
-// `starts` has every piece but the widest.
+// `starts` has each piece that can move.
 pub fn Puzzle.folios(self, starts: Map<Size, Int>) -> Map<LeafId, Int> {
   var folios = Map<LeafId, Int>()
   for piece, run in @runs {
-    start = if @opening.windows[piece] is none { 0 } else { starts[piece] }
+    start = if piece == @widest { 0 } else { starts[piece] }
     for spot in run.spots { folios[spot.leaf] = start + spot.offset }
   }
 
