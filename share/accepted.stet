@@ -1,15 +1,15 @@
 // A manuscript's accepted claims of both kinds, and the test of a new claim against them.
 import ./book { Book }
+import ./chains { examine, touches }
 import ./effort { Allowance, Effort, limit }
-import ./finding
-import ./finding { Finding, Verdict, is_new, rule_out, touches }
+import ./finding { Finding, rule_out }
 import ./impasse { Impasse, Why }
 import ./link {
   Binding, ClaimId, LeafId, Link, are_distances, fits_with, is_a_book, is_possible, obeys,
 }
 import ./placing { Placing }
 import ./search
-import ./wording
+import ./verdict { Verdict }
 
 // `placing` has the distances, and `orders` the rest. Each search starts from `book`.
 pub type Accepted {
@@ -77,24 +77,8 @@ pub fn Accepted.without(self, retired: [ClaimId]) -> Accepted {
 
 // ## Testing a claim
 
-pub type Outcome =
-  // It's a distance that fits, or that the distances alone rule out.
-  | by_distances(Finding)
-  // It's an order that fits, in some books but not in all.
-  | fits
-  // It's an order that no book could have otherwise, given these claims.
-  | follows(List<ClaimId>)
-  | contradicts(List<ClaimId>, Why)
-  | too_tangled
-
-pub fn Outcome.is_contradiction(self) -> Bool {
-  self is :contradicts(_, _) | :by_distances(:contradicts(_))
-}
-
-pub fn Outcome.is_acceptable(self) -> Bool { not @is_contradiction() and self is not :too_tangled }
-
 // If the claim is acceptable and there would be any orders, `book` bears them all out.
-pub data Trial { outcome: Outcome, book: Book? = none }
+pub data Trial { finding: Finding, book: Book? = none }
 
 // Whether the link and all the accepted ones are distances, so that there's nothing to search for.
 pub spec fn Accepted.needs_no_search(self, link: Link) -> Bool {
@@ -103,19 +87,19 @@ pub spec fn Accepted.needs_no_search(self, link: Link) -> Bool {
 
 // All that a trial promises.
 pub spec fn Accepted.is_true(self, trial: Trial, link: Link) -> Bool {
-  Trial { outcome, book } = trial
-  if outcome is :too_tangled { return not @needs_no_search(link) }
-  if outcome.is_contradiction() {
+  Trial { finding, book } = trial
+  if finding is :too_tangled { return not @needs_no_search(link) }
+  if finding.is_contradiction() {
     return not fits_with(@links, link)
-      and (every id in outcome.objections(link.id) {
+      and (every id in finding.objections() {
         any it in @links {
           it.id == id and if @needs_no_search(link) { touches(@placing, link, it) }
         }
       })
-      and if is_new(@links, link) { rule_out(outcome.objections(link.id), @links, link) }
+      and rule_out(finding.objections(), @links, link)
   }
 
-  if outcome is :follows(behind) and not @rule_out(behind, link.reversed()) { return false }
+  if finding is :follows(behind) and not @rule_out(behind, link.reversed()) { return false }
   match book {
     some(found) => not @needs_no_search(link)
       and is_possible(found.binding(), @links)
@@ -124,21 +108,21 @@ pub spec fn Accepted.is_true(self, trial: Trial, link: Link) -> Bool {
   }
 }
 
-spec fn Accepted.rule_out(self, ids: [ClaimId], link: Link) -> Bool {
-  rule_out(ids, @links, link) and every id in ids {
-    any it in @links { it.id == id }
-  }
+// The links that are named are accepted ones, and no book obeys both them and this one.
+spec fn Accepted.rule_out(self, named: [Link], link: Link) -> Bool {
+  (every it in named { @links.has(it) })
+    and every binding: Binding { not (is_possible(binding, named) and obeys(binding, link)) }
 }
 
 pub fn Accepted.test(self, link: Link) -> Trial {
   claim @is_true(result, link)
-  claim if result.outcome.is_acceptable() { fits_with(@links, link) }
+  claim if result.finding.is_acceptable() { fits_with(@links, link) }
 
   var effort = Effort {}
   trial = @test_with(link, edit effort)
 
   // No book is made for distances alone, so placing the link is what shows that there is one.
-  if trial.book is none and trial.outcome.is_acceptable() and not @placing.fits(link) {
+  if trial.book is none and trial.finding.is_acceptable() and not @placing.fits(link) {
     panic("a distance that has no clashes can be placed")
   }
 
@@ -155,30 +139,30 @@ fn Accepted.test_with(self, link: Link, edit effort: Effort) -> Trial {
   claim @is_true(result, link)
 
   if not link.is_distance() {
-    return @test_order(link, edit effort) catch _ { Trial { outcome: :too_tangled } }
+    return @test_order(link, edit effort) catch _ { Trial { finding: :too_tangled } }
   }
 
   found = @measure(link)
-  if @orders.is_empty() or found is :contradicts(_) {
-    return Trial { outcome: :by_distances(found) }
-  }
+  if @orders.is_empty() or found.is_contradiction() { return Trial { finding: found } }
 
-  @make_room(link, :by_distances(found), edit effort) catch _ { Trial { outcome: :too_tangled } }
+  @make_room(link, found, edit effort) catch _ { Trial { finding: :too_tangled } }
 }
 
 // Tests a distance against the accepted distances alone.
 fn Accepted.measure(self, link: Link) -> Finding {
   proved require link.is_distance()
-  claim if @orders.is_empty() or result is :contradicts(_) {
-    @is_true(Trial { outcome: :by_distances(result) }, link)
+  claim result is not :too_tangled
+  claim if result is :follows(behind) { @rule_out(behind, link.reversed()) }
+  claim if @orders.is_empty() or result.is_contradiction() {
+    @is_true(Trial { finding: result }, link)
   }
 
-  found = finding.examine(@placing, link)
+  found = examine(@placing, link)
   prove @orders.is_empty() == @needs_no_search(link)
-  if found is :contradicts(conflict) {
+  if found is :contradicts(named, _) {
     prove every binding: Binding {
       if is_a_book(binding) and obeys(binding, link) {
-        any it in conflict.links { @links.has(it) and not obeys(binding, it) }
+        any it in named { @links.has(it) and not obeys(binding, it) }
       }
     }
   }
@@ -200,10 +184,10 @@ fn Accepted.test_order(self, order: Link, edit effort: Effort) -> Trial {
   @make_room(order, :fits, edit effort)
 }
 
-// Gives `outcome` if it finds a book that obeys the link too, and otherwise a contradiction.
-fn Accepted.make_room(self, link: Link, take outcome: Outcome, edit effort: Effort) -> Trial {
-  proved require outcome.is_acceptable() and not @needs_no_search(link)
-  proved require if outcome is :follows(behind) { @rule_out(behind, link.reversed()) }
+// Gives `finding` if it finds a book that obeys the link too, and otherwise a contradiction.
+fn Accepted.make_room(self, link: Link, take finding: Finding, edit effort: Effort) -> Trial {
+  proved require finding.is_acceptable() and not @needs_no_search(link)
+  proved require if finding is :follows(behind) { @rule_out(behind, link.reversed()) }
   claim if succeeds { @is_true(result, link) }
 
   effort.spend(steps_to_check * @links.size)
@@ -214,13 +198,13 @@ fn Accepted.make_room(self, link: Link, take outcome: Outcome, edit effort: Effo
       :found(layout) => layout.book()
       :stuck(impasse) => {
         (behind, why) = @blame(impasse, link, edit effort)
-        return Trial { outcome: :contradicts(behind, why) }
+        return Trial { finding: :contradicts(behind, :impasse(why)) }
       }
     }
   }
 
   if not (book.bears_out(@links) and book.follows(link)) { panic("a search only finds true books") }
-  Trial { outcome, book }
+  Trial { finding, book }
 }
 
 // Making a book and checking it are about this many looks at each link.
@@ -232,7 +216,7 @@ fn Accepted.blame(
   take impasse: Impasse,
   link: Link,
   edit effort: Effort,
-) -> (List<ClaimId>, Why) {
+) -> (List<Link>, Why) {
   claim if succeeds { @rule_out(result.0, link) }
 
   var least = impasse
@@ -247,55 +231,22 @@ fn Accepted.blame(
 
   named = Set.of(@links.filter(it => least.links.has(it)))
   if not least.links.all(it => it == link or named.has(it)) { panic("no guess is blamed") }
-  ids = named.map(it => it.id).sorted()
-  prove every it in least.links { it == link or (@links.has(it) and ids.has(it.id)) }
-  (ids, least.why)
+  (named.keys(), least.why)
 }
 
 // ## What's said of a claim
-
-// Returns the accepted claims that are behind the outcome for claim `own`, in order.
-pub fn Outcome.named_claims(self, own: ClaimId) -> List<ClaimId> {
-  match self {
-    :by_distances(found) => found.named_claims(own)
-    :follows(behind) | :contradicts(behind, _) => behind
-    :fits | :too_tangled => []
-  }
-}
-
-// Returns the accepted claims that claim `own` contradicts, in order.
-pub fn Outcome.objections(self, own: ClaimId) -> List<ClaimId> {
-  if @is_contradiction() { @named_claims(own) } else { [] }
-}
-
-pub fn Outcome.verdict(self, own: ClaimId) -> Verdict {
-  claim result.is_contradiction == @is_contradiction()
-
-  match self {
-    :by_distances(found) => found.verdict(own)
-    :fits => Verdict { is_contradiction: false, text: "Fits the accepted claims" }
-    :follows(behind) => Verdict {
-      is_contradiction: false,
-      text: "Already follows from {wording.claim_numbers(behind)}",
-    }
-    :contradicts(behind, _) => Verdict {
-      is_contradiction: true,
-      text: "Contradicts {wording.claim_numbers(behind)}",
-    }
-    :too_tangled => unsettled("Too tangled to test")
-  }
-}
-
-fn unsettled(text: Str) -> Verdict { Verdict { is_contradiction: false, text, is_settled: false } }
 
 // The verdict on one claim of a list, which shares an allowance with the rest.
 pub fn Accepted.verdict(self, link: Link, edit allowance: Allowance) -> Verdict {
   var effort = allowance.lend()
   is_in_full = effort.left == limit
-  outcome = @test_with(link, edit effort).outcome
+  finding = @test_with(link, edit effort).finding
   allowance.take_back(effort)
-  if outcome is :too_tangled and not is_in_full { return unsettled("Open it to test it") }
-  outcome.verdict(link.id)
+  if finding is :too_tangled and not is_in_full {
+    return Verdict { kind: :unsettled, text: "Open it to test it" }
+  }
+
+  Verdict.of(finding)
 }
 
 // ## What else accepting a claim would rule out

@@ -40,7 +40,7 @@ pub fn accepting(rows: [LinkRow]) -> Accepted {
 // Returns the claims with this one too, or none if it isn't acceptable.
 pub fn adding(accepted: Accepted, link: Link) -> Accepted? {
   trial = accepted.test(link)
-  if trial.outcome.is_acceptable() { accepted.plus(link, trial) } else { none }
+  if trial.finding.is_acceptable() { accepted.plus(link, trial) } else { none }
 }
 
 // Leaf 1 is at the first of these folios, and so on.

@@ -1,7 +1,7 @@
 // Which accepted claims may be retired to make way for a new one. The page offers just these, and
 // the server refuses any others.
 import ./accepted { Accepted }
-import ./finding
+import ./chains { touches }
 import ./link { Binding, ClaimId, Link, fits_with, is_a_book, obeys }
 
 // Returns those of the chosen claims that are in the link's way, in order. Those are the ones that
@@ -12,16 +12,13 @@ pub fn in_the_way(accepted: Accepted, link: Link, chosen: [ClaimId]) -> List<Cla
   claim if fits_with(accepted.links, link) { result.is_empty() }
   claim every id in result {
     chosen.has(id) and any it in accepted.links {
-      it.id == id
-        and if accepted.needs_no_search(link) { finding.touches(accepted.placing, link, it) }
+      it.id == id and if accepted.needs_no_search(link) { touches(accepted.placing, link, it) }
     }
   }
 
   // If retiring the chosen claims would clear the way, then retiring these is enough. That isn't
   // promised where a search may stop at its limit.
-  claim if accepted.needs_no_search(link)
-      and finding.is_new(accepted.links, link)
-      and clears(chosen, accepted.links, link) {
+  claim if accepted.needs_no_search(link) and clears(chosen, accepted.links, link) {
     clears(result, accepted.links, link)
   }
 
@@ -30,13 +27,12 @@ pub fn in_the_way(accepted: Accepted, link: Link, chosen: [ClaimId]) -> List<Cla
     invariant if fits_with(accepted.links, link) { found.is_empty() }
     invariant every id in found {
       chosen.has(id) and any it in accepted.links {
-        it.id == id
-          and if accepted.needs_no_search(link) { finding.touches(accepted.placing, link, it) }
+        it.id == id and if accepted.needs_no_search(link) { touches(accepted.placing, link, it) }
       }
     }
 
     rest = accepted.without(found)
-    named = rest.test(link).outcome.objections(link.id).filter(id => chosen.has(id))
+    named = rest.test(link).finding.objections().filter(id => chosen.has(id))
     if named.is_empty() { break }
     found.append(named)
   }

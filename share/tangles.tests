@@ -77,5 +77,5 @@ test "joined leaves fit in a run's gaps just when they can be shared out among t
 
   links = numbered(between_ends(gaps, sizes))
   accepted = accepting(between_ends(gaps, sizes)[..links.size - 1])
-  expect accepted.test(links[links.size - 1]).outcome.is_contradiction()
+  expect accepted.test(links[links.size - 1]).finding.is_contradiction()
 }

@@ -1,5 +1,5 @@
 // The terms that the claims in rulings.stet use. This is only for proofs.
-import ../share/finding
+import ../share/chains
 import ../share/link { Binding, ClaimId, Link, are_distances, is_a_book, obeys }
 import ../share/retiring { clears }
 import ./agreement { has_only_distances, is_accepted_in, is_accepted_link, link_in }
@@ -47,7 +47,7 @@ pub spec fn is_touched(db: State, id: ClaimId, saved: Claim, older: ClaimId) -> 
 
   db.claims.row(older) is some(other)
     and is_accepted_in(other, saved.manuscript_id)
-    and finding.touches(
+    and chains.touches(
       db.accepted(saved.manuscript_id).placing,
       link_in(id, saved),
       link_in(older, other),

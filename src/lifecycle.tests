@@ -100,7 +100,7 @@ fn check_move(
 fn check_screens(scholar: TestClient, rows: [Row]) {
   expect statuses(scholar) == rows.map(row => row.status)
   waiting = scholar.send(Server.review.piles()).flat_map(pile => pile.claims)
-  expect waiting.map(it => (it.id, not it.verdict.is_contradiction))
+  expect waiting.map(it => (it.id, it.verdict.kind is not :contradiction))
     == rows.filter(row => row.status is :open).map(row => (row.link.id, fits(rows, row.link, [])))
 
   distances = accepted(rows).filter(it => it.distance is not none)

@@ -1,8 +1,8 @@
 // The claims that are waiting for an editor, in all the manuscripts.
 import server/backend { User }
 import ../share/effort { Allowance }
-import ../share/finding { Verdict }
 import ../share/link { ClaimId }
+import ../share/verdict { Verdict }
 import ../share/wording
 import ./access
 import ./account

@@ -30,6 +30,8 @@ test "the queue has each manuscript's open claims, and retests them as others ar
     ]
     expect tab.texts(css(".status"))
       == ["Already follows from #1 and #2", "Contradicts #1 and #2", "Fits the accepted claims"]
+    expect tab.count(css(".status.success")) == 2
+    expect tab.texts(css(".status.danger")) == ["Contradicts #1 and #2"]
   })
 }
 

@@ -4,7 +4,7 @@ import calls
 import server/backend { Staff, Tx }
 import ../share/accepted { Accepted, Trial }
 import ../share/book { Book }
-import ../share/finding
+import ../share/finding { rule_out }
 import ../share/link { Binding, ClaimId, Link, fits_with, is_possible, obeys }
 import ../share/retiring { in_the_way }
 import ../share/wording
@@ -128,16 +128,15 @@ fn obstacles_among(db: State, id: ClaimId, saved: Claim, retiring: [ClaimId]) ->
 
   accepted = db.accepted(saved.manuscript_id)
   proof accepting.links_stand_for_rows(db, id, saved, accepted.links, [])
-  outcome = accepted.test(saved.link(id)).outcome
-  if outcome is :too_tangled { fail calls.invalid(too_tangled(id)) }
-  if outcome.is_acceptable() {
+  finding = accepted.test(saved.link(id)).finding
+  if finding is :too_tangled { fail calls.invalid(too_tangled(id)) }
+  if finding.is_acceptable() {
     fail calls.invalid("Claim #{id} no longer contradicts anything, so nothing has to be retired.")
   }
 
   obstacles = in_the_way(accepted, saved.link(id), retiring)
   proof accepting.links_stand_for_rows(db, id, saved, accepted.links, retiring)
   proof accepting.links_stand_for_rows(db, id, saved, accepted.links, obstacles)
-  prove finding.is_new(accepted.links, saved.link(id))
   obstacles
 }
 
@@ -213,7 +212,6 @@ fn check_is_given(reason: Str) {
 
 // Returns the book that has to be saved with the claim, unless there are only distances.
 fn check_fits(accepted: Accepted, link: Link) -> Book? {
-  proved require finding.is_new(accepted.links, link)
   claim if succeeds {
     fits_with(accepted.links, link) and match result {
       some(book) => is_possible(book.binding(), accepted.links) and obeys(book.binding(), link)
@@ -228,17 +226,17 @@ fn check_fits(accepted: Accepted, link: Link) -> Book? {
       or any ids: List<ClaimId> {
         e.message
             == "Claim #{link.id} can't be accepted, since it contradicts {wording.claim_numbers(ids)}."
-          and finding.rule_out(ids, accepted.links, link)
+          and rule_out(ids, accepted.links, link)
           and every id in ids {
             any it in accepted.links { it.id == id }
           }
       }
   }
 
-  Trial { outcome, book } = accepted.test(link)
-  if outcome is :too_tangled { fail calls.invalid(too_tangled(link.id)) }
-  if outcome.is_contradiction() {
-    behind = wording.claim_numbers(outcome.objections(link.id))
+  Trial { finding, book } = accepted.test(link)
+  if finding is :too_tangled { fail calls.invalid(too_tangled(link.id)) }
+  if finding.is_contradiction() {
+    behind = wording.claim_numbers(finding.objections())
     fail calls.invalid("Claim #{link.id} can't be accepted, since it contradicts {behind}.")
   }
 

@@ -51,7 +51,7 @@ def check_queue():
         later, distance = [(HALF + 1, 1), (HALF, HALF - 21), (2 * HALF, HALF - 1)][i % 3]
         propose(1, later, distance + i % 20)
     found = verdicts(most_seconds=5).values()
-    assert [verdict["is_contradiction"] for verdict in found] == [True] * 200
+    assert [verdict["kind"] for verdict in found] == ["contradiction"] * 200
 
 
 def check_race():

@@ -1,4 +1,4 @@
-import ../../share/finding
+import ../../share/chains
 import ../../share/examples { placed }
 import ../../share/placing { Placing }
 
@@ -24,10 +24,9 @@ test "an excerpt counts the leaves that it leaves out" {
   expect (chart.cut_before, chart.cut_after, chart.brackets.size) == (2, 2, 7)
 }
 
-fn only_contradiction(placing: Placing, link: Link) -> finding.Contradiction {
-  :contradicts(finding.Conflict { clashes: [clash], .. }) =
-    finding.examine(placing, link) else never
-  finding.explain(placing, link, clash)
+fn only_contradiction(placing: Placing, link: Link) -> chains.Contradiction {
+  :contradicts(_, :clashes([clash])) = chains.examine(placing, link) else never
+  chains.explain(placing, link, clash)
 }
 
 test "a contradiction has two leaves in one slot, or one leaf in two" {

@@ -1,30 +1,31 @@
 // Small pieces that appear wherever a claim does.
 import locale
-import ../../share/finding { Verdict }
 import ../../share/link { ClaimId }
 import ../../share/terms { Status }
+import ../../share/verdict { Verdict, VerdictKind }
 import ../../src/history { Event }
 import ./byline_view { BylineView }
 import ./desk { Desk }
 
-table tone(status: Status) -> Literal {
+table status_tone(status: Status) -> Literal {
   :open     => "primary"
   :accepted => "success"
   :rejected => "danger"
   else      => ""
 }
 
-pub view StatusBadge(status: Status) { <span class="badge {tone(status)}">{status.label}</span> }
+pub view StatusBadge(status: Status) {
+  <span class="badge {status_tone(status)}">{status.label}</span>
+}
+
+table verdict_tone(kind: VerdictKind) -> Literal {
+  :acceptable    => "success"
+  :contradiction => "danger"
+  :unsettled     => "warning"
+}
 
 pub view VerdictText(verdict: Verdict) {
-  <span
-    class="status"
-    class.danger={verdict.is_contradiction}
-    class.warning={not verdict.is_settled}
-    class.success={verdict.is_settled and not verdict.is_contradiction}
-  >
-    {verdict.text}
-  </span>
+  <span class="status {verdict_tone(verdict.kind)}">{verdict.text}</span>
 }
 
 pub view ClaimLink(id: ClaimId, sentence: Str) {

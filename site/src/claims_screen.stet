@@ -4,9 +4,9 @@ import icons { Icon }
 import locale
 import extra/data_table { DataTable }
 import ../../share/effort { Allowance }
-import ../../share/finding { Verdict }
 import ../../share/link { ClaimId }
 import ../../share/terms { Status }
+import ../../share/verdict { Verdict }
 import ../../src/account { Byline }
 import ../../src/workbench { ClaimLine }
 import ./byline_view { BylineView, in_words }

@@ -1,6 +1,6 @@
 // A manuscript as the server sent it, along with what the page works out from that.
 import ../../share/accepted { Accepted }
-import ../../share/finding { Contradiction }
+import ../../share/chains { Contradiction }
 import ../../share/impasse { Why }
 import ../../share/link { ClaimId, LeafId, Link }
 import ../../share/names

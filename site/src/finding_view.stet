@@ -1,10 +1,11 @@
 // Says how a claim stands against the accepted ones, and draws why.
 import icons { Icon }
 import ../../share/accepted { Accepted }
-import ../../share/finding
-import ../../share/link { ClaimId, Link }
+import ../../share/chains
+import ../../share/link { Link }
 import ../../share/placing { Clash }
 import ../../share/runs { Run }
+import ../../share/verdict { Verdict }
 import ../../share/wording
 import ./chart
 import ./chart_view { ChartView }
@@ -13,29 +14,28 @@ import ./desk { Desk }
 
 pub view FindingView(desk: Desk, link: Link) {
   live trial = desk.accepted.test(link)
-  live named = @trial.outcome.named_claims(link.id)
-  live headline = @trial.outcome.verdict(link.id).text
+  live named = @trial.finding.named_claims()
+  live headline = Verdict.of(@trial.finding).text
 
   <div class="card stack finding">
-    match @trial.outcome {
-      :by_distances(:joins) | :fits => {
+    match @trial.finding {
+      :fits => {
         <Headline icon={icons.circle_check} class="success">{@headline}</Headline>
         <Consequences desk={desk} link={link} after={desk.accepted.plus(link, @trial)}/>
       }
-      :by_distances(:follows(_)) | :follows(_) => {
+      :follows(_) => {
         <Headline icon={icons.equal} class="primary">{@headline}</Headline>
         <p>"It would move no leaf, but would be more evidence for this order."</p>
         if link.is_distance() {
           <Excerpt desk={desk} link={link} run={Run.around(desk.accepted.placing, link.earlier)}/>
         }
       }
-      :by_distances(:contradicts(conflict)) => {
+      :contradicts(_, cause) => {
         <Headline icon={icons.triangle_alert} class="danger">{@headline}</Headline>
-        <Contradictions desk={desk} link={link} clashes={conflict.clashes}/>
-      }
-      :contradicts(_, why) => {
-        <Headline icon={icons.triangle_alert} class="danger">{@headline}</Headline>
-        <p class="clash-text">{desk.impasse_sentence(link, why)}</p>
+        match cause {
+          :clashes(clashes) => <Contradictions desk={desk} link={link} clashes={clashes}/>
+          :impasse(why) => <p class="clash-text">{desk.impasse_sentence(link, why)}</p>
+        }
       }
       :too_tangled => {
         <Headline icon={icons.circle_help} class="warning">{@headline}</Headline>
@@ -58,15 +58,14 @@ pub view SupportView(desk: Desk, link: Link) {
 }
 
 view OrderSupport(desk: Desk, link: Link) {
-  live outcome = desk.accepted.without([link.id]).test(link).outcome
+  live finding = desk.accepted.without([link.id]).test(link).finding
+  live others = wording.claim_numbers(@finding.named_claims())
 
   <div class="card stack finding">
     <Headline icon={icons.move_right} class="success">"Part of the order"</Headline>
     <p>
-      match @outcome {
-        :follows(
-          others
-        ) => "This also follows from {wording.claim_numbers(others)}, so the order would hold without it."
+      match @finding {
+        :follows(_) => "This also follows from {@others}, so the order would hold without it."
         :too_tangled => "Whether this also follows from other claims is too tangled to test."
         else => "Nothing else puts these two leaves in this order."
       }
@@ -75,8 +74,7 @@ view OrderSupport(desk: Desk, link: Link) {
 }
 
 view DistanceSupport(desk: Desk, link: Link) {
-  live others =
-    finding.examine(desk.accepted.placing.without([link.id]), link).named_claims(link.id)
+  live others = chains.examine(desk.accepted.placing.without([link.id]), link).named_claims()
 
   <div class="card stack finding">
     <Headline icon={icons.link} class="success">"Part of a run"</Headline>
@@ -132,7 +130,7 @@ view Excerpt(desk: Desk, link: Link, run: Run) {
 view Contradictions(desk: Desk, link: Link, clashes: [Clash]) {
   var wanted = 0
   live at = min(@wanted, clashes.size - 1)
-  live shown = finding.explain(desk.accepted.placing, link, clashes[@at])
+  live shown = chains.explain(desk.accepted.placing, link, clashes[@at])
   live walk = @shown.walk
 
   <div class="row">

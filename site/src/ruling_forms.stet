@@ -12,13 +12,13 @@ type Choice = accept | reject
 
 pub view RulingForm(desk: Desk, link: Link) {
   var ticked = List<ClaimId>()
-  live named = desk.accepted.test(link).outcome.objections(link.id)
+  live named = desk.accepted.test(link).finding.objections()
 
   // Another editor may have retired some of these meanwhile, or cleared the way without them.
   live retiring = in_the_way(desk.accepted, link, @ticked)
   live cleared = desk.without(@retiring)
-  live outcome = @cleared.accepted.test(link).outcome
-  live remaining = @outcome.objections(link.id)
+  live finding = @cleared.accepted.test(link).finding
+  live remaining = @finding.objections()
 
   // Retiring one claim can bring to light others that say the same.
   live candidates = Set.of(@named + @retiring + @remaining).keys().sorted()
@@ -57,7 +57,7 @@ pub view RulingForm(desk: Desk, link: Link) {
     }
     <TextArea label="Reason" name="reason" placeholder="Needed if you reject or retire a claim"/>
     <div class="row">
-      <button class="primary" name="choice" value="accept" disabled={not @outcome.is_acceptable()}>
+      <button class="primary" name="choice" value="accept" disabled={not @finding.is_acceptable()}>
         if @retiring.is_empty() {
           "Accept"
         } else {

@@ -1,8 +1,9 @@
 import sim
 import tasks
 import ./examples { LinkRow, SmallLink, as_links, placed }
-import ./link { Distance }
+import ./link { ClaimId, Distance }
 import ./models { deduce }
+import ./verdict { Verdict }
 
 fn trying(placing: Placing, earlier: LeafId, later: LeafId, distance: Distance) -> Finding {
   examine(placing, Link { id: 0, earlier, later, distance })
@@ -20,13 +21,13 @@ fn chains(
 }
 
 fn walks(placing: Placing, link: Link) -> List<Walk> {
-  :contradicts(conflict) = examine(placing, link) else return []
-  conflict.clashes.map(clash => explain(placing, link, clash).walk)
+  :contradicts(_, :clashes(clashes)) = examine(placing, link) else return []
+  clashes.map(clash => explain(placing, link, clash).walk)
 }
 
 test "a leaf in two positions is traced to the claims between its leaves, and to no others" {
   placing = placed([(1, 2, 1), (2, 3, 2), (3, 4, 1), (4, 5, 1)])
-  expect trying(placing, 2, 4, 4).named_claims(0) == [2, 3]
+  expect trying(placing, 2, 4, 4).named_claims() == [2, 3]
   expect chains(placing, 2, 4, 4) == [[(4, 0), (3, -1), (2, -3), (4, 1)]]
 
   // This one would put 3 where 2 is, which takes only the claim between 3 and 4.
@@ -35,26 +36,26 @@ test "a leaf in two positions is traced to the claims between its leaves, and to
 
 test "two leaves in one position are traced through both runs" {
   placing = placed([(1, 2, 3), (3, 4, 2), (4, 5, 1), (6, 7, 1)])
-  expect trying(placing, 1, 3, 1).named_claims(0) == [1, 2]
+  expect trying(placing, 1, 3, 1).named_claims() == [1, 2]
   expect chains(placing, 1, 3, 1) == [[(2, 0), (1, -3), (3, -2), (4, 0)]]
 }
 
 test "every clash is named, with the shortest first, unless its chain has another's within it" {
   placing = placed([(1, 2, 1), (2, 3, 1), (5, 6, 1), (4, 5, 2), (3, 7, 1)])
-  expect trying(placing, 1, 5, 2).named_claims(0) == [1, 2, 4]
+  expect trying(placing, 1, 5, 2).named_claims() == [1, 2, 4]
   expect chains(placing, 1, 5, 2).map(it => it.size) == [3, 4]
 }
 
 test "of two ways between the leaves, the shorter is named" {
   placing = placed([(1, 2, 1), (2, 3, 1), (3, 4, 1), (1, 4, 3)])
-  expect trying(placing, 1, 4, each(2, 3)).named_claims(0) == [4]
+  expect trying(placing, 1, 4, each(2, 3)).named_claims() == [4]
 }
 
 test "a claim joins two runs, or else already follows" {
   placing = placed([(1, 2, 1), (2, 3, 2)])
-  expect trying(placing, 2, 9, 1) is :joins
+  expect trying(placing, 2, 9, 1) is :fits
   expect trying(placing, 1, 3, 3) is :follows(_)
-  expect trying(placing, 1, 3, 3).named_claims(0) == [1, 2]
+  expect trying(placing, 1, 3, 3).named_claims() == [1, 2]
 }
 
 test "the model reaches the same finding from just the claims that are named" (
@@ -63,12 +64,13 @@ test "the model reaches the same finding from just the claims that are named" (
   var placing = placed([])
   for link in as_links(small_links) {
     finding = examine(placing, link)
-    named = placing.links.filter(it => finding.named_claims(link.id).has(it.id))
+    named = placing.links.filter(it => finding.named_claims().has(it.id))
     pair = (link.earlier, link.later)
     match finding {
-      :joins => expect deduce(placing.links) is some(known) and not known.has(pair)
+      :fits => expect deduce(placing.links) is some(known) and not known.has(pair)
       :follows(_) => expect deduce(named)?.get(pair) == link.distance
-      :contradicts(_) => expect deduce(named + [link]) is none
+      :contradicts(_, _) => expect deduce(named + [link]) is none
+      :too_tangled => expect false
     }
 
     _ = placing.add(link)
@@ -83,7 +85,7 @@ test "the claims that are named are just those on the chains that can be drawn" 
     if placing.add(link) { continue }
     drawn = walks(placing, link)
     on_chains = Set.of(drawn.flat_map(walk => walk.links.map(it => it.id)))
-    expect on_chains == Set.of(examine(placing, link).named_claims(link.id) + [link.id])
+    expect on_chains == Set.of(examine(placing, link).named_claims() + [link.id])
     for i in 1..drawn.size { expect drawn[i - 1].links.size <= drawn[i].links.size }
   }
 }
@@ -161,8 +163,8 @@ test "two long runs that lie on top of each other can clash at every leaf" {
 
   placing = placed(rows)
   expect chains(placing, 1, 1_200, 199).size == 200
-  expect trying(placing, 1, 1_001, 1).named_claims(0) == [1]
-  expect trying(placing, 1, 200, 1).named_claims(0) == [1, 397]
+  expect trying(placing, 1, 1_001, 1).named_claims() == [1]
+  expect trying(placing, 1, 200, 1).named_claims() == [1, 397]
 }
 
 // ## The cost of a verdict
@@ -189,7 +191,7 @@ test "whatever a claim says, its verdict takes no more than a kilobyte for each 
     later = 1 + (earlier + Sim.below(2 * run_size - 1)) % (2 * run_size)
     distance = Distance.of(1 + Sim.below(run_size)) else panic("a run is shorter")
     link = Link { id: 0, earlier, later, distance }
-    verdict = tasks.isolated(limits: limits, () => examine(placing, link).verdict(0))
-    expect verdict.is_contradiction == not placing.fits(link)
+    verdict = tasks.isolated(limits: limits, () => Verdict.of(examine(placing, link)))
+    expect (verdict.kind is :contradiction) == not placing.fits(link)
   }
 }
