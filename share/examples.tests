@@ -5,6 +5,7 @@ import ./accepted { Accepted }
 import ./book { Book }
 import ./link { Distance, LeafId, Link }
 import ./placing { Placing }
+import ./trial { Trial }
 
 // ## Writing claims down
 
@@ -39,8 +40,8 @@ pub fn accepting(rows: [LinkRow]) -> Accepted {
 
 // Returns the claims with this one too, or none if it isn't acceptable.
 pub fn adding(accepted: Accepted, link: Link) -> Accepted? {
-  trial = accepted.test(link)
-  if trial.finding.is_acceptable() { accepted.plus(link, trial) } else { none }
+  trial = Trial.of(accepted, link)
+  if trial.finding.is_acceptable() { accepted.plus(link, trial.book) } else { none }
 }
 
 // Leaf 1 is at the first of these folios, and so on.

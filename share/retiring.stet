@@ -3,6 +3,7 @@
 import ./accepted { Accepted }
 import ./chains { touches }
 import ./link { Binding, ClaimId, Link, fits_with, is_a_book, obeys }
+import ./trial { Trial }
 
 // Returns those of the chosen claims that are in the link's way, in order. Those are the ones that
 // its contradiction names, then the ones that it names once those are gone, and so on.
@@ -32,7 +33,7 @@ pub fn in_the_way(accepted: Accepted, link: Link, chosen: [ClaimId]) -> List<Cla
     }
 
     rest = accepted.without(found)
-    named = rest.test(link).finding.objections().filter(id => chosen.has(id))
+    named = Trial.of(rest, link).finding.objections().filter(id => chosen.has(id))
     if named.is_empty() { break }
     found.append(named)
   }

@@ -3,6 +3,7 @@
 import sim
 import ./examples { LinkRow, accepting, adding, between_ends, numbered, somewhere }
 import ./link { Distance, LeafId }
+import ./trial { Trial }
 
 // True claims about a book of 16 to 40 leaves, nearly all of which survive. A leaf's id is its
 // folio. Some are one run from end to end, and the rest are pieces between two of that run's
@@ -77,5 +78,5 @@ test "joined leaves fit in a run's gaps just when they can be shared out among t
 
   links = numbered(between_ends(gaps, sizes))
   accepted = accepting(between_ends(gaps, sizes)[..links.size - 1])
-  expect accepted.test(links[links.size - 1]).finding.is_contradiction()
+  expect Trial.of(accepted, links[links.size - 1]).finding.is_contradiction()
 }

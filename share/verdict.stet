@@ -1,5 +1,9 @@
 // A finding in one line.
+import ./accepted { Accepted }
+import ./effort { Allowance, limit }
 import ./finding { Finding }
+import ./link { Link }
+import ./trial { Trial }
 import ./wording
 
 pub type VerdictKind = acceptable | contradiction | unsettled
@@ -17,4 +21,17 @@ pub fn Verdict.of(finding: Finding) -> Verdict {
     :contradicts(_, _) => Verdict { kind: :contradiction, text: "Contradicts {named}" }
     :too_tangled => Verdict { kind: :unsettled, text: "Too tangled to test" }
   }
+}
+
+// The verdict on one claim of a list, which shares an allowance with the rest.
+pub fn Verdict.within(accepted: Accepted, link: Link, edit allowance: Allowance) -> Verdict {
+  var effort = allowance.lend()
+  is_in_full = effort.left == limit
+  finding = Trial.within(accepted, link, edit effort).finding
+  allowance.take_back(effort)
+  if finding is :too_tangled and not is_in_full {
+    return Verdict { kind: :unsettled, text: "Open it to test it" }
+  }
+
+  Verdict.of(finding)
 }

@@ -43,7 +43,7 @@ fn waiting(db: State, manuscript_id: Int, edit allowance: Allowance) -> List<Wai
     Waiting {
       id,
       sentence: wording.sentence(later.details.name, link.distance, earlier.details.name),
-      verdict: accepted.verdict(link, edit allowance),
+      verdict: Verdict.within(accepted, link, edit allowance),
       author: account.byline(db, saved.author_id),
       proposed_at: saved.proposed_at,
     }

@@ -2,11 +2,12 @@
 // the decision is saved, whatever other editors are doing.
 import calls
 import server/backend { Staff, Tx }
-import ../share/accepted { Accepted, Trial }
+import ../share/accepted { Accepted }
 import ../share/book { Book }
 import ../share/finding { rule_out }
 import ../share/link { Binding, ClaimId, Link, fits_with, is_possible, obeys }
 import ../share/retiring { in_the_way }
+import ../share/trial { Trial }
 import ../share/wording
 import ./accepting
 import ./accepting {
@@ -128,7 +129,7 @@ fn obstacles_among(db: State, id: ClaimId, saved: Claim, retiring: [ClaimId]) ->
 
   accepted = db.accepted(saved.manuscript_id)
   proof accepting.links_stand_for_rows(db, id, saved, accepted.links, [])
-  finding = accepted.test(saved.link(id)).finding
+  finding = Trial.of(accepted, saved.link(id)).finding
   if finding is :too_tangled { fail calls.invalid(too_tangled(id)) }
   if finding.is_acceptable() {
     fail calls.invalid("Claim #{id} no longer contradicts anything, so nothing has to be retired.")
@@ -233,7 +234,7 @@ fn check_fits(accepted: Accepted, link: Link) -> Book? {
       }
   }
 
-  Trial { finding, book } = accepted.test(link)
+  Trial { finding, book } = Trial.of(accepted, link)
   if finding is :too_tangled { fail calls.invalid(too_tangled(link.id)) }
   if finding.is_contradiction() {
     behind = wording.claim_numbers(finding.objections())

@@ -79,7 +79,7 @@ fn row_for(desk: Desk, line: ClaimLine, edit allowance: Allowance) -> ClaimRow {
     sentence: desk.sentence(line.link),
     status: line.status,
     verdict: if line.status is :open {
-      desk.accepted.verdict(line.link, edit allowance)
+      Verdict.within(desk.accepted, line.link, edit allowance)
     } else {
       none
     },

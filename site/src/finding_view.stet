@@ -4,7 +4,9 @@ import ../../share/accepted { Accepted }
 import ../../share/chains
 import ../../share/link { Link }
 import ../../share/placing { Clash }
+import ../../share/rivals { Rivals }
 import ../../share/runs { Run }
+import ../../share/trial { Trial }
 import ../../share/verdict { Verdict }
 import ../../share/wording
 import ./chart
@@ -13,7 +15,7 @@ import ./claim_parts { ClaimList }
 import ./desk { Desk }
 
 pub view FindingView(desk: Desk, link: Link) {
-  live trial = desk.accepted.test(link)
+  live trial = Trial.of(desk.accepted, link)
   live named = @trial.finding.named_claims()
   live headline = Verdict.of(@trial.finding).text
 
@@ -21,7 +23,7 @@ pub view FindingView(desk: Desk, link: Link) {
     match @trial.finding {
       :fits => {
         <Headline icon={icons.circle_check} class="success">{@headline}</Headline>
-        <Consequences desk={desk} link={link} after={desk.accepted.plus(link, @trial)}/>
+        <Consequences desk={desk} link={link} after={desk.accepted.plus(link, @trial.book)}/>
       }
       :follows(_) => {
         <Headline icon={icons.equal} class="primary">{@headline}</Headline>
@@ -58,7 +60,7 @@ pub view SupportView(desk: Desk, link: Link) {
 }
 
 view OrderSupport(desk: Desk, link: Link) {
-  live finding = desk.accepted.without([link.id]).test(link).finding
+  live finding = Trial.of(desk.accepted.without([link.id]), link).finding
   live others = wording.claim_numbers(@finding.named_claims())
 
   <div class="card stack finding">
@@ -95,7 +97,7 @@ view Headline(icon: icons.Drawing, children: view(), ...h3) {
 
 // What a claim that fits would change. `after` has the accepted claims along with it.
 view Consequences(desk: Desk, link: Link, after: Accepted) {
-  live rivals = desk.accepted.rivals(after, desk.open_links())
+  live rivals = Rivals.of(desk.accepted, after, desk.open_links())
 
   if link.is_distance() {
     run = Run.around(after.placing, link.earlier)

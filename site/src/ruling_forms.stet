@@ -1,6 +1,7 @@
 // Where an editor accepts, rejects or retires a claim.
 import ../../share/link { ClaimId, Link }
 import ../../share/retiring { in_the_way }
+import ../../share/trial { Trial }
 import ../../share/wording
 import ../../src/rulings { Reason }
 import ./desk { Desk }
@@ -12,12 +13,12 @@ type Choice = accept | reject
 
 pub view RulingForm(desk: Desk, link: Link) {
   var ticked = List<ClaimId>()
-  live named = desk.accepted.test(link).finding.objections()
+  live named = Trial.of(desk.accepted, link).finding.objections()
 
   // Another editor may have retired some of these meanwhile, or cleared the way without them.
   live retiring = in_the_way(desk.accepted, link, @ticked)
   live cleared = desk.without(@retiring)
-  live finding = @cleared.accepted.test(link).finding
+  live finding = Trial.of(@cleared.accepted, link).finding
   live remaining = @finding.objections()
 
   // Retiring one claim can bring to light others that say the same.

@@ -1,12 +1,13 @@
 import sim
 import ./examples {
-  LinkRow, accepting, adding, any_tight_links, between_ends, numbered, somewhere, unlike_pairs,
+  LinkRow, accepting, adding, any_tight_links, between_ends, somewhere, unlike_pairs,
 }
 import ./link { Distance, LeafId }
 import ./models { deduce, some_book_obeys }
+import ./verdict { Verdict }
 
 fn trying(accepted: Accepted, earlier: LeafId, later: LeafId, distance: Distance?) -> Finding {
-  accepted.test(Link { id: 0, earlier, later, distance }).finding
+  Trial.of(accepted, Link { id: 0, earlier, later, distance }).finding
 }
 
 // Whether the claims rule the link out, and wouldn't without any one of them.
@@ -19,15 +20,16 @@ test "each finding is the model's, and no claim that's named is idle" (_seed: u8
   set_time_limit(120s)
   var accepted = accepting([])
   for link in any_tight_links() {
-    finding = accepted.test(link).finding
+    finding = Trial.of(accepted, link).finding
     named = accepted.links.filter(it => finding.named_claims().has(it.id))
     reverse = Link { ..link, earlier: link.later, later: link.earlier }
     distances_agree = link.distance is none or some_book_obeys(accepted.placing.links + [link])
     expect finding.is_acceptable() == some_book_obeys(accepted.links + [link])
     match finding {
-      :fits | :follows(_) if link.distance is not none => expect distances_agree
-        and (finding is :follows(_))
-          == (deduce(accepted.placing.links) else never).has((link.earlier, link.later))
+      :fits | :follows(_) if link.distance is not none => {
+        known = deduce(accepted.placing.links) else never
+        expect distances_agree and (finding is :follows(_)) == known.has((link.earlier, link.later))
+      }
       :fits => expect some_book_obeys(accepted.links + [reverse])
       :follows(_) => expect just_rule_out(named, reverse)
       :contradicts(_, :clashes(_)) => expect not distances_agree
@@ -120,31 +122,4 @@ test "past the limit a claim is too tangled, but others about the same leaves ar
   expect trying(accepted, 22, 2, somewhere) is :too_tangled
   expect trying(accepted, 3, 300, somewhere) is :fits
   expect trying(accepted, 2, 3, somewhere).is_contradiction()
-}
-
-test "a claim's rivals are the others that the model only rules out once it's accepted" (
-  _seed: u8,
-) {
-  set_time_limit(120s)
-  links = any_tight_links()
-  var before = accepting([])
-  for i, link in links {
-    after = adding(before, link) else continue
-    open = links[i + 1..min(i + 4, links.size)]
-    rivals = open.filter(
-      it => some_book_obeys(before.links + [it]) and not some_book_obeys(after.links + [it])
-    )
-    expect before.rivals(after, open) == Rivals { ids: rivals.map(it => it.id) }
-    before = after
-  }
-}
-
-test "a list that has used most of its allowance leaves hard claims untested, but not easy ones" {
-  accepted = accepting(unlike_pairs())
-  [hard, easy] = numbered([(22, 2, somewhere), (22, 300, somewhere)]) else never
-  var allowance = Allowance { left: 10 * limit }
-  expect [hard, hard, easy].map(link => accepted.verdict(link, edit allowance).text)
-    == ["Too tangled to test", "Open it to test it", "Fits the accepted claims"]
-  expect accepted.rivals(adding(accepted, easy) else never, [hard])
-    == Rivals { are_all_tested: false }
 }
