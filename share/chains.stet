@@ -122,7 +122,7 @@ fn clashes_within_run(link: Link, placing: Placing, to_earlier: Paths) -> List<C
   for offset, occupant in run {
     newcomer = run.get(offset - shift) else continue
     if not to_earlier.reaches(occupant) or not to_earlier.reaches(newcomer) { continue }
-    if to_earlier.steps(occupant) < to_earlier.steps(newcomer) {
+    if to_earlier.length_from(occupant) < to_earlier.length_from(newcomer) {
       found.push(:one_place(occupant, newcomer))
     }
   }
@@ -131,7 +131,7 @@ fn clashes_within_run(link: Link, placing: Placing, to_earlier: Paths) -> List<C
 }
 
 // A clash, with the branches of its chain's two ends.
-data Traced { clash: Clash, steps: Int, from: Branch, to: Branch }
+data Traced { clash: Clash, length: Int, from: Branch, to: Branch }
 
 // Returns those of the clashes whose chains have no other's within them, with the shortest first.
 fn smallest(clashes: [Clash], link: Link, to_earlier: Paths, to_later: Paths) -> List<Clash> {
@@ -141,16 +141,16 @@ fn smallest(clashes: [Clash], link: Link, to_earlier: Paths, to_later: Paths) ->
   (near_earlier, near_later) = (to_earlier.branches(), to_later.branches())
   var traced = clashes.map(clash => {
     (from, to) = ends(clash, link)
-    steps = to_earlier.steps(from) + to_later.steps(to)
-    Traced { clash, steps, from: near_earlier[from], to: near_later[to] }
+    length = to_earlier.length_from(from) + to_later.length_from(to)
+    Traced { clash, length, from: near_earlier[from], to: near_later[to] }
   })
 
-  traced.sort_by(it => it.steps)
+  traced.sort_by(it => it.length)
   var kept = List<Traced>()
   for whole in traced {
     invariant every it in kept { clashes.has(it.clash) }
 
-    shorter = kept[..kept.partition_point(it => it.steps < whole.steps)]
+    shorter = kept[..kept.partition_point(it => it.length < whole.length)]
     if not shorter.any(it => it.from.has(whole.from) and it.to.has(whole.to)) { kept.push(whole) }
   }
 

@@ -1,20 +1,20 @@
-// Fitting leaves into gaps can take too many tries, so it has a limit. That's counted in steps and
-// not in seconds, so the page and the server agree on it, on any machine.
+// Fitting leaves into gaps can take too many tries, so it has a limit. That's counted in looks at a
+// leaf or a link, and not in seconds, so the page and the server agree on it, on any machine.
 
-// The most that's spent on testing one claim. A step is one look at a leaf or a link.
+// The most that's spent on testing one claim.
 pub const limit = 6_000_000
 
 pub data TooTangled {}
 
 pub data Effort { left: Int = limit, spent: Int = 0 }
 
-pub fn Effort.spend(edit self, steps: Int) {
-  @left -= steps
-  @spent += steps
+pub fn Effort.spend(edit self, looks: Int) {
+  @left -= looks
+  @spent += looks
   if @left < 0 { fail TooTangled {} }
 }
 
-// Returns none if the work would take more than `most` steps, which are then spent.
+// Returns none if the work would take more than `most` looks, which are then spent.
 pub fn Effort.within<T>(edit self, most: Int, work: fn(edit Effort) -> T? fails TooTangled) -> T? {
   var part = Effort { left: min(most, @left) }
   result = work(edit part) catch _ { none }

@@ -1,6 +1,6 @@
 // Links as arrows between leaves, for working out how early or late each leaf can be.
 import ./effort { Effort }
-import ./impasse { Step }
+import ./impasse { Leg }
 import ./link { LeafId, Link }
 
 // A leaf's position in `Graph.leaves`.
@@ -19,7 +19,7 @@ pub type Graph {
 }
 
 // Drawing a link's arrows and finding its part of the book are about this many looks at it.
-pub const steps_to_draw = 8
+pub const looks_to_draw = 8
 
 pub fn Graph.new() -> Graph { Graph {} }
 
@@ -54,8 +54,8 @@ pub fn Graph.take_back(edit self) {
   _ = (@ahead[earlier].pop(), @behind[later].pop())
 }
 
-pub fn Graph.step(self, arrow: Arrow) -> Step {
-  Step { link: @links[arrow.link], is_forward: arrow.least > 0 }
+pub fn Graph.leg(self, arrow: Arrow) -> Leg {
+  Leg { link: @links[arrow.link], is_forward: arrow.least > 0 }
 }
 
 // Returns the nodes that the arrows lead to from `start`, with the nearest first.
@@ -100,18 +100,18 @@ pub fn push_on(
   causes
 }
 
-// Returns the steps that moved these leaves, each after those that led to it.
-pub fn Graph.steps_to(self, nodes: [Node], take causes: List<Arrow?>) -> List<Step> {
-  var steps = List<Step>()
+// Returns the legs that moved these leaves, each after those that led to it.
+pub fn Graph.legs_to(self, nodes: [Node], take causes: List<Arrow?>) -> List<Leg> {
+  var legs = List<Leg>()
   for end in nodes {
-    var way = List<Step>(), node = end
+    var way = List<Leg>(), node = end
     while causes[node].take() is some(arrow) {
-      way.push(@step(arrow))
+      way.push(@leg(arrow))
       node = arrow.from
     }
 
-    steps.append(way.reversed())
+    legs.append(way.reversed())
   }
 
-  steps
+  legs
 }

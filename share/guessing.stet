@@ -1,7 +1,7 @@
 // Parts the leaves that share a folio, a pair at a time, by guessing which of the two comes first.
 // A guess that leads to an impasse is taken back, and tried the other way round.
 import ./effort { Effort }
-import ./graph { Graph, Node, push_on, steps_to_draw }
+import ./graph { Graph, Node, push_on, looks_to_draw }
 import ./impasse { Answer, Impasse }
 import ./link { LeafId, Link }
 
@@ -26,7 +26,7 @@ pub fn Guesser.new(take knot: Graph, take folios: List<Int>) -> Guesser {
 }
 
 // Making a guess or taking one back is about this many looks at the leaves.
-pub fn Guesser.steps_per_round(self) -> Int { 2 * @folios.size }
+pub fn Guesser.looks_per_round(self) -> Int { 2 * @folios.size }
 
 // Adds the link, and moves leaves later until it holds. Returns the circle if they'd never stop.
 // The other links all held, so that comes back to the new one.
@@ -39,7 +39,7 @@ pub fn Guesser.impose(edit self, link: Link, edit effort: Effort) -> Impasse? {
   @folios[broken.to] = @folios[broken.from] + broken.least
   causes = push_on(@knot.ahead, edit @folios, broken.to, broken.from, edit effort)
   if causes[broken.from] is none { return none }
-  Impasse.circle([@knot.step(broken)] + @knot.steps_to([broken.from], causes))
+  Impasse.circle([@knot.leg(broken)] + @knot.legs_to([broken.from], causes))
 }
 
 // Makes one more guess, unless the folios are already a book. Returns none if that guess holds.
@@ -47,7 +47,7 @@ pub fn Guesser.take_turn(edit self, edit effort: Effort) -> Answer<List<Int>>? {
   order = @next_guess() else return :found(@folios)
   @guesses.push(Guess { order, folios_before: @folios })
   circle = try @impose(order, edit effort)
-  effort.spend(@steps_per_round())
+  effort.spend(@looks_per_round())
   :stuck(circle)
 }
 
@@ -73,12 +73,12 @@ fn Guesser.next_guess(self) -> Link? {
 pub fn Guesser.back_out(edit self, take dead_end: Impasse, edit effort: Effort) -> Impasse? {
   var impasse = dead_end
   while @guesses.pop() is some(guess) {
-    effort.spend(steps_to_draw * impasse.links.size)
+    effort.spend(looks_to_draw * impasse.links.size)
     @knot.take_back()
 
     // If the guess had no part in the impasse, its reverse would fail too.
     if impasse.links.has(guess.order) { impasse = try @reverse(guess, impasse, edit effort) }
-    effort.spend(@steps_per_round())
+    effort.spend(@looks_per_round())
   }
 
   impasse

@@ -2,24 +2,24 @@
 // functions here, and each of those checks the reasoning or needs a proof of it.
 import ./link { Binding, LeafId, Link, folio, is_a_book, obeys }
 
-// Says that `to()` is at least `least()` leaves after `from()`. Only a distance can be followed
-// backward, and that count is then negative.
-pub data Step { link: Link, is_forward: Bool = true } where is_forward or link.distance is not none
+// A link that some reasoning follows. It says that `to()` is at least `least()` leaves after
+// `from()`. Only a distance can be followed backward, and that count is then negative.
+pub data Leg { link: Link, is_forward: Bool = true } where is_forward or link.distance is not none
 
-fn Step.from(self) -> LeafId {
+fn Leg.from(self) -> LeafId {
   if @is_forward { @link.earlier } else { @link.later }
 }
 
-fn Step.to(self) -> LeafId {
+fn Leg.to(self) -> LeafId {
   if @is_forward { @link.later } else { @link.earlier }
 }
 
-fn Step.least(self) -> Int {
+fn Leg.least(self) -> Int {
   if @is_forward { @link.least() } else { -@link.least() }
 }
 
 pub type Why =
-  // Without its first step, the circle has `to` at most this far after `from`.
+  // Without its first leg, the circle has `to` at most this far after `from`.
   | circle(from: LeafId, to: LeafId, most: Int)
   // These leaves have only so many positions between them.
   | crowd(List<LeafId>, room: Int)
@@ -37,29 +37,29 @@ pub spec fn obeys_each(binding: Binding, links: Set<Link>) -> Bool {
   every link in links { obeys(binding, link) }
 }
 
-// The steps have to lead from a leaf back to itself, and yet gain ground.
-pub fn Impasse.circle(steps: [Step]) -> Impasse {
-  start = steps[0].from()
+// The legs have to lead from a leaf back to itself, and yet gain ground.
+pub fn Impasse.circle(legs: [Leg]) -> Impasse {
+  start = legs[0].from()
   var links = Set<Link>(), leaf = start, gained = 0
-  for step in steps {
+  for leg in legs {
     invariant every binding: Binding {
       if obeys_each(binding, links) { folio(binding, leaf) >= folio(binding, start) + gained }
     }
 
-    if step.from() != leaf { panic("each step begins where the last one ended") }
-    links.add(step.link)
-    leaf = step.to()
-    gained += step.least()
+    if leg.from() != leaf { panic("each leg begins where the last one ended") }
+    links.add(leg.link)
+    leaf = leg.to()
+    gained += leg.least()
   }
 
-  if leaf != start or gained <= 0 { panic("the steps put a leaf after itself") }
-  Impasse { links, why: :circle(start, steps[0].to(), steps[0].least() - gained) }
+  if leaf != start or gained <= 0 { panic("the legs put a leaf after itself") }
+  Impasse { links, why: :circle(start, legs[0].to(), legs[0].least() - gained) }
 }
 
-// The steps have to confine the leaves to fewer positions than there are leaves. Those `outward`
+// The legs have to confine the leaves to fewer positions than there are leaves. Those `outward`
 // spread from one leaf, and say how early each can be. Those `inward` lead back to that leaf, and
-// say how late. In both, the steps that are nearest to it come first.
-pub fn Impasse.crowd(leaves: Set<LeafId>, outward: [Step], inward: [Step]) -> Impasse {
+// say how late. In both, the legs that are nearest to it come first.
+pub fn Impasse.crowd(leaves: Set<LeafId>, outward: [Leg], inward: [Leg]) -> Impasse {
   anchor = outward[0].from()
   var links = Set<Link>()
   links.add(outward[0].link)
@@ -89,12 +89,12 @@ pub fn Impasse.crowd(leaves: Set<LeafId>, outward: [Step], inward: [Step]) -> Im
   Impasse { links, why: :crowd(crowd, room) }
 }
 
-// Adds the steps' links, and returns how far after `anchor` each of their leaves then is: at least,
+// Adds the legs' links, and returns how far after `anchor` each of their leaves then is: at least,
 // if they go outward, and otherwise at most.
 pub fn bounds(
   edit links: Set<Link>,
   anchor: LeafId,
-  steps: [Step],
+  legs: [Leg],
   go_outward: Bool,
 ) -> Map<LeafId, Int> {
   claim every link in old links { links.has(link) }
@@ -104,17 +104,17 @@ pub fn bounds(
 
   var found = Map<LeafId, Int>()
   found[anchor] = 0
-  for step in steps {
+  for leg in legs {
     invariant every link in old links { links.has(link) }
     invariant every binding: Binding {
       if obeys_each(binding, links) { is_bounded(binding, found, anchor, go_outward) }
     }
 
-    links.add(step.link)
+    links.add(leg.link)
     if go_outward {
-      found[step.to()] = found[step.from()] + step.least()
+      found[leg.to()] = found[leg.from()] + leg.least()
     } else {
-      found[step.from()] = found[step.to()] - step.least()
+      found[leg.from()] = found[leg.to()] - leg.least()
     }
   }
 

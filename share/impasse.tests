@@ -1,7 +1,7 @@
 import ./examples { numbered, somewhere }
 
-fn on(link: Link) -> Step { Step { link } }
-fn back(link: Link) -> Step { Step { link, is_forward: false } }
+fn on(link: Link) -> Leg { Leg { link } }
+fn back(link: Link) -> Leg { Leg { link, is_forward: false } }
 
 test "a circle says how far apart the rest of it allows its first two leaves to be" {
   [gap, into, out] = numbered([(1, 3, 1), (1, 2, somewhere), (2, 3, somewhere)]) else never

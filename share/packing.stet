@@ -111,7 +111,7 @@ fn Pieces.fill(
       @is_hopeless(old start) and every it in passed { @is_hopeless(it) }
     }
 
-    effort.spend(@steps_to_look(stage))
+    effort.spend(@looks_to_survey(stage))
     spec before = stage
     if not @narrow(edit stage) { break }
     (piece, window) = stage.next(wishes) else return Map<Size, Int>()
@@ -142,7 +142,7 @@ fn Pieces.fill(
   none
 }
 
-fn Pieces.steps_to_look(self, stage: Stage) -> Int {
+fn Pieces.looks_to_survey(self, stage: Stage) -> Int {
   var leaves = stage.taken.size
   for piece, window in stage.windows {
     if window is not none { leaves += @shapes[piece].size }

@@ -1,7 +1,7 @@
 // Which pieces the accepted claims put before which. A piece is a run or a loose leaf.
 //
-// This only follows steps forward: to a later leaf of the same run, or along an order. So it may
-// miss an order that only lack of room forces.
+// This only follows steps. A step goes forward to a later leaf of the same run, or along an order.
+// So it may miss that one piece precedes another, if only lack of room forces that.
 import ./accepted { Accepted }
 import ./link { Binding, LeafId, Link, folio, obeys_all }
 import ./runs

@@ -27,13 +27,13 @@ pub type Puzzle {
 
 // Returns none if the knot's distances contradict each other.
 pub fn Puzzle.of(knot: Graph, edit effort: Effort) -> Puzzle? {
-  effort.spend(knot.leaves.size * (steps_to_set_out + knot.leaves.size / 4))
+  effort.spend(knot.leaves.size * (looks_to_set_out + knot.leaves.size / 4))
   placing = try Placing.of(knot.links.filter(it => it.is_distance()))
   found = runs.all(placing, knot.leaves.keys())
   widest = try found.find_max_by(run => run.spots.size + run.missing())
   anchor = found[widest].first()
   starts = found.map(run => knot.node(run.first()))
-  (outward, inward) = room.steps_around(knot, starts[widest], starts, edit effort)
+  (outward, inward) = room.legs_around(knot, starts[widest], starts, edit effort)
   var links = Set.of(knot.links)
   earliest = bounds(edit links, anchor, outward, true)
   latest = bounds(edit links, anchor, inward, false)
@@ -111,7 +111,7 @@ spec fn keeps_tie(binding: Binding, pieces: [Run], tie: Tie) -> Bool {
 
 // Finding a leaf's run and its window are about this many looks at it, besides those at other
 // leaves.
-const steps_to_set_out = 20
+const looks_to_set_out = 20
 
 fn ties_between(pieces: [Run], links: [Link]) -> List<Tie> {
   claim every binding: Binding {

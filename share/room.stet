@@ -2,7 +2,7 @@
 // it's quick to see whether there are twenty positions for them.
 import ./effort { Effort }
 import ./graph { Arrow, Graph, Node, push_on, reach }
-import ./impasse { Answer, Impasse, Step }
+import ./impasse { Answer, Impasse, Leg }
 
 // ## When to count
 
@@ -48,7 +48,7 @@ fn anchors_in(knot: Graph) -> List<Node> {
 // position to the most pressed leaf that can take it. Returns none if there's room, but other
 // runs than the anchor's would have to be broken up to use it.
 fn count(knot: Graph, anchor: Node, edit effort: Effort) -> Answer<List<Int>>? {
-  effort.spend(steps_to_seat * knot.leaves.size)
+  effort.spend(looks_to_seat * knot.leaves.size)
   (earliest, outward) = spread(knot.ahead, anchor, edit effort)
   (mirrored, inward) = spread(knot.behind, anchor, edit effort)
   latest = mirrored.map(folio => -folio)
@@ -69,8 +69,8 @@ fn count(knot: Graph, anchor: Node, edit effort: Effort) -> Answer<List<Int>>? {
       return :stuck(
         Impasse.crowd(
           Set.of(crowd.map(it => knot.leaves.key_at(it))),
-          knot.steps_to(crowd, outward),
-          knot.steps_to(crowd, inward),
+          knot.legs_to(crowd, outward),
+          knot.legs_to(crowd, inward),
         )
       )
     }
@@ -86,19 +86,19 @@ fn count(knot: Graph, anchor: Node, edit effort: Effort) -> Answer<List<Int>>? {
 }
 
 // Sorting and seating a leaf are about this many looks at it.
-const steps_to_seat = 10
+const looks_to_seat = 10
 
-// Returns the steps that say how early these leaves can be, counting from `anchor`, and those that
+// Returns the legs that say how early these leaves can be, counting from `anchor`, and those that
 // say how late.
-pub fn steps_around(
+pub fn legs_around(
   knot: Graph,
   anchor: Node,
   nodes: [Node],
   edit effort: Effort,
-) -> (List<Step>, List<Step>) {
+) -> (List<Leg>, List<Leg>) {
   (_, outward) = spread(knot.ahead, anchor, edit effort)
   (_, inward) = spread(knot.behind, anchor, edit effort)
-  (knot.steps_to(nodes, outward), knot.steps_to(nodes, inward))
+  (knot.legs_to(nodes, outward), knot.legs_to(nodes, inward))
 }
 
 // Returns the earliest that each leaf can be if `anchor` is at 0, and the arrow that says so.

@@ -4,7 +4,7 @@
 // the leaves that arrows lead both to and from it. The others go before or after the whole knot.
 import ./book { Book }
 import ./effort { Effort }
-import ./graph { Graph, reach, steps_to_draw }
+import ./graph { Graph, reach, looks_to_draw }
 import ./guessing { Guesser }
 import ./impasse { Answer }
 import ./link { LeafId, Link }
@@ -14,7 +14,7 @@ import ./room { Counter }
 
 // `book` has to bear out `links`, but needn't have the new link's leaves.
 pub fn fit(book: Book, links: [Link], link: Link, edit effort: Effort) -> Answer<Layout> {
-  effort.spend(steps_to_draw * links.size)
+  effort.spend(looks_to_draw * links.size)
   var whole = Graph()
   for it in links { whole.add(it) }
   whole.add(link)
@@ -90,7 +90,7 @@ fn settle(
   unguessed = copy guesser.knot
   var packer = Packer(link, unguessed, effort), counter = Counter(unguessed)
   loop {
-    effort.spend(guesser.steps_per_round())
+    effort.spend(guesser.looks_per_round())
     if take packer.take_turn(unguessed, guesser, edit effort) is some(answer) { return answer }
 
     // Unlike packing, these two may only be stuck because of a guess.
@@ -112,14 +112,14 @@ fn settle(
 // guessing gets as much in between.
 type Packer { link: Link, stint: Int = first_stint, waits_until: Int }
 
-// Nothing is packed until a claim has taken this many steps, which an ordinary one doesn't.
+// Nothing is packed until a claim has taken this many looks, which an ordinary one doesn't.
 const first_stint = 200_000
 
 // After that, each search for the same claim still guesses first, for this many looks at each link.
-const steps_to_guess = 20
+const looks_to_guess = 20
 
 fn Packer.new(link: Link, knot: Graph, effort: Effort) -> Packer {
-  Packer { link, waits_until: max(first_stint, effort.spent + steps_to_guess * knot.links.size) }
+  Packer { link, waits_until: max(first_stint, effort.spent + looks_to_guess * knot.links.size) }
 }
 
 fn Packer.take_turn(
@@ -162,10 +162,10 @@ fn pack(
 
 // A smaller knot, in which these leaves have no more room to move.
 fn part_around(knot: Graph, leaves: Set<LeafId>, edit effort: Effort) -> Graph {
-  effort.spend(steps_to_draw * knot.links.size)
+  effort.spend(looks_to_draw * knot.links.size)
   nodes = leaves.map(leaf => knot.node(leaf))
-  (outward, inward) = room.steps_around(knot, nodes[0], nodes, edit effort)
-  ways = Set.of((outward + inward).map(step => step.link))
+  (outward, inward) = room.legs_around(knot, nodes[0], nodes, edit effort)
+  ways = Set.of((outward + inward).map(leg => leg.link))
   var part = Graph()
   for it in knot.links {
     if ways.has(it) or (leaves.has(it.earlier) and leaves.has(it.later)) { part.add(it) }

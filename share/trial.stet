@@ -121,7 +121,7 @@ fn make_room(accepted: Accepted, link: Link, take finding: Finding, edit effort:
   proved require if finding is :follows(behind) { are_against(accepted, behind, link.reversed()) }
   claim if succeeds { is_true(accepted, result, link) }
 
-  effort.spend(steps_to_check * accepted.links.size)
+  effort.spend(looks_to_check * accepted.links.size)
   book = if accepted.book.follows(link) {
     accepted.book
   } else {
@@ -142,7 +142,7 @@ fn make_room(accepted: Accepted, link: Link, take finding: Finding, edit effort:
 }
 
 // Making a book and checking it are about this many looks at each link.
-const steps_to_check = 8
+const looks_to_check = 8
 
 // Returns accepted claims that rule the link out, and wouldn't without any one of them.
 fn blame(

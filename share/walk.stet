@@ -41,8 +41,9 @@ pub fn Walk.follow(edit self, link: Link) {
   @spots.push(@end)
 }
 
-// A leaf's way to the goal has `steps` links. The first is at position `link`, and leads to `next`.
-data Signpost { link: Size, next: LeafId, steps: Int }
+// A leaf's way to the goal has `length` links. The first is at position `link`, and leads to
+// `next`.
+data Signpost { link: Size, next: LeafId, length: Int }
 
 // The ways to one leaf that have as few links as possible, from all the leaves that are tied to it.
 pub type Paths { pub readonly links: List<Link>, goal: LeafId, signposts: Map<LeafId, Signpost> }
@@ -59,12 +60,12 @@ pub fn Paths.new(links: [Link], goal: LeafId) -> Paths {
   // It searches outward from the goal, so each leaf is first reached by a shortest way.
   var signposts = Map<LeafId, Signpost>(), frontier = Deque<(LeafId, Int)>()
   frontier.push_back((goal, 0))
-  while frontier.pop_front() is some((leaf, steps)) {
+  while frontier.pop_front() is some((leaf, length)) {
     for i in by_leaf.get(leaf) else [] {
       neighbor = if links[i].earlier == leaf { links[i].later } else { links[i].earlier }
       if neighbor == goal or signposts.has(neighbor) { continue }
-      signposts[neighbor] = Signpost { link: i, next: leaf, steps: steps + 1 }
-      frontier.push_back((neighbor, steps + 1))
+      signposts[neighbor] = Signpost { link: i, next: leaf, length: length + 1 }
+      frontier.push_back((neighbor, length + 1))
     }
   }
 
@@ -73,8 +74,8 @@ pub fn Paths.new(links: [Link], goal: LeafId) -> Paths {
 
 pub fn Paths.reaches(self, leaf: LeafId) -> Bool { leaf == @goal or @signposts.has(leaf) }
 
-pub fn Paths.steps(self, from: LeafId) -> Int {
-  if from == @goal { 0 } else { @signposts[from].steps }
+pub fn Paths.length_from(self, from: LeafId) -> Int {
+  if from == @goal { 0 } else { @signposts[from].length }
 }
 
 // Returns the links on the ways from these leaves, each just once. A single way's are in order.

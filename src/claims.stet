@@ -74,7 +74,7 @@ pub fn insert(
 
   id = db.claims.size() + 1  // No claim is ever deleted.
   if db.claims.has(id) { panic("claims are numbered in a row") }
-  db.save_step(id, Claim { manuscript_id, statement, author_id, proposed_at })
+  db.save_event(id, Claim { manuscript_id, statement, author_id, proposed_at })
   id
 }
 
@@ -90,5 +90,5 @@ fn check_is_listed(db: State, manuscript_id: Int, id: LeafId, field: Str = "") {
 
 export mutation withdraw(user: User, edit db: State, edit tx: Tx, id: ClaimId) {
   saved = access.claim_to_withdraw(db, user, id)
-  db.save_step(id, Claim { ..saved, standing: :withdrawn(tx.now) })
+  db.save_event(id, Claim { ..saved, standing: :withdrawn(tx.now) })
 }

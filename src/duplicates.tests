@@ -122,7 +122,7 @@ test "labels that differ in a number, a letter or a stop are never taken for one
 
 // ## The server against a plain list
 
-// There are few, so that steps often name the same one.
+// There are few, so that moves often name the same one.
 type Label = f_1 | f_1_1 | f_11
 
 table signs_of(label: Label) -> List<Sign> {
@@ -134,8 +134,8 @@ table signs_of(label: Label) -> List<Sign> {
 data Labels { name: Label, collection: Label, shelfmark: Label }
 data Listed { id: Int, manuscript_id: Int, labels: Labels, details: LeafDetails }
 
-type Step = list(in_missal: Bool, Labels) | change(u8, Labels) | remove(u8)
-type Steps = List<Step> where it.size <= 12
+type Move = list(in_missal: Bool, Labels) | change(u8, Labels) | remove(u8)
+type Moves = List<Move> where it.size <= 12
 
 fn details_of(labels: Labels) -> LeafDetails {
   LeafDetails {
@@ -153,13 +153,13 @@ fn is_new(leaf: Listed, model: [Listed]) -> Bool {
   })
 }
 
-test "a leaf is listed or edited just when no other has its labels" (steps: Steps) with scenarios {
+test "a leaf is listed or edited just when no other has its labels" (moves: Moves) with scenarios {
   play(() => {
     ann = joined("ann")
     manuscripts = [add_manuscript(ann), add_manuscript(ann, "A Missal")]
     var model = List<Listed>()
-    for step in steps {
-      match step {
+    for move in moves {
+      match move {
         :list(in_missal, labels) => {
           manuscript_id = manuscripts[if in_missal { 1 } else { 0 }]
           leaf = Listed { id: 0, manuscript_id, labels, details: details_of(labels) }

@@ -34,9 +34,9 @@ export query of_manuscript(user: User, db: State, id: Int) -> History {
   History { bench: workbench.load(db, user, id), events: events.reversed() }
 }
 
-pub type RecordLine = step(Event) | change(revisions.Entry)
+pub type RecordLine = event(Event) | change(revisions.Entry)
 
-// Returns a claim's own steps, and what has happened to its leaves since it was proposed, with the
+// Returns a claim's own events, and what has happened to its leaves since it was proposed, with the
 // oldest first.
 pub fn record_of(db: State, id: ClaimId, saved: Claim) -> List<RecordLine> {
   var lines = List<RecordLine>()
@@ -45,12 +45,12 @@ pub fn record_of(db: State, id: ClaimId, saved: Claim) -> List<RecordLine> {
     lines.append(entries.map(entry => RecordLine.change(entry)))
   }
 
-  lines.append(of_claim(db, id, saved).map(event => RecordLine.step(event)))
+  lines.append(of_claim(db, id, saved).map(event => RecordLine.event(event)))
 
-  // The sort is stable, so a step stays after the revision that came before it.
+  // The sort is stable, so an event stays after the revision that came before it.
   lines.sorted_by(line => match line {
     :change(entry) => entry.revision
-    :step(event) => db.revision_before(id, event.status)
+    :event(event) => db.revision_before(id, event.status)
   })
 }
 

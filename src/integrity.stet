@@ -156,11 +156,14 @@ pub fn adds_only_true_revisions(before: State, after: State, user_id: Str, at: M
     })
 }
 
-pub fn places_steps_among_revisions(before: State, after: State) -> Bool {
-  after.steps.all_changes(before.steps, (_, was, now) => was is none and now == after.last_revision)
+pub fn places_events_among_revisions(before: State, after: State) -> Bool {
+  after.events.all_changes(
+    before.events,
+    (_, was, now) => was is none and now == after.last_revision,
+  )
     and after.claims.all_changes(before.claims, (id, was, new_claim) => {
       now = new_claim else return true
-      was?.status() == now.status() or after.steps.has((id, now.status().name))
+      was?.status() == now.status() or after.events.has((id, now.status().name))
     })
 }
 

@@ -1,4 +1,4 @@
-// Takes drawn steps on both the server and a plain list of claims, whose reasoning is the slow
+// Makes drawn moves on both the server and a plain list of claims, whose reasoning is the slow
 // model's. That covers what lies between the proofs: the routes, the roles and the disk.
 import calls { CallError }
 import sim
@@ -19,8 +19,8 @@ const leaf_count = 5
 
 data Row { link: Link, status: Status = :open }
 
-type Step = accept | replace | reject | retire | withdraw | crash
-type Steps = List<Step> where it.size <= 10
+type Move = accept | replace | reject | retire | withdraw | crash
+type Moves = List<Move> where it.size <= 10
 
 fn accepted(rows: [Row]) -> List<Link> {
   rows.filter(row => row.status is :accepted).map(row => row.link)
@@ -109,22 +109,22 @@ fn check_screens(scholar: TestClient, rows: [Row]) {
     == leaf_count - placed.size
 }
 
-test "claims are decided just as a plain list of them would be" (steps: Steps, has_orders: Bool)
+test "claims are decided just as a plain list of them would be" (moves: Moves, has_orders: Bool)
     with scenarios {
   set_time_limit(120s)
   play(() => {
     (ed, ann) = (signed_in("admin"), joined("ann"))
     _ = add_leaves(ann, "A B C D E")
     var rows = List<Row>()
-    for step in [Step.accept, :accept, :accept] + steps {
+    for move in [Move.accept, :accept, :accept] + moves {
       link = any_link(rows.size + 1, has_orders)
       expect propose(ann, link.earlier, link.later, link.distance) == link.id
       rows.push(Row { link })
 
       // It's mostly the newest claim that's decided, since the others soon have been.
-      at = if step is :retire or Sim.below(4) == 0 { Sim.below(rows.size) } else { rows.size - 1 }
+      at = if move is :retire or Sim.below(4) == 0 { Sim.below(rows.size) } else { rows.size - 1 }
       id = at + 1
-      match step {
+      match move {
         :accept => check_accepting(ed, edit rows, at, [])
         :replace => {
           chosen = accepted(rows).map(it => it.id).filter(_ => Sim.below(2) == 0)

@@ -31,8 +31,8 @@ table Words | typed: Str       | names: Str? {
 }
 
 type Field = earlier | later
-type Step = leave(Field, Words) | enter(Field, Words) | pick(Field) | swap | reload
-type Steps = List<Step> where it.size <= 6
+type Move = leave(Field, Words) | enter(Field, Words) | pick(Field) | swap | reload
+type Moves = List<Move> where it.size <= 6
 
 table label_of(field: Field) -> Str {
   :earlier => "Earlier leaf"
@@ -45,7 +45,7 @@ fn read_off(tab: BrowserTab, field: Field) -> Text? {
   Words.all.first_where(words => words.typed == name)?.names.map(it => Text(it))
 }
 
-test "the claim that's tested is always about the leaves that the fields name" (steps: Steps)
+test "the claim that's tested is always about the leaves that the fields name" (moves: Moves)
     with test_tabs {
   play(() => {
     ann = joined("ann")
@@ -55,11 +55,11 @@ test "the claim that's tested is always about the leaves that the fields name" (
     }
 
     tab = ann.open_tab("/manuscripts/1/new-claim?earlier=1&later=2")
-    for step in steps {
-      match step {
+    for move in moves {
+      match move {
         :leave(field, words) | :enter(field, words) => {
           tab.type(label_of(field), words.typed)
-          tab.press(if step is :leave(_, _) { "tab" } else { "enter" })
+          tab.press(if move is :leave(_, _) { "tab" } else { "enter" })
           expect read_off(tab, field) == words.names.map(it => Text(it))
         }
         :pick(field) => {

@@ -116,8 +116,8 @@ test "of two edits at the same moment, just the one that's saved is recorded" {
 
 // ## The server against a diary
 
-// What one call did. A claim's step has its id, and a change to a leaf has that leaf's.
-type Note = step(Int, Status) | change(Int, Change)
+// What one call did. A claim's event has its id, and a change to a leaf has that leaf's.
+type Note = event(Int, Status) | change(Int, Change)
 
 type Move = propose | decide | reword | photograph | restart
 type Moves = List<Move> where it.size <= 14
@@ -162,9 +162,9 @@ fn change_leaf(ed: TestClient, leaf: Int, move: Move, words: Str) -> Change {
 
 // The notes about these leaves and this claim, from the proposal of claim `first` on.
 fn excerpt(diary: [Note], first: Int, leaf_ids: [Int], claim_id: Int? = none) -> List<Note> {
-  from = diary.find(:step(first, :open)) else diary.size
+  from = diary.find(:event(first, :open)) else diary.size
   diary[from..].filter(note => match note {
-    :step(id, _) => id == claim_id
+    :event(id, _) => id == claim_id
     :change(leaf, _) => leaf_ids.has(leaf)
   })
 }
@@ -180,12 +180,12 @@ test "each record is what a diary of all the calls says, in the same order" (mov
         :propose => {
           statuses.push(:open)
           pair = leaves_of(statuses.size)
-          diary.push(:step(propose(ed, pair[0], pair[1]), :open))
+          diary.push(:event(propose(ed, pair[0], pair[1]), :open))
         }
         :decide => {
           at = Sim.below(statuses.size)
           statuses[at] = decide(ed, at + 1, statuses[at]) else continue
-          diary.push(:step(at + 1, statuses[at]))
+          diary.push(:event(at + 1, statuses[at]))
         }
         :reword | :photograph => {
           leaf = 1 + Sim.below(3)
@@ -200,7 +200,7 @@ test "each record is what a diary of all the calls says, in the same order" (mov
 
     for id in 1..=statuses.size {
       record = ed.send(Server.claims.get(id)).record.map(line => match line {
-        :step(event) => Note.step(event.claim_id, event.status)
+        :event(event) => Note.event(event.claim_id, event.status)
         :change(entry) => Note.change(entry.leaf, entry.change)
       })
 

@@ -162,7 +162,7 @@ pub fn accept_one(edit db: State, id: ClaimId, ruling: Ruling) {
   book = check_fits(db.accepted(saved.manuscript_id), saved.link(id))
   if book is some(found) { db.books.put(saved.manuscript_id, found) }
   spec proposal = saved
-  db.save_step(id, Claim { ..saved, standing: :accepted(ruling) })
+  db.save_event(id, Claim { ..saved, standing: :accepted(ruling) })
   prove every binding: Binding {
     if agreement.allows(old db, proposal.manuscript_id, binding)
         and obeys(binding, proposal.link(id)) {
@@ -186,7 +186,7 @@ export mutation reject(_: Staff, edit db: State, edit tx: Tx, id: ClaimId, reaso
 pub fn reject_one(edit db: State, id: ClaimId, ruling: Ruling) {
   saved = access.open_claim(db, id)
   check_is_given(ruling.reason)
-  db.save_step(id, Claim { ..saved, standing: :rejected(ruling) })
+  db.save_event(id, Claim { ..saved, standing: :rejected(ruling) })
 }
 
 export mutation retire(_: Staff, edit db: State, edit tx: Tx, id: ClaimId, reason: Reason) {
@@ -202,7 +202,7 @@ fn retire_one(edit db: State, id: ClaimId, ruling: Ruling) {
   :accepted(acceptance) = saved.standing
     else fail calls.invalid("Claim #{id} can't be retired, since it hasn't been accepted.")
   check_is_given(ruling.reason)
-  db.save_step(id, Claim { ..saved, standing: :retired(acceptance, ruling) })
+  db.save_event(id, Claim { ..saved, standing: :retired(acceptance, ruling) })
 }
 
 fn check_is_given(reason: Str) {

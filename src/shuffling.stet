@@ -8,7 +8,7 @@ import ../share/link { LeafId, Link }
 import ../share/packing { Pieces, Stage, Window }
 import ../share/puzzle { Puzzle }
 
-// The most steps that are spent on one download.
+// The most looks that are spent on one download.
 pub const limit = 30_000_000
 
 // Returns the folios of the links' leaves. The links have to be a knot, and `saved` has to obey
@@ -29,7 +29,7 @@ pub fn shuffle(
   var starts = puzzle.starts_in(saved), batches = Deque<List<Size>>()
   batches.push_back(lots.sample(starts.keys(), starts.size))
   while effort.left > 0 and batches.pop_front() is some(lifted) {
-    stint = least_stint + steps_to_move * lifted.size * (links.size + knot.leaves.size)
+    stint = least_stint + looks_to_move * lifted.size * (links.size + knot.leaves.size)
     match effort.within(
       stint,
       (edit part) => repack(puzzle, starts, Set.of(lifted), edit lots, edit part),
@@ -47,7 +47,7 @@ pub fn shuffle(
 const least_stint = 300_000
 
 // Moving a piece with no setback is fewer than this many looks at each leaf and link.
-const steps_to_move = 8
+const looks_to_move = 8
 
 fn repack(
   puzzle: Puzzle,

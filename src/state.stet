@@ -35,9 +35,10 @@ pub type State {
   pub remarks: store.Table<(ClaimId, Text), Remark> = store.Table(),
   // Revisions are numbered across all leaves, in the order that they were saved.
   pub revisions: store.Table<(LeafId, Int), Revision> = store.Table(),
-  // The last revision there had been when a claim took a status, by the claim and that status's
-  // name. Times couldn't put the two in order, since they can tie, and the clock can be set back.
-  pub steps: store.Table<(ClaimId, Text), Int> = store.Table(),
+  // An event is a claim's taking a status. This has the last revision there had been by then, by
+  // the claim and that status's name. Times couldn't put the two in order, since they can tie, and
+  // the clock can be set back.
+  pub events: store.Table<(ClaimId, Text), Int> = store.Table(),
 
   // The numbers that were last given out. None is given twice, so a link never changes its meaning.
   pub last_manuscript_id: Int = 0,
@@ -45,7 +46,8 @@ pub type State {
   pub last_revision: Int = 0,
 }
 
-pub State is store.Tables
+// That table keeps the name that it was first saved under.
+pub State is store.Tables { events as "steps" }
 
 pub data AccountIndexes { user_id: store.Index<Text> }
 
@@ -126,7 +128,7 @@ pub State is saved_state.Stored {
       books: _,
       remarks: _,
       revisions: _,
-      steps: _,
+      events: _,
       last_manuscript_id: _,
       last_leaf_id: _,
       last_revision: _,
@@ -195,8 +197,9 @@ pub State is saved_state.Stored {
     kept_true = tx.keeps_rule("a revision is true, and is never altered or removed", are_true)
     proved require kept_true
 
-    are_placed = integrity.places_steps_among_revisions(before, after)
-    kept_placed = tx.keeps_rule("a claim's steps keep their places among the revisions", are_placed)
+    are_placed = integrity.places_events_among_revisions(before, after)
+    kept_placed =
+      tx.keeps_rule("a claim's events keep their places among the revisions", are_placed)
     proved require kept_placed
 
     // A leaf that was listed twice could be put in two positions.
@@ -244,14 +247,14 @@ pub State is saved_state.Stored {
 }
 
 // Saves a claim that has just been proposed, ruled on or withdrawn.
-pub fn State.save_step(edit self, id: ClaimId, saved: Claim) {
-  @steps.insert((id, saved.status().name), @last_revision)
+pub fn State.save_event(edit self, id: ClaimId, saved: Claim) {
+  @events.insert((id, saved.status().name), @last_revision)
   @claims.put(id, saved)
 }
 
-// A step that an earlier release saved has no row, and came before any revision.
+// An event that an earlier release saved has no row, and came before any revision.
 pub fn State.revision_before(self, id: ClaimId, status: Status) -> Int {
-  @steps.get((id, status.name)) else 0
+  @events.get((id, status.name)) else 0
 }
 
 pub fn State.accepted_links(self, manuscript_id: Int) -> List<Link> {

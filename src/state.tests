@@ -45,9 +45,9 @@ fn is_allowed_from(before: State, user_id: Str, make_edit: fn(edit State)) -> Bo
   var after = copy before, tx = saved_state.fake_tx(user_id, Moment.epoch(), role.rank())
   make_edit(edit after)
 
-  // Otherwise the rule about steps would refuse each edit of a claim, and hide the other rules.
+  // Otherwise the rule about events would refuse each edit of a claim, and hide the other rules.
   for (id, saved) in after.claims.all().to_list() {
-    if before.claims.get(id)?.status() != saved.status() { after.save_step(id, saved) }
+    if before.claims.get(id)?.status() != saved.status() { after.save_event(id, saved) }
   }
 
   saved_state.run_rules(before, after, edit tx)
@@ -218,17 +218,17 @@ test "a revision is true, and is never altered or removed" {
   expect is_saved == (signer == user and delay == 0s)
 }
 
-test "a claim's steps keep their places among the revisions" {
+test "a claim's events keep their places among the revisions" {
   var saved = sample_state()
-  saved.steps.insert((1, "open"), 0)
+  saved.events.insert((1, "open"), 0)
   saved.last_revision = 5
-  expect not is_allowed_from(saved, "ed", db => db.steps.put((1, "open"), 5))
-  expect not is_allowed_from(saved, "ed", db => db.steps.remove((1, "open")))
-  expect not is_allowed_from(saved, "ed", db => db.steps.put((1, "rejected"), 4))
+  expect not is_allowed_from(saved, "ed", db => db.events.put((1, "open"), 5))
+  expect not is_allowed_from(saved, "ed", db => db.events.remove((1, "open")))
+  expect not is_allowed_from(saved, "ed", db => db.events.put((1, "rejected"), 4))
 
-  rule = integrity.places_steps_among_revisions
+  rule = integrity.places_events_among_revisions
   (id, rejected) = (each(1, 9), anns_claim(stating(1, 2), :rejected(ruling_by("ed"))))
-  expect keeps(rule, saved, db => db.save_step(id, rejected))
+  expect keeps(rule, saved, db => db.save_event(id, rejected))
   expect not keeps(rule, saved, db => db.claims.put(id, rejected))
 }
 

@@ -105,10 +105,10 @@ def check_photograph():
 def main():
     with running():
         checks = [check_overlap, check_queue, check_race, check_record, check_photograph]
-        for step in [build_two_runs, check_spreadsheet] + checks:
+        for part in [build_two_runs, check_spreadsheet] + checks:
             start = time.monotonic()
-            step()
-            print(f"{step.__name__}: {time.monotonic() - start:.2f} s")
+            part()
+            print(f"{part.__name__}: {time.monotonic() - start:.2f} s")
 
 
 main()

@@ -32,8 +32,8 @@ def check_record():
     assert call("rulings/retire", id=1, reason="A misreading.") is None
     assert edit_leaf(1, last_words="sicut cera") is None
     record = call("claims/get", id=1)["record"]
-    steps = [line["step"]["status"] if "step" in line else "change" for line in record]
-    assert steps == ["open", "accepted", "change", "retired", "change"], record
+    kinds = [line["event"]["status"] if "event" in line else "change" for line in record]
+    assert kinds == ["open", "accepted", "change", "retired", "change"], record
 
 
 def main():

@@ -52,7 +52,7 @@ view ClaimScreen(id: ClaimId) at "/claims/{id}" in Shell {
         for i, item in @page.record key i {
           <li>
             match item {
-              :step(event) => <EventText event={event}/>
+              :event(event) => <EventText event={event}/>
               :change(entry) => {
                 <a href="/leaves/{entry.leaf}">{@desk.name(entry.leaf)}</a>
                 <EntryText entry={entry}/>
