@@ -1,14 +1,14 @@
 // Parts the leaves that share a folio, a pair at a time, by guessing which of the two comes first.
 // A guess that leads to an impasse is taken back, and tried the other way round.
 import ./effort { Effort }
-import ./graph { Graph, Node, push_on, looks_to_draw }
 import ./impasse { Answer, Impasse }
+import ./leaf_graph { LeafGraph, Node, push_on, looks_to_draw }
 import ./link { LeafId, Link }
 
 // `knot` has the guesses among its links. The folios obey them all, but two leaves may share one.
 // `start` has the folios as they were at first.
 pub type Guesser {
-  pub readonly knot: Graph,
+  pub readonly knot: LeafGraph,
   folios: List<Int>,
   start: List<Int>,
   guesses: List<Guess> = [],
@@ -21,7 +21,7 @@ data Guess { order: Link, folios_before: List<Int>, refuted: Impasse? = none }
 const guess_id = -1
 
 // The folios have to obey the knot's links.
-pub fn Guesser.new(take knot: Graph, take folios: List<Int>) -> Guesser {
+pub fn Guesser.new(take knot: LeafGraph, take folios: List<Int>) -> Guesser {
   Guesser { knot, start: folios, folios }
 }
 

@@ -292,13 +292,13 @@ fn Pieces.is_crowded(self, stage: Stage, front: Int) -> Bool {
 }
 
 // A piece, and an offset in it.
-type Leaf = (Size, Int)
+type PieceLeaf = (Size, Int)
 
 // Whether more leaves are confined to these positions than are free.
 fn Pieces.overfill(self, stage: Stage, first: Int, last: Int) -> Bool {
   claim if result { @is_hopeless(stage) }
 
-  var confined = Set<Leaf>()
+  var confined = Set<PieceLeaf>()
   for piece, shape in @shapes {
     invariant every leaf in confined { @confines(stage, leaf, first, last) }
 
@@ -327,9 +327,9 @@ fn Pieces.overfill(self, stage: Stage, first: Int, last: Int) -> Bool {
   crowd.size > free.size
 }
 
-spec fn Seating.position(self, leaf: Leaf) -> Int { @starts[leaf.0] + leaf.1 }
+spec fn Seating.position(self, leaf: PieceLeaf) -> Int { @starts[leaf.0] + leaf.1 }
 
-spec fn Pieces.confines(self, stage: Stage, leaf: Leaf, first: Int, last: Int) -> Bool {
+spec fn Pieces.confines(self, stage: Stage, leaf: PieceLeaf, first: Int, last: Int) -> Bool {
   (piece, offset) = leaf
   @shapes.get(piece) is some(shape)
     and shape.has(offset)

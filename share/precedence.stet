@@ -7,7 +7,7 @@ import ./link { Binding, LeafId, Link, folio, obeys_all }
 import ./runs
 import ./runs { Run }
 
-// For each of some leaves, others that are all on one side of it.
+// For each of some leaves, others that are all in one direction from it.
 type Neighbors = Map<LeafId, Set<LeafId>>
 
 // `ahead` has the leaves that steps lead to from each piece's last leaf, and `behind` has those
@@ -24,16 +24,16 @@ pub type Precedence {
     }
   }
 
-type Side = before | after
+type Direction = before | after
 
-spec fn lie(binding: Binding, neighbors: Neighbors, side: Side) -> Bool {
+spec fn lie(binding: Binding, neighbors: Neighbors, direction: Direction) -> Bool {
   every leaf, others in neighbors {
-    every other in others { lies(binding, other, side, leaf) }
+    every other in others { lies(binding, other, direction, leaf) }
   }
 }
 
-spec fn lies(binding: Binding, other: LeafId, side: Side, leaf: LeafId) -> Bool {
-  match side {
+spec fn lies(binding: Binding, other: LeafId, direction: Direction, leaf: LeafId) -> Bool {
+  match direction {
     :before => folio(binding, other) < folio(binding, leaf)
     :after => folio(binding, other) > folio(binding, leaf)
   }
@@ -63,25 +63,25 @@ pub fn steps_forward(accepted: Accepted, pieces: [Run]) -> List<(LeafId, LeafId)
   accepted.orders.map(it => (it.earlier, it.later)) + pieces.flat_map(run => run.neighbors())
 }
 
-// Returns the leaves that the steps put on one side of each start.
-fn follow(steps: [(LeafId, LeafId)], starts: [LeafId], side: Side) -> Neighbors {
+// Returns the leaves that the steps put in one direction from each start.
+fn follow(steps: [(LeafId, LeafId)], starts: [LeafId], direction: Direction) -> Neighbors {
   claim every binding: Binding {
-    if go_forward(binding, steps) { lie(binding, result, side) }
+    if go_forward(binding, steps) { lie(binding, result, direction) }
   }
 
   var next = Neighbors(), found = Neighbors()
   for (earlier, later) in steps {
     invariant every binding: Binding {
-      if go_forward(binding, steps) { lie(binding, next, side) }
+      if go_forward(binding, steps) { lie(binding, next, direction) }
     }
 
-    (from, to) = if side is :after { (earlier, later) } else { (later, earlier) }
+    (from, to) = if direction is :after { (earlier, later) } else { (later, earlier) }
     next.get_or_insert(from, Set()).add(to)
   }
 
   for start in starts {
     invariant every binding: Binding {
-      if go_forward(binding, steps) { lie(binding, found, side) }
+      if go_forward(binding, steps) { lie(binding, found, direction) }
     }
 
     found[start] = reached(next, start)
@@ -115,12 +115,12 @@ fn reached(next: Neighbors, start: LeafId) -> Set<LeafId> {
   found
 }
 
-// Whichever side each leaf's neighbors are on, these are all on that side of `start`.
+// Whichever direction each leaf's neighbors are in, these are all in that direction from `start`.
 spec fn carries_on(next: Neighbors, start: LeafId, leaves: Set<LeafId>) -> Bool {
   every binding: Binding {
-    every side: Side {
-      if lie(binding, next, side) {
-        every leaf in leaves { lies(binding, leaf, side, start) }
+    every direction: Direction {
+      if lie(binding, next, direction) {
+        every leaf in leaves { lies(binding, leaf, direction, start) }
       }
     }
   }

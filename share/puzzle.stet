@@ -1,8 +1,8 @@
 // Sets a knot out as pieces to pack, and reads the answer back as folios.
 import ./book { Book }
 import ./effort { Effort }
-import ./graph { Graph }
 import ./impasse { Answer, Impasse, bounds, obeys_each }
+import ./leaf_graph { LeafGraph }
 import ./link { Binding, LeafId, Link, folio, is_a_book, obeys_all }
 import ./packing { Pieces, Seating, Stage, Tie, Window, are_apart }
 import ./placing { Placing }
@@ -26,7 +26,7 @@ pub type Puzzle {
   }
 
 // Returns none if the knot's distances contradict each other.
-pub fn Puzzle.of(knot: Graph, edit effort: Effort) -> Puzzle? {
+pub fn Puzzle.of(knot: LeafGraph, edit effort: Effort) -> Puzzle? {
   effort.spend(knot.leaves.size * (looks_to_set_out + knot.leaves.size / 4))
   placing = try Placing.of(knot.links.filter(it => it.is_distance()))
   found = runs.all(placing, knot.leaves.keys())

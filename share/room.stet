@@ -1,8 +1,8 @@
 // Counts the room in a run's gaps. Trying twenty loose leaves in every order would never end, but
 // it's quick to see whether there are twenty positions for them.
 import ./effort { Effort }
-import ./graph { Arrow, Graph, Node, push_on, reach }
 import ./impasse { Answer, Impasse, Leg }
+import ./leaf_graph { Arrow, LeafGraph, Node, push_on, reach }
 
 // ## When to count
 
@@ -10,7 +10,7 @@ import ./impasse { Answer, Impasse, Leg }
 // nothing, it's the next run's turn.
 pub type Counter { anchors: List<Node>, turn: Int = 0, is_due: Bool = true }
 
-pub fn Counter.new(knot: Graph) -> Counter { Counter { anchors: anchors_in(knot) } }
+pub fn Counter.new(knot: LeafGraph) -> Counter { Counter { anchors: anchors_in(knot) } }
 
 pub fn Counter.count_again(edit self) { @is_due = true }
 
@@ -18,8 +18,8 @@ pub fn Counter.count_again(edit self) { @is_due = true }
 // there anyway.
 pub fn Counter.take_turn(
   edit self,
-  unguessed: Graph,
-  guessed: Graph,
+  unguessed: LeafGraph,
+  guessed: LeafGraph,
   edit effort: Effort,
 ) -> Answer<List<Int>>? {
   if not replace(edit @is_due, false) or @anchors.is_empty() { return none }
@@ -30,7 +30,7 @@ pub fn Counter.take_turn(
 }
 
 // Returns one leaf of each run that may have a gap. The first is the nearest to the new link.
-fn anchors_in(knot: Graph) -> List<Node> {
+fn anchors_in(knot: LeafGraph) -> List<Node> {
   runs = knot.ahead.map(arrows => arrows.filter(it => knot.links[it.link].is_distance()))
   var anchors = List<Node>(), is_counted = List.filled(runs.size, false)
   for node, arrows in runs {
@@ -47,7 +47,7 @@ fn anchors_in(knot: Graph) -> List<Node> {
 // Works out how early and how late each leaf can be, counting from `anchor`, and gives each
 // position to the most pressed leaf that can take it. Returns none if there's room, but other
 // runs than the anchor's would have to be broken up to use it.
-fn count(knot: Graph, anchor: Node, edit effort: Effort) -> Answer<List<Int>>? {
+fn count(knot: LeafGraph, anchor: Node, edit effort: Effort) -> Answer<List<Int>>? {
   effort.spend(looks_to_seat * knot.leaves.size)
   (earliest, outward) = spread(knot.ahead, anchor, edit effort)
   (mirrored, inward) = spread(knot.behind, anchor, edit effort)
@@ -91,7 +91,7 @@ const looks_to_seat = 10
 // Returns the legs that say how early these leaves can be, counting from `anchor`, and those that
 // say how late.
 pub fn legs_around(
-  knot: Graph,
+  knot: LeafGraph,
   anchor: Node,
   nodes: [Node],
   edit effort: Effort,

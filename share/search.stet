@@ -4,24 +4,24 @@
 // the leaves that arrows lead both to and from it. The others go before or after the whole knot.
 import ./book { Book }
 import ./effort { Effort }
-import ./graph { Graph, reach, looks_to_draw }
 import ./guessing { Guesser }
 import ./impasse { Answer }
+import ./leaf_graph { LeafGraph, reach, looks_to_draw }
 import ./link { LeafId, Link }
 import ./puzzle { Puzzle }
 import ./room
 import ./room { Counter }
 
 // `book` has to bear out `links`, but needn't have the new link's leaves.
-pub fn fit(book: Book, links: [Link], link: Link, edit effort: Effort) -> Answer<Layout> {
+pub fn fit(book: Book, links: [Link], link: Link, edit effort: Effort) -> Answer<UnboundBook> {
   effort.spend(looks_to_draw * links.size)
-  var whole = Graph()
+  var whole = LeafGraph()
   for it in links { whole.add(it) }
   whole.add(link)
 
   var parts = List.filled(whole.leaves.size, Part.before)
   for node in reach(whole.ahead, whole.node(link.later)) { parts[node] = :after }
-  var knot = Graph()
+  var knot = LeafGraph()
   for node in reach(whole.behind, whole.node(link.earlier)) {
     if parts[node] is not :after { continue }
     parts[node] = :within
@@ -44,7 +44,7 @@ pub fn fit(book: Book, links: [Link], link: Link, edit effort: Effort) -> Answer
     }
   }
 
-  :found(Layout { whole, parts, folios })
+  :found(UnboundBook { whole, parts, folios })
 }
 
 // ## The book that was found
@@ -52,11 +52,11 @@ pub fn fit(book: Book, links: [Link], link: Link, edit effort: Effort) -> Answer
 type Part = before | within | after
 
 // Each part's folios are counted by themselves.
-pub type Layout { whole: Graph, parts: List<Part>, folios: List<Int> }
+pub type UnboundBook { whole: LeafGraph, parts: List<Part>, folios: List<Int> }
 
 // Binds the parts end to end. It closes each gap that no distance reaches across, so that the
 // numbers stay small however many books are made from each other.
-pub fn Layout.book(self) -> Book {
+pub fn UnboundBook.bound(self) -> Book {
   var nodes = List.filled_by(@folios.size, node => node)
   nodes.sort_by(node => (Int(@parts[node]), @folios[node]))
   var book = Book {}, last = 0, held_until = 0, shift = 0
@@ -79,7 +79,7 @@ pub fn Layout.book(self) -> Book {
 // whole pieces, counting the room in gaps, and guessing at pairs of leaves. A turn gives none if it
 // settles nothing.
 fn settle(
-  take knot: Graph,
+  take knot: LeafGraph,
   take folios: List<Int>,
   link: Link,
   edit effort: Effort,
@@ -118,13 +118,13 @@ const first_stint = 200_000
 // After that, each search for the same claim still guesses first, for this many looks at each link.
 const looks_to_guess = 20
 
-fn Packer.new(link: Link, knot: Graph, effort: Effort) -> Packer {
+fn Packer.new(link: Link, knot: LeafGraph, effort: Effort) -> Packer {
   Packer { link, waits_until: max(first_stint, effort.spent + looks_to_guess * knot.links.size) }
 }
 
 fn Packer.take_turn(
   edit self,
-  unguessed: Graph,
+  unguessed: LeafGraph,
   guesser: Guesser,
   edit effort: Effort,
 ) -> Answer<List<Int>>? {
@@ -139,7 +139,7 @@ fn Packer.take_turn(
 // The trouble is often among a few leaves: those near the new link, or those that guesses have
 // foundered on. It's quicker to pack just those, and then there's less to pare down.
 fn pack(
-  knot: Graph,
+  knot: LeafGraph,
   link: Link,
   foundered_on: [LeafId],
   edit effort: Effort,
@@ -161,12 +161,12 @@ fn pack(
 }
 
 // A smaller knot, in which these leaves have no more room to move.
-fn part_around(knot: Graph, leaves: Set<LeafId>, edit effort: Effort) -> Graph {
+fn part_around(knot: LeafGraph, leaves: Set<LeafId>, edit effort: Effort) -> LeafGraph {
   effort.spend(looks_to_draw * knot.links.size)
   nodes = leaves.map(leaf => knot.node(leaf))
   (outward, inward) = room.legs_around(knot, nodes[0], nodes, edit effort)
   ways = Set.of((outward + inward).map(leg => leg.link))
-  var part = Graph()
+  var part = LeafGraph()
   for it in knot.links {
     if ways.has(it) or (leaves.has(it.earlier) and leaves.has(it.later)) { part.add(it) }
   }

@@ -11,8 +11,8 @@ fn impasses(links: [Link]) -> List<Impasse> {
   for link in links {
     var effort = Effort {}
     match fit(book, accepted, link, edit effort) {
-      :found(layout) => {
-        book = layout.book()
+      :found(unbound) => {
+        book = unbound.bound()
         accepted.push(link)
         expect book.bears_out(accepted)
       }
@@ -34,8 +34,8 @@ test "it finds a book just when the model does" (_seed: u8) {
   for link in any_tight_links() {
     var effort = Effort {}
     match fit(book, accepted, link, edit effort) {
-      :found(layout) => {
-        book = layout.book()
+      :found(unbound) => {
+        book = unbound.bound()
         accepted.push(link)
         expect book.bears_out(accepted) and some_book_obeys(accepted)
       }
@@ -49,7 +49,7 @@ test "it finds a book just when the model does" (_seed: u8) {
 
 // The search only packs a knot that's much larger than the model can try.
 test "packing finds a book just when the model does" (_seed: u8) {
-  var knot = Graph(), effort = Effort {}
+  var knot = LeafGraph(), effort = Effort {}
   for link in any_knot() { knot.add(link) }
   puzzle = Puzzle.of(knot, edit effort) else panic("the distances agree")
   match puzzle.solve(edit effort) {
@@ -83,8 +83,8 @@ test "a book's folios stay small, however often its leaves are moved" {
   for i in 0..200 {
     var effort = Effort {}
     link = Link { id: 3, earlier: 2 + 2 * (i % 2), later: 3 - 2 * (i % 2), distance: none }
-    :found(layout) = fit(book, distances, link, edit effort) else never
-    book = layout.book()
+    :found(unbound) = fit(book, distances, link, edit effort) else never
+    book = unbound.bound()
     expect book.folios.all((_, folio) => 1 <= folio <= 10_002)
   }
 }
@@ -106,7 +106,7 @@ test "a new leaf gets a folio of its own, whatever numbers the book has used" {
   first = each(-2, -1, 0, 1)
   links = numbered([(1, 2, 1), (2, 3, 1), (4, 5, somewhere)])
   var effort = Effort {}
-  :found(layout) =
+  :found(unbound) =
     fit(bound_at([first, first + 1, first + 2]), links[..2], links[2], edit effort) else never
-  expect layout.book().bears_out(links)
+  expect unbound.bound().bears_out(links)
 }

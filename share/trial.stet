@@ -126,7 +126,7 @@ fn make_room(accepted: Accepted, link: Link, take finding: Finding, edit effort:
     accepted.book
   } else {
     match search.fit(accepted.book, accepted.links, link, edit effort) {
-      :found(layout) => layout.book()
+      :found(unbound) => unbound.bound()
       :stuck(impasse) => {
         (behind, why) = blame(accepted, impasse, link, edit effort)
         return Trial { finding: :contradicts(behind, :impasse(why)) }

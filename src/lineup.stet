@@ -1,4 +1,4 @@
-// The leaves from first to last, with what's known of each against those above it. sorting.stet
+// The leaves from first to last, with what's known of each against those above it. binder.stet
 // proposes a book, and this checks it.
 import ../share/accepted { Accepted }
 import ../share/book { Book }
@@ -7,7 +7,7 @@ import ../share/placing { Placing }
 import ../share/precedence { go_forward, steps_forward }
 import ../share/runs
 import ../share/runs { Run }
-import ./sorting
+import ./binder
 
 // How far a leaf is after the one above it.
 pub type Spacing = first | distance(Int) | somewhere | open
@@ -57,23 +57,23 @@ pub fn Lineup.new(accepted: Accepted, leaves: [LeafId], seed: Int) -> Lineup {
     }
   }
 
-  order = checked_order(sorting.sort(pieces, accepted, seed), accepted.links)
-  positions = checked_positions(order, leaves, steps)
-  var behind = List.filled(order.size, Set<LeafId>())
+  lined_up = line_up(binder.bind(pieces, accepted, seed), accepted.links)
+  positions = checked_positions(lined_up, leaves, steps)
+  var behind = List.filled(lined_up.size, Set<LeafId>())
   for (earlier, later) in steps {
     invariant every i, set in behind {
-      every leaf in set { steps.has((leaf, order[i])) }
+      every leaf in set { steps.has((leaf, lined_up[i])) }
     }
 
     behind[positions[later]].add(earlier)
   }
 
-  rows = List.filled_by(order.size, i => Row {
-    leaf: order[i],
+  rows = List.filled_by(lined_up.size, i => Row {
+    leaf: lined_up[i],
     spacing: if i == 0 {
       :first
     } else {
-      spacing(accepted.placing, order[i - 1], order[i], behind[i])
+      spacing(accepted.placing, lined_up[i - 1], lined_up[i], behind[i])
     },
     after: behind[i].keys().sorted_by(leaf => positions[leaf]),
   })
@@ -87,9 +87,10 @@ pub fn Lineup.new(accepted: Accepted, leaves: [LeafId], seed: Int) -> Lineup {
   Lineup { pieces, rows }
 }
 
-spec fn has_in_order(binding: Binding, order: [LeafId]) -> Bool {
-  (every leaf in order { binding.has(leaf) })
-    and every i in 1..order.size { folio(binding, order[i - 1]) < folio(binding, order[i]) }
+spec fn has_in_order(binding: Binding, lined_up: [LeafId]) -> Bool {
+  (every leaf in lined_up { binding.has(leaf) }) and every i in 1..lined_up.size {
+    folio(binding, lined_up[i - 1]) < folio(binding, lined_up[i])
+  }
 }
 
 spec fn is_above(rows: [Row], earlier: LeafId, later: LeafId) -> Bool {
@@ -109,7 +110,7 @@ spec fn is_true_of(binding: Binding, rows: [Row], i: Int) -> Bool {
 }
 
 // Returns the book's leaves from first to last.
-fn checked_order(book: Book, links: [Link]) -> List<LeafId> {
+fn line_up(book: Book, links: [Link]) -> List<LeafId> {
   claim any binding: Binding {
     is_possible(binding, links) and has_in_order(binding, result)
   }
@@ -118,22 +119,22 @@ fn checked_order(book: Book, links: [Link]) -> List<LeafId> {
   book.folios.keys().sorted_by(leaf => book.folios[leaf])
 }
 
-// Returns where each leaf is in the order.
+// Returns which row each leaf has.
 fn checked_positions(
-  order: [LeafId],
+  lined_up: [LeafId],
   leaves: [LeafId],
   steps: [(LeafId, LeafId)],
 ) -> Map<LeafId, Int> {
-  claim is_permutation(order, leaves)
-  claim every i, leaf in order { result.get(leaf) == i }
-  claim every leaf, i in result { order.get(i) == leaf }
+  claim is_permutation(lined_up, leaves)
+  claim every i, leaf in lined_up { result.get(leaf) == i }
+  claim every leaf, i in result { lined_up.get(i) == leaf }
   claim every step in steps {
     result.get(step.0) is some(i) and result.get(step.1) is some(j) and i < j
   }
 
-  if order.sorted() != leaves.sorted() { panic("the order has just the leaves that were given") }
+  if lined_up.sorted() != leaves.sorted() { panic("the book has just the leaves that were given") }
   var positions = Map<LeafId, Int>()
-  for i, leaf in order {
+  for i, leaf in lined_up {
     if positions.has(leaf) { panic("no leaf comes twice") }
     positions[leaf] = i
   }

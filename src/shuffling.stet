@@ -3,7 +3,7 @@
 import random { Rng }
 import ../share/book { Book }
 import ../share/effort { Effort }
-import ../share/graph { Graph }
+import ../share/leaf_graph { LeafGraph }
 import ../share/link { LeafId, Link }
 import ../share/packing { Pieces, Stage, Window }
 import ../share/puzzle { Puzzle }
@@ -19,7 +19,7 @@ pub fn shuffle(
   edit lots: Rng,
   edit effort: Effort,
 ) -> Map<LeafId, Int> {
-  var knot = Graph()
+  var knot = LeafGraph()
   for link in links { knot.add(link) }
   puzzle = effort.within(limit, (edit part) => Puzzle.of(knot, edit part))
     else return Map.of(knot.leaves.keys(), leaf => (leaf, saved.folios[leaf]))

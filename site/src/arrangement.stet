@@ -12,11 +12,11 @@ pub type Group =
   // No piece of one part precedes a piece of another.
   | open(List<Group>)
   // Neither of those would be true, so each piece says where it stands.
-  | partial(List<Standing>)
+  | partial(List<RelatedPiece>)
 
-// `after` has the pieces that precede it with none between, and `beside` has those that neither
-// precede nor follow it.
-pub data Standing { piece: Run, after: List<Run>, beside: List<Run> }
+// A piece of a partial group. `after` has the pieces that precede it with none between, and
+// `beside` has those that neither precede nor follow it.
+pub data RelatedPiece { piece: Run, after: List<Run>, beside: List<Run> }
 
 // Deeper boxes than this would leave no room for the leaves.
 const most_boxes = 6
@@ -62,7 +62,7 @@ fn group(known: Precedence, pieces: [Run], boxes: Int) -> Group {
     }
   }
 
-  :partial(pieces.map(piece => standing(known, piece, pieces)))
+  :partial(pieces.map(piece => relate(known, piece, pieces)))
 }
 
 // Cuts the list wherever all that's before the cut precedes all that's after it.
@@ -97,7 +97,7 @@ fn unrelated_parts(known: Precedence, pieces: [Run]) -> List<List<Run>> {
   parts.values()
 }
 
-fn standing(known: Precedence, piece: Run, pieces: [Run]) -> Standing {
+fn relate(known: Precedence, piece: Run, pieces: [Run]) -> RelatedPiece {
   var after = List<Run>(), beside = List<Run>()
   for _, other in reverse pieces {
     if known.precedes(other, piece) {
@@ -107,7 +107,7 @@ fn standing(known: Precedence, piece: Run, pieces: [Run]) -> Standing {
     }
   }
 
-  Standing { piece, after: after.reversed(), beside: beside.reversed() }
+  RelatedPiece { piece, after: after.reversed(), beside: beside.reversed() }
 }
 
 // Returns its pieces as they're drawn.
@@ -115,7 +115,7 @@ pub fn Group.pieces(self) -> List<Run> {
   match self {
     :piece(run) => [run]
     :sequence(parts) | :open(parts) => parts.flat_map(part => part.pieces())
-    :partial(standings) => standings.map(it => it.piece)
+    :partial(related) => related.map(it => it.piece)
   }
 }
 

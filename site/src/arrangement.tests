@@ -40,15 +40,15 @@ fn read_off(group: Group, edit pairs: Set<(LeafId, LeafId)>) {
         pairs.extend(part.pieces().map(later => (earlier.first(), later.first())))
       }
     }
-    :partial(standings) => {
-      for Standing { piece, after, .. } in standings {
+    :partial(related) => {
+      for RelatedPiece { piece, after, .. } in related {
         named = after.map(it => it.first())
         further = pairs.keys().filter(pair => named.has(pair.1)).map(pair => pair.0)
         pairs.extend((named + further).map(earlier => (earlier, piece.first())))
       }
 
-      for Standing { piece, beside, .. } in standings {
-        for other in standings.map(it => it.piece).filter(it => it != piece) {
+      for RelatedPiece { piece, beside, .. } in related {
+        for other in related.map(it => it.piece).filter(it => it != piece) {
           (a, b) = (piece.first(), other.first())
           expect beside.has(other) == not (pairs.has((a, b)) or pairs.has((b, a)))
         }

@@ -27,10 +27,10 @@
 .partial > ul > li { align-items: start }
 .partial .stretch { width: 4rem; margin: 2.5rem 1rem 0 0 }
 .placed { display: flex; flex-direction: column; align-items: center; min-width: 0; max-width: 100% }
-.standing { width: 0; min-width: max(100%, 8rem); margin: .3rem 0 0; font-size: .75rem; text-align: center; overflow-wrap: anywhere }
-.standing :is(dl, dd, details, p) { display: block; margin: 0; border: 0 }
-.standing :is(dt, summary) { color: var(--muted-foreground) }
-.standing summary { width: fit-content; margin-inline: auto; padding-block: .25rem }
+.relations { width: 0; min-width: max(100%, 8rem); margin: .3rem 0 0; font-size: .75rem; text-align: center; overflow-wrap: anywhere }
+.relations :is(dl, dd, details, p) { display: block; margin: 0; border: 0 }
+.relations :is(dt, summary) { color: var(--muted-foreground) }
+.relations summary { width: fit-content; margin-inline: auto; padding-block: .25rem }
 
 .loose ul { display: flex; flex-wrap: wrap; gap: 1rem 1.4rem; margin: 0; padding: .6rem .5rem; list-style: none }
 .loose li { margin: 0; rotate: -3deg }

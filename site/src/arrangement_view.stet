@@ -4,7 +4,7 @@ import ../../share/link { LeafId }
 import ../../share/precedence { Precedence }
 import ../../share/runs { Run }
 import ../../share/wording
-import ./arrangement { Group, Standing }
+import ./arrangement { Group, RelatedPiece }
 import ./chart
 import ./chart_view { ChartView, LeafTile }
 import ./desk { Desk }
@@ -53,19 +53,19 @@ view GroupView(scene: Scene, group: Group) {
         for part in parts key part.id() { <li><GroupView scene={scene} group={part}/></li> }
       </ul>
     </div>
-    :partial(standings) => <div class="box partial">
+    :partial(related) => <div class="box partial">
       <p class="legend">
         <Icon name={icons.shuffle}/>
         <b>"Order partly open"</b>
         " Each piece says which of these it comes after. Neighbors with no arrow between them are shuffled."
       </p>
       <ul>
-        for i, standing in standings key standing.piece.first() {
+        for i, it in related key it.piece.first() {
           <li>
-            if i > 0 and scene.known.precedes(standings[i - 1].piece, standing.piece) { <Stretch/> }
+            if i > 0 and scene.known.precedes(related[i - 1].piece, it.piece) { <Stretch/> }
             <div class="placed">
-              <PieceView scene={scene} run={standing.piece}/>
-              <StandingText desk={scene.desk} standing={standing}/>
+              <PieceView scene={scene} run={it.piece}/>
+              <Relations desk={scene.desk} related={it}/>
             </div>
           </li>
         }
@@ -78,11 +78,11 @@ view Stretch() {
   <span class="stretch"><Icon name={icons.move_right}/>"somewhere later"</span>
 }
 
-view StandingText(desk: Desk, standing: Standing) {
-  live after = standing.after.map(run => desk.run_name(run))
-  live beside = standing.beside.map(run => desk.run_name(run))
+view Relations(desk: Desk, related: RelatedPiece) {
+  live after = related.after.map(run => desk.run_name(run))
+  live beside = related.beside.map(run => desk.run_name(run))
 
-  <div class="standing">
+  <div class="relations">
     if not @after.is_empty() {
       <dl><dt>"Somewhere after"</dt><dd>{@after.join(", ")}</dd></dl>
     }

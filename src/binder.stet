@@ -9,7 +9,7 @@ import ../share/link { LeafId }
 import ../share/runs { Run }
 import ./shuffling
 
-pub fn sort(pieces: [Run], accepted: Accepted, seed: Int) -> Book {
+pub fn bind(pieces: [Run], accepted: Accepted, seed: Int) -> Book {
   var lots = random.new(seed)
   shuffled = lots.sample(pieces, pieces.size)
   links = lots.sample(accepted.links, accepted.links.size)

@@ -3,7 +3,7 @@ import ./effort { Effort }
 import ./impasse { Leg }
 import ./link { LeafId, Link }
 
-// A leaf's position in `Graph.leaves`.
+// A leaf's position in `LeafGraph.leaves`.
 pub type Node = Size
 
 // Says that `to` is at least `least` after `from`, because of the link that's at position `link`.
@@ -11,7 +11,7 @@ pub data Arrow { from: Node, to: Node, least: Int, link: Size }
 
 // An order makes one arrow, and a distance makes one each way. `ahead` has those that leave each
 // leaf. `behind` has the same for the book's mirror image, in which every arrow is turned round.
-pub type Graph {
+pub type LeafGraph {
   pub readonly leaves: Set<LeafId> = Set(),
   pub readonly links: List<Link> = [],
   pub readonly ahead: List<List<Arrow>> = [],
@@ -21,13 +21,13 @@ pub type Graph {
 // Drawing a link's arrows and finding its part of the book are about this many looks at it.
 pub const looks_to_draw = 8
 
-pub fn Graph.new() -> Graph { Graph {} }
+pub fn LeafGraph.new() -> LeafGraph { LeafGraph {} }
 
-pub fn Graph.node(self, leaf: LeafId) -> Node {
+pub fn LeafGraph.node(self, leaf: LeafId) -> Node {
   @leaves.position(leaf) else panic("the leaf is in the graph")
 }
 
-pub fn Graph.include(edit self, leaf: LeafId) -> Node {
+pub fn LeafGraph.include(edit self, leaf: LeafId) -> Node {
   if @leaves.position(leaf) is some(node) { return node }
   @leaves.add(leaf)
   @ahead.push([])
@@ -35,26 +35,26 @@ pub fn Graph.include(edit self, leaf: LeafId) -> Node {
   @leaves.size - 1
 }
 
-pub fn Graph.add(edit self, link: Link) {
+pub fn LeafGraph.add(edit self, link: Link) {
   (earlier, later) = (@include(link.earlier), @include(link.later))
   @draw(earlier, later, link.least())
   if link.is_distance() { @draw(later, earlier, -link.least()) }
   @links.push(link)
 }
 
-fn Graph.draw(edit self, from: Node, to: Node, least: Int) {
+fn LeafGraph.draw(edit self, from: Node, to: Node, least: Int) {
   @ahead[from].push(Arrow { from, to, least, link: @links.size })
   @behind[to].push(Arrow { from: to, to: from, least, link: @links.size })
 }
 
 // Takes back the last link that was added, which has to be an order.
-pub fn Graph.take_back(edit self) {
+pub fn LeafGraph.take_back(edit self) {
   order = @links.pop() else panic("a link was added")
   (earlier, later) = (@node(order.earlier), @node(order.later))
   _ = (@ahead[earlier].pop(), @behind[later].pop())
 }
 
-pub fn Graph.leg(self, arrow: Arrow) -> Leg {
+pub fn LeafGraph.leg(self, arrow: Arrow) -> Leg {
   Leg { link: @links[arrow.link], is_forward: arrow.least > 0 }
 }
 
@@ -101,7 +101,7 @@ pub fn push_on(
 }
 
 // Returns the legs that moved these leaves, each after those that led to it.
-pub fn Graph.legs_to(self, nodes: [Node], take causes: List<Arrow?>) -> List<Leg> {
+pub fn LeafGraph.legs_to(self, nodes: [Node], take causes: List<Arrow?>) -> List<Leg> {
   var legs = List<Leg>()
   for end in nodes {
     var way = List<Leg>(), node = end
