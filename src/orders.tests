@@ -163,6 +163,8 @@ test "an order is tested as it's typed, and can be withdrawn and proposed again"
     tab.click("Withdraw")
     tab.click("Withdraw it")
     tab.click("Propose it again")
+    expect tab.address()
+      == "/manuscripts/1/new-claim?earlier={litany}&later={sale}&how_far=somewhere"
     expect tab.texts(css(".preview h2")) == ["Sale leaf comes somewhere after Litany"]
     tab.click("At a known distance")
     expect tab.texts(css(".preview h2")) == ["Sale leaf comes directly after Litany"]

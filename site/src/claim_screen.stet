@@ -75,22 +75,13 @@ view Evidence(page: ClaimPage, kind: Str) {
 
 view AgainButton(manuscript_id: Int, link: Link) {
   Link { earlier, later, .. } = link
-
-  if link.distance is some(distance) {
-    <a
-      class="button"
-      href="/manuscripts/{manuscript_id}/new-claim?earlier={earlier}&later={later}&distance={distance}"
-    >
-      "Propose it again"
-    </a>
-  } else {
-    <a
-      class="button"
-      href="/manuscripts/{manuscript_id}/new-claim?earlier={earlier}&later={later}&how_far=somewhere"
-    >
-      "Propose it again"
-    </a>
+  start: Href = "/manuscripts/{manuscript_id}/new-claim?earlier={earlier}&later={later}"
+  to: Href = match link.distance {
+    some(distance) => "{start}&distance={distance}"
+    none => "{start}&how_far=somewhere"
   }
+
+  <a class="button" href={to}>"Propose it again"</a>
 }
 
 view WithdrawButton(id: ClaimId) {

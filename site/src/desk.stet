@@ -44,11 +44,8 @@ pub fn Desk.name(self, id: LeafId) -> Text { names.shown(@leaves[id].name) }
 
 pub fn Desk.listed(self) -> List<LeafLabel> { @bench.leaves.filter(leaf => not leaf.is_removed) }
 
-// Reads an id that came from a field or an address, and returns none unless its leaf is listed.
-pub fn Desk.listed_id(self, typed: Str) -> LeafId? {
-  leaf = try @leaves.get(try typed.to_int())
-  if leaf.is_removed { none } else { leaf.id }
-}
+// The id may have come from an address, and so be any number.
+pub fn Desk.is_listed(self, id: LeafId) -> Bool { @leaves.get(id)?.is_removed == false }
 
 // The accepted "somewhere after" claims that are about any of the run's leaves.
 pub fn Desk.orders_about(self, run: Run) -> List<Link> {

@@ -44,9 +44,8 @@ view NewClaimScreen(
     new.distance.set(Distance.of(distance) else 1)
   })
 
-  live link = link_so_far(@desk, @draft)
-
-  live is_somewhere = @draft.how_far.value() is some(:somewhere)
+  live link = link_in(@draft)
+  live is_somewhere = is_order(@draft)
 
   fn swap() {
     (first, second) = (copy @draft.earlier, copy @draft.later)
@@ -126,7 +125,7 @@ view NewClaimScreen(
 
 view Preview(desk: Desk, link: Link?) {
   <div class="stack preview">
-    if link is some(tested) {
+    if link is some(tested) and can_be_tested(desk, tested) {
       <h2>{desk.sentence(tested)}</h2>
       <FindingView desk={desk} link={tested}/>
       <Opening desk={desk} link={tested}/>
@@ -140,18 +139,21 @@ view Preview(desk: Desk, link: Link?) {
   </div>
 }
 
-// Claims are numbered from 1, so this one goes by 0 until it's saved.
-fn link_so_far(desk: Desk, draft: Draft<Typed>) -> Link? {
-  earlier = try desk.listed_id(try draft.earlier.value())
-  later = try desk.listed_id(try draft.later.value())
-  if earlier == later { return none }
-  distance = if draft.how_far.value() is some(:somewhere) {
-    none
-  } else {
-    some(try draft.distance.value())
+// What the form says of two leaves, if those fields are filled in. Claims are numbered from 1, so
+// this one goes by 0 until it's saved.
+fn link_in(draft: Draft<Typed>) -> Link? {
+  Link {
+    id: 0,
+    earlier: try draft.earlier.value()?.to_int(),
+    later: try draft.later.value()?.to_int(),
+    distance: if is_order(draft) { none } else { some(try draft.distance.value()) },
   }
+}
 
-  Link { id: 0, earlier, later, distance }
+fn is_order(draft: Draft<Typed>) -> Bool { draft.how_far.value() is some(:somewhere) }
+
+fn can_be_tested(desk: Desk, link: Link) -> Bool {
+  link.earlier != link.later and desk.is_listed(link.earlier) and desk.is_listed(link.later)
 }
 
 table between(distance: Int) -> Text {
@@ -161,15 +163,12 @@ table between(distance: Int) -> Text {
 }
 
 fn propose(manuscript_id: Int, typed: Typed) -> Int {
-  earlier = typed.earlier?.to_int() else fail calls.invalid("Choose a leaf.", field: "earlier")
-  later = typed.later?.to_int() else fail calls.invalid("Choose a leaf.", field: "later")
-  Typed { how_far, distance, kind, evidence, source, .. } = typed
-  await Server.claims.propose(manuscript_id, Statement {
-    earlier,
-    later,
-    distance: if how_far is :somewhere { none } else { some(distance) },
-    kind,
-    evidence,
-    source,
-  })
+  Link { earlier, later, distance, .. } = link_in(Draft.of(typed)) else fail calls.invalid(
+    "Choose a leaf.",
+    field: if typed.earlier is none { "earlier" } else { "later" },
+  )
+
+  Typed { kind, evidence, source, .. } = typed
+  statement = Statement { earlier, later, distance, kind, evidence, source }
+  await Server.claims.propose(manuscript_id, statement)
 }

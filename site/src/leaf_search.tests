@@ -20,14 +20,14 @@ fn leaves_of(volume: Int, prefix: Str) -> List<LeafLabel> {
 
 type Number = Int where 1 <= it <= 160
 
-test "any leaf is offered once its name, its shelfmark or its label is typed" (
+test "any leaf is offered once its name, its shelfmark or its caption is typed" (
   volume: Number,
   folio: Number,
 ) {
   leaves = leaves_of(volume, each("", "Ghent "))
   leaf = leaves[each(folio, volume) - 1]
-  for typed in [leaf.name, " {leaf.name.upper_ascii()} ", leaf.shelfmark, option_for(leaf).label] {
-    expect options(leaves, typed).has(option_for(leaf))
+  for typed in [leaf.name, " {leaf.name.upper_ascii()} ", leaf.shelfmark, caption(leaf)] {
+    expect offered_for(leaves, typed).has(leaf)
   }
 }
 
@@ -35,6 +35,7 @@ test "a name chooses its leaf without its accents, unless another leaf then matc
   leaves = leaves_of(1, "")
   named = ["Évreux", "Liège", "Liége"]
   listed = List.filled_by(3, i => LeafLabel { ..leaves[i], name: named[i] })
-  expect ["evreux", "LIÈGE", "liége", "liege", "MS 1, f. 1"].map(typed => named_by(listed, typed))
-    == [some(1), some(2), some(3), none, none]
+  expect ["evreux", "LIÈGE", "liége", "liege", "MS 1, f. 1"].map(
+    typed => chosen_by(listed, typed)?.id
+  ) == [some(1), some(2), some(3), none, none]
 }
