@@ -21,13 +21,14 @@ pub data Lineup { pieces: List<Run>, rows: List<Row> }
 pub fn Lineup.new(accepted: Accepted, leaves: [LeafId], seed: Int) -> Lineup {
   claim result.pieces == runs.all(accepted.placing, leaves)
 
-  // Each leaf has one row, and there are no others.
-  claim is_permutation(result.rows.map(row => row.leaf), leaves)
-  claim every i, row in result.rows {
-    every j, other in result.rows { i == j or row.leaf != other.leaf }
+  // Some book that obeys all the claims has the leaves as they're lined up, so none comes twice.
+  claim any binding: Binding {
+    is_possible(binding, accepted.links) and has_in_turn(binding, result.rows.map(row => row.leaf))
   }
 
-  // Every step leads down: along an order, or to the next leaf of a run.
+  // That would be true even if rows were missing. So these add that the rows are for just the
+  // leaves that were given, and that every step leads from a row to a lower one.
+  claim is_permutation(result.rows.map(row => row.leaf), leaves)
   claim every link in accepted.orders { is_above(result.rows, link.earlier, link.later) }
   claim every run in result.pieces {
     every i in 1..run.spots.size {
@@ -35,16 +36,11 @@ pub fn Lineup.new(accepted: Accepted, leaves: [LeafId], seed: Int) -> Lineup {
     }
   }
 
-  // No order is made up: what a row says is true of every book that the claims allow.
+  // Nothing is made up: what a row says is true of every book that the claims allow.
   claim every binding: Binding {
     if obeys_all(binding, accepted.links) {
       every i in 0..result.rows.size { is_true_of(binding, result.rows, i) }
     }
-  }
-
-  // Some book that obeys all the claims has the leaves in just this order.
-  claim any binding: Binding {
-    is_possible(binding, accepted.links) and has_in_order(binding, result.rows.map(row => row.leaf))
   }
 
   pieces = runs.all(accepted.placing, leaves)
@@ -57,8 +53,13 @@ pub fn Lineup.new(accepted: Accepted, leaves: [LeafId], seed: Int) -> Lineup {
     }
   }
 
-  lined_up = line_up(binder.bind(pieces, accepted, seed), accepted.links)
-  positions = checked_positions(lined_up, leaves, steps)
+  book = binder.bind(pieces, accepted, seed)
+  lined_up = line_up(book, accepted.links, leaves)
+  positions = positions_in(lined_up)
+  if not steps.all(step => positions.has(step.0) and positions.has(step.1)) {
+    panic("each step's leaves have rows")
+  }
+
   var behind = List.filled(lined_up.size, Set<LeafId>())
   for (earlier, later) in steps {
     invariant every i, set in behind {
@@ -87,9 +88,11 @@ pub fn Lineup.new(accepted: Accepted, leaves: [LeafId], seed: Int) -> Lineup {
   Lineup { pieces, rows }
 }
 
-spec fn has_in_order(binding: Binding, lined_up: [LeafId]) -> Bool {
-  (every leaf in lined_up { binding.has(leaf) }) and every i in 1..lined_up.size {
-    folio(binding, lined_up[i - 1]) < folio(binding, lined_up[i])
+spec fn has_in_turn(binding: Binding, lined_up: [LeafId]) -> Bool {
+  (every leaf in lined_up { binding.has(leaf) }) and every i, above in lined_up {
+    every j, below in lined_up {
+      if i < j { folio(binding, above) < folio(binding, below) }
+    }
   }
 }
 
@@ -109,37 +112,22 @@ spec fn is_true_of(binding: Binding, rows: [Row], i: Int) -> Bool {
   }
 }
 
-// Returns the book's leaves from first to last.
-fn line_up(book: Book, links: [Link]) -> List<LeafId> {
-  claim any binding: Binding {
-    is_possible(binding, links) and has_in_order(binding, result)
-  }
+// Checks the book, and returns its leaves from first to last.
+fn line_up(book: Book, links: [Link], leaves: [LeafId]) -> List<LeafId> {
+  claim is_possible(book.binding(), links) and has_in_turn(book.binding(), result)
+  claim is_permutation(result, leaves)
 
   if not book.bears_out(links) { panic("the book obeys the claims") }
-  book.folios.keys().sorted_by(leaf => book.folios[leaf])
+  lined_up = book.folios.keys().sorted_by(leaf => book.folios[leaf])
+  if lined_up.sorted() != leaves.sorted() { panic("the book has just the leaves that were given") }
+  lined_up
 }
 
-// Returns which row each leaf has.
-fn checked_positions(
-  lined_up: [LeafId],
-  leaves: [LeafId],
-  steps: [(LeafId, LeafId)],
-) -> Map<LeafId, Int> {
-  claim is_permutation(lined_up, leaves)
-  claim every i, leaf in lined_up { result.get(leaf) == i }
+fn positions_in(lined_up: [LeafId]) -> Map<LeafId, Int> {
   claim every leaf, i in result { lined_up.get(i) == leaf }
-  claim every step in steps {
-    result.get(step.0) is some(i) and result.get(step.1) is some(j) and i < j
-  }
 
-  if lined_up.sorted() != leaves.sorted() { panic("the book has just the leaves that were given") }
   var positions = Map<LeafId, Int>()
-  for i, leaf in lined_up {
-    if positions.has(leaf) { panic("no leaf comes twice") }
-    positions[leaf] = i
-  }
-
-  if not steps.all(step => positions[step.0] < positions[step.1]) { panic("each step leads down") }
+  for i, leaf in lined_up { positions[leaf] = i }
   positions
 }
 
