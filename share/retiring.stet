@@ -34,6 +34,12 @@ pub fn in_the_way(accepted: Accepted, link: Link, chosen: [ClaimId]) -> List<Cla
 
     rest = accepted.without(found)
     named = Trial.of(rest, link).finding.objections().filter(id => chosen.has(id))
+    prove if rest.needs_no_search(link)
+        and clears(chosen, accepted.links, link)
+        and named.is_empty() {
+      fits_with(rest.links, link)
+    }
+
     if named.is_empty() { break }
     found.append(named)
   }
