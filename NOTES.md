@@ -52,7 +52,7 @@ A *piece* is a run or a loose leaf. A *step* goes forward from a leaf to a later
 - An editor can accept a claim and retire those in its way, and either all of that happens or none of it. A claim is in its way if the contradiction names it, or does once the ticked claims that it named are gone, and so on. Each tick shows the next contradiction. If any other claim is chosen, the page drops its tick, and the server refuses the whole ruling.
 - An editor may retire more of the named claims than it takes, since several may be wrong. So in the sample, #15 can replace #6, #7 or both.
 - A claim that's too tangled to test can be rejected or withdrawn, but nothing can be retired in its favor. The limit never stops a plain retirement, a screen or the server's start.
-- The list of open claims that a new one would rule out says when some were too tangled to compare.
+- The list of open claims that a new one would rule out has a smaller allowance of effort than the queue, and says when some weren't compared.
 - A sentence names at most eight claims or leaves. The claim's own screen lists them all.
 
 ### The Runs screen
