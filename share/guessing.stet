@@ -2,7 +2,7 @@
 // A guess that leads to an impasse is taken back, and tried the other way round.
 import ./effort { Effort }
 import ./impasse { Answer, Impasse }
-import ./leaf_graph { LeafGraph, Node, push_on, looks_to_draw }
+import ./leaf_graph { LeafGraph, Node, looks_to_draw, push_on }
 import ./link { LeafId, Link }
 
 // `knot` has the guesses among its links. The folios obey them all, but two leaves may share one.

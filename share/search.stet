@@ -6,7 +6,7 @@ import ./book { Book }
 import ./effort { Effort }
 import ./guessing { Guesser }
 import ./impasse { Answer }
-import ./leaf_graph { LeafGraph, reach, looks_to_draw }
+import ./leaf_graph { LeafGraph, looks_to_draw, reach }
 import ./link { LeafId, Link }
 import ./puzzle { Puzzle }
 import ./room
@@ -94,10 +94,12 @@ fn settle(
     if take packer.take_turn(unguessed, guesser, edit effort) is some(answer) { return answer }
 
     // Unlike packing, these two may only be stuck because of a guess.
-    counted = counter.take_turn(unguessed, guesser.knot, edit effort)
-    match take (counted else guesser.take_turn(edit effort) else continue) {
-      :found(settled) => return :found(settled)
-      :stuck(dead_end) => {
+    var so_far = counter.take_turn(unguessed, guesser.knot, edit effort)
+    if so_far is none { so_far = guesser.take_turn(edit effort) }
+    match take so_far {
+      none => {}
+      some(:found(settled)) => return :found(settled)
+      some(:stuck(dead_end)) => {
         if guesser.back_out(dead_end, edit effort) is some(impasse) { return :stuck(impasse) }
         counter.count_again()
       }
